@@ -1,0 +1,49 @@
+// Signing up, logging in and granting roles. A new member may do no more than a stranger, until a
+// maintainer gives them a role.
+import error
+import json { Json }
+import server/http { Anyone, NoLimit, Request, Response, SignedIn }
+import server/members
+import server/verbs { Verbs }
+import ./roles { Maintainer }
+import ./state { database }
+
+pub fn add_routes(edit router: http.Router<Text>) {
+  router.write("POST /logout", log_out)
+  router.write("PUT /members/:name/role", set_role)
+
+  // These hash a password, so they get a longer time limit.
+  router.with(members.slow, group => {
+    group.write("POST /join", join)
+    group.write("POST /login", log_in)
+  })
+}
+
+// server/members limits the rate of these two itself.
+fn join(_: Anyone<NoLimit>, request: Request) -> Response {
+  members.sign_up_by_name(request, database)
+}
+
+fn log_in(_: Anyone<NoLimit>, request: Request) -> Response {
+  members.log_in_by_name(request, database)
+}
+
+fn log_out(caller: SignedIn<Text>, request: Request) -> Response {
+  members.log_out(request, caller, database)
+}
+
+table Role   | rank: Int {
+  reader     | 0
+  volunteer  | roles.volunteer
+  maintainer | roles.maintainer
+}
+
+data NewRole is Json { role: Role }
+
+fn set_role(caller: Maintainer, request: Request, name: Str, new: NewRole) -> Response {
+  database.write(request, caller, (_, tx) => {
+    member = error.found(tx.members.by_name(name))
+    members.set_role(edit tx, member.id, new.role.rank, members.as_staff(caller), database)
+    http.empty(204)
+  })
+}

@@ -1,0 +1,47 @@
+// A release's list of files, with the hash of each and the topics that it defines.
+import error
+import json { Json }
+
+pub const max_files = 50_000
+const max_name_bytes = 1_024
+
+// A path inside a documentation folder, such as "reference/linalg.html".
+pub type FilePath = Text
+  where is_file_path(it), "must be a relative path with no empty, . or .. part"
+
+// Anything that a page defines, such as a function's name or a section's label.
+pub type Topic = Text where 1 <= it.size <= max_name_bytes
+
+pub type Sha256 = Text where is_sha256(it), "must be 64 lowercase hex digits"
+
+pub data File { sha256: Sha256, topics: List<Topic> = [] }
+pub data Manifest { files: Map<Text, File> }
+
+// One line of a manifest, as a volunteer sends it.
+pub data Entry is Json { path: FilePath, sha256: Sha256, topics: List<Topic> = [] }
+
+// A browser rewrites backslashes and dot segments, so no address could reach such a path.
+fn is_file_path(path: Str) -> Bool {
+  path.size <= max_name_bytes
+    and path.bytes.all(byte => byte >= ' ' and byte != 0x7f and byte != '\\')
+    and path.split('/').all(part => part != "" and part != "." and part != "..")
+}
+
+fn is_sha256(text: Str) -> Bool {
+  text.size == 64 and text.bytes.all(byte => byte is '0'..='9' | 'a'..='f')
+}
+
+// Files are kept in the order of their paths, so that no answer depends on the uploader's order.
+pub fn Manifest.of(entries: [Entry]) -> Manifest {
+  error.check(1 <= entries.size <= max_files, "a release has 1 to 50,000 files", code: "file_count")
+
+  var files = Map<Text, File>()
+  for entry in entries.sorted_by(entry => entry.path[..]) {
+    error.check(not files.has(entry.path), "a path is listed twice", code: "duplicate_path")
+    files[entry.path] = File { sha256: entry.sha256, topics: Set.of(entry.topics).keys() }
+  }
+
+  Manifest { files }
+}
+
+pub fn Manifest.has(self, path: Str) -> Bool { @files.has(path) }

@@ -1,0 +1,17 @@
+// Sample documentation for the tests.
+import codec
+import json
+import sha256
+import ./manifest { Entry, Manifest, Topic }
+
+pub data Page { path: Text, text: Text, topics: List<Topic> = [] }
+
+pub fn page(path: Str, text: Str, topics: List<Topic> = []) -> Page { Page { path, text, topics } }
+
+pub fn Page.entry(self) -> Entry {
+  Entry { path: @path, sha256: codec.hex(sha256.sha256(@text)), topics: @topics }
+}
+
+pub fn manifest_json(pages: [Page]) -> Text {
+  json.object().put("files", pages.map(page => page.entry())).finish()
+}

@@ -1,0 +1,33 @@
+// These tests break each rule in `State.rules` on purpose. The routes never do, so nothing else
+// would notice if a rule were weakened or removed.
+import ./samples { page }
+
+fn sample_manifest(path: Str = "a") -> Frozen<Manifest> {
+  Frozen.of(Manifest.of([page(path, "text").entry()]))
+}
+
+fn draft_by(uploader: Str) -> Draft {
+  Draft { manifest: sample_manifest(), uploader, revision: "r" }
+}
+
+fn sample_state() -> State {
+  var state = State {}
+  state.drafts.put("3", draft_by("val"))
+  state
+}
+
+// Returns whether the rules let this user make this edit to the sample state.
+fn is_allowed(user_id: Str, role: Int, make_edit: fn(edit State)) -> Bool {
+  before = sample_state()
+  var after = copy before, tx = saved_state.fake_tx(user_id, Moment.epoch(), role)
+  make_edit(edit after)
+  saved_state.run_rules(before, after, edit tx)
+  tx.broken_rule is none
+}
+
+test "only its uploader or a maintainer changes a draft" {
+  expect is_allowed("val", roles.volunteer, state => state.drafts.remove("3"))
+  expect is_allowed("mia", roles.maintainer, state => state.drafts.remove("3"))
+  expect not is_allowed("vic", roles.volunteer, state => state.drafts.remove("3"))
+  expect not is_allowed("rae", 0, state => state.drafts.put("4", draft_by("rae")))
+}
