@@ -7,6 +7,7 @@ import server/verbs { Verbs }
 import ./manifest { Entry, Manifest }
 import ./roles { Volunteer }
 import ./state { database, Draft, State }
+import ./version
 
 const max_manifest_bytes = 16 << 20
 const max_drafts_per_volunteer = 100
@@ -21,6 +22,7 @@ data NewDraft is Json { files: List<Entry> }
 data DraftSaved is Json { name: Text, revision: Text }
 
 fn put_draft(by: Volunteer, request: Request, name: Str, new: NewDraft) -> Response {
+  _ = version.parse_or_fail(name)
   manifest = request.compute(() => Frozen.of(Manifest.of(new.files)))
   database.write(request, by.caller, (state, tx) => {
     is_new = not state.drafts.has(name)

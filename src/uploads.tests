@@ -16,10 +16,12 @@ test "a draft is replaced only by its uploader or a maintainer" {
   })
 }
 
-test "a manifest with a bad path is refused" {
+test "a bad name or a bad path is refused" {
   with_server(() => {
-    files = manifest_json([page("a.html", "a")]).replace("a.html", "../a.html")
-    expect owner().put("/drafts/1.0", files).text_at("field") == "files[0].path"
+    files = manifest_json([page("a.html", "a")])
+    expect owner().put("/drafts/latest", files).text_at("error") == "bad_name"
+    escaping = files.replace("a.html", "../a.html")
+    expect owner().put("/drafts/1.0", escaping).text_at("field") == "files[0].path"
   })
 }
 

@@ -1,0 +1,54 @@
+// Release names, and their order. Releases are ordered by number and not by the time of upload,
+// since volunteers also upload old releases and patches to old branches.
+import error
+
+const max_name_bytes = 64
+const letter = ascii_set_where(byte => byte is 'a'..='z')
+
+// In the order in which they're released.
+type Stage = dev | alpha | beta | candidate | final | post
+
+table stage_named(word: Str) -> Stage? {
+  "dev"          => :dev
+  "a" or "alpha" => :alpha
+  "b" or "beta"  => :beta
+  "rc"           => :candidate
+  "post"         => :post
+  else           => none
+}
+
+// An earlier release has a smaller `sort_key`. Two spellings of one version, such as 1.2 and
+// v1.2.0, have the same.
+pub data Version { sort_key: Text, is_prerelease: Bool }
+
+// Reads a name such as 1.10.2, v2.0, 2.0.0rc1 or 2.0.0-beta.2.
+pub fn parse(name: Str) -> Version? {
+  if name.size > max_name_bytes { return none }
+  text = name.trim_prefix("v")
+  stage_at = text.find_in(letter) else return version_of(text, :final, "0")
+  count_at = text.skip(stage_at, letter)
+  stage = try stage_named(text[stage_at..count_at])
+  (numbers, count) = (text[..stage_at], text[count_at..])
+  version_of(
+    numbers.strip_suffix("-") else numbers.trim_suffix("."),
+    stage,
+    if count == "" { "0" } else { count.trim_prefix(".") },
+  )
+}
+
+pub fn parse_or_fail(name: Str) -> Version {
+  parse(name)
+    else fail error.bad_request("a release's name is like 1.10.2 or 2.0rc1", code: "bad_name")
+}
+
+fn version_of(numbers: Str, stage: Stage, count: Str) -> Version? {
+  var parts = List<Text>()
+  for number in numbers.split('.') { parts.push(try sortable(number)) }
+  while parts.size > 1 and parts.last() == sortable("0") { _ = parts.pop() }
+
+  // "-" sorts before ".", so every stage of 1.2 comes before 1.2.1.
+  sort_key = "{parts.join(".")}-{Int(stage)}-{try sortable(count)}"
+  Version { sort_key, is_prerelease: Int(stage) < Int(Stage.final) }
+}
+
+fn sortable(digits: Str) -> Text? { "{try digits.to_u64()}".pad_start(20, '0') }
