@@ -8,10 +8,14 @@ import server/config
 import server/http
 import server/members
 import server/saved_state
+import server/saved_state_disk
 import ./accounts
 import ./roles
 import ./state { database }
 import ./uploads
+
+// One change has to hold the largest file.
+const store_options = saved_state.Options { max_change_bytes: 256 << 20 }
 
 fn add_routes(edit router: http.Router<Text>) {
   accounts.add_routes(edit router)
@@ -35,7 +39,7 @@ pub fn main() {
 
   // Check the settings first, since opening the data may upgrade it, and that can't be undone.
   http_config.validate(host)
-  with saved_state.Store = database.open() {
+  with saved_state.Store = saved_state_disk.open(database, store_options) {
     members.add_admin_from_env("OWNER_NAME", "OWNER_PASSWORD", database, role: roles.owner)
     cores.each(config.core_count(port), _ => {
       http.serve(

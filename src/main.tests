@@ -9,7 +9,8 @@ with scenarios
 
 fn set_up(name: Str) -> Customer {
   (maintainer, volunteer) = (member(name, "maintainer"), member("{name}2", "volunteer"))
-  _ = volunteer.put("/drafts/1.0", manifest_json([page("a.html", "a")]))
+  _ = volunteer.put("/drafts/1.0", manifest_json([page("a.html", "a"), page("b.html", "b")]))
+  _ = volunteer.call_with_bytes("PUT", "/drafts/1.0/files/a.html", "a")
   Customer { people: [maintainer, volunteer] }
 }
 

@@ -1,5 +1,6 @@
 // These tests break each rule in `State.rules` on purpose. The routes never do, so nothing else
 // would notice if a rule were weakened or removed.
+import ./contents { Upload }
 import ./samples { page }
 
 fn sample_manifest(path: Str = "a") -> Frozen<Manifest> {
@@ -12,6 +13,7 @@ fn draft_by(uploader: Str) -> Draft {
 
 fn sample_state() -> State {
   var state = State {}
+  _ = state.contents.add(Upload.of("text"))
   state.drafts.put("3", draft_by("val"))
   state
 }
@@ -30,4 +32,10 @@ test "only its uploader or a maintainer changes a draft" {
   expect is_allowed("mia", roles.maintainer, state => state.drafts.remove("3"))
   expect not is_allowed("vic", roles.volunteer, state => state.drafts.remove("3"))
   expect not is_allowed("rae", 0, state => state.drafts.put("4", draft_by("rae")))
+}
+
+test "only a volunteer uploads files, and nobody removes one" {
+  expect is_allowed("val", roles.volunteer, state => { _ = state.contents.add(Upload.of("new")) })
+  expect not is_allowed("rae", 0, state => { _ = state.contents.add(Upload.of("new")) })
+  expect not is_allowed("olga", roles.owner, state => state.contents = Contents())
 }

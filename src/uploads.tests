@@ -33,3 +33,34 @@ test "a volunteer has at most 100 drafts" {
     expect val.put("/drafts/1.0", files).status() == 200
   })
 }
+
+test "only bytes that the store lacks are asked for, and they have to match the manifest" {
+  with_server(() => {
+    val = member("val", "volunteer")
+    first =
+      val.put("/drafts/1.0", manifest_json([page("a", "x"), page("b", "x"), page("c/d", "y")]))
+    expect first.json_at("missing") == `["a","c/d"]`
+    expect val.call_with_bytes("PUT", "/drafts/1.0/files/a", "y").status() == 422
+    expect val.call_with_bytes("PUT", "/drafts/1.0/files/z", "x").status() == 404
+    expect val.call_with_bytes("PUT", "/drafts/1.0/files/a", "x").status() == 201
+    expect val.call_with_bytes("PUT", "/drafts/1.0/files/b", "x").status() == 204
+    expect val.get("/drafts/1.0").json_at("missing") == `["c/d"]`
+
+    second = val.put("/drafts/1.1", manifest_json([page("moved", "x"), page("new", "z")]))
+    expect second.json_at("missing") == `["new"]`
+  })
+}
+
+test "a draft is discarded only by its uploader or a maintainer" {
+  with_server(() => {
+    (val, vic) = (member("val", "volunteer"), member("vic", "volunteer"))
+    for name in ["1", "2"] {
+      _ = val.put("/drafts/{name}", manifest_json([page("a", "a")]))
+    }
+
+    expect vic.get("/drafts").json_at("drafts") == `["1","2"]`
+    expect vic.delete("/drafts/1").status() == 403
+    expect val.delete("/drafts/1").status() == 204 and owner().delete("/drafts/2").status() == 204
+    expect val.get("/drafts/1").status() == 404
+  })
+}
