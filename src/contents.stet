@@ -28,6 +28,10 @@ pub fn Contents.new() -> Contents { Contents {} }
 
 pub fn Contents.has(self, hash: Str) -> Bool { @by_hash.has(hash) }
 
+pub fn Contents.has_all(self, manifest: Manifest) -> Bool {
+  manifest.files.all((_, file) => @has(file.sha256))
+}
+
 // Returns false if these bytes were already stored.
 pub fn Contents.add(edit self, upload: Upload) -> Bool {
   if @has(upload.sha256) { return false }

@@ -10,6 +10,8 @@ import server/members
 import server/saved_state
 import server/saved_state_disk
 import ./accounts
+import ./publishing
+import ./reading
 import ./roles
 import ./state { database }
 import ./uploads
@@ -20,6 +22,8 @@ const store_options = saved_state.Options { max_change_bytes: 256 << 20 }
 fn add_routes(edit router: http.Router<Text>) {
   accounts.add_routes(edit router)
   uploads.add_routes(edit router)
+  publishing.add_routes(edit router)
+  reading.add_routes(edit router)
   router.health("/healthz", () => true)
 }
 

@@ -3,7 +3,7 @@ import server/access_test { Customer }
 import server/request_search
 import server/scenarios
 import ./samples { manifest_json, page }
-import ./scenes { member, with_server }
+import ./scenes { member, publish, with_server }
 
 with scenarios
 
@@ -11,6 +11,7 @@ fn set_up(name: Str) -> Customer {
   (maintainer, volunteer) = (member(name, "maintainer"), member("{name}2", "volunteer"))
   _ = volunteer.put("/drafts/1.0", manifest_json([page("a.html", "a"), page("b.html", "b")]))
   _ = volunteer.call_with_bytes("PUT", "/drafts/1.0/files/a.html", "a")
+  publish(maintainer, "0.{name.bytes.sum(byte => Int(byte))}", [page("a.html", "old")])
   Customer { people: [maintainer, volunteer] }
 }
 

@@ -24,8 +24,11 @@ pub data Entry is Json { path: FilePath, sha256: Sha256, topics: List<Topic> = [
 fn is_file_path(path: Str) -> Bool {
   path.size <= max_name_bytes
     and path.bytes.all(byte => byte >= ' ' and byte != 0x7f and byte != '\\')
-    and path.split('/').all(part => part != "" and part != "." and part != "..")
+    and path.split('/').all(part => part != "" and not is_dot_segment(part))
 }
+
+// The server refuses "..;a" and "a;.." in an address too, since some proxies read them as "..".
+fn is_dot_segment(part: Str) -> Bool { part.split(';').any(piece => piece is "." | "..") }
 
 fn is_sha256(text: Str) -> Bool {
   text.size == 64 and text.bytes.all(byte => byte is '0'..='9' | 'a'..='f')
@@ -45,3 +48,7 @@ pub fn Manifest.of(entries: [Entry]) -> Manifest {
 }
 
 pub fn Manifest.has(self, path: Str) -> Bool { @files.has(path) }
+
+pub fn Manifest.entries(self) -> List<Entry> {
+  @files.map((path, file) => Entry { path, sha256: file.sha256, topics: file.topics })
+}

@@ -3,7 +3,11 @@ fn entry(path: Str, topics: List<Topic> = []) -> Entry {
 }
 
 expect is_file_path(each("a", "a/b.html", ".buildinfo", "a b/é%20?#.html", "a..b"))
-expect not is_file_path(each("", "/a", "a/", "a//b", "../a", "a/./b", "a/..", "a\\b", "a\nb"))
+
+expect not is_file_path(
+  each("", "/a", "a/", "a//b", "../a", "a/./b", "a/..", "..;a", "a\\b", "a\nb")
+)
+
 expect not is_file_path("a".repeat(1_025))
 expect not is_sha256(each("", "0".repeat(63), "A".repeat(64), "g".repeat(64)))
 

@@ -1,6 +1,8 @@
 // Steps for the tests that run the real server on a simulated network, disk and clock.
-import server/scenarios { TestClient, anonymous, as_user }
+import json
+import server/scenarios { Reply, TestClient, anonymous, as_user }
 import ./main
+import ./samples { manifest_json, Page }
 
 pub fn with_server(scene: fn()) {
   scenarios.run(main.main, settings: ["OWNER_NAME=olga", "OWNER_PASSWORD=olga password"], scene)
@@ -17,4 +19,25 @@ pub fn member(name: Str, role: Str) -> TestClient {
   joined = anonymous().post("/join", "name={name}&password={name}+password", :form)
   expect owner().put("/members/{name}/role", "\{\"role\":\"{role}\"}").status() == 204
   as_user(name).with_login(joined)
+}
+
+pub fn escaped(path: Str) -> Text { path.split('/').map(part => part.percent_encode()).join("/") }
+
+// Uploads a whole draft, and returns its revision.
+pub fn upload(client: TestClient, name: Str, pages: [Page]) -> Text {
+  revision = client.put("/drafts/{name}", manifest_json(pages)).text_at("revision")
+  for page in pages {
+    reply = client.call_with_bytes("PUT", "/drafts/{name}/files/{escaped(page.path)}", page.text)
+    expect reply.status() is 201 | 204
+  }
+
+  revision
+}
+
+pub fn approve(client: TestClient, name: Str, revision: Str) -> Reply {
+  client.post("/drafts/{name}/publish", json.object().put("revision", revision).finish())
+}
+
+pub fn publish(client: TestClient, name: Str, pages: [Page]) {
+  expect approve(client, name, upload(client, name, pages)).status() == 204
 }

@@ -1,6 +1,7 @@
 // The stored data, and the rules that every change to it follows.
 import server/saved_state { Tx }
 import server/store
+import ./catalog { Catalog }
 import ./contents { Contents }
 import ./manifest { Manifest }
 import ./roles
@@ -9,6 +10,7 @@ import ./roles
 pub data Draft { manifest: Frozen<Manifest>, uploader: Text, revision: Text }
 
 pub type State {
+  pub catalog: Catalog = Catalog {},
   pub contents: Contents = Contents(),
   pub drafts: store.Table<Text, Draft> = store.Table(),  // by the release's name
 }
@@ -23,9 +25,23 @@ pub State is saved_state.Stored {
   // This runs after every change, whichever route made it. If a rule is broken, nothing is saved.
   fn rules(before: State, after: State, edit tx: Tx) {
     // A new table won't compile until it's listed here. Give it a rule, or write `name: _`.
-    State { contents, drafts } = after
+    State { catalog, contents, drafts } = after
+    Catalog { releases } = catalog
     is_volunteer = tx.role >= roles.volunteer
     is_maintainer = tx.role >= roles.maintainer
+
+    releases_are_fixed = releases.all_old_rows(before.catalog.releases, _ => false)
+    tx.guard_rule("a published release never changes", releases_are_fixed)
+
+    is_whole = releases.all_new_values(
+      before.catalog.releases,
+      release => release.manifest,
+      manifest => contents.has_all(manifest),
+    )
+    tx.guard_rule("a published release has all of its files", is_whole)
+
+    by_maintainer = releases.all_changes(before.catalog.releases, (_, _, _) => is_maintainer)
+    tx.guard_rule("only a maintainer publishes", by_maintainer)
 
     tx.guard_rule("stored bytes never change", contents.keeps_all_of(before.contents))
 

@@ -1,5 +1,6 @@
 // These tests break each rule in `State.rules` on purpose. The routes never do, so nothing else
 // would notice if a rule were weakened or removed.
+import ./catalog { Release }
 import ./contents { Upload }
 import ./samples { page }
 
@@ -11,9 +12,14 @@ fn draft_by(uploader: Str) -> Draft {
   Draft { manifest: sample_manifest(), uploader, revision: "r" }
 }
 
+fn add_release(edit state: State, name: Str, manifest: Frozen<Manifest>) {
+  state.catalog.releases.put(name, Release { name, manifest, published_at: Moment.epoch() })
+}
+
 fn sample_state() -> State {
   var state = State {}
   _ = state.contents.add(Upload.of("text"))
+  add_release(edit state, "1", sample_manifest())
   state.drafts.put("3", draft_by("val"))
   state
 }
@@ -38,4 +44,20 @@ test "only a volunteer uploads files, and nobody removes one" {
   expect is_allowed("val", roles.volunteer, state => { _ = state.contents.add(Upload.of("new")) })
   expect not is_allowed("rae", 0, state => { _ = state.contents.add(Upload.of("new")) })
   expect not is_allowed("olga", roles.owner, state => state.contents = Contents())
+}
+
+test "a published release never changes" {
+  expect not is_allowed("olga", roles.owner, state => state.catalog.releases.remove("1"))
+  expect not is_allowed(
+    "olga",
+    roles.owner,
+    state => add_release(edit state, "1", sample_manifest("b")),
+  )
+}
+
+test "only a maintainer publishes, and only a release that has all of its files" {
+  (whole, partial) = (sample_manifest(), Frozen.of(Manifest.of([page("a", "unsent").entry()])))
+  expect is_allowed("mia", roles.maintainer, state => add_release(edit state, "4", whole))
+  expect not is_allowed("val", roles.volunteer, state => add_release(edit state, "4", whole))
+  expect not is_allowed("mia", roles.maintainer, state => add_release(edit state, "4", partial))
 }

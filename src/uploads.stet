@@ -9,7 +9,6 @@ import ./contents { max_file_bytes, Upload }
 import ./manifest { Entry, Manifest }
 import ./roles { Volunteer }
 import ./state { database, Draft, State }
-import ./version
 
 const max_manifest_bytes = 16 << 20
 const max_drafts_per_volunteer = 100
@@ -46,9 +45,9 @@ fn show_draft(_: Volunteer, request: Request, name: Str) -> DraftStatus {
 }
 
 fn put_draft(by: Volunteer, request: Request, name: Str, new: NewDraft) -> Response {
-  _ = version.parse_or_fail(name)
   manifest = request.compute(() => Frozen.of(Manifest.of(new.files)))
   database.write(request, by.caller, (state, tx) => {
+    state.catalog.check_unpublished(name)
     is_new = not state.drafts.has(name)
     if is_new { check_quota(state, tx) } else { check_may_change(state, tx, name) }
 

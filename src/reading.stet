@@ -1,0 +1,59 @@
+// The routes that anyone may read.
+import error
+import json { Json }
+import server/http { Anyone, Request, Response }
+import server/verbs { Verbs }
+import ./file_responses
+import ./manifest { Entry, Manifest }
+import ./state { database }
+
+pub fn add_routes(edit router: http.Router<Text>) {
+  router.read("GET /releases", list_releases)
+  router.read("GET /releases/:name", show_release)
+  router.read("GET /docs/:name/*", send_file)
+}
+
+data ReleaseSummary { name: Text, file_count: Int, published_at: Moment }
+data ReleaseList is Json { releases: List<ReleaseSummary>, latest: Text? }
+
+fn list_releases(_: Anyone, request: Request) -> ReleaseList {
+  database.read(request, state => {
+    releases = state.catalog.in_order().map(release => ReleaseSummary {
+      name: release.name,
+      file_count: release.manifest.files.size,
+      published_at: release.published_at,
+    })
+
+    ReleaseList { releases, latest: state.catalog.latest()?.name }
+  })
+}
+
+data ReleaseFiles is Json { files: List<Entry> }
+
+fn show_release(_: Anyone, request: Request, name: Str) -> Response {
+  database.read(request, state => {
+    http.json_of(200, ReleaseFiles { files: state.catalog.release(name).manifest.entries() })
+  })
+}
+
+// An address that names a release is never redirected, whatever links and corrections say.
+fn send_file(_: Anyone, request: Request, name: Str, address: http.Rest) -> Response {
+  path = file_path(address.text)
+  (sha256, bytes) = database.read(request, state => {
+    file = state.catalog.release(name).manifest.files.get(path) else fail no_file()
+    (file.sha256, state.contents.bytes(file.sha256))
+  })
+
+  var response = file_responses.for_file(path, sha256, bytes)
+  response.apply_conditions(request)
+  response
+}
+
+// A folder's address stands for its index.html, as on a static site.
+fn file_path(address: Str) -> Text {
+  if address == "" or address.ends_with("/") { "{address}index.html" } else { address }
+}
+
+fn no_file() -> error.Error {
+  error.new(404, "that release has no such file", code: "no_file")
+}
