@@ -3,12 +3,13 @@
 import codec
 import sha256
 import server/store
+import ./fingerprint { Fingerprint }
 import ./manifest { Manifest, Sha256 }
 
 pub const max_file_bytes = 64 << 20
 const chunk_bytes = 256 << 10
 
-data Content { size: Size }
+data Content { size: Size, fingerprint: Fingerprint }
 
 pub type Contents {
   by_hash: store.Table<Text, Content> = store.Table(),
@@ -18,10 +19,10 @@ pub type Contents {
 pub Contents is store.Tables
 
 // Bytes with their true hash. Only `Upload.of` makes one.
-pub type Upload { pub readonly sha256: Sha256, bytes: List<u8> }
+pub type Upload { pub readonly sha256: Sha256, fingerprint: Fingerprint, bytes: List<u8> }
 
 pub fn Upload.of(bytes: [u8]) -> Upload {
-  Upload { sha256: codec.hex(sha256.sha256(bytes)), bytes }
+  Upload { sha256: codec.hex(sha256.sha256(bytes)), fingerprint: Fingerprint.of(bytes), bytes }
 }
 
 pub fn Contents.new() -> Contents { Contents {} }
@@ -36,7 +37,11 @@ pub fn Contents.has_all(self, manifest: Manifest) -> Bool {
 pub fn Contents.add(edit self, upload: Upload) -> Bool {
   if @has(upload.sha256) { return false }
 
-  @by_hash.insert(upload.sha256, Content { size: upload.bytes.size })
+  @by_hash.insert(upload.sha256, Content {
+    size: upload.bytes.size,
+    fingerprint: upload.fingerprint,
+  })
+
   for index, chunk in upload.bytes.chunks(chunk_bytes) {
     @chunks.insert((upload.sha256, index), copy chunk)
   }

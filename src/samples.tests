@@ -15,3 +15,8 @@ pub fn Page.entry(self) -> Entry {
 pub fn manifest_json(pages: [Page]) -> Text {
   json.object().put("files", pages.map(page => page.entry())).finish()
 }
+
+// Text that shares no word with any other subject's.
+pub fn prose(subject: Str, words: Size = 60) -> Text {
+  List.filled_by(words, i => "{subject}{i} ").join("")
+}

@@ -1,0 +1,25 @@
+import ./samples { prose }
+
+test "markup, the theme, case and punctuation make no difference" {
+  page = """
+    <!doctype html><script>var a = b + c</script><nav><nav>up</nav> home next</nav>
+    <h1>Solve</h1><p>a <b>linear</b>&nbsp; system, quickly.<footer>built with a tool</footer>
+    """
+  plain = Fingerprint.of("solve a linear system quickly")
+  expect plain.passages.size == 3 and Fingerprint.of(page) == plain
+}
+
+test "a part of a text has the whole's passages, as far as the whole's sample goes" {
+  (whole, part) =
+    (Fingerprint.of(prose("a", 500) + prose("b", 500)), Fingerprint.of(prose("a", 500)))
+  known = part.passages.filter(hash => hash <= whole.ceiling())
+  expect known.size > 40 and known.all(hash => whole.passages.has(hash))
+  expect not Fingerprint.of(prose("c", 500)).passages.any(hash => whole.passages.has(hash))
+}
+
+test "any bytes give a small sorted sample" (bytes: List<u8>, is_markup: Bool) {
+  sample = Fingerprint.of(concat([if is_markup { "<" } else { "" }, bytes]))
+  expect sample.passages.size <= max_passages and sample.passages.is_sorted()
+}
+
+expect Fingerprint.of(each("", "two words", "a picture\u{0} with some words")).passages == []
