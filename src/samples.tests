@@ -2,7 +2,9 @@
 import codec
 import json
 import sha256
+import ./fingerprint { Fingerprint }
 import ./manifest { Entry, Manifest, Topic }
+import ./page_index { PageIndex }
 
 pub data Page { path: Text, text: Text, topics: List<Topic> = [] }
 
@@ -19,4 +21,13 @@ pub fn manifest_json(pages: [Page]) -> Text {
 // Text that shares no word with any other subject's.
 pub fn prose(subject: Str, words: Size = 60) -> Text {
   List.filled_by(words, i => "{subject}{i} ").join("")
+}
+
+pub fn index_of(pages: [Page]) -> PageIndex {
+  PageIndex.of(pages.map(page => page_index.Page {
+    path: page.path,
+    sha256: page.entry().sha256,
+    topics: page.topics,
+    fingerprint: Fingerprint.of(page.text),
+  }))
 }

@@ -1,0 +1,88 @@
+// One release's pages, indexed by everything that can link a page to another release's.
+import ./fingerprint { Fingerprint }
+import ./manifest { Topic }
+
+pub data Page { path: Text, sha256: Text, topics: List<Topic>, fingerprint: Fingerprint }
+
+// The index leaves out what's common, such as a sidebar's text, since that tells no pages apart.
+// That also bounds the candidates for each page, so linking takes about linear time.
+const max_sharers = 20
+
+fn is_common(sharers: Int, page_count: Int) -> Bool {
+  sharers > max_sharers or (sharers >= 3 and sharers * 2 > page_count)
+}
+
+// A page's position in `pages` is its id in the other fields.
+pub type PageIndex {
+  pub readonly pages: List<Page>,
+  pub readonly own_passages: List<List<u32>>,  // each page's passages that aren't common, in order
+  ids: Map<Text, Int>,
+  by_bytes: Map<Text, List<Int>>,
+  by_topic: Map<Text, List<Int>>,
+  by_name: Map<Text, List<Int>>,
+
+  // A passage's hash in the high half and a page's id in the low half, sorted. A large release has
+  // millions, which would take ten times the memory in a Map.
+  postings: List<u64>,
+}
+
+pub fn PageIndex.of(take pages: List<Page>) -> PageIndex {
+  var ids = Map<Text, Int>(), by_name = Map<Text, List<Int>>()
+  var by_bytes = Map<Text, List<Int>>(), by_topic = Map<Text, List<Int>>()
+  for id, page in pages {
+    ids[page.path] = id
+    by_name.get_or_insert(file_name(page.path), []).push(id)
+    by_bytes.get_or_insert(page.sha256, []).push(id)
+    for topic in page.topics { by_topic.get_or_insert(topic, []).push(id) }
+  }
+
+  with_topics = pages.count(page => not page.topics.is_empty())
+  by_topic.retain((_, sharers) => not is_common(sharers.size, with_topics))
+  by_bytes.retain((_, sharers) => sharers.size <= max_sharers)
+
+  postings = uncommon_postings(pages)
+  var own_passages = List.filled(pages.size, List<u32>())
+  for posting in postings { own_passages[id_in(posting)].push(passage_in(posting)) }
+
+  PageIndex { pages, own_passages, ids, by_bytes, by_topic, by_name, postings }
+}
+
+fn uncommon_postings(pages: [Page]) -> List<u64> {
+  var all = List<u64>(), uncommon = List<u64>()
+  for id, page in pages {
+    for passage in page.fingerprint.passages { all.push((u64(passage) << 32) | u64(id)) }
+  }
+
+  all.sort()
+  with_text = pages.count(page => not page.fingerprint.passages.is_empty())
+  for sharers in all.chunks_by(posting => passage_in(posting)) {
+    if not is_common(sharers.size, with_text) { uncommon.extend(sharers) }
+  }
+
+  uncommon
+}
+
+fn passage_in(posting: u64) -> u32 { u32(posting >> 32) }
+fn id_in(posting: u64) -> Int { Int(posting & 0xffff_ffff) }
+
+pub fn file_name(path: Str) -> Str { path.cut_last('/').1 else path }
+
+pub fn PageIndex.id_at(self, path: Str) -> Int? { @ids.get(path) }
+pub fn PageIndex.with_bytes(self, sha256: Str) -> List<Int> { @by_bytes.get(sha256) else [] }
+pub fn PageIndex.with_topic(self, topic: Str) -> List<Int> { @by_topic.get(topic) else [] }
+
+// The page with this file name in any folder, if there's just one.
+pub fn PageIndex.only_named(self, name: Str) -> Int? {
+  [id] = try @by_name.get(name) else return none
+  id
+}
+
+pub fn PageIndex.with_passage(self, passage: u32) -> List<Int> {
+  var at = @postings.partition_point(posting => passage_in(posting) < passage), ids = List<Int>()
+  while @postings.get(at) is some(posting) and passage_in(posting) == passage {
+    ids.push(id_in(posting))
+    at += 1
+  }
+
+  ids
+}
