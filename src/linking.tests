@@ -1,0 +1,93 @@
+import ./samples { index_of, Page, page, prose }
+
+// The stored links as "from>to", with a ? after a doubtful one.
+fn links(before: [Page], after: [Page]) -> Text {
+  infer_links(index_of(before), index_of(after)).by_path
+    .map((path, link) => "{path}>{link.path}{if link.is_doubtful { "?" } else { "" }}")
+    .join(" ")
+}
+
+const a = prose("a")
+const b = prose("b")
+const c = prose("c")
+
+test "a page that stays at its path needs no link, unless it was wholly rewritten" {
+  expect links([page("p", a)], [page("p", each(a, a + b))]) == ""
+  expect links([page("p", a, ["t"])], [page("p", b, ["t"])]) == ""
+  expect links([page("p.png", "\u{0}1")], [page("p.png", "\u{0}2")]) == ""
+  expect links([page("p", a)], [page("p", b)]) == "p>p?"
+}
+
+test "a rename is found by bytes, by topics or by text, and doubtfully by name alone" {
+  expect links([page("p", "\u{0}")], [page("q", "\u{0}"), page("r", c)]) == "p>q"
+  expect links([page("p", a, ["t"])], [page("q", b, ["t"]), page("r", c)]) == "p>q"
+  expect links([page("p", a)], [page("q", "{a} and more"), page("r", c)]) == "p>q"
+  expect links([page("x/p", a)], [page("y/p", b)]) == "x/p>y/p?"
+  expect links([page("p", a, ["t"])], [page("q", b, ["u"])]) == ""
+}
+
+test "a page that splits goes to its largest part, and each part comes from it" {
+  whole = [page("p", a + b + c, ["a", "b", "c"])]
+  uneven = [page("q", a, ["a"]), page("r", b + c + "more", ["b", "c"])]
+  expect links(whole, uneven).starts_with("p>r")
+  expect links(uneven, whole) == "q>p r>p"
+  expect links([page("p", a + b)], [page("q", a), page("r", b)]) is "p>q?" | "p>r?"
+}
+
+test "a page that splits into many small parts isn't taken to be removed" {
+  parts = List.filled_by(10, i => page("q{i}", prose("part{i}x", 300)))
+  expect links([page("p", parts.map(part => part.text).join(""))], parts).starts_with("p>q")
+}
+
+test "a page that's merged into a much longer one is found there" {
+  long = prose("long", 600)
+  expect links([page("p", prose("a", 100)), page("q", long)], [page("q", long + prose("a", 100))])
+    == "p>q"
+}
+
+test "a page is followed when its path is reused" {
+  expect links([page("p", a), page("q", b)], [page("p", b), page("q", a)]) == "p>q? q>p?"
+  expect links([page("p", a, ["t"])], [page("p", "moved"), page("q", b, ["t"])]) == "p>q?"
+}
+
+test "a removed page isn't linked by a sidebar, or to a sibling that was always like it" {
+  sidebar = prose("sidebar", 200)
+  before = ["p", "q", "r", "s"].map(name => page(name, sidebar + prose(name)))
+  expect links(before, ["q", "r", "s", "new"].map(name => page(name, sidebar + prose(name)))) == ""
+
+  sibling = page("cos", a + "cosine", ["cos", "usage"])
+  expect links([page("sin", a + "sine", ["sin", "usage"]), sibling], [sibling]) == ""
+}
+
+test "a tie is doubtful, and goes to the first path in any order" {
+  (q, r) = (page("q", a), page("r", a))
+  expect links([page("p", a)], each([q, r], [r, q])) == "p>q?"
+}
+
+type Few = Int where 0 <= it <= 5
+data Sketch { path: Few, subjects: List<Few>, topics: List<Few> }
+
+fn pages_of(sketches: [Sketch]) -> List<Page> {
+  Map
+    .of(sketches, it => (it.path, it))
+    .map(
+      (path, it) => page(
+        "d{path % 2}/p{path / 2}",
+        it.subjects.map(subject => prose("s{subject}x", 50)).join(""),
+        Set.of(it.topics).keys().map(topic => "t{topic}"),
+      )
+    )
+}
+
+test "any link joins two real pages, with percentages in range" (
+  xs: List<Sketch>,
+  ys: List<Sketch>,
+) {
+  (from, to) = (index_of(pages_of(xs)), index_of(pages_of(ys)))
+  for path, link in infer_links(from, to).by_path {
+    expect from.id_at(path) is not none and to.id_at(link.path) is not none
+    expect 0 <= link.evidence.topics_percent <= 100 and 0 <= link.evidence.text_percent <= 100
+  }
+
+  expect infer_links(from, from).by_path.is_empty()
+}
