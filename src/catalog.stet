@@ -1,7 +1,10 @@
-// The published releases, in order.
+// The published releases, in order, and the links between neighbors.
 import error
 import server/store
+import ./fingerprint { Fingerprint }
+import ./linking { Evidence, Link, Links }
 import ./manifest { Manifest }
+import ./page_index { Page, PageIndex }
 import ./version
 
 pub data Release { name: Text, manifest: Frozen<Manifest>, published_at: Moment }
@@ -16,6 +19,9 @@ pub ReleaseIndexes is store.Indexes<Text, Release> {
 
 pub type Catalog {
   pub releases: store.Table<Text, Release, store.InMemory, ReleaseIndexes> = store.Table(),
+
+  // By (from, to), with a row for each direction between each two neighbors.
+  pub links: store.Table<(Text, Text), Frozen<Links>> = store.Table(),
 }
 
 pub Catalog is store.Tables
@@ -39,4 +45,79 @@ pub fn Catalog.check_unpublished(self, name: Str) {
   if @releases.find(it => it.order, version.parse_or_fail(name).sort_key) is not none {
     fail error.conflict("that version is already published", code: "published")
   }
+}
+
+// The releases just before and just after this name, whether or not it's published.
+pub data Neighbors { earlier: Text?, later: Text? }
+
+pub fn Catalog.neighbors(self, name: Str) -> Neighbors {
+  key = version.parse_or_fail(name).sort_key
+  Neighbors {
+    earlier: @releases.all_by(it => it.order).before(key).reversed().limit(1).keys().first(),
+    later: @releases.all_by(it => it.order).after(key).limit(1).keys().first(),
+  }
+}
+
+pub fn Neighbors.names(self) -> List<Text> { [@earlier, @later].filter_map(name => name) }
+
+// The links that a new release needs, which are only right while it has these neighbors.
+pub data NewLinks { neighbors: Neighbors, rows: Map<(Text, Text), Frozen<Links>> }
+
+// This is the slow part of publishing, so it's done before the change. `fingerprint_of` is given a
+// file's hash.
+pub fn Catalog.link_to_neighbors(
+  self,
+  name: Str,
+  manifest: Manifest,
+  fingerprint_of: fn(Str) -> Fingerprint,
+) -> NewLinks {
+  (neighbors, ours) = (@neighbors(name), index_pages(manifest, fingerprint_of))
+  var rows = Map<(Text, Text), Frozen<Links>>()
+  for neighbor in neighbors.names() {
+    theirs = index_pages(@release(neighbor).manifest, fingerprint_of)
+    rows[(neighbor, name)] = Frozen.of(linking.infer_links(theirs, ours))
+    rows[(name, neighbor)] = Frozen.of(linking.infer_links(ours, theirs))
+  }
+
+  NewLinks { neighbors, rows }
+}
+
+fn index_pages(manifest: Manifest, fingerprint_of: fn(Str) -> Fingerprint) -> PageIndex {
+  PageIndex.of(manifest.files.map((path, file) => {
+    Page {
+      path,
+      sha256: file.sha256,
+      topics: file.topics,
+      fingerprint: fingerprint_of(file.sha256),
+    }
+  }))
+}
+
+pub fn Catalog.add(edit self, release: Release, new: NewLinks) {
+  @check_unpublished(release.name)
+  if @neighbors(release.name) != new.neighbors {
+    fail error.conflict(
+      "a neighboring release was just published, so try again",
+      code: "new_neighbor",
+    )
+  }
+
+  if new.neighbors is Neighbors { earlier: some(earlier), later: some(later) } {
+    @links.remove((earlier, later))
+    @links.remove((later, earlier))
+  }
+
+  for pair, links in new.rows { @links.insert(pair, links) }
+  @releases.insert(release.name, release)
+}
+
+pub fn Catalog.links_between(self, from: Str, to: Str) -> Frozen<Links> {
+  @links.get((from, to)) else panic("neighboring releases are linked")
+}
+
+// Where a page of `from` went in its neighbor `to`, or none if it seems to be gone.
+pub fn Catalog.inferred_link(self, from: Str, path: Str, to: Release) -> Link? {
+  if @links_between(from, to.name).by_path.get(path) is some(link) { return link }
+  if not to.manifest.has(path) { return none }
+  Link { path, is_doubtful: false, evidence: Evidence { same_path: true } }
 }

@@ -49,6 +49,10 @@ pub fn Contents.add(edit self, upload: Upload) -> Bool {
   true
 }
 
+pub fn Contents.fingerprint(self, hash: Str) -> Fingerprint {
+  @by_hash.get(hash)?.fingerprint else panic("only stored contents are compared")
+}
+
 pub fn Contents.bytes(self, hash: Str) -> List<u8> {
   size = @by_hash.get(hash)?.size else panic("only stored contents are read")
   var bytes = List<u8>()

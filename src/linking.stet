@@ -16,7 +16,7 @@ pub data Evidence is Json {
 pub data Link { path: Text, is_doubtful: Bool, evidence: Evidence }
 
 // The links by the path that they start from. Most pages surely stay where they are, so those are
-// left out.
+// left out, and `Catalog.inferred_link` fills them in.
 pub data Links { by_path: Map<Text, Link> }
 
 const min_passages = 3      // Fewer may be shared by chance.

@@ -3,12 +3,12 @@ import error
 import json { Json }
 import server/http { Request, Response }
 import server/verbs { Verbs }
-import ./catalog { Release }
+import ./catalog { NewLinks, Release }
 import ./roles { Maintainer }
 import ./state { database, Draft, State }
 
 pub fn add_routes(edit router: http.Router<Text>) {
-  router.with(http.Options { cpu: 10s, memory: 1 << 30 }, group => {
+  router.with(http.Options { cpu: 60s, time_limit: 5m, memory: 2 << 30 }, group => {
     group.write("POST /drafts/:name/publish", publish_draft)
   })
 }
@@ -17,21 +17,34 @@ pub fn add_routes(edit router: http.Router<Text>) {
 data Approval is Json { revision: Text }
 
 fn publish_draft(by: Maintainer, request: Request, name: Str, approval: Approval) -> Response {
+  // A repeat under an idempotency key has to reach the write, though its draft is gone by then.
+  links = database.read(request, state => {
+    if not state.drafts.has(name) { return none }
+    some(link_draft(state, name, approved_draft(state, name, approval)))
+  })
+
   database.write(request, by, (state, tx) => {
-    draft = complete_draft(state, name)
-    if draft.revision != approval.revision {
-      fail error.conflict("the draft has been replaced", code: "wrong_revision")
-    }
-
+    draft = approved_draft(state, name, approval)
     state.drafts.remove(name)
-    state.catalog.releases.insert(name, Release {
-      name,
-      manifest: draft.manifest,
-      published_at: tx.now,
-    })
-
+    state.catalog.add(
+      Release { name, manifest: draft.manifest, published_at: tx.now },
+      error.found(links),
+    )
     http.empty(204)
   })
+}
+
+fn approved_draft(state: State, name: Str, approval: Approval) -> Draft {
+  draft = complete_draft(state, name)
+  if draft.revision != approval.revision {
+    fail error.conflict("the draft has been replaced", code: "wrong_revision")
+  }
+
+  draft
+}
+
+fn link_draft(state: State, name: Str, draft: Draft) -> NewLinks {
+  state.catalog.link_to_neighbors(name, draft.manifest, hash => state.contents.fingerprint(hash))
 }
 
 fn complete_draft(state: State, name: Str) -> Draft {

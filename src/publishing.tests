@@ -52,3 +52,12 @@ test "when a draft is replaced as it's published, readers get the reviewed bytes
     }
   })
 }
+
+test "a repeat of a publication under the same idempotency key gets the same answer" {
+  with_server(() => {
+    revision = upload(owner(), "1", [page("a", "a")])
+    olga = owner().with_header("idempotency-key", "k")
+    for _ in 0..2 { expect approve(olga, "1", revision).status() == 204 }
+    expect approve(owner(), "1", revision).status() == 404
+  })
+}

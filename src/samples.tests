@@ -2,6 +2,7 @@
 import codec
 import json
 import sha256
+import ./catalog { Catalog, Release }
 import ./fingerprint { Fingerprint }
 import ./manifest { Entry, Manifest, Topic }
 import ./page_index { PageIndex }
@@ -30,4 +31,21 @@ pub fn index_of(pages: [Page]) -> PageIndex {
     topics: page.topics,
     fingerprint: Fingerprint.of(page.text),
   }))
+}
+
+// Publishes these releases, in the order given.
+pub fn catalog_of(releases: [(Text, List<Page>)]) -> Catalog {
+  var catalog = Catalog {}, fingerprints = Map<Text, Fingerprint>()
+  for (name, pages) in releases {
+    for page in pages {
+      fingerprints[page.entry().sha256] = Fingerprint.of(page.text)
+    }
+
+    manifest = Frozen.of(Manifest.of(pages.map(page => page.entry())))
+    links =
+      catalog.link_to_neighbors(name, manifest, hash => fingerprints.get(hash) else panic("known"))
+    catalog.add(Release { name, manifest, published_at: Moment.epoch() }, links)
+  }
+
+  catalog
 }

@@ -26,7 +26,7 @@ pub State is saved_state.Stored {
   fn rules(before: State, after: State, edit tx: Tx) {
     // A new table won't compile until it's listed here. Give it a rule, or write `name: _`.
     State { catalog, contents, drafts } = after
-    Catalog { releases } = catalog
+    Catalog { releases, links } = catalog
     is_volunteer = tx.role >= roles.volunteer
     is_maintainer = tx.role >= roles.maintainer
 
@@ -41,6 +41,7 @@ pub State is saved_state.Stored {
     tx.guard_rule("a published release has all of its files", is_whole)
 
     by_maintainer = releases.all_changes(before.catalog.releases, (_, _, _) => is_maintainer)
+      and links.all_changes(before.catalog.links, (_, _, _) => is_maintainer)
     tx.guard_rule("only a maintainer publishes", by_maintainer)
 
     tx.guard_rule("stored bytes never change", contents.keeps_all_of(before.contents))
