@@ -7,14 +7,14 @@ import ./manifest { Manifest }
 import ./page_index { Page, PageIndex }
 import ./version
 
+// One file of one release.
+pub data Place { release: Text, path: Text }
+
 pub data Release { name: Text, manifest: Frozen<Manifest>, published_at: Moment }
 pub data ReleaseIndexes { order: store.Index<Text> }
 
 pub ReleaseIndexes is store.Indexes<Text, Release> {
-  fn add_keys(edit self, name: Text, _release: Release) {
-    parsed = version.parse(name) else panic("a release's name was checked as it was uploaded")
-    @order.add_unique(parsed.sort_key)
-  }
+  fn add_keys(edit self, name: Text, _release: Release) { @order.add_unique(sort_key(name)) }
 }
 
 pub type Catalog {
@@ -40,6 +40,23 @@ pub fn Catalog.release(self, name: Str) -> Release {
   @releases.get(name) else fail error.new(404, "there's no such release", code: "no_release")
 }
 
+pub fn is_earlier(name: Str, other: Str) -> Bool { sort_key(name) < sort_key(other) }
+
+fn sort_key(name: Str) -> Text {
+  version.parse(name)?.sort_key else panic("a release's name was checked as it was uploaded")
+}
+
+// The releases that are passed on the way from one to another, without those two.
+pub fn Catalog.between(self, from: Str, to: Str) -> List<Release> {
+  (from_key, to_key) = (sort_key(from), sort_key(to))
+  all = @releases.all_by(it => it.order)
+  if from_key < to_key {
+    all.after(from_key).before(to_key).values()
+  } else {
+    all.after(to_key).before(from_key).reversed().values()
+  }
+}
+
 // Fails if the name is invalid, or if that version is published under any spelling.
 pub fn Catalog.check_unpublished(self, name: Str) {
   if @releases.find(it => it.order, version.parse_or_fail(name).sort_key) is not none {
@@ -51,7 +68,7 @@ pub fn Catalog.check_unpublished(self, name: Str) {
 pub data Neighbors { earlier: Text?, later: Text? }
 
 pub fn Catalog.neighbors(self, name: Str) -> Neighbors {
-  key = version.parse_or_fail(name).sort_key
+  key = sort_key(name)
   Neighbors {
     earlier: @releases.all_by(it => it.order).before(key).reversed().limit(1).keys().first(),
     later: @releases.all_by(it => it.order).after(key).limit(1).keys().first(),

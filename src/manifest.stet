@@ -52,3 +52,24 @@ pub fn Manifest.has(self, path: Str) -> Bool { @files.has(path) }
 pub fn Manifest.entries(self) -> List<Entry> {
   @files.map((path, file) => Entry { path, sha256: file.sha256, topics: file.topics })
 }
+
+pub fn Manifest.defines(self, path: Str, topic: Topic) -> Bool {
+  @files.get(path) is some(file) and file.topics.has(topic)
+}
+
+pub spec fn Manifest.has_topic(self, topic: Topic) -> Bool {
+  any _, file in @files { file.topics.has(topic) }
+}
+
+// The files that define a topic, in the order of their paths.
+pub fn Manifest.definers(self, topic: Topic) -> List<Text> {
+  claim every path in result { @defines(path, topic) }
+  claim result.is_empty() == not @has_topic(topic)
+
+  var paths = List<Text>()
+  for path, file in @files {
+    if file.topics.has(topic) { paths.push(path) }
+  }
+
+  paths
+}
