@@ -1,14 +1,15 @@
 // The published releases, in order, and the links between neighbors.
 import error
+import json { Json }
 import server/store
 import ./fingerprint { Fingerprint }
 import ./linking { Evidence, Link, Links }
-import ./manifest { Manifest }
+import ./manifest { File, Manifest }
 import ./page_index { Page, PageIndex }
 import ./version
 
 // One file of one release.
-pub data Place { release: Text, path: Text }
+pub data Place is Json { release: Text, path: Text }
 
 pub data Release { name: Text, manifest: Frozen<Manifest>, published_at: Moment }
 pub data ReleaseIndexes { order: store.Index<Text> }
@@ -36,9 +37,32 @@ pub fn Catalog.latest(self) -> Release? {
     else releases.last()
 }
 
-pub fn Catalog.release(self, name: Str) -> Release {
-  @releases.get(name) else fail error.new(404, "there's no such release", code: "no_release")
+pub fn Catalog.release(self, name: Str) -> Release { @releases.get(name) else fail no_release() }
+
+pub fn Catalog.release_or_latest(self, name: Str) -> Release {
+  if name == "latest" { @latest() else fail no_release() } else { @release(name) }
 }
+
+pub fn Release.file(self, path: Str) -> File { @manifest.files.get(path) else fail no_file() }
+
+// Fails unless that's a published file.
+pub fn Catalog.place(self, name: Str, path: Str) -> Place {
+  _ = @release(name).file(path)
+  Place { release: name, path }
+}
+
+// This path in the last release that has it, of those up to `up_to`.
+pub fn Catalog.last_place_of(self, path: Str, up_to: Str) -> Place {
+  releases = @releases.all_by(it => it.order).through(sort_key(up_to)).values()
+  release = releases.last_where(release => release.manifest.has(path)) else fail no_file()
+  Place { release: release.name, path }
+}
+
+fn no_release() -> error.Error {
+  error.new(404, "there's no such release", code: "no_release")
+}
+
+fn no_file() -> error.Error { error.new(404, "there's no such file", code: "no_file") }
 
 pub fn is_earlier(name: Str, other: Str) -> Bool { sort_key(name) < sort_key(other) }
 

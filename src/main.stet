@@ -10,6 +10,7 @@ import server/members
 import server/saved_state
 import server/saved_state_disk
 import ./accounts
+import ./counterparts
 import ./publishing
 import ./reading
 import ./roles
@@ -24,6 +25,7 @@ fn add_routes(edit router: http.Router<Text>) {
   uploads.add_routes(edit router)
   publishing.add_routes(edit router)
   reading.add_routes(edit router)
+  counterparts.add_routes(edit router)
   router.health("/healthz", () => true)
 }
 

@@ -73,3 +73,8 @@ pub fn Manifest.definers(self, topic: Topic) -> List<Text> {
 
   paths
 }
+
+// A folder's address stands for its index.html, as on a static site.
+pub fn path_of(address: Str) -> Text {
+  if address == "" or address.ends_with("/") { "{address}index.html" } else { address }
+}

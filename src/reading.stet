@@ -1,5 +1,4 @@
 // The routes that anyone may read.
-import error
 import json { Json }
 import server/http { Anyone, Request, Response }
 import server/verbs { Verbs }
@@ -38,22 +37,13 @@ fn show_release(_: Anyone, request: Request, name: Str) -> Response {
 
 // An address that names a release is never redirected, whatever links and corrections say.
 fn send_file(_: Anyone, request: Request, name: Str, address: http.Rest) -> Response {
-  path = file_path(address.text)
+  path = manifest.path_of(address.text)
   (sha256, bytes) = database.read(request, state => {
-    file = state.catalog.release(name).manifest.files.get(path) else fail no_file()
+    file = state.catalog.release(name).file(path)
     (file.sha256, state.contents.bytes(file.sha256))
   })
 
   var response = file_responses.for_file(path, sha256, bytes)
   response.apply_conditions(request)
   response
-}
-
-// A folder's address stands for its index.html, as on a static site.
-fn file_path(address: Str) -> Text {
-  if address == "" or address.ends_with("/") { "{address}index.html" } else { address }
-}
-
-fn no_file() -> error.Error {
-  error.new(404, "that release has no such file", code: "no_file")
 }

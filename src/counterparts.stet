@@ -1,0 +1,104 @@
+// The routes that lead a reader from an old address to the same page in another release.
+import json { Json }
+import server/http { Anyone, Request, Response }
+import server/verbs { Verbs }
+import ./catalog { Catalog, Place, Release }
+import ./manifest { Topic }
+import ./state { database }
+import ./trail
+
+pub fn add_routes(edit router: http.Router<Text>) {
+  router.read("GET /counterpart/:name/*", show_counterpart)
+  router.read("GET /go/:name/*", go_to_counterpart)
+  router.read("GET /docs/latest/*", go_to_latest)
+}
+
+// `to` is a release's name, and is the latest if it's left out.
+data Wanted is http.Query { to: Text? = none, topic: Topic? = none }
+data WantedTopic is http.Query { topic: Topic? = none }
+
+type Status = found | removed | not_yet_added
+
+data Answer is Json {
+  status: Status,
+  release: Text,
+  path: Text?,
+  url: Text?,
+  defines_topic: Bool?,
+  missing_from: Text?,
+  last_seen: Place?,
+  doubtful: Bool,
+}
+
+fn show_counterpart(
+  _: Anyone,
+  request: Request,
+  name: Str,
+  address: http.Rest,
+  wanted: Wanted,
+) -> Answer {
+  database.read(request, state => {
+    start = state.catalog.place(name, manifest.path_of(address.text))
+    answer_for(
+      state.catalog,
+      start,
+      wanted.topic,
+      state.catalog.release_or_latest(wanted.to else "latest"),
+    )
+  })
+}
+
+fn go_to_counterpart(
+  by: Anyone,
+  request: Request,
+  name: Str,
+  address: http.Rest,
+  wanted: Wanted,
+) -> Response {
+  redirect(show_counterpart(by, request, name, address, wanted))
+}
+
+// An address under /docs/latest may be from when any release was the latest, so this starts from
+// the last one that had its path.
+fn go_to_latest(_: Anyone, request: Request, address: http.Rest, wanted: WantedTopic) -> Response {
+  answer = database.read(request, state => {
+    latest = state.catalog.release_or_latest("latest")
+    start = state.catalog.last_place_of(manifest.path_of(address.text), up_to: latest.name)
+    answer_for(state.catalog, start, wanted.topic, latest)
+  })
+
+  redirect(answer)
+}
+
+fn answer_for(known: Catalog, start: Place, topic: Topic?, target: Release) -> Answer {
+  found = trail.follow(known, start, topic, target)
+  path = found.move.path
+  gone: Status = if catalog.is_earlier(start.release, target.name) {
+    :removed
+  } else {
+    :not_yet_added
+  }
+
+  Answer {
+    status: if path is none { gone } else { :found },
+    release: target.name,
+    path,
+    url: path.map(it => "{url_of(target.name, it)}"),
+    defines_topic: topic.map(wanted => path is some(it) and target.manifest.defines(it, wanted)),
+    missing_from: found.missing_from,
+    last_seen: if path is none { found.last_seen } else { none },
+    doubtful: found.move.is_doubtful,
+  }
+}
+
+// The redirect is temporary, since a correction or a new release can change it.
+fn redirect(answer: Answer) -> Response {
+  response = match answer.path {
+    some(path) => http.redirect(url_of(answer.release, path), 302)
+    none => http.json(if answer.status is :removed { 410 } else { 404 }, json.encode(answer))
+  }
+
+  response.header("cache-control", "no-cache")
+}
+
+fn url_of(release: Str, path: Str) -> Href { Href.append_path("/docs/{release}", path) }
