@@ -1,7 +1,8 @@
-// The published releases, in order, and the links between neighbors.
+// The published releases, in order, with the links between neighbors and the corrections to those.
 import error
 import json { Json }
 import server/store
+import ./corrections { Corrections }
 import ./fingerprint { Fingerprint }
 import ./linking { Evidence, Link, Links }
 import ./manifest { File, Manifest }
@@ -23,6 +24,7 @@ pub type Catalog {
 
   // By (from, to), with a row for each direction between each two neighbors.
   pub links: store.Table<(Text, Text), Frozen<Links>> = store.Table(),
+  pub corrections: Corrections = store.Table(),
 }
 
 pub Catalog is store.Tables
@@ -62,7 +64,7 @@ fn no_release() -> error.Error {
   error.new(404, "there's no such release", code: "no_release")
 }
 
-fn no_file() -> error.Error { error.new(404, "there's no such file", code: "no_file") }
+pub fn no_file() -> error.Error { error.new(404, "there's no such file", code: "no_file") }
 
 pub fn is_earlier(name: Str, other: Str) -> Bool { sort_key(name) < sort_key(other) }
 

@@ -10,6 +10,7 @@ import server/members
 import server/saved_state
 import server/saved_state_disk
 import ./accounts
+import ./correcting
 import ./counterparts
 import ./publishing
 import ./reading
@@ -26,6 +27,7 @@ fn add_routes(edit router: http.Router<Text>) {
   publishing.add_routes(edit router)
   reading.add_routes(edit router)
   counterparts.add_routes(edit router)
+  correcting.add_routes(edit router)
   router.health("/healthz", () => true)
 }
 

@@ -3,6 +3,7 @@ import server/saved_state { Tx }
 import server/store
 import ./catalog { Catalog }
 import ./contents { Contents }
+import ./corrections { Correction, Key }
 import ./manifest { Manifest }
 import ./roles
 
@@ -19,6 +20,23 @@ pub State is store.Tables
 
 pub const database = saved_state.Database<State>.new()
 
+// A name belongs to a published release or to a draft, and never to both.
+fn State.manifest_of(self, name: Str) -> Frozen<Manifest>? {
+  @catalog.releases.get(name)?.manifest else @drafts.get(name)?.manifest
+}
+
+pub fn State.has_files_of(self, key: Key, correction: Correction) -> Bool {
+  (from, from_path, _, to) = key
+  (source, target) = (@manifest_of(from) else return false, @manifest_of(to) else return false)
+  source.has(from_path) and (if correction.path is some(path) { target.has(path) } else { true })
+}
+
+// The corrections that name a file which this draft no longer has.
+pub fn State.dangling_corrections(self, name: Str) -> List<Key> {
+  rows = @catalog.corrections.all_with_key(it => it.release, name).to_list()
+  rows.filter(((key, correction)) => not @has_files_of(key, correction)).map(((key, _)) => key)
+}
+
 pub State is saved_state.Stored {
   keeps_members = true
 
@@ -26,7 +44,7 @@ pub State is saved_state.Stored {
   fn rules(before: State, after: State, edit tx: Tx) {
     // A new table won't compile until it's listed here. Give it a rule, or write `name: _`.
     State { catalog, contents, drafts } = after
-    Catalog { releases, links } = catalog
+    Catalog { releases, links, corrections } = catalog
     is_volunteer = tx.role >= roles.volunteer
     is_maintainer = tx.role >= roles.maintainer
 
@@ -43,6 +61,18 @@ pub State is saved_state.Stored {
     by_maintainer = releases.all_changes(before.catalog.releases, (_, _, _) => is_maintainer)
       and links.all_changes(before.catalog.links, (_, _, _) => is_maintainer)
     tx.guard_rule("only a maintainer publishes", by_maintainer)
+
+    maintainer_corrects =
+      corrections.all_changes(before.catalog.corrections, (_, _, _) => is_maintainer)
+    tx.guard_rule("only a maintainer makes or removes a correction", maintainer_corrects)
+
+    names_files = corrections.all_changes(before.catalog.corrections, (key, _, new) => {
+      if new is some(correction) { after.has_files_of(key, correction) } else { true }
+    })
+
+    keeps_files =
+      drafts.all_changes(before.drafts, (name, _, _) => after.dangling_corrections(name).is_empty())
+    tx.guard_rule("a correction names real files", names_files and keeps_files)
 
     tx.guard_rule("stored bytes never change", contents.keeps_all_of(before.contents))
 

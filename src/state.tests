@@ -16,11 +16,18 @@ fn add_release(edit state: State, name: Str, manifest: Frozen<Manifest>) {
   state.catalog.releases.put(name, Release { name, manifest, published_at: Moment.epoch() })
 }
 
+fn correct(edit state: State, to: Str, path: Text?) {
+  correction = Correction { path, made_by: "mia", made_at: Moment.epoch() }
+  state.catalog.corrections.put(("1", "a", "", to), correction)
+}
+
 fn sample_state() -> State {
   var state = State {}
   _ = state.contents.add(Upload.of("text"))
   add_release(edit state, "1", sample_manifest())
+  state.drafts.put("2", draft_by("val"))
   state.drafts.put("3", draft_by("val"))
+  correct(edit state, "3", "a")
   state
 }
 
@@ -34,9 +41,9 @@ fn is_allowed(user_id: Str, role: Int, make_edit: fn(edit State)) -> Bool {
 }
 
 test "only its uploader or a maintainer changes a draft" {
-  expect is_allowed("val", roles.volunteer, state => state.drafts.remove("3"))
-  expect is_allowed("mia", roles.maintainer, state => state.drafts.remove("3"))
-  expect not is_allowed("vic", roles.volunteer, state => state.drafts.remove("3"))
+  expect is_allowed("val", roles.volunteer, state => state.drafts.remove("2"))
+  expect is_allowed("mia", roles.maintainer, state => state.drafts.remove("2"))
+  expect not is_allowed("vic", roles.volunteer, state => state.drafts.remove("2"))
   expect not is_allowed("rae", 0, state => state.drafts.put("4", draft_by("rae")))
 }
 
@@ -60,4 +67,20 @@ test "only a maintainer publishes, and only a release that has all of its files"
   expect is_allowed("mia", roles.maintainer, state => add_release(edit state, "4", whole))
   expect not is_allowed("val", roles.volunteer, state => add_release(edit state, "4", whole))
   expect not is_allowed("mia", roles.maintainer, state => add_release(edit state, "4", partial))
+}
+
+test "only a maintainer makes or removes a correction" {
+  expect is_allowed("mia", roles.maintainer, state => correct(edit state, "2", "a"))
+  expect not is_allowed("val", roles.volunteer, state => correct(edit state, "2", "a"))
+  expect not is_allowed(
+    "val",
+    roles.volunteer,
+    state => state.catalog.corrections.remove(("1", "a", "", "3")),
+  )
+}
+
+test "a correction names real files" {
+  expect not is_allowed("mia", roles.maintainer, state => correct(edit state, "2", "b"))
+  expect not is_allowed("mia", roles.maintainer, state => correct(edit state, "9", none))
+  expect not is_allowed("mia", roles.maintainer, state => state.drafts.remove("3"))
 }

@@ -53,6 +53,7 @@ fn put_draft(by: Volunteer, request: Request, name: Str, new: NewDraft) -> Respo
 
     uploader = state.drafts.get(name)?.uploader else tx.user_id
     state.drafts.put(name, Draft { manifest, uploader, revision: tx.new_id() })
+    drop_dangling_corrections(edit state, tx, name)
     http.json_of(if is_new { 201 } else { 200 }, status_of(state, name))
   })
 }
@@ -82,6 +83,7 @@ fn discard_draft(by: Volunteer, request: Request, name: Str) -> Response {
   database.write(request, by.caller, (state, tx) => {
     check_may_change(state, tx, name)
     state.drafts.remove(name)
+    drop_dangling_corrections(edit state, tx, name)
     http.empty(204)
   })
 }
@@ -97,4 +99,15 @@ fn check_may_change(state: State, tx: Tx, name: Str) {
   draft = error.found(state.drafts.get(name))
   if tx.role >= roles.maintainer { return }
   if draft.uploader != tx.user_id { fail error.forbidden("this is another volunteer's draft") }
+}
+
+// A volunteer mustn't undo a maintainer's work by changing a draft.
+fn drop_dangling_corrections(edit state: State, tx: Tx, name: Str) {
+  for key in state.dangling_corrections(name) {
+    if tx.role < roles.maintainer {
+      fail error.conflict("a correction needs a file of this draft", code: "has_corrections")
+    }
+
+    state.catalog.corrections.remove(key)
+  }
 }

@@ -1,0 +1,51 @@
+import server/scenarios { anonymous }
+import ./samples { manifest_json, page }
+import ./scenes { member, owner, publish, upload, with_server }
+
+with scenarios
+
+test "only a maintainer makes, lists and withdraws corrections, and only between real files" {
+  with_server(() => {
+    (mia, val) = (member("mia", "maintainer"), member("val", "volunteer"))
+    publish(mia, "1", [page("p", "p")])
+    publish(mia, "2", [page("q", "q")])
+    expect anonymous().put("/corrections/1/p?to=2", `{"path":"q"}`).status() == 401
+    expect val.put("/corrections/1/p?to=2", `{"path":"q"}`).status() == 403
+    expect mia.put("/corrections/1/p?to=2", `{"path":"p"}`).status() == 404
+    expect mia.put("/corrections/1/q?to=2", `{"path":"q"}`).status() == 404
+    expect mia.put("/corrections/1/p?to=3", `{"path":null}`).status() == 404
+    expect mia.put("/corrections/1/p?to=1", `{"path":"p"}`).status() == 400
+    expect mia.put("/corrections/1/p?to=2", `{}`).status() == 400
+    expect mia.put("/corrections/1/p?to=2&topic=", `{"path":"q"}`).status() == 400
+
+    expect mia.put("/corrections/1/p?to=2", `{"path":"q"}`).status() == 204
+    expect mia.put("/corrections/1/p?to=2&topic=t", `{"path":null}`).status() == 204
+    first = mia.get("/corrections?limit=1")
+    expect first.text_at("corrections.0.to_path") == "q"
+      and first.text_at("corrections.0.made_by") == "mia"
+    expect mia.get("/corrections?cursor={first.text_at("next")}").text_at("corrections.0.topic")
+      == "t"
+
+    expect val.delete("/corrections/1/p?to=2").status() == 403
+    expect mia.delete("/corrections/1/p?to=2").status() == 204
+    expect mia.delete("/corrections/1/p?to=2").status() == 404
+  })
+}
+
+test "a volunteer can't undo a correction by replacing or discarding a draft" {
+  with_server(() => {
+    (olga, val) = (owner(), member("val", "volunteer"))
+    publish(olga, "1", [page("p", "p")])
+    _ = upload(val, "2", [page("q", "q")])
+    expect olga.put("/corrections/1/p?to=2", `{"path":"q"}`).status() == 204
+
+    expect val.put("/drafts/2", manifest_json([page("q", "q"), page("r", "r")])).status() == 200
+    expect val.put("/drafts/2", manifest_json([page("r", "r")])).text_at("error")
+      == "has_corrections"
+    expect val.delete("/drafts/2").text_at("error") == "has_corrections"
+    expect olga.get("/corrections").int_at("corrections.size") == 1
+
+    expect olga.put("/drafts/2", manifest_json([page("r", "r")])).status() == 200
+    expect olga.get("/corrections").int_at("corrections.size") == 0
+  })
+}

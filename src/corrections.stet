@@ -1,0 +1,30 @@
+// What maintainers have said about where pages went. Corrections are kept apart from the inferred
+// links, so they outlast those when a release is published between two others.
+import server/store
+
+// The release and the path that it starts from, its topic, and the release that it leads to. The
+// topic is `whole_page` if it's about the page itself. The two releases needn't be neighbors.
+pub type Key = (Text, Text, Text, Text)
+
+pub const whole_page = ""
+
+// It has no path if the page has no counterpart in that release.
+pub data Correction { path: Text?, made_by: Text, made_at: Moment }
+
+pub data CorrectionIndexes {
+  release: store.Index<Text>,  // at either end
+
+  // The release and the path that a whole page goes to, and the release that it comes from.
+  target: store.Index<(Text, Text, Text)>,
+}
+
+pub CorrectionIndexes is store.Indexes<Key, Correction> {
+  fn add_keys(edit self, key: Key, correction: Correction) {
+    (from, _, topic, to) = key
+    @release.add(from)
+    @release.add(to)
+    if topic == whole_page and correction.path is some(path) { @target.add((to, path, from)) }
+  }
+}
+
+pub type Corrections = store.Table<Key, Correction, store.InMemory, CorrectionIndexes>
