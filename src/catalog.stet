@@ -2,7 +2,7 @@
 import error
 import json { Json }
 import server/store
-import ./corrections { Corrections }
+import ./corrections { Correction, Corrections }
 import ./fingerprint { Fingerprint }
 import ./linking { Evidence, Link, Links }
 import ./manifest { File, Manifest }
@@ -163,4 +163,20 @@ pub fn Catalog.inferred_link(self, from: Str, path: Str, to: Release) -> Link? {
   if @links_between(from, to.name).by_path.get(path) is some(link) { return link }
   if not to.manifest.has(path) { return none }
   Link { path, is_doubtful: false, evidence: Evidence { same_path: true } }
+}
+
+pub fn Catalog.correction(self, from: Place, topic: Str, to: Str) -> Correction? {
+  @corrections.get((from.release, from.path, topic, to))
+}
+
+// The pages of `release` that maintainers have led to this place.
+pub fn Catalog.corrected_sources(self, place: Place, release: Str) -> List<Text> {
+  keys = @corrections.all_with_key(it => it.target, (place.release, place.path, release)).keys()
+  keys.map(((_, path, _, _)) => path)
+}
+
+// Whether any correction starts or ends here.
+pub fn Catalog.has_corrections_at(self, place: Place) -> Bool {
+  @corrections.count_under((place.release, place.path)) > 0
+    or @corrections.all_by(it => it.target).under((place.release, place.path)).count() > 0
 }

@@ -28,6 +28,7 @@ data Answer is Json {
   missing_from: Text?,
   last_seen: Place?,
   doubtful: Bool,
+  corrected: Bool,
 }
 
 fn show_counterpart(
@@ -88,6 +89,7 @@ fn answer_for(known: Catalog, start: Place, topic: Topic?, target: Release) -> A
     missing_from: found.missing_from,
     last_seen: if path is none { found.last_seen } else { none },
     doubtful: found.move.is_doubtful,
+    corrected: found.is_corrected,
   }
 }
 

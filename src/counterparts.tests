@@ -29,7 +29,7 @@ test "an old address leads to its counterpart, also after a restart" {
     start([])
     expect anonymous().get("/counterpart/1.0/linalg.html?to=2.0&topic=norm").body
       == `{"status":"found","release":"2.0","path":"linalg/norm.html",`
-        + `"url":"/docs/2.0/linalg/norm.html","defines_topic":true,"doubtful":false}`
+        + `"url":"/docs/2.0/linalg/norm.html","defines_topic":true,"doubtful":false,"corrected":false}`
 
     unknown = anonymous().get("/counterpart/1.0/linalg.html?topic=unknown")
     expect unknown.text_at("url") == "/docs/3.0/linalg/solve.html"
@@ -46,7 +46,7 @@ test "a reader learns when a page was removed or added" {
     publish_history()
     expect anonymous().get("/counterpart/1.0/old.html").body
       == `{"status":"removed","release":"3.0","missing_from":"2.0",`
-        + `"last_seen":{"release":"1.0","path":"old.html"},"doubtful":false}`
+        + `"last_seen":{"release":"1.0","path":"old.html"},"doubtful":false,"corrected":false}`
     expect anonymous().get("/counterpart/3.0/new.html?to=1.0").text_at("status") == "not_yet_added"
     expect anonymous().get("/go/1.0/old.html").status() == 410
     expect anonymous().get("/go/3.0/new.html?to=1.0").status() == 404
@@ -65,5 +65,21 @@ test "an address under /docs/latest outlives its path" {
       == "/docs/3.0/linalg/norm.html"
     expect anonymous().get("/docs/latest/old.html").status() == 410
     expect anonymous().get("/docs/latest/never.html").status() == 404
+  })
+}
+
+test "a correction decides the answer through later uploads, until it's withdrawn" {
+  with_server(() => {
+    publish_history()
+    olga = owner()
+    expect olga.put("/corrections/1.0/old.html?to=3.0", `{"path":"new.html"}`).status() == 204
+    publish(olga, "2.5", [page("old.html", prose("old"))])
+    publish(olga, "4.0", [page("newer.html", prose("new"))])
+    answer = anonymous().get("/counterpart/1.0/old.html")
+    expect answer.text_at("path") == "newer.html" and answer.json_at("corrected") == "true"
+    expect anonymous().get("/docs/1.0/old.html").body == prose("old")
+
+    expect olga.delete("/corrections/1.0/old.html?to=3.0").status() == 204
+    expect anonymous().get("/counterpart/1.0/old.html").text_at("status") == "removed"
   })
 }

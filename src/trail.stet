@@ -1,45 +1,90 @@
 // Follows a page, or a topic on it, from one release to another, through each release in between.
+// In each release, the first of these that applies says where the trail goes:
+// 1. a correction of the topic
+// 2. the file that defines the topic
+// 3. a correction of the page
+// 4. a sure inferred link
+// 5. a correction that was made in the other direction
+// 6. a doubtful inferred link
 import ./catalog { Catalog, Place, Release }
+import ./corrections { whole_page }
 import ./manifest { Topic }
 
+// What decided a move.
+pub type Basis = inference | topic | correction | topic_correction
+
 // Where the trail leads in one release. It has no path if the page is gone from there.
-pub data Move { path: Text?, is_doubtful: Bool = false }
+pub data Move { path: Text?, is_doubtful: Bool = false, basis: Basis = :inference }
 
 pub data Counterpart {
   move: Move,
+  is_corrected: Bool,   // whether a correction decided any move on the way
   last_seen: Place,     // the page in the last release on the way that has it
   missing_from: Text?,  // the release after that, if the page is gone
 }
 
 // `start` has to be a published file, and `target` a published release.
 pub fn follow(catalog: Catalog, start: Place, topic: Topic?, target: Release) -> Counterpart {
-  // A requested topic leads to a file that defines it, if the release has one.
-  claim if topic is some(wanted) and target.manifest.has_topic(wanted) {
+  // If a maintainer has answered this very request, that's the answer, whatever was inferred.
+  claim if catalog.corrections.row((start.release, start.path, topic else "", target.name))
+      is some(said) {
+    result.move.path == said.path and not result.move.is_doubtful
+  }
+
+  // A requested topic that nobody has corrected leads to a file that defines it, if there is one.
+  claim if topic is some(wanted)
+      and target.manifest.has_topic(wanted)
+      and is_uncorrected(catalog, wanted) {
     result.move.path is some(path) and target.manifest.defines(path, wanted)
   }
 
   // Nobody is sent to a file that isn't there.
   claim if result.move.path is some(path) { target.manifest.has(path) }
 
-  var trail = Trail { start, topic, last_seen: start }
+  var trail = Trail { start, topic, last_seen: start, stops: [stop_at(catalog, start, false)] }
   for release in catalog.between(start.release, target.name) {
-    trail.arrive(
-      release,
-      trail.next_move(catalog, release, seeks_topic: trail.holds_topic(catalog)),
-    )
+    invariant trail.start == start and trail.topic == topic
+    invariant if topic is some(wanted) and is_uncorrected(catalog, wanted) {
+      not trail.is_topic_overruled
+    }
+
+    move = trail.next_move(catalog, release, seeks_topic: trail.holds_topic(catalog))
+    trail.arrive(catalog, release, move)
   }
 
   move = trail.next_move(catalog, target, seeks_topic: true)
-  trail.arrive(target, move)
-  Counterpart { move, last_seen: trail.last_seen, missing_from: trail.missing_from }
+  trail.arrive(catalog, target, move)
+  Counterpart {
+    move,
+    is_corrected: trail.is_corrected,
+    last_seen: trail.last_seen,
+    missing_from: trail.missing_from,
+  }
+}
+
+spec fn is_uncorrected(catalog: Catalog, topic: Text) -> Bool {
+  every from: Text, path: Text, to: Text {
+    catalog.corrections.row((from, path, topic, to)) is none
+  }
 }
 
 type Trail {
   start: Place,
   topic: Topic?,
   last_seen: Place,
+  stops: List<Stop>,  // every place so far, from the start
   missing_from: Text? = none,
   is_doubtful: Bool = false,  // One doubtful link makes the rest of the trail doubtful.
+  is_corrected: Bool = false,
+  stays_gone: Bool = false,          // A maintainer said that it's gone, so its path means nothing.
+  is_topic_overruled: Bool = false,  // A maintainer led it away from the files that define it.
+}
+
+// A correction can skip releases, so one at any earlier stop may still apply. Few stops have any.
+data Stop { place: Place, is_doubtful: Bool, has_corrections: Bool }
+
+fn stop_at(catalog: Catalog, place: Place, is_doubtful: Bool) -> Stop {
+  Stop { place, is_doubtful, has_corrections: catalog.has_corrections_at(place) }
 }
 
 // Finding a topic's file takes a search of the release. On the way, that's only done where the
@@ -52,15 +97,85 @@ fn Trail.holds_topic(self, catalog: Catalog) -> Bool {
 }
 
 fn Trail.next_move(self, catalog: Catalog, release: Release, seeks_topic: Bool) -> Move {
-  page = @inferred_move(catalog, release)
-  if seeks_topic and @topic is some(topic) { @topic_move(release, topic, page) } else { page }
+  claim if catalog.corrections.row((@start.release, @start.path, @topic else "", release.name))
+      is some(said) {
+    result.path == said.path and not result.is_doubtful
+  }
+
+  claim if @topic is some(wanted) and is_uncorrected(catalog, wanted) {
+    result.basis is not :topic_correction
+      and if seeks_topic and not @is_topic_overruled and release.manifest.has_topic(wanted) {
+        result.path is some(path) and release.manifest.defines(path, wanted)
+      }
+  }
+
+  if @topic is some(topic) and @corrected_move(catalog, release, topic) is some(move) {
+    return Move { ..move, basis: :topic_correction }
+  }
+
+  page = @corrected_move(catalog, release, whole_page) else @uncorrected_move(catalog, release)
+  if seeks_topic and not @is_topic_overruled and @topic is some(topic) {
+    @topic_move(release, topic, page)
+  } else {
+    page
+  }
+}
+
+// The earliest stop's correction wins, since the later stops may have been reached by a wrong link.
+fn Trail.corrected_move(self, catalog: Catalog, release: Release, topic: Str) -> Move? {
+  claim if is_uncorrected(catalog, topic) { result is none }
+  claim if result is some(move) { move.basis is :correction }
+
+  if catalog.correction(@start, topic, release.name) is some(said) {
+    return Move { path: said.path, basis: :correction }
+  }
+
+  for stop in @stops {
+    if stop.has_corrections and catalog.correction(stop.place, topic, release.name) is some(said) {
+      return Move { path: said.path, is_doubtful: stop.is_doubtful, basis: :correction }
+    }
+  }
+
+  none
+}
+
+// A sure link outranks a correction from the other side, or a page that another was merged into
+// would lead back to that one and not to itself.
+fn Trail.uncorrected_move(self, catalog: Catalog, release: Release) -> Move {
+  claim result.basis is not :topic_correction
+
+  inferred = @inferred_move(catalog, release)
+  if inferred.path is not none and not inferred.is_doubtful { return inferred }
+
+  for stop in @stops {
+    if not stop.has_corrections { continue }
+    sources = catalog.corrected_sources(stop.place, release.name)
+    first = sources.first() else continue
+    path = if inferred.path is some(guess) and sources.has(guess) { guess } else { first }
+    return Move { path, is_doubtful: stop.is_doubtful or sources.size > 1, basis: :correction }
+  }
+
+  if inferred.path is some(path)
+      and @is_led_elsewhere(catalog, Place { release: release.name, path }) {
+    return Move { path: none, is_doubtful: @is_doubtful, basis: :correction }
+  }
+
+  inferred
+}
+
+// Whether a maintainer has said that the page at `place` isn't one of the pages on this trail.
+fn Trail.is_led_elsewhere(self, catalog: Catalog, place: Place) -> Bool {
+  catalog.has_corrections_at(place) and @stops.any(stop => {
+    catalog.correction(place, whole_page, stop.place.release) is some(said)
+      and said.path != stop.place.path
+  })
 }
 
 fn Trail.inferred_move(self, catalog: Catalog, release: Release) -> Move {
   if release.name == @start.release { return Move { path: @start.path } }
 
   // A page that was gone may be back, as after a broken build, or its path may have been reused.
-  if @missing_from is not none and release.manifest.has(@last_seen.path) {
+  if @missing_from is not none and not @stays_gone and release.manifest.has(@last_seen.path) {
     return Move { path: @last_seen.path, is_doubtful: true }
   }
 
@@ -86,19 +201,29 @@ fn Trail.topic_move(self, release: Release, topic: Topic, page: Move) -> Move {
   Move {
     path: if release.manifest.defines(@start.path, topic) { @start.path } else { first },
     is_doubtful: definers.size > 1,
+    basis: :topic,
   }
 }
 
-fn Trail.arrive(edit self, release: Release, move: Move) {
+fn Trail.arrive(edit self, catalog: Catalog, release: Release, move: Move) {
   claim if move.path is some(path) { release.manifest.has(path) }
 
+  by_maintainer = move.basis is :correction | :topic_correction
+  @is_corrected = @is_corrected or by_maintainer
   @is_doubtful = move.is_doubtful
+  if move.basis is :topic_correction and @topic is some(topic) {
+    @is_topic_overruled = not (move.path is some(path) and release.manifest.defines(path, topic))
+  }
+
   path = move.path else {
     @missing_from = @missing_from else release.name
+    @stays_gone = @stays_gone or by_maintainer
     return
   }
 
   if not release.manifest.has(path) { panic("a link leads to one of its release's files") }
   @last_seen = Place { release: release.name, path }
+  @stops.push(stop_at(catalog, @last_seen, move.is_doubtful))
   @missing_from = none
+  @stays_gone = false
 }

@@ -1,14 +1,28 @@
-import ./samples { catalog_of, page, prose }
+import ./samples { catalog_of, Page, page, prose }
 
 const a = prose("a")
 const b = prose("b")
 
-// Where an address such as "1/p#topic" leads, with a ? if that's doubtful.
-fn find(catalog: Catalog, address: Str, target: Str) -> Text {
+// Reads an address such as "1/p" or "1/p#topic".
+fn parse_address(address: Str) -> (Place, Topic?) {
   (location, topic) = address.cut('#')
   (release, path) = location.cut('/')
-  start = Place { release, path: path else panic("an address has a path") }
-  found = follow(catalog, start, topic.map(name => Topic(name)), catalog.release(target))
+  (
+    Place { release, path: path else panic("an address has a path") },
+    topic.map(name => Topic(name)),
+  )
+}
+
+fn correct(edit catalog: Catalog, address: Str, target: Str, path: Text?) {
+  (from, topic) = parse_address(address)
+  correction = corrections.Correction { path, made_by: "mia", made_at: Moment.epoch() }
+  catalog.corrections.put((from.release, from.path, topic else whole_page, target), correction)
+}
+
+// Where an address leads, with a ? if that's doubtful.
+fn find(catalog: Catalog, address: Str, target: Str) -> Text {
+  (start, topic) = parse_address(address)
+  found = follow(catalog, start, topic, catalog.release(target))
   seen = "{found.last_seen.release}/{found.last_seen.path}"
   answer = found.move.path else "gone from {found.missing_from else "nowhere"} after {seen}"
   if found.move.is_doubtful { "{answer}?" } else { answer }
@@ -67,4 +81,57 @@ test "of several files that define a topic, the page's own counterpart is chosen
   ])
   expect find(catalog, "1/p#t", "2") == "q"
   expect find(catalog, "2/other#t", "1") == "p?"
+}
+
+// Releases 1 to 4, which all have the same two pages.
+fn steady() -> Catalog {
+  pages: List<Page> = [page("p", a, ["x"]), page("q", b, ["y"])]
+  catalog_of([("1", pages), ("2", pages), ("3", pages), ("4", pages)])
+}
+
+test "a correction beats a sure link, for every request that passes it" {
+  var catalog = steady()
+  correct(edit catalog, "2/p", "3", "q")
+  expect find(catalog, each("1/p", "2/p"), each("3", "4")) == "q"
+  expect find(catalog, "1/p", "2") == "p" and find(catalog, "3/p", "4") == "p"
+}
+
+test "a correction that skips a release wins over those on the way" {
+  var catalog = steady()
+  correct(edit catalog, "2/p", "4", "q")
+  correct(edit catalog, "3/p", "4", none)
+  expect find(catalog, each("1/p", "2/p"), "4") == "q"
+  expect find(catalog, "3/p", "4") == "gone from 4 after 3/p"
+}
+
+test "a page that a maintainer says is gone doesn't come back by its path" {
+  var catalog = steady()
+  correct(edit catalog, "1/p", "2", none)
+  expect find(catalog, "1/p", "4") == "gone from 2 after 1/p"
+}
+
+test "a topic outranks a correction of its page, but not one of its own" {
+  var catalog = steady()
+  correct(edit catalog, "1/p", "2", "q")
+  expect find(catalog, "1/p#x", "4") == "p" and find(catalog, "1/p#unknown", "4") == "q"
+
+  correct(edit catalog, "2/p#x", "3", "q")
+  expect find(catalog, "1/p#x", "4") == "q" and find(catalog, "2/p", "4") == "p"
+
+  correct(edit catalog, "2/p#x", "3", none)
+  expect find(catalog, "1/p#x", "4") == "gone from 3 after 2/p"
+}
+
+test "on the way back, a correction overrules doubtful and missing links" {
+  var catalog = catalog_of([("1", [page("p", a)]), ("2", [page("p", b), page("q", prose("c"))])])
+  expect find(catalog, "2/p", "1") == "p?" and find(catalog, "2/q", "1") == "gone from 1 after 2/q"
+
+  correct(edit catalog, "1/p", "2", "q")
+  expect find(catalog, "2/q", "1") == "p" and find(catalog, "2/p", "1") == "gone from 1 after 2/p"
+}
+
+test "a page that another was merged into by a correction still leads back to itself" {
+  var catalog = catalog_of([("1", [page("old", a), page("q", b)]), ("2", [page("q", b)])])
+  correct(edit catalog, "1/old", "2", "q")
+  expect find(catalog, "1/old", "2") == "q" and find(catalog, "2/q", "1") == "q"
 }
