@@ -14,6 +14,7 @@ import ./correcting
 import ./counterparts
 import ./publishing
 import ./reading
+import ./review
 import ./roles
 import ./state { database }
 import ./uploads
@@ -28,6 +29,7 @@ fn add_routes(edit router: http.Router<Text>) {
   reading.add_routes(edit router)
   counterparts.add_routes(edit router)
   correcting.add_routes(edit router)
+  review.add_routes(edit router)
   router.health("/healthz", () => true)
 }
 

@@ -3,14 +3,24 @@ import error
 import json { Json }
 import server/http { Request, Response }
 import server/verbs { Verbs }
-import ./catalog { NewLinks, Release }
+import ./catalog { Catalog, NewLinks, Release }
 import ./roles { Maintainer }
 import ./state { database, Draft, State }
 
+// For a route that links a whole release, which takes seconds if it's large.
+pub const linking_limits = http.Options { cpu: 60s, time_limit: 5m, memory: 2 << 30 }
+
 pub fn add_routes(edit router: http.Router<Text>) {
-  router.with(http.Options { cpu: 60s, time_limit: 5m, memory: 2 << 30 }, group => {
-    group.write("POST /drafts/:name/publish", publish_draft)
-  })
+  router.with(linking_limits, group => group.write("POST /drafts/:name/publish", publish_draft))
+}
+
+// The catalog as it would be if this draft were published. Nothing is saved.
+pub fn preview(state: State, name: Str) -> Catalog {
+  draft = complete_draft(state, name)
+  var catalog = copy state.catalog
+  release = Release { name, manifest: draft.manifest, published_at: Moment.epoch() }
+  catalog.add(release, link_draft(state, name, draft))
+  catalog
 }
 
 // The maintainer names the revision that they reviewed, since its uploader may have replaced it.

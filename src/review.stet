@@ -1,0 +1,52 @@
+// The reports that a maintainer reads before and after publishing a release.
+import json { Json }
+import server/http { Request }
+import server/verbs { Verbs }
+import ./catalog { Catalog, Place }
+import ./linking { Evidence }
+import ./publishing
+import ./roles { Maintainer }
+import ./state { database }
+import ./trail
+
+pub fn add_routes(edit router: http.Router<Text>) {
+  router.with(publishing.linking_limits, group => {
+    group.read("GET /drafts/:name/doubtful", doubts_about_draft)
+    group.read("GET /releases/:name/doubtful", doubts_about_release)
+  })
+}
+
+data Doubt { from: Place, to: Place, evidence: Evidence }
+data Doubts is Json { doubtful: List<Doubt> }
+
+fn doubts_about_draft(_: Maintainer, request: Request, name: Str) -> Doubts {
+  database.read(request, state => doubts_about(publishing.preview(state, name), name))
+}
+
+fn doubts_about_release(_: Maintainer, request: Request, name: Str) -> Doubts {
+  database.read(request, state => doubts_about(state.catalog, state.catalog.release(name).name))
+}
+
+// The doubtful links between a release and its neighbors, in both directions.
+fn doubts_about(catalog: Catalog, name: Str) -> Doubts {
+  var doubtful = List<Doubt>()
+  for neighbor in catalog.neighbors(name).names() {
+    doubtful.append(doubts_between(catalog, neighbor, name))
+    doubtful.append(doubts_between(catalog, name, neighbor))
+  }
+
+  Doubts { doubtful }
+}
+
+// A link is left out once a correction has settled it.
+fn doubts_between(catalog: Catalog, from: Str, to: Str) -> List<Doubt> {
+  catalog.links_between(from, to).by_path.filter_map((path, link) => {
+    start = Place { release: from, path }
+    if not link.is_doubtful
+        or trail.follow(catalog, start, none, catalog.release(to)).is_corrected {
+      return none
+    }
+
+    Doubt { from: start, to: Place { release: to, path: link.path }, evidence: link.evidence }
+  })
+}
