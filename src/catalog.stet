@@ -47,12 +47,6 @@ pub fn Catalog.release_or_latest(self, name: Str) -> Release {
 
 pub fn Release.file(self, path: Str) -> File { @manifest.files.get(path) else fail no_file() }
 
-// Fails unless that's a published file.
-pub fn Catalog.place(self, name: Str, path: Str) -> Place {
-  _ = @release(name).file(path)
-  Place { release: name, path }
-}
-
 // This path in the last release that has it, of those up to `up_to`.
 pub fn Catalog.last_place_of(self, path: Str, up_to: Str) -> Place {
   releases = @releases.all_by(it => it.order).through(sort_key(up_to)).values()

@@ -6,6 +6,7 @@ import ./catalog { Catalog, Place, Release }
 import ./manifest { Topic }
 import ./state { database }
 import ./trail
+import ./visits
 
 pub fn add_routes(edit router: http.Router<Text>) {
   router.read("GET /counterpart/:name/*", show_counterpart)
@@ -38,8 +39,10 @@ fn show_counterpart(
   address: http.Rest,
   wanted: Wanted,
 ) -> Answer {
-  database.read(request, state => {
-    start = state.catalog.place(name, manifest.path_of(address.text))
+  start = Place { release: name, path: manifest.path_of(address.text) }
+  answer = database.read(request, state => {
+    // This fails if there's no such file.
+    _ = state.catalog.release(start.release).file(start.path)
     answer_for(
       state.catalog,
       start,
@@ -47,6 +50,9 @@ fn show_counterpart(
       state.catalog.release_or_latest(wanted.to else "latest"),
     )
   })
+
+  visits.count(start)
+  answer
 }
 
 fn go_to_counterpart(
@@ -62,12 +68,14 @@ fn go_to_counterpart(
 // An address under /docs/latest may be from when any release was the latest, so this starts from
 // the last one that had its path.
 fn go_to_latest(_: Anyone, request: Request, address: http.Rest, wanted: WantedTopic) -> Response {
-  answer = database.read(request, state => {
+  (start, answer) = database.read(request, state => {
     latest = state.catalog.release_or_latest("latest")
-    start = state.catalog.last_place_of(manifest.path_of(address.text), up_to: latest.name)
-    answer_for(state.catalog, start, wanted.topic, latest)
+    place = state.catalog.last_place_of(manifest.path_of(address.text), up_to: latest.name)
+    (place, answer_for(state.catalog, place, wanted.topic, latest))
   })
 
+  // An address that's still current is counted when the redirect is followed.
+  if start.release != answer.release { visits.count(start) }
   redirect(answer)
 }
 

@@ -18,6 +18,7 @@ import ./review
 import ./roles
 import ./state { database }
 import ./uploads
+import ./visits
 
 // One change has to hold the largest file.
 const store_options = saved_state.Options { max_change_bytes: 256 << 20 }
@@ -30,6 +31,7 @@ fn add_routes(edit router: http.Router<Text>) {
   counterparts.add_routes(edit router)
   correcting.add_routes(edit router)
   review.add_routes(edit router)
+  visits.add_saver(edit router)
   router.health("/healthz", () => true)
 }
 
@@ -49,7 +51,8 @@ pub fn main() {
 
   // Check the settings first, since opening the data may upgrade it, and that can't be undone.
   http_config.validate(host)
-  with saved_state.Store = saved_state_disk.open(database, store_options) {
+  with saved_state.Store = saved_state_disk.open(database, store_options),
+      visits.Tally = visits.Unsaved() {
     members.add_admin_from_env("OWNER_NAME", "OWNER_PASSWORD", database, role: roles.owner)
     cores.each(config.core_count(port), _ => {
       http.serve(

@@ -2,9 +2,11 @@
 import json { Json }
 import server/http { Anyone, Request, Response }
 import server/verbs { Verbs }
+import ./catalog { Place }
 import ./file_responses
 import ./manifest { Entry, Manifest }
 import ./state { database }
+import ./visits
 
 pub fn add_routes(edit router: http.Router<Text>) {
   router.read("GET /releases", list_releases)
@@ -43,6 +45,7 @@ fn send_file(_: Anyone, request: Request, name: Str, address: http.Rest) -> Resp
     (file.sha256, state.contents.bytes(file.sha256))
   })
 
+  visits.count(Place { release: name, path })
   var response = file_responses.for_file(path, sha256, bytes)
   response.apply_conditions(request)
   response

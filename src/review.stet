@@ -6,10 +6,11 @@ import ./catalog { Catalog, Place }
 import ./linking { Evidence }
 import ./publishing
 import ./roles { Maintainer }
-import ./state { database }
+import ./state { database, State }
 import ./trail
 
 pub fn add_routes(edit router: http.Router<Text>) {
+  router.read("GET /popular", list_popular)
   router.with(publishing.linking_limits, group => {
     group.read("GET /drafts/:name/doubtful", doubts_about_draft)
     group.read("GET /releases/:name/doubtful", doubts_about_release)
@@ -49,4 +50,25 @@ fn doubts_between(catalog: Catalog, from: Str, to: Str) -> List<Doubt> {
 
     Doubt { from: start, to: Place { release: to, path: link.path }, evidence: link.evidence }
   })
+}
+
+// The `top` most visited addresses, after the first `skip`.
+type Top = Int where 1 <= it <= 10_000
+data Ranks is http.Query { top: Top = 1_000, skip: Size = 0 }
+
+data Visited { release: Text, path: Text, visits: Int }
+data Popular is Json { addresses: List<Visited> }
+
+fn list_popular(_: Maintainer, request: Request, ranks: Ranks) -> Popular {
+  database.read(request, state => Popular { addresses: most_visited(state, ranks) })
+}
+
+fn most_visited(state: State, ranks: Ranks) -> List<Visited> {
+  var found = List<Visited>()
+  for rank, row in state.visits.all_by(it => it.popularity).limit(ranks.skip + ranks.top) {
+    (release, path) = row.key()
+    if rank >= ranks.skip { found.push(Visited { release, path, visits: row.value() }) }
+  }
+
+  found
 }

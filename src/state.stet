@@ -10,10 +10,20 @@ import ./roles
 // An upload that readers can't see yet. It gets a new `revision` whenever its manifest is replaced.
 pub data Draft { manifest: Frozen<Manifest>, uploader: Text, revision: Text }
 
+// The index's keys are negative, so that the most visited come first and ties are in key order.
+pub data VisitIndexes { popularity: store.Index<Int> }
+
+pub VisitIndexes is store.Indexes<(Text, Text), Int> {
+  fn add_keys(edit self, _address: (Text, Text), visits: Int) { @popularity.add(-visits) }
+}
+
 pub type State {
   pub catalog: Catalog = Catalog {},
   pub contents: Contents = Contents(),
   pub drafts: store.Table<Text, Draft> = store.Table(),  // by the release's name
+
+  // By the release's name and the file's path.
+  pub visits: store.Table<(Text, Text), Int, store.InMemory, VisitIndexes> = store.Table(),
 }
 
 pub State is store.Tables
@@ -43,7 +53,7 @@ pub State is saved_state.Stored {
   // This runs after every change, whichever route made it. If a rule is broken, nothing is saved.
   fn rules(before: State, after: State, edit tx: Tx) {
     // A new table won't compile until it's listed here. Give it a rule, or write `name: _`.
-    State { catalog, contents, drafts } = after
+    State { catalog, contents, drafts, visits: _ } = after
     Catalog { releases, links, corrections } = catalog
     is_volunteer = tx.role >= roles.volunteer
     is_maintainer = tx.role >= roles.maintainer
