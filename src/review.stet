@@ -1,4 +1,5 @@
 // The reports that a maintainer reads before and after publishing a release.
+import error
 import json { Json }
 import server/http { Request }
 import server/verbs { Verbs }
@@ -7,11 +8,13 @@ import ./linking { Evidence }
 import ./publishing
 import ./roles { Maintainer }
 import ./state { database, State }
+import ./stranding
 import ./trail
 
 pub fn add_routes(edit router: http.Router<Text>) {
   router.read("GET /popular", list_popular)
   router.with(publishing.linking_limits, group => {
+    group.read("GET /drafts/:name/stranded", list_stranded)
     group.read("GET /drafts/:name/doubtful", doubts_about_draft)
     group.read("GET /releases/:name/doubtful", doubts_about_release)
   })
@@ -71,4 +74,42 @@ fn most_visited(state: State, ranks: Ranks) -> List<Visited> {
   }
 
   found
+}
+
+data Stranded { release: Text, path: Text, visits: Int, leads_to: Place, missing_from: Text }
+
+// `revision` is the one that the report is about, for the maintainer to publish. `unchecked` counts
+// the visited addresses that are less popular than those that were checked.
+data StrandedReport is Json {
+  revision: Text,
+  stranded: List<Stranded>,
+  checked: Int,
+  unchecked: Int,
+}
+
+fn list_stranded(_: Maintainer, request: Request, name: Str, ranks: Ranks) -> StrandedReport {
+  database.read(request, state => {
+    (after, popular) = (publishing.preview(state, name), most_visited(state, ranks))
+    stranded = popular.filter_map(it => {
+      found = try stranding.check(state.catalog, after, name, Place {
+        release: it.release,
+        path: it.path,
+      })
+
+      Stranded {
+        release: it.release,
+        path: it.path,
+        visits: it.visits,
+        leads_to: found.leads_to,
+        missing_from: found.missing_from,
+      }
+    })
+
+    StrandedReport {
+      revision: error.found(state.drafts.get(name)).revision,
+      stranded,
+      checked: popular.size,
+      unchecked: max(state.visits.size() - ranks.skip - ranks.top, 0),
+    }
+  })
 }

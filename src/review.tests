@@ -1,5 +1,5 @@
-import server/scenarios { anonymous }
-import ./samples { page, prose }
+import server/scenarios { anonymous, wait }
+import ./samples { manifest_json, page, prose }
 import ./scenes { approve, member, owner, publish, upload, with_server }
 
 with scenarios
@@ -34,5 +34,41 @@ test "doubtful links are listed before and after publishing, until they're corre
     _ = olga.put("/corrections/1/p?to=2", `{"path":"copy2"}`)
     expect olga.get("/releases/1/doubtful").int_at("doubtful.size") == 0
     expect olga.get("/releases/nonsense/doubtful").status() == 404
+  })
+}
+
+test "a maintainer sees what a draft would strand, most popular first, and rescues an address" {
+  with_server(() => {
+    olga = owner()
+    publish(olga, "1", ["faq", "intro", "moved", "unread"].map(name => page(name, prose(name))))
+    for path in ["faq", "intro", "intro", "moved", "moved", "moved"] {
+      _ = anonymous().get("/docs/1/{path}")
+    }
+
+    wait(6s)
+    _ = upload(olga, "2", [page("here", prose("moved")), page("start", prose("start"))])
+
+    report = olga.get("/drafts/2/stranded")
+    expect report.int_at("stranded.size") == 2 and report.text_at("stranded.1.path") == "faq"
+    expect report.json_at("stranded.0")
+      == `{"release":"1","path":"intro","visits":2,"leads_to":{"release":"1","path":"intro"},"missing_from":"2"}`
+
+    second = olga.get("/drafts/2/stranded?top=1&skip=1")
+    expect second.text_at("stranded.0.path") == "intro"
+    expect (second.int_at("checked"), second.int_at("unchecked")) == (1, 1)
+
+    _ = olga.put("/corrections/1/intro?to=2", `{"path":"start"}`)
+    expect olga.get("/drafts/2/stranded").int_at("stranded.size") == 1
+    expect approve(olga, "2", report.text_at("revision")).status() == 204
+    expect anonymous().get("/docs/latest/intro").header("location") == "/docs/2/start"
+    expect anonymous().get("/docs/latest/faq").status() == 410
+  })
+}
+
+test "a draft can't be previewed until it has all of its files" {
+  with_server(() => {
+    olga = owner()
+    _ = olga.put("/drafts/1", manifest_json([page("a", "a")]))
+    expect olga.get("/drafts/1/{each("stranded", "doubtful")}").text_at("error") == "incomplete"
   })
 }
