@@ -1,4 +1,4 @@
-import ./samples { index_of, Page, page, prose }
+import ./samples { index_of, Page, page, pages_of, prose, Sketch }
 
 // The stored links as "from>to", with a ? after a doubtful one.
 fn links(before: [Page], after: [Page]) -> Text {
@@ -62,21 +62,6 @@ test "a removed page isn't linked by a sidebar, or to a sibling that was always 
 test "a tie is doubtful, and goes to the first path in any order" {
   (q, r) = (page("q", a), page("r", a))
   expect links([page("p", a)], each([q, r], [r, q])) == "p>q?"
-}
-
-type Few = Int where 0 <= it <= 5
-data Sketch { path: Few, subjects: List<Few>, topics: List<Few> }
-
-fn pages_of(sketches: [Sketch]) -> List<Page> {
-  Map
-    .of(sketches, it => (it.path, it))
-    .map(
-      (path, it) => page(
-        "d{path % 2}/p{path / 2}",
-        it.subjects.map(subject => prose("s{subject}x", 50)).join(""),
-        Set.of(it.topics).keys().map(topic => "t{topic}"),
-      )
-    )
 }
 
 test "any link joins two real pages, with percentages in range" (

@@ -49,3 +49,19 @@ pub fn catalog_of(releases: [(Text, List<Page>)]) -> Catalog {
 
   catalog
 }
+
+// A page for a generated test. The choices are few, so that pages often have things in common.
+pub type Few = Int where 0 <= it <= 5
+pub data Sketch { path: Few, subjects: List<Few>, topics: List<Few> }
+
+pub fn pages_of(sketches: [Sketch]) -> List<Page> {
+  Map
+    .of(sketches, it => (it.path, it))
+    .map(
+      (path, it) => page(
+        "d{path % 2}/p{path / 2}",
+        it.subjects.map(subject => prose("s{subject}x", 50)).join(""),
+        Set.of(it.topics).keys().map(topic => "t{topic}"),
+      )
+    )
+}

@@ -1,4 +1,5 @@
-import ./samples { catalog_of, Page, page, prose }
+import ./catalog { is_earlier }
+import ./samples { catalog_of, Page, page, pages_of, prose, Sketch }
 
 const a = prose("a")
 const b = prose("b")
@@ -134,4 +135,48 @@ test "a page that another was merged into by a correction still leads back to it
   var catalog = catalog_of([("1", [page("old", a), page("q", b)]), ("2", [page("q", b)])])
   correct(edit catalog, "1/old", "2", "q")
   expect find(catalog, "1/old", "2") == "q" and find(catalog, "2/q", "1") == "q"
+}
+
+data History { releases: [List<Sketch>; 4], corrections: List<(u8, u8, u8, u8?, u8?)> }
+
+fn pick(choices: [Text], number: u8) -> Text { choices[Int(number) % choices.size] }
+
+fn History.catalog(self, order: [Int]) -> Catalog {
+  var catalog = catalog_of(order.map(i => ("{i}", pages_of(@releases[i]) + [page("index", "")])))
+  for (from_number, path_number, to_number, topic, target) in @corrections {
+    (from, to) = ("{from_number % 4}", "{to_number % 4}")
+    if from == to { continue }
+    address = "{from}/{pick(catalog.release(from).manifest.files.keys(), path_number)}"
+    path = target.map(number => pick(catalog.release(to).manifest.files.keys(), number))
+    correct(edit catalog, address + (topic.map(number => "#t{number % 6}") else ""), to, path)
+  }
+
+  catalog
+}
+
+test "no answer depends on the order in which the releases were published" (history: History) {
+  (in_order, shuffled) = (history.catalog([0, 1, 2, 3]), history.catalog([3, 0, 2, 1]))
+  for from in in_order.in_order() {
+    for path, _ in from.manifest.files {
+      for address in ["{from.name}/{path}", "{from.name}/{path}#t1"] {
+        for to in ["0", "3"] {
+          expect find(in_order, address, to) == find(shuffled, address, to)
+        }
+      }
+    }
+  }
+}
+
+// This covers the corrections that a request meets on its way, which the proof leaves out.
+test "a request that reaches a corrected page is then answered by a correction" (history: History) {
+  catalog = history.catalog([0, 1, 2, 3])
+  for (from, path, topic, to) in catalog.corrections.all().keys() {
+    if topic != whole_page or from == "0" or not is_earlier(from, to) { continue }
+    for old_path, _ in catalog.release("0").manifest.files {
+      start = Place { release: "0", path: old_path }
+      if follow(catalog, start, none, catalog.release(from)).move.path == path {
+        expect follow(catalog, start, none, catalog.release(to)).move.basis is :correction
+      }
+    }
+  }
 }
