@@ -35,6 +35,10 @@ pub fn Contents.has_all(self, manifest: Manifest) -> Bool {
 
 // Returns false if these bytes were already stored.
 pub fn Contents.add(edit self, upload: Upload) -> Bool {
+  claim result == ((old @by_hash).row(upload.sha256) is none)
+  claim @by_hash.row(upload.sha256) is not none
+  claim if not result { identical(self, old self) }
+
   if @has(upload.sha256) { return false }
 
   @by_hash.insert(upload.sha256, Content {

@@ -59,7 +59,8 @@ pub State is saved_state.Stored {
     is_maintainer = tx.role >= roles.maintainer
 
     releases_are_fixed = releases.all_old_rows(before.catalog.releases, _ => false)
-    tx.guard_rule("a published release never changes", releases_are_fixed)
+    kept_releases_are_fixed = tx.keeps_rule("a published release never changes", releases_are_fixed)
+    proved require kept_releases_are_fixed
 
     is_whole = releases.all_new_values(
       before.catalog.releases,
@@ -84,7 +85,9 @@ pub State is saved_state.Stored {
       drafts.all_changes(before.drafts, (name, _, _) => after.dangling_corrections(name).is_empty())
     tx.guard_rule("a correction names real files", names_files and keeps_files)
 
-    tx.guard_rule("stored bytes never change", contents.keeps_all_of(before.contents))
+    bytes_are_fixed = contents.keeps_all_of(before.contents)
+    kept_bytes_are_fixed = tx.keeps_rule("stored bytes never change", bytes_are_fixed)
+    proved require kept_bytes_are_fixed
 
     by_volunteer = is_volunteer or contents.is_unchanged_since(before.contents)
     tx.guard_rule("only a volunteer uploads files", by_volunteer)
