@@ -1,0 +1,112 @@
+#!/usr/bin/env python3
+"""Runs the built server on the largest file and the largest manifest that it accepts.
+
+Every page is renamed and edited between two releases, which is the most work for linking. Only
+PAGES of the files have bytes of their own, since uploading 50,000 twice takes minutes: set PAGES
+to 50000 to try that.
+"""
+import hashlib
+import http.client
+import json
+import os
+import random
+import subprocess
+import time
+from concurrent.futures import ThreadPoolExecutor
+
+MAX_FILES = 50_000
+MAX_FILE_BYTES = 64 << 20
+MAX_MANIFEST_BYTES = 16 << 20
+PAGES = int(os.environ.get("PAGES", 1_000))
+OWNER = {"name": "olga", "password": "a long password"}
+headers = {}
+
+
+def start():
+    env = dict(os.environ, OWNER_NAME=OWNER["name"], OWNER_PASSWORD=OWNER["password"])
+    with open("server.log", "a") as log:
+        server = subprocess.Popen([env["PROGRAM"]], env=env, stdout=subprocess.PIPE, stderr=log)
+    assert server.stdout.readline(), "the server didn't start"
+    return server
+
+
+def call(method, path, body=None, status=200):
+    connection = http.client.HTTPConnection("127.0.0.1", int(os.environ["PORT"]), timeout=300)
+    began = time.monotonic()
+    connection.request(method, path, json.dumps(body) if isinstance(body, dict) else body, headers)
+    response = connection.getresponse()
+    data = response.read()
+    connection.close()
+    assert response.status == status, (method, path, response.status, data[:300])
+    if (seconds := time.monotonic() - began) > 0.3:
+        print(f"{seconds:.1f} s: {method} {path}")
+    return data
+
+
+def upload(name, files):
+    """Uploads {path: (bytes, topics)}, and returns the draft's revision."""
+    entries = [
+        {"path": path, "sha256": hashlib.sha256(data).hexdigest(), "topics": topics}
+        for path, (data, topics) in files.items()
+    ]
+    manifest = json.dumps({"files": entries}).ljust(MAX_MANIFEST_BYTES)
+    draft = json.loads(call("PUT", f"/drafts/{name}", manifest, 201))
+
+    def send(path):
+        call("PUT", f"/drafts/{name}/files/{path}", files[path][0], 201)
+
+    with ThreadPoolExecutor(8) as pool:
+        list(pool.map(send, draft["missing"]))
+    return draft["revision"]
+
+
+def release(folder, manual):
+    """Even pages have topics, and odd ones can only be followed by their text."""
+    def text(i):
+        rng = random.Random(i)
+        words = " ".join(f"w{rng.randrange(5_000)}" for _ in range(300))
+        return f"<nav>Home Next</nav><p>{words}<p>built for {folder}".encode()
+
+    texts = [text(i) for i in range(min(PAGES, MAX_FILES - 1))]
+    files = {"manual.txt": (manual, [])}
+    for i in range(MAX_FILES - 1):
+        topics = [f"library.module{i}.function{n}" for n in range(12 if i % 2 == 0 else 0)]
+        files[f"{folder}/{folder}{i}.html"] = (texts[i] if i < len(texts) else b"", topics)
+    return files
+
+
+def main():
+    server = start()
+    try:
+        headers["Authorization"] = "Bearer " + json.loads(call("POST", "/login", OWNER))["token"]
+        manual = random.Random(0).randbytes(MAX_FILE_BYTES).replace(b"\0", b" ")
+        old, new = release("old", manual), release("new", manual)
+        call("POST", "/drafts/1.0/publish", {"revision": upload("1.0", old)}, 204)
+        for i in range(100):
+            call("GET", f"/docs/1.0/old/old{i}.html")
+        while len(json.loads(call("GET", "/popular"))["addresses"]) < 100:
+            time.sleep(0.5)
+
+        del new["new/new7.html"]
+        upload("2.0", new)
+        report = json.loads(call("GET", "/drafts/2.0/stranded?top=10000"))
+        assert [it["path"] for it in report["stranded"]] == ["old/old7.html"], report
+        assert json.loads(call("GET", "/drafts/2.0/doubtful")) == {"doubtful": []}
+        call("POST", "/drafts/2.0/publish", {"revision": report["revision"]}, 204)
+
+        server.kill()
+        server.wait()
+        server = start()
+        assert call("GET", "/docs/1.0/manual.txt") == call("GET", "/docs/2.0/manual.txt") == manual
+        assert len(json.loads(call("GET", "/releases/1.0"))["files"]) == MAX_FILES
+        for i in [1, 2, 49_998]:
+            answer = json.loads(call("GET", f"/counterpart/1.0/old/old{i}.html?topic=unknown"))
+            assert answer["path"] == f"new/new{i}.html" and not answer["doubtful"], answer
+
+        server.terminate()
+        assert server.wait(30) == 0, "the server didn't stop cleanly"
+    finally:
+        server.kill()
+
+
+main()
