@@ -121,27 +121,27 @@ fn shared_with(from: PageIndex, id: Int, to: PageIndex) -> Map<Int, Shared> {
     holders = from.with_topic(topic)
     if holders.is_empty() { continue }  // It's common.
     for other in to.with_topic(topic) {
-      if not was_among(holders, from, id, to.pages[other].path) {
-        shared.get_or_insert(other, Shared {}).topics += 1
-      }
+      had_it = sibling(from, id, to, other) is some(earlier) and holders.has(earlier)
+      if not had_it { shared.get_or_insert(other, Shared {}).topics += 1 }
     }
   }
 
   for passage in from.own_passages[id] {
     for other in to.with_passage(passage) {
-      path = to.pages[other].path
-      if path == from.pages[id].path or not was_among(from.with_passage(passage), from, id, path) {
-        shared.get_or_insert(other, Shared {}).passages += 1
-      }
+      had_it =
+        sibling(from, id, to, other) is some(earlier) and from.own_passages[earlier].has(passage)
+      if not had_it { shared.get_or_insert(other, Shared {}).passages += 1 }
     }
   }
 
   shared
 }
 
-// Whether the page at `path` was one of the `holders`, apart from the page `id` itself.
-fn was_among(holders: [Int], from: PageIndex, id: Int, path: Str) -> Bool {
-  from.id_at(path) is some(earlier) and earlier != id and holders.has(earlier)
+// The page of `from` that has the same path as the page `other` of `to`, unless that's the page
+// `id`.
+fn sibling(from: PageIndex, id: Int, to: PageIndex, other: Int) -> Int? {
+  earlier = try from.id_at(to.pages[other].path)
+  if earlier == id { none } else { earlier }
 }
 
 // How many of these passages the other page's sample would have kept, if it had them.

@@ -22,8 +22,9 @@ pub type PageIndex {
   by_name: Map<Text, List<Int>>,
 
   // A passage's hash in the high half and a page's id in the low half, sorted. A large release has
-  // millions, which would take ten times the memory in a Map.
+  // millions, which would take ten times the memory as a List for each passage.
   postings: List<u64>,
+  first_postings: Map<u32, Int>,  // where each passage's postings begin
 }
 
 pub fn PageIndex.of(take pages: List<Page>) -> PageIndex {
@@ -42,9 +43,13 @@ pub fn PageIndex.of(take pages: List<Page>) -> PageIndex {
 
   postings = uncommon_postings(pages)
   var own_passages = List.filled(pages.size, List<u32>())
-  for posting in postings { own_passages[id_in(posting)].push(passage_in(posting)) }
+  var first_postings = Map<u32, Int>()
+  for at, posting in postings {
+    own_passages[id_in(posting)].push(passage_in(posting))
+    _ = first_postings.get_or_insert(passage_in(posting), at)
+  }
 
-  PageIndex { pages, own_passages, ids, by_bytes, by_topic, by_name, postings }
+  PageIndex { pages, own_passages, ids, by_bytes, by_topic, by_name, postings, first_postings }
 }
 
 fn uncommon_postings(pages: [Page]) -> List<u64> {
@@ -78,7 +83,8 @@ pub fn PageIndex.only_named(self, name: Str) -> Int? {
 }
 
 pub fn PageIndex.with_passage(self, passage: u32) -> List<Int> {
-  var at = @postings.partition_point(posting => passage_in(posting) < passage), ids = List<Int>()
+  var at = @first_postings.get(passage) else return []
+  var ids = List<Int>()
   while @postings.get(at) is some(posting) and passage_in(posting) == passage {
     ids.push(id_in(posting))
     at += 1
