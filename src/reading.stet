@@ -11,7 +11,9 @@ import ./visits
 pub fn add_routes(edit router: http.Router<Text>) {
   router.read("GET /releases", list_releases)
   router.read("GET /releases/:name", show_release)
-  router.read("GET /docs/:name/*", send_file)
+
+  // A sandboxed page has no origin, so even its own fonts and script modules need CORS.
+  router.any_origin(group => group.read("GET /docs/:name/*", send_file))
 }
 
 data ReleaseSummary { name: Text, file_count: Int, published_at: Moment }

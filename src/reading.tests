@@ -91,3 +91,11 @@ test "every path that a manifest accepts can be read" {
     }
   })
 }
+
+test "a sandboxed page can load its own fonts" {
+  with_server(() => {
+    publish(owner(), "1", [page("font.woff2", "font")])
+    reply = anonymous().with_header("origin", "null").get("/docs/1/font.woff2")
+    expect reply.header("access-control-allow-origin") == "*"
+  })
+}
