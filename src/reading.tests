@@ -74,7 +74,8 @@ test "releases are listed by version, without drafts, and a prerelease isn't the
 }
 
 // The server refuses some odd addresses, so a manifest has to refuse the paths that would need one.
-test "every path that a manifest accepts can be read" {
+test "every path that a manifest accepts can be read, and redirected to" {
+  set_time_limit(120s)
   with_server(() => {
     pieces = ["", ".", "..", ";", " ", "%", "%2e", "%2f", "%00", "/", ":", "*", "\u{85}", "a"]
     var paths = Set<Text>()
@@ -84,10 +85,12 @@ test "every path that a manifest accepts can be read" {
       }
     }
 
-    pages = paths.keys().filter(path => FilePath.of(path) is not none).map(path => page(path, "x"))
+    pages = paths.keys().filter(path => FilePath.of(path) is not none).map(path => page(path, path))
     publish(owner(), "1", pages)
     for page in pages {
-      expect anonymous().get("/docs/1/{escaped(page.path)}").body == "x"
+      expect anonymous().get("/docs/1/{escaped(page.path)}").body == page.path
+      location = anonymous().get("/go/1/{escaped(page.path)}").header("location")
+      expect anonymous().get(location).body == page.path
     }
   })
 }

@@ -35,7 +35,9 @@ pub fn follow(catalog: Catalog, start: Place, topic: Topic?, target: Release) ->
   claim if topic is some(wanted)
       and target.manifest.has_topic(wanted)
       and is_uncorrected(catalog, wanted) {
-    result.move.path is some(path) and target.manifest.defines(path, wanted)
+    result.move.path is some(path)
+      and target.manifest.files.get(path) is some(file)
+      and file.topics.has(wanted)
   }
 
   // Nobody is sent to a file that isn't there.
