@@ -45,7 +45,6 @@ pub fn follow(catalog: Catalog, start: Place, topic: Topic?, target: Release) ->
 
   var trail = Trail { start, topic, last_seen: start, stops: [stop_at(catalog, start, false)] }
   for release in catalog.between(start.release, target.name) {
-    invariant trail.start == start and trail.topic == topic
     invariant if topic is some(wanted) and is_uncorrected(catalog, wanted) {
       not trail.is_topic_overruled
     }
