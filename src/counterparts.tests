@@ -83,3 +83,50 @@ test "a correction decides the answer through later uploads, until it's withdraw
     expect anonymous().get("/counterpart/1.0/old.html").text_at("status") == "removed"
   })
 }
+
+const home = page("index.html", "<p>Welcome to the manual of this library and its many parts.</p>")
+const fit = page("fit.html", "<p>Fit a line to points by least squares and read off the slope.</p>")
+const patched = page("fit.html", fit.text + "<p>Patched.</p>")
+
+const regress = page(
+  "regress.html",
+  "<p>Regression models estimate coefficients from observed samples with error bars.</p>",
+)
+
+// A counterpart's path or status, and its flags.
+fn lead(address: Str) -> Text {
+  answer = anonymous().get("/counterpart/{address}")
+  status = answer.text_at("status")
+  var words: List<Text> = [if status == "found" { answer.text_at("path") } else { status }]
+  for flag in ["corrected", "doubtful"] {
+    if answer.json_at(flag) == "true" { words.push(flag) }
+  }
+
+  words.join(", ")
+}
+
+fn correct_fit_then_patch() {
+  olga = owner()
+  publish(olga, "1.0", [home, fit])
+  publish(olga, "2.0", [home, regress])
+  expect olga.put("/corrections/1.0/fit.html?to=2.0", `{"path":"regress.html"}`).status() == 204
+  publish(olga, "1.0.1", [home, patched])
+}
+
+test "a patch release keeps a correction, in both directions and after a restart" {
+  with_server(() => {
+    correct_fit_then_patch()
+    for _ in 0..2 {
+      for address in ["/docs/latest/fit.html", "/go/1.0.1/fit.html"] {
+        reply = anonymous().get(address)
+        expect reply.status() == 302 and reply.header("location") == "/docs/2.0/regress.html"
+      }
+
+      expect lead("1.0.1/fit.html") == "regress.html, corrected"
+      expect lead("2.0/regress.html?to=1.0.1") == "fit.html, corrected"
+      expect lead("1.0/fit.html?to=1.0.1") == "fit.html"
+      kill()
+      start([])
+    }
+  })
+}
