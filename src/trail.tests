@@ -137,20 +137,28 @@ test "a page that another was merged into by a correction still leads back to it
   expect find(catalog, "1/old", "2") == "q" and find(catalog, "2/q", "1") == "q"
 }
 
-data History { releases: [List<Sketch>; 4], corrections: List<(u8, u8, u8, u8?, u8?)> }
+// Numbers that pick a correction's release, page, other release, topic and counterpart.
+type DrawnCorrection = (u8, u8, u8, u8?, u8?)
 
 fn pick(choices: [Text], number: u8) -> Text { choices[Int(number) % choices.size] }
 
-fn History.catalog(self, order: [Int]) -> Catalog {
-  var catalog = catalog_of(order.map(i => ("{i}", pages_of(@releases[i]) + [page("index", "")])))
-  for (from_number, path_number, to_number, topic, target) in @corrections {
-    (from, to) = ("{from_number % 4}", "{to_number % 4}")
+// The releases have to be named 0, 1, 2 and so on.
+fn add_corrections(edit catalog: Catalog, drawn: [DrawnCorrection]) {
+  count = catalog.releases.size()
+  for (from_number, path_number, to_number, topic, target) in drawn {
+    (from, to) = ("{Int(from_number) % count}", "{Int(to_number) % count}")
     if from == to { continue }
     address = "{from}/{pick(catalog.release(from).manifest.files.keys(), path_number)}"
     path = target.map(number => pick(catalog.release(to).manifest.files.keys(), number))
     correct(edit catalog, address + (topic.map(number => "#t{number % 6}") else ""), to, path)
   }
+}
 
+data History { releases: [List<Sketch>; 4], corrections: List<DrawnCorrection> }
+
+fn History.catalog(self, order: [Int]) -> Catalog {
+  var catalog = catalog_of(order.map(i => ("{i}", pages_of(@releases[i]) + [page("index", "")])))
+  add_corrections(edit catalog, @corrections)
   catalog
 }
 
@@ -176,6 +184,108 @@ test "a request that reaches a corrected page is then answered by a correction" 
       start = Place { release: "0", path: old_path }
       if follow(catalog, start, none, catalog.release(from)).move.path == path {
         expect follow(catalog, start, none, catalog.release(to)).move.basis is :correction
+      }
+    }
+  }
+}
+
+// What a release does to the pages p and q. Most leave p where it is, so corrections have copies.
+type Change = nothing | patch | rewrite | drop | swap
+data Manual { changes: [Change; 5], corrections: List<DrawnCorrection> }
+
+// The releases 0 to 5.
+fn Manual.releases(self) -> List<(Text, List<Page>)> {
+  var p = page("p", a, ["t0"]), q = page("q", b, ["t1"])
+  var releases: List<(Text, List<Page>)> = [("0", [p, q])]
+  for i, change in @changes {
+    match change {
+      :patch => p.text.add("patch{i} ")
+      :rewrite => p = page("p", prose("new{i}x"))
+      :swap => {
+        swap(edit p.text, edit q.text)
+        swap(edit p.topics, edit q.topics)
+      }
+      :nothing | :drop => {}
+    }
+
+    releases.push(("{i + 1}", if change is :drop { [q] } else { [p, q] }))
+  }
+
+  releases
+}
+
+fn Manual.catalog(self) -> Catalog {
+  var catalog = catalog_of(@releases())
+  add_corrections(edit catalog, @corrections)
+  catalog
+}
+
+// A slow model of copies: the catalog in which maintainers made each correction in its copies too.
+fn written_out(catalog: Catalog) -> Catalog {
+  var written = copy catalog, distances = Map<corrections.Key, Int>()
+  for ((from, path, topic, to), said) in catalog.corrections.all().to_list() {
+    for distance, release in catalog.between(from, to) {
+      move = follow(catalog, Place { release: from, path }, none, release).move
+      if move.path != path or move.is_doubtful { break }
+
+      key = (release.name, path, topic, to)
+      is_outranked =
+        catalog.corrections.has(key) or (distances.get(key) is some(other) and other < distance)
+      if is_outranked { continue }
+      distances[key] = distance
+      written.corrections.put(key, said)
+    }
+  }
+
+  written
+}
+
+// Every page of every release, by itself and with a topic.
+fn addresses(catalog: Catalog) -> List<(Place, Topic?)> {
+  var all = List<(Place, Topic?)>()
+  for release in catalog.in_order() {
+    for path, _ in release.manifest.files {
+      for topic in ["", "#t0", "#t1"] { all.push(parse_address("{release.name}/{path}{topic}")) }
+    }
+  }
+
+  all
+}
+
+test "a correction holds for each copy as if it had been made there too" (manual: Manual) {
+  catalog = manual.catalog()
+  written = written_out(catalog)
+  for ((release, path, topic, to), said) in written.corrections.all().to_list() {
+    found = follow(catalog, Place { release, path }, Topic.of(topic), catalog.release(to))
+    expect found.move.path == said.path and found.is_corrected and not found.move.is_doubtful
+  }
+
+  // Where maintainers send a page and its copy different ways, the copy can have further copies.
+  // The rows that were written out then add those, so they're no measure of the other requests.
+  if written_out(written).corrections.size() > written.corrections.size() { return }
+  for (start, topic) in addresses(catalog) {
+    for to in catalog.in_order() {
+      expect follow(catalog, start, topic, to) == follow(written, start, topic, to)
+    }
+  }
+}
+
+test "a patch release never hands a corrected page back to an inferred link" (manual: Manual) {
+  (releases, before) = (manual.releases(), manual.catalog())
+  corrected = written_out(before).corrections
+  for (name, pages) in releases {
+    patch = ("{name}.1", pages.map(it => Page { ..it, text: it.text + "patched" }))
+    var after = catalog_of(releases + [patch])
+    for (key, said) in before.corrections.all().to_list() { after.corrections.put(key, said) }
+
+    for (start, topic) in addresses(before).filter(((place, _)) => place.release == name) {
+      for to in before.in_order().filter(release => is_earlier(name, release.name)) {
+        if not corrected.has((name, start.path, topic else whole_page, to.name)) { continue }
+        today = follow(before, start, topic, to)
+        for release in [name, patch.0] {
+          found = follow(after, Place { ..start, release }, topic, to)
+          expect found.move == today.move and found.is_corrected
+        }
       }
     }
   }
