@@ -7,7 +7,7 @@ import ./fingerprint { Fingerprint }
 import ./linking { Evidence, Link, Links }
 import ./manifest { File, Manifest }
 import ./page_index { Page, PageIndex }
-import ./version
+import ./version { sort_key }
 
 // One file of one release.
 pub data Place is Json { release: Text, path: Text }
@@ -61,10 +61,6 @@ fn no_release() -> error.Error {
 pub fn no_file() -> error.Error { error.new(404, "there's no such file", code: "no_file") }
 
 pub fn is_earlier(name: Str, other: Str) -> Bool { sort_key(name) < sort_key(other) }
-
-fn sort_key(name: Str) -> Text {
-  version.parse(name)?.sort_key else panic("a release's name was checked as it was uploaded")
-}
 
 // The releases that are passed on the way from one to another, without those two.
 pub fn Catalog.between(self, from: Str, to: Str) -> List<Release> {
@@ -159,14 +155,46 @@ pub fn Catalog.inferred_link(self, from: Str, path: Str, to: Release) -> Link? {
   Link { path, is_doubtful: false, evidence: Evidence { same_path: true } }
 }
 
+// The correction that a maintainer made at this very place.
 pub fn Catalog.correction(self, from: Place, topic: Str, to: Str) -> Correction? {
   @corrections.get((from.release, from.path, topic, to))
 }
 
-// The pages of `release` that maintainers have led to this place.
-pub fn Catalog.corrected_sources(self, place: Place, release: Str) -> List<Text> {
-  keys = @corrections.all_with_key(it => it.target, (place.release, place.path, release)).keys()
-  keys.map(((_, path, _, _)) => path)
+// The published pages with this path whose correction to `to` skips this release, nearest first.
+pub fn Catalog.corrected_across(self, place: Place, topic: Str, to: Str) -> List<Place> {
+  if place.release == to { return [] }
+  rows = @corrections.all_by(it => it.source).under((place.path, topic, to))
+  here = (place.path, topic, to, sort_key(place.release))
+  keys = if is_earlier(place.release, to) {
+    rows.before(here).reversed().keys()
+  } else {
+    rows.after(here).keys()
+  }
+
+  keys
+    .map(((release, path, _, _)) => Place { release, path })
+    .filter(it => @releases.has(it.release))
+}
+
+// The paths of `release` that maintainers have led to this place, from there or from farther away.
+pub fn Catalog.paths_led_to(self, place: Place, release: Release) -> List<Text> {
+  rows = @corrections.all_by(it => it.target).under((place.release, place.path))
+  there = (place.release, place.path, sort_key(release.name))
+  keys = if is_earlier(release.name, place.release) {
+    rows.through(there).keys()
+  } else {
+    rows.from(there).keys()
+  }
+
+  Set.of(keys.map(((_, path, _, _)) => path))
+    .keys()
+    .filter(path => release.manifest.has(path))
+    .sorted()
+}
+
+// Whether a correction starts from this path in any release.
+pub fn Catalog.is_corrected_anywhere(self, path: Str) -> Bool {
+  not @corrections.all_by(it => it.source).under(path).limit(1).keys().is_empty()
 }
 
 // Whether any correction starts or ends here.

@@ -1,6 +1,7 @@
 // What maintainers have said about where pages went. Corrections are kept apart from the inferred
 // links, so they outlast those when a release is published between two others.
 import server/store
+import ./version { sort_key }
 
 // The release and the path that it starts from, its topic, and the release that it leads to. The
 // topic is `whole_page` if it's about the page itself. The two releases needn't be neighbors.
@@ -14,16 +15,23 @@ pub data Correction { path: Text?, made_by: Text, made_at: Moment }
 pub data CorrectionIndexes {
   release: store.Index<Text>,  // at either end
 
-  // The release and the path that a whole page goes to, and the release that it comes from.
+  // The path that it starts from, its topic and the release that it leads to. This key and the next
+  // end with the sort key of the release that it comes from.
+  source: store.Index<(Text, Text, Text, Text)>,
+
+  // The release and the path that a whole page goes to.
   target: store.Index<(Text, Text, Text)>,
 }
 
 pub CorrectionIndexes is store.Indexes<Key, Correction> {
   fn add_keys(edit self, key: Key, correction: Correction) {
-    (from, _, topic, to) = key
+    (from, from_path, topic, to) = key
     @release.add(from)
     @release.add(to)
-    if topic == whole_page and correction.path is some(path) { @target.add((to, path, from)) }
+    @source.add((from_path, topic, to, sort_key(from)))
+    if topic == whole_page and correction.path is some(path) {
+      @target.add((to, path, sort_key(from)))
+    }
   }
 }
 

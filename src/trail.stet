@@ -6,8 +6,11 @@
 // 4. a sure inferred link
 // 5. a correction that was made in the other direction
 // 6. a doubtful inferred link
-import ./catalog { Catalog, Place, Release }
-import ./corrections { whole_page }
+// A page's corrections include those that it takes over, as a copy of a corrected page.
+part copies
+
+import ./catalog { Catalog, is_earlier, Place, Release }
+import ./corrections { Correction, whole_page }
 import ./manifest { Topic }
 
 // What decided a move.
@@ -43,17 +46,17 @@ pub fn follow(catalog: Catalog, start: Place, topic: Topic?, target: Release) ->
   // Nobody is sent to a file that isn't there.
   claim if result.move.path is some(path) { target.manifest.has(path) }
 
-  var trail = Trail { start, topic, last_seen: start, stops: [stop_at(catalog, start, false)] }
+  var trail = Trail.new(catalog, start, topic), copies = Copies {}
   for release in catalog.between(start.release, target.name) {
     invariant if topic is some(wanted) and is_uncorrected(catalog, wanted) {
       not trail.is_topic_overruled
     }
 
-    move = trail.next_move(catalog, release, seeks_topic: trail.holds_topic(catalog))
+    move = trail.next_move(catalog, edit copies, release, seeks_topic: trail.holds_topic(catalog))
     trail.arrive(catalog, release, move)
   }
 
-  move = trail.next_move(catalog, target, seeks_topic: true)
+  move = trail.next_move(catalog, edit copies, target, seeks_topic: true)
   trail.arrive(catalog, target, move)
   Counterpart {
     move,
@@ -81,11 +84,22 @@ type Trail {
   is_topic_overruled: Bool = false,  // A maintainer led it away from the files that define it.
 }
 
-// A correction can skip releases, so one at any earlier stop may still apply. Few stops have any.
-data Stop { place: Place, is_doubtful: Bool, has_corrections: Bool }
+fn Trail.new(catalog: Catalog, start: Place, topic: Topic?) -> Trail {
+  first = stop_at(catalog, start, is_doubtful: false, is_new_path: true)
+  Trail { start, topic, last_seen: start, stops: [first] }
+}
 
-fn stop_at(catalog: Catalog, place: Place, is_doubtful: Bool) -> Stop {
-  Stop { place, is_doubtful, has_corrections: catalog.has_corrections_at(place) }
+// A correction can skip releases, so one at any earlier stop may still apply. Few stops have any.
+data Stop { place: Place, is_doubtful: Bool, has_corrections: Bool, may_take_over: Bool }
+
+// If the trail had this path in the release before, it has met all that this stop could take over.
+fn stop_at(catalog: Catalog, place: Place, is_doubtful: Bool, is_new_path: Bool) -> Stop {
+  Stop {
+    place,
+    is_doubtful,
+    has_corrections: catalog.has_corrections_at(place),
+    may_take_over: is_new_path and catalog.is_corrected_anywhere(place.path),
+  }
 }
 
 // Finding a topic's file takes a search of the release. On the way, that's only done where the
@@ -97,7 +111,13 @@ fn Trail.holds_topic(self, catalog: Catalog) -> Bool {
     and release.manifest.defines(@last_seen.path, topic)
 }
 
-fn Trail.next_move(self, catalog: Catalog, release: Release, seeks_topic: Bool) -> Move {
+fn Trail.next_move(
+  self,
+  catalog: Catalog,
+  edit copies: Copies,
+  release: Release,
+  seeks_topic: Bool,
+) -> Move {
   claim if catalog.corrections.row((@start.release, @start.path, @topic else "", release.name))
       is some(said) {
     result.path == said.path and not result.is_doubtful
@@ -110,11 +130,12 @@ fn Trail.next_move(self, catalog: Catalog, release: Release, seeks_topic: Bool) 
       }
   }
 
-  if @topic is some(topic) and @corrected_move(catalog, release, topic) is some(move) {
+  if @topic is some(topic) and @corrected_move(catalog, edit copies, release, topic) is some(move) {
     return Move { ..move, basis: :topic_correction }
   }
 
-  page = @corrected_move(catalog, release, whole_page) else @uncorrected_move(catalog, release)
+  page = @corrected_move(catalog, edit copies, release, whole_page)
+    else @uncorrected_move(catalog, edit copies, release)
   if seeks_topic and not @is_topic_overruled and @topic is some(topic) {
     @topic_move(release, topic, page)
   } else {
@@ -123,7 +144,13 @@ fn Trail.next_move(self, catalog: Catalog, release: Release, seeks_topic: Bool) 
 }
 
 // The earliest stop's correction wins, since the later stops may have been reached by a wrong link.
-fn Trail.corrected_move(self, catalog: Catalog, release: Release, topic: Str) -> Move? {
+fn Trail.corrected_move(
+  self,
+  catalog: Catalog,
+  edit copies: Copies,
+  release: Release,
+  topic: Str,
+) -> Move? {
   claim if is_uncorrected(catalog, topic) { result is none }
   claim if result is some(move) { move.basis is :correction }
 
@@ -135,6 +162,11 @@ fn Trail.corrected_move(self, catalog: Catalog, release: Release, topic: Str) ->
     if stop.has_corrections and catalog.correction(stop.place, topic, release.name) is some(said) {
       return Move { path: said.path, is_doubtful: stop.is_doubtful, basis: :correction }
     }
+
+    if stop.may_take_over
+        and copies.taken_over(catalog, stop.place, topic, release.name) is some(said) {
+      return Move { path: said.path, is_doubtful: stop.is_doubtful, basis: :correction }
+    }
   }
 
   none
@@ -142,7 +174,7 @@ fn Trail.corrected_move(self, catalog: Catalog, release: Release, topic: Str) ->
 
 // A sure link outranks a correction from the other side, or a page that another was merged into
 // would lead back to that one and not to itself.
-fn Trail.uncorrected_move(self, catalog: Catalog, release: Release) -> Move {
+fn Trail.uncorrected_move(self, catalog: Catalog, edit copies: Copies, release: Release) -> Move {
   claim result.basis is not :topic_correction
 
   inferred = @inferred_move(catalog, release)
@@ -150,14 +182,14 @@ fn Trail.uncorrected_move(self, catalog: Catalog, release: Release) -> Move {
 
   for stop in @stops {
     if not stop.has_corrections { continue }
-    sources = catalog.corrected_sources(stop.place, release.name)
+    sources = copies.sources(catalog, stop.place, release)
     first = sources.first() else continue
     path = if inferred.path is some(guess) and sources.has(guess) { guess } else { first }
     return Move { path, is_doubtful: stop.is_doubtful or sources.size > 1, basis: :correction }
   }
 
   if inferred.path is some(path)
-      and @is_led_elsewhere(catalog, Place { release: release.name, path }) {
+      and @is_led_elsewhere(catalog, edit copies, Place { release: release.name, path }) {
     return Move { path: none, is_doubtful: @is_doubtful, basis: :correction }
   }
 
@@ -165,9 +197,9 @@ fn Trail.uncorrected_move(self, catalog: Catalog, release: Release) -> Move {
 }
 
 // Whether a maintainer has said that the page at `place` isn't one of the pages on this trail.
-fn Trail.is_led_elsewhere(self, catalog: Catalog, place: Place) -> Bool {
-  catalog.has_corrections_at(place) and @stops.any(stop => {
-    catalog.correction(place, whole_page, stop.place.release) is some(said)
+fn Trail.is_led_elsewhere(self, catalog: Catalog, edit copies: Copies, place: Place) -> Bool {
+  catalog.is_corrected_anywhere(place.path) and @stops.any(stop => {
+    copies.correction(catalog, place, whole_page, stop.place.release) is some(said)
       and said.path != stop.place.path
   })
 }
@@ -223,8 +255,9 @@ fn Trail.arrive(edit self, catalog: Catalog, release: Release, move: Move) {
   }
 
   if not release.manifest.has(path) { panic("a link leads to one of its release's files") }
+  is_new_path = path != @last_seen.path or @missing_from is not none
   @last_seen = Place { release: release.name, path }
-  @stops.push(stop_at(catalog, @last_seen, move.is_doubtful))
+  @stops.push(stop_at(catalog, @last_seen, move.is_doubtful, is_new_path))
   @missing_from = none
   @stays_gone = false
 }

@@ -1,4 +1,3 @@
-import ./catalog { is_earlier }
 import ./samples { catalog_of, Page, page, pages_of, prose, Sketch }
 
 const a = prose("a")
@@ -220,20 +219,66 @@ fn Manual.catalog(self) -> Catalog {
   catalog
 }
 
-// A slow model of copies: the catalog in which maintainers made each correction in its copies too.
-fn written_out(catalog: Catalog) -> Catalog {
-  var written = copy catalog, distances = Map<corrections.Key, Int>()
-  for ((from, path, topic, to), said) in catalog.corrections.all().to_list() {
-    for distance, release in catalog.between(from, to) {
-      move = follow(catalog, Place { release: from, path }, none, release).move
-      if move.path != path or move.is_doubtful { break }
+// A slow model of the correction that holds for a page, in releases that are named by numbers. It
+// takes over nothing from before the release `floor`.
+fn holding(
+  catalog: Catalog,
+  at: Int,
+  path: Str,
+  topic: Str,
+  to: Int,
+  floor: Int = 0,
+) -> Correction? {
+  if at == to { return none }
+  var from = at
+  while from == at or floor <= from < catalog.releases.size() {
+    if catalog.corrections.get(("{from}", path, topic, "{to}")) is some(said)
+        and stays(catalog, from, path, at, floor) {
+      return said
+    }
 
-      key = (release.name, path, topic, to)
-      is_outranked =
-        catalog.corrections.has(key) or (distances.get(key) is some(other) and other < distance)
-      if is_outranked { continue }
-      distances[key] = distance
-      written.corrections.put(key, said)
+    from -= (to - at).sign()
+  }
+
+  none
+}
+
+// Whether a page keeps its path, without doubt, in every release up to `until`.
+fn stays(catalog: Catalog, from: Int, path: Str, until: Int, floor: Int) -> Bool {
+  var passed = List<Int>(), at = from
+  while at != until {
+    passed.push(at)
+    next = at + (until - from).sign()
+    release = catalog.releases.get("{next}") else panic("releases are numbered in order")
+    ahead = passed.filter_map(it => holding(catalog, it, path, whole_page, next, floor))
+    is_kept = if ahead.first() is some(said) {
+      said.path == path
+    } else if catalog.inferred_link("{at}", path, release) is some(link) and not link.is_doubtful {
+      link.path == path
+    } else {
+      back_floor = if next > at { next } else { floor }
+      sources = passed.map(it => release.manifest.files.keys().filter(source => {
+        holding(catalog, next, source, whole_page, it, back_floor)?.path == path
+      }))
+
+      sources.first_where(it => not it.is_empty()) is some([only]) and only == path
+    }
+
+    if not is_kept { return false }
+    at = next
+  }
+
+  true
+}
+
+// The catalog in which maintainers made each correction in its copies too.
+fn written_out(catalog: Catalog) -> Catalog {
+  var written = copy catalog
+  for (_, path, topic, to) in catalog.corrections.all().keys() {
+    for at in 0..catalog.releases.size() {
+      if holding(catalog, at, path, topic, to.to_int() else panic("a number")) is some(said) {
+        written.corrections.put(("{at}", path, topic, to), said)
+      }
     }
   }
 
@@ -252,12 +297,19 @@ fn addresses(catalog: Catalog) -> List<(Place, Topic?)> {
   all
 }
 
-test "a correction holds for each copy as if it had been made there too" (manual: Manual) {
-  catalog = manual.catalog()
+// Compares every request with the model.
+fn Manual.check_copies(self) {
+  catalog = @catalog()
   written = written_out(catalog)
-  for ((release, path, topic, to), said) in written.corrections.all().to_list() {
-    found = follow(catalog, Place { release, path }, Topic.of(topic), catalog.release(to))
-    expect found.move.path == said.path and found.is_corrected and not found.move.is_doubtful
+  for (start, topic) in addresses(catalog) {
+    for to in catalog.in_order() {
+      var copies = Copies {}
+      expected = written.correction(start, topic else whole_page, to.name)
+      expect copies.correction(catalog, start, topic else whole_page, to.name) == expected
+      said = expected else continue
+      found = follow(catalog, start, topic, to)
+      expect found.move.path == said.path and found.is_corrected and not found.move.is_doubtful
+    }
   }
 
   // Where maintainers send a page and its copy different ways, the copy can have further copies.
@@ -270,10 +322,44 @@ test "a correction holds for each copy as if it had been made there too" (manual
   }
 }
 
+test "a correction holds for each copy as if it had been made there too" (manual: Manual) {
+  manual.check_copies()
+}
+
+test "copies are the same for every request, even where corrections depend on each other" {
+  manual = each(
+    Manual {
+      changes: [:nothing, :rewrite, :nothing, :nothing, :rewrite],
+      corrections: [
+        (5, 0, 2, none, none),
+        (3, 0, 1, none, 0),
+        (0, 0, 5, none, none),
+        (1, 0, 3, none, none),
+      ],
+    },
+    Manual {
+      changes: [:nothing, :nothing, :swap, :drop, :swap],
+      corrections: [(4, 0, 0, none, 1), (5, 1, 3, none, none), (0, 1, 5, none, 1)],
+    },
+    Manual {
+      changes: [:drop, :drop, :swap, :swap, :nothing],
+      corrections: [(3, 0, 4, none, 0), (0, 1, 4, none, 0), (3, 1, 1, none, 0), (4, 0, 1, none, 0)],
+    },
+  )
+  manual.check_copies()
+}
+
 test "a patch release never hands a corrected page back to an inferred link" (manual: Manual) {
   (releases, before) = (manual.releases(), manual.catalog())
-  corrected = written_out(before).corrections
+  (made, written) = (before.corrections, written_out(before).corrections)
   for (name, pages) in releases {
+    // A correction that leads back to this release says nothing of its patch. A doubt that it
+    // settled is then open again, and copies that needed it are no longer sure.
+    reopens_doubt = made.all().keys().any(((from, _, topic, to)) => {
+      to == name and topic == whole_page and is_earlier(name, from)
+    })
+
+    corrected = if reopens_doubt { made } else { written }
     patch = ("{name}.1", pages.map(it => Page { ..it, text: it.text + "patched" }))
     var after = catalog_of(releases + [patch])
     for (key, said) in before.corrections.all().to_list() { after.corrections.put(key, said) }
@@ -289,4 +375,26 @@ test "a patch release never hands a corrected page back to an inferred link" (ma
       }
     }
   }
+}
+
+test "a patch that reopens a settled doubt ends the copies beyond it, until that's settled too" {
+  (old_page, rewritten) = (page("p", a), page("p", prose("c")))
+  var releases: List<(Text, List<Page>)> = [
+    ("0", [old_page]),
+    ("1", [page("p", b)]),
+    ("2", [rewritten]),
+  ]
+  is_patched = each(false, true)
+  if is_patched { releases.push(("1.1", [page("p", b)])) }
+  var catalog = catalog_of(releases)
+  correct(edit catalog, "2/p", "0", "p")
+  correct(edit catalog, "2/p", "1", "p")
+  correct(edit catalog, "0/p", "2", none)
+  if is_patched {
+    expect find(catalog, "2/p", "1.1") == "p?" and find(catalog, "1/p", "0") == "p?"
+    correct(edit catalog, "2/p", "1.1", "p")
+  }
+
+  expect find(catalog, "1/p", "0") == "p"
+  expect find(catalog, "1/p", "2") == "gone from 2 after {if is_patched { "1.1" } else { "1" }}/p"
 }

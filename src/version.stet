@@ -41,14 +41,18 @@ pub fn parse_or_fail(name: Str) -> Version {
     else fail error.bad_request("a release's name is like 1.10.2 or 2.0rc1", code: "bad_name")
 }
 
+pub fn sort_key(name: Str) -> Text {
+  parse(name)?.sort_key else panic("a release's name was checked as it was uploaded")
+}
+
 fn version_of(numbers: Str, stage: Stage, count: Str) -> Version? {
   var parts = List<Text>()
   for number in numbers.split('.') { parts.push(try sortable(number)) }
   while parts.size > 1 and parts.last() == sortable("0") { _ = parts.pop() }
 
   // "-" sorts before ".", so every stage of 1.2 comes before 1.2.1.
-  sort_key = "{parts.join(".")}-{Int(stage)}-{try sortable(count)}"
-  Version { sort_key, is_prerelease: Int(stage) < Int(Stage.final) }
+  key = "{parts.join(".")}-{Int(stage)}-{try sortable(count)}"
+  Version { sort_key: key, is_prerelease: Int(stage) < Int(Stage.final) }
 }
 
 fn sortable(digits: Str) -> Text? { "{try digits.to_u64()}".pad_start(20, '0') }
