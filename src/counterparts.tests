@@ -130,3 +130,56 @@ test "a patch release keeps a correction, in both directions and after a restart
     }
   })
 }
+
+test "copies follow the nearest correction, until it's withdrawn or their page is in doubt" {
+  with_server(() => {
+    correct_fit_then_patch()
+    olga = owner()
+    publish(olga, "1.0.2", [home, patched])
+    publish(olga, "3.0", [home, regress])
+    expect anonymous().get("/docs/latest/fit.html").header("location") == "/docs/3.0/regress.html"
+    expect olga.get("/corrections").int_at("corrections.size") == 1
+
+    expect olga.put("/corrections/1.0.1/fit.html?to=2.0", `{"path":"index.html"}`).status() == 204
+    expect lead("1.0/fit.html?to=2.0") == "regress.html, corrected"
+    expect lead("1.0.1/fit.html?to=2.0") == "index.html, corrected"
+    expect lead("1.0.2/fit.html?to=2.0") == "index.html, corrected"
+    expect olga.delete("/corrections/1.0.2/fit.html?to=2.0").status() == 404
+    expect olga.delete("/corrections/1.0.1/fit.html?to=2.0").status() == 204
+    for name in ["1.0", "1.0.1", "1.0.2"] {
+      expect lead("{name}/fit.html?to=2.0") == "regress.html, corrected"
+    }
+
+    pulse = page("fit.html", "<p>Athletes measure their heart rate during a long run uphill.</p>")
+    publish(olga, "1.5", [home, pulse])
+    expect lead("1.5/fit.html?to=2.0") == "removed"
+    expect lead("1.0.2/fit.html?to=2.0") == "regress.html, corrected"
+
+    expect olga.delete("/corrections/1.0/fit.html?to=2.0").status() == 204
+    expect lead("1.0.1/fit.html?to=2.0") == "removed, doubtful"  // It passes through 1.5.
+    expect anonymous().get("/counterpart/1.0.1/fit.html?to=2.0").text_at("missing_from") == "2.0"
+  })
+}
+
+test "a copy takes over the corrections of a split page and of its topics" {
+  with_server(() => {
+    (olga, linalg) = (owner(), page("linalg.html", "<h1>linalg</h1>", ["solve", "norm"]))
+    for name in ["1.0", "1.0.1"] { publish(olga, name, [linalg]) }
+    publish(olga, "2.0", [
+      page("solve.html", "<h1>solve</h1>", ["solve"]),
+      page("norm.html", "<h1>norm</h1>", ["norm"]),
+    ])
+    doubt = `"from":{"release":"1.0.1","path":"linalg.html"}`
+    expect olga.get("/releases/2.0/doubtful").body.contains(doubt)
+
+    expect olga.put("/corrections/1.0/linalg.html?to=2.0", `{"path":"solve.html"}`).status() == 204
+    expect olga.get("/releases/2.0/doubtful").body == `{"doubtful":[]}`
+    expect lead("1.0.1/linalg.html") == "solve.html, corrected"
+    expect lead("1.0.1/linalg.html?topic=norm") == "norm.html"
+
+    expect olga.put("/corrections/1.0/linalg.html?to=2.0&topic=norm", `{"path":null}`).status()
+      == 204
+    expect lead("1.0.1/linalg.html?topic=norm") == "removed, corrected"
+    expect lead("1.0.1/linalg.html?topic=solve") == "solve.html, corrected"
+  })
+}

@@ -72,3 +72,46 @@ test "a draft can't be previewed until it has all of its files" {
     expect olga.get("/drafts/1/{each("stranded", "doubtful")}").text_at("error") == "incomplete"
   })
 }
+
+test "both reports count the corrections that a draft, or the release before it, takes over" {
+  with_server(() => {
+    olga = owner()
+    pages = [page("intro", prose("intro")), page("rewritten", prose("a"))]
+    for name in ["1", "1.1"] { publish(olga, name, pages) }
+    _ = anonymous().get("/docs/1.1/intro")
+    wait(6s)
+    revision = upload(olga, "2", [page("start", prose("start")), page("rewritten", prose("b"))])
+    expect olga.get("/drafts/2/stranded").int_at("stranded.size") == 1
+    expect olga.get("/drafts/2/doubtful").int_at("doubtful.size") == 2
+
+    _ = olga.put("/corrections/1/intro?to=2", `{"path":"start"}`)
+    _ = olga.put("/corrections/1/rewritten?to=2", `{"path":"rewritten"}`)
+    expect olga.get("/drafts/2/stranded").int_at("stranded.size") == 0
+    expect olga.get("/drafts/2/doubtful").int_at("doubtful.size") == 0
+    expect approve(olga, "2", revision).status() == 204
+
+    _ = upload(olga, "1.2", pages)
+    expect olga.get("/drafts/1.2/stranded").int_at("stranded.size") == 0
+    expect olga.get("/drafts/1.2/doubtful").int_at("doubtful.size") == 0
+
+    // This one cuts 1.1's pages off from the corrected ones.
+    _ = upload(olga, "1.0.1", [page("other", prose("other"))])
+    expect olga.get("/drafts/1.0.1/stranded").text_at("stranded.0.release") == "1.1"
+  })
+}
+
+test "a draft's corrections have no copies for readers until it's published" {
+  with_server(() => {
+    (olga, p) = (owner(), page("p", prose("p")))
+    publish(olga, "1.1", [p])
+    publish(olga, "2", [page("q", prose("q"))])
+    revision = upload(olga, "1", [p])
+    expect olga.put("/corrections/1/p?to=2", `{"path":"q"}`).status() == 204
+    expect anonymous().get("/go/1.1/p").status() == 410
+    expect anonymous().get("/go/2/q?to=1.1").status() == 404
+
+    expect approve(olga, "1", revision).status() == 204
+    expect anonymous().get("/go/1.1/p").header("location") == "/docs/2/q"
+    expect anonymous().get("/go/2/q?to=1.1").header("location") == "/docs/1.1/p"
+  })
+}

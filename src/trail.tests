@@ -136,6 +136,52 @@ test "a page that another was merged into by a correction still leads back to it
   expect find(catalog, "1/old", "2") == "q" and find(catalog, "2/q", "1") == "q"
 }
 
+test "a correction toward an older release holds for the copies on its way" {
+  later = [page("q", b)]
+  var catalog = catalog_of([("1", [page("p", a)]), ("2", later), ("2rc1", later)])
+  correct(edit catalog, "2/q", "1", "p")
+  expect find(catalog, "2rc1/q", "1") == "p" and find(catalog, "1/p", "2rc1") == "q"
+}
+
+test "a correction doesn't say where the page goes in a release between its two" {
+  (earlier, later) = ([page("p", a)], [page("q", b)])
+  var catalog = catalog_of([("1", earlier), ("1.1", earlier), ("2rc1", later), ("2", later)])
+  correct(edit catalog, "1/p", "2", "q")
+  expect find(catalog, "1.1/p", "2") == "q"
+  expect find(catalog, "1.1/p", "2rc1") == "gone from 2rc1 after 1.1/p"
+}
+
+test "a request that's renamed into a copy takes over its correction" {
+  both = [page("p", a), page("q", b)]
+  var catalog = catalog_of([("1", both), ("2", both), ("3", [page("r", prose("c"))])])
+  correct(edit catalog, "1/p", "3", "r")
+  correct(edit catalog, "1/q", "2", "p")
+  expect find(catalog, "1/q", "3") == "r"
+}
+
+test "a page that a maintainer says has moved or gone has no copy at its old path" {
+  var catalog = steady()
+  correct(edit catalog, "1/p", "4", none)
+  correct(edit catalog, "1/p", "3", each(some("q"), none))
+  expect find(catalog, "2/p", "4").starts_with("gone") and find(catalog, "3/p", "4") == "p"
+}
+
+test "a doubt that a maintainer has settled, from either side, doesn't end a page's copies" {
+  var releases: List<(Text, List<Page>)> = [
+    ("1", [page("p", a)]),
+    ("2", [page("p", b)]),
+    ("3", [page("q", prose("c"))]),
+  ]
+  (from, to, text_between) = each(("1", "2", a), ("2", "1", a), ("2", "1", b))
+  if each(false, true) { releases.push(("1.5", [page("p", text_between)])) }
+  var catalog = catalog_of(releases)
+  correct(edit catalog, "1/p", "3", "q")
+  expect find(catalog, "2/p", "3") == "gone from 3 after 2/p"
+
+  correct(edit catalog, "{from}/p", to, "p")
+  expect find(catalog, "2/p", "3") == "q"
+}
+
 // Numbers that pick a correction's release, page, other release, topic and counterpart.
 type DrawnCorrection = (u8, u8, u8, u8?, u8?)
 
@@ -295,6 +341,17 @@ fn addresses(catalog: Catalog) -> List<(Place, Topic?)> {
   }
 
   all
+}
+
+test "no copy depends on the order in which the releases were published" (manual: Manual) {
+  (releases, in_order) = (manual.releases(), manual.catalog())
+  var shuffled = catalog_of([5, 0, 3, 1, 4, 2].map(i => releases[i]))
+  add_corrections(edit shuffled, manual.corrections)
+  for (start, topic) in addresses(in_order) {
+    for to in in_order.in_order() {
+      expect follow(in_order, start, topic, to) == follow(shuffled, start, topic, to)
+    }
+  }
 }
 
 // Compares every request with the model.
