@@ -2,7 +2,7 @@
 import error
 import json { Json }
 import server/store
-import ./corrections { Correction, Corrections }
+import ./corrections { Correction, Corrections, whole_page }
 import ./fingerprint { Fingerprint }
 import ./linking { Evidence, Link, Links }
 import ./manifest { File, Manifest }
@@ -186,10 +186,7 @@ pub fn Catalog.paths_led_to(self, place: Place, release: Release) -> List<Text> 
     rows.from(there).keys()
   }
 
-  Set.of(keys.map(((_, path, _, _)) => path))
-    .keys()
-    .filter(path => release.manifest.has(path))
-    .sorted()
+  Set.of(keys.map(((_, path, _, _)) => path)).keys().filter(path => release.manifest.has(path))
 }
 
 // Whether a correction starts from this path in any release.
@@ -197,8 +194,20 @@ pub fn Catalog.is_corrected_anywhere(self, path: Str) -> Bool {
   not @corrections.all_by(it => it.source).under(path).limit(1).keys().is_empty()
 }
 
-// Whether any correction starts or ends here.
-pub fn Catalog.has_corrections_at(self, place: Place) -> Bool {
+// The releases that corrections of this path, as a whole page in any release, lead to.
+pub fn Catalog.corrected_toward(self, path: Str) -> Set<Text> {
+  keys = @corrections.all_by(it => it.source).under((path, whole_page)).keys()
+  Set.of(keys.map(((_, _, _, to)) => to))
+}
+
+pub fn Catalog.is_corrected(self, place: Place) -> Bool {
   @corrections.count_under((place.release, place.path)) > 0
-    or @corrections.all_by(it => it.target).under((place.release, place.path)).count() > 0
+}
+
+// Whether a whole page of a later release, or else of an earlier one, has been led to this place.
+pub fn Catalog.is_led_to(self, place: Place, from_later: Bool) -> Bool {
+  rows = @corrections.all_by(it => it.target).under((place.release, place.path))
+  if rows.count() == 0 { return false }
+  here = (place.release, place.path, sort_key(place.release))
+  (if from_later { rows.after(here) } else { rows.before(here) }).count() > 0
 }

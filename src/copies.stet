@@ -40,12 +40,26 @@ fn Copies.taken_over(
   none
 }
 
-// The pages of `release` that corrections lead to this place, in the order of their paths.
-fn Copies.sources(edit self, catalog: Catalog, place: Place, release: Release) -> List<Text> {
-  catalog.paths_led_to(place, release).filter(path => {
+// The pages of `release` that corrections lead to this place: `guess` first, and the rest by path.
+// Thousands may have been merged into it, so this stops at two, which is enough for a doubt.
+fn Copies.sources(
+  edit self,
+  catalog: Catalog,
+  place: Place,
+  release: Release,
+  guess: Text?,
+) -> List<Text> {
+  var found = List<Text>()
+  for path in catalog.paths_led_to(place, release).sorted_by(path => (path != guess, path[..])) {
     source = Place { release: release.name, path }
-    @correction(catalog, source, whole_page, place.release)?.path == place.path
-  })
+    if @correction(catalog, source, whole_page, place.release)?.path == place.path {
+      found.push(path)
+    }
+
+    if found.size == 2 { break }
+  }
+
+  found
 }
 
 fn Copies.has_copy(edit self, catalog: Catalog, original: Place, name: Str) -> Bool {
@@ -65,7 +79,7 @@ fn Copies.keeps_path(edit self, catalog: Catalog, original: Place, name: Str) ->
   if @is_kept.get((@scope, original, name)) is some(known) { return known }
 
   last = catalog.releases.get(name) else panic("a trail only visits published releases")
-  var trail = Trail.new(catalog, original, none)
+  var trail = Trail.new(catalog, original, none, name)
   for release in catalog.between(original.release, name) + [last] {
     step = (@scope, original, release.name)
     if not @is_kept.has(step) {

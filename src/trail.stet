@@ -46,7 +46,7 @@ pub fn follow(catalog: Catalog, start: Place, topic: Topic?, target: Release) ->
   // Nobody is sent to a file that isn't there.
   claim if result.move.path is some(path) { target.manifest.has(path) }
 
-  var trail = Trail.new(catalog, start, topic), copies = Copies {}
+  var trail = Trail.new(catalog, start, topic, target.name), copies = Copies {}
   for release in catalog.between(start.release, target.name) {
     invariant if topic is some(wanted) and is_uncorrected(catalog, wanted) {
       not trail.is_topic_overruled
@@ -75,6 +75,7 @@ spec fn is_uncorrected(catalog: Catalog, topic: Text) -> Bool {
 type Trail {
   start: Place,
   topic: Topic?,
+  is_forward: Bool,  // toward newer releases
   last_seen: Place,
   stops: List<Stop>,  // every place so far, from the start
   missing_from: Text? = none,
@@ -84,21 +85,36 @@ type Trail {
   is_topic_overruled: Bool = false,  // A maintainer led it away from the files that define it.
 }
 
-fn Trail.new(catalog: Catalog, start: Place, topic: Topic?) -> Trail {
-  first = stop_at(catalog, start, is_doubtful: false, is_new_path: true)
-  Trail { start, topic, last_seen: start, stops: [first] }
+fn Trail.new(catalog: Catalog, start: Place, topic: Topic?, target: Str) -> Trail {
+  is_forward = is_earlier(start.release, target)
+  first = stop_at(catalog, start, is_forward, is_doubtful: false, is_new_path: true)
+  Trail { start, topic, is_forward, last_seen: start, stops: [first] }
 }
 
-// A correction can skip releases, so one at any earlier stop may still apply. Few stops have any.
-data Stop { place: Place, is_doubtful: Bool, has_corrections: Bool, may_take_over: Bool }
+// A correction can skip releases, so one at any earlier stop may still apply. Few stops have any,
+// and the flags save looking at the rest.
+data Stop {
+  place: Place,
+  is_doubtful: Bool,
+  is_corrected: Bool,
+  may_take_over: Bool,
+  is_led_to: Bool,  // from a release that's still ahead
+}
 
 // If the trail had this path in the release before, it has met all that this stop could take over.
-fn stop_at(catalog: Catalog, place: Place, is_doubtful: Bool, is_new_path: Bool) -> Stop {
+fn stop_at(
+  catalog: Catalog,
+  place: Place,
+  is_forward: Bool,
+  is_doubtful: Bool,
+  is_new_path: Bool,
+) -> Stop {
   Stop {
     place,
     is_doubtful,
-    has_corrections: catalog.has_corrections_at(place),
+    is_corrected: catalog.is_corrected(place),
     may_take_over: is_new_path and catalog.is_corrected_anywhere(place.path),
+    is_led_to: catalog.is_led_to(place, from_later: is_forward),
   }
 }
 
@@ -159,7 +175,7 @@ fn Trail.corrected_move(
   }
 
   for stop in @stops {
-    if stop.has_corrections and catalog.correction(stop.place, topic, release.name) is some(said) {
+    if stop.is_corrected and catalog.correction(stop.place, topic, release.name) is some(said) {
       return Move { path: said.path, is_doubtful: stop.is_doubtful, basis: :correction }
     }
 
@@ -181,10 +197,9 @@ fn Trail.uncorrected_move(self, catalog: Catalog, edit copies: Copies, release: 
   if inferred.path is not none and not inferred.is_doubtful { return inferred }
 
   for stop in @stops {
-    if not stop.has_corrections { continue }
-    sources = copies.sources(catalog, stop.place, release)
-    first = sources.first() else continue
-    path = if inferred.path is some(guess) and sources.has(guess) { guess } else { first }
+    if not stop.is_led_to { continue }
+    sources = copies.sources(catalog, stop.place, release, guess: inferred.path)
+    path = sources.first() else continue
     return Move { path, is_doubtful: stop.is_doubtful or sources.size > 1, basis: :correction }
   }
 
@@ -198,8 +213,10 @@ fn Trail.uncorrected_move(self, catalog: Catalog, edit copies: Copies, release: 
 
 // Whether a maintainer has said that the page at `place` isn't one of the pages on this trail.
 fn Trail.is_led_elsewhere(self, catalog: Catalog, edit copies: Copies, place: Place) -> Bool {
-  catalog.is_corrected_anywhere(place.path) and @stops.any(stop => {
-    copies.correction(catalog, place, whole_page, stop.place.release) is some(said)
+  targets = catalog.corrected_toward(place.path)
+  not targets.is_empty() and @stops.any(stop => {
+    targets.has(stop.place.release)
+      and copies.correction(catalog, place, whole_page, stop.place.release) is some(said)
       and said.path != stop.place.path
   })
 }
@@ -257,7 +274,7 @@ fn Trail.arrive(edit self, catalog: Catalog, release: Release, move: Move) {
   if not release.manifest.has(path) { panic("a link leads to one of its release's files") }
   is_new_path = path != @last_seen.path or @missing_from is not none
   @last_seen = Place { release: release.name, path }
-  @stops.push(stop_at(catalog, @last_seen, move.is_doubtful, is_new_path))
+  @stops.push(stop_at(catalog, @last_seen, @is_forward, move.is_doubtful, is_new_path))
   @missing_from = none
   @stays_gone = false
 }
