@@ -169,6 +169,10 @@ fn Trail.corrected_move(
 ) -> Move? {
   claim if is_uncorrected(catalog, topic) { result is none }
   claim if result is some(move) { move.basis is :correction }
+  claim if catalog.corrections.row((@start.release, @start.path, topic, release.name))
+      is some(said) {
+    result is some(move) and move.path == said.path and not move.is_doubtful
+  }
 
   if catalog.correction(@start, topic, release.name) is some(said) {
     return Move { path: said.path, basis: :correction }
