@@ -94,6 +94,12 @@ def main():
         assert json.loads(call("GET", "/drafts/2.0/doubtful")) == {"doubtful": []}
         call("POST", "/drafts/2.0/publish", {"revision": report["revision"]}, 204)
 
+        call("PUT", "/corrections/1.0/old/old7.html?to=2.0", {"path": "new/new8.html"}, 204)
+        revision = upload("1.0.1", old)
+        assert json.loads(call("GET", "/drafts/1.0.1/stranded?top=10000"))["stranded"] == []
+        assert json.loads(call("GET", "/drafts/1.0.1/doubtful")) == {"doubtful": []}
+        call("POST", "/drafts/1.0.1/publish", {"revision": revision}, 204)
+
         server.kill()
         server.wait()
         server = start()
@@ -102,6 +108,8 @@ def main():
         for i in [1, 2, 49_998]:
             answer = json.loads(call("GET", f"/counterpart/1.0/old/old{i}.html?topic=unknown"))
             assert answer["path"] == f"new/new{i}.html" and not answer["doubtful"], answer
+        answer = json.loads(call("GET", "/counterpart/1.0.1/old/old7.html"))
+        assert answer["path"] == "new/new8.html" and answer["corrected"], answer
 
         server.terminate()
         assert server.wait(30) == 0, "the server didn't stop cleanly"
