@@ -1,16 +1,12 @@
 # Notes
 
 ## Open questions about the spec
-- **Does a correction of a whole page beat a requested topic?** The spec says both that a topic
-  leads to the file that defines it and that a correction beats an inferred link. A topic's file is
-  declared by the upload and not inferred, so here it wins over a correction of the whole page.
-  To overrule it, a maintainer corrects that topic.
-- **Does a correction hold on the way back?** One page can have several true sources, as after a
-  merge. So a correction from A to B always decides requests from A to B. From B to A it overrules
-  doubtful and missing links, and leaves sure ones alone. The way back can have its own correction.
-- **Who publishes?** Maintainers have to see what an upload would strand before it does, so an
-  upload is a draft until a maintainer publishes it.
-- **Can a release be withdrawn?** "Always returns that release's exact bytes" is taken to mean no.
+- **Do corrections count in whether a page "keeps its path, without doubt"?** Here they do, since
+  they beat inferred links. A page that a maintainer has moved or removed has no copy at its old
+  path, and a doubt that a maintainer has settled, from either side, doesn't end its copies.
+- **Should a patch take over a correction that leads *to* its page?** Here it doesn't, since a
+  correction says nothing of a release between its two. If only 2.0's regress.html is corrected, to
+  1.0's fit.html, then 1.0.1's fit.html is "removed" in 2.0. Correct the old page to cover its patches.
 
 ## Rules that must always hold
 1. An address that names a release always gives me the exact bytes that were uploaded for it.
@@ -19,7 +15,16 @@
 4. A maintainer's correction always beats an inferred link, whatever is uploaded later.
 5. I'm never sent to a file that the release doesn't have.
 6. A file that hasn't changed is stored once.
-7. Only volunteers upload, and only maintainers publish and correct.
+7. Only volunteers upload, and only maintainers publish and correct. An upload is a draft until a
+   maintainer publishes it.
+8. Nothing that's published is withdrawn.
+9. A topic's file outranks a correction of the whole page. To overrule it, a maintainer corrects
+   that topic.
+10. A correction from A to B always decides requests from A to B. From B to A it overrules doubtful
+    and missing links, and leaves sure ones alone. The way back can have its own correction.
+11. Publishing a release in which a corrected page stays, without doubt, at its path never hands
+    that page's address back to an inferred link.
+12. No answer depends on the order in which releases were published.
 
 ## Other rules that a user would notice
 - A server holds one library.
@@ -46,8 +51,15 @@
   maintainer said that it was gone.
 - A topic that the release doesn't define falls back to the page's counterpart. If several files
   define it, the page's counterpart is preferred, then its old path, and then the first by path.
-- A correction may skip releases. It says nothing about those in between, and holds for every request
-  that passes through its page to its release. If two apply, the one that's met first wins.
+- A correction may skip releases. It doesn't say where the page goes in those, and holds for every
+  request that passes through its page, or a copy, to its release. If two apply, the one that's met
+  first wins.
+- A copy's own correction for the same topic and release comes before one that it takes over. Of
+  several that it could take over, the one from the nearest release wins.
+- A page's copies end at the first release where it's moved, missing or in doubt. So a release that's
+  published in the middle can end those beyond it. A draft's page has copies only in its own reports.
+- A copy can't rest on itself, as when two corrections in opposite directions would each settle the
+  doubt about the other's copy.
 - A visit is a request for a published file or for its counterpart. Visits are saved every 5 seconds,
   so the reports lag by that much, and a crash loses the last few.
 - A draft strands an address that reaches the previous release but wouldn't reach the draft, or that

@@ -8,8 +8,8 @@ part of trail
 type Copies { scope: Scope = Scope {}, is_kept: Map<(Scope, Place, Text), Bool> = Map() }
 
 // A doubt about a copy can be settled by a copy of a correction from the other direction, and so
-// on. So that none vouches for itself, a search that turns from newer releases toward older ones
-// then takes over nothing from before the release where it turned.
+// on. So that none vouches for itself, a search that was going toward newer releases, and turns
+// around, then takes over nothing from before the release where it turned.
 data Scope { is_forward: Bool = false, turned_at: Text? = none }
 
 // The page's own correction, or else the one that it takes over.
