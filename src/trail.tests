@@ -182,6 +182,14 @@ test "a doubt that a maintainer has settled, from either side, doesn't end a pag
   expect find(catalog, "2/p", "3") == "q"
 }
 
+test "the way back from a corrected merge is doubtful, and prefers the inferred page" {
+  parts = [page("o", prose("o")), page("p", a), page("q", b)]
+  merged = each("q", "r")
+  var catalog = catalog_of([("1", parts), ("1.1", parts), ("2", [page(merged, prose("c"))])])
+  for part in parts { correct(edit catalog, "1/{part.path}", "2", merged) }
+  expect find(catalog, "2/{merged}", each("1", "1.1")) == if merged == "q" { "q?" } else { "o?" }
+}
+
 // Numbers that pick a correction's release, page, other release, topic and counterpart.
 type DrawnCorrection = (u8, u8, u8, u8?, u8?)
 
