@@ -7,7 +7,7 @@ import ./fingerprint { Fingerprint }
 import ./linking { Evidence, Link, Links }
 import ./manifest { File, Manifest }
 import ./page_index { Page, PageIndex }
-import ./version { sort_key }
+import ./version { is_between, precedes, sort_key }
 
 // One file of one release.
 pub data Place is Json { release: Text, path: Text }
@@ -60,17 +60,39 @@ fn no_release() -> error.Error {
 
 pub fn no_file() -> error.Error { error.new(404, "there's no such file", code: "no_file") }
 
-pub fn is_earlier(name: Str, other: Str) -> Bool { sort_key(name) < sort_key(other) }
+pub fn is_earlier(name: Str, other: Str) -> Bool {
+  claim result == precedes(name, other)
+
+  sort_key(name) < sort_key(other)
+}
+
+// A release that's known to be published.
+pub fn Catalog.published(self, name: Str) -> Release {
+  claim result.name == name and identical(@releases.row(name), some(result))
+
+  release = @releases.get(name) else panic("a trail only visits published releases")
+  if release.name != name { panic("a release is stored under its name") }
+  release
+}
 
 // The releases that are passed on the way from one to another, without those two.
 pub fn Catalog.between(self, from: Str, to: Str) -> List<Release> {
+  claim every release in result { is_between(from, release.name, to) }
+
   (from_key, to_key) = (sort_key(from), sort_key(to))
-  all = @releases.all_by(it => it.order)
-  if from_key < to_key {
-    all.after(from_key).before(to_key).values()
+  names = if from_key < to_key {
+    @names_between(from_key, to_key)
   } else {
-    all.after(to_key).before(from_key).reversed().values()
+    @names_between(to_key, from_key).reversed()
   }
+
+  names.map(name => @published(name))
+}
+
+fn Catalog.names_between(self, low: Str, high: Str) -> List<Text> {
+  claim every name in result { low < version.key_of(name) < high }
+
+  @releases.all_by(it => it.order).after(low).before(high).keys()
 }
 
 // Fails if the name is invalid, or if that version is published under any spelling.
@@ -160,20 +182,52 @@ pub fn Catalog.correction(self, from: Place, topic: Str, to: Str) -> Correction?
   @corrections.get((from.release, from.path, topic, to))
 }
 
-// The published pages with this path whose correction to `to` skips this release, nearest first.
-pub fn Catalog.corrected_across(self, place: Place, topic: Str, to: Str) -> List<Place> {
-  if place.release == to { return [] }
-  rows = @corrections.all_by(it => it.source).under((place.path, topic, to))
-  here = (place.path, topic, to, sort_key(place.release))
-  keys = if is_earlier(place.release, to) {
-    rows.before(here).reversed().keys()
-  } else {
-    rows.after(here).keys()
+// The published releases whose correction of this path to `to` skips this place, nearest first.
+pub fn Catalog.corrected_across(self, place: Place, topic: Str, to: Str) -> List<Text> {
+  claim every from in result { is_between(from, place.release, to) }
+  claim every from in result {
+    @corrections.row((from, place.path, topic, to)) is not none and @releases.row(from) is not none
   }
 
-  keys
-    .map(((release, path, _, _)) => Place { release, path })
-    .filter(it => @releases.has(it.release))
+  claim every from: Text {
+    if @corrections.row((from, place.path, topic, to)) is not none
+        and @releases.row(from) is not none
+        and is_between(from, place.release, to) {
+      result.has(from)
+    }
+  }
+
+  names = @corrected_in(place.path, topic, to)
+  if names.is_empty() { return [] }
+
+  (here, there) = (sort_key(place.release), sort_key(to))
+  behind = if here < there {
+    names.filter(name => sort_key(name) < here).reversed()
+  } else {
+    names.filter(name => there < here < sort_key(name))
+  }
+
+  prove every name in names {
+    if is_between(name, place.release, to) { behind.has(name) }
+  }
+
+  behind.filter(name => @releases.has(name))
+}
+
+// The releases and drafts in which this path has a correction to `to`, oldest first.
+fn Catalog.corrected_in(self, path: Str, topic: Str, to: Str) -> List<Text> {
+  claim every from in result { @corrections.row((from, path, topic, to)) is not none }
+  claim every from: Text {
+    if @corrections.row((from, path, topic, to)) is not none { result.has(from) }
+  }
+
+  keys = @corrections.all_by(it => it.source).under((path, topic, to)).keys()
+  prove every key in keys { key.1 == path and key.2 == topic and key.3 == to }
+  prove every from: Text {
+    if @corrections.row((from, path, topic, to)) is not none { keys.has((from, path, topic, to)) }
+  }
+
+  keys.map(key => key.0)
 }
 
 // The paths of `release` that maintainers have led to this place, from there or from farther away.

@@ -5,7 +5,11 @@ part of trail
 
 // One request's search for copies. `is_kept` remembers whether a page, having kept its path so far,
 // keeps it in a release.
-type Copies { scope: Scope = Scope {}, is_kept: Map<(Scope, Place, Text), Bool> = Map() }
+type Copies {
+  scope: Scope = Scope {},
+  is_kept: Map<(Scope, Place, Text), Bool> = Map(),
+  until: ProofOnly<Text?> = proof_only(none),  // where the innermost search stops, if there is one
+}
 
 // A doubt about a copy can be settled by a copy of a correction from the other direction, and so
 // on. So that none vouches for itself, a search that was going toward newer releases, and turns
@@ -20,6 +24,11 @@ fn Copies.correction(
   topic: Str,
   to: Str,
 ) -> Correction? {
+  proved require @covers(to)
+  claim @is_same_search(old self)
+  decreases (@turns_left(catalog), @distance(catalog), 2)
+
+  // allow(deep-input): only maintainers' corrections make it deeper. README.md gives the limit.
   catalog.correction(place, topic, to) else @taken_over(catalog, place, topic, to)
 }
 
@@ -30,8 +39,18 @@ fn Copies.taken_over(
   topic: Str,
   to: Str,
 ) -> Correction? {
-  for original in catalog.corrected_across(place, topic, to) {
-    // allow(may-not-terminate): each inner search stops at a nearer release, or has a smaller scope.
+  proved require @covers(to)
+  claim @is_same_search(old self)
+  claim result is none or any from: Text {
+    catalog.corrections.row((from, place.path, topic, to)) == result
+  }
+
+  decreases (@turns_left(catalog), @distance(catalog), 1)
+
+  for release in catalog.corrected_across(place, topic, to) {
+    invariant @is_same_search(old self)
+
+    original = Place { release, path: place.path }
     if @has_copy(catalog, original, place.release) {
       return catalog.correction(original, topic, to)
     }
@@ -49,8 +68,14 @@ fn Copies.sources(
   release: Release,
   guess: Text?,
 ) -> List<Text> {
+  proved require @covers(place.release)
+  claim @is_same_search(old self)
+  decreases (@turns_left(catalog), @distance(catalog), 3)
+
   var found = List<Text>()
   for path in catalog.paths_led_to(place, release).sorted_by(path => (path != guess, path[..])) {
+    invariant @is_same_search(old self)
+
     source = Place { release: release.name, path }
     if @correction(catalog, source, whole_page, place.release)?.path == place.path {
       found.push(path)
@@ -63,24 +88,41 @@ fn Copies.sources(
 }
 
 fn Copies.has_copy(edit self, catalog: Catalog, original: Place, name: Str) -> Bool {
+  proved require any to: Text { @covers(to) and is_between(original.release, name, to) }
+  claim terminates
+  claim @is_same_search(old self)
+  decreases (@turns_left(catalog), @distance(catalog), 0)
+
   if @scope.turned_at is some(turn) and is_earlier(original.release, turn) { return false }
 
   is_forward = is_earlier(original.release, name)
   turned_at = if @scope.is_forward and not is_forward { some(Text(name)) } else { @scope.turned_at }
-  outer = replace(edit @scope, Scope { is_forward, turned_at })
-  is_copy = @keeps_path(catalog, original, name)
+  inner = Scope { is_forward, turned_at }
+  if @is_kept.get((inner, original, name)) is some(known) { return known }
+
+  last = catalog.published(name)
+  spec before = self
+  outer = replace(edit @scope, inner)
+  @until = proof_only(some(name))
+  proof counts_fall(catalog, name, before.until else "")
+  proof counts_fall(catalog, name, before.scope.turned_at else "")
+  is_copy = @keeps_path(catalog, original, last)
   @scope = outer
+  @until = proof_only(before.until)
   is_copy
 }
 
 // This follows the page as a request would, since a correction on the way can move it, or settle a
 // doubt about it.
-fn Copies.keeps_path(edit self, catalog: Catalog, original: Place, name: Str) -> Bool {
-  if @is_kept.get((@scope, original, name)) is some(known) { return known }
+fn Copies.keeps_path(edit self, catalog: Catalog, original: Place, last: Release) -> Bool {
+  proved require @covers(original.release) and @covers(last.name)
+  claim @is_same_search(old self)
+  decreases (@turns_left(catalog), @distance(catalog), 6)
 
-  last = catalog.releases.get(name) else panic("a trail only visits published releases")
-  var trail = Trail.new(catalog, original, none, name)
-  for release in catalog.between(original.release, name) + [last] {
+  var trail = Trail.new(catalog, original, none, last.name)
+  for release in catalog.between(original.release, last.name) + [last] {
+    invariant @is_same_search(old self) and trail.is_within(self)
+
     step = (@scope, original, release.name)
     if not @is_kept.has(step) {
       move = trail.next_move(catalog, edit self, release, seeks_topic: false)

@@ -7,11 +7,12 @@
 // 5. a correction that was made in the other direction
 // 6. a doubtful inferred link
 // A page's corrections include those that it takes over, as a copy of a corrected page.
-part copies
+part copies, proofs/ending
 
 import ./catalog { Catalog, is_earlier, Place, Release }
 import ./corrections { Correction, whole_page }
 import ./manifest { Topic }
+import ./version { is_between, precedes }
 
 // What decided a move.
 pub type Basis = inference | topic | correction | topic_correction
@@ -46,8 +47,12 @@ pub fn follow(catalog: Catalog, start: Place, topic: Topic?, target: Release) ->
   // Nobody is sent to a file that isn't there.
   claim if result.move.path is some(path) { target.manifest.has(path) }
 
+  // Every request ends, however the corrections depend on each other.
+  claim terminates
+
   var trail = Trail.new(catalog, start, topic, target.name), copies = Copies {}
   for release in catalog.between(start.release, target.name) {
+    invariant copies.until is none
     invariant if topic is some(wanted) and is_uncorrected(catalog, wanted) {
       not trail.is_topic_overruled
     }
@@ -134,6 +139,9 @@ fn Trail.next_move(
   release: Release,
   seeks_topic: Bool,
 ) -> Move {
+  proved require @is_within(copies) and copies.covers(release.name)
+  claim copies.is_same_search(old copies)
+  decreases (copies.turns_left(catalog), copies.distance(catalog), 5)
   claim if catalog.corrections.row((@start.release, @start.path, @topic else "", release.name))
       is some(said) {
     result.path == said.path and not result.is_doubtful
@@ -167,6 +175,9 @@ fn Trail.corrected_move(
   release: Release,
   topic: Str,
 ) -> Move? {
+  proved require @is_within(copies) and copies.covers(release.name)
+  claim copies.is_same_search(old copies)
+  decreases (copies.turns_left(catalog), copies.distance(catalog), 4)
   claim if is_uncorrected(catalog, topic) { result is none }
   claim if result is some(move) { move.basis is :correction }
   claim if catalog.corrections.row((@start.release, @start.path, topic, release.name))
@@ -179,6 +190,8 @@ fn Trail.corrected_move(
   }
 
   for stop in @stops {
+    invariant copies.is_same_search(old copies)
+
     if stop.is_corrected and catalog.correction(stop.place, topic, release.name) is some(said) {
       return Move { path: said.path, is_doubtful: stop.is_doubtful, basis: :correction }
     }
@@ -195,12 +208,17 @@ fn Trail.corrected_move(
 // A sure link outranks a correction from the other side, or a page that another was merged into
 // would lead back to that one and not to itself.
 fn Trail.uncorrected_move(self, catalog: Catalog, edit copies: Copies, release: Release) -> Move {
+  proved require @is_within(copies) and copies.covers(release.name)
+  claim copies.is_same_search(old copies)
+  decreases (copies.turns_left(catalog), copies.distance(catalog), 4)
   claim result.basis is not :topic_correction
 
   inferred = @inferred_move(catalog, release)
   if inferred.path is not none and not inferred.is_doubtful { return inferred }
 
   for stop in @stops {
+    invariant copies.is_same_search(old copies)
+
     if not stop.is_led_to { continue }
     sources = copies.sources(catalog, stop.place, release, guess: inferred.path)
     path = sources.first() else continue
@@ -217,8 +235,14 @@ fn Trail.uncorrected_move(self, catalog: Catalog, edit copies: Copies, release: 
 
 // Whether a maintainer has said that the page at `place` isn't one of the pages on this trail.
 fn Trail.is_led_elsewhere(self, catalog: Catalog, edit copies: Copies, place: Place) -> Bool {
+  proved require @is_within(copies)
+  claim copies.is_same_search(old copies)
+  decreases (copies.turns_left(catalog), copies.distance(catalog), 3)
+
   targets = catalog.corrected_toward(place.path)
   not targets.is_empty() and @stops.any(stop => {
+    invariant copies.is_same_search(old copies)
+
     targets.has(stop.place.release)
       and copies.correction(catalog, place, whole_page, stop.place.release) is some(said)
       and said.path != stop.place.path

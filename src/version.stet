@@ -42,7 +42,21 @@ pub fn parse_or_fail(name: Str) -> Version {
 }
 
 pub fn sort_key(name: Str) -> Text {
+  claim result == key_of(name)
+
   parse(name)?.sort_key else panic("a release's name was checked as it was uploaded")
+}
+
+pub spec fn key_of(name: Str) -> [u8] {
+  opaque
+  if name.size > max_name_bytes { "" } else { parse(name)?.sort_key else "" }
+}
+
+pub spec fn precedes(name: Str, other: Str) -> Bool { key_of(name) < key_of(other) }
+
+// Whether `name` is passed on the way from one release to another, in either direction.
+pub spec fn is_between(from: Str, name: Str, to: Str) -> Bool {
+  (precedes(from, name) and precedes(name, to)) or (precedes(to, name) and precedes(name, from))
 }
 
 fn version_of(numbers: Str, stage: Stage, count: Str) -> Version? {
