@@ -232,19 +232,51 @@ fn Catalog.corrected_in(self, path: Str, topic: Str, to: Str) -> List<Text> {
 
 // The paths of `release` that maintainers have led to this place, from there or from farther away.
 pub fn Catalog.paths_led_to(self, place: Place, release: Release) -> List<Text> {
-  rows = @corrections.all_by(it => it.target).under((place.release, place.path))
-  there = (place.release, place.path, sort_key(release.name))
-  keys = if is_earlier(release.name, place.release) {
-    rows.through(there).keys()
-  } else {
-    rows.from(there).keys()
+  claim every from: Text, path: Text {
+    if @corrections.row((from, path, whole_page, place.release))?.path == place.path
+        and (from == release.name or is_between(from, release.name, place.release))
+        and release.manifest.has(path) {
+      result.has(path)
+    }
   }
 
-  Set.of(keys.map(((_, path, _, _)) => path)).keys().filter(path => release.manifest.has(path))
+  there = sort_key(release.name)
+  is_later = sort_key(place.release) < there
+  var paths = Set<Text>()
+  keys = @keys_led_to(place, from_later: is_later)
+  for at, key in keys {
+    invariant every earlier in keys[..at] {
+      if (earlier.0 == release.name or precedes(release.name, earlier.0) == is_later)
+          and release.manifest.has(earlier.1) {
+        paths.has(earlier.1)
+      }
+    }
+
+    (from, path, _, _) = key
+    is_far_enough = from == release.name or (there < sort_key(from)) == is_later
+    if is_far_enough and release.manifest.has(path) { paths.add(path) }
+  }
+
+  paths.keys()
+}
+
+fn Catalog.keys_led_to(self, place: Place, from_later: Bool) -> List<corrections.Key> {
+  claim every from: Text, path: Text {
+    if @corrections.row((from, path, whole_page, place.release))?.path == place.path
+        and precedes(place.release, from) == from_later {
+      result.has((from, path, whole_page, place.release))
+    }
+  }
+
+  @corrections.all_with_key(it => it.target, (place.release, place.path, Int(from_later))).keys()
 }
 
 // Whether a correction starts from this path in any release.
 pub fn Catalog.is_corrected_anywhere(self, path: Str) -> Bool {
+  claim every from: Text, topic: Text, to: Text {
+    if @corrections.row((from, path, topic, to)) is not none { result }
+  }
+
   not @corrections.all_by(it => it.source).under(path).limit(1).keys().is_empty()
 }
 
@@ -255,13 +287,21 @@ pub fn Catalog.corrected_toward(self, path: Str) -> Set<Text> {
 }
 
 pub fn Catalog.is_corrected(self, place: Place) -> Bool {
+  claim every topic: Text, to: Text {
+    if @corrections.row((place.release, place.path, topic, to)) is not none { result }
+  }
+
   @corrections.count_under((place.release, place.path)) > 0
 }
 
 // Whether a whole page of a later release, or else of an earlier one, has been led to this place.
 pub fn Catalog.is_led_to(self, place: Place, from_later: Bool) -> Bool {
-  rows = @corrections.all_by(it => it.target).under((place.release, place.path))
-  if rows.count() == 0 { return false }
-  here = (place.release, place.path, sort_key(place.release))
-  (if from_later { rows.after(here) } else { rows.before(here) }).count() > 0
+  claim every from: Text, path: Text {
+    if @corrections.row((from, path, whole_page, place.release))?.path == place.path
+        and precedes(place.release, from) == from_later {
+      result
+    }
+  }
+
+  @corrections.count_by(it => it.target, (place.release, place.path, Int(from_later))) > 0
 }

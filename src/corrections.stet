@@ -15,12 +15,12 @@ pub data Correction { path: Text?, made_by: Text, made_at: Moment }
 pub data CorrectionIndexes {
   release: store.Index<Text>,  // at either end
 
-  // The path that it starts from, its topic and the release that it leads to. This key and the next
-  // end with the sort key of the release that it comes from.
+  // The path that it starts from, its topic, the release that it leads to, and the sort key of the
+  // release that it comes from.
   source: store.Index<(Text, Text, Text, Text)>,
 
-  // The release and the path that a whole page goes to.
-  target: store.Index<(Text, Text, Text)>,
+  // The release and the path that a whole page goes to, and 1 if it comes from a later release.
+  target: store.Index<(Text, Text, Int)>,
 }
 
 pub CorrectionIndexes is store.Indexes<Key, Correction> {
@@ -30,7 +30,7 @@ pub CorrectionIndexes is store.Indexes<Key, Correction> {
     @release.add(to)
     @source.add((from_path, topic, to, sort_key(from)))
     if topic == whole_page and correction.path is some(path) {
-      @target.add((to, path, sort_key(from)))
+      @target.add((to, path, Int(sort_key(to) < sort_key(from))))
     }
   }
 }
