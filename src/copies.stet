@@ -41,8 +41,11 @@ fn Copies.taken_over(
 ) -> Correction? {
   proved require @covers(to)
   claim @is_same_search(old self)
-  claim result is none or any from: Text {
-    catalog.corrections.row((from, place.path, topic, to)) == result
+  claim if result is some(said) {
+    any from: Text {
+      catalog.corrections.row((from, place.path, topic, to)) == said
+        and skips(catalog, from, place.release, to)
+    }
   }
 
   decreases (@turns_left(catalog), @distance(catalog), 1)
@@ -121,7 +124,7 @@ fn Copies.keeps_path(edit self, catalog: Catalog, original: Place, last: Release
 
   var trail = Trail.new(catalog, original, none, last.name)
   for release in catalog.between(original.release, last.name) + [last] {
-    invariant @is_same_search(old self) and trail.is_within(self)
+    invariant @is_same_search(old self) and trail.is_within(self) and trail.is_sound(catalog)
 
     step = (@scope, original, release.name)
     if not @is_kept.has(step) {

@@ -7,7 +7,7 @@
 // 5. a correction that was made in the other direction
 // 6. a doubtful inferred link
 // A page's corrections include those that it takes over, as a copy of a corrected page.
-part copies, proofs/ending
+part copies, trail_rules, proofs/ending, proofs/following
 
 import ./catalog { Catalog, is_earlier, Place, Release }
 import ./corrections { Correction, whole_page }
@@ -25,6 +25,7 @@ pub data Counterpart {
   is_corrected: Bool,   // whether a correction decided any move on the way
   last_seen: Place,     // the page in the last release on the way that has it
   missing_from: Text?,  // the release after that, if the page is gone
+  way: ProofOnly<List<Step>>,
 }
 
 // `start` has to be a published file, and `target` a published release.
@@ -35,13 +36,23 @@ pub fn follow(catalog: Catalog, start: Place, topic: Topic?, target: Release) ->
     result.move.path == said.path and not result.move.is_doubtful
   }
 
-  // A requested topic that nobody has corrected leads to a file that defines it, if there is one.
+  // In each release on the way, corrections beat links, and the answer is the last of those steps.
+  claim is_right_way(catalog, start, topic, result.way)
+  claim result.way.map(step => step.release.name)
+    == catalog.between(start.release, target.name).map(it => it.name) + [target.name]
+  claim result.way.last() is some(step) and step.move == result.move
+
+  // A requested topic leads to a file that defines it, if there is one, unless a correction of that
+  // topic led this very request away from it.
+  claim if topic is some(wanted) and target.manifest.has_topic(wanted) {
+    Step { release: target, move: result.move }.defines(wanted) or is_overruled(result.way, wanted)
+  }
+
+  // So corrections between other releases make no difference to that.
   claim if topic is some(wanted)
       and target.manifest.has_topic(wanted)
-      and is_uncorrected(catalog, wanted) {
-    result.move.path is some(path)
-      and target.manifest.files.get(path) is some(file)
-      and file.topics.has(wanted)
+      and is_uncorrected(catalog, wanted, start.release, target.name) {
+    Step { release: target, move: result.move }.defines(wanted)
   }
 
   // Nobody is sent to a file that isn't there.
@@ -51,10 +62,13 @@ pub fn follow(catalog: Catalog, start: Place, topic: Topic?, target: Release) ->
   claim terminates
 
   var trail = Trail.new(catalog, start, topic, target.name), copies = Copies {}
-  for release in catalog.between(start.release, target.name) {
+  passed = catalog.between(start.release, target.name)
+  for at, release in passed {
     invariant copies.until is none
-    invariant if topic is some(wanted) and is_uncorrected(catalog, wanted) {
-      not trail.is_topic_overruled
+    invariant trail.is_sound(catalog) and is_right_way(catalog, start, topic, trail.way)
+    invariant trail.way.map(step => step.release.name) == passed[..at].map(it => it.name)
+    invariant if topic is some(wanted) and trail.is_topic_overruled {
+      is_overruled(trail.way, wanted)
     }
 
     move = trail.next_move(catalog, edit copies, release, seeks_topic: trail.holds_topic(catalog))
@@ -63,17 +77,14 @@ pub fn follow(catalog: Catalog, start: Place, topic: Topic?, target: Release) ->
 
   move = trail.next_move(catalog, edit copies, target, seeks_topic: true)
   trail.arrive(catalog, target, move)
+  prove every at, release in passed { trail.way[at].release.name == release.name }
+  proof overruling_needs_a_correction(catalog, start, topic, trail.way)
   Counterpart {
     move,
     is_corrected: trail.is_corrected,
     last_seen: trail.last_seen,
     missing_from: trail.missing_from,
-  }
-}
-
-spec fn is_uncorrected(catalog: Catalog, topic: Text) -> Bool {
-  every from: Text, path: Text, to: Text {
-    catalog.corrections.row((from, path, topic, to)) is none
+    way: trail.way,
   }
 }
 
@@ -88,9 +99,12 @@ type Trail {
   is_corrected: Bool = false,
   stays_gone: Bool = false,          // A maintainer said that it's gone, so its path means nothing.
   is_topic_overruled: Bool = false,  // A maintainer led it away from the files that define it.
+  way: ProofOnly<List<Step>> = proof_only([]),
 }
 
 fn Trail.new(catalog: Catalog, start: Place, topic: Topic?, target: Str) -> Trail {
+  claim result.is_sound(catalog)
+
   is_forward = is_earlier(start.release, target)
   first = stop_at(catalog, start, is_forward, is_doubtful: false, is_new_path: true)
   Trail { start, topic, is_forward, last_seen: start, stops: [first] }
@@ -139,6 +153,7 @@ fn Trail.next_move(
   release: Release,
   seeks_topic: Bool,
 ) -> Move {
+  proved require @is_sound(catalog)
   proved require @is_within(copies) and copies.covers(release.name)
   claim copies.is_same_search(old copies)
   decreases (copies.turns_left(catalog), copies.distance(catalog), 5)
@@ -147,11 +162,16 @@ fn Trail.next_move(
     result.path == said.path and not result.is_doubtful
   }
 
-  claim if @topic is some(wanted) and is_uncorrected(catalog, wanted) {
-    result.basis is not :topic_correction
-      and if seeks_topic and not @is_topic_overruled and release.manifest.has_topic(wanted) {
-        result.path is some(path) and release.manifest.defines(path, wanted)
-      }
+  claim is_right_step(catalog, @pages(), sure_path(catalog, @start, @way, release), @topic, Step {
+    release,
+    move: result,
+  })
+
+  claim if @topic is some(wanted)
+      and seeks_topic
+      and not @is_topic_overruled
+      and release.manifest.has_topic(wanted) {
+    result.basis is :topic_correction or Step { release, move: result }.defines(wanted)
   }
 
   if @topic is some(topic) and @corrected_move(catalog, edit copies, release, topic) is some(move) {
@@ -175,11 +195,16 @@ fn Trail.corrected_move(
   release: Release,
   topic: Str,
 ) -> Move? {
+  proved require @is_sound(catalog)
   proved require @is_within(copies) and copies.covers(release.name)
   claim copies.is_same_search(old copies)
   decreases (copies.turns_left(catalog), copies.distance(catalog), 4)
-  claim if is_uncorrected(catalog, topic) { result is none }
-  claim if result is some(move) { move.basis is :correction }
+  claim match result {
+    some(move) =>
+      move.basis is :correction and is_first_met(catalog, @pages(), topic, release.name, move.path)
+    none => not meets_correction(catalog, @pages(), topic, release.name)
+  }
+
   claim if catalog.corrections.row((@start.release, @start.path, topic, release.name))
       is some(said) {
     result is some(move) and move.path == said.path and not move.is_doubtful
@@ -189,8 +214,11 @@ fn Trail.corrected_move(
     return Move { path: said.path, basis: :correction }
   }
 
-  for stop in @stops {
+  for at, stop in @stops {
     invariant copies.is_same_search(old copies)
+    invariant every earlier in 0..at {
+      not is_corrected_at(catalog, @pages(), earlier, topic, release.name)
+    }
 
     if stop.is_corrected and catalog.correction(stop.place, topic, release.name) is some(said) {
       return Move { path: said.path, is_doubtful: stop.is_doubtful, basis: :correction }
@@ -208,10 +236,14 @@ fn Trail.corrected_move(
 // A sure link outranks a correction from the other side, or a page that another was merged into
 // would lead back to that one and not to itself.
 fn Trail.uncorrected_move(self, catalog: Catalog, edit copies: Copies, release: Release) -> Move {
+  proved require @is_sound(catalog)
   proved require @is_within(copies) and copies.covers(release.name)
   claim copies.is_same_search(old copies)
   decreases (copies.turns_left(catalog), copies.distance(catalog), 4)
   claim result.basis is not :topic_correction
+  claim if sure_path(catalog, @start, @way, release) is some(path) {
+    result.path == path and not result.is_doubtful
+  }
 
   inferred = @inferred_move(catalog, release)
   if inferred.path is not none and not inferred.is_doubtful { return inferred }
@@ -267,6 +299,14 @@ fn Trail.inferred_move(self, catalog: Catalog, release: Release) -> Move {
 
 // If several files define the topic, the page's own counterpart is the best, and then its old path.
 fn Trail.topic_move(self, release: Release, topic: Topic, page: Move) -> Move {
+  claim if release.manifest.has_topic(topic) {
+    Step { release, move: result }.defines(topic)
+  } else {
+    result == page
+  }
+
+  claim result.basis == page.basis or result.basis is :topic
+
   if page.path is some(path) and release.manifest.defines(path, topic) {
     return Move {
       ..page,
@@ -285,7 +325,10 @@ fn Trail.topic_move(self, release: Release, topic: Topic, page: Move) -> Move {
 
 fn Trail.arrive(edit self, catalog: Catalog, release: Release, move: Move) {
   claim if move.path is some(path) { release.manifest.has(path) }
+  claim identical(@way, old @way + [Step { release, move }])
+  claim if (old self).is_sound(catalog) { @is_sound(catalog) }
 
+  @way = proof_only(@way + [Step { release, move }])
   by_maintainer = move.basis is :correction | :topic_correction
   @is_corrected = @is_corrected or by_maintainer
   @is_doubtful = move.is_doubtful

@@ -28,6 +28,12 @@ fn find(catalog: Catalog, address: Str, target: Str) -> Text {
   if found.move.is_doubtful { "{answer}?" } else { answer }
 }
 
+// All but the way, which only proofs have.
+fn Counterpart.fields(self) -> (Move, Bool, Place, Text?) {
+  Counterpart { move, is_corrected, last_seen, missing_from, way: _ } = self
+  (move, is_corrected, last_seen, missing_from)
+}
+
 test "a page is followed through several renames, in both directions" {
   catalog =
     catalog_of([("1", [page("p", a)]), ("2", [page("q", a, ["t"])]), ("10", [page("r", b, ["t"])])])
@@ -228,7 +234,7 @@ test "no answer depends on the order in which the releases were published" (hist
   }
 }
 
-// This covers the corrections that a request meets on its way, which the proof leaves out.
+// The proof is about one request. This compares two, whose ways begin alike.
 test "a request that reaches a corrected page is then answered by a correction" (history: History) {
   catalog = history.catalog([0, 1, 2, 3])
   for (from, path, topic, to) in catalog.corrections.all().keys() {
@@ -357,7 +363,8 @@ test "no copy depends on the order in which the releases were published" (manual
   add_corrections(edit shuffled, manual.corrections)
   for (start, topic) in addresses(in_order) {
     for to in in_order.in_order() {
-      expect follow(in_order, start, topic, to) == follow(shuffled, start, topic, to)
+      expect follow(in_order, start, topic, to).fields()
+        == follow(shuffled, start, topic, to).fields()
     }
   }
 }
@@ -382,7 +389,8 @@ fn Manual.check_copies(self) {
   if written_out(written).corrections.size() > written.corrections.size() { return }
   for (start, topic) in addresses(catalog) {
     for to in catalog.in_order() {
-      expect follow(catalog, start, topic, to) == follow(written, start, topic, to)
+      expect follow(catalog, start, topic, to).fields()
+        == follow(written, start, topic, to).fields()
     }
   }
 }

@@ -1,0 +1,138 @@
+// NOTES.md's rules about counterparts, as `follow` claims them. They read the stored rows directly,
+// and share no helper with the search.
+part of trail
+
+// A release that a request passes or ends in, and where the page is there.
+pub spec data Step { release: Release, move: Move }
+
+// Whether each step follows from those before it.
+spec fn is_right_way(catalog: Catalog, start: Place, topic: Topic?, way: [Step]) -> Bool {
+  step = way.last() else return true
+  before = way[..way.size - 1]
+  is_right_way(catalog, start, topic, before)
+    and is_right_step(
+      catalog,
+      pages_on(start, before),
+      sure_path(catalog, start, before, step.release),
+      topic,
+      step,
+    )
+}
+
+// `pages` are those that the request has passed through, and `linked` is where a sure link leads.
+spec fn is_right_step(
+  catalog: Catalog,
+  pages: [Place],
+  linked: Text?,
+  topic: Topic?,
+  step: Step,
+) -> Bool {
+  (to, move) = (step.release.name, step.move)
+  if move.basis is :topic_correction {
+    return topic is some(wanted) and is_first_met(catalog, pages, wanted, to, move.path)
+  }
+
+  if topic is some(wanted) {
+    if meets_correction(catalog, pages, wanted, to) { return false }
+    if step.defines(wanted) { return true }
+  }
+
+  is_right_for_page(catalog, pages, linked, step)
+}
+
+spec fn is_right_for_page(catalog: Catalog, pages: [Place], linked: Text?, step: Step) -> Bool {
+  (to, move) = (step.release.name, step.move)
+  if move.basis is :correction and is_first_met(catalog, pages, whole_page, to, move.path) {
+    return true
+  }
+
+  if meets_correction(catalog, pages, whole_page, to) { return false }
+  if linked is some(path) { return move.path == path and not move.is_doubtful }
+  true
+}
+
+spec fn Step.defines(self, topic: Str) -> Bool {
+  @move.path is some(path)
+    and @release.manifest.files.get(path) is some(file)
+    and file.topics.has(topic)
+}
+
+spec fn pages_on(start: Place, way: [Step]) -> [Place] {
+  claim result.size > 0 and result[0] == start
+
+  step = way.last() else return [start]
+  before = pages_on(start, way[..way.size - 1])
+  if step.move.path is some(path) {
+    before + [Place { release: step.release.name, path }]
+  } else {
+    before
+  }
+}
+
+// Where the page goes next by a sure link, if it has come this far without doubt.
+spec fn sure_path(catalog: Catalog, start: Place, way: [Step], to: Release) -> Text? {
+  if to.name == start.release { return start.path }
+  step = way.last() else return sure_link(catalog, start.release, start.path, to)
+  if step.move.is_doubtful { return none }
+  sure_link(catalog, step.release.name, try step.move.path, to)
+}
+
+spec fn sure_link(catalog: Catalog, from: Str, path: Text, to: Release) -> Text? {
+  links = try catalog.links.row((from, to.name))
+  match links.by_path.get(path) {
+    some(link) => if link.is_doubtful { none } else { link.path }
+    none => if to.manifest.files.has(path) { path } else { none }
+  }
+}
+
+// Whether a correction to `to` holds for one of these pages.
+spec fn meets_correction(catalog: Catalog, pages: [Place], topic: Text, to: Text) -> Bool {
+  any at in 0..pages.size { is_corrected_at(catalog, pages, at, topic, to) }
+}
+
+spec fn is_corrected_at(catalog: Catalog, pages: [Place], at: Int, topic: Text, to: Text) -> Bool {
+  page = pages.get(at) else return false
+  catalog.corrections.row((page.release, page.path, topic, to)) is not none
+}
+
+// Whether a correction leads one of these pages to `path`, and none holds for a page before it.
+spec fn is_first_met(catalog: Catalog, pages: [Place], topic: Text, to: Text, path: Text?) -> Bool {
+  any at in 0..pages.size {
+    may_lead(catalog, pages[at], topic, to, path)
+      and every earlier in 0..at { not is_corrected_at(catalog, pages, earlier, topic, to) }
+  }
+}
+
+// Whether the page's own correction says `path`, or it has none, and one that it may take over
+// does.
+spec fn may_lead(catalog: Catalog, page: Place, topic: Text, to: Text, path: Text?) -> Bool {
+  if catalog.corrections.row((page.release, page.path, topic, to)) is some(own) {
+    return own.path == path
+  }
+
+  any from: Text {
+    catalog.corrections.row((from, page.path, topic, to)) is some(said)
+      and said.path == path
+      and skips(catalog, from, page.release, to)
+  }
+}
+
+// Whether a correction from one release to another skips `name`. A draft's has no copies.
+spec fn skips(catalog: Catalog, from: Text, name: Text, to: Text) -> Bool {
+  catalog.releases.row(from) is not none and is_between(from, name, to)
+}
+
+spec fn is_overruled(way: [Step], topic: Text) -> Bool {
+  any step in way {
+    step.move.basis is :topic_correction and not step.defines(topic)
+  }
+}
+
+// Whether no correction of this topic leads to `target`, or to a release on the way there.
+spec fn is_uncorrected(catalog: Catalog, topic: Text, start: Text, target: Text) -> Bool {
+  every from: Text, path: Text, to: Text {
+    if to == target or is_between(start, to, target) {
+      catalog.corrections.row((from, path, topic, to)) is none
+    }
+  }
+}
