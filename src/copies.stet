@@ -26,6 +26,11 @@ fn Copies.correction(
 ) -> Correction? {
   proved require @covers(to)
   claim @is_same_search(old self)
+  claim match result {
+    some(said) => may_lead(catalog, place, topic, to, said.path)
+    none => catalog.corrections.row((place.release, place.path, topic, to)) is none
+  }
+
   decreases (@turns_left(catalog), @distance(catalog), 2)
 
   // allow(deep-input): only maintainers' corrections make it deeper. README.md gives the limit.
@@ -73,11 +78,30 @@ fn Copies.sources(
 ) -> List<Text> {
   proved require @covers(place.release)
   claim @is_same_search(old self)
+  claim every path in result {
+    may_lead(catalog, Place { release: release.name, path }, whole_page, place.release, place.path)
+  }
+
+  claim if has_source(catalog, place, release) { not result.is_empty() }
   decreases (@turns_left(catalog), @distance(catalog), 3)
 
   var found = List<Text>()
-  for path in catalog.paths_led_to(place, release).sorted_by(path => (path != guess, path[..])) {
+  paths = catalog.paths_led_to(place, release).sorted_by(path => (path != guess, path[..]))
+  for at, path in paths {
     invariant @is_same_search(old self)
+    invariant every it in found {
+      may_lead(
+        catalog,
+        Place { release: release.name, path: it },
+        whole_page,
+        place.release,
+        place.path,
+      )
+    }
+
+    invariant not found.is_empty() or every it in paths[..at] {
+      not surely_leads(catalog, Place { release: release.name, path: it }, place)
+    }
 
     source = Place { release: release.name, path }
     if @correction(catalog, source, whole_page, place.release)?.path == place.path {

@@ -153,7 +153,7 @@ fn Trail.next_move(
   release: Release,
   seeks_topic: Bool,
 ) -> Move {
-  proved require @is_sound(catalog)
+  proved require @is_sound(catalog) and @heads_for(release.name)
   proved require @is_within(copies) and copies.covers(release.name)
   claim copies.is_same_search(old copies)
   decreases (copies.turns_left(catalog), copies.distance(catalog), 5)
@@ -195,7 +195,7 @@ fn Trail.corrected_move(
   release: Release,
   topic: Str,
 ) -> Move? {
-  proved require @is_sound(catalog)
+  proved require @is_sound(catalog) and @heads_for(release.name)
   proved require @is_within(copies) and copies.covers(release.name)
   claim copies.is_same_search(old copies)
   decreases (copies.turns_left(catalog), copies.distance(catalog), 4)
@@ -236,20 +236,25 @@ fn Trail.corrected_move(
 // A sure link outranks a correction from the other side, or a page that another was merged into
 // would lead back to that one and not to itself.
 fn Trail.uncorrected_move(self, catalog: Catalog, edit copies: Copies, release: Release) -> Move {
-  proved require @is_sound(catalog)
+  proved require @is_sound(catalog) and @heads_for(release.name)
   proved require @is_within(copies) and copies.covers(release.name)
   claim copies.is_same_search(old copies)
   decreases (copies.turns_left(catalog), copies.distance(catalog), 4)
   claim result.basis is not :topic_correction
   claim if sure_path(catalog, @start, @way, release) is some(path) {
     result.path == path and not result.is_doubtful
+  } else if is_led_back(catalog, @pages(), release) {
+    result.basis is :correction and may_lead_back(catalog, @pages(), Step { release, move: result })
   }
 
   inferred = @inferred_move(catalog, release)
   if inferred.path is not none and not inferred.is_doubtful { return inferred }
 
-  for stop in @stops {
+  for at, stop in @stops {
     invariant copies.is_same_search(old copies)
+    invariant every earlier in 0..at {
+      not is_led_to_from(catalog, @start, @pages()[earlier], release)
+    }
 
     if not stop.is_led_to { continue }
     sources = copies.sources(catalog, stop.place, release, guess: inferred.path)

@@ -48,7 +48,43 @@ spec fn is_right_for_page(catalog: Catalog, pages: [Place], linked: Text?, step:
 
   if meets_correction(catalog, pages, whole_page, to) { return false }
   if linked is some(path) { return move.path == path and not move.is_doubtful }
-  true
+
+  // On the way back, a correction that was made in the other direction beats a doubt or a gap.
+  not is_led_back(catalog, pages, step.release)
+    or (move.basis is :correction and may_lead_back(catalog, pages, step))
+}
+
+// Whether a correction leads a page of this release to one that the request has passed.
+spec fn is_led_back(catalog: Catalog, pages: [Place], release: Release) -> Bool {
+  any page in pages { is_led_to_from(catalog, pages[0], page, release) }
+}
+
+spec fn is_led_to_from(catalog: Catalog, start: Place, page: Place, release: Release) -> Bool {
+  (page == start or is_between(start.release, page.release, release.name))
+    and has_source(catalog, page, release)
+}
+
+spec fn has_source(catalog: Catalog, page: Place, release: Release) -> Bool {
+  any path, _ in release.manifest.files {
+    surely_leads(catalog, Place { release: release.name, path }, page)
+  }
+}
+
+spec fn surely_leads(catalog: Catalog, source: Place, page: Place) -> Bool {
+  catalog.corrections.row((source.release, source.path, whole_page, page.release))?.path
+    == page.path
+}
+
+spec fn may_lead_back(catalog: Catalog, pages: [Place], step: Step) -> Bool {
+  step.move.path is some(path) and any page in pages {
+    may_lead(
+      catalog,
+      Place { release: step.release.name, path },
+      whole_page,
+      page.release,
+      page.path,
+    )
+  }
 }
 
 spec fn Step.defines(self, topic: Str) -> Bool {

@@ -5,13 +5,17 @@ spec fn Trail.pages(self) -> [Place] { pages_on(@start, @way) }
 
 spec fn Trail.is_sound(self, catalog: Catalog) -> Bool {
   @stops.size == @pages().size
-    and (every at, stop in @stops { stop.place == @pages()[at] and stop.has_right_flags(catalog) })
+    and (every at, stop in @stops {
+      stop.place == @pages()[at] and stop.has_right_flags(catalog, @is_forward)
+    })
     and @knows_last_step()
 }
 
+spec fn Trail.heads_for(self, name: Str) -> Bool { precedes(@start.release, name) == @is_forward }
+
 spec fn Trail.knows_last_step(self) -> Bool {
   step = @way.last() else return @last_seen == @start and @missing_from is none and not @is_doubtful
-  path = step.move.path else return true
+  path = step.move.path else return @missing_from is not none
   @missing_from is none
     and @last_seen.release == step.release.name
     and @last_seen.path == path
@@ -19,8 +23,15 @@ spec fn Trail.knows_last_step(self) -> Bool {
 }
 
 // No flag hides a correction.
-spec fn Stop.has_right_flags(self, catalog: Catalog) -> Bool {
-  every topic: Text, to: Text {
+spec fn Stop.has_right_flags(self, catalog: Catalog, is_forward: Bool) -> Bool {
+  finds_sources = every from: Text, path: Text {
+    if catalog.corrections.row((from, path, whole_page, @place.release))?.path == @place.path
+        and precedes(@place.release, from) == is_forward {
+      @is_led_to
+    }
+  }
+
+  finds_sources and every topic: Text, to: Text {
     if catalog.corrections.row((@place.release, @place.path, topic, to)) is not none {
       @is_corrected
     }
