@@ -78,6 +78,20 @@ pub fn Catalog.published(self, name: Str) -> Release {
 // The releases that are passed on the way from one to another, without those two.
 pub fn Catalog.between(self, from: Str, to: Str) -> List<Release> {
   claim every release in result { is_between(from, release.name, to) }
+  claim every release in result { identical(@releases.row(release.name), some(release)) }
+  claim every i in 1..result.size {
+    if precedes(from, to) {
+      not precedes(result[i].name, result[i - 1].name)
+    } else {
+      not precedes(result[i - 1].name, result[i].name)
+    }
+  }
+
+  claim every name: Text {
+    if @releases.row(name) is not none and is_between(from, name, to) {
+      result.any(release => release.name == name)
+    }
+  }
 
   (from_key, to_key) = (sort_key(from), sort_key(to))
   names = if from_key < to_key {
@@ -91,6 +105,11 @@ pub fn Catalog.between(self, from: Str, to: Str) -> List<Release> {
 
 fn Catalog.names_between(self, low: Str, high: Str) -> List<Text> {
   claim every name in result { low < version.key_of(name) < high }
+  claim every name: Text {
+    if @releases.row(name) is not none and low < version.key_of(name) < high { result.has(name) }
+  }
+
+  claim every i in 1..result.size { not precedes(result[i], result[i - 1]) }
 
   @releases.all_by(it => it.order).after(low).before(high).keys()
 }

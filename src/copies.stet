@@ -25,10 +25,10 @@ fn Copies.correction(
   to: Str,
 ) -> Correction? {
   proved require @covers(to)
-  claim @is_same_search(old self)
+  claim @continues(old self, catalog)
   claim match result {
     some(said) => may_lead(catalog, place, topic, to, said.path)
-    none => catalog.corrections.row((place.release, place.path, topic, to)) is none
+    none => not ((old self).misses_none(catalog) and has_correction(catalog, place, topic, to))
   }
 
   decreases (@turns_left(catalog), @distance(catalog), 2)
@@ -45,7 +45,7 @@ fn Copies.taken_over(
   to: Str,
 ) -> Correction? {
   proved require @covers(to)
-  claim @is_same_search(old self)
+  claim @continues(old self, catalog)
   claim if result is some(said) {
     any from: Text {
       catalog.corrections.row((from, place.path, topic, to)) == said
@@ -53,10 +53,20 @@ fn Copies.taken_over(
     }
   }
 
+  claim if (old self).misses_none(catalog) and takes_over(catalog, place, topic, to) {
+    result is not none
+  }
+
   decreases (@turns_left(catalog), @distance(catalog), 1)
 
-  for release in catalog.corrected_across(place, topic, to) {
-    invariant @is_same_search(old self)
+  releases = catalog.corrected_across(place, topic, to)
+  for at, release in releases {
+    invariant @continues(old self, catalog)
+    invariant if (old self).misses_none(catalog) {
+      every it in releases[..at] {
+        not surely_stays(catalog, Place { release: it, path: place.path }, place.release)
+      }
+    }
 
     original = Place { release, path: place.path }
     if @has_copy(catalog, original, place.release) {
@@ -77,30 +87,21 @@ fn Copies.sources(
   guess: Text?,
 ) -> List<Text> {
   proved require @covers(place.release)
-  claim @is_same_search(old self)
-  claim every path in result {
-    may_lead(catalog, Place { release: release.name, path }, whole_page, place.release, place.path)
+  claim @continues(old self, catalog)
+  claim every path in result { may_be_source(catalog, release.name, path, place) }
+  claim if (old self).misses_none(catalog) and has_source(catalog, place, release) {
+    not result.is_empty()
   }
 
-  claim if has_source(catalog, place, release) { not result.is_empty() }
   decreases (@turns_left(catalog), @distance(catalog), 3)
 
   var found = List<Text>()
   paths = catalog.paths_led_to(place, release).sorted_by(path => (path != guess, path[..]))
   for at, path in paths {
-    invariant @is_same_search(old self)
-    invariant every it in found {
-      may_lead(
-        catalog,
-        Place { release: release.name, path: it },
-        whole_page,
-        place.release,
-        place.path,
-      )
-    }
-
-    invariant not found.is_empty() or every it in paths[..at] {
-      not surely_leads(catalog, Place { release: release.name, path: it }, place)
+    invariant @continues(old self, catalog)
+    invariant every it in found { may_be_source(catalog, release.name, it, place) }
+    invariant if (old self).misses_none(catalog) and found.is_empty() {
+      every it in paths[..at] { not is_source(catalog, release.name, it, place) }
     }
 
     source = Place { release: release.name, path }
@@ -117,7 +118,8 @@ fn Copies.sources(
 fn Copies.has_copy(edit self, catalog: Catalog, original: Place, name: Str) -> Bool {
   proved require any to: Text { @covers(to) and is_between(original.release, name, to) }
   claim terminates
-  claim @is_same_search(old self)
+  claim if (old self).misses_none(catalog) and surely_stays(catalog, original, name) { result }
+  claim @continues(old self, catalog)
   decreases (@turns_left(catalog), @distance(catalog), 0)
 
   if @scope.turned_at is some(turn) and is_earlier(original.release, turn) { return false }
@@ -143,19 +145,40 @@ fn Copies.has_copy(edit self, catalog: Catalog, original: Place, name: Str) -> B
 // doubt about it.
 fn Copies.keeps_path(edit self, catalog: Catalog, original: Place, last: Release) -> Bool {
   proved require @covers(original.release) and @covers(last.name)
-  claim @is_same_search(old self)
+  proved require identical(catalog.releases.row(last.name), some(last))
+  proved require precedes(original.release, last.name) or precedes(last.name, original.release)
+  claim if (old self).is_sound(catalog) and surely_stays(catalog, original, last.name) { result }
+  claim @continues(old self, catalog)
   decreases (@turns_left(catalog), @distance(catalog), 6)
 
   var trail = Trail.new(catalog, original, none, last.name)
-  for release in catalog.between(original.release, last.name) + [last] {
-    invariant @is_same_search(old self) and trail.is_within(self) and trail.is_sound(catalog)
+  ahead = catalog.between(original.release, last.name) + [last]
+  for at, release in ahead {
+    invariant @continues(old self, catalog) and trail.is_within(self) and trail.is_sound(catalog)
+    invariant at == ahead.size or trail.has_stayed(ahead[at].name)
 
+    proof stays_on_the_way(catalog, original, release.name, last.name)
     step = (@scope, original, release.name)
     if not @is_kept.has(step) {
       move = trail.next_move(catalog, edit self, release, seeks_topic: false)
+      prove if surely_stays(catalog, original, release.name) {
+        sure_path(catalog, original, trail.way, release) == original.path
+      }
+
+      prove if surely_stays(catalog, original, release.name)
+          and trail.is_corrected_to(catalog, whole_page, release.name, move) {
+        move.path == original.path and not move.is_doubtful
+      }
+
+      prove if surely_stays(catalog, original, release.name) {
+        move.path == original.path and not move.is_doubtful
+      }
+
+      prove @continues(old self, catalog)
       @is_kept[step] = move.path == original.path and not move.is_doubtful
     }
 
+    prove @continues(old self, catalog)
     if not @is_kept[step] { return false }
     trail.arrive(catalog, release, Move { path: original.path })
   }

@@ -36,6 +36,12 @@ pub fn follow(catalog: Catalog, start: Place, topic: Topic?, target: Release) ->
     result.move.path == said.path and not result.move.is_doubtful
   }
 
+  // So is a correction that the page has taken over, as in a patch release.
+  claim if has_correction(catalog, start, topic else "", target.name) {
+    may_lead(catalog, start, topic else "", target.name, result.move.path)
+      and not result.move.is_doubtful
+  }
+
   // In each release on the way, corrections beat links, and the answer is the last of those steps.
   claim is_right_way(catalog, start, topic, result.way)
   claim result.way.map(step => step.release.name)
@@ -64,7 +70,7 @@ pub fn follow(catalog: Catalog, start: Place, topic: Topic?, target: Release) ->
   var trail = Trail.new(catalog, start, topic, target.name), copies = Copies {}
   passed = catalog.between(start.release, target.name)
   for at, release in passed {
-    invariant copies.until is none
+    invariant copies.until is none and copies.misses_none(catalog)
     invariant trail.is_sound(catalog) and is_right_way(catalog, start, topic, trail.way)
     invariant trail.way.map(step => step.release.name) == passed[..at].map(it => it.name)
     invariant if topic is some(wanted) and trail.is_topic_overruled {
@@ -155,17 +161,26 @@ fn Trail.next_move(
 ) -> Move {
   proved require @is_sound(catalog) and @heads_for(release.name)
   proved require @is_within(copies) and copies.covers(release.name)
-  claim copies.is_same_search(old copies)
+  claim copies.continues(old copies, catalog)
   decreases (copies.turns_left(catalog), copies.distance(catalog), 5)
   claim if catalog.corrections.row((@start.release, @start.path, @topic else "", release.name))
       is some(said) {
     result.path == said.path and not result.is_doubtful
   }
 
-  claim is_right_step(catalog, @pages(), sure_path(catalog, @start, @way, release), @topic, Step {
-    release,
-    move: result,
-  })
+  claim if (old copies).misses_none(catalog) {
+    step = Step { release, move: result }
+    is_right_step(catalog, @pages(), sure_path(catalog, @start, @way, release), @topic, step)
+      and if has_correction(catalog, @start, @topic else "", release.name) {
+        may_lead(catalog, @start, @topic else "", release.name, result.path)
+          and not result.is_doubtful
+      }
+  }
+
+  claim if @topic is none and sure_path(catalog, @start, @way, release) is some(path) {
+    (result.path == path and not result.is_doubtful)
+      or @is_corrected_to(catalog, whole_page, release.name, result)
+  }
 
   claim if @topic is some(wanted)
       and seeks_topic
@@ -197,12 +212,24 @@ fn Trail.corrected_move(
 ) -> Move? {
   proved require @is_sound(catalog) and @heads_for(release.name)
   proved require @is_within(copies) and copies.covers(release.name)
-  claim copies.is_same_search(old copies)
+  claim copies.continues(old copies, catalog)
   decreases (copies.turns_left(catalog), copies.distance(catalog), 4)
-  claim match result {
-    some(move) =>
-      move.basis is :correction and is_first_met(catalog, @pages(), topic, release.name, move.path)
-    none => not meets_correction(catalog, @pages(), topic, release.name)
+  claim if result is some(move) {
+    move.basis is :correction and @is_corrected_to(catalog, topic, release.name, move)
+  }
+
+  claim if (old copies).misses_none(catalog) {
+    match result {
+      some(move) => is_first_met(catalog, @pages(), topic, release.name, move.path)
+      none => not meets_correction(catalog, @pages(), topic, release.name)
+    }
+  }
+
+  claim if (old copies).misses_none(catalog)
+      and has_correction(catalog, @start, topic, release.name) {
+    result is some(move)
+      and may_lead(catalog, @start, topic, release.name, move.path)
+      and not move.is_doubtful
   }
 
   claim if catalog.corrections.row((@start.release, @start.path, topic, release.name))
@@ -215,9 +242,11 @@ fn Trail.corrected_move(
   }
 
   for at, stop in @stops {
-    invariant copies.is_same_search(old copies)
-    invariant every earlier in 0..at {
-      not is_corrected_at(catalog, @pages(), earlier, topic, release.name)
+    invariant copies.continues(old copies, catalog)
+    invariant if (old copies).misses_none(catalog) {
+      every earlier in 0..at {
+        not is_corrected_at(catalog, @pages(), earlier, topic, release.name)
+      }
     }
 
     if stop.is_corrected and catalog.correction(stop.place, topic, release.name) is some(said) {
@@ -238,12 +267,12 @@ fn Trail.corrected_move(
 fn Trail.uncorrected_move(self, catalog: Catalog, edit copies: Copies, release: Release) -> Move {
   proved require @is_sound(catalog) and @heads_for(release.name)
   proved require @is_within(copies) and copies.covers(release.name)
-  claim copies.is_same_search(old copies)
+  claim copies.continues(old copies, catalog)
   decreases (copies.turns_left(catalog), copies.distance(catalog), 4)
   claim result.basis is not :topic_correction
   claim if sure_path(catalog, @start, @way, release) is some(path) {
     result.path == path and not result.is_doubtful
-  } else if is_led_back(catalog, @pages(), release) {
+  } else if (old copies).misses_none(catalog) and is_led_back(catalog, @pages(), release) {
     result.basis is :correction and may_lead_back(catalog, @pages(), Step { release, move: result })
   }
 
@@ -251,9 +280,11 @@ fn Trail.uncorrected_move(self, catalog: Catalog, edit copies: Copies, release: 
   if inferred.path is not none and not inferred.is_doubtful { return inferred }
 
   for at, stop in @stops {
-    invariant copies.is_same_search(old copies)
-    invariant every earlier in 0..at {
-      not is_led_to_from(catalog, @start, @pages()[earlier], release)
+    invariant copies.continues(old copies, catalog)
+    invariant if (old copies).misses_none(catalog) {
+      every earlier in 0..at {
+        not is_led_to_from(catalog, @start, @pages()[earlier], release)
+      }
     }
 
     if not stop.is_led_to { continue }
@@ -273,12 +304,12 @@ fn Trail.uncorrected_move(self, catalog: Catalog, edit copies: Copies, release: 
 // Whether a maintainer has said that the page at `place` isn't one of the pages on this trail.
 fn Trail.is_led_elsewhere(self, catalog: Catalog, edit copies: Copies, place: Place) -> Bool {
   proved require @is_within(copies)
-  claim copies.is_same_search(old copies)
+  claim copies.continues(old copies, catalog)
   decreases (copies.turns_left(catalog), copies.distance(catalog), 3)
 
   targets = catalog.corrected_toward(place.path)
   not targets.is_empty() and @stops.any(stop => {
-    invariant copies.is_same_search(old copies)
+    invariant copies.continues(old copies, catalog)
 
     targets.has(stop.place.release)
       and copies.correction(catalog, place, whole_page, stop.place.release) is some(said)

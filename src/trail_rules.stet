@@ -65,26 +65,26 @@ spec fn is_led_to_from(catalog: Catalog, start: Place, page: Place, release: Rel
 }
 
 spec fn has_source(catalog: Catalog, page: Place, release: Release) -> Bool {
-  any path, _ in release.manifest.files {
-    surely_leads(catalog, Place { release: release.name, path }, page)
-  }
+  any path, _ in release.manifest.files { is_source(catalog, release.name, path, page) }
 }
 
-spec fn surely_leads(catalog: Catalog, source: Place, page: Place) -> Bool {
-  catalog.corrections.row((source.release, source.path, whole_page, page.release))?.path
-    == page.path
+// Whether a correction holds for this path in this release, and any that may hold leads to `page`.
+spec fn is_source(catalog: Catalog, release: Text, path: Text, page: Place) -> Bool {
+  source = Place { release, path }
+  has_correction(catalog, source, whole_page, page.release)
+    and may_be_source(catalog, release, path, page)
+    and every said: Text? {
+      if may_lead(catalog, source, whole_page, page.release, said) { said == page.path }
+    }
+}
+
+spec fn may_be_source(catalog: Catalog, release: Text, path: Text, page: Place) -> Bool {
+  may_lead(catalog, Place { release, path }, whole_page, page.release, page.path)
 }
 
 spec fn may_lead_back(catalog: Catalog, pages: [Place], step: Step) -> Bool {
-  step.move.path is some(path) and any page in pages {
-    may_lead(
-      catalog,
-      Place { release: step.release.name, path },
-      whole_page,
-      page.release,
-      page.path,
-    )
-  }
+  step.move.path is some(path)
+    and any page in pages { may_be_source(catalog, step.release.name, path, page) }
 }
 
 spec fn Step.defines(self, topic: Str) -> Bool {
@@ -113,12 +113,13 @@ spec fn sure_path(catalog: Catalog, start: Place, way: [Step], to: Release) -> T
   sure_link(catalog, step.release.name, try step.move.path, to)
 }
 
+// A page that has no stored link stays at its path, if that's still there.
 spec fn sure_link(catalog: Catalog, from: Str, path: Text, to: Release) -> Text? {
-  links = try catalog.links.row((from, to.name))
-  match links.by_path.get(path) {
-    some(link) => if link.is_doubtful { none } else { link.path }
-    none => if to.manifest.files.has(path) { path } else { none }
+  if catalog.links.row((from, to.name)) is some(links) and links.by_path.get(path) is some(link) {
+    return if link.is_doubtful { none } else { link.path }
   }
+
+  if to.manifest.files.has(path) { path } else { none }
 }
 
 // Whether a correction to `to` holds for one of these pages.
@@ -126,9 +127,59 @@ spec fn meets_correction(catalog: Catalog, pages: [Place], topic: Text, to: Text
   any at in 0..pages.size { is_corrected_at(catalog, pages, at, topic, to) }
 }
 
+// If a page had its path before, what it takes over was met there.
 spec fn is_corrected_at(catalog: Catalog, pages: [Place], at: Int, topic: Text, to: Text) -> Bool {
   page = pages.get(at) else return false
   catalog.corrections.row((page.release, page.path, topic, to)) is not none
+    or (has_new_path(pages, at) and takes_over(catalog, page, topic, to))
+}
+
+spec fn has_new_path(pages: [Place], at: Int) -> Bool {
+  at == 0 or pages.get(at - 1)?.path != pages.get(at)?.path
+}
+
+spec fn has_correction(catalog: Catalog, page: Place, topic: Text, to: Text) -> Bool {
+  catalog.corrections.row((page.release, page.path, topic, to)) is not none
+    or takes_over(catalog, page, topic, to)
+}
+
+// Whether this page is plainly a copy of one that has a correction to `to`.
+spec fn takes_over(catalog: Catalog, page: Place, topic: Text, to: Text) -> Bool {
+  any from: Text {
+    catalog.corrections.row((from, page.path, topic, to)) is not none
+      and skips(catalog, from, page.release, to)
+      and surely_stays(catalog, Place { release: from, path: page.path }, page.release)
+  }
+}
+
+// Whether sure links keep a page at its path as far as `last`, and no maintainer has moved it.
+// A page also has copies past a doubt that a maintainer has settled, which this leaves out.
+spec fn surely_stays(catalog: Catalog, page: Place, last: Text) -> Bool {
+  is_forward = precedes(page.release, last)
+  is_linked = every from: Text, to: Text {
+    if is_in_order(page.release, from, to, is_forward)
+        and is_in_order(from, to, last, is_forward)
+        and catalog.releases.row(to) is some(release) {
+      sure_link(catalog, from, page.path, release) == page.path
+    }
+  }
+
+  is_linked and every from: Text, to: Text {
+    if is_in_order(page.release, to, last, is_forward)
+        and is_in_order(from, to, last, is_forward)
+        and to != page.release
+        and catalog.corrections.row((from, page.path, whole_page, to)) is some(said) {
+      said.path == page.path
+    }
+  }
+}
+
+spec fn is_in_order(first: Str, second: Str, third: Str, is_forward: Bool) -> Bool {
+  if is_forward {
+    not precedes(second, first) and not precedes(third, second)
+  } else {
+    not precedes(first, second) and not precedes(second, third)
+  }
 }
 
 // Whether a correction leads one of these pages to `path`, and none holds for a page before it.

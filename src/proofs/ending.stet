@@ -15,10 +15,6 @@ spec fn Trail.is_within(self, copies: Copies) -> Bool {
   every stop in @stops { copies.covers(stop.place.release) }
 }
 
-spec fn Copies.is_same_search(self, other: Copies) -> Bool {
-  @scope == other.scope and @until == other.until
-}
-
 // Each turn toward older releases is at a later release than the one before.
 spec fn Copies.turns_left(self, catalog: Catalog) -> Int {
   claim result >= 0

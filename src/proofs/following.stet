@@ -9,6 +9,12 @@ spec fn Trail.is_sound(self, catalog: Catalog) -> Bool {
       stop.place == @pages()[at] and stop.has_right_flags(catalog, @is_forward)
     })
     and @knows_last_step()
+    and @last_seen == @pages()[@stops.size - 1]
+    and not @stops[0].is_doubtful
+    and every at, stop in @stops {
+      stop.may_take_over
+        or not (has_new_path(@pages(), at) and is_corrected_anywhere(catalog, stop.place.path))
+    }
 }
 
 spec fn Trail.heads_for(self, name: Str) -> Bool { precedes(@start.release, name) == @is_forward }
@@ -20,6 +26,12 @@ spec fn Trail.knows_last_step(self) -> Bool {
     and @last_seen.release == step.release.name
     and @last_seen.path == path
     and @is_doubtful == step.move.is_doubtful
+}
+
+spec fn is_corrected_anywhere(catalog: Catalog, path: Text) -> Bool {
+  any from: Text, topic: Text, to: Text {
+    catalog.corrections.row((from, path, topic, to)) is not none
+  }
 }
 
 // No flag hides a correction.
@@ -50,5 +62,48 @@ proof fn overruling_needs_a_correction(catalog: Catalog, start: Place, topic: To
 
   if way.size > 0 {
     overruling_needs_a_correction(catalog, start, topic, way[..way.size - 1])
+  }
+}
+
+// Nothing that's remembered denies a page a copy that it surely has.
+spec fn Copies.is_sound(self, catalog: Catalog) -> Bool {
+  every key, is_kept in @is_kept { is_kept or not surely_stays(catalog, key.1, key.2) }
+}
+
+// A search that has turned around leaves out some copies on purpose.
+spec fn Copies.misses_none(self, catalog: Catalog) -> Bool {
+  @is_sound(catalog) and @scope.turned_at is none
+}
+
+// This is the same search as `before`, and what it has learned since is sound.
+spec fn Copies.continues(self, before: Copies, catalog: Catalog) -> Bool {
+  @scope == before.scope
+    and @until == before.until
+    and (@is_sound(catalog) or not before.is_sound(catalog))
+}
+
+spec fn Trail.is_corrected_to(self, catalog: Catalog, topic: Text, to: Text, move: Move) -> Bool {
+  any stop in @stops {
+    may_lead(catalog, stop.place, topic, to, move.path) and move.is_doubtful == stop.is_doubtful
+  }
+}
+
+// Whether the trail has kept its path without doubt, and hasn't gone past this release.
+spec fn Trail.has_stayed(self, name: Text) -> Bool {
+  @missing_from is none
+    and not @is_doubtful
+    and @topic is none
+    and @last_seen.path == @start.path
+    and is_in_order(@start.release, @last_seen.release, name, @is_forward)
+    and every stop in @stops {
+      stop.place.path == @start.path
+        and not stop.is_doubtful
+        and is_in_order(@start.release, stop.place.release, name, @is_forward)
+    }
+}
+
+proof fn stays_on_the_way(catalog: Catalog, original: Place, name: Text, last: Text) {
+  claim if surely_stays(catalog, original, last) and is_between(original.release, name, last) {
+    surely_stays(catalog, original, name)
   }
 }
