@@ -48,6 +48,12 @@ pub fn follow(catalog: Catalog, start: Place, topic: Topic?, target: Release) ->
     == catalog.between(start.release, target.name).map(it => it.name) + [target.name]
   claim result.way.last() is some(step) and step.move == result.move
 
+  // A reader learns where the page was last seen, when it went, and whether a maintainer had a say.
+  claim result.last_seen == pages_on(start, result.way).last()
+  claim result.missing_from == first_missing(result.way)
+  claim result.is_corrected
+    == result.way.any(step => step.move.basis is :correction | :topic_correction)
+
   // A requested topic leads to a file that defines it, if there is one, unless a correction of that
   // topic led this very request away from it.
   claim if topic is some(wanted) and target.manifest.has_topic(wanted) {
@@ -72,6 +78,9 @@ pub fn follow(catalog: Catalog, start: Place, topic: Topic?, target: Release) ->
   for at, release in passed {
     invariant copies.until is none and copies.misses_none(catalog)
     invariant trail.is_sound(catalog) and is_right_way(catalog, start, topic, trail.way)
+    invariant trail.missing_from == first_missing(trail.way)
+    invariant trail.is_corrected
+      == trail.way.any(step => step.move.basis is :correction | :topic_correction)
     invariant trail.way.map(step => step.release.name) == passed[..at].map(it => it.name)
     invariant if topic is some(wanted) and trail.is_topic_overruled {
       is_overruled(trail.way, wanted)

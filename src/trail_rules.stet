@@ -105,6 +105,13 @@ spec fn pages_on(start: Place, way: [Step]) -> [Place] {
   }
 }
 
+// The first of the releases at the end of the way that don't have the page.
+spec fn first_missing(way: [Step]) -> Text? {
+  step = try way.last()
+  if step.move.path is not none { return none }
+  first_missing(way[..way.size - 1]) else step.release.name
+}
+
 // Where the page goes next by a sure link, if it has come this far without doubt.
 spec fn sure_path(catalog: Catalog, start: Place, way: [Step], to: Release) -> Text? {
   if to.name == start.release { return start.path }
