@@ -6,6 +6,7 @@ import ./catalog { Catalog, Place, Release }
 import ./manifest { Topic }
 import ./state { database }
 import ./trail
+import ./version
 import ./visits
 
 pub fn add_routes(edit router: http.Router<Text>) {
@@ -39,6 +40,16 @@ fn show_counterpart(
   address: http.Rest,
   wanted: Wanted,
 ) -> Answer {
+  // The reply is the answer to what was asked.
+  claim if succeeds {
+    any answer_for(known, start, topic, target) returned answer {
+      answer == result
+        and start == Place { release: name, path: manifest.path_of(address.text) }
+        and topic == wanted.topic
+        and is_named(known, target, wanted.to else "latest")
+    }
+  }
+
   start = Place { release: name, path: manifest.path_of(address.text) }
   answer = database.read(request, state => {
     // This fails if there's no such file.
@@ -62,12 +73,35 @@ fn go_to_counterpart(
   address: http.Rest,
   wanted: Wanted,
 ) -> Response {
+  claim before redirect(sent) {
+    any show_counterpart(_, _, from, at, asked) returned answer {
+      answer == sent and from == name and at.text == address.text and asked == wanted
+    }
+  }
+
+  claim if succeeds {
+    any redirect(_) returned response { identical(response, result) }
+  }
+
   redirect(show_counterpart(by, request, name, address, wanted))
 }
 
 // An address under /docs/latest may be from when any release was the latest, so this starts from
 // the last one that had its path.
 fn go_to_latest(_: Anyone, request: Request, address: http.Rest, wanted: WantedTopic) -> Response {
+  claim before redirect(sent) {
+    any answer_for(known, start, topic, target) returned answer {
+      answer == sent
+        and start.path == manifest.path_of(address.text)
+        and topic == wanted.topic
+        and is_named(known, target, "latest")
+    }
+  }
+
+  claim if succeeds {
+    any redirect(_) returned response { identical(response, result) }
+  }
+
   (start, answer) = database.read(request, state => {
     latest = state.catalog.release_or_latest("latest")
     place = state.catalog.last_place_of(manifest.path_of(address.text), up_to: latest.name)
@@ -80,6 +114,23 @@ fn go_to_latest(_: Anyone, request: Request, address: http.Rest, wanted: WantedT
 }
 
 fn answer_for(known: Catalog, start: Place, topic: Topic?, target: Release) -> Answer {
+  claim result.reports(trail.follow(known, start, topic, target), target)
+  claim result.status
+    == if result.path is not none {
+      Status.found
+    } else if version.precedes(start.release, target.name) {
+      :removed
+    } else {
+      :not_yet_added
+    }
+
+  claim result.url == result.path.map(path => "{url_of(target.name, path)}")
+  claim result.defines_topic == topic.map(
+    wanted => result.path is some(path)
+      and target.manifest.files.get(path) is some(file)
+      and file.topics.has(wanted)
+  )
+
   found = trail.follow(known, start, topic, target)
   path = found.move.path
   gone: Status = if catalog.is_earlier(start.release, target.name) {
@@ -101,8 +152,35 @@ fn answer_for(known: Catalog, start: Place, topic: Topic?, target: Release) -> A
   }
 }
 
+spec fn Answer.reports(self, found: trail.Counterpart, target: Release) -> Bool {
+  @release == target.name
+    and @path == found.move.path
+    and @doubtful == found.move.is_doubtful
+    and @corrected == found.is_corrected
+    and @missing_from == found.missing_from
+    and @last_seen == if @path is none { some(found.last_seen) } else { none }
+}
+
+spec fn is_named(known: Catalog, release: Release, name: Text) -> Bool {
+  if name == "latest" {
+    known.latest() returns some(latest) and identical(latest, release)
+  } else {
+    identical(known.releases.row(name), some(release))
+  }
+}
+
 // The redirect is temporary, since a correction or a new release can change it.
 fn redirect(answer: Answer) -> Response {
+  claim match answer.path {
+    some(_) => result.status == 302 and http.redirect called
+    none => result.status == (if answer.status is :removed { 410 } else { 404 })
+      and result.bytes() == json.encode(answer)
+  }
+
+  claim before http.redirect(to, _) {
+    answer.path is some(path) and identical(to, url_of(answer.release, path))
+  }
+
   response = match answer.path {
     some(path) => http.redirect(url_of(answer.release, path), 302)
     none => http.json(if answer.status is :removed { 410 } else { 404 }, json.encode(answer))
