@@ -20,8 +20,11 @@ pub Contents is store.Tables
 
 // Bytes with their true hash. Only `Upload.of` makes one.
 pub type Upload { pub readonly sha256: Sha256, fingerprint: Fingerprint, bytes: List<u8> }
+  claim @sha256 == codec.hex(sha256.sha256(@bytes))
 
 pub fn Upload.of(bytes: [u8]) -> Upload {
+  claim result.bytes == bytes
+
   Upload { sha256: codec.hex(sha256.sha256(bytes)), fingerprint: Fingerprint.of(bytes), bytes }
 }
 
@@ -33,11 +36,34 @@ pub fn Contents.has_all(self, manifest: Manifest) -> Bool {
   manifest.files.all((_, file) => @has(file.sha256))
 }
 
+// Whether exactly these bytes are stored under this hash.
+spec fn Contents.holds(self, hash: Text, bytes: [u8]) -> Bool {
+  @by_hash.row(hash)?.size == bytes.size
+    and every index in 0..bytes.size.ceil_div(chunk_bytes) { @holds_chunk(hash, bytes, index) }
+}
+
+spec fn Contents.holds_chunk(self, hash: Text, bytes: [u8], index: Int) -> Bool {
+  start = index * chunk_bytes
+  0 <= start < bytes.size
+    and @chunks.row((hash, index)) is some(chunk)
+    and chunk == bytes[start..min(start + chunk_bytes, bytes.size)]
+}
+
+// Whether every stored hash is the true hash of the bytes that are stored under it.
+pub spec fn Contents.is_intact(self) -> Bool {
+  every hash: Text {
+    @by_hash.row(hash) is none
+      or any upload: Upload { upload.sha256 == hash and @holds(hash, upload.bytes) }
+  }
+}
+
 // Returns false if these bytes were already stored.
 pub fn Contents.add(edit self, upload: Upload) -> Bool {
   claim result == ((old @by_hash).row(upload.sha256) is none)
   claim @by_hash.row(upload.sha256) is not none
   claim if not result { identical(self, old self) }
+  claim if result { @holds(upload.sha256, upload.bytes) }
+  claim if (old self).is_intact() { @is_intact() }
 
   if @has(upload.sha256) { return false }
 
@@ -46,7 +72,13 @@ pub fn Contents.add(edit self, upload: Upload) -> Bool {
     fingerprint: upload.fingerprint,
   })
 
-  for index, chunk in upload.bytes.chunks(chunk_bytes) {
+  for index in 0..upload.bytes.size.ceil_div(chunk_bytes) {
+    invariant every done in 0..index { @holds_chunk(upload.sha256, upload.bytes, done) }
+    invariant every hash: Text, at: Int {
+      hash == upload.sha256 or @chunks.row((hash, at)) == (old @chunks).row((hash, at))
+    }
+
+    chunk = upload.bytes[index * chunk_bytes..].first_items(chunk_bytes)
     @chunks.insert((upload.sha256, index), copy chunk)
   }
 
@@ -58,10 +90,23 @@ pub fn Contents.fingerprint(self, hash: Str) -> Fingerprint {
 }
 
 pub fn Contents.bytes(self, hash: Str) -> List<u8> {
+  claim every upload: Upload {
+    if @holds(hash, upload.bytes) { result == upload.bytes }
+  }
+
+  claim if @is_intact() { codec.hex(sha256.sha256(result)) == hash }
+
   size = @by_hash.get(hash)?.size else panic("only stored contents are read")
   var bytes = List<u8>()
   bytes.reserve(size)
-  for row in @chunks.all().under(hash) { bytes.extend(row.value()) }
+  for index in 0..size.ceil_div(chunk_bytes) {
+    invariant every upload: Upload {
+      if @holds(hash, upload.bytes) { bytes == upload.bytes[..min(index * chunk_bytes, size)] }
+    }
+
+    bytes.extend(@chunks.get((hash, index)) else panic("a file has all of its chunks"))
+  }
+
   if bytes.size != size { panic("a file's chunks add up to its size") }
   bytes
 }

@@ -10,6 +10,9 @@ const sandbox_policy =
 
 // A published file never changes, so any cache may keep it for good.
 pub fn for_file(path: Str, sha256: Str, take bytes: List<u8>) -> Response {
+  claim result.status == 200
+  claim result.bytes() == old bytes
+
   http.any_asset(content_type(path.cut_last('.').1?.lower_ascii() else ""), bytes)
     .script_policy(http.any_script_policy(sandbox_policy))
     .header("etag", "\"{sha256}\"")

@@ -1,11 +1,13 @@
 // The routes that anyone may read.
+import codec
 import json { Json }
+import sha256
 import server/http { Anyone, Request, Response }
 import server/verbs { Verbs }
 import ./catalog { Place }
 import ./file_responses
 import ./manifest { Entry, Manifest }
-import ./state { database }
+import ./state { database, State }
 import ./visits
 
 pub fn add_routes(edit router: http.Router<Text>) {
@@ -41,14 +43,32 @@ fn show_release(_: Anyone, request: Request, name: Str) -> Response {
 
 // An address that names a release is never redirected, whatever links and corrections say.
 fn send_file(_: Anyone, request: Request, name: Str, address: http.Rest) -> Response {
+  // The library gets the whole file, which it sends unless it's asked for a range or it's cached.
+  claim if succeeds { Response.apply_conditions called }
+  claim before Response.apply_conditions(response, _) {
+    any file_at(_, release, path) returned file {
+      release == name and path == manifest.path_of(address.text) and response.bytes() == file.1
+    }
+  }
+
   path = manifest.path_of(address.text)
-  (sha256, bytes) = database.read(request, state => {
-    file = state.catalog.release(name).file(path)
-    (file.sha256, state.contents.bytes(file.sha256))
-  })
+  (hash, bytes) = database.read(request, state => file_at(state, name, path))
 
   visits.count(Place { release: name, path })
-  var response = file_responses.for_file(path, sha256, bytes)
+  var response = file_responses.for_file(path, hash, bytes)
   response.apply_conditions(request)
   response
+}
+
+// A published file's hash and its bytes.
+fn file_at(state: State, name: Str, path: Str) -> (Text, List<u8>) {
+  spec listed = state.catalog.releases.row(name)?.manifest.files.get(path)
+  claim succeeds == (listed is not none)
+  claim if succeeds { result.0 == listed?.sha256 }
+  claim if succeeds and state.contents.is_intact() {
+    codec.hex(sha256.sha256(result.1)) == listed?.sha256
+  }
+
+  file = state.catalog.release(name).file(path)
+  (file.sha256, state.contents.bytes(file.sha256))
 }

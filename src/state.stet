@@ -28,6 +28,9 @@ pub type State {
 
 pub State is store.Tables
 
+// `rules` has it proved that every change keeps this true.
+pub proof fn new_state_is_intact() { claim State {}.contents.is_intact() }
+
 pub const database = saved_state.Database<State>.new()
 
 // A name belongs to a published release or to a draft, and never to both.
@@ -88,6 +91,10 @@ pub State is saved_state.Stored {
     bytes_are_fixed = contents.keeps_all_of(before.contents)
     kept_bytes_are_fixed = tx.keeps_rule("stored bytes never change", bytes_are_fixed)
     proved require kept_bytes_are_fixed
+
+    if not tx.skips_proof {
+      proved require if before.contents.is_intact() { contents.is_intact() }
+    }
 
     by_volunteer = is_volunteer or contents.is_unchanged_since(before.contents)
     tx.guard_rule("only a volunteer uploads files", by_volunteer)
