@@ -185,6 +185,20 @@ pub fn Catalog.add(edit self, release: Release, new: NewLinks) {
   @releases.insert(release.name, release)
 }
 
+// Whether the links around this release are as `add` should leave them.
+pub fn Catalog.is_linked(self, name: Str) -> Bool {
+  names = @neighbors(name).names() + [Text(name)]
+  names.all(from => names.all(to => @has_right_links(from, to)))
+}
+
+pub fn Catalog.has_right_links(self, from: Str, to: Str) -> Bool {
+  are_neighbors = @releases.has(from) and @neighbors(from).names().has(to)
+  links = @links.get((from, to)) else return not are_neighbors
+  are_neighbors
+    and @releases.get(to) is some(target)
+    and links.by_path.all((_, link) => target.manifest.has(link.path))
+}
+
 pub fn Catalog.links_between(self, from: Str, to: Str) -> Frozen<Links> {
   @links.get((from, to)) else panic("neighboring releases are linked")
 }

@@ -36,15 +36,33 @@ fn is_sha256(text: Str) -> Bool {
 
 // Files are kept in the order of their paths, so that no answer depends on the uploader's order.
 pub fn Manifest.of(entries: [Entry]) -> Manifest {
+  claim if succeeds {
+    every entry in entries {
+      result.files.get(entry.path) is some(file) and file.is_as_listed(entry)
+    }
+  }
+
+  claim if succeeds { result.files.size == entries.size }
+
   error.check(1 <= entries.size <= max_files, "a release has 1 to 50,000 files", code: "file_count")
 
   var files = Map<Text, File>()
-  for entry in entries.sorted_by(entry => entry.path[..]) {
+  sorted = entries.sorted_by(entry => entry.path[..])
+  for at, entry in sorted {
+    invariant files.size == at
+    invariant every done in sorted[..at] {
+      files.get(done.path) is some(file) and file.is_as_listed(done)
+    }
+
     error.check(not files.has(entry.path), "a path is listed twice", code: "duplicate_path")
     files[entry.path] = File { sha256: entry.sha256, topics: Set.of(entry.topics).keys() }
   }
 
   Manifest { files }
+}
+
+spec fn File.is_as_listed(self, entry: Entry) -> Bool {
+  @sha256 == entry.sha256 and every topic: Topic { @topics.has(topic) == entry.topics.has(topic) }
 }
 
 pub fn Manifest.has(self, path: Str) -> Bool { @files.has(path) }

@@ -70,7 +70,28 @@ pub State is saved_state.Stored {
       release => release.manifest,
       manifest => contents.has_all(manifest),
     )
-    tx.guard_rule("a published release has all of its files", is_whole)
+    kept_whole = tx.keeps_rule("a published release has all of its files", is_whole)
+    proved require kept_whole
+
+    was_draft = releases.all_changes(before.catalog.releases, (name, _, new) => {
+      new?.name == name
+        and new?.manifest == before.drafts.get(name)?.manifest
+        and not drafts.has(name)
+    })
+
+    kept_was_draft = tx.keeps_rule("a release is published as it was drafted", was_draft)
+    proved require kept_was_draft
+
+    // Links can't be made again, so a bad one would fail its readers for good.
+    is_linked = releases.all_changes(
+      before.catalog.releases,
+      (name, _, _) => catalog.is_linked(name),
+    )
+      and links.all_changes(
+        before.catalog.links,
+        ((from, to), _, _) => catalog.has_right_links(from, to),
+      )
+    tx.guard_rule("just neighbors are linked, and only to real files", is_linked)
 
     by_maintainer = releases.all_changes(before.catalog.releases, (_, _, _) => is_maintainer)
       and links.all_changes(before.catalog.links, (_, _, _) => is_maintainer)
@@ -87,6 +108,16 @@ pub State is saved_state.Stored {
     keeps_files =
       drafts.all_changes(before.drafts, (name, _, _) => after.dangling_corrections(name).is_empty())
     tx.guard_rule("a correction names real files", names_files and keeps_files)
+
+    is_upload = not drafts.all_changes(before.drafts, (_, _, _) => false)
+    keeps_corrections = not is_upload
+      or corrections.all_changes(before.catalog.corrections, (key, was, new) => {
+        new is none and was is some(correction) and not after.has_files_of(key, correction)
+      })
+
+    kept_corrections =
+      tx.keeps_rule("an upload ends a correction only if its file has gone", keeps_corrections)
+    proved require kept_corrections
 
     bytes_are_fixed = contents.keeps_all_of(before.contents)
     kept_bytes_are_fixed = tx.keeps_rule("stored bytes never change", bytes_are_fixed)
