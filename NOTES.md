@@ -32,6 +32,7 @@
   version, and may be uploaded in any order. 1.2 and 1.2.0 can't both be published.
 - The latest release is the newest that isn't a dev, alpha, beta or rc, if there is one.
 - An address that ends in a slash stands for that folder's index.html.
+- A request for one range of a file gets that range, but HTML, JavaScript, SVG and XML come whole.
 - A path or a topic has at most 1,024 bytes. A path has no backslash, no control character and no
   empty, `.` or `..` part.
 - Anyone may join, but can only read until a maintainer gives them a role. Only the owner can demote

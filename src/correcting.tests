@@ -1,3 +1,4 @@
+import tasks
 import server/scenarios { anonymous }
 import ./samples { manifest_json, page }
 import ./scenes { member, owner, publish, upload, with_server }
@@ -47,5 +48,37 @@ test "a volunteer can't undo a correction by replacing or discarding a draft" {
 
     expect olga.put("/drafts/2", manifest_json([page("r", "r")])).status() == 200
     expect olga.get("/corrections").int_at("corrections.size") == 0
+  })
+}
+
+test "a correction of a folder's address is one of its index.html, and no cache hides it" {
+  with_server(() => {
+    olga = owner()
+    publish(olga, "1", [page("api/index.html", "p")])
+    publish(olga, "2", [page("q", "q")])
+    gone = anonymous().get("/go/1/api/index.html")
+    expect olga.put("/corrections/1/api/?to=2", `{"path":"q"}`).status() == 204
+    found = anonymous().get("/go/1/api/index.html")
+    expect gone.status() == 410 and found.header("location") == "/docs/2/q"
+    expect gone.header("cache-control") == "no-cache"
+      and found.header("cache-control") == "no-cache"
+  })
+}
+
+test "if a draft is discarded as it's corrected, just one of the two succeeds" {
+  with_server(() => {
+    (olga, val) = (owner(), member("val", "volunteer"))
+    publish(olga, "1", [page("p", "p")])
+    _ = upload(val, "2", [page("q", "q")])
+    (corrected, discarded) = simulate(
+      only: [],
+      () => tasks.all(
+        () => olga.put("/corrections/1/p?to=2", `{"path":"q"}`).status(),
+        () => val.delete("/drafts/2").status(),
+      ),
+    )
+
+    listed = olga.get("/corrections").int_at("corrections.size")
+    expect (corrected, discarded, listed) is (204, 409, 1) | (404, 204, 0)
   })
 }

@@ -13,10 +13,23 @@ pub fn for_file(path: Str, sha256: Str, take bytes: List<u8>) -> Response {
   claim result.status == 200
   claim result.bytes() == old bytes
 
-  http.any_asset(content_type(path.cut_last('.').1?.lower_ascii() else ""), bytes)
-    .script_policy(http.any_script_policy(sandbox_policy))
+  extension = path.cut_last('.').1?.lower_ascii() else ""
+  kind = content_type(extension)
+
+  // The library refuses to send a range of an asset, which a video or a resumed download needs.
+  response = if runs_scripts(extension) {
+    http.any_asset(kind, bytes)
+  } else {
+    http.bytes(200, kind, bytes)
+  }
+
+  response.script_policy(http.any_script_policy(sandbox_policy))
     .header("etag", "\"{sha256}\"")
     .header("cache-control", "public, max-age=31536000, immutable")
+}
+
+fn runs_scripts(extension: Str) -> Bool {
+  extension is "html" | "htm" | "js" | "mjs" | "svg" | "xml"
 }
 
 // HTML and CSS name their own character sets.

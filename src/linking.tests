@@ -26,6 +26,20 @@ test "a rename is found by bytes, by topics or by text, and doubtfully by name a
   expect links([page("p", a, ["t"])], [page("q", b, ["u"])]) == ""
 }
 
+test "a link is sure from half of the page's topics on" {
+  before = [page("p", a, List.filled_by(100, i => "t{i}"))]
+  path = each("p", "q")
+  after = List.filled_by(2, more => [page(path, b, List.filled_by(49 + more, i => "t{i}"))])
+  expect links(before, after[0]) == "p>{path}?"
+  expect links(before, after[1]) == if path == "p" { "" } else { "p>q" }
+}
+
+test "a rewritten page leaves its path only if half of it is in another file" {
+  before = [page("p", a, ["t", "u", "v", "w"])]
+  expect links(before, [page("p", b), page("q", c, ["t"])]) == "p>p?"
+  expect links(before, [page("p", b), page("q", c, ["t", "u"])]) == "p>q?"
+}
+
 test "a page that splits goes to its largest part, and each part comes from it" {
   whole = [page("p", a + b + c, ["a", "b", "c"])]
   uneven = [page("q", a, ["a"]), page("r", b + c + "more", ["b", "c"])]

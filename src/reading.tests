@@ -102,3 +102,48 @@ test "a sandboxed page can load its own fonts" {
     expect reply.header("access-control-allow-origin") == "*"
   })
 }
+
+test "a download resumes with the right bytes, and not from another file's etag" {
+  with_server(() => {
+    publish(owner(), "1", [page("a.pdf", "0123456789"), page("B.PDF", "abcdefghij")])
+    (first, second) = (anonymous().get("/docs/1/a.pdf"), anonymous().get("/docs/1/B.PDF"))
+    expect second.header("content-type") == "application/pdf"
+
+    resuming =
+      anonymous().with_header("range", "bytes=7-").with_header("if-range", first.header("etag"))
+    (part, whole) = (resuming.get("/docs/1/a.pdf"), resuming.get("/docs/1/B.PDF"))
+    expect part.status() == 206 and part.body == "789"
+    expect whole.status() == 200 and whole.body == "abcdefghij"
+  })
+}
+
+// Pages and scripts are always sent whole.
+test "every type of file has its content type, is sandboxed, and answers a request for a range" {
+  with_server(() => {
+    whole = "html:text/html htm:text/html js:text/javascript mjs:text/javascript "
+      + "svg:image/svg+xml xml:application/xml"
+    ranged = "css:text/css json:application/json ipynb:application/json map:application/json "
+      + "txt:text/plain rst:text/plain md:text/plain py:text/plain png:image/png jpg:image/jpeg "
+      + "jpeg:image/jpeg gif:image/gif webp:image/webp ico:image/x-icon mp4:video/mp4 "
+      + "pdf:application/pdf woff:font/woff woff2:font/woff2 ttf:font/ttf wasm:application/wasm "
+      + "zip:application/octet-stream"
+    kinds = "{whole} {ranged}"
+    publish(owner(), "1", kinds.words().map(kind => page("a.{kind.cut(':').0}", "0123456789")))
+    for kind in kinds.words() {
+      (extension, content_type) = kind.cut(':')
+      reply = anonymous().with_header("range", "bytes=2-4").get("/docs/1/a.{extension}")
+      expect reply.header("content-type").cut(';').0 == content_type
+      if whole.words().has(kind) {
+        expect reply.status() == 200 and reply.body == "0123456789"
+        expect reply.header("content-security-policy").starts_with("sandbox")
+      } else {
+        // The library sends a range with no policy, so it mustn't be taken for a page.
+        expect reply.status() == 206 and reply.body == "234"
+        expect reply.header("x-content-type-options") == "nosniff"
+      }
+
+      plain = anonymous().get("/docs/1/a.{extension}")
+      expect plain.header("content-security-policy").starts_with("sandbox")
+    }
+  })
+}

@@ -196,6 +196,51 @@ test "the way back from a corrected merge is doubtful, and prefers the inferred 
   expect find(catalog, "2/{merged}", each("1", "1.1")) == if merged == "q" { "q?" } else { "o?" }
 }
 
+test "a correction that's reached by a doubtful link gives a doubtful way back" {
+  var catalog =
+    catalog_of([("1", [page("p", a)]), ("2", [page("q", b)]), ("3", [page("q", prose("c"))])])
+  correct(edit catalog, "1/p", "2", "q")
+  expect find(catalog, "2/q", "1") == "p" and find(catalog, "3/q", "1") == "p?"
+}
+
+test "a doubtful link doesn't lead back to a page that a maintainer says has no counterpart" {
+  var catalog = catalog_of([("1", [page("p", a)]), ("2", [page("p", b)])])
+  correct(edit catalog, "1/p", "2", none)
+  expect find(catalog, "2/p", "1") == "gone from 1 after 2/p"
+}
+
+test "a page that a maintainer brings back takes over the corrections that it missed" {
+  var catalog = steady()
+  correct(edit catalog, "1/p", "2", none)
+  correct(edit catalog, "1/p", "3", "p")
+  correct(edit catalog, "2/p", "4", "q")
+  expect find(catalog, "1/p", "4") == "q"
+}
+
+test "a page that a maintainer brings back can later return by its path" {
+  (p, other) = ([page("p", a)], [page("other", b)])
+  var catalog = catalog_of([("1", p), ("2", p), ("3", p), ("4", other), ("5", p)])
+  correct(edit catalog, "1/p", "2", none)
+  correct(edit catalog, "1/p", "3", "p")
+  expect find(catalog, "1/p", "5") == "p?"
+}
+
+test "if the page's counterpart lacks a topic, its old path comes before other files that have it" {
+  later = [page("o", b, ["t"]), page("p", a, ["t"]), page("r", prose("c"))]
+  var catalog = catalog_of([("1", [page("p", a, ["t"])]), ("2", later)])
+  correct(edit catalog, "1/p", "2", "r")
+  expect find(catalog, "1/p#t", "2") == "p?"
+}
+
+test "a topic is followed through a split, unless a correction led this very request away from it" {
+  whole = [page("p", a, ["x"]), page("other", prose("c"))]
+  var catalog = catalog_of([("1", whole), ("2", whole), ("3", [page("p", a), page("q", b, ["x"])])])
+  correct(edit catalog, "1/p#x", "2", "p")
+  correct(edit catalog, "1/other#x", "2", none)
+  correct(edit catalog, "3/q#x", "2", none)
+  expect find(catalog, "1/p#x", "3") == "q"
+}
+
 // Numbers that pick a correction's release, page, other release, topic and counterpart.
 type DrawnCorrection = (u8, u8, u8, u8?, u8?)
 

@@ -1,3 +1,4 @@
+import tasks
 import server/scenarios { anonymous }
 import ./samples { manifest_json, page }
 import ./scenes { member, owner, with_server }
@@ -31,6 +32,25 @@ test "a volunteer has at most 100 drafts" {
     for i in 0..100 { expect val.put("/drafts/1.{i}", files).status() == 201 }
     expect val.put("/drafts/2.0", files).text_at("error") == "too_many_drafts"
     expect val.put("/drafts/1.0", files).status() == 200
+    expect member("vic", "volunteer").put("/drafts/2.0", files).status() == 201
+  })
+}
+
+test "of several volunteers who send the same bytes at once, one stores them" {
+  with_server(() => {
+    clients = ["val", "vic", "vin"].map(name => member(name, "volunteer"))
+    for i, client in clients {
+      _ = client.put("/drafts/{i}", manifest_json([page("a", "same")]))
+    }
+
+    statuses = simulate(
+      only: [],
+      () => tasks.map_index(
+        3,
+        i => clients[i].call_with_bytes("PUT", "/drafts/{i}/files/a", "same").status(),
+      ),
+    )
+    expect statuses.sorted() == [201, 204, 204]
   })
 }
 

@@ -58,3 +58,18 @@ test "counts outlast a full disk, a shutdown and a crash" {
     expect visits_to_first() == 2
   })
 }
+
+test "whatever fails as the counts are saved, no visit is counted twice" {
+  set_time_limit(120s)
+  with_server(() => {
+    publish(owner(), "1", [page("p", "p")])
+    for _ in 0..2 {
+      wait(6s)
+      _ = anonymous().get("/docs/1/p")
+    }
+
+    simulate(() => wait(6s))
+    wait(20s)
+    expect visits_to_first() is 1 | 2  // A crash loses the second.
+  })
+}
