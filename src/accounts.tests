@@ -17,3 +17,12 @@ test "only a maintainer grants roles, and only the owner demotes a maintainer" {
     expect val.put("/drafts/1.0", manifest_json([page("a", "a")])).status() == 403
   })
 }
+
+test "a token is no good after logging out" {
+  with_server(() => {
+    val = member("val", "volunteer")
+    expect val.get("/drafts").status() == 200
+    expect val.post("/logout", "").status() == 204
+    expect val.get("/drafts").status() == 401
+  })
+}

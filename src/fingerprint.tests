@@ -23,3 +23,9 @@ test "any bytes give a small sorted sample" (bytes: List<u8>, is_markup: Bool) {
 }
 
 expect Fingerprint.of(each("", "two words", "a picture\u{0} with some words")).passages == []
+
+test "text is compared in a file's first 4 MiB, and no further" {
+  words = "one two three"
+  padding = " ".repeat((4 << 20) - words.size)
+  expect Fingerprint.of(padding + words + " four") == Fingerprint.of(words)
+}

@@ -1,3 +1,4 @@
+import ./manifest { Topic }
 import ./samples { index_of, Page, page, pages_of, prose, Sketch }
 
 // The stored links as "from>to", with a ? after a doubtful one.
@@ -71,6 +72,13 @@ test "a removed page isn't linked by a sidebar, or to a sibling that was always 
 
   sibling = page("cos", a + "cosine", ["cos", "usage"])
   expect links([page("sin", a + "sine", ["sin", "usage"]), sibling], [sibling]) == ""
+}
+
+test "a move is doubtful if a rival has more than half as much of the page" {
+  (topics, before) =
+    (List.filled_by(9, i => Topic("t{i}")), [page("p", a, List.filled_by(9, i => "t{i}"))])
+  expect links(before, [page("q", b, topics[..5]), page("r", c, topics[5..])]) == "p>q?"
+  expect links(before, [page("q", b, topics[..7]), page("r", c, topics[7..])]) == "p>q"
 }
 
 test "a tie is doubtful, and goes to the first path in any order" {

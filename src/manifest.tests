@@ -21,3 +21,8 @@ test "an empty list and a repeated path are refused" {
   expect Manifest.of([]) fails error.Error { status: 400, .. }
   expect Manifest.of([entry("a"), entry("a")]) fails error.Error { status: 400, .. }
 }
+
+test "a list of more than 50,000 files is refused" {
+  entries = List.filled_by(50_001, i => entry("{i}"))
+  expect Manifest.of(entries) fails error.Error { status: 400, .. }
+}

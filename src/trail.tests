@@ -188,6 +188,22 @@ test "a doubt that a maintainer has settled, from either side, doesn't end a pag
   expect find(catalog, "2/p", "3") == "q"
 }
 
+test "a doubt can be settled by way of a correction that starts in the doubtful release" {
+  var catalog = catalog_of([
+    ("0", [page("p", a)]),
+    ("1", [page("p", b)]),
+    ("2", [page("p", b)]),
+    ("3", [page("p", prose("c"))]),
+    ("4", [page("q", prose("d"))]),
+  ])
+  correct(edit catalog, "0/p", "4", "q")
+  correct(edit catalog, "3/p", "0", "p")
+  expect find(catalog, "1/p", "4").starts_with("gone")
+
+  correct(edit catalog, "1/p", "3", "p")
+  expect find(catalog, "1/p", "4") == "q"
+}
+
 test "the way back from a corrected merge is doubtful, and prefers the inferred page" {
   parts = [page("o", prose("o")), page("p", a), page("q", b)]
   merged = each("q", "r")
