@@ -1,9 +1,10 @@
 // Tests of the server as a whole.
+import json
 import tasks
 import server/access_test { Customer }
 import server/request_search
-import server/scenarios { Reply, TestClient, anonymous }
-import ./samples { manifest_json, page, prose }
+import server/scenarios { Reply, TestClient, anonymous, power_loss, start }
+import ./samples { manifest_json, Page, page, prose }
 import ./scenes { approve, member, owner, publish, upload, with_server }
 
 with scenarios
@@ -91,5 +92,156 @@ test "releases that are published at the same time are all linked to their true 
 
     expect anonymous().get("/counterpart/1/p1").text_at("path") == "p4"
     expect anonymous().get("/counterpart/4/p4?to=1").text_at("path") == "p1"
+  })
+}
+
+// Few names, paths and texts, so that actions often meet.
+type Name = Int where 1 <= it <= 3
+type PageName = p | q
+type Subject = x | y | z
+data Folder { p: Subject, q: Subject? }
+data Route { from: Name, path: PageName, to: Name }
+
+type Action =
+  | draft(Name, Folder)
+  | send_files(Name)
+  | publish(Name)
+  | release(Name, Folder)  // the three above, in turn
+  | discard(Name)
+  | correct(Route, PageName?)
+  | withdraw(Route)
+  | lose_power
+
+type Actions = List<Action> where it.size <= 16
+
+fn Folder.pages(self) -> List<Page> {
+  first = page("p", prose(@p.name))
+  if @q is some(subject) { [first, page("q", prose(subject.name))] } else { [first] }
+}
+
+fn Route.query(self) -> Text { "{@from}/{@path.name}?to={@to}" }
+
+// What the server should hold, with no hashes or links.
+type Model {
+  folders: Map<Name, Folder> = Map(),
+  revisions: Map<Name, Text> = Map(),  // of the drafts, so the other folders are published
+  sent: Set<Text> = Set(),
+  corrections: Map<Route, PageName?> = Map(),
+}
+
+fn Model.is_published(self, name: Name) -> Bool { @folders.has(name) and not @revisions.has(name) }
+
+fn Model.text(self, name: Name, path: PageName) -> Text? {
+  (try @folders.get(name)).pages().first_where(it => it.path == path.name)?.text
+}
+
+fn Model.has_files(self, route: Route, target: PageName?) -> Bool {
+  @text(route.from, route.path) is not none
+    and @folders.has(route.to)
+    and (if target is some(path) { @text(route.to, path) is not none } else { true })
+}
+
+fn Model.act(edit self, olga: TestClient, action: Action) {
+  match action {
+    :draft(name, folder) => {
+      reply = olga.put("/drafts/{name}", manifest_json(folder.pages()))
+      if @is_published(name) { return expect_status(reply, 409) }
+      expect_status(reply, if @folders.has(name) { 200 } else { 201 })
+      @folders[name] = folder
+      @revisions[name] = reply.text_at("revision")
+    }
+    :send_files(name) => for it in @folders.get(name)?.pages() else [] {
+      reply = olga.call_with_bytes("PUT", "/drafts/{name}/files/{it.path}", it.text)
+      if @is_published(name) { return expect_status(reply, 404) }
+      expect_status(reply, if @sent.add(it.text) { 201 } else { 204 })
+    }
+    :publish(name) => {
+      reply = approve(olga, "{name}", @revisions.get(name) else "none")
+      if not @revisions.has(name) { return expect_status(reply, 404) }
+      is_whole = @folders[name].pages().all(it => @sent.has(it.text))
+      expect_status(reply, if is_whole { 204 } else { 409 })
+      if is_whole { _ = @revisions.swap_remove(name) }
+    }
+    :release(name, folder) => for step in [
+      Action.draft(name, folder),
+      :send_files(name),
+      :publish(name),
+    ] {
+      @act(olga, step)
+    }
+    :discard(name) => {
+      is_draft = @revisions.swap_remove(name) is not none
+      expect_status(olga.delete("/drafts/{name}"), if is_draft { 204 } else { 404 })
+      if is_draft { _ = @folders.swap_remove(name) }
+    }
+    :correct(route, target) => {
+      path = target.map(it => json.quote(it.name)) else "null"
+      reply = olga.put("/corrections/{route.query()}", "\{\"path\":{path}}")
+      if route.from == route.to { return expect_status(reply, 400) }
+      if not @has_files(route, target) { return expect_status(reply, 404) }
+      expect_status(reply, 204)
+      @corrections[route] = target
+    }
+    :withdraw(route) => {
+      was_made = @corrections.swap_remove(route) is not none
+      expect_status(olga.delete("/corrections/{route.query()}"), if was_made { 204 } else { 404 })
+    }
+    :lose_power => {
+      power_loss()
+      start([])
+    }
+  }
+
+  kept = @corrections.filter((route, target) => @has_files(route, target))
+  @corrections = kept
+}
+
+fn expect_status(reply: Reply, status: Int) { expect reply.status() == status }
+
+// Asks for every address, and for its counterpart in every release.
+fn Model.check_readers(self) {
+  for from in 1..=3 {
+    for path in PageName.all {
+      reply = anonymous().get("/docs/{from}/{path.name}")
+      text = if @is_published(from) { @text(from, path) } else { none }
+      expect (if reply.status() == 404 { none } else { some(reply.body) }) == text
+      for to in 1..=3 {
+        @check_counterpart(Route { from, path, to }, has_start: text is not none)
+      }
+    }
+  }
+}
+
+fn Model.check_counterpart(self, route: Route, has_start: Bool) {
+  reply = anonymous().get("/go/{route.query()}")
+  if not has_start or not @is_published(route.to) { return expect_status(reply, 404) }
+
+  found = if reply.status() == 302 {
+    PageName.from_name(reply.header("location").trim_prefix("/docs/{route.to}/"))
+      else panic("it leads to a page")
+  } else {
+    expect_status(reply, if route.from < route.to { 410 } else { 404 })
+    none
+  }
+
+  expect @has_files(route, found)
+  if @corrections.get(route) is some(said) { expect found == said }
+  if route.from == route.to { expect found == route.path }
+}
+
+test "the server agrees with a plain model of drafts, releases and corrections" (
+  first: Folder,
+  last: Folder,
+  actions: Actions,
+) {
+  set_time_limit(120s)
+  with_server(() => {
+    olga = owner()
+    var model = Model {}
+    for action in [Action.release(1, first), :release(3, last)] + actions {
+      model.act(olga, action)
+      expect olga.get("/corrections").int_at("corrections.size") == model.corrections.size
+      model.check_readers()
+    }
   })
 }
