@@ -229,19 +229,39 @@ fn Model.check_counterpart(self, route: Route, has_start: Bool) {
   if route.from == route.to { expect found == route.path }
 }
 
+fn compare_with_model(actions: [Action]) {
+  with_server(() => {
+    olga = owner()
+    var model = Model {}
+    for action in actions {
+      model.act(olga, action)
+      expect olga.get("/corrections").int_at("corrections.size") == model.corrections.size
+      model.check_readers()
+    }
+  })
+}
+
 test "the server agrees with a plain model of drafts, releases and corrections" (
   first: Folder,
   last: Folder,
   actions: Actions,
 ) {
   set_time_limit(120s)
-  with_server(() => {
-    olga = owner()
-    var model = Model {}
-    for action in [Action.release(1, first), :release(3, last)] + actions {
-      model.act(olga, action)
-      expect olga.get("/corrections").int_at("corrections.size") == model.corrections.size
-      model.check_readers()
-    }
-  })
+  compare_with_model([Action.release(1, first), :release(3, last)] + actions)
+}
+
+// Generated actions seldom name the same correction twice.
+test "a correction is replaced, outlasts its draft's publication, and goes with its file" {
+  (both, route) = (Folder { p: :x, q: :y }, Route { from: 1, path: :p, to: 2 })
+  compare_with_model([
+    :release(1, both),
+    :draft(2, both),
+    :correct(route, :q),
+    :draft(2, Folder { p: :x, q: none }),
+    :correct(route, none),
+    :release(2, both),
+    :correct(route, :q),
+    :lose_power,
+    :withdraw(route),
+  ])
 }
