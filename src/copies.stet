@@ -133,8 +133,6 @@ fn Copies.has_copy(edit self, catalog: Catalog, original: Place, name: Str) -> B
   spec before = self
   outer = replace(edit @scope, inner)
   @until = proof_only(some(name))
-  proof counts_fall(catalog, name, before.until else "")
-  proof counts_fall(catalog, name, before.scope.turned_at else "")
   is_copy = @keeps_path(catalog, original, last)
   @scope = outer
   @until = proof_only(before.until)

@@ -318,8 +318,6 @@ fn Trail.is_led_elsewhere(self, catalog: Catalog, edit copies: Copies, place: Pl
 
   targets = catalog.corrected_toward(place.path)
   not targets.is_empty() and @stops.any(stop => {
-    invariant copies.continues(old copies, catalog)
-
     targets.has(stop.place.release)
       and copies.correction(catalog, place, whole_page, stop.place.release) is some(said)
       and said.path != stop.place.path

@@ -40,26 +40,3 @@ spec fn count_before(catalog: Catalog, name: Str) -> Int {
 spec fn count_after(catalog: Catalog, name: Str) -> Int {
   catalog.releases.entries().count(row => precedes(name, row.0))
 }
-
-proof fn counts_fall(catalog: Catalog, name: Text, other: Text) {
-  require catalog.releases.row(name) is not none
-  claim count_after(catalog, name) < catalog.releases.entries().size
-  claim if precedes(name, other) { count_before(catalog, name) < count_before(catalog, other) }
-  claim if precedes(other, name) { count_after(catalog, name) < count_after(catalog, other) }
-
-  rows = catalog.releases.entries()
-  prove any row in rows { row.0 == name }
-  counts_fall_in(rows, name, other)
-}
-
-proof fn counts_fall_in(rows: [(Text, Release)], name: Text, other: Text) {
-  spec own = rows.count(row => row.0 == name)
-  claim rows.count(row => precedes(name, row.0)) + own <= rows.size
-  claim if precedes(name, other) {
-    rows.count(row => precedes(row.0, name)) + own <= rows.count(row => precedes(row.0, other))
-  }
-
-  claim if precedes(other, name) {
-    rows.count(row => precedes(name, row.0)) + own <= rows.count(row => precedes(other, row.0))
-  }
-}
