@@ -7,6 +7,9 @@
 - **Should a patch take over a correction that leads *to* its page?** Here it doesn't, since a
   correction says nothing of a release between its two. If only 2.0's regress.html is corrected, to
   1.0's fit.html, then 1.0.1's fit.html is "removed" in 2.0. Correct the old page to cover its patches.
+- **May a copy rest on a chain of other copies, however long?** Here it may, so one request can take
+  seconds, or even fail, if maintainers tangle hundreds of corrections of one page (README.md has
+  the sizes). A limit on the chain would end that, but would change some answers.
 
 ## Rules that must always hold
 1. An address that names a release always gives me the exact bytes that were uploaded for it.
@@ -16,7 +19,7 @@
 5. I'm never sent to a file that the release doesn't have.
 6. A file that hasn't changed is stored once.
 7. Only volunteers upload, and only maintainers publish and correct. An upload is a draft until a
-   maintainer publishes it.
+   maintainer publishes it, and is published as it was drafted.
 8. Nothing that's published is withdrawn.
 9. A topic's file outranks a correction of the whole page. To overrule it, a maintainer corrects
    that topic.

@@ -7,6 +7,7 @@
 // 5. a correction that was made in the other direction
 // 6. a doubtful inferred link
 // A page's corrections include those that it takes over, as a copy of a corrected page.
+// trail_rules.stet has the terms that the claims use.
 part copies, trail_rules, proofs/ending, proofs/following
 
 import ./catalog { Catalog, is_earlier, Place, Release }
@@ -172,6 +173,7 @@ fn Trail.next_move(
   proved require @is_within(copies) and copies.covers(release.name)
   claim copies.continues(old copies, catalog)
   decreases (copies.turns_left(catalog), copies.distance(catalog), 5)
+
   claim if catalog.corrections.row((@start.release, @start.path, @topic else "", release.name))
       is some(said) {
     result.path == said.path and not result.is_doubtful
@@ -186,6 +188,7 @@ fn Trail.next_move(
       }
   }
 
+  // The search for copies needs this much, even after it has turned around.
   claim if @topic is none and sure_path(catalog, @start, @way, release) is some(path) {
     (result.path == path and not result.is_doubtful)
       or @is_corrected_to(catalog, whole_page, release.name, result)

@@ -1,5 +1,6 @@
 // NOTES.md's rules about counterparts, as `follow` claims them. They read the stored rows directly,
-// and share no helper with the search.
+// and share only the order of versions with the search. Copies are bounded from both sides:
+// `takes_over` has corrections that a page must take over, and `may_lead` all that it could.
 part of trail
 
 // A release that a request passes or ends in, and where the page is there.
