@@ -257,6 +257,18 @@ test "a topic is followed through a split, unless a correction led this very req
   expect find(catalog, "1/p#x", "3") == "q"
 }
 
+test "a corrected topic is followed through a split, once its page defines it" {
+  var catalog = catalog_of([
+    ("1", [page("p", a, ["x"])]),
+    ("2", [page("q", b)]),
+    ("3", [page("q", b, ["x"])]),
+    ("4", [page("q", b), page("r", prose("c"), ["x"])]),
+  ])
+  correct(edit catalog, "1/p#x", "2", "q")
+  expect find(catalog, "1/p#x", "3") == "q" and find(catalog, "3/q#x", "4") == "r"
+  expect find(catalog, "1/p#x", "4") == "r"
+}
+
 // Numbers that pick a correction's release, page, other release, topic and counterpart.
 type DrawnCorrection = (u8, u8, u8, u8?, u8?)
 
