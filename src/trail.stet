@@ -56,7 +56,7 @@ pub fn follow(catalog: Catalog, start: Place, topic: Topic?, target: Release) ->
     == result.way.any(step => step.move.basis is :correction | :topic_correction)
 
   // A requested topic leads to a file that defines it, if there is one, unless a correction of that
-  // topic led this very request away from it.
+  // topic led this very request away from it, and the request hasn't met the topic since.
   claim if topic is some(wanted) and target.manifest.has_topic(wanted) {
     Step { release: target, move: result.move }.defines(wanted) or is_overruled(result.way, wanted)
   }

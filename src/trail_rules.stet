@@ -217,10 +217,12 @@ spec fn skips(catalog: Catalog, from: Text, name: Text, to: Text) -> Bool {
   catalog.releases.row(from) is not none and is_between(from, name, to)
 }
 
-spec fn is_overruled(way: [Step], topic: Text) -> Bool {
-  any step in way {
-    step.move.basis is :topic_correction and not step.defines(topic)
-  }
+// Whether a correction of the topic has led this way to where it isn't defined, and the way hasn't
+// come to a file that defines it since.
+spec fn is_overruled(way: [Step], topic: Topic) -> Bool {
+  step = way.last() else return false
+  not step.defines(topic)
+    and (step.move.basis is :topic_correction or is_overruled(way[..way.size - 1], topic))
 }
 
 // Whether no correction of this topic leads to `target`, or to a release on the way there.

@@ -52,8 +52,8 @@ spec fn Stop.has_right_flags(self, catalog: Catalog, is_forward: Bool) -> Bool {
 
 proof fn overruling_needs_a_correction(catalog: Catalog, start: Place, topic: Topic?, way: [Step]) {
   require is_right_way(catalog, start, topic, way)
-  claim every step in way {
-    if step.move.basis is :topic_correction and topic is some(wanted) {
+  claim if topic is some(wanted) and is_overruled(way, wanted) {
+    any step in way {
       any from: Text, path: Text {
         catalog.corrections.row((from, path, wanted, step.release.name)) is not none
       }
