@@ -22,7 +22,7 @@
    maintainer publishes it, and is published as it was drafted.
 8. Nothing that's published is withdrawn.
 9. A topic's file outranks a correction of the whole page. To overrule it, a maintainer corrects
-   that topic.
+   that topic, which holds until the page that they chose defines it.
 10. A correction from A to B always decides requests from A to B. From B to A it overrules doubtful
     and missing links, and leaves sure ones alone. The way back can have its own correction.
 11. Publishing a release in which a corrected page stays, without doubt, at its path never hands

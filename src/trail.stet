@@ -113,8 +113,9 @@ type Trail {
   missing_from: Text? = none,
   is_doubtful: Bool = false,  // One doubtful link makes the rest of the trail doubtful.
   is_corrected: Bool = false,
-  stays_gone: Bool = false,          // A maintainer said that it's gone, so its path means nothing.
-  is_topic_overruled: Bool = false,  // A maintainer led it away from the files that define it.
+  stays_gone: Bool = false,  // A maintainer said that it's gone, so its path means nothing.
+  // A maintainer led it off the topic, which it hasn't met since.
+  is_topic_overruled: Bool = false,
   way: ProofOnly<List<Step>> = proof_only([]),
 }
 
@@ -378,7 +379,7 @@ fn Trail.arrive(edit self, catalog: Catalog, release: Release, move: Move) {
   by_maintainer = move.basis is :correction | :topic_correction
   @is_corrected = @is_corrected or by_maintainer
   @is_doubtful = move.is_doubtful
-  if move.basis is :topic_correction and @topic is some(topic) {
+  if (move.basis is :topic_correction or @is_topic_overruled) and @topic is some(topic) {
     @is_topic_overruled = not (move.path is some(path) and release.manifest.defines(path, topic))
   }
 
