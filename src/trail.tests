@@ -142,6 +142,17 @@ test "a page that another was merged into by a correction still leads back to it
   expect find(catalog, "1/old", "2") == "q" and find(catalog, "2/q", "1") == "q"
 }
 
+test "a doubt earlier on the way back doesn't let a correction overrule a sure link" {
+  var catalog = catalog_of([
+    ("1", [page("old", a), page("q", b)]),
+    ("2", [page("q", b)]),
+    ("3", [page("q", prose("c"))]),
+  ])
+  correct(edit catalog, each("1/old", "1/q"), "2", each(some("q"), none))
+  expect find(catalog, "3/q", "2") == "q?" and find(catalog, "2/q", "1") == "q"
+  expect find(catalog, "3/q", "1") == "q?"
+}
+
 test "a correction toward an older release holds for the copies on its way" {
   later = [page("q", b)]
   var catalog = catalog_of([("1", [page("p", a)]), ("2", later), ("2rc1", later)])
