@@ -453,6 +453,23 @@ test "no copy depends on the order in which the releases were published" (manual
   }
 }
 
+test "a doubtful first step leaves the rest of the way as it was" (manual: Manual) {
+  var releases = manual.releases()
+  (name, neighbor) = each(("0rc1", "0"), ("6", "5"))
+  releases.push((name, [page("p", prose("c")), page("q", prose("d"))]))
+  var catalog = catalog_of(releases)
+  for (key, said) in manual.catalog().corrections.all().to_list() {
+    catalog.corrections.put(key, said)
+  }
+
+  for path, _ in catalog.release(neighbor).manifest.files {
+    for to in catalog.in_order().filter(release => release.name != name) {
+      (whole, rest) = (Place { release: name, path }, Place { release: neighbor, path })
+      expect follow(catalog, whole, none, to).move.path == follow(catalog, rest, none, to).move.path
+    }
+  }
+}
+
 // Compares every request with the model.
 fn Manual.check_copies(self) {
   catalog = @catalog()
