@@ -115,6 +115,31 @@ fn Copies.sources(
   found
 }
 
+// Whether a maintainer has said that the page at `place` isn't the page at one of these stops.
+fn Copies.is_led_elsewhere(edit self, catalog: Catalog, place: Place, stops: [Stop]) -> Bool {
+  proved require every stop in stops { @covers(stop.place.release) }
+  claim @continues(old self, catalog)
+  claim if result {
+    any stop in stops { may_lead_elsewhere(catalog, place, stop.place) }
+  }
+
+  decreases (@turns_left(catalog), @distance(catalog), 3)
+
+  targets = catalog.corrected_toward(place.path)
+  if targets.is_empty() { return false }
+  for stop in stops {
+    invariant @continues(old self, catalog)
+
+    if targets.has(stop.place.release)
+        and @correction(catalog, place, whole_page, stop.place.release) is some(said)
+        and said.path != stop.place.path {
+      return true
+    }
+  }
+
+  false
+}
+
 fn Copies.has_copy(edit self, catalog: Catalog, original: Place, name: Str) -> Bool {
   proved require any to: Text { @covers(to) and is_between(original.release, name, to) }
   claim terminates
@@ -160,20 +185,20 @@ fn Copies.keeps_path(edit self, catalog: Catalog, original: Place, last: Release
     if not @is_kept.has(step) {
       move = trail.next_move(catalog, edit self, release, seeks_topic: false)
       prove if surely_stays(catalog, original, release.name) {
-        sure_path(catalog, original, trail.way, release) == original.path
+        sure_move(catalog, original, trail.way, release) == Move { path: original.path }
       }
 
       prove if surely_stays(catalog, original, release.name)
           and trail.is_corrected_to(catalog, whole_page, release.name, move) {
-        move.path == original.path and not move.is_doubtful
+        move.path == original.path and not move.is_doubtful()
       }
 
       prove if surely_stays(catalog, original, release.name) {
-        move.path == original.path and not move.is_doubtful
+        move.path == original.path and not move.is_doubtful()
       }
 
       prove @continues(old self, catalog)
-      @is_kept[step] = move.path == original.path and not move.is_doubtful
+      @is_kept[step] = move.path == original.path and not move.is_doubtful()
     }
 
     prove @continues(old self, catalog)

@@ -147,7 +147,7 @@ fn answer_for(known: Catalog, start: Place, topic: Topic?, target: Release) -> A
     defines_topic: topic.map(wanted => path is some(it) and target.manifest.defines(it, wanted)),
     missing_from: found.missing_from,
     last_seen: if path is none { found.last_seen } else { none },
-    doubtful: found.move.is_doubtful,
+    doubtful: found.move.is_doubtful(),
     corrected: found.is_corrected,
   }
 }
@@ -155,7 +155,7 @@ fn answer_for(known: Catalog, start: Place, topic: Topic?, target: Release) -> A
 spec fn Answer.reports(self, found: trail.Counterpart, target: Release) -> Bool {
   @release == target.name
     and @path == found.move.path
-    and @doubtful == found.move.is_doubtful
+    and @doubtful == found.move.is_doubtful()
     and @corrected == found.is_corrected
     and @missing_from == found.missing_from
     and @last_seen == if @path is none { some(found.last_seen) } else { none }

@@ -3,9 +3,8 @@
 // 1. a correction of the topic
 // 2. the file that defines the topic
 // 3. a correction of the page
-// 4. a sure inferred link
-// 5. a correction that was made in the other direction
-// 6. a doubtful inferred link
+// 4. a correction that was made in the other direction, across a doubt or a gap
+// 5. an inferred link
 // A page's corrections include those that it takes over, as a copy of a corrected page.
 // trail_rules.stet has the terms that the claims use.
 part copies, trail_rules, proofs/ending, proofs/following
@@ -19,7 +18,11 @@ import ./version { is_between, precedes }
 pub type Basis = inference | topic | correction | topic_correction
 
 // Where the trail leads in one release. It has no path if the page is gone from there.
-pub data Move { path: Text?, is_doubtful: Bool = false, basis: Basis = :inference }
+// `sure_from` is the first of the trail's stops that has no doubt between it and this move.
+pub data Move { path: Text?, sure_from: Size = 0, basis: Basis = :inference }
+
+// One doubtful link makes the rest of the trail doubtful.
+pub fn Move.is_doubtful(self) -> Bool { @sure_from > 0 }
 
 pub data Counterpart {
   move: Move,
@@ -34,13 +37,13 @@ pub fn follow(catalog: Catalog, start: Place, topic: Topic?, target: Release) ->
   // If a maintainer has answered this very request, that's the answer, whatever was inferred.
   claim if catalog.corrections.row((start.release, start.path, topic else "", target.name))
       is some(said) {
-    result.move.path == said.path and not result.move.is_doubtful
+    result.move.path == said.path and not result.move.is_doubtful()
   }
 
   // So is a correction that the page has taken over, as in a patch release.
   claim if has_correction(catalog, start, topic else "", target.name) {
     may_lead(catalog, start, topic else "", target.name, result.move.path)
-      and not result.move.is_doubtful
+      and not result.move.is_doubtful()
   }
 
   // In each release on the way, corrections beat links, and the answer is the last of those steps.
@@ -111,7 +114,7 @@ type Trail {
   last_seen: Place,
   stops: List<Stop>,  // every place so far, from the start
   missing_from: Text? = none,
-  is_doubtful: Bool = false,  // One doubtful link makes the rest of the trail doubtful.
+  sure_from: Size = 0,  // of the last move
   is_corrected: Bool = false,
   stays_gone: Bool = false,  // A maintainer said that it's gone, so its path means nothing.
   // A maintainer led it off the topic, which it hasn't met since.
@@ -123,7 +126,7 @@ fn Trail.new(catalog: Catalog, start: Place, topic: Topic?, target: Str) -> Trai
   claim result.is_sound(catalog)
 
   is_forward = is_earlier(start.release, target)
-  first = stop_at(catalog, start, is_forward, is_doubtful: false, is_new_path: true)
+  first = stop_at(catalog, start, is_forward, sure_from: 0, is_new_path: true)
   Trail { start, topic, is_forward, last_seen: start, stops: [first] }
 }
 
@@ -131,7 +134,7 @@ fn Trail.new(catalog: Catalog, start: Place, topic: Topic?, target: Str) -> Trai
 // and the flags save looking at the rest.
 data Stop {
   place: Place,
-  is_doubtful: Bool,
+  sure_from: Size,
   is_corrected: Bool,
   may_take_over: Bool,
   is_led_to: Bool,  // from a release that's still ahead
@@ -142,12 +145,12 @@ fn stop_at(
   catalog: Catalog,
   place: Place,
   is_forward: Bool,
-  is_doubtful: Bool,
+  sure_from: Size,
   is_new_path: Bool,
 ) -> Stop {
   Stop {
     place,
-    is_doubtful,
+    sure_from,
     is_corrected: catalog.is_corrected(place),
     may_take_over: is_new_path and catalog.is_corrected_anywhere(place.path),
     is_led_to: catalog.is_led_to(place, from_later: is_forward),
@@ -177,22 +180,23 @@ fn Trail.next_move(
 
   claim if catalog.corrections.row((@start.release, @start.path, @topic else "", release.name))
       is some(said) {
-    result.path == said.path and not result.is_doubtful
+    result.path == said.path and not result.is_doubtful()
   }
 
   claim if (old copies).misses_none(catalog) {
     step = Step { release, move: result }
-    is_right_step(catalog, @pages(), sure_path(catalog, @start, @way, release), @topic, step)
+    is_right_step(catalog, @pages(), sure_move(catalog, @start, @way, release), @topic, step)
       and if has_correction(catalog, @start, @topic else "", release.name) {
         may_lead(catalog, @start, @topic else "", release.name, result.path)
-          and not result.is_doubtful
+          and not result.is_doubtful()
       }
   }
 
   // The search for copies needs this much, even after it has turned around.
-  claim if @topic is none and sure_path(catalog, @start, @way, release) is some(path) {
-    (result.path == path and not result.is_doubtful)
-      or @is_corrected_to(catalog, whole_page, release.name, result)
+  claim if @topic is none
+      and sure_move(catalog, @start, @way, release) is some(linked)
+      and not linked.is_doubtful() {
+    result == linked or @is_corrected_to(catalog, whole_page, release.name, result)
   }
 
   claim if @topic is some(wanted)
@@ -242,12 +246,12 @@ fn Trail.corrected_move(
       and has_correction(catalog, @start, topic, release.name) {
     result is some(move)
       and may_lead(catalog, @start, topic, release.name, move.path)
-      and not move.is_doubtful
+      and not move.is_doubtful()
   }
 
   claim if catalog.corrections.row((@start.release, @start.path, topic, release.name))
       is some(said) {
-    result is some(move) and move.path == said.path and not move.is_doubtful
+    result is some(move) and move.path == said.path and not move.is_doubtful()
   }
 
   if catalog.correction(@start, topic, release.name) is some(said) {
@@ -263,12 +267,12 @@ fn Trail.corrected_move(
     }
 
     if stop.is_corrected and catalog.correction(stop.place, topic, release.name) is some(said) {
-      return Move { path: said.path, is_doubtful: stop.is_doubtful, basis: :correction }
+      return Move { path: said.path, sure_from: stop.sure_from, basis: :correction }
     }
 
     if stop.may_take_over
         and copies.taken_over(catalog, stop.place, topic, release.name) is some(said) {
-      return Move { path: said.path, is_doubtful: stop.is_doubtful, basis: :correction }
+      return Move { path: said.path, sure_from: stop.sure_from, basis: :correction }
     }
   }
 
@@ -283,16 +287,18 @@ fn Trail.uncorrected_move(self, catalog: Catalog, edit copies: Copies, release: 
   claim copies.continues(old copies, catalog)
   decreases (copies.turns_left(catalog), copies.distance(catalog), 4)
   claim result.basis is not :topic_correction
-  claim if sure_path(catalog, @start, @way, release) is some(path) {
-    result.path == path and not result.is_doubtful
-  } else if (old copies).misses_none(catalog) and is_led_back(catalog, @pages(), release) {
-    result.basis is :correction and may_lead_back(catalog, @pages(), Step { release, move: result })
+  spec linked = sure_move(catalog, @start, @way, release)
+  claim if linked is some(link) and not link.is_doubtful() { result == link }
+  claim if (old copies).misses_none(catalog) {
+    is_right_without_correction(catalog, @pages(), linked, Step { release, move: result })
   }
 
   inferred = @inferred_move(catalog, release)
-  if inferred.path is not none and not inferred.is_doubtful { return inferred }
+  if inferred.path is not none and not inferred.is_doubtful() { return inferred }
 
-  for at, stop in @stops {
+  // The stops that a doubt or a gap separates from this release.
+  unsure = if inferred.path is none { @stops[..] } else { @stops[..inferred.sure_from] }
+  for at, stop in unsure {
     invariant copies.continues(old copies, catalog)
     invariant if (old copies).misses_none(catalog) {
       every earlier in 0..at {
@@ -303,29 +309,16 @@ fn Trail.uncorrected_move(self, catalog: Catalog, edit copies: Copies, release: 
     if not stop.is_led_to { continue }
     sources = copies.sources(catalog, stop.place, release, guess: inferred.path)
     path = sources.first() else continue
-    return Move { path, is_doubtful: stop.is_doubtful or sources.size > 1, basis: :correction }
+    sure_from = if sources.size > 1 { @stops.size } else { stop.sure_from }
+    return Move { path, sure_from, basis: :correction }
   }
 
   if inferred.path is some(path)
-      and @is_led_elsewhere(catalog, edit copies, Place { release: release.name, path }) {
-    return Move { path: none, is_doubtful: @is_doubtful, basis: :correction }
+      and copies.is_led_elsewhere(catalog, Place { release: release.name, path }, unsure) {
+    return Move { path: none, sure_from: @sure_from, basis: :correction }
   }
 
   inferred
-}
-
-// Whether a maintainer has said that the page at `place` isn't one of the pages on this trail.
-fn Trail.is_led_elsewhere(self, catalog: Catalog, edit copies: Copies, place: Place) -> Bool {
-  proved require @is_within(copies)
-  claim copies.continues(old copies, catalog)
-  decreases (copies.turns_left(catalog), copies.distance(catalog), 3)
-
-  targets = catalog.corrected_toward(place.path)
-  not targets.is_empty() and @stops.any(stop => {
-    targets.has(stop.place.release)
-      and copies.correction(catalog, place, whole_page, stop.place.release) is some(said)
-      and said.path != stop.place.path
-  })
 }
 
 fn Trail.inferred_move(self, catalog: Catalog, release: Release) -> Move {
@@ -333,15 +326,18 @@ fn Trail.inferred_move(self, catalog: Catalog, release: Release) -> Move {
 
   // A page that was gone may be back, as after a broken build, or its path may have been reused.
   if @missing_from is not none and not @stays_gone and release.manifest.has(@last_seen.path) {
-    return Move { path: @last_seen.path, is_doubtful: true }
+    return Move { path: @last_seen.path, sure_from: @stops.size }
   }
 
   if @missing_from is none
       and catalog.inferred_link(@last_seen.release, @last_seen.path, release) is some(link) {
-    return Move { path: link.path, is_doubtful: @is_doubtful or link.is_doubtful }
+    return Move {
+      path: link.path,
+      sure_from: if link.is_doubtful { @stops.size } else { @sure_from },
+    }
   }
 
-  Move { path: none, is_doubtful: @is_doubtful }
+  Move { path: none, sure_from: @sure_from }
 }
 
 // If several files define the topic, the page's own counterpart is the best, and then its old path.
@@ -355,17 +351,15 @@ fn Trail.topic_move(self, release: Release, topic: Topic, page: Move) -> Move {
   claim result.basis == page.basis or result.basis is :topic
 
   if page.path is some(path) and release.manifest.defines(path, topic) {
-    return Move {
-      ..page,
-      is_doubtful: page.is_doubtful and release.manifest.definers(topic).size > 1,
-    }
+    is_settled = page.is_doubtful() and release.manifest.definers(topic).size == 1
+    return if is_settled { Move { ..page, sure_from: 0 } } else { page }
   }
 
   definers = release.manifest.definers(topic)
   first = definers.first() else return page
   Move {
     path: if release.manifest.defines(@start.path, topic) { @start.path } else { first },
-    is_doubtful: definers.size > 1,
+    sure_from: if definers.size > 1 { @stops.size } else { 0 },
     basis: :topic,
   }
 }
@@ -378,7 +372,7 @@ fn Trail.arrive(edit self, catalog: Catalog, release: Release, move: Move) {
   @way = proof_only(@way + [Step { release, move }])
   by_maintainer = move.basis is :correction | :topic_correction
   @is_corrected = @is_corrected or by_maintainer
-  @is_doubtful = move.is_doubtful
+  @sure_from = move.sure_from
   if (move.basis is :topic_correction or @is_topic_overruled) and @topic is some(topic) {
     @is_topic_overruled = not (move.path is some(path) and release.manifest.defines(path, topic))
   }
@@ -392,7 +386,7 @@ fn Trail.arrive(edit self, catalog: Catalog, release: Release, move: Move) {
   if not release.manifest.has(path) { panic("a link leads to one of its release's files") }
   is_new_path = path != @last_seen.path or @missing_from is not none
   @last_seen = Place { release: release.name, path }
-  @stops.push(stop_at(catalog, @last_seen, @is_forward, move.is_doubtful, is_new_path))
+  @stops.push(stop_at(catalog, @last_seen, @is_forward, move.sure_from, is_new_path))
   @missing_from = none
   @stays_gone = false
 }

@@ -25,7 +25,7 @@ fn find(catalog: Catalog, address: Str, target: Str) -> Text {
   found = follow(catalog, start, topic, catalog.release(target))
   seen = "{found.last_seen.release}/{found.last_seen.path}"
   answer = found.move.path else "gone from {found.missing_from else "nowhere"} after {seen}"
-  if found.move.is_doubtful { "{answer}?" } else { answer }
+  if found.move.is_doubtful() { "{answer}?" } else { answer }
 }
 
 // All but the way, which only proofs have.
@@ -151,6 +151,9 @@ test "a doubt earlier on the way back doesn't let a correction overrule a sure l
   correct(edit catalog, each("1/old", "1/q"), "2", each(some("q"), none))
   expect find(catalog, "3/q", "2") == "q?" and find(catalog, "2/q", "1") == "q"
   expect find(catalog, "3/q", "1") == "q?"
+
+  correct(edit catalog, "1/old", "3", "q")  // This one reaches across the doubt.
+  expect find(catalog, "3/q", "1") == "old"
 }
 
 test "a correction toward an older release holds for the copies on its way" {
@@ -481,7 +484,7 @@ fn Manual.check_copies(self) {
       expect copies.correction(catalog, start, topic else whole_page, to.name) == expected
       said = expected else continue
       found = follow(catalog, start, topic, to)
-      expect found.move.path == said.path and found.is_corrected and not found.move.is_doubtful
+      expect found.move.path == said.path and found.is_corrected and not found.move.is_doubtful()
     }
   }
 

@@ -14,7 +14,7 @@ spec fn is_right_way(catalog: Catalog, start: Place, topic: Topic?, way: [Step])
     and is_right_step(
       catalog,
       pages_on(start, before),
-      sure_path(catalog, start, before, step.release),
+      sure_move(catalog, start, before, step.release),
       topic,
       step,
     )
@@ -24,7 +24,7 @@ spec fn is_right_way(catalog: Catalog, start: Place, topic: Topic?, way: [Step])
 spec fn is_right_step(
   catalog: Catalog,
   pages: [Place],
-  linked: Text?,
+  linked: Move?,
   topic: Topic?,
   step: Step,
 ) -> Bool {
@@ -41,25 +41,36 @@ spec fn is_right_step(
   is_right_for_page(catalog, pages, linked, step)
 }
 
-spec fn is_right_for_page(catalog: Catalog, pages: [Place], linked: Text?, step: Step) -> Bool {
+spec fn is_right_for_page(catalog: Catalog, pages: [Place], linked: Move?, step: Step) -> Bool {
   (to, move) = (step.release.name, step.move)
   if move.basis is :correction and is_first_met(catalog, pages, whole_page, to, move.path) {
     return true
   }
 
-  if meets_correction(catalog, pages, whole_page, to) { return false }
-  if linked is some(path) { return move.path == path and not move.is_doubtful }
-
-  // On the way back, a correction that was made in the other direction beats a doubt or a gap.
-  not is_led_back(catalog, pages, step.release)
-    or (move.basis is :correction and may_lead_back(catalog, pages, step))
+  not meets_correction(catalog, pages, whole_page, to)
+    and is_right_without_correction(catalog, pages, linked, step)
 }
 
-// Whether a correction leads a page of this release to one that the request has passed.
-spec fn is_led_back(catalog: Catalog, pages: [Place], release: Release) -> Bool {
-  any page in pages { is_led_to_from(catalog, pages[0], page, release) }
+// On the way back, a correction that was made in the other direction beats a doubt or a gap. So it
+// counts for a page that one of those separates from this release, and for no other.
+spec fn is_right_without_correction(
+  catalog: Catalog,
+  pages: [Place],
+  linked: Move?,
+  step: Step,
+) -> Bool {
+  unsure = pages.first_items(linked?.sure_from else pages.size)
+  if step.move.basis is :correction and may_lead_back(catalog, unsure, step) { return true }
+  if any page in unsure { is_led_to_from(catalog, pages[0], page, step.release) } { return false }
+
+  link = linked else return true
+  if step.move.basis is not :correction { return step.move == link }
+  step.move.path is none and link.path is some(path) and any page in unsure {
+    may_lead_elsewhere(catalog, Place { release: step.release.name, path }, page)
+  }
 }
 
+// Whether a correction leads a page of this release to `page`, which the request has passed.
 spec fn is_led_to_from(catalog: Catalog, start: Place, page: Place, release: Release) -> Bool {
   (page == start or is_between(start.release, page.release, release.name))
     and has_source(catalog, page, release)
@@ -88,6 +99,13 @@ spec fn may_lead_back(catalog: Catalog, pages: [Place], step: Step) -> Bool {
     and any page in pages { may_be_source(catalog, step.release.name, path, page) }
 }
 
+// Whether a correction may lead `source` to something other than `page`, in that page's release.
+spec fn may_lead_elsewhere(catalog: Catalog, source: Place, page: Place) -> Bool {
+  any said: Text? {
+    said != page.path and may_lead(catalog, source, whole_page, page.release, said)
+  }
+}
+
 spec fn Step.defines(self, topic: Str) -> Bool {
   @move.path is some(path)
     and @release.manifest.files.get(path) is some(file)
@@ -113,12 +131,12 @@ spec fn first_missing(way: [Step]) -> Text? {
   first_missing(way[..way.size - 1]) else step.release.name
 }
 
-// Where the page goes next by a sure link, if it has come this far without doubt.
-spec fn sure_path(catalog: Catalog, start: Place, way: [Step], to: Release) -> Text? {
-  if to.name == start.release { return start.path }
-  step = way.last() else return sure_link(catalog, start.release, start.path, to)
-  if step.move.is_doubtful { return none }
-  sure_link(catalog, step.release.name, try step.move.path, to)
+// Where the page goes next by a sure link, which adds no doubt and removes none.
+spec fn sure_move(catalog: Catalog, start: Place, way: [Step], to: Release) -> Move? {
+  if to.name == start.release { return Move { path: start.path } }
+  step = way.last() else return Move { path: try sure_link(catalog, start.release, start.path, to) }
+  path = try sure_link(catalog, step.release.name, try step.move.path, to)
+  Move { path, sure_from: step.move.sure_from }
 }
 
 // A page that has no stored link stays at its path, if that's still there.

@@ -10,7 +10,7 @@ spec fn Trail.is_sound(self, catalog: Catalog) -> Bool {
     })
     and @knows_last_step()
     and @last_seen == @pages()[@stops.size - 1]
-    and not @stops[0].is_doubtful
+    and @stops[0].sure_from == 0
     and every at, stop in @stops {
       stop.may_take_over
         or not (has_new_path(@pages(), at) and is_corrected_anywhere(catalog, stop.place.path))
@@ -20,12 +20,12 @@ spec fn Trail.is_sound(self, catalog: Catalog) -> Bool {
 spec fn Trail.heads_for(self, name: Str) -> Bool { precedes(@start.release, name) == @is_forward }
 
 spec fn Trail.knows_last_step(self) -> Bool {
-  step = @way.last() else return @last_seen == @start and @missing_from is none and not @is_doubtful
+  step = @way.last() else return @last_seen == @start and @missing_from is none and @sure_from == 0
   path = step.move.path else return @missing_from is not none
   @missing_from is none
     and @last_seen.release == step.release.name
     and @last_seen.path == path
-    and @is_doubtful == step.move.is_doubtful
+    and @sure_from == step.move.sure_from
 }
 
 spec fn is_corrected_anywhere(catalog: Catalog, path: Text) -> Bool {
@@ -84,20 +84,20 @@ spec fn Copies.continues(self, before: Copies, catalog: Catalog) -> Bool {
 
 spec fn Trail.is_corrected_to(self, catalog: Catalog, topic: Text, to: Text, move: Move) -> Bool {
   any stop in @stops {
-    may_lead(catalog, stop.place, topic, to, move.path) and move.is_doubtful == stop.is_doubtful
+    may_lead(catalog, stop.place, topic, to, move.path) and move.sure_from == stop.sure_from
   }
 }
 
 // Whether the trail has kept its path without doubt, and hasn't gone past this release.
 spec fn Trail.has_stayed(self, name: Text) -> Bool {
   @missing_from is none
-    and not @is_doubtful
+    and @sure_from == 0
     and @topic is none
     and @last_seen.path == @start.path
     and is_in_order(@start.release, @last_seen.release, name, @is_forward)
     and every stop in @stops {
       stop.place.path == @start.path
-        and not stop.is_doubtful
+        and stop.sure_from == 0
         and is_in_order(@start.release, stop.place.release, name, @is_forward)
     }
 }
