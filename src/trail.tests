@@ -89,6 +89,25 @@ test "of several files that define a topic, the page's own counterpart is chosen
   expect find(catalog, "2/other#t", "1") == "p?"
 }
 
+test "a page that loses a topic isn't traded for one that has had its name all along" {
+  (other, p) = (page("other", b, ["usage"]), page("p", a, ["usage"]))
+  catalog = catalog_of([
+    ("1", [other, p]),
+    ("2", [other, page("p", a)]),
+    ("3", [other, p]),
+    ("4", [page("other", b), page("p", a)]),
+  ])
+  expect find(catalog, "1/p#usage", "2") == "other"
+  expect find(catalog, "1/p#usage", each("3", "4")) == "p"
+}
+
+test "a topic goes with the part that splits off, and not to another page that has its name" {
+  (other, c) = (page("other", b, ["usage"]), prose("c"))
+  later = [other, page("p", a), page("q", c, ["usage"])]
+  catalog = catalog_of([("1", [other, page("p", a + c, ["usage"])]), ("2", later), ("3", later)])
+  expect find(catalog, "1/p#usage", each("2", "3")) == "q?"
+}
+
 // Releases 1 to 4, which all have the same two pages.
 fn steady() -> Catalog {
   pages: List<Page> = [page("p", a, ["x"]), page("q", b, ["y"])]
