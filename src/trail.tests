@@ -302,6 +302,32 @@ test "a corrected topic is followed through a split, once its page defines it" {
   expect find(catalog, "1/p#x", "4") == "r"
 }
 
+// What a release does to a page's section, and to another page that has a section of that name.
+type Section = kept | left_out | split_off
+data Edition { section: Section, is_other_renamed: Bool, other_drops_it: Bool }
+
+test "another page's topic of the same name never takes a reader from their own" (
+  editions: [Edition; 4],
+) {
+  var path = "p", parts = List<Page>(), other = page("o", b, ["t"])
+  var releases: List<(Text, List<Page>)> = [("0", [other, page(path, a, ["t"])])]
+  for i, edition in editions {
+    if edition.is_other_renamed { other.path = "o{i}" }
+    if edition.other_drops_it { other.topics = [] }
+
+    has_it = edition.section is not :left_out
+    if edition.section is :split_off {
+      parts.push(page(path, prose("rest{i}x")))
+      path = "p{i}"
+    }
+
+    name = "{i + 1}"
+    releases.push((name, [other, page(path, a, if has_it { ["t"] } else { [] })] + parts))
+    expected = if has_it or other.topics.is_empty() { path } else { other.path }
+    expect find(catalog_of(releases), "0/p#t", name).trim_suffix("?") == expected
+  }
+}
+
 // Numbers that pick a correction's release, page, other release, topic and counterpart.
 type DrawnCorrection = (u8, u8, u8, u8?, u8?)
 
