@@ -54,7 +54,10 @@
 - A page that goes missing and later comes back at the same path is a doubtful counterpart, unless a
   maintainer said that it was gone.
 - A topic that the release doesn't define falls back to the page's counterpart. If several files
-  define it, the page's counterpart is preferred, then its old path, and then the first by path.
+  define it, the page's counterpart is preferred, and then those that don't have it from another
+  page. A tie goes to its old path, and then to the first by path.
+- In a release on the way, a request follows its topic if that moves. But if other pages had that
+  name where it started, it isn't led to a page that already had it, or by that page's corrections.
 - A correction may skip releases. It doesn't say where the page goes in those, and holds for every
   request that passes through its page, or a copy, to its release. If two apply, the one that's met
   first wins.

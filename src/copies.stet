@@ -183,7 +183,7 @@ fn Copies.keeps_path(edit self, catalog: Catalog, original: Place, last: Release
     proof stays_on_the_way(catalog, original, release.name, last.name)
     step = (@scope, original, release.name)
     if not @is_kept.has(step) {
-      move = trail.next_move(catalog, edit self, release, seeks_topic: false)
+      move = trail.next_move(catalog, edit self, release, is_target: false)
       prove if surely_stays(catalog, original, release.name) {
         sure_move(catalog, original, trail.way, release) == Move { path: original.path }
       }

@@ -90,11 +90,11 @@ pub fn follow(catalog: Catalog, start: Place, topic: Topic?, target: Release) ->
       is_overruled(trail.way, wanted)
     }
 
-    move = trail.next_move(catalog, edit copies, release, seeks_topic: trail.holds_topic(catalog))
+    move = trail.next_move(catalog, edit copies, release, is_target: false)
     trail.arrive(catalog, release, move)
   }
 
-  move = trail.next_move(catalog, edit copies, target, seeks_topic: true)
+  move = trail.next_move(catalog, edit copies, target, is_target: true)
   trail.arrive(catalog, target, move)
   prove every at, release in passed { trail.way[at].release.name == release.name }
   proof overruling_needs_a_correction(catalog, start, topic, trail.way)
@@ -171,7 +171,7 @@ fn Trail.next_move(
   catalog: Catalog,
   edit copies: Copies,
   release: Release,
-  seeks_topic: Bool,
+  is_target: Bool,
 ) -> Move {
   proved require @is_sound(catalog) and @heads_for(release.name)
   proved require @is_within(copies) and copies.covers(release.name)
@@ -200,7 +200,7 @@ fn Trail.next_move(
   }
 
   claim if @topic is some(wanted)
-      and seeks_topic
+      and is_target
       and not @is_topic_overruled
       and release.manifest.has_topic(wanted) {
     result.basis is :topic_correction or Step { release, move: result }.defines(wanted)
@@ -212,8 +212,8 @@ fn Trail.next_move(
 
   page = @corrected_move(catalog, edit copies, release, whole_page)
     else @uncorrected_move(catalog, edit copies, release)
-  if seeks_topic and not @is_topic_overruled and @topic is some(topic) {
-    @topic_move(release, topic, page)
+  if @topic is some(topic) and not @is_topic_overruled and (is_target or @holds_topic(catalog)) {
+    @topic_move(catalog, release, topic, page, is_target)
   } else {
     page
   }
@@ -340,13 +340,18 @@ fn Trail.inferred_move(self, catalog: Catalog, release: Release) -> Move {
   Move { path: none, sure_from: @sure_from }
 }
 
-// If several files define the topic, the page's own counterpart is the best, and then its old path.
-fn Trail.topic_move(self, release: Release, topic: Topic, page: Move) -> Move {
-  claim if release.manifest.has_topic(topic) {
-    Step { release, move: result }.defines(topic)
-  } else {
-    result == page
-  }
+// If several files define the topic, the page's own counterpart is the best, and then one that the
+// topic has moved to. The rest may just share its name, so they're a last resort.
+fn Trail.topic_move(
+  self,
+  catalog: Catalog,
+  release: Release,
+  topic: Topic,
+  page: Move,
+  is_target: Bool,
+) -> Move {
+  claim Step { release, move: result }.defines(topic)
+    or (result == page and not (is_target and release.manifest.has_topic(topic)))
 
   claim result.basis == page.basis or result.basis is :topic
 
@@ -356,12 +361,33 @@ fn Trail.topic_move(self, release: Release, topic: Topic, page: Move) -> Move {
   }
 
   definers = release.manifest.definers(topic)
-  first = definers.first() else return page
+  heirs = definers.filter(path => not @has_namesake(catalog, release, path, topic))
+  takes_any = heirs.is_empty() and (is_target or @started_alone(catalog, topic))
+  choices = if takes_any { definers } else { heirs }
+  first = choices.first() else return page
   Move {
-    path: if release.manifest.defines(@start.path, topic) { @start.path } else { first },
+    path: if choices.has(@start.path) { @start.path } else { first },
     sure_from: if definers.size > 1 { @stops.size } else { 0 },
     basis: :topic,
   }
+}
+
+// Whether this file's topic comes from another page than the trail's, as when many pages have a
+// section called "usage".
+fn Trail.has_namesake(self, catalog: Catalog, release: Release, path: Str, topic: Topic) -> Bool {
+  before = catalog.published(@last_seen.release)
+  source = if catalog.links.has((release.name, before.name)) {
+    catalog.inferred_link(release.name, path, before)?.path else return false
+  } else {
+    Text(path)
+  }
+
+  source != @last_seen.path and before.manifest.defines(source, topic)
+}
+
+// If no other page had this topic at the start, any that has it later is taken to mean the same.
+fn Trail.started_alone(self, catalog: Catalog, topic: Topic) -> Bool {
+  catalog.published(@start.release).manifest.definers(topic).all(path => path == @start.path)
 }
 
 fn Trail.arrive(edit self, catalog: Catalog, release: Release, move: Move) {

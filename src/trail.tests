@@ -328,6 +328,18 @@ test "another page's topic of the same name never takes a reader from their own"
   }
 }
 
+test "a topic that's in two pages while it moves meets the corrections of its new page" {
+  (p, q) = (page("p", a, ["x"]), page("q", b, ["x"]))
+  var catalog = catalog_of([
+    ("1", [p]),
+    ("2", [p, q]),
+    ("3", [page("p", a), q]),
+    ("4", [page("p", a), page("r", prose("c"))]),
+  ])
+  correct(edit catalog, "3/q#x", "4", "r")
+  expect find(catalog, "1/p#x", "4") == "r"
+}
+
 // Numbers that pick a correction's release, page, other release, topic and counterpart.
 type DrawnCorrection = (u8, u8, u8, u8?, u8?)
 
