@@ -65,6 +65,13 @@ test "a page is followed when its path is reused" {
   expect links([page("p", a, ["t"])], [page("p", "moved"), page("q", b, ["t"])]) == "p>q?"
 }
 
+test "a file that changes keeps its path, though its old twin is still there" {
+  (first, second) = each(("\u{0}old", "\u{0}new"), ("", "body \{}"))
+  twin = page("twin", first)
+  expect links([page("p", first), twin], [page("p", second), twin]) == ""
+  expect links([page("p", first), twin], [twin]) == "p>twin"
+}
+
 test "a removed page isn't linked by a sidebar, or to a sibling that was always like it" {
   sidebar = prose("sidebar", 200)
   before = ["p", "q", "r", "s"].map(name => page(name, sidebar + prose(name)))
