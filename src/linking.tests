@@ -105,3 +105,14 @@ test "any link joins two real pages, with percentages in range" (
 
   expect infer_links(from, from).by_path.is_empty()
 }
+
+test "a page that hasn't changed takes no reader from a path that's still there" (
+  xs: List<Sketch>,
+  edits: List<Sketch>,
+) {
+  (before, after) = (pages_of(xs), pages_of(xs + edits))
+  unchanged = after.filter(it => before.has(it)).map(it => it.path)
+  for path, link in infer_links(index_of(before), index_of(after)).by_path {
+    expect link.path == path or not unchanged.has(link.path)
+  }
+}
