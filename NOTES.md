@@ -46,9 +46,10 @@
   maintainer does, those corrections go too.
 - A draft can be corrected at once, but previewed and published only when it has all of its files.
 - If two neighboring drafts are published at once, one may get 409 `new_neighbor`, and is sent again.
-- A page keeps its path unless nothing of it is left there and at least half is in another file. A
-  link is sure if it has the same bytes or half of the topics or text, and for a move, no close rival.
-  A file with no topics or text of its own, such as a picture, surely keeps its path.
+- A page keeps its path unless nothing of it is left there and at least half is in another file,
+  which didn't have that before. A link is sure if it has the same bytes or half of the topics or
+  text, and for a move, no close rival. A file with no topics or text of its own, such as a picture,
+  is sure of a path that it keeps.
 - Text is compared without scripts, navigation or what most pages share, and only in a file's first
   4 MiB.
 - A page that goes missing and later comes back at the same path is a doubtful counterpart, unless a

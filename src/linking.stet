@@ -86,7 +86,8 @@ fn candidates(from: PageIndex, id: Int, to: PageIndex) -> List<Candidate> {
   page = from.pages[id]
   var shared = shared_with(from, id, to)
   for other in to.with_bytes(page.sha256) { _ = shared.get_or_insert(other, Shared {}) }
-  if to.id_at(page.path) is some(other) { _ = shared.get_or_insert(other, Shared {}) }
+  at_same_path = to.id_at(page.path)
+  if at_same_path is some(other) { _ = shared.get_or_insert(other, Shared {}) }
 
   name = file_name(page.path)
   namesake = if from.only_named(name) is none { none } else { to.only_named(name) }
@@ -99,12 +100,16 @@ fn candidates(from: PageIndex, id: Int, to: PageIndex) -> List<Candidate> {
     ours = known_passages(from.own_passages[id], other.fingerprint.ceiling())
     theirs = known_passages(to.own_passages[other_id], page.fingerprint.ceiling())
     passages = if both.passages >= min_passages { both.passages } else { 0 }
+
+    // A file that always had these bytes only stands in for this one if its path is gone.
+    was_twin =
+      sibling(from, id, to, other_id) is some(earlier) and from.pages[earlier].sha256 == page.sha256
     Candidate {
       path: other.path,
       evidence: Evidence {
         same_path,
         same_name: not same_path and namesake == other_id,
-        same_bytes: other.sha256 == page.sha256,
+        same_bytes: other.sha256 == page.sha256 and (at_same_path is none or not was_twin),
         is_excerpt: percent(passages, theirs) >= strong_percent,
         topics_percent: percent(both.topics, own_topics),
         text_percent: percent(passages, ours),
