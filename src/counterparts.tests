@@ -68,6 +68,18 @@ test "an address under /docs/latest outlives its path" {
   })
 }
 
+test "an address under /docs/latest doesn't mean what a prerelease left at its path" {
+  with_server(() => {
+    (olga, moved) = (owner(), page("q", prose("p")))
+    publish(olga, "1", [page("p", prose("p"))])
+    publish(olga, "2rc1", [moved, page("p", "This page has moved to another place.")])
+    expect anonymous().get("/docs/latest/p").header("location") == "/docs/1/p"
+    publish(olga, "2", [moved])
+    reply = anonymous().get("/docs/latest/p")
+    expect reply.status() == 302 and reply.header("location") == "/docs/2/q"
+  })
+}
+
 test "a correction decides the answer through later uploads, until it's withdrawn" {
   with_server(() => {
     publish_history()
