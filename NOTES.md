@@ -34,6 +34,8 @@
 - A release's name is a version, such as 1.10.2, v2.0, 2.0rc1 or 2.0-beta.2. Releases are ordered by
   version, and may be uploaded in any order. 1.2 and 1.2.0 can't both be published.
 - The latest release is the newest that isn't a dev, alpha, beta or rc, if there is one.
+- `/docs/latest/PATH` starts from the last release that has the path and was the latest in its turn,
+  by version. If there's none, it starts from the last earlier prerelease that has it.
 - An address that ends in a slash stands for that folder's index.html.
 - A request for one range of a file gets that range, but HTML, JavaScript, SVG and XML come whole.
 - A path or a topic has at most 1,024 bytes. A path has no backslash, no control character and no

@@ -35,9 +35,10 @@ pub fn Catalog.in_order(self) -> List<Release> { @releases.all_by(it => it.order
 // The newest release, leaving out prereleases unless there's nothing else.
 pub fn Catalog.latest(self) -> Release? {
   releases = @in_order()
-  releases.last_where(release => not version.parse_or_fail(release.name).is_prerelease)
-    else releases.last()
+  releases.last_where(release => release.is_final()) else releases.last()
 }
+
+fn Release.is_final(self) -> Bool { not version.parse_or_fail(@name).is_prerelease }
 
 pub fn Catalog.release(self, name: Str) -> Release { @releases.get(name) else fail no_release() }
 
@@ -47,10 +48,15 @@ pub fn Catalog.release_or_latest(self, name: Str) -> Release {
 
 pub fn Release.file(self, path: Str) -> File { @manifest.files.get(path) else fail no_file() }
 
-// This path in the last release that has it, of those up to `up_to`.
+// This path in the last release that has it, of those up to `up_to`. One that was never the latest,
+// as a prerelease isn't once there's a final release, only counts if no other has the path.
 pub fn Catalog.last_place_of(self, path: Str, up_to: Str) -> Place {
   releases = @releases.all_by(it => it.order).through(sort_key(up_to)).values()
-  release = releases.last_where(release => release.manifest.has(path)) else fail no_file()
+  first_final = releases.find_where(it => it.is_final()) else releases.size
+  release = releases.last_where(it => it.manifest.has(path) and it.is_final())
+    else releases[..first_final].last_where(it => it.manifest.has(path))
+    else releases.last_where(it => it.manifest.has(path))
+    else fail no_file()
   Place { release: release.name, path }
 }
 

@@ -37,3 +37,9 @@ test "an address under /docs/latest starts from the page that it showed last" (d
     }
   }
 }
+
+test "a path that only a prerelease had is followed from there" {
+  other = [page("other", "")]
+  catalog = catalog_of([("1", other), ("2rc1", [page("p", "")]), ("2", other)])
+  expect catalog.last_place_of("p", up_to: "2").release == "2rc1"
+}

@@ -87,7 +87,7 @@ fn go_to_counterpart(
 }
 
 // An address under /docs/latest may be from when any release was the latest, so this starts from
-// the last one that had its path.
+// the last of those that had its path.
 fn go_to_latest(_: Anyone, request: Request, address: http.Rest, wanted: WantedTopic) -> Response {
   claim before redirect(sent) {
     any answer_for(known, start, topic, target) returned answer {
