@@ -115,3 +115,27 @@ test "a draft's corrections have no copies for readers until it's published" {
     expect anonymous().get("/go/2/q?to=1.1").header("location") == "/docs/1.1/p"
   })
 }
+
+test "a draft that would strand an address under /docs/latest, and no other, is reported" {
+  with_server(() => {
+    (olga, fit) = (owner(), page("fit", prose("fit")))
+    for name in ["0.9", "1"] { publish(olga, name, [fit]) }
+    publish(olga, "2", [page("regress", prose("regress"))])
+    _ = olga.put("/corrections/2/regress?to=1", `{"path":"fit"}`)
+    for _ in 0..2 {
+      expect anonymous().get("/docs/latest/fit").header("location") == "/docs/2/regress"
+    }
+
+    _ = anonymous().get("/docs/0.9/fit")
+    wait(6s)
+    revision = upload(olga, "1.0.1", [fit])
+    expect olga.get("/drafts/1.0.1/stranded").json_at("stranded")
+      == `[{"release":"latest","path":"fit","visits":2,`
+        + `"leads_to":{"release":"2","path":"regress"},"missing_from":"2"}]`
+
+    _ = olga.put("/corrections/1.0.1/fit?to=2", `{"path":"regress"}`)
+    expect olga.get("/drafts/1.0.1/stranded").int_at("stranded.size") == 0
+    expect approve(olga, "1.0.1", revision).status() == 204
+    expect anonymous().get("/docs/latest/fit").header("location") == "/docs/2/regress"
+  })
+}
