@@ -139,3 +139,41 @@ test "a draft that would strand an address under /docs/latest, and no other, is 
     expect anonymous().get("/docs/latest/fit").header("location") == "/docs/2/regress"
   })
 }
+
+// Three releases, of which one is a draft. Each has a page q, and maybe a page p in some wording.
+// A correction joins one release's p to another's q.
+type Index = Int where 0 <= it <= 2
+type Wording = first | second
+data Story { wordings: [Wording?; 3], corrected: (Index, Index), is_from_q: Bool }
+
+fn Story.pages(self, index: Index) -> List<samples.Page> {
+  q = page("q", prose("q"))
+  if @wordings[index] is some(wording) { [page("p", prose(wording.name)), q] } else { [q] }
+}
+
+test "if publishing cuts any reader off from the latest release, the report said so" (
+  story: Story,
+) {
+  set_time_limit(120s)
+  with_server(() => {
+    (olga, draft) = (owner(), each(0..3))
+    for index in 0..3 {
+      if index != draft { publish(olga, "{index}", story.pages(index)) }
+    }
+
+    revision = upload(olga, "{draft}", story.pages(draft))
+    (with_p, with_q) = story.corrected
+    _ = if story.is_from_q {
+      olga.put("/corrections/{with_q}/q?to={with_p}", `{"path":"p"}`)
+    } else {
+      olga.put("/corrections/{with_p}/p?to={with_q}", `{"path":"q"}`)
+    }
+
+    addresses: List<Text> = ["/docs/latest/p", "/go/0/p", "/go/1/p", "/go/2/p"]
+    working = addresses.filter(address => anonymous().get(address).status() == 302)
+    wait(6s)
+    is_reported = olga.get("/drafts/{draft}/stranded").int_at("stranded.size") > 0
+    expect approve(olga, "{draft}", revision).status() == 204
+    if working.any(address => anonymous().get(address).status() != 302) { expect is_reported }
+  })
+}
