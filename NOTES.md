@@ -74,3 +74,5 @@
   so the reports lag by that much, and a crash loses the last few.
 - A draft strands an address that reaches the previous release but wouldn't reach the draft, or that
   reaches the latest release and no longer would. Topics aren't considered.
+- If a draft strands a visited path only under `/docs/latest`, the report lists it with the release
+  `latest`, and with the visits to the most popular page at that path.

@@ -50,13 +50,13 @@ pub fn Release.file(self, path: Str) -> File { @manifest.files.get(path) else fa
 
 // This path in the last release that has it, of those up to `up_to`. One that was never the latest,
 // as a prerelease isn't once there's a final release, only counts if no other has the path.
-pub fn Catalog.last_place_of(self, path: Str, up_to: Str) -> Place {
+pub fn Catalog.last_place_of(self, path: Str, up_to: Str) -> Place? {
   releases = @releases.all_by(it => it.order).through(sort_key(up_to)).values()
   first_final = releases.find_where(it => it.is_final()) else releases.size
   release = releases.last_where(it => it.manifest.has(path) and it.is_final())
     else releases[..first_final].last_where(it => it.manifest.has(path))
     else releases.last_where(it => it.manifest.has(path))
-    else fail no_file()
+    else return none
   Place { release: release.name, path }
 }
 

@@ -105,6 +105,7 @@ fn go_to_latest(_: Anyone, request: Request, address: http.Rest, wanted: WantedT
   (start, answer) = database.read(request, state => {
     latest = state.catalog.release_or_latest("latest")
     place = state.catalog.last_place_of(manifest.path_of(address.text), up_to: latest.name)
+      else fail catalog.no_file()
     (place, answer_for(state.catalog, place, wanted.topic, latest))
   })
 

@@ -8,7 +8,7 @@ import ./linking { Evidence }
 import ./publishing
 import ./roles { Maintainer }
 import ./state { database, State }
-import ./stranding
+import ./stranding { Stranding }
 import ./trail
 
 pub fn add_routes(edit router: http.Router<Text>) {
@@ -90,26 +90,37 @@ data StrandedReport is Json {
 fn list_stranded(_: Maintainer, request: Request, name: Str, ranks: Ranks) -> StrandedReport {
   database.read(request, state => {
     (after, popular) = (publishing.preview(state, name), most_visited(state, ranks))
-    stranded = popular.filter_map(it => {
-      found = try stranding.check(state.catalog, after, name, Place {
-        release: it.release,
-        path: it.path,
-      })
-
-      Stranded {
-        release: it.release,
-        path: it.path,
-        visits: it.visits,
-        leads_to: found.leads_to,
-        missing_from: found.missing_from,
-      }
-    })
-
     StrandedReport {
       revision: error.found(state.drafts.get(name)).revision,
-      stranded,
+      stranded: find_stranded(state.catalog, after, name, popular),
       checked: popular.size,
       unchecked: max(state.visits.size() - ranks.skip - ranks.top, 0),
     }
   })
+}
+
+// A visit under /docs/latest is counted as one to the page that it starts from. So that address is
+// checked too, once for each path that isn't listed under a release.
+fn find_stranded(before: Catalog, after: Catalog, name: Str, popular: [Visited]) -> List<Stranded> {
+  checked = popular.map(it => {
+    (it, stranding.check(before, after, name, Place { release: it.release, path: it.path }))
+  })
+
+  var seen = Set.of(checked.filter(((_, found)) => found is not none).map(((it, _)) => it.path))
+  var stranded = List<Stranded>()
+  for (visited, own) in checked {
+    if own is some(found) {
+      stranded.push(Stranded.of(visited, found))
+    } else if seen.add(visited.path)
+        and stranding.check_latest(before, after, visited.path) is some(found) {
+      stranded.push(Stranded.of(Visited { ..visited, release: "latest" }, found))
+    }
+  }
+
+  stranded
+}
+
+fn Stranded.of(visited: Visited, found: Stranding) -> Stranded {
+  Visited { release, path, visits } = visited
+  Stranded { release, path, visits, leads_to: found.leads_to, missing_from: found.missing_from }
 }

@@ -20,6 +20,18 @@ pub fn check(before: Catalog, after: Catalog, name: Str, address: Place) -> Stra
   compare(before, try before.latest(), after, try after.latest(), address)
 }
 
+// The same for the address /docs/latest/PATH, which a new release can give another starting page.
+pub fn check_latest(before: Catalog, after: Catalog, path: Str) -> Stranding? {
+  (today, tomorrow) = (try before.latest(), try after.latest())
+  if latest_counterpart(after, path, tomorrow) is not none { return none }
+  leads_to = Place { release: today.name, path: try latest_counterpart(before, path, today) }
+  Stranding { leads_to, missing_from: tomorrow.name }
+}
+
+fn latest_counterpart(catalog: Catalog, path: Str, latest: Release) -> Text? {
+  trail.follow(catalog, try catalog.last_place_of(path, up_to: latest.name), none, latest).move.path
+}
+
 fn compare(
   before: Catalog,
   today: Release,

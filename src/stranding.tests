@@ -41,3 +41,9 @@ test "a release in the middle can cut an address off from the latest" {
   ]
   expect effect(releases, "1") == "3/r is missing from 3"
 }
+
+test "a first final release can strand an address under /docs/latest that a prerelease served" {
+  (before, after) = (catalog_of([("2rc1", [p])]), catalog_of([("2rc1", [p]), ("1", [kept])]))
+  expect check_latest(before, after, "p")?.missing_from == "1"
+  expect check_latest(before, after, "kept") is none
+}
