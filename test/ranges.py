@@ -1,0 +1,69 @@
+#!/usr/bin/env python3
+"""Checks that asking the built server for little of the largest file costs little.
+
+Each request is timed against a download of the whole file, by the best of several tries, so a slow
+or busy machine makes no difference.
+"""
+import hashlib
+import http.client
+import json
+import os
+import random
+import subprocess
+import time
+
+SIZE = 64 << 20
+OWNER = {"name": "olga", "password": "a long password"}
+VIDEO = random.Random(0).randbytes(SIZE)
+SHA256 = hashlib.sha256(VIDEO).hexdigest()
+
+
+def call(method, path, body=None, headers={}, status=200):
+    connection = http.client.HTTPConnection("127.0.0.1", int(os.environ["PORT"]), timeout=60)
+    connection.request(method, path, json.dumps(body) if isinstance(body, dict) else body, headers)
+    response = connection.getresponse()
+    data = response.read()
+    connection.close()
+    assert response.status == status, (method, path, headers, response.status, data[:300])
+    return data
+
+
+def publish(paths):
+    owner = {"Authorization": "Bearer " + json.loads(call("POST", "/login", OWNER))["token"]}
+    files = [{"path": path, "sha256": SHA256} for path in paths]
+    draft = json.loads(call("PUT", "/drafts/1", {"files": files}, owner, 201))
+    call("PUT", f"/drafts/1/files/{paths[0]}", VIDEO, owner, 201)
+    call("POST", "/drafts/1/publish", {"revision": draft["revision"]}, owner, 204)
+
+
+def best_seconds(path, headers, status, expected):
+    times = []
+    for _ in range(5):
+        began = time.monotonic()
+        data = call("GET", f"/docs/1/{path}", None, headers, status)
+        times.append(time.monotonic() - began)
+        assert data == expected, (path, headers)
+    return min(times)
+
+
+def small_requests():
+    """Yields a path, the request's headers, and the status and body that it should get."""
+    yield "video.mp4", {"Range": "bytes=0-0"}, 206, VIDEO[:1]
+
+
+def main():
+    env = dict(os.environ, OWNER_NAME=OWNER["name"], OWNER_PASSWORD=OWNER["password"])
+    with open("server.log", "a") as log:
+        server = subprocess.Popen([env["PROGRAM"]], env=env, stdout=subprocess.PIPE, stderr=log)
+    try:
+        assert server.stdout.readline(), "the server didn't start"
+        publish(["video.mp4"])
+        whole = best_seconds("video.mp4", {}, 200, VIDEO)
+        for request in small_requests():
+            seconds = best_seconds(*request)
+            assert seconds < whole / 5, f"{request[:2]} took {seconds:.3f} s, and all {whole:.3f} s"
+    finally:
+        server.kill()
+
+
+main()
