@@ -49,6 +49,19 @@ def best_seconds(path, headers, status, expected):
 def small_requests():
     """Yields a path, the request's headers, and the status and body that it should get."""
     yield "video.mp4", {"Range": "bytes=0-0"}, 206, VIDEO[:1]
+    yield "video.mp4", {"Range": "bytes=-100"}, 206, VIDEO[-100:]
+    yield "video.mp4", {"Range": f"bytes={SIZE}-"}, 416, b""
+
+    rng = random.Random(1)
+    for _ in range(20):
+        first = rng.randrange(SIZE)
+        last = first + rng.randrange(300_000)
+        headers = {"Range": f"bytes={first}-{last}", "If-Range": f'"{SHA256}"'}
+        yield "video.mp4", headers, 206, VIDEO[first : last + 1]
+
+    for path in ["video.mp4", "index.js"]:
+        yield path, {"If-None-Match": f'"{SHA256}"'}, 304, b""
+        yield path, {"If-Match": '"another"'}, 412, b""
 
 
 def main():
@@ -57,7 +70,7 @@ def main():
         server = subprocess.Popen([env["PROGRAM"]], env=env, stdout=subprocess.PIPE, stderr=log)
     try:
         assert server.stdout.readline(), "the server didn't start"
-        publish(["video.mp4"])
+        publish(["video.mp4", "index.js"])
         whole = best_seconds("video.mp4", {}, 200, VIDEO)
         for request in small_requests():
             seconds = best_seconds(*request)
