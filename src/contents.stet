@@ -19,7 +19,11 @@ pub type Contents {
 pub Contents is store.Tables
 
 // Bytes with their true hash. Only `Upload.of` makes one.
-pub type Upload { pub readonly sha256: Sha256, fingerprint: Fingerprint, bytes: List<u8> }
+pub type Upload {
+  pub readonly sha256: Sha256,
+  fingerprint: Fingerprint,
+  pub readonly bytes: List<u8>,
+}
   claim @sha256 == codec.hex(sha256.sha256(@bytes))
 
 pub fn Upload.of(bytes: [u8]) -> Upload {
@@ -89,25 +93,32 @@ pub fn Contents.fingerprint(self, hash: Str) -> Fingerprint {
   @by_hash.get(hash)?.fingerprint else panic("only stored contents are compared")
 }
 
-pub fn Contents.bytes(self, hash: Str) -> List<u8> {
+pub fn Contents.size(self, hash: Str) -> Size {
+  @by_hash.get(hash)?.size else panic("only stored contents are read")
+}
+
+// A file's bytes from `first` up to `upto`. Only the chunks that have those are read.
+pub fn Contents.bytes(self, hash: Str, first: Int, upto: Int) -> List<u8> {
+  require 0 <= first <= upto <= @size(hash)
   claim every upload: Upload {
-    if @holds(hash, upload.bytes) { result == upload.bytes }
+    if @holds(hash, upload.bytes) { result == upload.bytes[first..upto] }
   }
 
-  claim if @is_intact() { codec.hex(sha256.sha256(result)) == hash }
-
-  size = @by_hash.get(hash)?.size else panic("only stored contents are read")
-  var bytes = List<u8>()
-  bytes.reserve(size)
-  for index in 0..size.ceil_div(chunk_bytes) {
+  var bytes = List<u8>(), at = first
+  bytes.reserve(upto - first)
+  while at < upto {
+    invariant first <= at <= upto
     invariant every upload: Upload {
-      if @holds(hash, upload.bytes) { bytes == upload.bytes[..min(index * chunk_bytes, size)] }
+      if @holds(hash, upload.bytes) { bytes == upload.bytes[first..at] }
     }
 
-    bytes.extend(@chunks.get((hash, index)) else panic("a file has all of its chunks"))
+    index = at / chunk_bytes
+    (start, end) = (index * chunk_bytes, min((index + 1) * chunk_bytes, upto))
+    chunk = @chunks.get((hash, index)) else panic("a file has all of its chunks")
+    bytes.extend(chunk[at - start..end - start])
+    at = end
   }
 
-  if bytes.size != size { panic("a file's chunks add up to its size") }
   bytes
 }
 

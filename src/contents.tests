@@ -3,7 +3,21 @@ test "bytes read back exactly, on either side of a chunk's end" {
   bytes = List.filled_by(size, i => u8(i % 251))
   var contents = Contents()
   expect contents.add(Upload.of("other")) and contents.add(Upload.of(bytes))
-  expect contents.bytes(Upload.of(bytes).sha256) == bytes
+  hash = Upload.of(bytes).sha256
+  expect contents.bytes(hash, 0, contents.size(hash)) == bytes
+}
+
+test "any range reads back exactly, wherever it is in its chunks" {
+  bytes = List.filled_by(2 * chunk_bytes + 1, i => u8(i % 251))
+  var contents = Contents()
+  upload = Upload.of(bytes)
+  _ = contents.add(upload)
+  edges = [0, 1, chunk_bytes - 1, chunk_bytes, chunk_bytes + 1, 2 * chunk_bytes, bytes.size]
+  for i, first in edges {
+    for upto in edges[i..] {
+      expect contents.bytes(upload.sha256, first, upto) == bytes[first..upto]
+    }
+  }
 }
 
 test "the same bytes are stored once" {

@@ -5,7 +5,8 @@ import sha256
 import server/http { Anyone, Request, Response }
 import server/verbs { Verbs }
 import ./catalog { Place }
-import ./file_responses
+import ./contents { Upload }
+import ./file_responses { Excerpt }
 import ./manifest { Entry, Manifest }
 import ./state { database, State }
 import ./visits
@@ -43,32 +44,45 @@ fn show_release(_: Anyone, request: Request, name: Str) -> Response {
 
 // An address that names a release is never redirected, whatever links and corrections say.
 fn send_file(_: Anyone, request: Request, name: Str, address: http.Rest) -> Response {
-  // The library gets the whole file, which it sends unless it's asked for a range or it's cached.
-  claim if succeeds { Response.apply_conditions called }
-  claim before Response.apply_conditions(response, _) {
-    any file_at(_, release, path) returned file {
-      release == name and path == manifest.path_of(address.text) and response.bytes() == file.1
+  claim if succeeds {
+    any excerpt_of(_, release, path, _) returned excerpt {
+      release == name
+        and path == manifest.path_of(address.text)
+        and if excerpt.wanted is :full | :partial(_, _) { result.bytes() == excerpt.bytes }
     }
   }
 
   path = manifest.path_of(address.text)
-  (hash, bytes) = database.read(request, state => file_at(state, name, path))
-
+  excerpt = database.read(request, state => excerpt_of(state, name, path, request))
   visits.count(Place { release: name, path })
-  var response = file_responses.for_file(path, hash, bytes)
-  response.apply_conditions(request)
-  response
+  file_responses.for_file(path, excerpt)
 }
 
-// A published file's hash and its bytes.
-fn file_at(state: State, name: Str, path: Str) -> (Text, List<u8>) {
+// What a request wants of a published file.
+fn excerpt_of(state: State, name: Str, path: Str, request: Request) -> Excerpt {
   spec listed = state.catalog.releases.row(name)?.manifest.files.get(path)
   claim succeeds == (listed is not none)
-  claim if succeeds { result.0 == listed?.sha256 }
+  claim if succeeds { result.sha256 == listed?.sha256 }
   claim if succeeds and state.contents.is_intact() {
-    codec.hex(sha256.sha256(result.1)) == listed?.sha256
+    any file: Upload {
+      codec.hex(sha256.sha256(file.bytes)) == listed?.sha256
+        and result.file_size == file.bytes.size
+        and match result.wanted {
+          :full => result.bytes == file.bytes
+          :partial(first, upto) => file.bytes.slice(first, upto) == result.bytes
+          else => true
+        }
+    }
   }
 
-  file = state.catalog.release(name).file(path)
-  (file.sha256, state.contents.bytes(file.sha256))
+  hash = state.catalog.release(name).file(path).sha256
+  file_size = state.contents.size(hash)
+  wanted = file_responses.wanted_of(request, path, hash, file_size)
+  bytes = match wanted {
+    :full => state.contents.bytes(hash, 0, file_size)
+    :partial(first, upto) => state.contents.bytes(hash, first, upto)
+    :not_modified | :precondition_failed | :unsatisfiable => []
+  }
+
+  Excerpt { sha256: hash, file_size, wanted, bytes }
 }
