@@ -52,6 +52,7 @@
   which didn't have that before. A link is sure if it has the same bytes or half of the topics or
   text, and for a move, no close rival. A file with no topics or text of its own, such as a picture,
   is sure of a path that it keeps.
+- Shared text links two pages if it's a quarter of the old one, or half of the new one.
 - Text is compared without scripts, navigation or what most pages share, and only in a file's first
   4 MiB.
 - A page that goes missing and later comes back at the same path is a doubtful counterpart, unless a
@@ -71,7 +72,7 @@
 - A copy can't rest on itself, as when two corrections in opposite directions would each settle the
   doubt about the other's copy.
 - A visit is a request for a published file or for its counterpart. Visits are saved every 5 seconds,
-  so the reports lag by that much, and a crash loses the last few.
+  so the reports lag by that much, and a crash or a failed sync loses the last few.
 - A draft strands an address that reaches the previous release but wouldn't reach the draft, or that
   reaches the latest release and no longer would. Topics aren't considered.
 - If a draft strands a visited path only under `/docs/latest`, the report lists it with the release

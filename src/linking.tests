@@ -35,6 +35,12 @@ test "a link is sure from half of the page's topics on" {
   expect links(before, after[1]) == if path == "p" { "" } else { "p>q" }
 }
 
+test "a page is linked by its text from a quarter of it on" {
+  before = [page("p", prose("a", 102))]  // That's 100 passages.
+  after = List.filled_by(2, more => [page("q", prose("a", 26 + more) + b)])
+  expect links(before, after[0]) == "" and links(before, after[1]) == "p>q?"
+}
+
 test "a rewritten page leaves its path only if half of it is in another file" {
   before = [page("p", a, ["t", "u", "v", "w"])]
   expect links(before, [page("p", b), page("q", c, ["t"])]) == "p>p?"

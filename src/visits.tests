@@ -73,3 +73,21 @@ test "whatever fails as the counts are saved, no visit is counted twice" {
     expect visits_to_first() is 1 | 2  // A crash loses the second.
   })
 }
+
+test "a visit whose save may have worked isn't saved again" {
+  with_server(() => {
+    publish(owner(), "1", [page("p", "p")])
+    _ = anonymous().get("/docs/1/p")
+    wait(6s)
+    _ = anonymous().get("/docs/1/p")
+    set_disk_fault(:error)  // The sync fails, and the store later undoes that save.
+    wait(6s)
+    set_disk_fault(:ok)
+    wait(60s)
+    expect visits_to_first() == 1
+
+    _ = anonymous().get("/docs/1/p")
+    wait(6s)
+    expect visits_to_first() == 2
+  })
+}
