@@ -10,6 +10,21 @@
 - **May a copy rest on a chain of other copies, however long?** Here it may, so one request can take
   seconds, or even fail, if maintainers tangle hundreds of corrections of one page (README.md has
   the sizes). A limit on the chain would end that, but would change some answers.
+- **Does a corrected topic stay corrected if no file defined it then?** Here it does, until the page
+  that the maintainer chose defines it. So if a later release defines it in another file, old
+  addresses aren't led there. That's right if the name was reused, and wrong if it was only missing.
+- **Should a topic's correction count on the way back?** Here only a whole page's does. If several
+  files of the older release define the topic, the reader may get another one, marked doubtful.
+- **Should the reports cover every doubt and every topic?** Here they list inferred links and whole
+  pages. They leave out a topic that's lost or has several files, a page that comes back, and the way
+  back from pages that corrections merged, though readers are told that those are doubtful or gone.
+- **How much may one client cost?** Here a volunteer is trusted with any amount of disk, and 100 of
+  the largest drafts would take about 9 GB of memory. A reader who stalls a download holds its whole
+  file in memory, up to a quarter of the server's for all readers, and other large downloads then get
+  503. Quotas, and a proxy that caches or limits each client, would end those.
+- **May pages embed each other?** Here the library's policy forbids `<object>` and `<base>`, and lets
+  only this site frame a page, which a sandboxed page isn't. Some themes show diagrams or search
+  results that way. Allowing it would let any site frame the pages.
 
 ## Rules that must always hold
 1. An address that names a release always gives me the exact bytes that were uploaded for it.
@@ -54,7 +69,8 @@
   is sure of a path that it keeps.
 - Shared text links two pages if it's a quarter of the old one, or half of the new one.
 - Text is compared without scripts, navigation or what most pages share, and only in a file's first
-  4 MiB.
+  4 MiB. Navigation is what's in `<nav>`, `<header>`, `<footer>` or `<aside>`. A long sidebar in a
+  `<div>` can crowd out a short page's own text, so that its rename is missed unless it has topics.
 - A page that goes missing and later comes back at the same path is a doubtful counterpart, unless a
   maintainer said that it was gone.
 - A topic that the release doesn't define falls back to the page's counterpart. If several files
