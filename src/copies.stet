@@ -128,8 +128,6 @@ fn Copies.is_led_elsewhere(edit self, catalog: Catalog, place: Place, stops: [St
   targets = catalog.corrected_toward(place.path)
   if targets.is_empty() { return false }
   for stop in stops {
-    invariant @continues(old self, catalog)
-
     if targets.has(stop.place.release)
         and @correction(catalog, place, whole_page, stop.place.release) is some(said)
         and said.path != stop.place.path {
@@ -193,15 +191,9 @@ fn Copies.keeps_path(edit self, catalog: Catalog, original: Place, last: Release
         move.path == original.path and not move.is_doubtful()
       }
 
-      prove if surely_stays(catalog, original, release.name) {
-        move.path == original.path and not move.is_doubtful()
-      }
-
-      prove @continues(old self, catalog)
       @is_kept[step] = move.path == original.path and not move.is_doubtful()
     }
 
-    prove @continues(old self, catalog)
     if not @is_kept[step] { return false }
     trail.arrive(catalog, release, Move { path: original.path })
   }

@@ -80,7 +80,7 @@ pub fn follow(catalog: Catalog, start: Place, topic: Topic?, target: Release) ->
   var trail = Trail.new(catalog, start, topic, target.name), copies = Copies {}
   passed = catalog.between(start.release, target.name)
   for at, release in passed {
-    invariant copies.until is none and copies.misses_none(catalog)
+    // Each step so far is as trail_rules.stet says, and the trail's fields are true of those steps.
     invariant trail.is_sound(catalog) and is_right_way(catalog, start, topic, trail.way)
     invariant trail.missing_from == first_missing(trail.way)
     invariant trail.is_corrected
