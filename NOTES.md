@@ -67,7 +67,7 @@
   which didn't have that before. A link is sure if it has the same bytes or half of the topics or
   text, and for a move, no close rival. A file with no topics or text of its own, such as a picture,
   is sure of a path that it keeps.
-- Shared text links two pages if it's a quarter of the old one, or half of the new one.
+- Shared text links two pages if it's a quarter of the page, or half of its counterpart.
 - Text is compared without scripts, navigation or what most pages share, and only in a file's first
   4 MiB. Navigation is what's in `<nav>`, `<header>`, `<footer>` or `<aside>`. A long sidebar in a
   `<div>` can crowd out a short page's own text, so that its rename is missed unless it has topics.
