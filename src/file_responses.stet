@@ -19,9 +19,7 @@ pub fn wanted_of(request: Request, path: Str, sha256: Str, size: Size) -> Condit
 }
 
 pub fn for_file(path: Str, take excerpt: Excerpt) -> Response {
-  claim if (old excerpt).wanted is :full | :partial(_, _) {
-    result.bytes() == (old excerpt).bytes
-  }
+  claim if (old excerpt).wanted is :full | :partial(_, _) { result.bytes() == (old excerpt).bytes }
 
   claim if (old excerpt).wanted is :full { result.status == 200 }
   claim if (old excerpt).wanted is :partial(_, _) { result.status == 206 }
@@ -46,7 +44,8 @@ pub fn for_file(path: Str, take excerpt: Excerpt) -> Response {
 
 // A published file never changes, so any cache may keep it.
 fn cached_for_good(take response: Response, sha256: Str) -> Response {
-  response.header("etag", "\"{sha256}\"")
+  response
+    .header("etag", "\"{sha256}\"")
     .header("cache-control", "public, max-age=31536000, immutable")
 }
 
