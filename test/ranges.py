@@ -1,5 +1,5 @@
 #!/usr/bin/env python3
-"""Checks that asking the built server for little of the largest file costs little.
+"""Checks that a reader who asks for or reads little of the largest file costs the server little.
 
 Each request is timed against a download of the whole file, by the best of several tries, so a slow
 or busy machine makes no difference.
@@ -18,14 +18,19 @@ VIDEO = random.Random(0).randbytes(SIZE)
 SHA256 = hashlib.sha256(VIDEO).hexdigest()
 
 
-def call(method, path, body=None, headers={}, status=200):
+def begin(method, path, body=None, headers={}, status=200):
+    """Returns the response with its body unread. Its connection closes when it does."""
     connection = http.client.HTTPConnection("127.0.0.1", int(os.environ["PORT"]), timeout=60)
-    connection.request(method, path, json.dumps(body) if isinstance(body, dict) else body, headers)
+    body = json.dumps(body) if isinstance(body, dict) else body
+    connection.request(method, path, body, {**headers, "Connection": "close"})
     response = connection.getresponse()
-    data = response.read()
-    connection.close()
-    assert response.status == status, (method, path, headers, response.status, data[:300])
-    return data
+    assert response.status == status, (method, path, headers, response.status, response.read(300))
+    return response
+
+
+def call(*request):
+    with begin(*request) as response:
+        return response.read()
 
 
 def publish(paths):
@@ -36,11 +41,11 @@ def publish(paths):
     call("POST", "/drafts/1/publish", {"revision": draft["revision"]}, owner, 204)
 
 
-def best_seconds(path, headers, status, expected):
+def best_seconds(path, headers, status, expected, method="GET"):
     times = []
     for _ in range(5):
         began = time.monotonic()
-        data = call("GET", f"/docs/1/{path}", None, headers, status)
+        data = call(method, f"/docs/1/{path}", None, headers, status)
         times.append(time.monotonic() - began)
         assert data == expected, (path, headers)
     return min(times)
@@ -63,6 +68,25 @@ def small_requests():
         yield path, {"If-None-Match": f'"{SHA256}"'}, 304, b""
         yield path, {"If-Match": '"another"'}, 412, b""
 
+    yield "manual.pdf", {}, 200, b"", "HEAD"
+
+
+def memory(server):
+    with open(f"/proc/{server.pid}/status") as status:
+        return next(int(line.split()[1]) << 10 for line in status if line.startswith("VmRSS:"))
+
+
+def check_stalled(server, path):
+    """100 readers stop after a few bytes. Another gets the file, and one of them reads on."""
+    request = ("GET", f"/docs/1/{path}")
+    stalled = [begin(*request) for _ in range(100)]
+    starts = [response.read(10) for response in stalled]
+    assert call(*request) == VIDEO, path
+    assert (used := memory(server)) < 10**9, f"{path}: the server holds {used >> 20} MiB"
+    assert starts[7] + stalled[7].read() == VIDEO, path
+    for response in stalled:
+        response.close()
+
 
 def main():
     env = dict(os.environ, OWNER_NAME=OWNER["name"], OWNER_PASSWORD=OWNER["password"])
@@ -70,7 +94,12 @@ def main():
         server = subprocess.Popen([env["PROGRAM"]], env=env, stdout=subprocess.PIPE, stderr=log)
     try:
         assert server.stdout.readline(), "the server didn't start"
-        publish(["video.mp4", "index.js"])
+        publish(["video.mp4", "index.js", "manual.pdf"])
+        check_stalled(server, "manual.pdf")
+        with begin("HEAD", "/docs/1/manual.pdf") as head:
+            assert head.headers["Content-Length"] == f"{SIZE}"
+            assert head.headers["ETag"] == f'"{SHA256}"'
+
         whole = best_seconds("video.mp4", {}, 200, VIDEO)
         for request in small_requests():
             seconds = best_seconds(*request)
