@@ -16,6 +16,8 @@ SIZE = 64 << 20
 OWNER = {"name": "olga", "password": "a long password"}
 VIDEO = random.Random(0).randbytes(SIZE)
 SHA256 = hashlib.sha256(VIDEO).hexdigest()
+PATHS = ["video.mp4", "manual.pdf", "index.js", "page.html", "classes.svg", "feed.xml", "archive"]
+PAUSE_SECONDS = int(os.environ.get("PAUSE_SECONDS", 0))  # slow/paused.sh sets this.
 
 
 def begin(method, path, body=None, headers={}, status=200):
@@ -68,7 +70,8 @@ def small_requests():
         yield path, {"If-None-Match": f'"{SHA256}"'}, 304, b""
         yield path, {"If-Match": '"another"'}, 412, b""
 
-    yield "manual.pdf", {}, 200, b"", "HEAD"
+    for path in PATHS:
+        yield path, {}, 200, b"", "HEAD"
 
 
 def memory(server):
@@ -76,14 +79,19 @@ def memory(server):
         return next(int(line.split()[1]) << 10 for line in status if line.startswith("VmRSS:"))
 
 
-def check_stalled(server, path):
+def check_stalled(server, path, first=0, pause_seconds=0):
     """100 readers stop after a few bytes. Another gets the file, and one of them reads on."""
-    request = ("GET", f"/docs/1/{path}")
+    headers, status = ({"Range": f"bytes={first}-"}, 206) if first else ({}, 200)
+    request = ("GET", f"/docs/1/{path}", None, headers, status)
+    before = memory(server)
     stalled = [begin(*request) for _ in range(100)]
     starts = [response.read(10) for response in stalled]
-    assert call(*request) == VIDEO, path
-    assert (used := memory(server)) < 10**9, f"{path}: the server holds {used >> 20} MiB"
-    assert starts[7] + stalled[7].read() == VIDEO, path
+    assert call(*request) == VIDEO[first:], path
+    used = memory(server)
+    assert used < min(10**9, before + 100 * (3 << 20)), f"{path}: {before >> 20}, {used >> 20} MiB"
+
+    time.sleep(pause_seconds)
+    assert starts[7] + stalled[7].read() == VIDEO[first:], path
     for response in stalled:
         response.close()
 
@@ -94,8 +102,11 @@ def main():
         server = subprocess.Popen([env["PROGRAM"]], env=env, stdout=subprocess.PIPE, stderr=log)
     try:
         assert server.stdout.readline(), "the server didn't start"
-        publish(["video.mp4", "index.js", "manual.pdf"])
-        check_stalled(server, "manual.pdf")
+        publish(PATHS)
+        for path in PATHS:
+            check_stalled(server, path)
+        check_stalled(server, "video.mp4", first=12_345, pause_seconds=PAUSE_SECONDS)
+
         with begin("HEAD", "/docs/1/manual.pdf") as head:
             assert head.headers["Content-Length"] == f"{SIZE}"
             assert head.headers["ETag"] == f'"{SHA256}"'
