@@ -18,16 +18,13 @@
 - **Should the reports cover every doubt and every topic?** Here they list inferred links and whole
   pages. They leave out a topic that's lost or has several files, a page that comes back, and the way
   back from pages that corrections merged, though readers are told that those are doubtful or gone.
-- **How much may one client cost?** Here a volunteer is trusted with any amount of disk, and 100 of
-  the largest drafts would take about 9 GB of memory. A reader who stalls a download holds its whole
-  file in memory, up to a quarter of the server's for all readers, and other large downloads then get
-  503. Quotas, and a proxy that caches or limits each client, would end those.
 - **May pages embed each other?** Here the library's policy forbids `<object>` and `<base>`, and lets
   only this site frame a page, which a sandboxed page isn't. Some themes show diagrams or search
   results that way. Allowing it would let any site frame the pages.
 
 ## Rules that must always hold
-1. An address that names a release always gives me the exact bytes that were uploaded for it.
+1. An address that names a release always gives me the exact bytes that were uploaded for it,
+   however slowly I read them.
 2. I never see half a release: every file of a published release is there.
 3. If I ask for a topic, I'm led to a file that defines it, unless a maintainer has said otherwise.
 4. A maintainer's correction always beats an inferred link, whatever is uploaded later.

@@ -7,7 +7,7 @@ import ./fingerprint { Fingerprint }
 import ./manifest { Manifest, Sha256 }
 
 pub const max_file_bytes = 64 << 20
-const chunk_bytes = 256 << 10
+pub const chunk_bytes = 256 << 10
 
 data Content { size: Size, fingerprint: Fingerprint }
 
@@ -17,6 +17,9 @@ pub type Contents {
 }
 
 pub Contents is store.Tables
+
+// Names stored bytes, without holding them.
+pub data Stored { sha256: Text, size: Size }
 
 // Bytes with their true hash. Only `Upload.of` makes one.
 pub type Upload {

@@ -5,8 +5,8 @@ import sha256
 import server/http { Anyone, Request, Response }
 import server/verbs { Verbs }
 import ./catalog { Place }
-import ./contents { Upload }
-import ./file_responses { Excerpt }
+import ./contents { chunk_bytes, Stored, Upload }
+import ./file_responses
 import ./manifest { Entry, Manifest }
 import ./state { database, State }
 import ./visits
@@ -15,8 +15,11 @@ pub fn add_routes(edit router: http.Router<Text>) {
   router.read("GET /releases", list_releases)
   router.read("GET /releases/:name", show_release)
 
-  // A sandboxed page has no origin, so even its own fonts and script modules need CORS.
-  router.any_origin(group => group.read("GET /docs/:name/*", send_file))
+  // This is the longest that the library waits for a reader. It stops sooner if others need room.
+  router.with(http.Options { write_timeout: 24h }, patient => {
+    // A sandboxed page has no origin, so even its own fonts and script modules need CORS.
+    patient.any_origin(group => group.stream("GET /docs/:name/*", send_file))
+  })
 }
 
 data ReleaseSummary { name: Text, file_count: Int, published_at: Moment }
@@ -43,46 +46,104 @@ fn show_release(_: Anyone, request: Request, name: Str) -> Response {
 }
 
 // An address that names a release is never redirected, whatever links and corrections say.
-fn send_file(_: Anyone, request: Request, name: Str, address: http.Rest) -> Response {
+fn send_file(_: Anyone, edit out: http.Stream, request: Request, name: Str, address: http.Rest) {
+  // It sends the file that was asked for, or the range of it that was.
+  claim before send_bytes(_, _, _, sent, first, upto) {
+    any published_file(_, release, path) returned file {
+      release == name and path == manifest.path_of(address.text) and file == sent
+    }
+      and any file_responses.wanted_of(_, _, _) returned wanted {
+        wanted == :partial(first, upto) or (wanted is :full and first == 0 and upto == sent.size)
+      }
+  }
+
   claim if succeeds {
-    any excerpt_of(_, release, path, _) returned excerpt {
-      release == name
-        and path == manifest.path_of(address.text)
-        and if excerpt.wanted is :full | :partial(_, _) { result.bytes() == excerpt.bytes }
+    any file_responses.wanted_of(_, _, _) returned wanted {
+      send_bytes.calls.size == Int(wanted is :full | :partial(_, _))
     }
   }
 
   path = manifest.path_of(address.text)
-  excerpt = database.read(request, state => excerpt_of(state, name, path, request))
+  file = database.read(request, state => published_file(state, name, path))
   visits.count(Place { release: name, path })
-  file_responses.for_file(path, excerpt)
+  wanted = file_responses.wanted_of(request, path, file)
+  head = file_responses.head(path, file, wanted)
+  match wanted {
+    :full => send_bytes(request, edit out, head, file, 0, file.size)
+    :partial(first, upto) => send_bytes(request, edit out, head, file, first, upto)
+    :not_modified | :precondition_failed | :unsatisfiable => out.send(head)
+  }
 }
 
-// What a request wants of a published file.
-fn excerpt_of(state: State, name: Str, path: Str, request: Request) -> Excerpt {
+fn published_file(state: State, name: Str, path: Str) -> Stored {
   spec listed = state.catalog.releases.row(name)?.manifest.files.get(path)
   claim succeeds == (listed is not none)
   claim if succeeds { result.sha256 == listed?.sha256 }
   claim if succeeds and state.contents.is_intact() {
-    any file: Upload {
-      codec.hex(sha256.sha256(file.bytes)) == listed?.sha256
-        and result.file_size == file.bytes.size
-        and match result.wanted {
-          :full => result.bytes == file.bytes
-          :partial(first, upto) => file.bytes.slice(first, upto) == result.bytes
-          else => true
-        }
+    any upload: Upload {
+      codec.hex(sha256.sha256(upload.bytes)) == result.sha256 and upload.bytes.size == result.size
     }
   }
 
   hash = state.catalog.release(name).file(path).sha256
-  file_size = state.contents.size(hash)
-  wanted = file_responses.wanted_of(request, path, hash, file_size)
-  bytes = match wanted {
-    :full => state.contents.bytes(hash, 0, file_size)
-    :partial(first, upto) => state.contents.bytes(hash, first, upto)
-    :not_modified | :precondition_failed | :unsatisfiable => []
+  Stored { sha256: hash, size: state.contents.size(hash) }
+}
+
+// Each chunk is a read of its own, so a slow reader holds one chunk, and no view of the store.
+fn send_bytes(
+  request: Request,
+  edit out: http.Stream,
+  head: Response,
+  file: Stored,
+  first: Int,
+  upto: Int,
+) {
+  require 0 <= first <= upto
+  spec skipped = first / chunk_bytes
+
+  // What's written is each chunk's share of the range in turn, to the end unless the reader leaves.
+  claim before http.Stream.write(_, bytes) {
+    index = skipped + http.Stream.write.calls.size
+    last read_excerpt(_, hash, start, end) returned piece
+      and bytes == piece
+      and hash == file.sha256
+      and start == max(index * chunk_bytes, first)
+      and end == min((index + 1) * chunk_bytes, upto)
   }
 
-  Excerpt { sha256: hash, file_size, wanted, bytes }
+  claim if succeeds and request.method != "HEAD" {
+    http.Stream.start_response returned false
+      or http.Stream.write returned false
+      or (skipped + http.Stream.write.calls.size) * chunk_bytes >= upto
+  }
+
+  claim if request.method == "HEAD" { read_excerpt never called }
+
+  if not out.start_response(head, upto - first) or request.method == "HEAD" { return }
+  for index in first / chunk_bytes..upto.ceil_div(chunk_bytes) {
+    invariant index == skipped + http.Stream.write.calls.size
+
+    (start, end) = (max(index * chunk_bytes, first), min((index + 1) * chunk_bytes, upto))
+    if not out.write(read_excerpt(request, file.sha256, start, end)) { return }
+  }
+}
+
+fn read_excerpt(request: Request, hash: Str, first: Int, upto: Int) -> List<u8> {
+  claim if succeeds {
+    any excerpt(_, stored, start, end) returned bytes {
+      bytes == result and stored == hash and start == first and end == upto
+    }
+  }
+
+  database.read(request, state => excerpt(state, hash, first, upto))
+}
+
+fn excerpt(state: State, hash: Str, first: Int, upto: Int) -> List<u8> {
+  claim if state.contents.is_intact() {
+    any upload: Upload {
+      codec.hex(sha256.sha256(upload.bytes)) == hash and upload.bytes.slice(first, upto) == result
+    }
+  }
+
+  state.contents.bytes(hash, first, upto)
 }
