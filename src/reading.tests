@@ -147,3 +147,21 @@ test "every type of file has its content type, is sandboxed, and answers a reque
     }
   })
 }
+
+test "a page may show its own diagram, and both are still sandboxed" {
+  with_server(() => {
+    files = [
+      page("classes.html", `<object data="classes.svg" type="image/svg+xml"></object>`),
+      page("classes.svg", `<svg xmlns="http://www.w3.org/2000/svg"></svg>`),
+    ]
+    publish(owner(), "1.0", files)
+    for file in files {
+      reply = anonymous().get("/docs/1.0/{file.path}")
+      expect reply.body == file.text
+      expect reply.header("content-security-policy").starts_with("sandbox")
+      for ban in ["object-src 'none'", "base-uri 'none'", "frame-ancestors 'self'"] {
+        expect not reply.contains(ban)
+      }
+    }
+  })
+}
