@@ -1,4 +1,4 @@
-import server/scenarios { anonymous, power_loss, start }
+import server/scenarios { Reply, anonymous, power_loss, start }
 import ./contents { Upload }
 import ./manifest { FilePath }
 import ./samples { page }
@@ -117,6 +117,15 @@ test "a download resumes with the right bytes, and not from another file's etag"
   })
 }
 
+// Each policy is enforced, so any other directive, even `frame-ancestors *`, would stop something
+// that a sandboxed page embeds.
+fn expect_only_sandbox(reply: Reply) {
+  directives = reply.header("content-security-policy").split_in(ascii_set(",;")).list()
+  expect directives.map(it => it.trim().cut(' ').0) == ["sandbox", "default-src"]
+  expect directives[1].words().has("*") and not reply.contains("allow-same-origin")
+  expect not reply.contains("x-frame-options") and not reply.contains("cross-origin-")
+}
+
 // Pages and scripts are always sent whole.
 test "every type of file has its content type, is sandboxed, and answers a request for a range" {
   with_server(() => {
@@ -143,7 +152,7 @@ test "every type of file has its content type, is sandboxed, and answers a reque
       }
 
       plain = anonymous().get("/docs/1/a.{extension}")
-      expect plain.header("content-security-policy").starts_with("sandbox")
+      expect_only_sandbox(plain)
     }
   })
 }
