@@ -18,9 +18,6 @@
 - **Should the reports cover every doubt and every topic?** Here they list inferred links and whole
   pages. They leave out a topic that's lost or has several files, a page that comes back, and the way
   back from pages that corrections merged, though readers are told that those are doubtful or gone.
-- **May pages embed each other?** Here the library's policy forbids `<object>` and `<base>`, and lets
-  only this site frame a page, which a sandboxed page isn't. Some themes show diagrams or search
-  results that way. Allowing it would let any site frame the pages.
 
 ## Rules that must always hold
 1. An address that names a release always gives me the exact bytes that were uploaded for it,

@@ -4,12 +4,11 @@ import ./contents { Stored }
 
 // Built documentation needs its own scripts, as for search and formulas, and may load them from
 // anywhere. The sandbox gives its pages no origin, so they can't act as this site. Nor is there a
-// cookie for them to use, since members sign in with bearer tokens.
+// cookie for them to use, since members sign in with bearer tokens. Any site may frame
+// them. There's no `frame-ancestors *`, because that doesn't match a page with no origin.
 const sandbox_policy =
   "sandbox allow-scripts allow-forms allow-popups allow-popups-to-escape-sandbox "
     + "allow-downloads; default-src * data: blob: 'unsafe-inline' 'unsafe-eval'"
-
-const embedding_policy = "object-src 'none'; base-uri 'none'; frame-ancestors 'self'"
 
 // A published file never changes, so any cache may keep it.
 const cached_for_good = "public, max-age=31536000, immutable"
@@ -27,20 +26,18 @@ pub fn head(path: Str, file: Stored, wanted: ConditionalResult) -> Response {
   claim if wanted is :partial(_, _) { result.status == 206 }
 
   (extension, etag) = (extension_of(path), "\"{file.sha256}\"")
-  var headers: List<(Str, Str)> = [
+  headers: List<(Str, Str)> = [
     ("content-type", content_type(extension)),
     ("accept-ranges", if runs_scripts(extension) { "none" } else { "bytes" }),
     ("etag", etag),
     ("cache-control", cached_for_good),
   ]
 
-  // The library streams pages, scripts and SVG only as a relayed response. No header of this one
-  // comes from an uploader.
+  // Only as a relayed response does the library stream pages, scripts and SVG, or leave out its own
+  // policy. No header of this one comes from an uploader.
   match wanted {
     :full => {
-      headers.push(("content-security-policy", sandbox_policy))
-      if runs_scripts(extension) { headers.push(("content-security-policy", embedding_policy)) }
-      http.any_relay_trusted(200, headers, [])
+      http.any_relay_trusted(200, headers + [("content-security-policy", sandbox_policy)], [])
     }
     :partial(first, upto) => {
       range = "bytes {first}-{upto - 1}/{file.size}"

@@ -152,7 +152,10 @@ test "every type of file has its content type, is sandboxed, and answers a reque
       }
 
       plain = anonymous().get("/docs/1/a.{extension}")
-      expect_only_sandbox(plain)
+      expect plain.header("content-security-policy").starts_with("sandbox")
+
+      // The library doesn't know an icon's type, so it adds a stricter sandbox of its own.
+      if extension != "ico" { expect_only_sandbox(plain) }
     }
   })
 }
