@@ -1,8 +1,7 @@
 #!/usr/bin/env python3
-"""Runs the built server on the deepest search for copies that README.md says it can answer.
+"""Runs the built server on pages that have many corrections that depend on each other.
 
-A page is rewritten in every release, and each has corrections that skip a release in both
-directions. Whether any of them has a copy depends on all the others, and in the end none has.
+Each tangle is a page of its own, in each of 250 releases.
 """
 import hashlib
 import http.client
@@ -12,8 +11,15 @@ import subprocess
 import time
 from concurrent.futures import ThreadPoolExecutor
 
-RELEASES = 150
+LAST = 250
+NAMES = range(1, LAST + 1)
 OWNER = {"name": "olga", "password": "a long password"}
+
+# The releases that each page is corrected from and to.
+TANGLES = {
+    "crossing": [(a, b) for a in NAMES for b in [a - 2, a + 2] if b in NAMES],
+    "hub": [pair for a in NAMES[:-1] for pair in [(a, LAST), (LAST, a)]],
+}
 
 
 def call(method, path, body=None, status=200, token=None):
@@ -27,25 +33,31 @@ def call(method, path, body=None, status=200, token=None):
     return data
 
 
-def text(release):
-    return " ".join(f"r{release}w{word}" for word in range(40)).encode()
+def text(page, release):
+    return " ".join(f"{page}{release}w{word}" for word in range(40)).encode()
 
 
 def tangle(token):
-    for name in range(RELEASES):
-        files = [{"path": "p", "sha256": hashlib.sha256(text(name)).hexdigest()}]
+    for name in NAMES:
+        files = [{"path": p, "sha256": hashlib.sha256(text(p, name)).hexdigest()} for p in TANGLES]
         draft = json.loads(call("PUT", f"/drafts/{name}", {"files": files}, 201, token))
-        call("PUT", f"/drafts/{name}/files/p", text(name), 201, token)
+        for page in draft["missing"]:
+            call("PUT", f"/drafts/{name}/files/{page}", text(page, name), 201, token)
         call("POST", f"/drafts/{name}/publish", {"revision": draft["revision"]}, 204, token)
-    for name in range(RELEASES - 2):
-        for start, end in [(name, name + 2), (name + 2, name)]:
-            call("PUT", f"/corrections/{start}/p?to={end}", {"path": "p"}, 204, token)
+    for page, pairs in TANGLES.items():
+        for start, end in pairs:
+            call("PUT", f"/corrections/{start}/{page}?to={end}", {"path": page}, 204, token)
 
 
-def counterpart(start, end):
-    began = time.monotonic()
-    answer = json.loads(call("GET", f"/counterpart/{start}/p?to={end}"))
-    print(f"{time.monotonic() - began:.1f} s: from {start} to {end}")
+def counterpart(page, start, end):
+    """The time is the best of three tries, since the machine may be busy."""
+    times = []
+    while len(times) < 3 and not any(seconds < 0.5 for seconds in times):
+        began = time.monotonic()
+        answer = json.loads(call("GET", f"/counterpart/{start}/{page}?to={end}"))
+        times.append(time.monotonic() - began)
+    print(f"{min(times):.3f} s: {page} from {start} to {end}")
+    assert min(times) < 0.5, (page, start, end, times)
     return answer["path"], answer["doubtful"], answer["corrected"]
 
 
@@ -56,16 +68,19 @@ def main():
     try:
         assert server.stdout.readline(), "the server didn't start"
         tangle(json.loads(call("POST", "/login", OWNER))["token"])
-        last = RELEASES - 1
-        assert counterpart(last - 1, last) == ("p", True, False)
+        assert counterpart("crossing", LAST - 1, LAST) == ("crossing", True, False)
+        assert counterpart("crossing", 1, 3) == ("crossing", False, True)
+        for page in TANGLES:
+            for start, end in [(LAST - 1, LAST), (1, LAST), (LAST, 2)]:
+                assert counterpart(page, start, end)[0] == page
 
         # Other readers are served during a search.
         with ThreadPoolExecutor(1) as pool:
-            search = pool.submit(counterpart, last, 1)
+            search = pool.submit(counterpart, "crossing", LAST, 2)
             while not search.done():
-                assert call("GET", "/docs/7/p") == text(7)
+                assert call("GET", "/docs/7/crossing") == text("crossing", 7)
                 time.sleep(0.05)
-            assert search.result() == ("p", False, True)
+            assert search.result() == ("crossing", False, True)
     finally:
         server.kill()
 
