@@ -7,6 +7,7 @@ import hashlib
 import http.client
 import json
 import os
+import random
 import subprocess
 import time
 from concurrent.futures import ThreadPoolExecutor
@@ -14,12 +15,21 @@ from concurrent.futures import ThreadPoolExecutor
 LAST = 250
 NAMES = range(1, LAST + 1)
 OWNER = {"name": "olga", "password": "a long password"}
+RANDOM = random.Random(0)
 
 # The releases that each page is corrected from and to.
 TANGLES = {
     "crossing": [(a, b) for a in NAMES for b in [a - 2, a + 2] if b in NAMES],
     "hub": [pair for a in NAMES[:-1] for pair in [(a, LAST), (LAST, a)]],
 }
+
+# Corrections between neighbors settle every doubt but one, so most pages have many copies.
+FORWARD = [(a, a + 1) for a in NAMES[:-1] if a != LAST - 5]
+BACKWARD = [(b, a) for a, b in FORWARD]
+for kind, settling in [("bare", []), ("forward", FORWARD), ("backward", BACKWARD)]:
+    TANGLES[f"{kind}-fan"] = settling + [(a, LAST) for a in NAMES[:-6]] + [(LAST, 1)]
+    TANGLES[f"{kind}-drawn"] = settling + [RANDOM.sample(NAMES, 2) for _ in range(600)]
+TANGLES["seldom-hub"], TANGLES["seldom-drawn"] = TANGLES["hub"], TANGLES["bare-drawn"]
 
 
 def call(method, path, body=None, status=200, token=None):
@@ -34,7 +44,9 @@ def call(method, path, body=None, status=200, token=None):
 
 
 def text(page, release):
-    return " ".join(f"{page}{release}w{word}" for word in range(40)).encode()
+    """A page is rewritten in every release, or in every 50th."""
+    edition = release // 50 if page.startswith("seldom") else release
+    return " ".join(f"{page.replace('-', '')}{edition}w{word}" for word in range(40)).encode()
 
 
 def tangle(token):
@@ -44,9 +56,13 @@ def tangle(token):
         for page in draft["missing"]:
             call("PUT", f"/drafts/{name}/files/{page}", text(page, name), 201, token)
         call("POST", f"/drafts/{name}/publish", {"revision": draft["revision"]}, 204, token)
-    for page, pairs in TANGLES.items():
-        for start, end in pairs:
+
+    def correct(page):
+        for start, end in TANGLES[page]:
             call("PUT", f"/corrections/{start}/{page}?to={end}", {"path": page}, 204, token)
+
+    with ThreadPoolExecutor(8) as pool:
+        list(pool.map(correct, TANGLES))
 
 
 def counterpart(page, start, end):
@@ -71,7 +87,8 @@ def main():
         assert counterpart("crossing", LAST - 1, LAST) == ("crossing", True, False)
         assert counterpart("crossing", 1, 3) == ("crossing", False, True)
         for page in TANGLES:
-            for start, end in [(LAST - 1, LAST), (1, LAST), (LAST, 2)]:
+            drawn = [RANDOM.sample(NAMES, 2) for _ in range(3)]
+            for start, end in [(LAST - 1, LAST), (1, LAST), (LAST, 2), (2, LAST - 1)] + drawn:
                 assert counterpart(page, start, end)[0] == page
 
         # Other readers are served during a search.
