@@ -7,9 +7,6 @@
 - **Should a patch take over a correction that leads *to* its page?** Here it doesn't, since a
   correction says nothing of a release between its two. If only 2.0's regress.html is corrected, to
   1.0's fit.html, then 1.0.1's fit.html is "removed" in 2.0. Correct the old page to cover its patches.
-- **May a copy rest on a chain of other copies, however long?** Here it may, so one request can take
-  seconds, or even fail, if maintainers tangle hundreds of corrections of one page (README.md has
-  the sizes). A limit on the chain would end that, but would change some answers.
 - **Does a corrected topic stay corrected if no file defined it then?** Here it does, until the page
   that the maintainer chose defines it. So if a later release defines it in another file, old
   addresses aren't led there. That's right if the name was reused, and wrong if it was only missing.
@@ -79,8 +76,6 @@
   several that it could take over, the one from the nearest release wins.
 - A page's copies end at the first release where it's moved, missing or in doubt. So a release that's
   published in the middle can end those beyond it. A draft's page has copies only in its own reports.
-- A copy can't rest on itself, as when two corrections in opposite directions would each settle the
-  doubt about the other's copy.
 - A visit is a request for a published file or for its counterpart. Visits are saved every 5 seconds,
   so the reports lag by that much, and a crash or a failed sync loses the last few.
 - A draft strands an address that reaches the previous release but wouldn't reach the draft, or that

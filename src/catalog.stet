@@ -7,7 +7,7 @@ import ./fingerprint { Fingerprint }
 import ./linking { Evidence, Link, Links }
 import ./manifest { File, Manifest }
 import ./page_index { Page, PageIndex }
-import ./version { is_between, precedes, sort_key }
+import ./version { comes_before, is_between, precedes, sort_key }
 
 // One file of one release.
 pub data Place is Json { release: Text, path: Text }
@@ -120,6 +120,17 @@ fn Catalog.names_between(self, low: Str, high: Str) -> List<Text> {
   @releases.all_by(it => it.order).after(low).before(high).keys()
 }
 
+// Whether a release's sort key is between these two, whichever is the lower.
+pub fn Catalog.has_any_between(self, key: Str, other: Str) -> Bool {
+  claim every name: Text {
+    here = version.key_of(name)
+    if @releases.row(name) is not none and (key < here < other or other < here < key) { result }
+  }
+
+  (low, high) = if key < other { (key, other) } else { (other, key) }
+  not @releases.all_by(it => it.order).after(low).before(high).limit(1).keys().is_empty()
+}
+
 // Fails if the name is invalid, or if that version is published under any spelling.
 pub fn Catalog.check_unpublished(self, name: Str) {
   if @releases.find(it => it.order, version.parse_or_fail(name).sort_key) is not none {
@@ -221,36 +232,51 @@ pub fn Catalog.correction(self, from: Place, topic: Str, to: Str) -> Correction?
   @corrections.get((from.release, from.path, topic, to))
 }
 
-// The published releases whose correction of this path to `to` skips this place, nearest first.
-pub fn Catalog.corrected_across(self, place: Place, topic: Str, to: Str) -> List<Text> {
-  claim every from in result { is_between(from, place.release, to) }
-  claim every from in result {
-    @corrections.row((from, place.path, topic, to)) is not none and @releases.row(from) is not none
-  }
-
-  claim every from: Text {
-    if @corrections.row((from, place.path, topic, to)) is not none
-        and @releases.row(from) is not none
-        and is_between(from, place.release, to) {
-      result.has(from)
+// Each release or draft whose page at this path has corrections in that direction, and the farthest
+// that they reach.
+pub fn Catalog.spans(self, path: Str, is_forward: Bool) -> Map<Text, Text> {
+  claim every from: Text, topic: Text, to: Text {
+    if @corrections.row((from, path, topic, to)) is not none {
+      spans_to(result, from, to, is_forward)
     }
   }
 
-  names = @corrected_in(place.path, topic, to)
-  if names.is_empty() { return [] }
+  keys = @corrections.all_by(it => it.source).under(path).keys()
+  var spans = Map<Text, Text>()
+  for at, key in keys {
+    invariant every done in keys[..at] { spans_to(spans, done.0, done.3, is_forward) }
 
-  (here, there) = (sort_key(place.release), sort_key(to))
-  behind = if here < there {
-    names.filter(name => sort_key(name) < here).reversed()
-  } else {
-    names.filter(name => there < here < sort_key(name))
+    (from, _, _, to) = key
+    if comes_before(sort_key(spans.get(from) else from), sort_key(to), is_forward) {
+      spans[from] = to
+    }
   }
 
-  prove every name in names {
-    if is_between(name, place.release, to) { behind.has(name) }
+  spans
+}
+
+pub spec fn spans_to(spans: Map<Text, Text>, from: Text, to: Text, is_forward: Bool) -> Bool {
+  last = spans.get(from) else from
+  if is_forward { not precedes(last, to) } else { not precedes(to, last) }
+}
+
+// Whether a published page at this path, in a later release or else an earlier one, has been
+// corrected to anything but this place.
+pub fn Catalog.is_moved(self, place: Place, from_later: Bool) -> Bool {
+  claim if result {
+    any from: Text {
+      @corrections.row((from, place.path, whole_page, place.release)) is some(said)
+        and said.path != place.path
+        and (if from_later { precedes(place.release, from) } else { precedes(from, place.release) })
+    }
   }
 
-  behind.filter(name => @releases.has(name))
+  here = sort_key(place.release)
+  @corrected_in(place.path, whole_page, place.release).any(from => {
+    @correction(Place { ..place, release: from }, whole_page, place.release)?.path != place.path
+      and @releases.has(from)
+      and comes_before(here, sort_key(from), is_forward: from_later)
+  })
 }
 
 // The releases and drafts in which this path has a correction to `to`, oldest first.
@@ -269,34 +295,20 @@ fn Catalog.corrected_in(self, path: Str, topic: Str, to: Str) -> List<Text> {
   keys.map(key => key.0)
 }
 
-// The paths of `release` that maintainers have led to this place, from there or from farther away.
-pub fn Catalog.paths_led_to(self, place: Place, release: Release) -> List<Text> {
-  claim every from: Text, path: Text {
+// The paths that maintainers have led to this place, from later releases or else from earlier ones.
+pub fn Catalog.paths_led_to(self, place: Place, from_later: Bool) -> List<Text> {
+  claim @has_all_led_to(place, from_later, result)
+
+  Set.of(@keys_led_to(place, from_later).map(key => key.1)).keys()
+}
+
+pub spec fn Catalog.has_all_led_to(self, place: Place, from_later: Bool, paths: [Text]) -> Bool {
+  every from: Text, path: Text {
     if @corrections.row((from, path, whole_page, place.release))?.path == place.path
-        and (from == release.name or is_between(from, release.name, place.release))
-        and release.manifest.has(path) {
-      result.has(path)
+        and precedes(place.release, from) == from_later {
+      paths.has(path)
     }
   }
-
-  there = sort_key(release.name)
-  is_later = sort_key(place.release) < there
-  var paths = Set<Text>()
-  keys = @keys_led_to(place, from_later: is_later)
-  for at, key in keys {
-    invariant every earlier in keys[..at] {
-      if (earlier.0 == release.name or precedes(release.name, earlier.0) == is_later)
-          and release.manifest.has(earlier.1) {
-        paths.has(earlier.1)
-      }
-    }
-
-    (from, path, _, _) = key
-    is_far_enough = from == release.name or (there < sort_key(from)) == is_later
-    if is_far_enough and release.manifest.has(path) { paths.add(path) }
-  }
-
-  paths.keys()
 }
 
 fn Catalog.keys_led_to(self, place: Place, from_later: Bool) -> List<corrections.Key> {
@@ -319,10 +331,9 @@ pub fn Catalog.is_corrected_anywhere(self, path: Str) -> Bool {
   not @corrections.all_by(it => it.source).under(path).limit(1).keys().is_empty()
 }
 
-// The releases that corrections of this path, as a whole page in any release, lead to.
-pub fn Catalog.corrected_toward(self, path: Str) -> Set<Text> {
-  keys = @corrections.all_by(it => it.source).under((path, whole_page)).keys()
-  Set.of(keys.map(((_, _, _, to)) => to))
+// The releases for which this whole page has a correction of its own.
+pub fn Catalog.corrected_toward(self, place: Place) -> List<Text> {
+  @corrections.all().under((place.release, place.path, whole_page)).keys().map(key => key.3)
 }
 
 pub fn Catalog.is_corrected(self, place: Place) -> Bool {

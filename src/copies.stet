@@ -3,18 +3,13 @@
 // and never stored, so they can't outlive a correction, or depend on the order of publishing.
 part of trail
 
-// One request's search for copies. `is_kept` remembers whether a page, having kept its path so far,
-// keeps it in a release.
+// What one request has found out, each for one direction. Where a function takes `only_plain`, that
+// leaves out the copies that aren't plain, which no other copy may rest on.
 type Copies {
-  scope: Scope = Scope {},
-  is_kept: Map<(Scope, Place, Text), Bool> = Map(),
-  until: ProofOnly<Text?> = proof_only(none),  // where the innermost search stops, if there is one
+  known_runs: Map<(Bool, Text, Bool), Frozen<List<Run>>> = Map(),
+  known_targets: Map<(Bool, Place, Bool), Frozen<Set<Text>>> = Map(),
+  known_sources: Map<(Place, Bool), Frozen<List<Text>>> = Map(),
 }
-
-// A doubt about a copy can be settled by a copy of a correction from the other direction, and so
-// on. So that none vouches for itself, a search that was going toward newer releases, and turns
-// around, then takes over nothing from before the release where it turned.
-data Scope { is_forward: Bool = false, turned_at: Text? = none }
 
 // The page's own correction, or else the one that it takes over.
 fn Copies.correction(
@@ -23,18 +18,19 @@ fn Copies.correction(
   place: Place,
   topic: Str,
   to: Str,
+  only_plain: Bool = false,
 ) -> Correction? {
-  proved require @covers(to)
-  claim @continues(old self, catalog)
+  proved require @is_sound(catalog)
+  claim @is_sound(catalog)
   claim match result {
     some(said) => may_lead(catalog, place, topic, to, said.path)
-    none => not ((old self).misses_none(catalog) and has_correction(catalog, place, topic, to))
+    none => not has_correction(catalog, place, topic, to)
   }
 
-  decreases (@turns_left(catalog), @distance(catalog), 2)
+  decreases (Int(not only_plain), 4)
 
-  // allow(deep-input): only maintainers' corrections make it deeper. README.md gives the limit.
-  catalog.correction(place, topic, to) else @taken_over(catalog, place, topic, to)
+  // allow(deep-input): once `only_plain` is set, nothing looks for copies that aren't plain.
+  catalog.correction(place, topic, to) else @taken_over(catalog, place, topic, to, only_plain)
 }
 
 fn Copies.taken_over(
@@ -43,9 +39,10 @@ fn Copies.taken_over(
   place: Place,
   topic: Str,
   to: Str,
+  only_plain: Bool = false,
 ) -> Correction? {
-  proved require @covers(to)
-  claim @continues(old self, catalog)
+  proved require @is_sound(catalog)
+  claim @is_sound(catalog)
   claim if result is some(said) {
     any from: Text {
       catalog.corrections.row((from, place.path, topic, to)) == said
@@ -53,28 +50,57 @@ fn Copies.taken_over(
     }
   }
 
-  claim if (old self).misses_none(catalog) and takes_over(catalog, place, topic, to) {
-    result is not none
+  claim if takes_over(catalog, place, topic, to) { result is not none }
+  decreases (Int(not only_plain), 3)
+
+  (here, there) = (sort_key(place.release), sort_key(to))
+  if here == there { return none }
+
+  is_forward = here < there
+  runs = @runs(catalog, place.path, is_forward, only_plain)
+  prove if takes_over(catalog, place, topic, to) {
+    any run in runs.value {
+      run.passes(here, is_forward)
+        and catalog.corrections.row((run.release, place.path, topic, to)) is not none
+    }
   }
 
-  decreases (@turns_left(catalog), @distance(catalog), 1)
-
-  releases = catalog.corrected_across(place, topic, to)
-  for at, release in releases {
-    invariant @continues(old self, catalog)
-    invariant if (old self).misses_none(catalog) {
-      every it in releases[..at] {
-        not surely_stays(catalog, Place { release: it, path: place.path }, place.release)
-      }
-    }
-
-    original = Place { release, path: place.path }
-    if @has_copy(catalog, original, place.release) {
-      return catalog.correction(original, topic, to)
+  for run in runs.value {
+    if run.passes(here, is_forward)
+        and catalog.correction(Place { ..place, release: run.release }, topic, to) is some(said) {
+      return said
     }
   }
 
   none
+}
+
+// The releases for which this page may have a correction, its own or one that it takes over.
+fn Copies.targets(
+  edit self,
+  catalog: Catalog,
+  place: Place,
+  is_forward: Bool,
+  only_plain: Bool = false,
+) -> Frozen<Set<Text>> {
+  proved require @is_sound(catalog)
+  claim @is_sound(catalog)
+  decreases (Int(not only_plain), 3)
+
+  key = (only_plain, place, is_forward)
+  if @known_targets.get(key) is some(known) { return known }
+
+  (here, runs) = (sort_key(place.release), @runs(catalog, place.path, is_forward, only_plain))
+  var found = Set.of(catalog.corrected_toward(place))
+  for run in runs.value {
+    if run.passes(here, is_forward) {
+      found.extend(catalog.corrected_toward(Place { ..place, release: run.release }))
+    }
+  }
+
+  targets = Frozen.of(found)
+  @known_targets[key] = targets
+  targets
 }
 
 // The pages of `release` that corrections lead to this place: `guess` first, and the rest by path.
@@ -85,27 +111,27 @@ fn Copies.sources(
   place: Place,
   release: Release,
   guess: Text?,
+  only_plain: Bool = false,
 ) -> List<Text> {
-  proved require @covers(place.release)
-  claim @continues(old self, catalog)
+  proved require @is_sound(catalog)
+  claim @is_sound(catalog)
   claim every path in result { may_be_source(catalog, release.name, path, place) }
-  claim if (old self).misses_none(catalog) and has_source(catalog, place, release) {
-    not result.is_empty()
-  }
-
-  decreases (@turns_left(catalog), @distance(catalog), 3)
+  claim if has_source(catalog, place, release) { not result.is_empty() }
+  decreases (Int(not only_plain), 5)
 
   var found = List<Text>()
-  paths = catalog.paths_led_to(place, release).sorted_by(path => (path != guess, path[..]))
+  paths = @paths_led_to(catalog, place, is_earlier(place.release, release.name)).value
+    .filter(path => release.manifest.has(path))
+    .sorted_by(path => (path != guess, path[..]))
   for at, path in paths {
-    invariant @continues(old self, catalog)
+    invariant @is_sound(catalog)
     invariant every it in found { may_be_source(catalog, release.name, it, place) }
-    invariant if (old self).misses_none(catalog) and found.is_empty() {
+    invariant if found.is_empty() {
       every it in paths[..at] { not is_source(catalog, release.name, it, place) }
     }
 
     source = Place { release: release.name, path }
-    if @correction(catalog, source, whole_page, place.release)?.path == place.path {
+    if @correction(catalog, source, whole_page, place.release, only_plain)?.path == place.path {
       found.push(path)
     }
 
@@ -115,19 +141,36 @@ fn Copies.sources(
   found
 }
 
+fn Copies.paths_led_to(
+  edit self,
+  catalog: Catalog,
+  place: Place,
+  from_later: Bool,
+) -> Frozen<List<Text>> {
+  proved require @is_sound(catalog)
+  claim @is_sound(catalog)
+  claim catalog.has_all_led_to(place, from_later, result.value)
+
+  if @known_sources.get((place, from_later)) is some(known) { return known }
+  paths = Frozen.of(catalog.paths_led_to(place, from_later))
+  @known_sources[(place, from_later)] = paths
+  paths
+}
+
 // Whether a maintainer has said that the page at `place` isn't the page at one of these stops.
 fn Copies.is_led_elsewhere(edit self, catalog: Catalog, place: Place, stops: [Stop]) -> Bool {
-  proved require every stop in stops { @covers(stop.place.release) }
-  claim @continues(old self, catalog)
+  proved require @is_sound(catalog)
+  claim @is_sound(catalog)
   claim if result {
     any stop in stops { may_lead_elsewhere(catalog, place, stop.place) }
   }
 
-  decreases (@turns_left(catalog), @distance(catalog), 3)
-
-  targets = catalog.corrected_toward(place.path)
+  first = stops.first() else return false
+  targets = @targets(catalog, place, is_earlier(place.release, first.place.release))
   if targets.is_empty() { return false }
   for stop in stops {
+    invariant @is_sound(catalog)
+
     if targets.has(stop.place.release)
         and @correction(catalog, place, whole_page, stop.place.release) is some(said)
         and said.path != stop.place.path {
@@ -136,67 +179,4 @@ fn Copies.is_led_elsewhere(edit self, catalog: Catalog, place: Place, stops: [St
   }
 
   false
-}
-
-fn Copies.has_copy(edit self, catalog: Catalog, original: Place, name: Str) -> Bool {
-  proved require any to: Text { @covers(to) and is_between(original.release, name, to) }
-  claim terminates
-  claim if (old self).misses_none(catalog) and surely_stays(catalog, original, name) { result }
-  claim @continues(old self, catalog)
-  decreases (@turns_left(catalog), @distance(catalog), 0)
-
-  if @scope.turned_at is some(turn) and is_earlier(original.release, turn) { return false }
-
-  is_forward = is_earlier(original.release, name)
-  turned_at = if @scope.is_forward and not is_forward { some(Text(name)) } else { @scope.turned_at }
-  inner = Scope { is_forward, turned_at }
-  if @is_kept.get((inner, original, name)) is some(known) { return known }
-
-  last = catalog.published(name)
-  spec before = self
-  outer = replace(edit @scope, inner)
-  @until = proof_only(some(name))
-  is_copy = @keeps_path(catalog, original, last)
-  @scope = outer
-  @until = proof_only(before.until)
-  is_copy
-}
-
-// This follows the page as a request would, since a correction on the way can move it, or settle a
-// doubt about it.
-fn Copies.keeps_path(edit self, catalog: Catalog, original: Place, last: Release) -> Bool {
-  proved require @covers(original.release) and @covers(last.name)
-  proved require identical(catalog.releases.row(last.name), some(last))
-  proved require precedes(original.release, last.name) or precedes(last.name, original.release)
-  claim if (old self).is_sound(catalog) and surely_stays(catalog, original, last.name) { result }
-  claim @continues(old self, catalog)
-  decreases (@turns_left(catalog), @distance(catalog), 6)
-
-  var trail = Trail.new(catalog, original, none, last.name)
-  ahead = catalog.between(original.release, last.name) + [last]
-  for at, release in ahead {
-    invariant @continues(old self, catalog) and trail.is_within(self) and trail.is_sound(catalog)
-    invariant at == ahead.size or trail.has_stayed(ahead[at].name)
-
-    proof stays_on_the_way(catalog, original, release.name, last.name)
-    step = (@scope, original, release.name)
-    if not @is_kept.has(step) {
-      move = trail.next_move(catalog, edit self, release, is_target: false)
-      prove if surely_stays(catalog, original, release.name) {
-        sure_move(catalog, original, trail.way, release) == Move { path: original.path }
-      }
-
-      prove if surely_stays(catalog, original, release.name)
-          and trail.is_corrected_to(catalog, whole_page, release.name, move) {
-        move.path == original.path and not move.is_doubtful()
-      }
-
-      @is_kept[step] = move.path == original.path and not move.is_doubtful()
-    }
-
-    if not @is_kept[step] { return false }
-    trail.arrive(catalog, release, Move { path: original.path })
-  }
-
-  true
 }

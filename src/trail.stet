@@ -7,12 +7,13 @@
 // 5. an inferred link
 // A page's corrections include those that it takes over, as a copy of a corrected page.
 // trail_rules.stet has the terms that the claims use.
-part copies, trail_rules, proofs/ending, proofs/following
+part copies, runs, trail_rules, proofs/following
 
 import ./catalog { Catalog, is_earlier, Place, Release }
 import ./corrections { Correction, whole_page }
+import ./linking { Link }
 import ./manifest { Topic }
-import ./version { is_between, precedes }
+import ./version { comes_before, is_between, key_of, precedes, sort_key }
 
 // What decided a move.
 pub type Basis = inference | topic | correction | topic_correction
@@ -82,6 +83,7 @@ pub fn follow(catalog: Catalog, start: Place, topic: Topic?, target: Release) ->
   for at, release in passed {
     // Each step so far is as trail_rules.stet says, and the trail's fields are true of those steps.
     invariant trail.is_sound(catalog) and is_right_way(catalog, start, topic, trail.way)
+    invariant copies.is_sound(catalog)
     invariant trail.missing_from == first_missing(trail.way)
     invariant trail.is_corrected
       == trail.way.any(step => step.move.basis is :correction | :topic_correction)
@@ -174,29 +176,19 @@ fn Trail.next_move(
   is_target: Bool,
 ) -> Move {
   proved require @is_sound(catalog) and @heads_for(release.name)
-  proved require @is_within(copies) and copies.covers(release.name)
-  claim copies.continues(old copies, catalog)
-  decreases (copies.turns_left(catalog), copies.distance(catalog), 5)
+  proved require copies.is_sound(catalog)
+  claim copies.is_sound(catalog)
 
   claim if catalog.corrections.row((@start.release, @start.path, @topic else "", release.name))
       is some(said) {
     result.path == said.path and not result.is_doubtful()
   }
 
-  claim if (old copies).misses_none(catalog) {
-    step = Step { release, move: result }
-    is_right_step(catalog, @pages(), sure_move(catalog, @start, @way, release), @topic, step)
-      and if has_correction(catalog, @start, @topic else "", release.name) {
-        may_lead(catalog, @start, @topic else "", release.name, result.path)
-          and not result.is_doubtful()
-      }
-  }
-
-  // The search for copies needs this much, even after it has turned around.
-  claim if @topic is none
-      and sure_move(catalog, @start, @way, release) is some(linked)
-      and not linked.is_doubtful() {
-    result == linked or @is_corrected_to(catalog, whole_page, release.name, result)
+  spec linked = sure_move(catalog, @start, @way, release)
+  claim is_right_step(catalog, @pages(), linked, @topic, Step { release, move: result })
+  claim if has_correction(catalog, @start, @topic else "", release.name) {
+    may_lead(catalog, @start, @topic else "", release.name, result.path)
+      and not result.is_doubtful()
   }
 
   claim if @topic is some(wanted)
@@ -228,22 +220,15 @@ fn Trail.corrected_move(
   topic: Str,
 ) -> Move? {
   proved require @is_sound(catalog) and @heads_for(release.name)
-  proved require @is_within(copies) and copies.covers(release.name)
-  claim copies.continues(old copies, catalog)
-  decreases (copies.turns_left(catalog), copies.distance(catalog), 4)
-  claim if result is some(move) {
-    move.basis is :correction and @is_corrected_to(catalog, topic, release.name, move)
+  proved require copies.is_sound(catalog)
+  claim copies.is_sound(catalog)
+  claim match result {
+    some(move) =>
+      move.basis is :correction and is_first_met(catalog, @pages(), topic, release.name, move.path)
+    none => not meets_correction(catalog, @pages(), topic, release.name)
   }
 
-  claim if (old copies).misses_none(catalog) {
-    match result {
-      some(move) => is_first_met(catalog, @pages(), topic, release.name, move.path)
-      none => not meets_correction(catalog, @pages(), topic, release.name)
-    }
-  }
-
-  claim if (old copies).misses_none(catalog)
-      and has_correction(catalog, @start, topic, release.name) {
+  claim if has_correction(catalog, @start, topic, release.name) {
     result is some(move)
       and may_lead(catalog, @start, topic, release.name, move.path)
       and not move.is_doubtful()
@@ -259,11 +244,9 @@ fn Trail.corrected_move(
   }
 
   for at, stop in @stops {
-    invariant copies.continues(old copies, catalog)
-    invariant if (old copies).misses_none(catalog) {
-      every earlier in 0..at {
-        not is_corrected_at(catalog, @pages(), earlier, topic, release.name)
-      }
+    invariant copies.is_sound(catalog)
+    invariant every earlier in 0..at {
+      not is_corrected_at(catalog, @pages(), earlier, topic, release.name)
     }
 
     if stop.is_corrected and catalog.correction(stop.place, topic, release.name) is some(said) {
@@ -283,15 +266,12 @@ fn Trail.corrected_move(
 // would lead back to that one and not to itself.
 fn Trail.uncorrected_move(self, catalog: Catalog, edit copies: Copies, release: Release) -> Move {
   proved require @is_sound(catalog) and @heads_for(release.name)
-  proved require @is_within(copies) and copies.covers(release.name)
-  claim copies.continues(old copies, catalog)
-  decreases (copies.turns_left(catalog), copies.distance(catalog), 4)
+  proved require copies.is_sound(catalog)
+  claim copies.is_sound(catalog)
   claim result.basis is not :topic_correction
   spec linked = sure_move(catalog, @start, @way, release)
   claim if linked is some(link) and not link.is_doubtful() { result == link }
-  claim if (old copies).misses_none(catalog) {
-    is_right_without_correction(catalog, @pages(), linked, Step { release, move: result })
-  }
+  claim is_right_without_correction(catalog, @pages(), linked, Step { release, move: result })
 
   inferred = @inferred_move(catalog, release)
   if inferred.path is not none and not inferred.is_doubtful() { return inferred }
@@ -299,11 +279,9 @@ fn Trail.uncorrected_move(self, catalog: Catalog, edit copies: Copies, release: 
   // The stops that a doubt or a gap separates from this release.
   unsure = if inferred.path is none { @stops[..] } else { @stops[..inferred.sure_from] }
   for at, stop in unsure {
-    invariant copies.continues(old copies, catalog)
-    invariant if (old copies).misses_none(catalog) {
-      every earlier in 0..at {
-        not is_led_to_from(catalog, @start, @pages()[earlier], release)
-      }
+    invariant copies.is_sound(catalog)
+    invariant every earlier in 0..at {
+      not is_led_to_from(catalog, @start, @pages()[earlier], release)
     }
 
     if not stop.is_led_to { continue }

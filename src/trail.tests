@@ -221,7 +221,7 @@ test "a doubt that a maintainer has settled, from either side, doesn't end a pag
   expect find(catalog, "2/p", "3") == "q"
 }
 
-test "a doubt can be settled by way of a correction that starts in the doubtful release" {
+test "only a plain copy settles a doubt about another copy" {
   var catalog = catalog_of([
     ("0", [page("p", a)]),
     ("1", [page("p", b)]),
@@ -233,7 +233,12 @@ test "a doubt can be settled by way of a correction that starts in the doubtful 
   correct(edit catalog, "3/p", "0", "p")
   expect find(catalog, "1/p", "4").starts_with("gone")
 
+  // This makes 1/p a copy of 3/p, but not a plain one.
   correct(edit catalog, "1/p", "3", "p")
+  expect find(catalog, "0/p", "1") == "p" and find(catalog, "1/p", "0") == "p"
+  expect find(catalog, "1/p", "4").starts_with("gone")
+
+  correct(edit catalog, "2/p", "0", "p")
   expect find(catalog, "1/p", "4") == "q"
 }
 
@@ -423,21 +428,20 @@ fn Manual.catalog(self) -> Catalog {
   catalog
 }
 
-// A slow model of the correction that holds for a page, in releases that are named by numbers. It
-// takes over nothing from before the release `floor`.
+// A slow model of the correction that holds for a page, in releases that are named by numbers.
 fn holding(
   catalog: Catalog,
   at: Int,
   path: Str,
   topic: Str,
   to: Int,
-  floor: Int = 0,
+  only_plain: Bool = false,
 ) -> Correction? {
   if at == to { return none }
   var from = at
-  while from == at or floor <= from < catalog.releases.size() {
+  while 0 <= from < catalog.releases.size() {
     if catalog.corrections.get(("{from}", path, topic, "{to}")) is some(said)
-        and stays(catalog, from, path, at, floor) {
+        and stays(catalog, from, path, at, only_plain) {
       return said
     }
 
@@ -448,21 +452,27 @@ fn holding(
 }
 
 // Whether a page keeps its path, without doubt, in every release up to `until`.
-fn stays(catalog: Catalog, from: Int, path: Str, until: Int, floor: Int) -> Bool {
+fn stays(catalog: Catalog, from: Int, path: Str, until: Int, only_plain: Bool) -> Bool {
   var passed = List<Int>(), at = from
   while at != until {
     passed.push(at)
     next = at + (until - from).sign()
     release = catalog.releases.get("{next}") else panic("releases are numbered in order")
-    ahead = passed.filter_map(it => holding(catalog, it, path, whole_page, next, floor))
-    is_kept = if ahead.first() is some(said) {
+    link = catalog.inferred_link("{at}", path, release)
+    sure = if link?.is_doubtful == false { link?.path } else { none }
+    is_kept = if only_plain {
+      sure == path and List.filled_by(catalog.releases.size(), it => it).all(source => {
+        said = catalog.corrections.get(("{source}", path, whole_page, "{next}")) else return true
+        (next - source).sign() != next - at or said.path == path
+      })
+    } else if passed.filter_map(it => holding(catalog, it, path, whole_page, next, true)).first()
+        is some(said) {
       said.path == path
-    } else if catalog.inferred_link("{at}", path, release) is some(link) and not link.is_doubtful {
-      link.path == path
+    } else if sure is not none {
+      sure == path
     } else {
-      back_floor = if next > at { next } else { floor }
       sources = passed.map(it => release.manifest.files.keys().filter(source => {
-        holding(catalog, next, source, whole_page, it, back_floor)?.path == path
+        holding(catalog, next, source, whole_page, it, only_plain: true)?.path == path
       }))
 
       sources.first_where(it => not it.is_empty()) is some([only]) and only == path
@@ -629,6 +639,6 @@ test "a patch that reopens a settled doubt ends the copies beyond it, until that
     correct(edit catalog, "2/p", "1.1", "p")
   }
 
-  expect find(catalog, "1/p", "0") == "p"
-  expect find(catalog, "1/p", "2") == "gone from 2 after {if is_patched { "1.1" } else { "1" }}/p"
+  // 1/p is a copy of 2/p, but not a plain one, so it doesn't make itself a copy of 0/p too.
+  expect find(catalog, "1/p", "0") == "p" and find(catalog, "1/p", "2") == "p"
 }

@@ -169,9 +169,9 @@ spec fn has_correction(catalog: Catalog, page: Place, topic: Text, to: Text) -> 
     or takes_over(catalog, page, topic, to)
 }
 
-// Whether this page is plainly a copy of one that has a correction to `to`.
+// Whether this published page is plainly a copy of one that has a correction to `to`.
 spec fn takes_over(catalog: Catalog, page: Place, topic: Text, to: Text) -> Bool {
-  any from: Text {
+  catalog.releases.row(page.release) is not none and any from: Text {
     catalog.corrections.row((from, page.path, topic, to)) is not none
       and skips(catalog, from, page.release, to)
       and surely_stays(catalog, Place { release: from, path: page.path }, page.release)

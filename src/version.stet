@@ -47,6 +47,11 @@ pub fn sort_key(name: Str) -> Text {
   parse(name)?.sort_key else panic("a release's name was checked as it was uploaded")
 }
 
+// Whether the release with one sort key is passed before another's, on the way in that direction.
+pub fn comes_before(key: Str, other: Str, is_forward: Bool) -> Bool {
+  if is_forward { key < other } else { other < key }
+}
+
 pub spec fn key_of(name: Str) -> [u8] {
   opaque
   if name.size > max_name_bytes { "" } else { parse(name)?.sort_key else "" }

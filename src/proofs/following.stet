@@ -65,45 +65,56 @@ proof fn overruling_needs_a_correction(catalog: Catalog, start: Place, topic: To
   }
 }
 
-// Nothing that's remembered denies a page a copy that it surely has.
-spec fn Copies.is_sound(self, catalog: Catalog) -> Bool {
-  every key, is_kept in @is_kept { is_kept or not surely_stays(catalog, key.1, key.2) }
-}
-
-// A search that has turned around leaves out some copies on purpose.
-spec fn Copies.misses_none(self, catalog: Catalog) -> Bool {
-  @is_sound(catalog) and @scope.turned_at is none
-}
-
-// This is the same search as `before`, and what it has learned since is sound.
-spec fn Copies.continues(self, before: Copies, catalog: Catalog) -> Bool {
-  @scope == before.scope
-    and @until == before.until
-    and (@is_sound(catalog) or not before.is_sound(catalog))
-}
-
-spec fn Trail.is_corrected_to(self, catalog: Catalog, topic: Text, to: Text, move: Move) -> Bool {
-  any stop in @stops {
-    may_lead(catalog, stop.place, topic, to, move.path) and move.sure_from == stop.sure_from
-  }
-}
-
-// Whether the trail has kept its path without doubt, and hasn't gone past this release.
-spec fn Trail.has_stayed(self, name: Text) -> Bool {
-  @missing_from is none
-    and @sure_from == 0
-    and @topic is none
-    and @last_seen.path == @start.path
-    and is_in_order(@start.release, @last_seen.release, name, @is_forward)
-    and every stop in @stops {
-      stop.place.path == @start.path
-        and stop.sure_from == 0
-        and is_in_order(@start.release, stop.place.release, name, @is_forward)
+// Whether these runs start in published releases, and have every plain copy of a corrected page.
+spec fn are_right_runs(catalog: Catalog, path: Text, is_forward: Bool, runs: [Run]) -> Bool {
+  (every run in runs { run.starts_right(catalog) })
+    and every from: Text, topic: Text, name: Text, to: Text {
+      if catalog.corrections.row((from, path, topic, to)) is not none
+          and skips(catalog, from, name, to)
+          and catalog.releases.row(name) is not none
+          and precedes(name, to) == is_forward
+          and surely_stays(catalog, Place { release: from, path }, name) {
+        any run in runs { run.release == from and run.reaches(name, is_forward) }
+      }
     }
 }
 
-proof fn stays_on_the_way(catalog: Catalog, original: Place, name: Text, last: Text) {
-  claim if surely_stays(catalog, original, last) and is_between(original.release, name, last) {
-    surely_stays(catalog, original, name)
+spec fn Run.starts_right(self, catalog: Catalog) -> Bool {
+  catalog.releases.row(@release) is not none and @start == key_of(@release)
+}
+
+// Whether no page has a plain copy that takes the step from this place to the release `name`.
+spec fn ends_plain_copies(catalog: Catalog, from: Place, name: Text, is_forward: Bool) -> Bool {
+  every first: Text, last: Text {
+    if is_in_order(first, from.release, name, is_forward)
+        and is_in_order(from.release, name, last, is_forward)
+        and key_of(from.release) != key_of(name) {
+      not surely_stays(catalog, Place { release: first, path: from.path }, last)
+    }
   }
+}
+
+spec fn Run.keeps_plain_copies(
+  self,
+  was: Run,
+  catalog: Catalog,
+  path: Text,
+  is_forward: Bool,
+) -> Bool {
+  @release == was.release and @start == was.start and every name: Text {
+    if was.reaches(name, is_forward)
+        and surely_stays(catalog, Place { release: @release, path }, name) {
+      @reaches(name, is_forward)
+    }
+  }
+}
+
+spec fn Run.reaches(self, name: Text, is_forward: Bool) -> Bool {
+  if is_forward { key_of(name) < @end } else { @end < key_of(name) }
+}
+
+// Nothing that's remembered hides a correction or a plain copy.
+spec fn Copies.is_sound(self, catalog: Catalog) -> Bool {
+  (every key, runs in @known_runs { are_right_runs(catalog, key.1, key.2, runs.value) })
+    and every key, paths in @known_sources { catalog.has_all_led_to(key.0, key.1, paths.value) }
 }
