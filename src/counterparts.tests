@@ -1,6 +1,6 @@
-import server/scenarios { anonymous, kill, start }
+import server/scenarios { anonymous, kill, start, wait }
 import ./samples { page, prose }
-import ./scenes { owner, publish, with_server }
+import ./scenes { approve, owner, publish, upload, with_server }
 
 with scenarios
 
@@ -193,5 +193,90 @@ test "a copy takes over the corrections of a split page and of its topics" {
       == 204
     expect lead("1.0.1/linalg.html?topic=norm") == "removed, corrected"
     expect lead("1.0.1/linalg.html?topic=solve") == "solve.html, corrected"
+  })
+}
+
+fn correct(address: Str, path: Text?) {
+  body = "\{\"path\":{path.map(it => json.quote(it)) else "null"}}"
+  expect owner().put("/corrections/{address}", body).status() == 204
+}
+
+fn publish_fit_and_regress() {
+  publish(owner(), "1.0", [home, fit])
+  publish(owner(), "2.0", [home, regress])
+}
+
+test "a patch doesn't cut off the page that a correction leads to" {
+  with_server(() => {
+    publish_fit_and_regress()
+    correct("2.0/regress.html?to=1.0", "fit.html")
+    _ = anonymous().get("/docs/1.0/fit.html")
+    wait(6s)
+    olga = owner()
+    revision = upload(olga, "1.0.1", [home, fit])
+    report = olga.get("/drafts/1.0.1/stranded")
+    expect report.int_at("checked") == 1 and report.json_at("stranded") == "[]"
+    expect approve(olga, "1.0.1", revision).status() == 204
+    for _ in 0..2 {
+      expect anonymous().get("/docs/latest/fit.html").header("location") == "/docs/2.0/regress.html"
+      expect lead("2.0/regress.html?to=1.0.1") == "fit.html, corrected"
+      expect olga.get("/corrections").int_at("corrections.size") == 1
+      kill()
+      start([])
+    }
+
+    expect olga.delete("/corrections/2.0/regress.html?to=1.0").status() == 204
+    expect anonymous().get("/docs/latest/fit.html").status() == 410
+  })
+}
+
+test "a correction joins the copies of both its pages, unless they have one of their own" {
+  with_server(() => {
+    publish_fit_and_regress()
+    correct("1.0/fit.html?to=2.0", "regress.html")
+    publish(owner(), "1.0.1", [home, fit])
+    publish(owner(), "2.0rc1", [home, regress])
+    for name in ["1.0", "1.0.1"] {
+      expect lead("{name}/fit.html?to=2.0rc1") == "regress.html, corrected"
+      expect lead("2.0rc1/regress.html?to={name}") == "fit.html, corrected"
+    }
+
+    correct("1.0/fit.html?to=2.0rc1", none)
+    expect lead("1.0/fit.html?to=2.0rc1") == "removed, corrected"
+    expect lead("2.0rc1/regress.html?to=1.0") == "not_yet_added"
+    expect lead("1.0/fit.html?to=2.0") == "regress.html, corrected"
+  })
+}
+
+test "a copy of the page that a correction leads to leaves sure links alone" {
+  with_server(() => {
+    for name in ["1.0", "1.0.1"] { publish(owner(), name, [home, fit, regress]) }
+    publish(owner(), "2.0", [home, regress])
+    correct("1.0/fit.html?to=2.0", "regress.html")
+    expect lead("1.0/fit.html?to=1.0.1") == "fit.html"
+    expect lead("1.0.1/regress.html?to=1.0") == "regress.html"
+  })
+}
+
+test "a page that's rewritten is no copy of the one that a correction leads to" {
+  with_server(() => {
+    publish_fit_and_regress()
+    correct("2.0/regress.html?to=1.0", "fit.html")
+    publish(owner(), "1.5", [home, page("fit.html", prose("pulse"))])
+    expect lead("1.5/fit.html?to=2.0") == "removed"
+    expect lead("2.0/regress.html?to=1.5") == "not_yet_added"
+    expect lead("1.0/fit.html?to=2.0") == "regress.html, corrected"
+  })
+}
+
+test "the report of doubts leaves out a link that a correction settles for a copy" {
+  with_server(() => {
+    olga = owner()
+    publish(olga, "1.0", [home, fit])
+    publish(olga, "2.0", [home, page("fit.html", regress.text)])
+    _ = upload(olga, "1.0.1", [home, fit])
+    expect olga.get("/drafts/1.0.1/doubtful").int_at("doubtful.size") == 2
+    correct("2.0/fit.html?to=1.0", "fit.html")
+    expect olga.get("/drafts/1.0.1/doubtful").int_at("doubtful.size") == 0
   })
 }
