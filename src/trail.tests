@@ -453,36 +453,144 @@ fn holding(
 
 // Whether a page keeps its path, without doubt, in every release up to `until`.
 fn stays(catalog: Catalog, from: Int, path: Str, until: Int, only_plain: Bool) -> Bool {
-  var passed = List<Int>(), at = from
+  var passed = List<Passed>(), at = from
   while at != until {
-    passed.push(at)
+    passed.push(Passed { at, path })
     next = at + (until - from).sign()
-    release = catalog.releases.get("{next}") else panic("releases are numbered in order")
-    link = catalog.inferred_link("{at}", path, release)
-    sure = if link?.is_doubtful == false { link?.path } else { none }
-    is_kept = if only_plain {
-      sure == path and List.filled_by(catalog.releases.size(), it => it).all(source => {
-        said = catalog.corrections.get(("{source}", path, whole_page, "{next}")) else return true
-        (next - source).sign() != next - at or said.path == path
-      })
-    } else if passed.filter_map(it => holding(catalog, it, path, whole_page, next, true)).first()
-        is some(said) {
-      said.path == path
-    } else if sure is not none {
-      sure == path
-    } else {
-      sources = passed.map(it => release.manifest.files.keys().filter(source => {
-        holding(catalog, next, source, whole_page, it, only_plain: true)?.path == path
-      }))
+    linked = linked_move(catalog, passed, next)
+    move = if only_plain { linked } else { model_move(catalog, passed, next, linked, true) }
+    is_moved = only_plain and numbers(catalog).any(source => {
+      (next - source).sign() == next - at
+        and catalog.corrections.get(("{source}", path, whole_page, "{next}")) is some(said)
+        and said.path != path
+    })
 
-      sources.first_where(it => not it.is_empty()) is some([only]) and only == path
-    }
-
-    if not is_kept { return false }
+    if move.path != path or move.is_doubtful() or is_moved { return false }
     at = next
   }
 
   true
+}
+
+fn numbers(catalog: Catalog) -> List<Int> { List.filled_by(catalog.releases.size(), it => it) }
+
+fn files_in(catalog: Catalog, at: Int) -> Map<Text, manifest.File> {
+  catalog.published("{at}").manifest.files
+}
+
+// The page that a correction leads this one to, if it has a copy in `to`, and its release.
+fn beyond(catalog: Catalog, at: Int, path: Str, to: Int, only_plain: Bool) -> (Text, Int)? {
+  if holding(catalog, at, path, whole_page, to, only_plain) is not none { return none }
+  farther = numbers(catalog).filter(it => (it - to).sign() == (to - at).sign())
+  for release in farther.sorted_by(it => (it - to).abs()) {
+    led_to = holding(catalog, at, path, whole_page, release, only_plain)?.path else continue
+    if stays(catalog, release, led_to, to, only_plain) { return (led_to, release) }
+  }
+
+  none
+}
+
+data Passed { at: Int, path: Text, sure_from: Size = 0 }
+
+fn is_new_path(passed: [Passed], i: Int) -> Bool {
+  i == 0 or passed[i].path != passed[i - 1].path or (passed[i].at - passed[i - 1].at).abs() > 1
+}
+
+fn linked_move(catalog: Catalog, passed: [Passed], next: Int) -> Move {
+  last = passed[passed.size - 1]
+  link = catalog.inferred_link("{last.at}", last.path, catalog.published("{next}"))
+  sure_from = if link?.is_doubtful == true { passed.size } else { last.sure_from }
+  Move { path: link?.path, sure_from }
+}
+
+// Where a request for a whole page goes in the release `next`, if links alone say `linked`.
+fn model_move(
+  catalog: Catalog,
+  passed: [Passed],
+  next: Int,
+  linked: Move,
+  only_plain: Bool,
+) -> Move {
+  for i, it in passed {
+    if is_new_path(passed, i)
+        or catalog.corrections.has(("{it.at}", it.path, whole_page, "{next}")) {
+      said = holding(catalog, it.at, it.path, whole_page, next, only_plain) else continue
+      return Move { path: said.path, sure_from: it.sure_from, basis: :correction }
+    }
+  }
+
+  unsure = if linked.path is none { passed } else { passed[..linked.sure_from] }
+  paths = files_in(catalog, next).keys().sorted_by(path => (path != linked.path, path[..]))
+  for it in unsure {
+    sources = paths.filter(path => {
+      holding(catalog, next, path, whole_page, it.at, only_plain)?.path == it.path
+    })
+
+    if not sources.is_empty() { return to_first(sources, it, passed) }
+  }
+
+  // In a page that's as it was in the release before, what it takes over comes last or not at all.
+  is_forward = passed[0].at < next
+  is_patched = linked.path is some(path)
+    and next > 0
+    and files_in(catalog, next - 1).get(path)?.sha256 == files_in(catalog, next)[path].sha256
+    and not (is_forward and linked.sure_from == passed.size)
+  var is_ruled_out = false
+  for i, it in unsure {
+    if linked.path is some(path)
+        and holding(catalog, next, path, whole_page, it.at, only_plain) is some(said)
+        and said.path != it.path {
+      is_firm = not is_patched or catalog.corrections.has(("{next}", path, whole_page, "{it.at}"))
+      is_ruled_out = is_ruled_out or is_firm or not is_forward
+      if is_firm { break }
+    }
+
+    if beyond(catalog, it.at, it.path, next, only_plain) is some((path, _)) {
+      return to_first([path], it, passed)
+    }
+
+    if not is_new_path(passed, i) { continue }
+    for release in numbers(catalog).sorted_by(release => (release - it.at).abs()) {
+      sources = paths.filter(path => {
+        beyond(catalog, next, path, it.at, only_plain) == (it.path, release)
+      })
+
+      if not sources.is_empty() { return to_first(sources, it, passed) }
+    }
+  }
+
+  if not is_ruled_out { return linked }
+  Move { path: none, basis: :correction }
+}
+
+fn to_first(paths: [Text], from: Passed, passed: [Passed]) -> Move {
+  sure_from = if paths.size > 1 { passed.size } else { from.sure_from }
+  Move { path: paths[0], sure_from, basis: :correction }
+}
+
+// The model's answer for a page. If it has no path, it doesn't say whether that's doubtful.
+fn model_answer(catalog: Catalog, start: Int, path: Str, last: Int) -> Move {
+  var passed: List<Passed> = [Passed { at: start, path }], move = Move { path }
+  var at = start, stays_gone = false
+  while at != last {
+    at += (last - start).sign()
+    seen = passed[passed.size - 1]
+    linked = if (at - seen.at).abs() == 1 {
+      linked_move(catalog, passed, at)
+    } else if not stays_gone and files_in(catalog, at).has(seen.path) {
+      Move { path: seen.path, sure_from: passed.size }
+    } else {
+      Move { path: none }
+    }
+
+    move = model_move(catalog, passed, at, linked, only_plain: false)
+    stays_gone = move.path is none and (stays_gone or move.basis is :correction)
+    if move.path is some(found) {
+      passed.push(Passed { at, path: found, sure_from: move.sure_from })
+    }
+  }
+
+  if move.path is none { Move { ..move, sure_from: 0 } } else { move }
 }
 
 // The catalog in which maintainers made each correction in its copies too.
@@ -538,6 +646,30 @@ test "a doubtful first step leaves the rest of the way as it was" (manual: Manua
       expect follow(catalog, whole, none, to).move.path == follow(catalog, rest, none, to).move.path
     }
   }
+}
+
+// Every request for a whole page.
+fn page_requests(catalog: Catalog) -> List<(Int, Text, Int)> {
+  all = numbers(catalog)
+  all.flat_map(at => files_in(catalog, at).keys().flat_map(path => all.map(to => (at, path, to))))
+}
+
+fn expect_as_model(catalog: Catalog) {
+  for (at, path, to) in page_requests(catalog) {
+    move = follow(catalog, Place { release: "{at}", path }, none, catalog.release("{to}")).move
+    found = if move.path is none { Move { ..move, sure_from: 0 } } else { move }
+    expect (at, path, to, found) == (at, path, to, model_answer(catalog, at, path, to))
+  }
+}
+
+test "every page goes where the model says, as it's patched, rewritten or swapped" (
+  manual: Manual,
+) {
+  expect_as_model(manual.catalog())
+}
+
+test "every page goes where the model says, as pages split and merge" (history: History) {
+  expect_as_model(history.catalog([0, 1, 2, 3]))
 }
 
 // Compares every request with the model.
