@@ -1,12 +1,15 @@
 # Notes
 
 ## Open questions about the spec
-- **Do corrections count in whether a page "keeps its path, without doubt"?** Here they do, since
-  they beat inferred links. A page that a maintainer has moved or removed has no copy at its old
-  path, and a doubt that a maintainer has settled, from either side, doesn't end its copies.
-- **Should a patch take over a correction that leads *to* its page?** Here it doesn't, since a
-  correction says nothing of a release between its two. If only 2.0's regress.html is corrected, to
-  1.0's fit.html, then 1.0.1's fit.html is "removed" in 2.0. Correct the old page to cover its patches.
+- **Which gives way, when two corrections disagree about a patch?** Rule 13 can clash with the rules
+  that a copy leaves sure links alone, that other corrections come before it, and that "no
+  counterpart" gains no copies. Say that 1.0's p moved to 3.0's x, 2.0's g is a false but doubtful
+  match, and maintainers corrected x to p, g to none in 1.0, and g to none in 3.0. From 1.0.1, p
+  still leads to g, which is then gone. Here those three rules win, except for a patched page (see
+  below), and the stranded report lists the address. One more correction, of the patch, mends it.
+- **Does a correction join copies that have passed each other?** Here it doesn't. If both of its
+  pages are in the releases between, a request that goes its way never leads from the copy of the
+  page that it leads to, and one that goes back never leads from the corrected page's copy.
 - **Does a corrected topic stay corrected if no file defined it then?** Here it does, until the page
   that the maintainer chose defines it. So if a later release defines it in another file, old
   addresses aren't led there. That's right if the name was reused, and wrong if it was only missing.
@@ -34,6 +37,8 @@
 11. Publishing a release in which a corrected page stays, without doubt, at its path never hands
     that page's address back to an inferred link.
 12. No answer depends on the order in which releases were published.
+13. A patch release with the same files as the release before it strands no address. The first open
+    question has the exception.
 
 ## Other rules that a user would notice
 - A server holds one library.
@@ -69,11 +74,17 @@
   page. A tie goes to its old path, and then to the first by path.
 - In a release on the way, a request follows its topic if that moves. But if other pages had that
   name where it started, it isn't led to a page that already had it, or by that page's corrections.
-- A correction may skip releases. It doesn't say where the page goes in those, and holds for every
-  request that passes through its page, or a copy, to its release. If two apply, the one that's met
-  first wins.
+- A correction may skip releases. It holds for every request that passes through its page, or a
+  copy, to its release. If two apply, the one that's met first wins.
 - A copy's own correction for the same topic and release comes before one that it takes over. Of
   several that it could take over, the one from the nearest release wins.
+- A copy of the page that a correction leads to stands for the nearest such page. It comes after a
+  correction from the other side, even one that's met later, and after the copy's own correction.
+- A doubtful link doesn't lead to a page that a maintainer has led elsewhere. But if that page only
+  takes the correction over, and is as it was in the release before, a copy comes first on the way to
+  an older release, and a sure link from that release is left alone.
+- Corrections count in whether a page keeps its path without doubt. A page that a maintainer has
+  moved or removed has no copy at its old path, and a settled doubt doesn't end its copies.
 - A page's copies end at the first release where it's moved, missing or in doubt. So a release that's
   published in the middle can end those beyond it. A draft's page has copies only in its own reports.
 - A visit is a request for a published file or for its counterpart. Visits are saved every 5 seconds,

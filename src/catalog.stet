@@ -227,13 +227,20 @@ pub fn Catalog.inferred_link(self, from: Str, path: Str, to: Release) -> Link? {
   Link { path, is_doubtful: false, evidence: Evidence { same_path: true } }
 }
 
+// Whether the release before this page's has the same bytes at its path, as a patch mostly does.
+pub fn Catalog.is_unchanged(self, place: Place) -> Bool {
+  earlier = @neighbors(place.release).earlier else return false
+  @published(earlier).manifest.files.get(place.path)?.sha256
+    == @published(place.release).manifest.files.get(place.path)?.sha256
+}
+
 // The correction that a maintainer made at this very place.
 pub fn Catalog.correction(self, from: Place, topic: Str, to: Str) -> Correction? {
   @corrections.get((from.release, from.path, topic, to))
 }
 
-// Each release or draft whose page at this path has corrections in that direction, and the farthest
-// that they reach.
+// Each release or draft whose page at this path is at one end of a correction, with the farthest
+// other end in that direction.
 pub fn Catalog.spans(self, path: Str, is_forward: Bool) -> Map<Text, Text> {
   claim every from: Text, topic: Text, to: Text {
     if @corrections.row((from, path, topic, to)) is not none {
@@ -241,12 +248,15 @@ pub fn Catalog.spans(self, path: Str, is_forward: Bool) -> Map<Text, Text> {
     }
   }
 
-  keys = @corrections.all_by(it => it.source).under(path).keys()
+  made = @corrections.all_by(it => it.source).under(path).keys()
+  received = @corrections.all_by(it => it.target).under(path).keys()
+  ends = made.map(key => (key.0, key.3)) + received.map(key => (key.3, key.0))
+  prove every at, key in made { ends[at] == (key.0, key.3) }
   var spans = Map<Text, Text>()
-  for at, key in keys {
-    invariant every done in keys[..at] { spans_to(spans, done.0, done.3, is_forward) }
+  for at, pair in ends {
+    invariant every done in ends[..at] { spans_to(spans, done.0, done.1, is_forward) }
 
-    (from, _, _, to) = key
+    (from, to) = pair
     if comes_before(sort_key(spans.get(from) else from), sort_key(to), is_forward) {
       spans[from] = to
     }
@@ -319,16 +329,18 @@ fn Catalog.keys_led_to(self, place: Place, from_later: Bool) -> List<corrections
     }
   }
 
-  @corrections.all_with_key(it => it.target, (place.release, place.path, Int(from_later))).keys()
+  key = (place.path, place.release, Int(from_later), Text(whole_page))
+  @corrections.all_with_key(it => it.target, key).keys()
 }
 
-// Whether a correction starts from this path in any release.
+// Whether a correction starts from this path in any release, or leads to it.
 pub fn Catalog.is_corrected_anywhere(self, path: Str) -> Bool {
   claim every from: Text, topic: Text, to: Text {
     if @corrections.row((from, path, topic, to)) is not none { result }
   }
 
   not @corrections.all_by(it => it.source).under(path).limit(1).keys().is_empty()
+    or not @corrections.all_by(it => it.target).under(path).limit(1).keys().is_empty()
 }
 
 // The releases for which this whole page has a correction of its own.
@@ -353,5 +365,6 @@ pub fn Catalog.is_led_to(self, place: Place, from_later: Bool) -> Bool {
     }
   }
 
-  @corrections.count_by(it => it.target, (place.release, place.path, Int(from_later))) > 0
+  key = (place.path, place.release, Int(from_later), Text(whole_page))
+  @corrections.count_by(it => it.target, key) > 0
 }

@@ -1,15 +1,19 @@
-// A corrected page has a copy in each release between the correction's two, for as long as it
-// surely keeps its path, and a copy takes over the correction. Copies are found for each request
-// and never stored, so they can't outlive a correction, or depend on the order of publishing.
+// Both of a correction's pages have a copy in each release between its two, for as long as they
+// surely keep their paths. A copy of the corrected page takes over the correction, and a copy of
+// the other can stand for that page. Copies are found for each request and never stored, so they
+// can't outlive a correction, or depend on the order of publishing.
 part of trail
 
 // What one request has found out, each for one direction. Where a function takes `only_plain`, that
 // leaves out the copies that aren't plain, which no other copy may rest on.
 type Copies {
   known_runs: Map<(Bool, Text, Bool), Frozen<List<Run>>> = Map(),
-  known_targets: Map<(Bool, Place, Bool), Frozen<Set<Text>>> = Map(),
+  known_targets: Map<(Bool, Place, Bool), Frozen<Map<Text, Target>>> = Map(),
   known_sources: Map<(Place, Bool), Frozen<List<Text>>> = Map(),
 }
+
+// Where a correction leads, and the sort key of that release.
+data Target { key: Text, path: Text? }
 
 // The page's own correction, or else the one that it takes over.
 fn Copies.correction(
@@ -75,32 +79,76 @@ fn Copies.taken_over(
   none
 }
 
-// The releases for which this page may have a correction, its own or one that it takes over.
+// Where each correction that holds for this page leads, by release and nearest first.
 fn Copies.targets(
   edit self,
   catalog: Catalog,
   place: Place,
   is_forward: Bool,
-  only_plain: Bool = false,
-) -> Frozen<Set<Text>> {
+  only_plain: Bool,
+) -> Frozen<Map<Text, Target>> {
   proved require @is_sound(catalog)
-  claim @is_sound(catalog)
-  decreases (Int(not only_plain), 3)
+  claim @is_sound(catalog) and are_right_targets(catalog, place, result.value)
+  decreases (Int(not only_plain), 5)
 
   key = (only_plain, place, is_forward)
   if @known_targets.get(key) is some(known) { return known }
 
   (here, runs) = (sort_key(place.release), @runs(catalog, place.path, is_forward, only_plain))
-  var found = Set.of(catalog.corrected_toward(place))
+  var names = Set.of(catalog.corrected_toward(place))
   for run in runs.value {
     if run.passes(here, is_forward) {
-      found.extend(catalog.corrected_toward(Place { ..place, release: run.release }))
+      names.extend(catalog.corrected_toward(Place { ..place, release: run.release }))
+    }
+  }
+
+  var ahead = names.keys().map(name => (sort_key(name), name)).sorted()
+  if not is_forward { ahead.reverse() }
+  var found = Map<Text, Target>()
+  for (there, to) in ahead {
+    invariant @is_sound(catalog) and are_right_targets(catalog, place, found)
+
+    if comes_before(here, there, is_forward)
+        and @correction(catalog, place, whole_page, to, only_plain) is some(said) {
+      found[to] = Target { key: sort_key(to), path: said.path }
     }
   }
 
   targets = Frozen.of(found)
   @known_targets[key] = targets
   targets
+}
+
+// The nearest page beyond the release `name` that this one is corrected to, of those that have a
+// copy in `name`. It's none if a correction holds for `name` itself.
+fn Copies.led_past(
+  edit self,
+  catalog: Catalog,
+  place: Place,
+  name: Str,
+  only_plain: Bool,
+) -> Place? {
+  proved require @is_sound(catalog)
+  claim @is_sound(catalog)
+  claim if result is some(page) { may_join(catalog, place, Place { ..page, release: name }) }
+  decreases (Int(not only_plain), 6)
+
+  (here, there) = (sort_key(place.release), sort_key(name))
+  is_forward = here < there
+  targets = @targets(catalog, place, is_forward, only_plain)
+  if here == there or targets.has(name) { return none }
+  for to, target in targets.value {
+    invariant @is_sound(catalog)
+
+    if comes_before(there, target.key, is_forward) and target.path is some(path) {
+      runs = @runs(catalog, path, not is_forward, only_plain)
+      if has_copy(runs.value, target.key, there, not is_forward) {
+        return Place { release: to, path }
+      }
+    }
+  }
+
+  none
 }
 
 // The pages of `release` that corrections lead to this place: `guess` first, and the rest by path.
@@ -120,9 +168,7 @@ fn Copies.sources(
   decreases (Int(not only_plain), 5)
 
   var found = List<Text>()
-  paths = @paths_led_to(catalog, place, is_earlier(place.release, release.name)).value
-    .filter(path => release.manifest.has(path))
-    .sorted_by(path => (path != guess, path[..]))
+  paths = @candidates(catalog, place, release, guess)
   for at, path in paths {
     invariant @is_sound(catalog)
     invariant every it in found { may_be_source(catalog, release.name, it, place) }
@@ -141,6 +187,104 @@ fn Copies.sources(
   found
 }
 
+// The same for a place that's a copy of the page which they're led to. The nearest such page wins.
+fn Copies.sources_of_copy(
+  edit self,
+  catalog: Catalog,
+  place: Place,
+  release: Release,
+  guess: Text?,
+  only_plain: Bool,
+) -> List<Text> {
+  proved require @is_sound(catalog)
+  claim @is_sound(catalog)
+  claim every path in result {
+    may_join(catalog, Place { release: release.name, path }, place)
+  }
+
+  decreases (Int(not only_plain), 7)
+
+  (here, is_forward) = (sort_key(place.release), is_earlier(place.release, release.name))
+  runs = @runs(catalog, place.path, is_forward, only_plain)
+  var found = List<Text>()
+  for run in runs.value {
+    invariant @is_sound(catalog) and found.is_empty()
+
+    if not run.passes(here, is_forward) { continue }
+    original = Place { ..place, release: run.release }
+    for path in @candidates(catalog, original, release, guess) {
+      invariant @is_sound(catalog)
+      invariant every it in found {
+        may_join(catalog, Place { release: release.name, path: it }, place)
+      }
+
+      source = Place { release: release.name, path }
+      if @correction(catalog, source, whole_page, run.release, only_plain)?.path == place.path
+          and @led_past(catalog, source, place.release, only_plain) == original {
+        found.push(path)
+      }
+
+      if found.size == 2 { break }
+    }
+
+    if not found.is_empty() { break }
+  }
+
+  found
+}
+
+// The pages of `release` that a correction joins to this stop by a copy of the page that it leads
+// to.
+fn Copies.joined(
+  edit self,
+  catalog: Catalog,
+  stop: Stop,
+  release: Release,
+  guess: Text?,
+  only_plain: Bool = false,
+) -> List<Text> {
+  proved require @is_sound(catalog)
+  claim @is_sound(catalog)
+  claim every path in result {
+    are_joined(catalog, stop.place, Place { release: release.name, path })
+  }
+
+  decreases (Int(not only_plain), 8)
+
+  if (stop.is_corrected or stop.may_take_over)
+      and @led_past(catalog, stop.place, release.name, only_plain) is some(page) {
+    // The copy's own correction comes first.
+    own = catalog.correction(
+      Place { ..page, release: release.name },
+      whole_page,
+      stop.place.release,
+    )
+    if own is none or own?.path == stop.place.path { return [page.path] }
+  }
+
+  if not stop.may_take_over { return [] }
+  @sources_of_copy(catalog, stop.place, release, guess, only_plain)
+}
+
+// The paths of `release` that are led to this place from that side, in the order of `sources`.
+fn Copies.candidates(
+  edit self,
+  catalog: Catalog,
+  place: Place,
+  release: Release,
+  guess: Text?,
+) -> List<Text> {
+  proved require @is_sound(catalog)
+  claim @is_sound(catalog)
+  claim every path, _ in release.manifest.files {
+    if is_source(catalog, release.name, path, place) { result.has(path) }
+  }
+
+  @paths_led_to(catalog, place, is_earlier(place.release, release.name)).value
+    .filter(path => release.manifest.has(path))
+    .sorted_by(path => (path != guess, path[..]))
+}
+
 fn Copies.paths_led_to(
   edit self,
   catalog: Catalog,
@@ -157,26 +301,33 @@ fn Copies.paths_led_to(
   paths
 }
 
-// Whether a maintainer has said that the page at `place` isn't the page at one of these stops.
-fn Copies.is_led_elsewhere(edit self, catalog: Catalog, place: Place, stops: [Stop]) -> Bool {
+// The first of these stops whose page, as a maintainer has said, isn't the one at `place`.
+fn Copies.first_led_elsewhere(
+  edit self,
+  catalog: Catalog,
+  place: Place,
+  stops: [Stop],
+  only_own: Bool,
+  only_plain: Bool = false,
+) -> Size? {
   proved require @is_sound(catalog)
   claim @is_sound(catalog)
-  claim if result {
-    any stop in stops { may_lead_elsewhere(catalog, place, stop.place) }
+  claim if result is some(at) {
+    at < stops.size and may_lead_elsewhere(catalog, place, stops[at].place)
   }
 
-  first = stops.first() else return false
-  targets = @targets(catalog, place, is_earlier(place.release, first.place.release))
-  if targets.is_empty() { return false }
-  for stop in stops {
-    invariant @is_sound(catalog)
+  decreases (Int(not only_plain), 6)
 
-    if targets.has(stop.place.release)
-        and @correction(catalog, place, whole_page, stop.place.release) is some(said)
-        and said.path != stop.place.path {
-      return true
+  is_forward = is_earlier(place.release, try stops.first()?.place.release)
+  targets = @targets(catalog, place, is_forward, only_plain)
+  if targets.is_empty() { return none }
+  for at, stop in stops {
+    if targets.get(stop.place.release) is some(target)
+        and target.path != stop.place.path
+        and not (only_own and catalog.correction(place, whole_page, stop.place.release) is none) {
+      return at
     }
   }
 
-  false
+  none
 }

@@ -19,8 +19,8 @@ pub data CorrectionIndexes {
   // release that it comes from.
   source: store.Index<(Text, Text, Text, Text)>,
 
-  // The release and the path that a whole page goes to, and 1 if it comes from a later release.
-  target: store.Index<(Text, Text, Int)>,
+  // The path and the release that it leads to, 1 if it comes from a later release, and its topic.
+  target: store.Index<(Text, Text, Int, Text)>,
 }
 
 pub CorrectionIndexes is store.Indexes<Key, Correction> {
@@ -29,8 +29,8 @@ pub CorrectionIndexes is store.Indexes<Key, Correction> {
     @release.add(from)
     @release.add(to)
     @source.add((from_path, topic, to, sort_key(from)))
-    if topic == whole_page and correction.path is some(path) {
-      @target.add((to, path, Int(sort_key(to) < sort_key(from))))
+    if correction.path is some(path) {
+      @target.add((path, to, Int(sort_key(to) < sort_key(from)), topic))
     }
   }
 }

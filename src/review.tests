@@ -128,7 +128,7 @@ test "a draft that would strand an address under /docs/latest, and no other, is 
 
     _ = anonymous().get("/docs/0.9/fit")
     wait(6s)
-    revision = upload(olga, "1.0.1", [fit])
+    revision = upload(olga, "1.0.1", [page("fit", prose("rewritten"))])
     expect olga.get("/drafts/1.0.1/stranded").json_at("stranded")
       == `[{"release":"latest","path":"fit","visits":2,`
         + `"leads_to":{"release":"2","path":"regress"},"missing_from":"2"}]`

@@ -16,8 +16,15 @@ fn Run.takes_step(self, key: Str, next: Str, is_forward: Bool) -> Bool {
     and comes_before(next, @end, is_forward)
 }
 
-// The runs of the corrected pages at this path. Those that start farthest ahead come first, so the
-// first that passes a release is from the nearest.
+// Whether the run that starts at one sort key passes another. The runs are in the order of `runs`.
+fn has_copy(runs: [Run], start: Str, key: Str, is_forward: Bool) -> Bool {
+  runs.get(runs.partition_point(run => comes_before(start, run.start, is_forward))) is some(found)
+    and found.start == start
+    and found.passes(key, is_forward)
+}
+
+// The runs of the pages at this path that corrections start from or lead to. Those that start
+// farthest ahead come first, so the first that passes a release is from the nearest.
 fn Copies.runs(
   edit self,
   catalog: Catalog,
@@ -144,7 +151,7 @@ fn end_runs(
 }
 
 // What decides a request's move, in order.
-type Ground = correction | sure_link | way_back
+type Ground = correction | sure_link | way_back | copy_beyond
 
 // The releases of those runs whose page keeps its path in `release`, without doubt. Each has passed
 // the stops from its own on, and goes where a request would that knew of plain copies alone.
@@ -160,7 +167,16 @@ fn Copies.keepers(
   decreases (1, 0)
 
   last = stops.last() else panic("a run has passed its start")
-  link = catalog.inferred_link(last.place.release, last.place.path, release)
+  is_forward = is_earlier(last.place.release, release.name)
+  guess = catalog.inferred_link(last.place.release, last.place.path, release).map(link => {
+    Guess.of(
+      catalog,
+      Place { release: release.name, path: link.path },
+      not link.is_doubtful,
+      is_forward,
+    )
+  })
+
   var undecided = Set.of(going.map(run => run.release)), kept = Set<Text>()
   for ground in Ground.all {
     invariant @is_sound(catalog)
@@ -174,13 +190,13 @@ fn Copies.keepers(
       if undecided.has(stop.place.release) {
         left -= 1
         start = Stop { ..stop, may_take_over: true }
-        if (@keeps_path(catalog, start, release, link, ground) else later) is some(is_kept) {
+        if (@keeps_path(catalog, start, release, guess, ground) else later) is some(is_kept) {
           _ = undecided.swap_remove(stop.place.release)
           if is_kept { kept.add(stop.place.release) }
         }
       }
 
-      later = @keeps_path(catalog, stop, release, link, ground) else later
+      later = @keeps_path(catalog, stop, release, guess, ground) else later
     }
   }
 
@@ -193,12 +209,12 @@ fn Copies.keeps_path(
   catalog: Catalog,
   stop: Stop,
   release: Release,
-  link: Link?,
+  guess: Guess?,
   ground: Ground,
 ) -> Bool? {
   proved require @is_sound(catalog)
   claim @is_sound(catalog)
-  decreases (0, 6)
+  decreases (0, 9)
 
   paths: List<Text> = match ground {
     :correction => {
@@ -210,11 +226,18 @@ fn Copies.keeps_path(
 
       return said.path == stop.place.path
     }
-    :sure_link => if link is some(it) and not it.is_doubtful { [it.path] } else { [] }
-    :way_back => if stop.is_led_to {
+    :sure_link => if guess is some(it) and it.is_sure { [it.place.path] } else { [] }
+    :way_back => {
+      if not stop.is_led_to { return none }
       @sources(catalog, stop.place, release, none, only_plain: true)
-    } else {
-      []
+    }
+    :copy_beyond => {
+      if guess is some(it)
+          and @first_led_elsewhere(catalog, it.place, [stop], it.is_patched, true) is not none {
+        return false
+      }
+
+      @joined(catalog, stop, release, none, only_plain: true)
     }
   }
 

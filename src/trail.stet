@@ -4,14 +4,14 @@
 // 2. the file that defines the topic
 // 3. a correction of the page
 // 4. a correction that was made in the other direction, across a doubt or a gap
-// 5. an inferred link
+// 5. a correction in either direction, across those, by a copy of the page that it leads to
+// 6. an inferred link
 // A page's corrections include those that it takes over, as a copy of a corrected page.
 // trail_rules.stet has the terms that the claims use.
 part copies, runs, trail_rules, proofs/following
 
 import ./catalog { Catalog, is_earlier, Place, Release }
 import ./corrections { Correction, whole_page }
-import ./linking { Link }
 import ./manifest { Topic }
 import ./version { comes_before, is_between, key_of, precedes, sort_key }
 
@@ -20,7 +20,8 @@ pub type Basis = inference | topic | correction | topic_correction
 
 // Where the trail leads in one release. It has no path if the page is gone from there.
 // `sure_from` is the first of the trail's stops that has no doubt between it and this move.
-pub data Move { path: Text?, sure_from: Size = 0, basis: Basis = :inference }
+// The first `bridged` stops have a doubt in between too, which only a copy has settled.
+pub data Move { path: Text?, sure_from: Size = 0, bridged: Size = 0, basis: Basis = :inference }
 
 // One doubtful link makes the rest of the trail doubtful.
 pub fn Move.is_doubtful(self) -> Bool { @sure_from > 0 }
@@ -117,6 +118,7 @@ type Trail {
   stops: List<Stop>,  // every place so far, from the start
   missing_from: Text? = none,
   sure_from: Size = 0,  // of the last move
+  bridged: Size = 0,    // of the last move
   is_corrected: Bool = false,
   stays_gone: Bool = false,  // A maintainer said that it's gone, so its path means nothing.
   // A maintainer led it off the topic, which it hasn't met since.
@@ -270,15 +272,17 @@ fn Trail.uncorrected_move(self, catalog: Catalog, edit copies: Copies, release: 
   claim copies.is_sound(catalog)
   claim result.basis is not :topic_correction
   spec linked = sure_move(catalog, @start, @way, release)
-  claim if linked is some(link) and not link.is_doubtful() { result == link }
+  claim if linked is some(link) and not link.is_doubtful() and link.bridged == 0 { result == link }
   claim is_right_without_correction(catalog, @pages(), linked, Step { release, move: result })
 
   inferred = @inferred_move(catalog, release)
-  if inferred.path is not none and not inferred.is_doubtful() { return inferred }
 
-  // The stops that a doubt or a gap separates from this release.
+  // The stops that a doubt or a gap separates from this release. A copy that settled one doesn't
+  // keep a correction from the other side out.
   unsure = if inferred.path is none { @stops[..] } else { @stops[..inferred.sure_from] }
-  for at, stop in unsure {
+  open = @stops[..max(unsure.size, inferred.bridged)]
+  if open.is_empty() { return inferred }
+  for at, stop in open {
     invariant copies.is_sound(catalog)
     invariant every earlier in 0..at {
       not is_led_to_from(catalog, @start, @pages()[earlier], release)
@@ -286,17 +290,79 @@ fn Trail.uncorrected_move(self, catalog: Catalog, edit copies: Copies, release: 
 
     if not stop.is_led_to { continue }
     sources = copies.sources(catalog, stop.place, release, guess: inferred.path)
-    path = sources.first() else continue
-    sure_from = if sources.size > 1 { @stops.size } else { stop.sure_from }
-    return Move { path, sure_from, basis: :correction }
+    if @move_to_first(sources, stop) is some(move) { return move }
   }
 
-  if inferred.path is some(path)
-      and copies.is_led_elsewhere(catalog, Place { release: release.name, path }, unsure) {
-    return Move { path: none, sure_from: @sure_from, basis: :correction }
+  guess = inferred.path.map(path => {
+    is_sure = inferred.sure_from < @stops.size
+    Guess.of(catalog, Place { release: release.name, path }, is_sure, @is_forward)
+  })
+
+  if @move_by_copy(catalog, edit copies, release, guess, unsure) is some(move) { return move }
+  is_ruled_out = guess is some(it)
+    and copies.first_led_elsewhere(catalog, it.place, open[unsure.size..], only_own: true)
+      is not none
+  if is_ruled_out { @ruled_out() } else { inferred }
+}
+
+// The page that a link leads to. `is_sure` is about that link alone, and not the way to it.
+data Guess { place: Place, is_sure: Bool, is_patched: Bool }
+
+// A page is patched if a request meets it just before or after the same page in the release before.
+fn Guess.of(catalog: Catalog, place: Place, is_sure: Bool, is_forward: Bool) -> Guess {
+  Guess { place, is_sure, is_patched: (is_sure or not is_forward) and catalog.is_unchanged(place) }
+}
+
+// A correction may join one of the `unsure` stops to this release by a copy, or rule out the guess,
+// and the first that's met wins. So that a patch strands nobody, a correction that a patched page
+// takes over comes last on the way to an older release, and doesn't count on the way to a newer.
+fn Trail.move_by_copy(
+  self,
+  catalog: Catalog,
+  edit copies: Copies,
+  release: Release,
+  guess: Guess?,
+  unsure: [Stop],
+) -> Move? {
+  proved require copies.is_sound(catalog)
+  claim copies.is_sound(catalog)
+  claim if result is some(move) {
+    move.basis is :correction and match move.path {
+      some(path) => any stop in unsure {
+        are_joined(catalog, stop.place, Place { release: release.name, path })
+      }
+      none => guess is some(it)
+        and any stop in unsure { may_lead_elsewhere(catalog, it.place, stop.place) }
+    }
   }
 
-  inferred
+  var ruled_out_at: Size? = none
+  if guess is some(it) {
+    ruled_out_at = copies.first_led_elsewhere(catalog, it.place, unsure, only_own: it.is_patched)
+  }
+
+  for at, stop in unsure[..ruled_out_at else unsure.size] {
+    invariant copies.is_sound(catalog)
+
+    paths = copies.joined(catalog, stop, release, guess?.place.path)
+    if @move_to_first(paths, stop) is some(move) { return Move { ..move, bridged: at + 1 } }
+  }
+
+  if ruled_out_at is none and guess is some(it) and it.is_patched and not @is_forward {
+    ruled_out_at = copies.first_led_elsewhere(catalog, it.place, unsure, only_own: false)
+  }
+
+  ruled_out_at.map(_ => @ruled_out())
+}
+
+fn Trail.ruled_out(self) -> Move {
+  Move { path: none, sure_from: @sure_from, basis: :correction }
+}
+
+// If corrections join several pages to the stop, that's a doubt.
+fn Trail.move_to_first(self, paths: [Text], stop: Stop) -> Move? {
+  sure_from = if paths.size > 1 { @stops.size } else { stop.sure_from }
+  Move { path: try paths.first(), sure_from, basis: :correction }
 }
 
 fn Trail.inferred_move(self, catalog: Catalog, release: Release) -> Move {
@@ -312,6 +378,7 @@ fn Trail.inferred_move(self, catalog: Catalog, release: Release) -> Move {
     return Move {
       path: link.path,
       sure_from: if link.is_doubtful { @stops.size } else { @sure_from },
+      bridged: @bridged,
     }
   }
 
@@ -377,6 +444,7 @@ fn Trail.arrive(edit self, catalog: Catalog, release: Release, move: Move) {
   by_maintainer = move.basis is :correction | :topic_correction
   @is_corrected = @is_corrected or by_maintainer
   @sure_from = move.sure_from
+  @bridged = move.bridged
   if (move.basis is :topic_correction or @is_topic_overruled) and @topic is some(topic) {
     @is_topic_overruled = not (move.path is some(path) and release.manifest.defines(path, topic))
   }

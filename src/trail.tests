@@ -182,12 +182,43 @@ test "a correction toward an older release holds for the copies on its way" {
   expect find(catalog, "2rc1/q", "1") == "p" and find(catalog, "1/p", "2rc1") == "q"
 }
 
-test "a correction doesn't say where the page goes in a release between its two" {
+test "a correction says nothing of a release between its two that has no copy" {
   (earlier, later) = ([page("p", a)], [page("q", b)])
-  var catalog = catalog_of([("1", earlier), ("1.1", earlier), ("2rc1", later), ("2", later)])
+  other = [page(each("q", "r"), prose("c"))]
+  var catalog = catalog_of([("1", earlier), ("1.1", earlier), ("2rc1", other), ("2", later)])
   correct(edit catalog, "1/p", "2", "q")
   expect find(catalog, "1.1/p", "2") == "q"
   expect find(catalog, "1.1/p", "2rc1") == "gone from 2rc1 after 1.1/p"
+}
+
+test "a correction from the other side comes before a copy, even one that's met on the way" {
+  (q, r) = (page("p", b), page("r", prose("c")))
+  var catalog = catalog_of([("1", [page("p", a)]), ("2rc1", [q]), ("2rc2", [q, r]), ("2", [q])])
+  correct(edit catalog, "1/p", "2", "p")
+  expect find(catalog, "1/p", each("2rc1", "2rc2")) == "p"
+
+  is_gone = each(false, true)
+  if is_gone {
+    correct(edit catalog, "2rc2/p", "1", none)
+    expect find(catalog, "1/p", "2rc2") == "gone from 2rc1 after 1/p"
+  }
+
+  correct(edit catalog, "2rc2/r", "1", "p")
+  expect find(catalog, "1/p", "2rc2") == "r"
+}
+
+test "a copy stands for the nearest of the pages that corrections lead to" {
+  (early, late) = ([page("o", prose("o")), page("p", a)], [page("q", b), page("r", prose("c"))])
+  var catalog = catalog_of([("1", early), ("2rc1", late), ("2rc2", late), ("2", late)])
+  correct(edit catalog, "1/p", "2", "q")
+  correct(edit catalog, "1/o", "2", "q")
+  expect find(catalog, "1/p", "2rc1") == "q" and find(catalog, "2rc1/q", "1") == "o?"
+
+  correct(edit catalog, "1/p", "2rc2", "q")
+  expect find(catalog, "2rc1/q", "1") == "p"
+
+  correct(edit catalog, "1/p", "2rc2", "r")
+  expect find(catalog, "1/p", "2rc1") == "r" and find(catalog, "2rc1/q", "1") == "o"
 }
 
 test "a request that's renamed into a copy takes over its correction" {
@@ -521,7 +552,8 @@ fn model_move(
 
   unsure = if linked.path is none { passed } else { passed[..linked.sure_from] }
   paths = files_in(catalog, next).keys().sorted_by(path => (path != linked.path, path[..]))
-  for it in unsure {
+  open = passed[..max(unsure.size, linked.bridged)]
+  for it in open {
     sources = paths.filter(path => {
       holding(catalog, next, path, whole_page, it.at, only_plain)?.path == it.path
     })
@@ -545,8 +577,10 @@ fn model_move(
       if is_firm { break }
     }
 
-    if beyond(catalog, it.at, it.path, next, only_plain) is some((path, _)) {
-      return to_first([path], it, passed)
+    if beyond(catalog, it.at, it.path, next, only_plain) is some((path, _))
+        and not (catalog.corrections.get(("{next}", path, whole_page, "{it.at}")) is some(own)
+          and own.path != it.path) {
+      return Move { ..to_first([path], it, passed), bridged: i + 1 }
     }
 
     if not is_new_path(passed, i) { continue }
@@ -555,8 +589,15 @@ fn model_move(
         beyond(catalog, next, path, it.at, only_plain) == (it.path, release)
       })
 
-      if not sources.is_empty() { return to_first(sources, it, passed) }
+      if not sources.is_empty() {
+        return Move { ..to_first(sources, it, passed), bridged: i + 1 }
+      }
     }
+  }
+
+  for it in open {
+    own = catalog.corrections.get(("{next}", linked.path else break, whole_page, "{it.at}"))
+    if own is some(said) and said.path != it.path { is_ruled_out = true }
   }
 
   if not is_ruled_out { return linked }
@@ -568,7 +609,6 @@ fn to_first(paths: [Text], from: Passed, passed: [Passed]) -> Move {
   Move { path: paths[0], sure_from, basis: :correction }
 }
 
-// The model's answer for a page. If it has no path, it doesn't say whether that's doubtful.
 fn model_answer(catalog: Catalog, start: Int, path: Str, last: Int) -> Move {
   var passed: List<Passed> = [Passed { at: start, path }], move = Move { path }
   var at = start, stays_gone = false
@@ -576,7 +616,7 @@ fn model_answer(catalog: Catalog, start: Int, path: Str, last: Int) -> Move {
     at += (last - start).sign()
     seen = passed[passed.size - 1]
     linked = if (at - seen.at).abs() == 1 {
-      linked_move(catalog, passed, at)
+      Move { ..linked_move(catalog, passed, at), bridged: move.bridged }
     } else if not stays_gone and files_in(catalog, at).has(seen.path) {
       Move { path: seen.path, sure_from: passed.size }
     } else {
@@ -590,7 +630,11 @@ fn model_answer(catalog: Catalog, start: Int, path: Str, last: Int) -> Move {
     }
   }
 
-  if move.path is none { Move { ..move, sure_from: 0 } } else { move }
+  without_doubt_if_gone(move)
+}
+
+fn without_doubt_if_gone(move: Move) -> Move {
+  if move.path is none { Move { path: none, basis: move.basis } } else { move }
 }
 
 // The catalog in which maintainers made each correction in its copies too.
@@ -657,15 +701,9 @@ fn page_requests(catalog: Catalog) -> List<(Int, Text, Int)> {
 fn expect_as_model(catalog: Catalog) {
   for (at, path, to) in page_requests(catalog) {
     move = follow(catalog, Place { release: "{at}", path }, none, catalog.release("{to}")).move
-    found = if move.path is none { Move { ..move, sure_from: 0 } } else { move }
+    found = without_doubt_if_gone(move)
     expect (at, path, to, found) == (at, path, to, model_answer(catalog, at, path, to))
   }
-}
-
-test "every page goes where the model says, as it's patched, rewritten or swapped" (
-  manual: Manual,
-) {
-  expect_as_model(manual.catalog())
 }
 
 test "every page goes where the model says, as pages split and merge" (history: History) {
@@ -675,6 +713,7 @@ test "every page goes where the model says, as pages split and merge" (history: 
 // Compares every request with the model.
 fn Manual.check_copies(self) {
   catalog = @catalog()
+  expect_as_model(catalog)
   written = written_out(catalog)
   for (start, topic) in addresses(catalog) {
     for to in catalog.in_order() {
@@ -690,6 +729,15 @@ fn Manual.check_copies(self) {
   // Where maintainers send a page and its copy different ways, the copy can have further copies.
   // The rows that were written out then add those, so they're no measure of the other requests.
   if written_out(written).corrections.size() > written.corrections.size() { return }
+
+  // Nor are they where it matters that a copy isn't plain, or that a patched page took one over.
+  for (at, path, to) in page_requests(catalog) {
+    if model_answer(catalog, at, path, to) != model_answer(written, at, path, to)
+        or stays(catalog, at, path, to, false) != stays(written, at, path, to, false) {
+      return
+    }
+  }
+
   for (start, topic) in addresses(catalog) {
     for to in catalog.in_order() {
       expect follow(catalog, start, topic, to).fields()
@@ -729,13 +777,13 @@ test "a patch release never hands a corrected page back to an inferred link" (ma
   (releases, before) = (manual.releases(), manual.catalog())
   (made, written) = (before.corrections, written_out(before).corrections)
   for (name, pages) in releases {
-    // A correction that leads back to this release says nothing of its patch. A doubt that it
-    // settled is then open again, and copies that needed it are no longer sure.
-    reopens_doubt = made.all().keys().any(((from, _, topic, to)) => {
+    // A correction that leads back to this release leaves the sure links to its patch alone. If it
+    // overruled one, copies that needed it are no longer sure.
+    may_end_copies = made.all().keys().any(((from, _, topic, to)) => {
       to == name and topic == whole_page and is_earlier(name, from)
     })
 
-    corrected = if reopens_doubt { made } else { written }
+    corrected = if may_end_copies { made } else { written }
     patch = ("{name}.1", pages.map(it => Page { ..it, text: it.text + "patched" }))
     var after = catalog_of(releases + [patch])
     for (key, said) in before.corrections.all().to_list() { after.corrections.put(key, said) }
@@ -753,7 +801,7 @@ test "a patch release never hands a corrected page back to an inferred link" (ma
   }
 }
 
-test "a patch that reopens a settled doubt ends the copies beyond it, until that's settled too" {
+test "a patch doesn't reopen a doubt that a correction to its release has settled" {
   (old_page, rewritten) = (page("p", a), page("p", prose("c")))
   var releases: List<(Text, List<Page>)> = [
     ("0", [old_page]),
@@ -766,10 +814,7 @@ test "a patch that reopens a settled doubt ends the copies beyond it, until that
   correct(edit catalog, "2/p", "0", "p")
   correct(edit catalog, "2/p", "1", "p")
   correct(edit catalog, "0/p", "2", none)
-  if is_patched {
-    expect find(catalog, "2/p", "1.1") == "p?" and find(catalog, "1/p", "0") == "p?"
-    correct(edit catalog, "2/p", "1.1", "p")
-  }
+  if is_patched { expect find(catalog, "2/p", "1.1") == "p" }
 
   // 1/p is a copy of 2/p, but not a plain one, so it doesn't make itself a copy of 0/p too.
   expect find(catalog, "1/p", "0") == "p" and find(catalog, "1/p", "2") == "p"

@@ -52,16 +52,23 @@ spec fn is_right_for_page(catalog: Catalog, pages: [Place], linked: Move?, step:
 }
 
 // On the way back, a correction that was made in the other direction beats a doubt or a gap. So it
-// counts for a page that one of those separates from this release, and for no other.
+// counts for a page that one of those separates from this release, and for no other. So does one in
+// either direction, by a copy of the page that it leads to, if there's none of the first kind.
 spec fn is_right_without_correction(
   catalog: Catalog,
   pages: [Place],
   linked: Move?,
   step: Step,
 ) -> Bool {
-  unsure = pages.first_items(linked?.sure_from else pages.size)
+  unsure = pages.first_items(linked.map(it => max(it.sure_from, it.bridged)) else pages.size)
   if step.move.basis is :correction and may_lead_back(catalog, unsure, step) { return true }
   if any page in unsure { is_led_to_from(catalog, pages[0], page, step.release) } { return false }
+
+  if step.move.basis is :correction and step.move.path is some(path) and any page in unsure {
+    are_joined(catalog, page, Place { release: step.release.name, path })
+  } {
+    return true
+  }
 
   link = linked else return true
   if step.move.basis is not :correction { return step.move == link }
@@ -97,6 +104,18 @@ spec fn may_be_source(catalog: Catalog, release: Text, path: Text, page: Place) 
 spec fn may_lead_back(catalog: Catalog, pages: [Place], step: Step) -> Bool {
   step.move.path is some(path)
     and any page in pages { may_be_source(catalog, step.release.name, path, page) }
+}
+
+// Whether a correction may lead `source` past the release of `page`, to a page at that path.
+spec fn may_join(catalog: Catalog, source: Place, page: Place) -> Bool {
+  any to: Text {
+    is_between(source.release, page.release, to)
+      and may_lead(catalog, source, whole_page, to, page.path)
+  }
+}
+
+spec fn are_joined(catalog: Catalog, page: Place, other: Place) -> Bool {
+  may_join(catalog, page, other) or may_join(catalog, other, page)
 }
 
 // Whether a correction may lead `source` to something other than `page`, in that page's release.
@@ -136,7 +155,7 @@ spec fn sure_move(catalog: Catalog, start: Place, way: [Step], to: Release) -> M
   if to.name == start.release { return Move { path: start.path } }
   step = way.last() else return Move { path: try sure_link(catalog, start.release, start.path, to) }
   path = try sure_link(catalog, step.release.name, try step.move.path, to)
-  Move { path, sure_from: step.move.sure_from }
+  Move { path, sure_from: step.move.sure_from, bridged: step.move.bridged }
 }
 
 // A page that has no stored link stays at its path, if that's still there.

@@ -20,12 +20,15 @@ spec fn Trail.is_sound(self, catalog: Catalog) -> Bool {
 spec fn Trail.heads_for(self, name: Str) -> Bool { precedes(@start.release, name) == @is_forward }
 
 spec fn Trail.knows_last_step(self) -> Bool {
-  step = @way.last() else return @last_seen == @start and @missing_from is none and @sure_from == 0
+  step = @way.last()
+    else return @last_seen == @start and @missing_from is none and @sure_from == 0 and @bridged == 0
+
   path = step.move.path else return @missing_from is not none
   @missing_from is none
     and @last_seen.release == step.release.name
     and @last_seen.path == path
     and @sure_from == step.move.sure_from
+    and @bridged == step.move.bridged
 }
 
 spec fn is_corrected_anywhere(catalog: Catalog, path: Text) -> Bool {
@@ -113,8 +116,15 @@ spec fn Run.reaches(self, name: Text, is_forward: Bool) -> Bool {
   if is_forward { key_of(name) < @end } else { @end < key_of(name) }
 }
 
-// Nothing that's remembered hides a correction or a plain copy.
+spec fn are_right_targets(catalog: Catalog, place: Place, targets: Map<Text, Target>) -> Bool {
+  every to, target in targets {
+    target.key == key_of(to) and may_lead(catalog, place, whole_page, to, target.path)
+  }
+}
+
+// Nothing that's remembered hides a correction or a plain copy, or makes one up.
 spec fn Copies.is_sound(self, catalog: Catalog) -> Bool {
   (every key, runs in @known_runs { are_right_runs(catalog, key.1, key.2, runs.value) })
+    and (every key, targets in @known_targets { are_right_targets(catalog, key.1, targets.value) })
     and every key, paths in @known_sources { catalog.has_all_led_to(key.0, key.1, paths.value) }
 }
