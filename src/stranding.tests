@@ -1,3 +1,4 @@
+import random
 import ./samples { catalog_of, Page, page, prose }
 import ./corrections
 
@@ -63,21 +64,36 @@ fn with_corrections(catalog: Catalog, made: [Made]) -> Catalog {
 }
 
 // Publishes each release's files again as a patch, under each of these sets of corrections.
-fn expect_patches_strand_nothing(releases: [(Text, List<Page>)], choices: [List<Made>]) {
+fn expect_patches_strand_nothing(
+  releases: [(Text, List<Page>)],
+  choices: [List<Made>],
+  only_sure: Bool = false,
+) {
   plain = catalog_of(releases)
   for (name, pages) in releases {
     patch = "{name}.1".replace("rc1.1", "rc2")
     patched = catalog_of(releases + [(patch, pages)])
     for made in choices {
       (before, after) = (with_corrections(plain, made), with_corrections(patched, made))
+      latest = before.release_or_latest("latest").name
       for (release, files) in releases {
         for file in files {
-          expect check(before, after, patch, Place { release, path: file.path }) is none
-          expect check_latest(before, after, file.path) is none
+          address = Place { release, path: file.path }
+          found = check(before, after, patch, address)
+          expect found is none or (only_sure and was_doubtful(before, address, found))
+
+          shown = before.last_place_of(file.path, up_to: latest) else continue
+          lost = check_latest(before, after, file.path)
+          expect lost is none or (only_sure and was_doubtful(before, shown, lost))
         }
       }
     }
   }
+}
+
+fn was_doubtful(before: Catalog, start: Place, found: Stranding?) -> Bool {
+  target = before.release(found?.leads_to.release else return false)
+  trail.follow(before, start, none, target).move.is_doubtful()
 }
 
 // Which text each release has at the paths p and q.
@@ -127,4 +143,54 @@ test "a patch strands nothing where a second correction rules out a doubtful lin
     [("1", [p]), ("2", [rewritten]), ("3", [other]), ("4", [other])],
     [[("4", "q", "2", "p"), ("4", "q", "1", none)]],
   )
+}
+
+test "a patch strands nothing where its path has another page for a while" {
+  releases: List<(Text, List<Page>)> = [
+    ("1", [p]),
+    ("2rc1", [page("p", prose("b"))]),
+    ("2", [page("x", prose("c"))]),
+  ]
+  made: List<Made> = [("2", "x", "1", "p"), ("2rc1", "p", "1", none), ("2rc1", "p", "2", none)]
+  expect_patches_strand_nothing(releases, [made])
+}
+
+// Where each of two pages is in a release, and in which wording. If they meet, the first is there.
+type Spot = p | q | r
+data Layout { first: (Spot, Wording)?, second: (Spot, Wording) }
+
+// The release's files, each with the number of the page that it is.
+fn Layout.pages(self) -> List<(Int, Page)> {
+  var pages = Map<Spot, (Int, Page)>()
+  for i, drawn in [some(@second), @first] {
+    (spot, wording) = drawn else continue
+    pages[spot] = (i, page(spot.name, prose("{wording.name}{i}x")))
+  }
+
+  pages.values()
+}
+
+test "if corrections say what really happened, a patch strands no address that was sure" (
+  layouts: [Layout; 4],
+  seed: u64,
+) {
+  names = ["1", "2rc1", "2", "3rc1"]
+  var truths = List<Made>(), rng = random.new(seed)
+  for from, sources in layouts {
+    for to, targets in layouts {
+      for (number, source) in sources.pages() {
+        to_path = targets.pages().first_where(it => it.0 == number)?.1.path
+        if from != to { truths.push((names[from], source.path, names[to], to_path)) }
+      }
+    }
+  }
+
+  var choices = List<List<Made>>()
+  for i in 0..30 {
+    rng.shuffle(edit truths)
+    choices.push(copy truths[..2 + i % 6])
+  }
+
+  releases = List.filled_by(4, i => (Text(names[i]), layouts[i].pages().map(it => it.1)))
+  expect_patches_strand_nothing(releases, choices, only_sure: true)
 }
