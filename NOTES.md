@@ -1,12 +1,13 @@
 # Notes
 
 ## Open questions about the spec
-- **Which gives way, when two corrections disagree about a patch?** Rule 13 can clash with the rules
-  that a copy leaves sure links alone, that other corrections come before it, and that "no
-  counterpart" gains no copies. Say that 1.0's p moved to 3.0's x, 2.0's g is a false but doubtful
-  match, and maintainers corrected x to p, g to none in 1.0, and g to none in 3.0. From 1.0.1, p
-  still leads to g, which is then gone. Here those three rules win, except for a patched page (see
-  below), and the stranded report lists the address. One more correction, of the patch, mends it.
+- **Which gives way, when corrections disagree about a patch?** Rule 13 can clash with the rules that
+  a copy leaves sure links alone, and that other corrections come before it. Say that 1.0's q is p in
+  2.0rc1, both surely and by a correction of p. 2.0rc2's p is a doubtful match, and q is corrected to
+  no counterpart there. 2.0rc2's p then leads doubtfully to q in 1.0, but nowhere in a patch 1.0.1.
+  Here those two rules win, and the stranded report lists the address. In generated histories, this
+  has only happened to a doubtful answer, or where a correction contradicts a sure link or another
+  correction. One more correction, to the patch, mends it.
 - **Does a correction join copies that have passed each other?** Here it doesn't. If both of its
   pages are in the releases between, a request that goes its way never leads from the copy of the
   page that it leads to, and one that goes back never leads from the corrected page's copy.
@@ -46,7 +47,8 @@
   version, and may be uploaded in any order. 1.2 and 1.2.0 can't both be published.
 - The latest release is the newest that isn't a dev, alpha, beta or rc, if there is one.
 - `/docs/latest/PATH` starts from the last release that has the path and was the latest in its turn,
-  by version. If there's none, it starts from the last earlier prerelease that has it.
+  by version. If there's none, it starts from the last earlier prerelease that has it. If that
+  leads nowhere, and is a patch with the same files that no correction names, it tries the one before.
 - An address that ends in a slash stands for that folder's index.html.
 - A request for one range of a file gets that range, but HTML, JavaScript, SVG and XML come whole.
 - A path or a topic has at most 1,024 bytes. A path has no backslash, no control character and no

@@ -234,6 +234,14 @@ pub fn Catalog.is_unchanged(self, place: Place) -> Bool {
     == @published(place.release).manifest.files.get(place.path)?.sha256
 }
 
+// The release before this one, if they have the same files and no correction names this one.
+pub fn Catalog.repeated_by(self, name: Str) -> Text? {
+  earlier = try @neighbors(name).earlier
+  is_repeat = @corrections.count_by(it => it.release, name) == 0
+    and @published(earlier).manifest == @published(name).manifest
+  if is_repeat { earlier } else { none }
+}
+
 // The correction that a maintainer made at this very place.
 pub fn Catalog.correction(self, from: Place, topic: Str, to: Str) -> Correction? {
   @corrections.get((from.release, from.path, topic, to))

@@ -29,7 +29,7 @@ pub fn check_latest(before: Catalog, after: Catalog, path: Str) -> Stranding? {
 }
 
 fn latest_counterpart(catalog: Catalog, path: Str, latest: Release) -> Text? {
-  trail.follow(catalog, try catalog.last_place_of(path, up_to: latest.name), none, latest).move.path
+  trail.follow(catalog, try trail.start_of_latest(catalog, path, latest), none, latest).move.path
 }
 
 fn compare(

@@ -194,3 +194,28 @@ test "if corrections say what really happened, a patch strands no address that w
   releases = List.filled_by(4, i => (Text(names[i]), layouts[i].pages().map(it => it.1)))
   expect_patches_strand_nothing(releases, choices, only_sure: true)
 }
+
+test "an address under /docs/latest doesn't go back past a patch that a maintainer has corrected" {
+  releases: List<(Text, List<Page>)> = [("1", [p]), ("1.1", [p]), ("2", [kept])]
+  made: List<Made> = [("2", "kept", "1", "p"), ("1.1", "p", "2", none)]
+  catalog = with_corrections(catalog_of(releases), made)
+  expect latest_counterpart(catalog, "p", catalog.release("2")) is none
+}
+
+// This is the first open question in NOTES.md.
+test "the report warns if corrections that disagree let a patch strand a doubtful address" {
+  q = page("q", p.text)
+  releases: List<(Text, List<Page>)> = [
+    ("1", [q]),
+    ("2rc1", [p]),
+    ("2rc2", [page("p", prose("b"))]),
+  ]
+  made: List<Made> = [("2rc1", "p", "1", "q"), ("1", "q", "2rc2", none)]
+  before = with_corrections(catalog_of(releases), made)
+  var after = with_corrections(catalog_of(releases + [("1.1", [q])]), made)
+  address = Place { release: "2rc2", path: "p" }
+  expect was_doubtful(before, address, check(before, after, "1.1", address))
+
+  after = with_corrections(after, [("2rc2", "p", "1.1", "q")])
+  expect check(before, after, "1.1", address) is none
+}

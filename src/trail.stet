@@ -110,6 +110,25 @@ pub fn follow(catalog: Catalog, start: Place, topic: Topic?, target: Release) ->
   }
 }
 
+// The page that /docs/latest/PATH stands for, which is the last that it showed. A correction says
+// less about a copy than about its own page. So if that page has no counterpart, and is in a mere
+// repeat of the release before, the page there may do.
+pub fn start_of_latest(catalog: Catalog, path: Str, latest: Release) -> Place? {
+  claim if succeeds and result is some(start) { start.path == path }
+
+  shown = try catalog.last_place_of(path, up_to: latest.name)
+  if not catalog.is_corrected_anywhere(path) { return shown }
+
+  var start = shown
+  while follow(catalog, start, none, latest).move.path is none {
+    invariant start.path == path
+
+    start.release = catalog.repeated_by(start.release) else return shown
+  }
+
+  start
+}
+
 type Trail {
   start: Place,
   topic: Topic?,
