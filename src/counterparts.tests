@@ -280,3 +280,30 @@ test "the report of doubts leaves out a link that a correction settles for a cop
     expect olga.get("/drafts/1.0.1/doubtful").int_at("doubtful.size") == 0
   })
 }
+
+const usages: List<samples.Page> = [
+  home,
+  page("a.html", prose("a"), ["usage"]),
+  page("b.html", prose("b"), ["usage"]),
+]
+
+test "a topic's correction counts on the way back, and for copies" {
+  with_server(() => {
+    for name in ["1.0", "1.0.1"] { publish(owner(), name, usages) }
+    publish(owner(), "2.0", [home, page("c.html", prose("c"), ["usage"])])
+    correct("1.0/b.html?to=2.0&topic=usage", "c.html")
+    for name in ["1.0", "1.0.1"] {
+      expect lead("2.0/c.html?to={name}&topic=usage") == "b.html, corrected"
+      expect lead("2.0/c.html?to={name}") == "a.html, doubtful"
+    }
+  })
+}
+
+test "a topic's correction leaves a sure answer alone on the way back" {
+  with_server(() => {
+    for name in ["1.0", "1.0.1"] { publish(owner(), name, usages) }
+    publish(owner(), "2.0", usages[..2])
+    correct("1.0/b.html?to=2.0&topic=usage", "a.html")
+    expect lead("2.0/a.html?to=1.0&topic=usage") == "a.html"
+  })
+}
