@@ -819,3 +819,97 @@ test "a patch doesn't reopen a doubt that a correction to its release has settle
   // 1/p is a copy of 2/p, but not a plain one, so it doesn't make itself a copy of 0/p too.
   expect find(catalog, "1/p", "0") == "p" and find(catalog, "1/p", "2") == "p"
 }
+
+// A page that may define the topic t. Pages with the same wording are linked.
+type Wording = first | second | third
+data Leaf { wording: Wording, has_topic: Bool }
+
+fn leaves(drawn: [Leaf?]) -> List<Page> {
+  var pages = List<Page>()
+  for i, it in drawn {
+    leaf = it else continue
+    pages.push(page("p{i}", prose(leaf.wording.name), if leaf.has_topic { ["t"] } else { [] }))
+  }
+
+  pages + [page("index", "")]
+}
+
+fn answer(catalog: Catalog, address: Str, target: Str) -> Move {
+  (start, topic) = parse_address(address)
+  follow(catalog, start, topic, catalog.release(target)).move
+}
+
+// Each side has a patch, so that both of the correction's pages have a copy.
+test "a topic's correction settles just the doubts about that topic between its pages" (
+  sides: [[Leaf?; 3]; 2],
+  is_forward: Bool,
+) {
+  (near, far) = (leaves(sides[0]), leaves(sides[1]))
+  (from, from_copy, to_copy, to) = if is_forward {
+    ("1", "2", "3", "4")
+  } else {
+    ("4", "3", "2", "1")
+  }
+
+  plain = catalog_of([(from, near), (from_copy, near), (to_copy, far), (to, far)])
+  is_defined = near.any(it => it.topics.has("t"))
+  for source in near {
+    for target in far {
+      var catalog = copy plain
+      correct(edit catalog, "{from}/{source.path}#t", to, target.path)
+      for here in [from, from_copy] {
+        onward = answer(plain, "{here}/{source.path}#t", to_copy)
+        expect find(catalog, "{here}/{source.path}#t", to_copy)
+          == if is_sure(onward) { onward.path } else { some(target.path) }
+
+        for there in [to, to_copy] {
+          address = "{there}/{target.path}"
+          back = answer(plain, "{address}#t", here)
+          if is_sure(back) or (is_defined and not source.topics.has("t")) {
+            expect find(catalog, "{address}#t", here) == find(plain, "{address}#t", here)
+          } else {
+            expect find(catalog, "{address}#t", here) == source.path
+          }
+
+          for other in [address, "{address}#u"] {
+            expect answer(catalog, other, here) == answer(plain, other, here)
+          }
+        }
+      }
+    }
+  }
+}
+
+fn is_sure(move: Move) -> Bool { move.path is not none and not move.is_doubtful() }
+
+test "a doubtful link doesn't lead a topic back to a page whose topic was led elsewhere" {
+  is_defined = each(false, true)
+  topics: List<Topic> = if is_defined { ["t"] } else { [] }
+  var catalog = catalog_of([
+    ("1", [page("o", prose("o"), topics), page("p", a, topics)]),
+    ("2", [page("p", b), page("q", prose("c"))]),
+  ])
+  correct(edit catalog, "1/p#t", "2", each(some("q"), none))
+  expect find(catalog, "2/p#t", "1") == if is_defined { "p?" } else { "gone from 1 after 2/p" }
+  expect find(catalog, "2/p", "1") == "p?"
+}
+
+test "the way back by a topic's correction goes on to the file that defines the topic" {
+  var catalog = catalog_of([
+    ("1", [page("o", prose("o"), ["t"]), page("p", a)]),
+    ("2", [page("p", a)]),
+    ("3", [page("q", b)]),
+  ])
+  correct(edit catalog, "2/p#t", "3", "q")
+  expect find(catalog, "3/q#t", "2") == "p" and find(catalog, "3/q#t", "1") == "o"
+
+  correct(edit catalog, "3/q", "2", none)  // This one is from 3 to 2, so it comes first.
+  expect find(catalog, "3/q#t", "2") == "gone from 2 after 3/q"
+}
+
+test "the way back from topics that were corrected to one page is doubtful" {
+  parts = ["o", "p", "q"].map(path => page(path, prose(path), ["t"]))
+  var catalog = catalog_of([("1", parts), ("2", [page("r", a, ["t"])])])
+  for path in ["p", "q"] { correct(edit catalog, "1/{path}#t", "2", "r") }
+  expect find(catalog, "2/r#t", "1") == "p?"
+}
