@@ -11,14 +11,6 @@
 - **Does a correction join copies that have passed each other?** Here it doesn't. If both of its
   pages are in the releases between, a request that goes its way never leads from the copy of the
   page that it leads to, and one that goes back never leads from the corrected page's copy.
-- **Does a corrected topic stay corrected if no file defined it then?** Here it does, until the page
-  that the maintainer chose defines it. So if a later release defines it in another file, old
-  addresses aren't led there. That's right if the name was reused, and wrong if it was only missing.
-- **Should a topic's correction count on the way back?** Here only a whole page's does. If several
-  files of the older release define the topic, the reader may get another one, marked doubtful.
-- **Should the reports cover every doubt and every topic?** Here they list inferred links and whole
-  pages. They leave out a topic that's lost or has several files, a page that comes back, and the way
-  back from pages that corrections merged, though readers are told that those are doubtful or gone.
 
 ## Rules that must always hold
 1. An address that names a release always gives me the exact bytes that were uploaded for it,
@@ -34,7 +26,8 @@
 9. A topic's file outranks a correction of the whole page. To overrule it, a maintainer corrects
    that topic, which holds until the page that they chose defines it.
 10. A correction from A to B always decides requests from A to B. From B to A it overrules doubtful
-    and missing links, and leaves sure ones alone. The way back can have its own correction.
+    and missing links, and leaves sure ones alone. The way back can have its own correction. A
+    topic's correction does the same for that topic, but never leads back away from its files.
 11. Publishing a release in which a corrected page stays, without doubt, at its path never hands
     that page's address back to an inferred link.
 12. No answer depends on the order in which releases were published.
@@ -74,6 +67,10 @@
 - A topic that the release doesn't define falls back to the page's counterpart. If several files
   define it, the page's counterpart is preferred, and then those that don't have it from another
   page. A tie goes to its old path, and then to the first by path.
+- A corrected topic stays corrected until the chosen page defines it, even if a later release
+  defines it in another file.
+- On the way back, a topic's correction rules out a doubtful link only if no file there defines the
+  topic. Nor does it overrule a correction that says that the whole page has no counterpart there.
 - In a release on the way, a request follows its topic if that moves. But if other pages had that
   name where it started, it isn't led to a page that already had it, or by that page's corrections.
 - A correction may skip releases. It holds for every request that passes through its page, or a
@@ -91,6 +88,8 @@
   published in the middle can end those beyond it. A draft's page has copies only in its own reports.
 - A visit is a request for a published file or for its counterpart. Visits are saved every 5 seconds,
   so the reports lag by that much, and a crash or a failed sync loses the last few.
+- The reports list inferred links and whole pages. They leave out a topic that's lost or has several
+  files, a page that comes back, and the way back from pages that corrections merged.
 - A draft strands an address that reaches the previous release but wouldn't reach the draft, or that
   reaches the latest release and no longer would. Topics aren't considered.
 - If a draft strands a visited path only under `/docs/latest`, the report lists it with the release

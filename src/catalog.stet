@@ -314,30 +314,36 @@ fn Catalog.corrected_in(self, path: Str, topic: Str, to: Str) -> List<Text> {
 }
 
 // The paths that maintainers have led to this place, from later releases or else from earlier ones.
-pub fn Catalog.paths_led_to(self, place: Place, from_later: Bool) -> List<Text> {
-  claim @has_all_led_to(place, from_later, result)
+pub fn Catalog.paths_led_to(self, place: Place, topic: Text, from_later: Bool) -> List<Text> {
+  claim @has_all_led_to(place, topic, from_later, result)
 
-  Set.of(@keys_led_to(place, from_later).map(key => key.1)).keys()
+  Set.of(@keys_led_to(place, topic, from_later).map(key => key.1)).keys()
 }
 
-pub spec fn Catalog.has_all_led_to(self, place: Place, from_later: Bool, paths: [Text]) -> Bool {
+pub spec fn Catalog.has_all_led_to(
+  self,
+  place: Place,
+  topic: Text,
+  from_later: Bool,
+  paths: [Text],
+) -> Bool {
   every from: Text, path: Text {
-    if @corrections.row((from, path, whole_page, place.release))?.path == place.path
+    if @corrections.row((from, path, topic, place.release))?.path == place.path
         and precedes(place.release, from) == from_later {
       paths.has(path)
     }
   }
 }
 
-fn Catalog.keys_led_to(self, place: Place, from_later: Bool) -> List<corrections.Key> {
+fn Catalog.keys_led_to(self, place: Place, topic: Text, from_later: Bool) -> List<corrections.Key> {
   claim every from: Text, path: Text {
-    if @corrections.row((from, path, whole_page, place.release))?.path == place.path
+    if @corrections.row((from, path, topic, place.release))?.path == place.path
         and precedes(place.release, from) == from_later {
-      result.has((from, path, whole_page, place.release))
+      result.has((from, path, topic, place.release))
     }
   }
 
-  key = (place.path, place.release, Int(from_later), Text(whole_page))
+  key = (place.path, place.release, Int(from_later), topic)
   @corrections.all_with_key(it => it.target, key).keys()
 }
 
@@ -351,9 +357,9 @@ pub fn Catalog.is_corrected_anywhere(self, path: Str) -> Bool {
     or not @corrections.all_by(it => it.target).under(path).limit(1).keys().is_empty()
 }
 
-// The releases for which this whole page has a correction of its own.
-pub fn Catalog.corrected_toward(self, place: Place) -> List<Text> {
-  @corrections.all().under((place.release, place.path, whole_page)).keys().map(key => key.3)
+// The releases for which this page has a correction of its own, of this topic.
+pub fn Catalog.corrected_toward(self, place: Place, topic: Str) -> List<Text> {
+  @corrections.all().under((place.release, place.path, topic)).keys().map(key => key.3)
 }
 
 pub fn Catalog.is_corrected(self, place: Place) -> Bool {
@@ -364,7 +370,8 @@ pub fn Catalog.is_corrected(self, place: Place) -> Bool {
   @corrections.count_under((place.release, place.path)) > 0
 }
 
-// Whether a whole page of a later release, or else of an earlier one, has been led to this place.
+// Whether a page or a topic has been led to this place, from a later release or else an earlier
+// one.
 pub fn Catalog.is_led_to(self, place: Place, from_later: Bool) -> Bool {
   claim every from: Text, path: Text {
     if @corrections.row((from, path, whole_page, place.release))?.path == place.path
@@ -373,6 +380,6 @@ pub fn Catalog.is_led_to(self, place: Place, from_later: Bool) -> Bool {
     }
   }
 
-  key = (place.path, place.release, Int(from_later), Text(whole_page))
-  @corrections.count_by(it => it.target, key) > 0
+  prefix = (place.path, place.release, Int(from_later))
+  not @corrections.all_by(it => it.target).under(prefix).limit(1).keys().is_empty()
 }

@@ -4,12 +4,25 @@
 // can't outlive a correction, or depend on the order of publishing.
 part of trail
 
-// What one request has found out, each for one direction. Where a function takes `only_plain`, that
-// leaves out the copies that aren't plain, which no other copy may rest on.
+// What one request has found out, each for one direction. `only_plain`, which is the first part of
+// two keys, leaves out the copies that aren't plain, since no other copy may rest on those.
 type Copies {
   known_runs: Map<(Bool, Text, Bool), Frozen<List<Run>>> = Map(),
-  known_targets: Map<(Bool, Place, Bool), Frozen<Map<Text, Target>>> = Map(),
-  known_sources: Map<(Place, Bool), Frozen<List<Text>>> = Map(),
+  known_targets: Map<(Bool, Place, Text, Bool), Frozen<Map<Text, Target>>> = Map(),
+  known_sources: Map<(Place, Text, Bool), Frozen<List<Text>>> = Map(),
+}
+
+// Which corrections to look for across a doubt.
+data Search {
+  topic: Text = whole_page,
+  guess: Text? = none,          // the page that comes first, of several
+  only_definers: Bool = false,  // Only the files that define the topic are led back to.
+  only_plain: Bool = false,
+}
+
+fn Search.allows(self, release: Release, path: Str) -> Bool {
+  release.manifest.files.get(path) is some(file)
+    and (not @only_definers or file.topics.any(topic => topic == @topic))
 }
 
 // Where a correction leads, and the sort key of that release.
@@ -85,20 +98,21 @@ fn Copies.targets(
   catalog: Catalog,
   place: Place,
   is_forward: Bool,
-  only_plain: Bool,
+  search: Search,
 ) -> Frozen<Map<Text, Target>> {
   proved require @is_sound(catalog)
-  claim @is_sound(catalog) and are_right_targets(catalog, place, result.value)
-  decreases (Int(not only_plain), 5)
+  claim @is_sound(catalog) and are_right_targets(catalog, place, search.topic, result.value)
+  decreases (Int(not search.only_plain), 5)
 
-  key = (only_plain, place, is_forward)
+  key = (search.only_plain, place, search.topic, is_forward)
   if @known_targets.get(key) is some(known) { return known }
 
-  (here, runs) = (sort_key(place.release), @runs(catalog, place.path, is_forward, only_plain))
-  var names = Set.of(catalog.corrected_toward(place))
+  (here, runs) =
+    (sort_key(place.release), @runs(catalog, place.path, is_forward, search.only_plain))
+  var names = Set.of(catalog.corrected_toward(place, search.topic))
   for run in runs.value {
     if run.passes(here, is_forward) {
-      names.extend(catalog.corrected_toward(Place { ..place, release: run.release }))
+      names.extend(catalog.corrected_toward(Place { ..place, release: run.release }, search.topic))
     }
   }
 
@@ -106,10 +120,10 @@ fn Copies.targets(
   if not is_forward { ahead.reverse() }
   var found = Map<Text, Target>()
   for (there, to) in ahead {
-    invariant @is_sound(catalog) and are_right_targets(catalog, place, found)
+    invariant @is_sound(catalog) and are_right_targets(catalog, place, search.topic, found)
 
     if comes_before(here, there, is_forward)
-        and @correction(catalog, place, whole_page, to, only_plain) is some(said) {
+        and @correction(catalog, place, search.topic, to, search.only_plain) is some(said) {
       found[to] = Target { key: sort_key(to), path: said.path }
     }
   }
@@ -121,27 +135,24 @@ fn Copies.targets(
 
 // The nearest page beyond the release `name` that this one is corrected to, of those that have a
 // copy in `name`. It's none if a correction holds for `name` itself.
-fn Copies.led_past(
-  edit self,
-  catalog: Catalog,
-  place: Place,
-  name: Str,
-  only_plain: Bool,
-) -> Place? {
+fn Copies.led_past(edit self, catalog: Catalog, place: Place, name: Str, search: Search) -> Place? {
   proved require @is_sound(catalog)
   claim @is_sound(catalog)
-  claim if result is some(page) { may_join(catalog, place, Place { ..page, release: name }) }
-  decreases (Int(not only_plain), 6)
+  claim if result is some(page) {
+    may_join(catalog, search.topic, place, Place { ..page, release: name })
+  }
+
+  decreases (Int(not search.only_plain), 6)
 
   (here, there) = (sort_key(place.release), sort_key(name))
   is_forward = here < there
-  targets = @targets(catalog, place, is_forward, only_plain)
+  targets = @targets(catalog, place, is_forward, search)
   if here == there or targets.has(name) { return none }
   for to, target in targets.value {
     invariant @is_sound(catalog)
 
     if comes_before(there, target.key, is_forward) and target.path is some(path) {
-      runs = @runs(catalog, path, not is_forward, only_plain)
+      runs = @runs(catalog, path, not is_forward, search.only_plain)
       if has_copy(runs.value, target.key, there, not is_forward) {
         return Place { release: to, path }
       }
@@ -151,33 +162,41 @@ fn Copies.led_past(
   none
 }
 
-// The pages of `release` that corrections lead to this place: `guess` first, and the rest by path.
-// Thousands may have been merged into it, so this stops at two, which is enough for a doubt.
+// The pages of `release` that corrections lead to this place: the guess first, and the rest by
+// path. Thousands may have been merged into it, so this stops at two, which is enough for a doubt.
 fn Copies.sources(
   edit self,
   catalog: Catalog,
   place: Place,
   release: Release,
-  guess: Text?,
-  only_plain: Bool = false,
+  search: Search,
 ) -> List<Text> {
   proved require @is_sound(catalog)
   claim @is_sound(catalog)
-  claim every path in result { may_be_source(catalog, release.name, path, place) }
-  claim if has_source(catalog, place, release) { not result.is_empty() }
-  decreases (Int(not only_plain), 5)
+  claim every path in result { search.allows(release, path) }
+  claim every path in result {
+    may_be_source(catalog, search.topic, release.name, path, place)
+  }
+
+  claim if search.is_for_page() and has_source(catalog, place, release) { not result.is_empty() }
+  decreases (Int(not search.only_plain), 5)
 
   var found = List<Text>()
-  paths = @candidates(catalog, place, release, guess)
+  paths = @candidates(catalog, place, release, search)
   for at, path in paths {
     invariant @is_sound(catalog)
-    invariant every it in found { may_be_source(catalog, release.name, it, place) }
-    invariant if found.is_empty() {
+    invariant every it in found { search.allows(release, it) }
+    invariant every it in found {
+      may_be_source(catalog, search.topic, release.name, it, place)
+    }
+
+    invariant if search.is_for_page() and found.is_empty() {
       every it in paths[..at] { not is_source(catalog, release.name, it, place) }
     }
 
     source = Place { release: release.name, path }
-    if @correction(catalog, source, whole_page, place.release, only_plain)?.path == place.path {
+    if @correction(catalog, source, search.topic, place.release, search.only_plain)?.path
+        == place.path {
       found.push(path)
     }
 
@@ -193,34 +212,36 @@ fn Copies.sources_of_copy(
   catalog: Catalog,
   place: Place,
   release: Release,
-  guess: Text?,
-  only_plain: Bool,
+  search: Search,
 ) -> List<Text> {
   proved require @is_sound(catalog)
   claim @is_sound(catalog)
+  claim every path in result { search.allows(release, path) }
   claim every path in result {
-    may_join(catalog, Place { release: release.name, path }, place)
+    may_join(catalog, search.topic, Place { release: release.name, path }, place)
   }
 
-  decreases (Int(not only_plain), 7)
+  decreases (Int(not search.only_plain), 7)
 
   (here, is_forward) = (sort_key(place.release), is_earlier(place.release, release.name))
-  runs = @runs(catalog, place.path, is_forward, only_plain)
+  runs = @runs(catalog, place.path, is_forward, search.only_plain)
   var found = List<Text>()
   for run in runs.value {
     invariant @is_sound(catalog) and found.is_empty()
 
     if not run.passes(here, is_forward) { continue }
     original = Place { ..place, release: run.release }
-    for path in @candidates(catalog, original, release, guess) {
+    for path in @candidates(catalog, original, release, search) {
       invariant @is_sound(catalog)
+      invariant every it in found { search.allows(release, it) }
       invariant every it in found {
-        may_join(catalog, Place { release: release.name, path: it }, place)
+        may_join(catalog, search.topic, Place { release: release.name, path: it }, place)
       }
 
       source = Place { release: release.name, path }
-      if @correction(catalog, source, whole_page, run.release, only_plain)?.path == place.path
-          and @led_past(catalog, source, place.release, only_plain) == original {
+      if @correction(catalog, source, search.topic, run.release, search.only_plain)?.path
+            == place.path
+          and @led_past(catalog, source, place.release, search) == original {
         found.push(path)
       }
 
@@ -240,30 +261,27 @@ fn Copies.joined(
   catalog: Catalog,
   stop: Stop,
   release: Release,
-  guess: Text?,
-  only_plain: Bool = false,
+  search: Search,
 ) -> List<Text> {
   proved require @is_sound(catalog)
   claim @is_sound(catalog)
-  claim every path in result {
-    are_joined(catalog, stop.place, Place { release: release.name, path })
-  }
+  claim every path in result { search.may_join_to(catalog, stop.place, release, path) }
 
-  decreases (Int(not only_plain), 8)
+  decreases (Int(not search.only_plain), 8)
 
   if (stop.is_corrected or stop.may_take_over)
-      and @led_past(catalog, stop.place, release.name, only_plain) is some(page) {
+      and @led_past(catalog, stop.place, release.name, search) is some(page) {
     // The copy's own correction comes first.
     own = catalog.correction(
       Place { ..page, release: release.name },
-      whole_page,
+      search.topic,
       stop.place.release,
     )
     if own is none or own?.path == stop.place.path { return [page.path] }
   }
 
   if not stop.may_take_over { return [] }
-  @sources_of_copy(catalog, stop.place, release, guess, only_plain)
+  @sources_of_copy(catalog, stop.place, release, search)
 }
 
 // The paths of `release` that are led to this place from that side, in the order of `sources`.
@@ -272,32 +290,35 @@ fn Copies.candidates(
   catalog: Catalog,
   place: Place,
   release: Release,
-  guess: Text?,
+  search: Search,
 ) -> List<Text> {
   proved require @is_sound(catalog)
   claim @is_sound(catalog)
+  claim every path in result { search.allows(release, path) }
   claim every path, _ in release.manifest.files {
-    if is_source(catalog, release.name, path, place) { result.has(path) }
+    if search.is_for_page() and is_source(catalog, release.name, path, place) { result.has(path) }
   }
 
-  @paths_led_to(catalog, place, is_earlier(place.release, release.name)).value
-    .filter(path => release.manifest.has(path))
-    .sorted_by(path => (path != guess, path[..]))
+  @paths_led_to(catalog, place, search.topic, is_earlier(place.release, release.name)).value
+    .filter(path => search.allows(release, path))
+    .sorted_by(path => (path != search.guess, path[..]))
 }
 
 fn Copies.paths_led_to(
   edit self,
   catalog: Catalog,
   place: Place,
+  topic: Str,
   from_later: Bool,
 ) -> Frozen<List<Text>> {
   proved require @is_sound(catalog)
   claim @is_sound(catalog)
-  claim catalog.has_all_led_to(place, from_later, result.value)
+  claim catalog.has_all_led_to(place, topic, from_later, result.value)
 
-  if @known_sources.get((place, from_later)) is some(known) { return known }
-  paths = Frozen.of(catalog.paths_led_to(place, from_later))
-  @known_sources[(place, from_later)] = paths
+  key = (place, Text(topic), from_later)
+  if @known_sources.get(key) is some(known) { return known }
+  paths = Frozen.of(catalog.paths_led_to(place, topic, from_later))
+  @known_sources[key] = paths
   paths
 }
 
@@ -308,23 +329,23 @@ fn Copies.first_led_elsewhere(
   place: Place,
   stops: [Stop],
   only_own: Bool,
-  only_plain: Bool = false,
+  search: Search,
 ) -> Size? {
   proved require @is_sound(catalog)
   claim @is_sound(catalog)
   claim if result is some(at) {
-    at < stops.size and may_lead_elsewhere(catalog, place, stops[at].place)
+    at < stops.size and may_lead_elsewhere(catalog, search.topic, place, stops[at].place)
   }
 
-  decreases (Int(not only_plain), 6)
+  decreases (Int(not search.only_plain), 6)
 
   is_forward = is_earlier(place.release, try stops.first()?.place.release)
-  targets = @targets(catalog, place, is_forward, only_plain)
+  targets = @targets(catalog, place, is_forward, search)
   if targets.is_empty() { return none }
   for at, stop in stops {
     if targets.get(stop.place.release) is some(target)
         and target.path != stop.place.path
-        and not (only_own and catalog.correction(place, whole_page, stop.place.release) is none) {
+        and not (only_own and catalog.correction(place, search.topic, stop.place.release) is none) {
       return at
     }
   }

@@ -216,6 +216,7 @@ fn Copies.keeps_path(
   claim @is_sound(catalog)
   decreases (0, 9)
 
+  search = Search { only_plain: true }
   paths: List<Text> = match ground {
     :correction => {
       said = try if stop.may_take_over {
@@ -229,15 +230,15 @@ fn Copies.keeps_path(
     :sure_link => if guess is some(it) and it.is_sure { [it.place.path] } else { [] }
     :way_back => {
       if not stop.is_led_to { return none }
-      @sources(catalog, stop.place, release, none, only_plain: true)
+      @sources(catalog, stop.place, release, search)
     }
     :copy_beyond => {
       if guess is some(it)
-          and @first_led_elsewhere(catalog, it.place, [stop], it.is_patched, true) is not none {
+          and @first_led_elsewhere(catalog, it.place, [stop], it.is_patched, search) is not none {
         return false
       }
 
-      @joined(catalog, stop, release, none, only_plain: true)
+      @joined(catalog, stop, release, search)
     }
   }
 

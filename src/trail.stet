@@ -6,17 +6,18 @@
 // 4. a correction that was made in the other direction, across a doubt or a gap
 // 5. a correction in either direction, across those, by a copy of the page that it leads to
 // 6. an inferred link
+// A topic's corrections of the kinds 4 and 5 then overrule an answer that's doubtful or missing.
 // A page's corrections include those that it takes over, as a copy of a corrected page.
 // trail_rules.stet has the terms that the claims use.
-part copies, runs, trail_rules, proofs/following
+part copies, doubts, runs, trail_rules, proofs/following
 
 import ./catalog { Catalog, is_earlier, Place, Release }
 import ./corrections { Correction, whole_page }
 import ./manifest { Topic }
 import ./version { comes_before, is_between, key_of, precedes, sort_key }
 
-// What decided a move.
-pub type Basis = inference | topic | correction | topic_correction
+// What decided a move. A `topic_lead` is a topic's correction that has overruled a doubt or a gap.
+pub type Basis = inference | topic | correction | topic_correction | topic_lead
 
 // Where the trail leads in one release. It has no path if the page is gone from there.
 // `sure_from` is the first of the trail's stops that has no doubt between it and this move.
@@ -58,12 +59,16 @@ pub fn follow(catalog: Catalog, start: Place, topic: Topic?, target: Release) ->
   claim result.last_seen == pages_on(start, result.way).last()
   claim result.missing_from == first_missing(result.way)
   claim result.is_corrected
-    == result.way.any(step => step.move.basis is :correction | :topic_correction)
+    == result.way.any(step => step.move.basis is :correction | :topic_correction | :topic_lead)
 
   // A requested topic leads to a file that defines it, if there is one, unless a correction of that
-  // topic led this very request away from it, and the request hasn't met the topic since.
+  // topic led this very request away from it, and the request hasn't met the topic since. One from
+  // the other side never does.
   claim if topic is some(wanted) and target.manifest.has_topic(wanted) {
-    Step { release: target, move: result.move }.defines(wanted) or is_overruled(result.way, wanted)
+    step = Step { release: target, move: result.move }
+    step.defines(wanted)
+      or is_overruled(result.way, wanted)
+      or may_lead_past(catalog, wanted, pages_on(start, result.way[..result.way.size - 1]), step)
   }
 
   // So corrections between other releases make no difference to that.
@@ -87,7 +92,7 @@ pub fn follow(catalog: Catalog, start: Place, topic: Topic?, target: Release) ->
     invariant copies.is_sound(catalog)
     invariant trail.missing_from == first_missing(trail.way)
     invariant trail.is_corrected
-      == trail.way.any(step => step.move.basis is :correction | :topic_correction)
+      == trail.way.any(step => step.move.basis is :correction | :topic_correction | :topic_lead)
     invariant trail.way.map(step => step.release.name) == passed[..at].map(it => it.name)
     invariant if topic is some(wanted) and trail.is_topic_overruled {
       is_overruled(trail.way, wanted)
@@ -98,6 +103,11 @@ pub fn follow(catalog: Catalog, start: Place, topic: Topic?, target: Release) ->
   }
 
   move = trail.next_move(catalog, edit copies, target, is_target: true)
+  proof leading_past_needs_a_correction(catalog, topic else "", trail.pages(), Step {
+    release: target,
+    move,
+  })
+
   trail.arrive(catalog, target, move)
   prove every at, release in passed { trail.way[at].release.name == release.name }
   proof overruling_needs_a_correction(catalog, start, topic, trail.way)
@@ -216,20 +226,28 @@ fn Trail.next_move(
       and is_target
       and not @is_topic_overruled
       and release.manifest.has_topic(wanted) {
-    result.basis is :topic_correction or Step { release, move: result }.defines(wanted)
+    step = Step { release, move: result }
+    result.basis is :topic_correction
+      or step.defines(wanted)
+      or may_lead_past(catalog, wanted, @pages(), step)
   }
 
   if @topic is some(topic) and @corrected_move(catalog, edit copies, release, topic) is some(move) {
     return Move { ..move, basis: :topic_correction }
   }
 
-  page = @corrected_move(catalog, edit copies, release, whole_page)
-    else @uncorrected_move(catalog, edit copies, release)
-  if @topic is some(topic) and not @is_topic_overruled and (is_target or @holds_topic(catalog)) {
+  said = @corrected_move(catalog, edit copies, release, whole_page)
+  page = said else @uncorrected_move(catalog, edit copies, release)
+  topic = @topic else return page
+  move = if not @is_topic_overruled and (is_target or @holds_topic(catalog)) {
     @topic_move(catalog, release, topic, page, is_target)
   } else {
     page
   }
+
+  // It's no gap if a maintainer has said that the page isn't in this release.
+  unsure = if move.path is none and said is none { @stops.size } else { move.sure_from }
+  @topic_lead(catalog, edit copies, release, topic, move.path, unsure) else move
 }
 
 // The earliest stop's correction wins, since the later stops may have been reached by a wrong link.
@@ -281,107 +299,6 @@ fn Trail.corrected_move(
   }
 
   none
-}
-
-// A sure link outranks a correction from the other side, or a page that another was merged into
-// would lead back to that one and not to itself.
-fn Trail.uncorrected_move(self, catalog: Catalog, edit copies: Copies, release: Release) -> Move {
-  proved require @is_sound(catalog) and @heads_for(release.name)
-  proved require copies.is_sound(catalog)
-  claim copies.is_sound(catalog)
-  claim result.basis is not :topic_correction
-  spec linked = sure_move(catalog, @start, @way, release)
-  claim if linked is some(link) and not link.is_doubtful() and link.bridged == 0 { result == link }
-  claim is_right_without_correction(catalog, @pages(), linked, Step { release, move: result })
-
-  inferred = @inferred_move(catalog, release)
-
-  // The stops that a doubt or a gap separates from this release. A copy that settled one doesn't
-  // keep a correction from the other side out.
-  unsure = if inferred.path is none { @stops[..] } else { @stops[..inferred.sure_from] }
-  open = @stops[..max(unsure.size, inferred.bridged)]
-  if open.is_empty() { return inferred }
-  for at, stop in open {
-    invariant copies.is_sound(catalog)
-    invariant every earlier in 0..at {
-      not is_led_to_from(catalog, @start, @pages()[earlier], release)
-    }
-
-    if not stop.is_led_to { continue }
-    sources = copies.sources(catalog, stop.place, release, guess: inferred.path)
-    if @move_to_first(sources, stop) is some(move) { return move }
-  }
-
-  guess = inferred.path.map(path => {
-    is_sure = inferred.sure_from < @stops.size
-    Guess.of(catalog, Place { release: release.name, path }, is_sure, @is_forward)
-  })
-
-  if @move_by_copy(catalog, edit copies, release, guess, unsure) is some(move) { return move }
-  is_ruled_out = guess is some(it)
-    and copies.first_led_elsewhere(catalog, it.place, open[unsure.size..], only_own: true)
-      is not none
-  if is_ruled_out { @ruled_out() } else { inferred }
-}
-
-// The page that a link leads to. `is_sure` is about that link alone, and not the way to it.
-data Guess { place: Place, is_sure: Bool, is_patched: Bool }
-
-// A page is patched if a request meets it just before or after the same page in the release before.
-fn Guess.of(catalog: Catalog, place: Place, is_sure: Bool, is_forward: Bool) -> Guess {
-  Guess { place, is_sure, is_patched: (is_sure or not is_forward) and catalog.is_unchanged(place) }
-}
-
-// A correction may join one of the `unsure` stops to this release by a copy, or rule out the guess,
-// and the first that's met wins. So that a patch strands nobody, a correction that a patched page
-// takes over comes last on the way to an older release, and doesn't count on the way to a newer.
-fn Trail.move_by_copy(
-  self,
-  catalog: Catalog,
-  edit copies: Copies,
-  release: Release,
-  guess: Guess?,
-  unsure: [Stop],
-) -> Move? {
-  proved require copies.is_sound(catalog)
-  claim copies.is_sound(catalog)
-  claim if result is some(move) {
-    move.basis is :correction and match move.path {
-      some(path) => any stop in unsure {
-        are_joined(catalog, stop.place, Place { release: release.name, path })
-      }
-      none => guess is some(it)
-        and any stop in unsure { may_lead_elsewhere(catalog, it.place, stop.place) }
-    }
-  }
-
-  var ruled_out_at: Size? = none
-  if guess is some(it) {
-    ruled_out_at = copies.first_led_elsewhere(catalog, it.place, unsure, only_own: it.is_patched)
-  }
-
-  for at, stop in unsure[..ruled_out_at else unsure.size] {
-    invariant copies.is_sound(catalog)
-
-    paths = copies.joined(catalog, stop, release, guess?.place.path)
-    if @move_to_first(paths, stop) is some(move) { return Move { ..move, bridged: at + 1 } }
-  }
-
-  if ruled_out_at is none and guess is some(it) and it.is_patched and not @is_forward {
-    ruled_out_at = copies.first_led_elsewhere(catalog, it.place, unsure, only_own: false)
-  }
-
-  ruled_out_at.map(_ => @ruled_out())
-}
-
-fn Trail.ruled_out(self) -> Move {
-  Move { path: none, sure_from: @sure_from, basis: :correction }
-}
-
-// If corrections join several pages to the stop, that's a doubt.
-fn Trail.move_to_first(self, paths: [Text], stop: Stop) -> Move? {
-  sure_from = if paths.size > 1 { @stops.size } else { stop.sure_from }
-  Move { path: try paths.first(), sure_from, basis: :correction }
 }
 
 fn Trail.inferred_move(self, catalog: Catalog, release: Release) -> Move {
@@ -460,7 +377,7 @@ fn Trail.arrive(edit self, catalog: Catalog, release: Release, move: Move) {
   claim if (old self).is_sound(catalog) { @is_sound(catalog) }
 
   @way = proof_only(@way + [Step { release, move }])
-  by_maintainer = move.basis is :correction | :topic_correction
+  by_maintainer = move.basis is :correction | :topic_correction | :topic_lead
   @is_corrected = @is_corrected or by_maintainer
   @sure_from = move.sure_from
   @bridged = move.bridged

@@ -35,10 +35,33 @@ spec fn is_right_step(
 
   if topic is some(wanted) {
     if meets_correction(catalog, pages, wanted, to) { return false }
+    if move.basis is :topic_lead { return may_settle(catalog, wanted, pages, step) }
     if step.defines(wanted) { return true }
   }
 
   is_right_for_page(catalog, pages, linked, step)
+}
+
+// Whether a correction of the topic, from the other side or to a copy, may bear out this step.
+spec fn may_settle(catalog: Catalog, topic: Topic, pages: [Place], step: Step) -> Bool {
+  path = step.move.path
+    else return not step.release.manifest.has_topic(topic) and any other: Text {
+      any page in pages {
+        may_lead_elsewhere(catalog, topic, Place { release: step.release.name, path: other }, page)
+      }
+    }
+
+  may_lead_back(catalog, topic, pages, step) or any page in pages {
+    are_joined(catalog, topic, page, Place { release: step.release.name, path })
+  }
+}
+
+// Whether a page on the way has a correction of the topic that leads onward, past this step's
+// release, to the same path as the step.
+spec fn may_lead_past(catalog: Catalog, topic: Text, pages: [Place], step: Step) -> Bool {
+  step.move.basis is :topic_lead and step.move.path is some(path) and any page in pages {
+    may_join(catalog, topic, page, Place { release: step.release.name, path })
+  }
 }
 
 spec fn is_right_for_page(catalog: Catalog, pages: [Place], linked: Move?, step: Step) -> Bool {
@@ -61,11 +84,14 @@ spec fn is_right_without_correction(
   step: Step,
 ) -> Bool {
   unsure = pages.first_items(linked.map(it => max(it.sure_from, it.bridged)) else pages.size)
-  if step.move.basis is :correction and may_lead_back(catalog, unsure, step) { return true }
+  if step.move.basis is :correction and may_lead_back(catalog, whole_page, unsure, step) {
+    return true
+  }
+
   if any page in unsure { is_led_to_from(catalog, pages[0], page, step.release) } { return false }
 
   if step.move.basis is :correction and step.move.path is some(path) and any page in unsure {
-    are_joined(catalog, page, Place { release: step.release.name, path })
+    are_joined(catalog, whole_page, page, Place { release: step.release.name, path })
   } {
     return true
   }
@@ -73,7 +99,7 @@ spec fn is_right_without_correction(
   link = linked else return true
   if step.move.basis is not :correction { return step.move == link }
   step.move.path is none and link.path is some(path) and any page in unsure {
-    may_lead_elsewhere(catalog, Place { release: step.release.name, path }, page)
+    may_lead_elsewhere(catalog, whole_page, Place { release: step.release.name, path }, page)
   }
 }
 
@@ -91,37 +117,42 @@ spec fn has_source(catalog: Catalog, page: Place, release: Release) -> Bool {
 spec fn is_source(catalog: Catalog, release: Text, path: Text, page: Place) -> Bool {
   source = Place { release, path }
   has_correction(catalog, source, whole_page, page.release)
-    and may_be_source(catalog, release, path, page)
+    and may_be_source(catalog, whole_page, release, path, page)
     and every said: Text? {
       if may_lead(catalog, source, whole_page, page.release, said) { said == page.path }
     }
 }
 
-spec fn may_be_source(catalog: Catalog, release: Text, path: Text, page: Place) -> Bool {
-  may_lead(catalog, Place { release, path }, whole_page, page.release, page.path)
+spec fn may_be_source(
+  catalog: Catalog,
+  topic: Text,
+  release: Text,
+  path: Text,
+  page: Place,
+) -> Bool {
+  may_lead(catalog, Place { release, path }, topic, page.release, page.path)
 }
 
-spec fn may_lead_back(catalog: Catalog, pages: [Place], step: Step) -> Bool {
+spec fn may_lead_back(catalog: Catalog, topic: Text, pages: [Place], step: Step) -> Bool {
   step.move.path is some(path)
-    and any page in pages { may_be_source(catalog, step.release.name, path, page) }
+    and any page in pages { may_be_source(catalog, topic, step.release.name, path, page) }
 }
 
 // Whether a correction may lead `source` past the release of `page`, to a page at that path.
-spec fn may_join(catalog: Catalog, source: Place, page: Place) -> Bool {
+spec fn may_join(catalog: Catalog, topic: Text, source: Place, page: Place) -> Bool {
   any to: Text {
-    is_between(source.release, page.release, to)
-      and may_lead(catalog, source, whole_page, to, page.path)
+    is_between(source.release, page.release, to) and may_lead(catalog, source, topic, to, page.path)
   }
 }
 
-spec fn are_joined(catalog: Catalog, page: Place, other: Place) -> Bool {
-  may_join(catalog, page, other) or may_join(catalog, other, page)
+spec fn are_joined(catalog: Catalog, topic: Text, page: Place, other: Place) -> Bool {
+  may_join(catalog, topic, page, other) or may_join(catalog, topic, other, page)
 }
 
 // Whether a correction may lead `source` to something other than `page`, in that page's release.
-spec fn may_lead_elsewhere(catalog: Catalog, source: Place, page: Place) -> Bool {
+spec fn may_lead_elsewhere(catalog: Catalog, topic: Text, source: Place, page: Place) -> Bool {
   any said: Text? {
-    said != page.path and may_lead(catalog, source, whole_page, page.release, said)
+    said != page.path and may_lead(catalog, source, topic, page.release, said)
   }
 }
 
@@ -262,10 +293,10 @@ spec fn is_overruled(way: [Step], topic: Topic) -> Bool {
     and (step.move.basis is :topic_correction or is_overruled(way[..way.size - 1], topic))
 }
 
-// Whether no correction of this topic leads to `target`, or to a release on the way there.
+// Whether no correction of this topic leads to `target` or to a release on the way, or skips it.
 spec fn is_uncorrected(catalog: Catalog, topic: Text, start: Text, target: Text) -> Bool {
   every from: Text, path: Text, to: Text {
-    if to == target or is_between(start, to, target) {
+    if to == target or is_between(start, to, target) or is_between(from, target, to) {
       catalog.corrections.row((from, path, topic, to)) is none
     }
   }

@@ -68,6 +68,20 @@ proof fn overruling_needs_a_correction(catalog: Catalog, start: Place, topic: To
   }
 }
 
+proof fn leading_past_needs_a_correction(
+  catalog: Catalog,
+  topic: Text,
+  pages: [Place],
+  step: Step,
+) {
+  claim if may_lead_past(catalog, topic, pages, step) {
+    any from: Text, path: Text, to: Text {
+      catalog.corrections.row((from, path, topic, to)) is not none
+        and is_between(from, step.release.name, to)
+    }
+  }
+}
+
 // Whether these runs start in published releases, and have every plain copy of a corrected page.
 spec fn are_right_runs(catalog: Catalog, path: Text, is_forward: Bool, runs: [Run]) -> Bool {
   (every run in runs { run.starts_right(catalog) })
@@ -116,15 +130,39 @@ spec fn Run.reaches(self, name: Text, is_forward: Bool) -> Bool {
   if is_forward { key_of(name) < @end } else { @end < key_of(name) }
 }
 
-spec fn are_right_targets(catalog: Catalog, place: Place, targets: Map<Text, Target>) -> Bool {
+spec fn are_right_targets(
+  catalog: Catalog,
+  place: Place,
+  topic: Text,
+  targets: Map<Text, Target>,
+) -> Bool {
   every to, target in targets {
-    target.key == key_of(to) and may_lead(catalog, place, whole_page, to, target.path)
+    target.key == key_of(to) and may_lead(catalog, place, topic, to, target.path)
   }
+}
+
+spec fn Search.is_for_page(self) -> Bool { @topic == whole_page and not @only_definers }
+
+// Only a correction that leads onward may join a page to a file that the search doesn't allow.
+spec fn Search.may_join_to(
+  self,
+  catalog: Catalog,
+  page: Place,
+  release: Release,
+  path: Text,
+) -> Bool {
+  other = Place { release: release.name, path }
+  may_join(catalog, @topic, page, other)
+    or (may_join(catalog, @topic, other, page) and @allows(release, path))
 }
 
 // Nothing that's remembered hides a correction or a plain copy, or makes one up.
 spec fn Copies.is_sound(self, catalog: Catalog) -> Bool {
   (every key, runs in @known_runs { are_right_runs(catalog, key.1, key.2, runs.value) })
-    and (every key, targets in @known_targets { are_right_targets(catalog, key.1, targets.value) })
-    and every key, paths in @known_sources { catalog.has_all_led_to(key.0, key.1, paths.value) }
+    and (every key, targets in @known_targets {
+      are_right_targets(catalog, key.1, key.2, targets.value)
+    })
+    and every key, paths in @known_sources {
+      catalog.has_all_led_to(key.0, key.1, key.2, paths.value)
+    }
 }
