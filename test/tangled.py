@@ -13,6 +13,7 @@ import time
 from concurrent.futures import ThreadPoolExecutor
 
 LAST = 250
+MERGED = 2_000
 NAMES = range(1, LAST + 1)
 OWNER = {"name": "olga", "password": "a long password"}
 RANDOM = random.Random(0)
@@ -77,13 +78,42 @@ def counterpart(page, start, end):
     return answer["path"], answer["doubtful"], answer["corrected"]
 
 
+def check_merges(token):
+    """Thousands of pages are corrected to one. A report on a release in between, where they're all
+    in doubt, has to look at each, and mustn't look at all the others each time."""
+    def draft(name, pages):
+        files = [{"path": p, "sha256": hashlib.sha256(text(p, name)).hexdigest()} for p in pages]
+        reply = json.loads(call("PUT", f"/drafts/{name}", {"files": files}, 201, token))
+        for page in reply["missing"]:
+            call("PUT", f"/drafts/{name}/files/{page}", text(page, name), 201, token)
+        return {"revision": reply["revision"]}
+
+    pages = [f"merged{i}x" for i in range(MERGED)]
+    call("POST", "/drafts/300/publish", draft(300, pages), 204, token)
+    call("POST", "/drafts/302/publish", draft(302, ["all"]), 204, token)
+    for page in pages:
+        call("PUT", f"/corrections/300/{page}?to=302", {"path": "all"}, 204, token)
+        call("GET", f"/docs/300/{page}")
+    draft(301, pages + ["all"])
+    while len(json.loads(call("GET", "/popular?top=10000", token=token))["addresses"]) < MERGED:
+        time.sleep(0.5)
+
+    for report, listed in [("doubtful", 2 * MERGED + 2), ("stranded", 0)]:
+        began = time.monotonic()
+        reply = json.loads(call("GET", f"/drafts/301/{report}?top=10000", token=token))
+        seconds = time.monotonic() - began
+        print(f"{seconds:.3f} s: the {report} report")
+        assert len(reply[report]) == listed and seconds < 10, (report, len(reply[report]), seconds)
+
+
 def main():
     env = dict(os.environ, OWNER_NAME=OWNER["name"], OWNER_PASSWORD=OWNER["password"])
     with open("server.log", "a") as log:
         server = subprocess.Popen([env["PROGRAM"]], env=env, stdout=subprocess.PIPE, stderr=log)
     try:
         assert server.stdout.readline(), "the server didn't start"
-        tangle(json.loads(call("POST", "/login", OWNER))["token"])
+        token = json.loads(call("POST", "/login", OWNER))["token"]
+        tangle(token)
         assert counterpart("crossing", LAST - 1, LAST) == ("crossing", True, False)
         assert counterpart("crossing", 1, 3) == ("crossing", False, True)
         for page in TANGLES:
@@ -98,6 +128,8 @@ def main():
                 assert call("GET", "/docs/7/crossing") == text("crossing", 7)
                 time.sleep(0.05)
             assert search.result() == ("crossing", False, True)
+
+        check_merges(token)
     finally:
         server.kill()
 
