@@ -104,8 +104,9 @@ fn go_to_latest(_: Anyone, request: Request, address: http.Rest, wanted: WantedT
 
   (start, answer) = database.read(request, state => {
     latest = state.catalog.release_or_latest("latest")
-    place = trail.start_of_latest(state.catalog, manifest.path_of(address.text), latest)
-      else fail catalog.no_file()
+    var finder = trail.Finder(state.catalog)
+    place =
+      finder.start_of_latest(manifest.path_of(address.text), latest) else fail catalog.no_file()
     (place, answer_for(state.catalog, place, wanted.topic, latest))
   })
 

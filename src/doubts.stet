@@ -24,7 +24,7 @@ fn Trail.uncorrected_move(self, catalog: Catalog, edit copies: Copies, release: 
   search = Search { guess: inferred.path }
   if @move_back(catalog, edit copies, release, open.size, search) is some(move) { return move }
 
-  guess = inferred.path.map(path => {
+  guess = corrected_only(catalog, inferred.path).map(path => {
     is_sure = inferred.sure_from < @stops.size
     Guess.of(catalog, Place { release: release.name, path }, is_sure, @is_forward)
   })
@@ -72,7 +72,8 @@ fn Trail.topic_lead(
   if unsure == 0 { return none }
 
   (stops, search) = (@stops[..unsure], Search { topic, guess: path })
-  guess = path.map(it => Guess { place: Place { release: release.name, path: it } })
+  guess = corrected_only(catalog, path)
+    .map(it => Guess { place: Place { release: release.name, path: it } })
   move = try (@move_back(catalog, edit copies, release, unsure, search)
     else @move_by_copy(catalog, edit copies, release, guess, stops, search))
 
@@ -118,6 +119,11 @@ fn Trail.move_back(
   }
 
   none
+}
+
+// Most paths have no corrections, so nothing can rule them out.
+fn corrected_only(catalog: Catalog, path: Text?) -> Text? {
+  if catalog.is_corrected_anywhere(try path) { path } else { none }
 }
 
 // The page that a link leads to. `is_sure` is about that link alone, and not the way to it.

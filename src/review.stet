@@ -8,8 +8,8 @@ import ./linking { Evidence }
 import ./publishing
 import ./roles { Maintainer }
 import ./state { database, State }
-import ./stranding { Stranding }
-import ./trail
+import ./stranding { Forecast, Stranding }
+import ./trail { Finder }
 
 pub fn add_routes(edit router: http.Router<Text>) {
   router.read("GET /popular", list_popular)
@@ -44,10 +44,10 @@ fn doubts_about(catalog: Catalog, name: Str) -> Doubts {
 
 // A link is left out once a correction has settled it.
 fn doubts_between(catalog: Catalog, from: Str, to: Str) -> List<Doubt> {
+  var finder = Finder(catalog)
   catalog.links_between(from, to).by_path.filter_map((path, link) => {
     start = Place { release: from, path }
-    if not link.is_doubtful
-        or trail.follow(catalog, start, none, catalog.release(to)).is_corrected {
+    if not link.is_doubtful or finder.follow(start, catalog.release(to)).is_corrected {
       return none
     }
 
@@ -102,8 +102,9 @@ fn list_stranded(_: Maintainer, request: Request, name: Str, ranks: Ranks) -> St
 // A visit under /docs/latest is counted as one to the page that it starts from. So that address is
 // checked too, once for each path that isn't listed under a release.
 fn find_stranded(before: Catalog, after: Catalog, name: Str, popular: [Visited]) -> List<Stranded> {
+  var forecast = Forecast { before: Finder(before), after: Finder(after) }
   checked = popular.map(it => {
-    (it, stranding.check(before, after, name, Place { release: it.release, path: it.path }))
+    (it, forecast.check(name, Place { release: it.release, path: it.path }))
   })
 
   var seen = Set.of(checked.filter(((_, found)) => found is not none).map(((it, _)) => it.path))
@@ -111,8 +112,7 @@ fn find_stranded(before: Catalog, after: Catalog, name: Str, popular: [Visited])
   for (visited, own) in checked {
     if own is some(found) {
       stranded.push(Stranded.of(visited, found))
-    } else if seen.add(visited.path)
-        and stranding.check_latest(before, after, visited.path) is some(found) {
+    } else if seen.add(visited.path) and forecast.check_latest(visited.path) is some(found) {
       stranded.push(Stranded.of(Visited { ..visited, release: "latest" }, found))
     }
   }

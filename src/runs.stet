@@ -72,6 +72,7 @@ fn Copies.find_runs(
     invariant are_right_runs(catalog, path, is_forward, runs)
 
     (key, next) = (sort_key(from.release), sort_key(release.name))
+    if not runs.any(run => comes_before(next, run.end, is_forward)) { break }
     if runs.any(run => run.takes_step(key, next, is_forward)) {
       stops.push(stop_at(catalog, from, is_forward, sure_from: 0, is_new_path: false))
       if not is_plain_step(catalog, from, release, is_forward) {

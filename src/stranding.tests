@@ -1,9 +1,20 @@
 import random
 import ./samples { catalog_of, Page, page, prose }
+import ./catalog { Catalog }
 import ./corrections
 
 const kept = page("kept", prose("kept"))
 const p = page("p", prose("p"))
+
+fn check(before: Catalog, after: Catalog, name: Str, address: Place) -> Stranding? {
+  var forecast = Forecast { before: Finder(before), after: Finder(after) }
+  forecast.check(name, address)
+}
+
+fn check_latest(before: Catalog, after: Catalog, path: Str) -> Stranding? {
+  var forecast = Forecast { before: Finder(before), after: Finder(after) }
+  forecast.check_latest(path)
+}
 
 // What publishing the last of these releases would do to the page p of `from`.
 fn effect(releases: [(Text, List<Page>)], from: Str) -> Text {
@@ -199,7 +210,8 @@ test "an address under /docs/latest doesn't go back past a patch that a maintain
   releases: List<(Text, List<Page>)> = [("1", [p]), ("1.1", [p]), ("2", [kept])]
   made: List<Made> = [("2", "kept", "1", "p"), ("1.1", "p", "2", none)]
   catalog = with_corrections(catalog_of(releases), made)
-  expect latest_counterpart(catalog, "p", catalog.release("2")) is none
+  var finder = Finder(catalog)
+  expect latest_counterpart(edit finder, "p", catalog.release("2")) is none
 }
 
 // This is the first open question in NOTES.md.

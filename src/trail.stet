@@ -9,7 +9,7 @@
 // A topic's corrections of the kinds 4 and 5 then overrule an answer that's doubtful or missing.
 // A page's corrections include those that it takes over, as a copy of a corrected page.
 // trail_rules.stet has the terms that the claims use.
-part copies, doubts, runs, trail_rules, proofs/following
+part copies, doubts, finder, runs, trail_rules, proofs/following
 
 import ./catalog { Catalog, is_earlier, Place, Release }
 import ./corrections { Correction, whole_page }
@@ -37,6 +37,20 @@ pub data Counterpart {
 
 // `start` has to be a published file, and `target` a published release.
 pub fn follow(catalog: Catalog, start: Place, topic: Topic?, target: Release) -> Counterpart {
+  var copies = Copies {}
+  follow_with(catalog, edit copies, start, topic, target)
+}
+
+fn follow_with(
+  catalog: Catalog,
+  edit copies: Copies,
+  start: Place,
+  topic: Topic?,
+  target: Release,
+) -> Counterpart {
+  proved require copies.is_sound(catalog)
+  claim copies.is_sound(catalog)
+
   // If a maintainer has answered this very request, that's the answer, whatever was inferred.
   claim if catalog.corrections.row((start.release, start.path, topic else "", target.name))
       is some(said) {
@@ -84,7 +98,7 @@ pub fn follow(catalog: Catalog, start: Place, topic: Topic?, target: Release) ->
   // Every request ends, however the corrections depend on each other.
   claim terminates
 
-  var trail = Trail.new(catalog, start, topic, target.name), copies = Copies {}
+  var trail = Trail.new(catalog, start, topic, target.name)
   passed = catalog.between(start.release, target.name)
   for at, release in passed {
     // Each step so far is as trail_rules.stet says, and the trail's fields are true of those steps.
@@ -118,25 +132,6 @@ pub fn follow(catalog: Catalog, start: Place, topic: Topic?, target: Release) ->
     missing_from: trail.missing_from,
     way: trail.way,
   }
-}
-
-// The page that /docs/latest/PATH stands for, which is the last that it showed. A correction says
-// less about a copy than about its own page. So if that page has no counterpart, and is in a mere
-// repeat of the release before, the page there may do.
-pub fn start_of_latest(catalog: Catalog, path: Str, latest: Release) -> Place? {
-  claim if succeeds and result is some(start) { start.path == path }
-
-  shown = try catalog.last_place_of(path, up_to: latest.name)
-  if not catalog.is_corrected_anywhere(path) { return shown }
-
-  var start = shown
-  while follow(catalog, start, none, latest).move.path is none {
-    invariant start.path == path
-
-    start.release = catalog.repeated_by(start.release) else return shown
-  }
-
-  start
 }
 
 type Trail {

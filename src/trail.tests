@@ -699,8 +699,12 @@ fn page_requests(catalog: Catalog) -> List<(Int, Text, Int)> {
 }
 
 fn expect_as_model(catalog: Catalog) {
+  var finder = Finder(catalog)
   for (at, path, to) in page_requests(catalog) {
-    move = follow(catalog, Place { release: "{at}", path }, none, catalog.release("{to}")).move
+    (start, target) = (Place { release: "{at}", path }, catalog.release("{to}"))
+    move = follow(catalog, start, none, target).move
+    expect finder.follow(start, target).move == move
+
     found = without_doubt_if_gone(move)
     expect (at, path, to, found) == (at, path, to, model_answer(catalog, at, path, to))
   }

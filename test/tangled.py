@@ -98,12 +98,13 @@ def check_merges(token):
     while len(json.loads(call("GET", "/popular?top=10000", token=token))["addresses"]) < MERGED:
         time.sleep(0.5)
 
-    for report, listed in [("doubtful", 2 * MERGED + 2), ("stranded", 0)]:
+    # The draft's pages are no copies, so /docs/latest would lose each of them.
+    for report, listed in [("doubtful", 2 * MERGED + 2), ("stranded", MERGED)]:
         began = time.monotonic()
         reply = json.loads(call("GET", f"/drafts/301/{report}?top=10000", token=token))
         seconds = time.monotonic() - began
         print(f"{seconds:.3f} s: the {report} report")
-        assert len(reply[report]) == listed and seconds < 10, (report, len(reply[report]), seconds)
+        assert len(reply[report]) == listed and seconds < 5, (report, len(reply[report]), seconds)
 
 
 def main():
@@ -113,6 +114,7 @@ def main():
     try:
         assert server.stdout.readline(), "the server didn't start"
         token = json.loads(call("POST", "/login", OWNER))["token"]
+        check_merges(token)
         tangle(token)
         assert counterpart("crossing", LAST - 1, LAST) == ("crossing", True, False)
         assert counterpart("crossing", 1, 3) == ("crossing", False, True)
@@ -128,8 +130,6 @@ def main():
                 assert call("GET", "/docs/7/crossing") == text("crossing", 7)
                 time.sleep(0.05)
             assert search.result() == ("crossing", False, True)
-
-        check_merges(token)
     finally:
         server.kill()
 
