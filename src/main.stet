@@ -10,6 +10,7 @@ import server/members
 import server/saved_state
 import server/saved_state_disk
 import ./accounts
+import ./contents
 import ./correcting
 import ./counterparts
 import ./publishing
@@ -47,6 +48,7 @@ pub fn main() {
     max_body: 65_536,
     staff_role: roles.maintainer,
     logged_params: ["name"],
+    expected_memory_per_long_call: contents.chunk_bytes + (64 << 10),  // a stalled download's
   }
 
   // Check the settings first, since opening the data may upgrade it, and that can't be undone.
