@@ -79,9 +79,10 @@
   several that it could take over, the one from the nearest release wins.
 - A copy of the page that a correction leads to stands for the nearest such page. It comes after a
   correction from the other side, even one that's met later, and after the copy's own correction.
-- A doubtful link doesn't lead to a page that a maintainer has led elsewhere. But if that page only
-  takes the correction over, and is as it was in the release before, a copy comes first on the way to
-  an older release, and a sure link from that release is left alone.
+- A doubtful link doesn't lead to a page that a maintainer has led elsewhere, and no copy then
+  overrules it. But if that page only takes the correction over, and is as it was in the release
+  before, a copy comes first on the way to an older release, and a sure link from that release is
+  left alone.
 - Corrections count in whether a page keeps its path without doubt. A page that a maintainer has
   moved or removed has no copy at its old path, and a settled doubt doesn't end its copies.
 - A page's copies end at the first release where it's moved, missing or in doubt. So a release that's

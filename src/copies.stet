@@ -322,33 +322,28 @@ fn Copies.paths_led_to(
   paths
 }
 
-// The first of these stops whose page, as a maintainer has said, isn't the one at `place`.
-fn Copies.first_led_elsewhere(
+// Whether a maintainer has said that the page at `place` isn't the page at one of these stops.
+fn Copies.is_led_elsewhere(
   edit self,
   catalog: Catalog,
   place: Place,
   stops: [Stop],
   only_own: Bool,
   search: Search,
-) -> Size? {
+) -> Bool {
   proved require @is_sound(catalog)
   claim @is_sound(catalog)
-  claim if result is some(at) {
-    at < stops.size and may_lead_elsewhere(catalog, search.topic, place, stops[at].place)
+  claim if result {
+    any stop in stops { may_lead_elsewhere(catalog, search.topic, place, stop.place) }
   }
 
   decreases (Int(not search.only_plain), 6)
 
-  is_forward = is_earlier(place.release, try stops.first()?.place.release)
-  targets = @targets(catalog, place, is_forward, search)
-  if targets.is_empty() { return none }
-  for at, stop in stops {
-    if targets.get(stop.place.release) is some(target)
-        and target.path != stop.place.path
-        and not (only_own and catalog.correction(place, search.topic, stop.place.release) is none) {
-      return at
-    }
-  }
-
-  none
+  first = stops.first() else return false
+  targets = @targets(catalog, place, is_earlier(place.release, first.place.release), search)
+  not targets.is_empty() and stops.any(stop => {
+    targets.get(stop.place.release) is some(target)
+      and target.path != stop.place.path
+      and not (only_own and catalog.correction(place, search.topic, stop.place.release) is none)
+  })
 }

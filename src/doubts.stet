@@ -33,14 +33,9 @@ fn Trail.uncorrected_move(self, catalog: Catalog, edit copies: Copies, release: 
     return move
   }
 
+  bridged = open[unsure.size..]
   is_ruled_out = guess is some(it)
-    and copies.first_led_elsewhere(
-      catalog,
-      it.place,
-      open[unsure.size..],
-      only_own: true,
-      search: search,
-    ) is not none
+    and copies.is_led_elsewhere(catalog, it.place, bridged, only_own: true, search: search)
   if is_ruled_out { @ruled_out() } else { inferred }
 }
 
@@ -134,9 +129,9 @@ fn Guess.of(catalog: Catalog, place: Place, is_sure: Bool, is_forward: Bool) -> 
   Guess { place, is_sure, is_patched: (is_sure or not is_forward) and catalog.is_unchanged(place) }
 }
 
-// A correction may join one of the `unsure` stops to this release by a copy, or rule out the guess,
-// and the first that's met wins. So that a patch strands nobody, a correction that a patched page
-// takes over comes last on the way to an older release, and doesn't count on the way to a newer.
+// A correction may rule out the guess, or else join one of the `unsure` stops to this release by a
+// copy. So that a patch strands nobody, one that a patched page only takes over comes after the
+// copies on the way to an older release, and doesn't count on the way to a newer.
 fn Trail.move_by_copy(
   self,
   catalog: Catalog,
@@ -157,24 +152,23 @@ fn Trail.move_by_copy(
     }
   }
 
-  var ruled_out_at: Size? = none
-  if guess is some(it) {
-    ruled_out_at = copies.first_led_elsewhere(catalog, it.place, unsure, it.is_patched, search)
+  if guess is some(it)
+      and copies.is_led_elsewhere(catalog, it.place, unsure, it.is_patched, search) {
+    return @ruled_out()
   }
 
-  for at, stop in unsure[..ruled_out_at else unsure.size] {
+  for at, stop in unsure {
     invariant copies.is_sound(catalog)
 
     paths = copies.joined(catalog, stop, release, search)
     if @move_to_first(paths, stop) is some(move) { return Move { ..move, bridged: at + 1 } }
   }
 
-  if ruled_out_at is none and guess is some(it) and it.is_patched and not @is_forward {
-    ruled_out_at =
-      copies.first_led_elsewhere(catalog, it.place, unsure, only_own: false, search: search)
-  }
-
-  ruled_out_at.map(_ => @ruled_out())
+  is_ruled_out = guess is some(it)
+    and it.is_patched
+    and not @is_forward
+    and copies.is_led_elsewhere(catalog, it.place, unsure, only_own: false, search: search)
+  if is_ruled_out { @ruled_out() } else { none }
 }
 
 fn Trail.ruled_out(self) -> Move {

@@ -152,7 +152,7 @@ fn end_runs(
 }
 
 // What decides a request's move, in order.
-type Ground = correction | sure_link | way_back | copy_beyond
+type Ground = correction | sure_link | way_back | ruled_out | copy_beyond
 
 // The releases of those runs whose page keeps its path in `release`, without doubt. Each has passed
 // the stops from its own on, and goes where a request would that knew of plain copies alone.
@@ -233,14 +233,12 @@ fn Copies.keeps_path(
       if not stop.is_led_to { return none }
       @sources(catalog, stop.place, release, search)
     }
-    :copy_beyond => {
-      if guess is some(it)
-          and @first_led_elsewhere(catalog, it.place, [stop], it.is_patched, search) is not none {
-        return false
-      }
-
-      @joined(catalog, stop, release, search)
+    :ruled_out => {
+      it = try guess
+      if @is_led_elsewhere(catalog, it.place, [stop], it.is_patched, search) { return false }
+      []
     }
+    :copy_beyond => @joined(catalog, stop, release, search)
   }
 
   if paths.is_empty() { none } else { paths == [stop.place.path] }

@@ -207,6 +207,17 @@ test "a correction from the other side comes before a copy, even one that's met 
   expect find(catalog, "1/p", "2rc2") == "r"
 }
 
+test "a correction that rules out a doubtful link comes before a copy" {
+  early = [page("p", a), page("q", b)]
+  var catalog =
+    catalog_of([("1", early), ("2", early), ("3", early), ("4", [page("q", prose("c"))])])
+  correct(edit catalog, "4/q", "1", "q")
+  expect find(catalog, "2/q", "4") == "q"
+
+  correct(edit catalog, "4/q", each("2", "3"), "p")
+  expect find(catalog, "2/q", "4") == "gone from 4 after 3/q"
+}
+
 test "a copy stands for the nearest of the pages that corrections lead to" {
   (early, late) = ([page("o", prose("o")), page("p", a)], [page("q", b), page("r", prose("c"))])
   var catalog = catalog_of([("1", early), ("2rc1", late), ("2rc2", late), ("2", late)])
@@ -568,15 +579,19 @@ fn model_move(
     and files_in(catalog, next - 1).get(path)?.sha256 == files_in(catalog, next)[path].sha256
     and not (is_forward and linked.sure_from == passed.size)
   var is_ruled_out = false
-  for i, it in unsure {
+  for it in unsure {
     if linked.path is some(path)
         and holding(catalog, next, path, whole_page, it.at, only_plain) is some(said)
         and said.path != it.path {
-      is_firm = not is_patched or catalog.corrections.has(("{next}", path, whole_page, "{it.at}"))
-      is_ruled_out = is_ruled_out or is_firm or not is_forward
-      if is_firm { break }
-    }
+      if not is_patched or catalog.corrections.has(("{next}", path, whole_page, "{it.at}")) {
+        return Move { path: none, basis: :correction }
+      }
 
+      is_ruled_out = not is_forward
+    }
+  }
+
+  for i, it in unsure {
     if beyond(catalog, it.at, it.path, next, only_plain) is some((path, _))
         and not (catalog.corrections.get(("{next}", path, whole_page, "{it.at}")) is some(own)
           and own.path != it.path) {
