@@ -218,6 +218,15 @@ test "a correction that rules out a doubtful link comes before a copy" {
   expect find(catalog, "2/q", "4") == "gone from 4 after 3/q"
 }
 
+test "a copy's own correction isn't got around by a later copy of the corrected page" {
+  (early, late) = ([page("p", a)], [page("q", b), page("r", prose("c"))])
+  var catalog = catalog_of([("1", early), ("2", early), ("3", late), ("4", late)])
+  correct(edit catalog, "4/q", "1", "p")
+  correct(edit catalog, "2/p", "4", "r")
+  if each(false, true) { correct(edit catalog, "3/q#unrelated", "4", "q") }
+  expect find(catalog, "4/q", "2") == "gone from 2 after 3/q"
+}
+
 test "a copy stands for the nearest of the pages that corrections lead to" {
   (early, late) = ([page("o", prose("o")), page("p", a)], [page("q", b), page("r", prose("c"))])
   var catalog = catalog_of([("1", early), ("2rc1", late), ("2rc2", late), ("2", late)])
@@ -592,7 +601,9 @@ fn model_move(
   }
 
   for i, it in unsure {
-    if beyond(catalog, it.at, it.path, next, only_plain) is some((path, _))
+    if beyond(catalog, it.at, it.path, next, only_plain) is some((path, to))
+        and (is_new_path(passed, i)
+          or catalog.corrections.has(("{it.at}", it.path, whole_page, "{to}")))
         and not (catalog.corrections.get(("{next}", path, whole_page, "{it.at}")) is some(own)
           and own.path != it.path) {
       return Move { ..to_first([path], it, passed), bridged: i + 1 }
@@ -757,8 +768,22 @@ fn Manual.check_copies(self) {
     }
   }
 
+  added = written.corrections.all().keys().filter(key => not catalog.corrections.has(key))
   for (start, topic) in addresses(catalog) {
     for to in catalog.in_order() {
+      // The model has no topics. For those, it may matter if the way meets a copy from the other
+      // side, and there's another correction.
+      meets_copy = added.any(((from, _, _, back_to)) => {
+        way = if start.release < to.name {
+          [start.release, back_to, from, to.name]
+        } else {
+          [to.name, from, back_to, start.release]
+        }
+
+        way.is_sorted()
+      })
+
+      if topic is not none and meets_copy and catalog.corrections.size() > 1 { continue }
       expect follow(catalog, start, topic, to).fields()
         == follow(written, start, topic, to).fields()
     }
