@@ -110,6 +110,7 @@ pub fn Contents.bytes(self, hash: Str, first: Int, upto: Int) -> List<u8> {
   var bytes = List<u8>(), at = first
   bytes.reserve(upto - first)
   while at < upto {
+    // What's been read so far is the range's start, up to `at`.
     invariant first <= at <= upto
     invariant every upload: Upload {
       if @holds(hash, upload.bytes) { bytes == upload.bytes[first..at] }

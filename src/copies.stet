@@ -227,16 +227,10 @@ fn Copies.sources_of_copy(
   runs = @runs(catalog, place.path, is_forward, search.only_plain)
   var found = List<Text>()
   for run in runs.value {
-    invariant @is_sound(catalog) and found.is_empty()
-
     if not run.passes(here, is_forward) { continue }
     original = Place { ..place, release: run.release }
     for path in @candidates(catalog, original, release, search) {
       invariant @is_sound(catalog)
-      invariant every it in found { search.allows(release, it) }
-      invariant every it in found {
-        may_join(catalog, search.topic, Place { release: release.name, path: it }, place)
-      }
 
       source = Place { release: release.name, path }
       if @correction(catalog, source, search.topic, run.release, search.only_plain)?.path

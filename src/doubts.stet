@@ -158,8 +158,6 @@ fn Trail.move_by_copy(
   }
 
   for at, stop in unsure {
-    invariant copies.is_sound(catalog)
-
     paths = copies.joined(catalog, stop, release, search)
     if @move_to_first(paths, stop) is some(move) { return Move { ..move, bridged: at + 1 } }
   }

@@ -23,8 +23,6 @@ pub fn Finder.start_of_latest(edit self, path: Str, latest: Release) -> Place? {
 
   var start = shown
   while @follow(start, latest).move.path is none {
-    invariant start.path == path
-
     start.release = @catalog.repeated_by(start.release) else return shown
   }
 

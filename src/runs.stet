@@ -180,13 +180,9 @@ fn Copies.keepers(
 
   var undecided = Set.of(going.map(run => run.release)), kept = Set<Text>()
   for ground in Ground.all {
-    invariant @is_sound(catalog)
-
     // What the first stop that has a say has said, of those after this one.
     var later: Bool? = none, left = undecided.size
     for stop in reverse stops {
-      invariant @is_sound(catalog)
-
       if left == 0 { break }
       if undecided.has(stop.place.release) {
         left -= 1

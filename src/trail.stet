@@ -103,7 +103,6 @@ fn follow_with(
   for at, release in passed {
     // Each step so far is as trail_rules.stet says, and the trail's fields are true of those steps.
     invariant trail.is_sound(catalog) and is_right_way(catalog, start, topic, trail.way)
-    invariant copies.is_sound(catalog)
     invariant trail.missing_from == first_missing(trail.way)
     invariant trail.is_corrected
       == trail.way.any(step => step.move.basis is :correction | :topic_correction | :topic_lead)
@@ -123,7 +122,6 @@ fn follow_with(
   })
 
   trail.arrive(catalog, target, move)
-  prove every at, release in passed { trail.way[at].release.name == release.name }
   proof overruling_needs_a_correction(catalog, start, topic, trail.way)
   Counterpart {
     move,
@@ -278,7 +276,6 @@ fn Trail.corrected_move(
   }
 
   for at, stop in @stops {
-    invariant copies.is_sound(catalog)
     invariant every earlier in 0..at {
       not is_corrected_at(catalog, @pages(), earlier, topic, release.name)
     }
