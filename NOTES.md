@@ -8,9 +8,9 @@
   Here those two rules win, and the stranded report lists the address. In generated histories, this
   has only happened to a doubtful answer, or where a correction contradicts a sure link or another
   correction. One more correction, to the patch, mends it.
-- **Does a correction join copies that have passed each other?** Here it doesn't. If both of its
-  pages are in the releases between, a request that goes its way never leads from the copy of the
-  page that it leads to, and one that goes back never leads from the corrected page's copy.
+- **Does a correction join copies that have passed each other?** Here it doesn't. Say that 1.0's fit
+  is corrected to 2.0's regress, and that 1.1 and 1.2 have copies of both. The correction joins 1.1's
+  fit to 1.2's regress, but not 1.2's fit to 1.1's regress, since that runs against its direction.
 
 ## Rules that must always hold
 1. An address that names a release always gives me the exact bytes that were uploaded for it,
