@@ -1,20 +1,11 @@
 # Notes
 
 ## Open questions about the spec
-- **Which gives way, when corrections disagree about a patch?** Rule 13 can clash with the rules that
-  a copy leaves sure links alone, and that other corrections come before it. Say that 1.0's q is p in
-  2.0rc1, both surely and by a correction of p. 2.0rc2's p is a doubtful match, and q is corrected to
-  no counterpart there. 2.0rc2's p then leads doubtfully to q in 1.0, but nowhere in a patch 1.0.1.
-  Here those two rules win, and the stranded report lists the address. In generated histories, this
-  has only happened to a doubtful answer, or where a correction contradicts a sure link or another
-  correction. One more correction, to the patch, mends it.
-- **Does a correction join copies that have passed each other?** Here it doesn't. Say that 1.0's fit
-  is corrected to 2.0's regress, and that 1.1 and 1.2 have copies of both. The correction joins 1.1's
-  fit to 1.2's regress, but not 1.2's fit to 1.1's regress, since that runs against its direction.
+None.
 
 ## Rules that must always hold
 1. An address that names a release always gives me the exact bytes that were uploaded for it,
-   however slowly I read them.
+   however slowly I read them, and in a browser too.
 2. I never see half a release: every file of a published release is there.
 3. If I ask for a topic, I'm led to a file that defines it, unless a maintainer has said otherwise.
 4. A maintainer's correction always beats an inferred link, whatever is uploaded later.
@@ -31,8 +22,15 @@
 11. Publishing a release in which a corrected page stays, without doubt, at its path never hands
     that page's address back to an inferred link.
 12. No answer depends on the order in which releases were published.
-13. A patch release with the same files as the release before it strands no address. The first open
-    question has the exception.
+13. A patch release with the same files as the release before it strands no address, unless
+    corrections disagree about it (below).
+14. The history and the pages for browsers never disagree with `/counterpart`, link only to files
+    that are published, and give away nothing of a draft.
+15. No path, topic or address can act as markup or script on those pages.
+16. No corrections make the history fail.
+17. No cache may give a browser's reply to another kind of request, or the other way around.
+18. Scripts on any site may read published files, the history, `/counterpart`, the list of releases
+    and their manifests, but none of the members' routes.
 
 ## Other rules that a user would notice
 - A server holds one library.
@@ -87,8 +85,26 @@
   moved or removed has no copy at its old path, and a settled doubt doesn't end its copies.
 - A page's copies end at the first release where it's moved, missing or in doubt. So a release that's
   published in the middle can end those beyond it. A draft's page has copies only in its own reports.
-- A visit is a request for a published file or for its counterpart. Visits are saved every 5 seconds,
-  so the reports lag by that much, and a crash or a failed sync loses the last few.
+- A correction doesn't join copies that have passed each other. Say that 1.0's fit is corrected to
+  2.0's regress, and that 1.1 and 1.2 have copies of both. The correction joins 1.1's fit to 1.2's
+  regress, but not 1.2's fit to 1.1's regress, since that runs against its direction.
+- If corrections disagree about a patch, rule 13 gives way: a copy still leaves sure links alone, and
+  other corrections still come before it. Say that 1.0's q is p in 2.0rc1, both surely and by a
+  correction of p. 2.0rc2's p is a doubtful match, and q is corrected to no counterpart there.
+  2.0rc2's p then leads doubtfully to q in 1.0, but nowhere in a patch 1.0.1. The stranded report
+  lists the address, and one more correction, to the patch, mends it.
+- A browser is a request whose Accept header names `text/html`, in any case, unless it refuses that
+  with `q=0`. `/counterpart` gives it JSON too, and so does any error but a 404 or a 410.
+- A page has split if its counterpart is at another path and isn't corrected, and one of the topics
+  that its history lists leads to a different file that defines it. A browser that asks `/go` or
+  `/docs/latest` for it, with no topic, is sent to that history.
+- A browser's 404 for a path that a published release lacks starts from the nearest earlier release
+  that has the path, or else the nearest later one. Prereleases count. It never redirects.
+- A page's link to a history keeps the topic that was asked for, but not `to`. A history's link for a
+  topic has `#TOPIC` after the file's address.
+- A visit is a request for a published file or for its counterpart. A history isn't one, and nor is
+  the 404 for a path that a release lacks. Visits are saved every 5 seconds, so the reports lag by
+  that much, and a crash or a failed sync loses the last few.
 - The reports list inferred links and whole pages. They leave out a topic that's lost or has several
   files, a page that comes back, and the way back from pages that corrections merged.
 - A draft strands an address that reaches the previous release but wouldn't reach the draft, or that
