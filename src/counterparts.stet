@@ -1,12 +1,12 @@
 // The routes that lead a reader from an old address to the same page in another release.
-import json { Json }
+import json
 import server/http { Anyone, Request, Response }
 import server/verbs { Verbs }
+import ./answers { Answer, answer_for, url_of }
 import ./catalog { Catalog, Place, Release }
 import ./manifest { Topic }
 import ./state { database }
 import ./trail
-import ./version
 import ./visits
 
 pub fn add_routes(edit router: http.Router<Text>) {
@@ -18,20 +18,6 @@ pub fn add_routes(edit router: http.Router<Text>) {
 // `to` is a release's name, and is the latest if it's left out.
 data Wanted is http.Query { to: Text? = none, topic: Topic? = none }
 data WantedTopic is http.Query { topic: Topic? = none }
-
-type Status = found | removed | not_yet_added
-
-data Answer is Json {
-  status: Status,
-  release: Text,
-  path: Text?,
-  url: Text?,
-  defines_topic: Bool?,
-  missing_from: Text?,
-  last_seen: Place?,
-  doubtful: Bool,
-  corrected: Bool,
-}
 
 fn show_counterpart(
   _: Anyone,
@@ -115,54 +101,6 @@ fn go_to_latest(_: Anyone, request: Request, address: http.Rest, wanted: WantedT
   redirect(answer)
 }
 
-fn answer_for(known: Catalog, start: Place, topic: Topic?, target: Release) -> Answer {
-  claim result.reports(trail.follow(known, start, topic, target), target)
-  claim result.status
-    == if result.path is not none {
-      Status.found
-    } else if version.precedes(start.release, target.name) {
-      :removed
-    } else {
-      :not_yet_added
-    }
-
-  claim result.url == result.path.map(path => "{url_of(target.name, path)}")
-  claim result.defines_topic == topic.map(
-    wanted => result.path is some(path)
-      and target.manifest.files.get(path) is some(file)
-      and file.topics.has(wanted)
-  )
-
-  found = trail.follow(known, start, topic, target)
-  path = found.move.path
-  gone: Status = if catalog.is_earlier(start.release, target.name) {
-    :removed
-  } else {
-    :not_yet_added
-  }
-
-  Answer {
-    status: if path is none { gone } else { :found },
-    release: target.name,
-    path,
-    url: path.map(it => "{url_of(target.name, it)}"),
-    defines_topic: topic.map(wanted => path is some(it) and target.manifest.defines(it, wanted)),
-    missing_from: found.missing_from,
-    last_seen: if path is none { found.last_seen } else { none },
-    doubtful: found.move.is_doubtful(),
-    corrected: found.is_corrected,
-  }
-}
-
-spec fn Answer.reports(self, found: trail.Counterpart, target: Release) -> Bool {
-  @release == target.name
-    and @path == found.move.path
-    and @doubtful == found.move.is_doubtful()
-    and @corrected == found.is_corrected
-    and @missing_from == found.missing_from
-    and @last_seen == if @path is none { some(found.last_seen) } else { none }
-}
-
 spec fn is_named(known: Catalog, release: Release, name: Text) -> Bool {
   if name == "latest" {
     known.latest() returns some(latest) and identical(latest, release)
@@ -190,5 +128,3 @@ fn redirect(answer: Answer) -> Response {
 
   response.header("cache-control", "no-cache")
 }
-
-fn url_of(release: Str, path: Str) -> Href { Href.append_path("/docs/{release}", path) }
