@@ -4,6 +4,7 @@ import server/http { Anyone, Request, Response }
 import server/verbs { Verbs }
 import ./answers { Answer, answer_for, url_of }
 import ./catalog { Catalog, Place, Release }
+import ./history { History }
 import ./manifest { Topic }
 import ./state { database }
 import ./trail
@@ -13,6 +14,7 @@ pub fn add_routes(edit router: http.Router<Text>) {
   router.read("GET /counterpart/:name/*", show_counterpart)
   router.read("GET /go/:name/*", go_to_counterpart)
   router.read("GET /docs/latest/*", go_to_latest)
+  router.read("GET /history/:name/*", show_history)
 }
 
 // `to` is a release's name, and is the latest if it's left out.
@@ -72,8 +74,6 @@ fn go_to_counterpart(
   redirect(show_counterpart(by, request, name, address, wanted))
 }
 
-// An address under /docs/latest may be from when any release was the latest, so this starts from
-// the last of those that had its path.
 fn go_to_latest(_: Anyone, request: Request, address: http.Rest, wanted: WantedTopic) -> Response {
   claim before redirect(sent) {
     any answer_for(known, start, topic, target) returned answer {
@@ -90,15 +90,42 @@ fn go_to_latest(_: Anyone, request: Request, address: http.Rest, wanted: WantedT
 
   (start, answer) = database.read(request, state => {
     latest = state.catalog.release_or_latest("latest")
-    var finder = trail.Finder(state.catalog)
-    place =
-      finder.start_of_latest(manifest.path_of(address.text), latest) else fail catalog.no_file()
+    place = start_of_latest(state.catalog, manifest.path_of(address.text), latest)
     (place, answer_for(state.catalog, place, wanted.topic, latest))
   })
 
   // An address that's still current is counted when the redirect is followed.
   if start.release != answer.release { visits.count(start) }
   redirect(answer)
+}
+
+// An address under /docs/latest may be from when any release was the latest, so this starts from
+// the last of those that had its path.
+fn start_of_latest(known: Catalog, path: Str, latest: Release) -> Place {
+  var finder = trail.Finder(known)
+  finder.start_of_latest(path, latest) else fail catalog.no_file()
+}
+
+fn show_history(
+  _: Anyone,
+  request: Request,
+  name: Str,
+  address: http.Rest,
+  wanted: Wanted,
+) -> History {
+  path = manifest.path_of(address.text)
+  database.read(request, state => {
+    named = state.catalog.release_or_latest(name)
+    start = if name == "latest" {
+      start_of_latest(state.catalog, path, named)
+    } else {
+      _ = named.file(path)  // This fails if there's no such file.
+      Place { release: name, path }
+    }
+
+    target = state.catalog.release_or_latest(wanted.to else "latest")
+    History.of(state.catalog, start, wanted.topic, target)
+  })
 }
 
 spec fn is_named(known: Catalog, release: Release, name: Text) -> Bool {

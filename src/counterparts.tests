@@ -1,6 +1,6 @@
 import server/scenarios { anonymous, kill, start, wait }
 import ./samples { page, prose }
-import ./scenes { approve, owner, publish, upload, with_server }
+import ./scenes { approve, correct, owner, publish, upload, with_server }
 
 with scenarios
 
@@ -194,11 +194,6 @@ test "a copy takes over the corrections of a split page and of its topics" {
     expect lead("1.0.1/linalg.html?topic=norm") == "removed, corrected"
     expect lead("1.0.1/linalg.html?topic=solve") == "solve.html, corrected"
   })
-}
-
-fn correct(address: Str, path: Text?) {
-  body = "\{\"path\":{path.map(it => json.quote(it)) else "null"}}"
-  expect owner().put("/corrections/{address}", body).status() == 204
 }
 
 fn publish_fit_and_regress() {

@@ -2,7 +2,7 @@
 import json
 import server/scenarios { Reply, TestClient, anonymous, as_user }
 import ./main
-import ./samples { manifest_json, Page }
+import ./samples { manifest_json, Page, page, prose }
 
 pub fn with_server(scene: fn()) {
   scenarios.run(main.main, settings: ["OWNER_NAME=olga", "OWNER_PASSWORD=olga password"], scene)
@@ -40,4 +40,29 @@ pub fn approve(client: TestClient, name: Str, revision: Str) -> Reply {
 
 pub fn publish(client: TestClient, name: Str, pages: [Page]) {
   expect approve(client, name, upload(client, name, pages)).status() == 204
+}
+
+pub fn correct(address: Str, path: Text?) {
+  body = "\{\"path\":{path.map(it => json.quote(it)) else "null"}}"
+  expect owner().put("/corrections/{address}", body).status() == 204
+}
+
+// In 2.0, linalg.html splits and loses det, fit.html is removed and plot.html is added. 3.0 is a
+// draft.
+pub fn publish_split() {
+  (olga, home) = (owner(), page("index.html", prose("home")))
+  earlier = [
+    home,
+    page("fit.html", prose("fit")),
+    page("linalg.html", prose("linalg"), ["solve", "norm", "inv", "det"]),
+  ]
+  later = [
+    home,
+    page("plot.html", prose("plot")),
+    page("norm.html", prose("norm"), ["norm"]),
+    page("solve.html", prose("solve"), ["inv", "solve"]),
+  ]
+  for name in ["1.0", "1.1"] { publish(olga, name, earlier) }
+  for name in ["2.0", "3.0rc1"] { publish(olga, name, later) }
+  _ = upload(olga, "3.0", later + [page("secret.html", prose("secret"))])
 }
