@@ -11,10 +11,14 @@ import ./trail
 import ./visits
 
 pub fn add_routes(edit router: http.Router<Text>) {
-  router.read("GET /counterpart/:name/*", show_counterpart)
   router.read("GET /go/:name/*", go_to_counterpart)
   router.read("GET /docs/latest/*", go_to_latest)
-  router.read("GET /history/:name/*", show_history)
+
+  // A version switcher may be on any site, or in a sandboxed page, which has no origin.
+  router.any_origin(group => {
+    group.read("GET /counterpart/:name/*", show_counterpart)
+    group.read("GET /history/:name/*", show_history)
+  })
 }
 
 // `to` is a release's name, and is the latest if it's left out.

@@ -5,7 +5,7 @@ import server/access_test { Customer }
 import server/request_search
 import server/scenarios { Reply, TestClient, anonymous, power_loss, start }
 import ./samples { manifest_json, Page, page, prose }
-import ./scenes { approve, member, owner, publish, upload, with_server }
+import ./scenes { approve, member, owner, publish, publish_split, upload, with_server }
 
 with scenarios
 
@@ -42,6 +42,36 @@ test "strangers and members below a route's role are refused" {
     }
 
     for route in for_maintainers.split(',') { expect status_of(volunteer, route) == 403 }
+  })
+}
+
+test "scripts on any site may read the public routes, and none of the members'" {
+  with_server(() => {
+    publish_split()
+    origin = each("null", "https://other.example")
+    for (address, status) in [
+      ("/history/1.0/fit.html", 200),
+      ("/history/1.0/nope.html", 404),
+      ("/counterpart/1.0/fit.html", 200),
+      ("/counterpart/9/fit.html", 404),
+      ("/releases", 200),
+      ("/releases/1.0", 200),
+      ("/releases/3.0", 404),
+    ] {
+      reply = anonymous().with_header("origin", origin).get(address)
+      expect reply.status() == status and reply.header("access-control-allow-origin") == "*"
+    }
+
+    for client in [anonymous(), owner()] {
+      script = client.with_header("origin", origin)
+      asking = script.with_header("access-control-request-method", "GET")
+      for address in [
+        "/popular", "/drafts", "/drafts/3.0", "/corrections", "/releases/2.0/doubtful",
+      ] {
+        expect not script.get(address).contains("access-control-")
+        expect not asking.call("OPTIONS", address, "").contains("access-control-")
+      }
+    }
   })
 }
 

@@ -12,8 +12,10 @@ import ./state { database, State }
 import ./visits
 
 pub fn add_routes(edit router: http.Router<Text>) {
-  router.read("GET /releases", list_releases)
-  router.read("GET /releases/:name", show_release)
+  router.any_origin(group => {
+    group.read("GET /releases", list_releases)
+    group.read("GET /releases/:name", show_release)
+  })
 
   // This is the longest that the library waits for a reader. It stops sooner if others need room.
   router.with(http.Options { write_timeout: 24h }, patient => {
