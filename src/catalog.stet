@@ -40,10 +40,12 @@ pub fn Catalog.latest(self) -> Release? {
 
 fn Release.is_final(self) -> Bool { not version.parse_or_fail(@name).is_prerelease }
 
-pub fn Catalog.release(self, name: Str) -> Release { @releases.get(name) else fail no_release() }
+pub fn Catalog.release(self, name: Str) -> Release {
+  @releases.get(name) else fail no_release(name)
+}
 
 pub fn Catalog.release_or_latest(self, name: Str) -> Release {
-  if name == "latest" { @latest() else fail no_release() } else { @release(name) }
+  if name == "latest" { @latest() else fail no_release(name) } else { @release(name) }
 }
 
 pub fn Release.file(self, path: Str) -> File { @manifest.files.get(path) else fail no_file() }
@@ -60,8 +62,9 @@ pub fn Catalog.last_place_of(self, path: Str, up_to: Str) -> Place? {
   Place { release: release.name, path }
 }
 
-fn no_release() -> error.Error {
-  error.new(404, "there's no such release", code: "no_release")
+// The name is for a browser's page.
+fn no_release(name: Str) -> error.Error {
+  error.with_subject(error.new(404, "there's no such release", code: "no_release"), name)
 }
 
 pub fn no_file() -> error.Error { error.new(404, "there's no such file", code: "no_file") }

@@ -10,6 +10,7 @@ import server/members
 import server/saved_state
 import server/saved_state_disk
 import ./accounts
+import ./browsers
 import ./contents
 import ./correcting
 import ./counterparts
@@ -62,7 +63,7 @@ pub fn main() {
         port,
         http_config,
         sign_in,
-        http.coded_errors,
+        browsers.error_reply,
         add_routes,
         store: database.upkeep(),
       )

@@ -4,14 +4,17 @@ import json { Json }
 import sha256
 import server/http { Anyone, Request, Response }
 import server/verbs { Verbs }
+import ./browsers
 import ./catalog { Place }
 import ./contents { chunk_bytes, Stored, Upload }
 import ./file_responses
 import ./manifest { Entry, Manifest }
+import ./pages
 import ./state { database, State }
 import ./visits
 
 pub fn add_routes(edit router: http.Router<Text>) {
+  router.read("GET /", show_home)
   router.any_origin(group => {
     group.read("GET /releases", list_releases)
     group.read("GET /releases/:name", show_release)
@@ -22,6 +25,10 @@ pub fn add_routes(edit router: http.Router<Text>) {
     // A sandboxed page has no origin, so even its own fonts and script modules need CORS.
     patient.any_origin(group => group.stream("GET /docs/:name/*", send_file))
   })
+}
+
+fn show_home(_: Anyone, request: Request) -> Response {
+  browsers.page_reply(200, database.read(request, state => pages.home(state.catalog)))
 }
 
 data ReleaseSummary { name: Text, file_count: Int, published_at: Moment }

@@ -1,0 +1,73 @@
+// The pages that readers see in a browser. They're built as Html, which escapes every value.
+import error
+import markup
+import ./answers { url_of }
+import ./catalog { Catalog }
+
+const style: Html = embed "style.html"
+
+pub fn frame(title: Str, content: Html) -> Html {
+  """
+    <!doctype html>
+    <html lang="en">
+    <head>
+    <meta charset="utf-8">
+    <meta name="viewport" content="width=device-width, initial-scale=1">
+    <title>{title}</title>
+    {style}</head>
+    <body>
+    <main>
+    {content}
+    </main>
+    </body>
+    </html>
+    """
+}
+
+pub fn tag(words: Str, is_shown: Bool) -> Html {
+  if is_shown { " <span class=\"tag\">{words}</span>" } else { "" }
+}
+
+pub fn home(known: Catalog) -> Html {
+  latest = known.latest()
+    else return frame("Documentation", "<h1>Documentation</h1><p>Nothing is published yet.</p>")
+
+  var rows = List<Html>()
+  for release in reverse known.in_order() {
+    name: Html = if release.manifest.has("index.html") {
+      "<a href=\"{url_of(release.name, "index.html")}\">{release.name}</a>"
+    } else {
+      "{release.name}"
+    }
+
+    rows.push("<li>{name}{tag("latest", release.name == latest.name)}</li>\n")
+  }
+
+  frame(
+    "Documentation",
+    """
+      <h1>Documentation</h1>
+      <p>Choose a release.</p>
+      <ul class="rows">{rows}</ul>
+      """,
+  )
+}
+
+pub fn not_found(address: Str, failure: error.Error) -> Html {
+  what: Html = if failure.client_code() != "no_release" {
+    "There's no page at <code>{address}</code>."
+  } else if failure.subject == "latest" {
+    "You asked for <code>{address}</code>, but nothing is published yet."
+  } else {
+    "You asked for <code>{address}</code>, but there's no release <code>{failure.subject}</code>."
+  }
+
+  frame(
+    "Not found",
+    """
+      <h1>Not found</h1>
+      <p>{what}</p>
+      <p><a href="/">See all the releases</a></p>
+      """,
+  )
+}
