@@ -19,6 +19,11 @@ pub data Answer is Json {
   corrected: Bool,
 }
 
+// The file that a topic leads to, if that defines it.
+pub fn Answer.definer(self) -> Text? {
+  if @defines_topic == true { @path } else { none }
+}
+
 pub fn answer_for(known: Catalog, start: Place, topic: Topic?, target: Release) -> Answer {
   claim result.reports(trail.follow(known, start, topic, target), target)
   claim result.status

@@ -3,8 +3,10 @@ import json
 import server/http { Anyone, Request, Response }
 import server/verbs { Verbs }
 import ./answers { Answer, answer_for, url_of }
+import ./browsers { is_browser, page_reply, varying }
 import ./catalog { Catalog, Place, Release }
 import ./history { History }
+import ./history_page
 import ./manifest { Topic }
 import ./state { database }
 import ./trail
@@ -116,9 +118,9 @@ fn show_history(
   name: Str,
   address: http.Rest,
   wanted: Wanted,
-) -> History {
-  path = manifest.path_of(address.text)
-  database.read(request, state => {
+) -> Response {
+  (path, wants_page) = (manifest.path_of(address.text), is_browser(request))
+  response = database.read(request, state => {
     named = state.catalog.release_or_latest(name)
     start = if name == "latest" {
       start_of_latest(state.catalog, path, named)
@@ -128,8 +130,14 @@ fn show_history(
     }
 
     target = state.catalog.release_or_latest(wanted.to else "latest")
-    History.of(state.catalog, start, wanted.topic, target)
+    found = History.of(state.catalog, start, wanted.topic, target)
+    if not wants_page { return http.json_of(200, found) }
+
+    latest = state.catalog.release_or_latest("latest")
+    page_reply(200, history_page.render(found, wanted.topic, latest.name))
   })
+
+  varying(response)
 }
 
 spec fn is_named(known: Catalog, release: Release, name: Text) -> Bool {

@@ -1,8 +1,9 @@
 // The pages that readers see in a browser. They're built as Html, which escapes every value.
 import error
 import markup
-import ./answers { url_of }
+import ./answers { Answer, url_of }
 import ./catalog { Catalog }
+import ./manifest { Topic }
 
 const style: Html = embed "style.html"
 
@@ -26,6 +27,32 @@ pub fn frame(title: Str, content: Html) -> Html {
 
 pub fn tag(words: Str, is_shown: Bool) -> Html {
   if is_shown { " <span class=\"tag\">{words}</span>" } else { "" }
+}
+
+pub fn file_link(release: Str, path: Str) -> Html {
+  "<a href=\"{url_of(release, path)}\"><code>{path}</code></a>"
+}
+
+// What a reader asked about.
+pub fn subject(path: Str, topic: Topic?) -> Html {
+  name = topic else return "<code>{path}</code>"
+  "the topic <code>{name}</code> of <code>{path}</code>"
+}
+
+// For an answer that has no path.
+pub fn absence(answer: Answer) -> Html {
+  release = answer.missing_from else panic("a page that's gone is missing from some release")
+  if answer.status is :removed {
+    "It was removed in {release}."
+  } else {
+    "Not yet added: {release} doesn't have it yet."
+  }
+}
+
+pub fn caveats(answer: Answer) -> Html {
+  guess: Html = if answer.doubtful { " <small>This is only a guess.</small>" } else { "" }
+  if not answer.corrected { return guess }
+  "{guess} <small>A maintainer has corrected where it leads.</small>"
 }
 
 pub fn home(known: Catalog) -> Html {
