@@ -8,6 +8,7 @@ import ./catalog { Catalog, Place, Release }
 import ./history { History }
 import ./history_page
 import ./manifest { Topic }
+import ./pages
 import ./state { database }
 import ./trail
 import ./visits
@@ -67,23 +68,33 @@ fn go_to_counterpart(
   address: http.Rest,
   wanted: Wanted,
 ) -> Response {
-  claim before redirect(sent) {
+  claim before reply_for(_, page, topic, sent) {
     any show_counterpart(_, _, from, at, asked) returned answer {
       answer == sent and from == name and at.text == address.text and asked == wanted
     }
+      and page == Place { release: name, path: manifest.path_of(address.text) }
+      and topic == wanted.topic
   }
 
   claim if succeeds {
-    any redirect(_) returned response { identical(response, result) }
+    any reply_for(_, _, _, _) returned response { identical(response, result) }
   }
 
-  redirect(show_counterpart(by, request, name, address, wanted))
+  answer = show_counterpart(by, request, name, address, wanted)
+  reply_for(
+    request,
+    Place { release: name, path: manifest.path_of(address.text) },
+    wanted.topic,
+    answer,
+  )
 }
 
 fn go_to_latest(_: Anyone, request: Request, address: http.Rest, wanted: WantedTopic) -> Response {
-  claim before redirect(sent) {
+  claim before reply_for(_, page, asked, sent) {
     any answer_for(known, start, topic, target) returned answer {
       answer == sent
+        and page == start
+        and asked == topic
         and start.path == manifest.path_of(address.text)
         and topic == wanted.topic
         and is_named(known, target, "latest")
@@ -91,7 +102,7 @@ fn go_to_latest(_: Anyone, request: Request, address: http.Rest, wanted: WantedT
   }
 
   claim if succeeds {
-    any redirect(_) returned response { identical(response, result) }
+    any reply_for(_, _, _, _) returned response { identical(response, result) }
   }
 
   (start, answer) = database.read(request, state => {
@@ -102,7 +113,7 @@ fn go_to_latest(_: Anyone, request: Request, address: http.Rest, wanted: WantedT
 
   // An address that's still current is counted when the redirect is followed.
   if start.release != answer.release { visits.count(start) }
-  redirect(answer)
+  reply_for(request, start, wanted.topic, answer)
 }
 
 // An address under /docs/latest may be from when any release was the latest, so this starts from
@@ -148,6 +159,24 @@ spec fn is_named(known: Catalog, release: Release, name: Text) -> Bool {
   }
 }
 
+fn reply_for(request: Request, start: Place, topic: Topic?, answer: Answer) -> Response {
+  // A browser gets the same status as any other client.
+  claim if succeeds { result.status == status_for(answer) }
+
+  // Everyone else is sent to the counterpart, or told in JSON that there's none.
+  claim if succeeds {
+    (is_browser returned true and answer.path is none)
+      or any redirect(sent) returned response { sent == answer and identical(response, result) }
+  }
+
+  if not is_browser(request) or answer.path is not none { return redirect(answer) }
+  varying(page_reply(status_for(answer), pages.missing(start, topic, answer)))
+}
+
+fn status_for(answer: Answer) -> u16 {
+  if answer.path is not none { 302 } else if answer.status is :removed { 410 } else { 404 }
+}
+
 // The redirect is temporary, since a correction or a new release can change it.
 fn redirect(answer: Answer) -> Response {
   claim match answer.path {
@@ -162,8 +191,8 @@ fn redirect(answer: Answer) -> Response {
 
   response = match answer.path {
     some(path) => http.redirect(url_of(answer.release, path), 302)
-    none => http.json(if answer.status is :removed { 410 } else { 404 }, json.encode(answer))
+    none => http.json(status_for(answer), json.encode(answer))
   }
 
-  response.header("cache-control", "no-cache")
+  varying(response.header("cache-control", "no-cache"))
 }

@@ -2,7 +2,7 @@
 import error
 import markup
 import ./answers { Answer, url_of }
-import ./catalog { Catalog }
+import ./catalog { Catalog, Place }
 import ./manifest { Topic }
 
 const style: Html = embed "style.html"
@@ -78,6 +78,44 @@ pub fn home(known: Catalog) -> Html {
       <ul class="rows">{rows}</ul>
       """,
   )
+}
+
+// For a page that isn't where the reader looked, but that some release has.
+pub fn missing(start: Place, topic: Topic?, answer: Answer) -> Html {
+  (title, whereabouts): (Text, Html) = match answer.last_seen {
+    none => {
+      path = answer.path else panic("a page is either found or last seen")
+      (
+        "At another address in {answer.release}",
+        "<p>In {answer.release}, go to {file_link(answer.release, path)}.{caveats(answer)}</p>",
+      )
+    }
+    some(seen) => {
+      when = if answer.status is :removed { "last" } else { "first" }
+      link = file_link(seen.release, seen.path)
+      (
+        "Not in {answer.release}",
+        """
+          <p>{absence(answer)}{caveats(answer)}</p>
+          <p>It was {when} seen in {seen.release}, as {link}.</p>
+          """,
+      )
+    }
+  }
+
+  history = if topic is some(name) {
+    Href.append_path("/history/{start.release}?topic={name}", start.path)
+  } else {
+    Href.append_path("/history/{start.release}", start.path)
+  }
+
+  content: Html = """
+    <h1>{title}</h1>
+    <p>You're looking for {subject(start.path, topic)}, from release {start.release}.</p>
+    {whereabouts}
+    <p><a href="{history}">See where it is in every release</a></p>
+    """
+  frame(title, content)
 }
 
 pub fn not_found(address: Str, failure: error.Error) -> Html {

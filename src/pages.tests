@@ -1,7 +1,7 @@
 import server/scenarios { anonymous }
-import ./browsing { browser, lines_of, read_page }
-import ./samples { page }
-import ./scenes { owner, publish, publish_split, with_server }
+import ./browsing { browser, lines_of, read_page, varies_by_accept }
+import ./samples { page, prose }
+import ./scenes { correct, escaped, owner, publish, publish_split, with_server }
 
 with scenarios
 
@@ -68,5 +68,62 @@ test "an address can't act as markup" {
     publish_split()
     expect read_page("/docs/1.0/%3Cscript%3Ex", 404)[1] == "There's no page at /docs/1.0/<script>x."
     expect read_page("/go/1.0/?to=%3Cscript%3E", 404)[1].ends_with("no release <script>.")
+  })
+}
+
+test "a browser learns when a page was removed or added, and other clients get JSON" {
+  with_server(() => {
+    publish_split()
+    expect read_page("/docs/latest/fit.html", 410) == [
+      "Not in 2.0",
+      "You're looking for fit.html, from release 1.1.",
+      "It was removed in 2.0.",
+      "It was last seen in 1.1, as fit.html </docs/1.1/fit.html>.",
+      "See where it is in every release </history/1.1/fit.html>",
+    ]
+    expect read_page("/go/2.0/plot.html?to=1.0", 404) == [
+      "Not in 1.0",
+      "You're looking for plot.html, from release 2.0.",
+      "Not yet added: 1.1 doesn't have it yet.",
+      "It was first seen in 2.0, as plot.html </docs/2.0/plot.html>.",
+      "See where it is in every release </history/2.0/plot.html>",
+    ]
+
+    for (address, asked, status) in [
+      ("/docs/latest/fit.html", "1.1/fit.html", 410),
+      ("/go/2.0/plot.html?to=1.0", "2.0/plot.html?to=1.0", 404),
+    ] {
+      reply = anonymous().get(address)
+      expect reply.status() == status and varies_by_accept(reply)
+      expect reply.body == anonymous().get("/counterpart/{asked}").body
+    }
+  })
+}
+
+test "the page for a topic that a maintainer says is gone leads to that topic's history" {
+  with_server(() => {
+    publish_split()
+    correct("1.0/linalg.html?to=2.0&topic=inv", none)
+    expect read_page("/go/1.0/linalg.html?topic=inv", 410)[1..] == [
+      "You're looking for the topic inv of linalg.html, from release 1.0.",
+      "It was removed in 2.0. A maintainer has corrected where it leads.",
+      "It was last seen in 1.1, as linalg.html </docs/1.1/linalg.html>.",
+      "See where it is in every release </history/1.0/linalg.html?topic=inv>",
+    ]
+  })
+}
+
+test "no path can act as markup on the page for a missing one" {
+  with_server(() => {
+    path = `a"><b>&amp; #?%é.html`
+    publish(owner(), "1.0", [page("index.html", "home"), page(path, prose("odd"))])
+    publish(owner(), "2.0", [page("index.html", "home")])
+    for start in ["/go/1.0", "/docs/latest"] {
+      expect read_page("{start}/{escaped(path)}", 410)[1..4] == [
+        "You're looking for {path}, from release 1.0.",
+        "It was removed in 2.0.",
+        "It was last seen in 1.0, as {path} </docs/1.0/{escaped(path)}>.",
+      ]
+    }
   })
 }
