@@ -62,6 +62,13 @@ pub fn Catalog.last_place_of(self, path: Str, up_to: Str) -> Place? {
   Place { release: release.name, path }
 }
 
+// This path in the nearest earlier release that has it, or else in the nearest later one.
+pub fn Catalog.nearest_place_of(self, path: Str, name: Str) -> Place? {
+  holders = @in_order().filter(release => release.manifest.has(path))
+  nearest = try (holders.last_where(it => is_earlier(it.name, name)) else holders.first())
+  Place { release: nearest.name, path }
+}
+
 // The name is for a browser's page.
 fn no_release(name: Str) -> error.Error {
   error.with_subject(error.new(404, "there's no such release", code: "no_release"), name)

@@ -1,4 +1,4 @@
-import server/scenarios { anonymous }
+import server/scenarios { anonymous, wait }
 import ./browsing { browser, lines_of, read_page, varies_by_accept }
 import ./samples { page, prose }
 import ./scenes { correct, escaped, owner, publish, publish_split, with_server }
@@ -118,12 +118,80 @@ test "no path can act as markup on the page for a missing one" {
     path = `a"><b>&amp; #?%é.html`
     publish(owner(), "1.0", [page("index.html", "home"), page(path, prose("odd"))])
     publish(owner(), "2.0", [page("index.html", "home")])
-    for start in ["/go/1.0", "/docs/latest"] {
-      expect read_page("{start}/{escaped(path)}", 410)[1..4] == [
+    for (start, status) in [("/go/1.0", 410), ("/docs/latest", 410), ("/docs/2.0", 404)] {
+      expect read_page("{start}/{escaped(path)}", status)[1..4] == [
         "You're looking for {path}, from release 1.0.",
         "It was removed in 2.0.",
         "It was last seen in 1.0, as {path} </docs/1.0/{escaped(path)}>.",
       ]
     }
+  })
+}
+
+test "the 404 for a path that a release lacks shows that page's answer there" {
+  with_server(() => {
+    publish_split()
+    expect read_page("/docs/2.0/linalg.html", 404) == [
+      "At another address in 2.0",
+      "You're looking for linalg.html, from release 1.1.",
+      "In 2.0, go to solve.html </docs/2.0/solve.html>.",
+      "See where it is in every release </history/1.1/linalg.html>",
+    ]
+    expect read_page("/docs/1.0/norm.html", 404)[2..] == [
+      "In 1.0, go to linalg.html </docs/1.0/linalg.html>.",
+      "See where it is in every release </history/2.0/norm.html>",
+    ]
+    expect read_page("/docs/2.0/fit.html", 404)[2..4]
+      == ["It was removed in 2.0.", "It was last seen in 1.1, as fit.html </docs/1.1/fit.html>."]
+
+    reply = anonymous().get("/docs/2.0/linalg.html")
+    expect reply.text_at("error") == "no_file" and varies_by_accept(reply)
+  })
+}
+
+test "that 404 starts from the nearest earlier release, even if a later one is nearer" {
+  with_server(() => {
+    (home, guide) = (page("index.html", "home"), page("guide/index.html", prose("guide")))
+    for name in ["1", "2rc1", "10"] { publish(owner(), name, [home, guide]) }
+    for name in ["0", "3", "4", "9"] { publish(owner(), name, [home]) }
+    expect read_page("/docs/9/guide/", 404)[1].ends_with("guide/index.html, from release 2rc1.")
+    expect read_page("/docs/0/guide/", 404)[1].ends_with("guide/index.html, from release 1.")
+  })
+}
+
+test "that 404 says if its answer is a guess or a maintainer's" {
+  with_server(() => {
+    publish(owner(), "1", [page("a/p.html", prose("old"))])
+    publish(owner(), "2", [page("b/p.html", prose("new"))])
+    expect read_page("/docs/2/a/p.html", 404)[2]
+      .ends_with("</docs/2/b/p.html>. This is only a guess.")
+    correct("1/a/p.html?to=2", "b/p.html")
+    expect read_page("/docs/2/a/p.html", 404)[2]
+      .ends_with(">. A maintainer has corrected where it leads.")
+  })
+}
+
+test "no 404 under a release counts as a visit" {
+  with_server(() => {
+    publish_split()
+    for address in [
+      "2.0/linalg.html", "1.0/norm.html", "2.0/fit.html", "2.0/secret.html", "2.0/nope.html",
+    ] {
+      expect browser().get("/docs/{address}").status() == 404
+    }
+
+    wait(6s)
+    expect owner().get("/popular").json_at("addresses") == "[]"
+  })
+}
+
+test "a browser gets a published file just as any other client does" {
+  with_server(() => {
+    publish_split()
+    (reply, plain) =
+      (browser().get("/docs/1.0/linalg.html"), anonymous().get("/docs/1.0/linalg.html"))
+    expect reply.body == prose("linalg") and reply.header_text == plain.header_text
+    expect not reply.header_text.lines()
+      .any(line => line.starts_with("vary") and line.contains("accept"))
   })
 }

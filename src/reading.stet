@@ -4,7 +4,8 @@ import json { Json }
 import sha256
 import server/http { Anyone, Request, Response }
 import server/verbs { Verbs }
-import ./browsers
+import ./answers { answer_for }
+import ./browsers { is_browser, page_reply, varying }
 import ./catalog { Place }
 import ./contents { chunk_bytes, Stored, Upload }
 import ./file_responses
@@ -23,12 +24,12 @@ pub fn add_routes(edit router: http.Router<Text>) {
   // This is the longest that the library waits for a reader. It stops sooner if others need room.
   router.with(http.Options { write_timeout: 24h }, patient => {
     // A sandboxed page has no origin, so even its own fonts and script modules need CORS.
-    patient.any_origin(group => group.stream("GET /docs/:name/*", send_file))
+    patient.any_origin(group => group.stream("GET /docs/:name/*", send_file_or_page))
   })
 }
 
 fn show_home(_: Anyone, request: Request) -> Response {
-  browsers.page_reply(200, database.read(request, state => pages.home(state.catalog)))
+  page_reply(200, database.read(request, state => pages.home(state.catalog)))
 }
 
 data ReleaseSummary { name: Text, file_count: Int, published_at: Moment }
@@ -52,6 +53,36 @@ fn show_release(_: Anyone, request: Request, name: Str) -> Response {
   database.read(request, state => {
     http.json_of(200, ReleaseFiles { files: state.catalog.release(name).manifest.entries() })
   })
+}
+
+fn send_file_or_page(
+  by: Anyone,
+  edit out: http.Stream,
+  request: Request,
+  name: Str,
+  address: http.Rest,
+) {
+  // Whoever asks, the file comes first, and a page is only sent in place of a failure.
+  claim if succeeds { send_file returned _ or page_in_place_of returned _ }
+  claim before send_file(_, _, _, release, at) { release == name and at.text == address.text }
+  claim before page_in_place_of(_, _, _) { send_file called and not (send_file returned _) }
+
+  send_file(by, edit out, request, name, address) catch e {
+    if e.client_code() != "no_file" or not is_browser(request) { fail e }
+    out.send(page_in_place_of(request, name, manifest.path_of(address.text)))
+  }
+}
+
+// For a path that this published release lacks. It fails if no other has it either.
+fn page_in_place_of(request: Request, name: Str, path: Str) -> Response {
+  claim if succeeds { result.status == 404 }
+
+  content = database.read(request, state => {
+    start = state.catalog.nearest_place_of(path, name) else fail catalog.no_file()
+    pages.missing(start, none, answer_for(state.catalog, start, none, state.catalog.release(name)))
+  })
+
+  varying(page_reply(404, content))
 }
 
 // An address that names a release is never redirected, whatever links and corrections say.
