@@ -5,7 +5,7 @@ import server/verbs { Verbs }
 import ./answers { Answer, answer_for, url_of }
 import ./browsers { is_browser, page_reply, varying }
 import ./catalog { Catalog, Place, Release }
-import ./history { History }
+import ./history { has_split, History }
 import ./history_page
 import ./manifest { Topic }
 import ./pages
@@ -163,14 +163,25 @@ fn reply_for(request: Request, start: Place, topic: Topic?, answer: Answer) -> R
   // A browser gets the same status as any other client.
   claim if succeeds { result.status == status_for(answer) }
 
-  // Everyone else is sent to the counterpart, or told in JSON that there's none.
+  // Only a browser, if it has no counterpart or its page has split, gets anything but `redirect`'s.
   claim if succeeds {
     (is_browser returned true and answer.path is none)
+      or (is_browser returned true and topic is none and has_split returned true)
       or any redirect(sent) returned response { sent == answer and identical(response, result) }
   }
 
-  if not is_browser(request) or answer.path is not none { return redirect(answer) }
-  varying(page_reply(status_for(answer), pages.missing(start, topic, answer)))
+  if not is_browser(request) { return redirect(answer) }
+  if answer.path is none {
+    return varying(page_reply(status_for(answer), pages.missing(start, topic, answer)))
+  }
+
+  // A browser doesn't send what follows the #, but keeps it, and so scrolls the history to a topic.
+  if topic is none and database.read(request, state => has_split(state.catalog, start, answer)) {
+    url = Href.append_path("/history/{start.release}?to={answer.release}", start.path)
+    return varying(http.redirect(url, 302).header("cache-control", "no-cache"))
+  }
+
+  redirect(answer)
 }
 
 fn status_for(answer: Answer) -> u16 {

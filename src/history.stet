@@ -18,16 +18,35 @@ pub data History is Json {
 
 // `start` has to be a published file, and `target` a published release.
 pub fn History.of(catalog: Catalog, start: Place, topic: Topic?, target: Release) -> History {
-  defined = catalog.release(start.release).file(start.path).topics
-  topics = defined.sorted().first_items(max_topics).map(it => {
-    TopicAnswer { topic: it, answer: answer_for(catalog, start, it, target) }
-  })
-
+  topics = listed_topics(catalog, start, target)
   History {
     from: start,
     releases: catalog.in_order().map(release => answer_for(catalog, start, topic, release)),
     to: target.name,
     topics,
-    more_topics: defined.size - topics.size,
+    more_topics: topics_of(catalog, start).size - topics.size,
   }
+}
+
+fn topics_of(catalog: Catalog, page: Place) -> List<Topic> {
+  catalog.release(page.release).file(page.path).topics
+}
+
+fn listed_topics(catalog: Catalog, start: Place, target: Release) -> List<TopicAnswer> {
+  topics_of(catalog, start).sorted().first_items(max_topics).map(topic => {
+    TopicAnswer { topic, answer: answer_for(catalog, start, topic, target) }
+  })
+}
+
+// `whole` is the answer for the page itself.
+pub fn has_split(catalog: Catalog, start: Place, whole: Answer) -> Bool {
+  claim if succeeds and result {
+    whole.path is some(path) and path != start.path and not whole.corrected
+  }
+
+  path = whole.path else return false
+  path != start.path
+    and not whole.corrected
+    and listed_topics(catalog, start, catalog.release(whole.release))
+      .any(it => { it.answer.definer() is some(other) and other != path })
 }

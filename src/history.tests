@@ -1,6 +1,7 @@
-import server/scenarios { anonymous, wait }
+import server/scenarios { TestClient, anonymous, wait }
+import ./browsing { browser, varies_by_accept }
 import ./samples { page, prose }
-import ./scenes { correct, owner, publish, publish_split, with_server }
+import ./scenes { correct, escaped, owner, publish, publish_split, with_server }
 
 with scenarios
 
@@ -128,5 +129,73 @@ test "a history lists the first 1,000 topics in byte order, and counts the rest"
     expect history.topics.size == 1_000 and history.more_topics == count - 1_000
     expect history.topics[..3].map(it => it.topic) == ["Z", "a", "t0004"]
     expect history.topics[999].topic == if count == 1_000 { "é" } else { "t1001" }
+  })
+}
+
+fn location(client: TestClient, address: Str) -> Text {
+  reply = client.get(address)
+  expect reply.status() == 302 and varies_by_accept(reply)
+  expect reply.header("cache-control") == "no-cache"
+  reply.header("location")
+}
+
+test "a browser that asks for a page that has split is sent to its history" {
+  with_server(() => {
+    publish_split()
+    expect location(browser(), "/docs/latest/linalg.html") == "/history/1.1/linalg.html?to=2.0"
+    expect location(browser(), "/go/1.0/linalg.html?to=3.0rc1")
+      == "/history/1.0/linalg.html?to=3.0rc1"
+    expect location(browser(), "/docs/latest/linalg.html?topic=norm") == "/docs/2.0/norm.html"
+    expect location(anonymous().with_header("accept", "*/*"), "/docs/latest/linalg.html")
+      == "/docs/2.0/solve.html"
+    expect location(browser(), "/go/1.0/linalg.html?to=1.1") == "/docs/1.1/linalg.html"
+
+    wait(6s)
+    expect owner().get("/popular").json_at("addresses")
+      == `[{"release":"1.1","path":"linalg.html",`
+        + `"visits":3},{"release":"1.0","path":"linalg.html","visits":2}]`
+  })
+}
+
+test "a page that a maintainer has corrected hasn't split" {
+  with_server(() => {
+    publish_split()
+    correct("1.0/linalg.html?to=2.0", "norm.html")
+    correct("1.0/linalg.html?to=2.0&topic=inv", none)
+    expect location(browser(), "/docs/latest/linalg.html") == "/docs/2.0/norm.html"
+
+    for query in ["", "&topic=inv"] {
+      expect owner().delete("/corrections/1.0/linalg.html?to=2.0{query}").status() == 204
+      expect location(browser(), "/docs/latest/linalg.html") == "/history/1.1/linalg.html?to=2.0"
+    }
+
+    // Nor has one whose only stray topic is led to a file that doesn't define it.
+    correct("1.0/linalg.html?to=2.0&topic=norm", "plot.html")
+    expect location(browser(), "/docs/latest/linalg.html") == "/docs/2.0/solve.html"
+  })
+}
+
+test "a page hasn't split if it keeps its path, or if its topics stay together or are gone" {
+  with_server(() => {
+    (path, text) = ("a b/p?#.html", prose("p"))
+    publish(owner(), "1", [page(path, text, ["x", "y", "z"])])
+    publish(owner(), "2", [page("q", text, ["x", "y"])])
+    publish(owner(), "3", [page("q", text, ["x"]), page("r", prose("r"), ["y"])])
+    expect location(browser(), "/go/1/{escaped(path)}?to=2") == "/docs/2/q"
+    expect location(browser(), "/go/2/q") == "/docs/3/q"
+    expect location(browser(), "/go/1/{escaped(path)}") == "/history/1/{escaped(path)}?to=3"
+  })
+}
+
+test "only the topics that a history lists make a split" {
+  with_server(() => {
+    (topics, stray) = (List.filled_by(1_001, i => Topic("t{i.zero_pad(4)}")), each(999, 1_000))
+    publish(owner(), "1", [page("p", prose("p"), topics)])
+    publish(owner(), "2", [
+      page("q", prose("p"), topics.filter(it => it != topics[stray])),
+      page("r", prose("r"), [topics[stray]]),
+    ])
+    expect location(browser(), "/go/1/p")
+      == if stray == 999 { "/history/1/p?to=2" } else { "/docs/2/q" }
   })
 }
