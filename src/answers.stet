@@ -26,6 +26,12 @@ pub fn Answer.definer(self) -> Text? {
 
 pub fn answer_for(known: Catalog, start: Place, topic: Topic?, target: Release) -> Answer {
   claim result.reports(trail.follow(known, start, topic, target), target)
+
+  Answer.of(trail.follow(known, start, topic, target), start, topic, target)
+}
+
+pub fn Answer.of(found: trail.Counterpart, start: Place, topic: Topic?, target: Release) -> Answer {
+  claim result.reports(found, target)
   claim result.status
     == if result.path is not none {
       Status.found
@@ -42,7 +48,6 @@ pub fn answer_for(known: Catalog, start: Place, topic: Topic?, target: Release) 
       and file.topics.has(wanted)
   )
 
-  found = trail.follow(known, start, topic, target)
   path = found.move.path
   gone: Status = if catalog.is_earlier(start.release, target.name) {
     :removed

@@ -3,6 +3,7 @@ import json { Json }
 import ./answers { Answer, answer_for }
 import ./catalog { Catalog, Place, Release }
 import ./manifest { Topic }
+import ./trail
 
 const max_topics = 1_000
 
@@ -19,9 +20,10 @@ pub data History is Json {
 // `start` has to be a published file, and `target` a published release.
 pub fn History.of(catalog: Catalog, start: Place, topic: Topic?, target: Release) -> History {
   topics = listed_topics(catalog, start, target)
+  everywhere = trail.follow_everywhere(catalog, start, topic)
   History {
     from: start,
-    releases: catalog.in_order().map(release => answer_for(catalog, start, topic, release)),
+    releases: everywhere.map(((release, found)) => Answer.of(found, start, topic, release)),
     to: target.name,
     topics,
     more_topics: topics_of(catalog, start).size - topics.size,

@@ -9,7 +9,7 @@
 // A topic's corrections of the kinds 4 and 5 then overrule an answer that's doubtful or missing.
 // A page's corrections include those that it takes over, as a copy of a corrected page.
 // trail_rules.stet has the terms that the claims use.
-part copies, doubts, finder, runs, trail_rules, proofs/following
+part copies, doubts, finder, runs, sweeps, trail_rules, proofs/following
 
 import ./catalog { Catalog, is_earlier, Place, Release }
 import ./corrections { Correction, whole_page }
@@ -123,13 +123,7 @@ fn follow_with(
 
   trail.arrive(catalog, target, move)
   proof overruling_needs_a_correction(catalog, start, topic, trail.way)
-  Counterpart {
-    move,
-    is_corrected: trail.is_corrected,
-    last_seen: trail.last_seen,
-    missing_from: trail.missing_from,
-    way: trail.way,
-  }
+  trail.counterpart(move)
 }
 
 type Trail {
@@ -154,6 +148,17 @@ fn Trail.new(catalog: Catalog, start: Place, topic: Topic?, target: Str) -> Trai
   is_forward = is_earlier(start.release, target)
   first = stop_at(catalog, start, is_forward, sure_from: 0, is_new_path: true)
   Trail { start, topic, is_forward, last_seen: start, stops: [first] }
+}
+
+// `move` is the last that it made.
+fn Trail.counterpart(self, move: Move) -> Counterpart {
+  Counterpart {
+    move,
+    is_corrected: @is_corrected,
+    last_seen: @last_seen,
+    missing_from: @missing_from,
+    way: @way,
+  }
 }
 
 // A correction can skip releases, so one at any earlier stop may still apply. Few stops have any,

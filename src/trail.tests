@@ -957,3 +957,18 @@ test "the way back from topics that were corrected to one page is doubtful" {
   for path in ["p", "q"] { correct(edit catalog, "1/{path}#t", "2", "r") }
   expect find(catalog, "2/r#t", "1") == "p?"
 }
+
+fn expect_sweeps_agree(catalog: Catalog) {
+  for (start, topic) in addresses(catalog) {
+    expect follow_everywhere(catalog, start, topic).map(((to, found)) => (to.name, found.fields()))
+      == catalog.in_order().map(to => (to.name, follow(catalog, start, topic, to).fields()))
+  }
+}
+
+test "one pass finds what separate requests do, as pages split and merge" (history: History) {
+  expect_sweeps_agree(history.catalog([0, 1, 2, 3]))
+}
+
+test "one pass finds what separate requests do, where corrections have copies" (manual: Manual) {
+  expect_sweeps_agree(manual.catalog())
+}

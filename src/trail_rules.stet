@@ -301,3 +301,16 @@ spec fn is_uncorrected(catalog: Catalog, topic: Text, start: Text, target: Text)
     }
   }
 }
+
+// Whether it's where a right way ends, and in a file that the release has, if in any.
+spec fn Counterpart.is_right_in(
+  self,
+  catalog: Catalog,
+  start: Place,
+  topic: Topic?,
+  release: Release,
+) -> Bool {
+  is_right_way(catalog, start, topic, @way)
+    and identical(@way.last(), some(Step { release, move: @move }))
+    and (if @move.path is some(path) { release.manifest.has(path) } else { true })
+}
