@@ -5,7 +5,7 @@ import server/store
 import ./corrections { Correction, Corrections, whole_page }
 import ./fingerprint { Fingerprint }
 import ./linking { Evidence, Link, Links }
-import ./manifest { File, Manifest }
+import ./manifest { File, Manifest, Topic }
 import ./page_index { Page, PageIndex }
 import ./version { comes_before, is_between, precedes, sort_key }
 
@@ -370,6 +370,17 @@ pub fn Catalog.is_corrected_anywhere(self, path: Str) -> Bool {
 // The releases for which this page has a correction of its own, of this topic.
 pub fn Catalog.corrected_toward(self, place: Place, topic: Str) -> List<Text> {
   @corrections.all().under((place.release, place.path, topic)).keys().map(key => key.3)
+}
+
+// Those of these topics that have corrections, on any page, with the releases that they lead to.
+pub fn Catalog.corrected_topics(self, topics: Set<Topic>) -> Map<Text, Set<Text>> {
+  var found = Map<Text, Set<Text>>()
+  for row in @corrections.all() {
+    (_, _, topic, to) = row.key()
+    if topic != whole_page and topics.has(topic) { found.get_or_insert(topic, Set()).add(to) }
+  }
+
+  found
 }
 
 pub fn Catalog.is_corrected(self, place: Place) -> Bool {

@@ -1,6 +1,6 @@
 // Where a page is in every release, and where each of its topics is in one.
 import json { Json }
-import ./answers { Answer, answer_for }
+import ./answers { Answer }
 import ./catalog { Catalog, Place, Release }
 import ./manifest { Topic }
 import ./trail
@@ -35,9 +35,10 @@ fn topics_of(catalog: Catalog, page: Place) -> List<Topic> {
 }
 
 fn listed_topics(catalog: Catalog, start: Place, target: Release) -> List<TopicAnswer> {
-  topics_of(catalog, start).sorted().first_items(max_topics).map(topic => {
-    TopicAnswer { topic, answer: answer_for(catalog, start, topic, target) }
-  })
+  sorted = topics_of(catalog, start).sorted()
+  listed = sorted.first_items(max_topics)
+  found = trail.follow_topics(catalog, start, listed, target)
+  listed.map(topic => TopicAnswer { topic, answer: Answer.of(found[topic], start, topic, target) })
 }
 
 // `whole` is the answer for the page itself.

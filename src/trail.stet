@@ -234,18 +234,29 @@ fn Trail.next_move(
     return Move { ..move, basis: :topic_correction }
   }
 
-  said = @corrected_move(catalog, edit copies, release, whole_page)
-  page = said else @uncorrected_move(catalog, edit copies, release)
-  topic = @topic else return page
-  move = if not @is_topic_overruled and (is_target or @holds_topic(catalog)) {
-    @topic_move(catalog, release, topic, page, is_target)
-  } else {
-    page
-  }
+  page = @page_move(catalog, edit copies, release)
+  topic = @topic else return page.move
+  move = @topic_move(catalog, release, topic, page.move, is_target)
+  @topic_lead(catalog, edit copies, release, topic, move.path, @unsure(page, move)) else move
+}
 
-  // It's no gap if a maintainer has said that the page isn't in this release.
-  unsure = if move.path is none and said is none { @stops.size } else { move.sure_from }
-  @topic_lead(catalog, edit copies, release, topic, move.path, unsure) else move
+// Where the page itself goes, whatever the topic. `is_said` if a correction of it says so.
+data PageMove { move: Move, is_said: Bool }
+
+fn Trail.page_move(self, catalog: Catalog, edit copies: Copies, release: Release) -> PageMove {
+  proved require @is_sound(catalog) and @heads_for(release.name)
+  proved require copies.is_sound(catalog)
+  claim copies.is_sound(catalog)
+
+  said = @corrected_move(catalog, edit copies, release, whole_page)
+  move = said else @uncorrected_move(catalog, edit copies, release)
+  PageMove { move, is_said: said is not none }
+}
+
+// How many stops a doubt or a gap separates from a topic's move. It's no gap if a maintainer has
+// said that the page isn't in this release.
+fn Trail.unsure(self, page: PageMove, move: Move) -> Size {
+  if move.path is none and not page.is_said { @stops.size } else { move.sure_from }
 }
 
 // The earliest stop's correction wins, since the later stops may have been reached by a wrong link.
@@ -329,10 +340,12 @@ fn Trail.topic_move(
   is_target: Bool,
 ) -> Move {
   claim Step { release, move: result }.defines(topic)
-    or (result == page and not (is_target and release.manifest.has_topic(topic)))
+    or (result == page
+      and (@is_topic_overruled or not (is_target and release.manifest.has_topic(topic))))
 
   claim result.basis == page.basis or result.basis is :topic
 
+  if @is_topic_overruled or not (is_target or @holds_topic(catalog)) { return page }
   if page.path is some(path) and release.manifest.defines(path, topic) {
     is_settled = page.is_doubtful() and release.manifest.definers(topic).size == 1
     return if is_settled { Move { ..page, sure_from: 0 } } else { page }
@@ -368,6 +381,12 @@ fn Trail.started_alone(self, catalog: Catalog, topic: Topic) -> Bool {
   catalog.published(@start.release).manifest.definers(topic).all(path => path == @start.path)
 }
 
+fn Trail.is_overruled_after(self, release: Release, move: Move) -> Bool {
+  (move.basis is :topic_correction or @is_topic_overruled)
+    and @topic is some(topic)
+    and not (move.path is some(path) and release.manifest.defines(path, topic))
+}
+
 fn Trail.arrive(edit self, catalog: Catalog, release: Release, move: Move) {
   claim if move.path is some(path) { release.manifest.has(path) }
   claim identical(@way, old @way + [Step { release, move }])
@@ -378,10 +397,7 @@ fn Trail.arrive(edit self, catalog: Catalog, release: Release, move: Move) {
   @is_corrected = @is_corrected or by_maintainer
   @sure_from = move.sure_from
   @bridged = move.bridged
-  if (move.basis is :topic_correction or @is_topic_overruled) and @topic is some(topic) {
-    @is_topic_overruled = not (move.path is some(path) and release.manifest.defines(path, topic))
-  }
-
+  @is_topic_overruled = @is_overruled_after(release, move)
   path = move.path else {
     @missing_from = @missing_from else release.name
     @stays_gone = @stays_gone or by_maintainer

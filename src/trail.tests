@@ -963,6 +963,15 @@ fn expect_sweeps_agree(catalog: Catalog) {
     expect follow_everywhere(catalog, start, topic).map(((to, found)) => (to.name, found.fields()))
       == catalog.in_order().map(to => (to.name, follow(catalog, start, topic, to).fields()))
   }
+
+  topics = List.filled_by(6, i => Topic("t{i}"))
+  for (at, path, to) in page_requests(catalog) {
+    (start, target) = (Place { release: "{at}", path }, catalog.release("{to}"))
+    found = follow_topics(catalog, start, topics, target)
+    for topic in topics {
+      expect found[topic].fields() == follow(catalog, start, topic, target).fields()
+    }
+  }
 }
 
 test "one pass finds what separate requests do, as pages split and merge" (history: History) {
