@@ -5,7 +5,7 @@ import server/store
 import ./corrections { Correction, Corrections, whole_page }
 import ./fingerprint { Fingerprint }
 import ./linking { Evidence, Link, Links }
-import ./manifest { File, Manifest, Topic }
+import ./manifest { File, Manifest }
 import ./page_index { Page, PageIndex }
 import ./version { comes_before, is_between, precedes, sort_key }
 
@@ -372,35 +372,39 @@ pub fn Catalog.corrected_toward(self, place: Place, topic: Str) -> List<Text> {
   @corrections.all().under((place.release, place.path, topic)).keys().map(key => key.3)
 }
 
-// Those of these topics that have corrections, on any page, with the releases that they lead to.
-pub fn Catalog.corrected_topics(self, topics: Set<Topic>) -> Map<Text, Set<Text>> {
-  var found = Map<Text, Set<Text>>()
-  for row in @corrections.all() {
-    (_, _, topic, to) = row.key()
-    if topic != whole_page and topics.has(topic) { found.get_or_insert(topic, Set()).add(to) }
-  }
-
-  found
+// The topics that have a correction on any page.
+pub fn Catalog.corrected_topics(self) -> Set<Text> {
+  var topics = Set<Text>()
+  for row in @corrections.all() { topics.add(row.key().2) }
+  topics
 }
 
-pub fn Catalog.is_corrected(self, place: Place) -> Bool {
+// The topics for which this page has a correction of its own, which may include `whole_page`.
+pub fn Catalog.corrected_at(self, place: Place) -> Set<Text> {
   claim every topic: Text, to: Text {
-    if @corrections.row((place.release, place.path, topic, to)) is not none { result }
+    if @corrections.row((place.release, place.path, topic, to)) is not none { result.has(topic) }
   }
 
-  @corrections.count_under((place.release, place.path)) > 0
+  Set.of(@corrections.all().under((place.release, place.path)).keys().map(key => key.2))
 }
 
-// Whether a page or a topic has been led to this place, from a later release or else an earlier
-// one.
-pub fn Catalog.is_led_to(self, place: Place, from_later: Bool) -> Bool {
+// The same for those that have been led to this place, from a later release or else an earlier one.
+pub fn Catalog.led_to(self, place: Place, from_later: Bool) -> Set<Text> {
   claim every from: Text, path: Text {
     if @corrections.row((from, path, whole_page, place.release))?.path == place.path
         and precedes(place.release, from) == from_later {
-      result
+      result.has(whole_page)
     }
   }
 
   prefix = (place.path, place.release, Int(from_later))
-  not @corrections.all_by(it => it.target).under(prefix).limit(1).keys().is_empty()
+  keys = @corrections.all_by(it => it.target).under(prefix).keys()
+  prove every from: Text, path: Text {
+    if @corrections.row((from, path, whole_page, place.release))?.path == place.path
+        and precedes(place.release, from) == from_later {
+      keys.has((from, path, whole_page, place.release))
+    }
+  }
+
+  Set.of(keys.map(key => key.2))
 }

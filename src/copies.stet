@@ -263,7 +263,7 @@ fn Copies.joined(
 
   decreases (Int(not search.only_plain), 8)
 
-  if (stop.is_corrected or stop.may_take_over)
+  if (stop.corrected.has(search.topic) or stop.may_take_over)
       and @led_past(catalog, stop.place, release.name, search) is some(page)
       and (stop.may_take_over
         or catalog.correction(stop.place, search.topic, page.release) is not none) {

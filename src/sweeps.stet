@@ -63,54 +63,70 @@ pub fn follow_topics(
   var found = Map<Topic, Counterpart>()
   if topics.is_empty() { return found }
 
-  var sweep = Sweep { copies: Copies {}, corrected: catalog.corrected_topics(Set.of(topics)) }
-  var parties: List<Party> = [
-    Party { trail: Trail.new(catalog, start, none, target.name), topics: copy topics },
-  ]
-  for release in catalog.between(start.release, target.name) {
+  var copies = Copies {}, parties = List<Party>()
+  trail = Trail.new(catalog, start, none, target.name)
+  parties.push(Party { trail, topics: copy topics, move: Move { path: start.path } })
+  (corrected, passed) = (catalog.corrected_topics(), catalog.between(start.release, target.name))
+  for at, release in passed + [target] {
+    invariant copies.is_sound(catalog)
+    invariant every party in parties { party.is_bound_for(catalog, target.name, start) }
+
     var next = List<Party>()
     for party in take parties {
-      next.append(sweep.advance(catalog, party, release, is_target: false))
+      invariant copies.is_sound(catalog)
+      invariant every part in next { part.is_bound_for(catalog, target.name, start) }
+
+      next.append(party.advance(catalog, edit copies, corrected, release, at == passed.size))
     }
 
     parties = next
   }
 
-  for party in take parties {
-    for part in sweep.advance(catalog, party, target, is_target: true) {
-      for topic in part.topics { found[topic] = part.trail.counterpart(part.move) }
-    }
+  for party in parties {
+    for topic in party.topics { found[topic] = party.trail.counterpart(party.move) }
   }
 
   found
 }
 
-// Topics that have come the same way, and so share a trail. Its `topic` is set to each in turn.
-data Party { trail: Trail, topics: List<Topic>, move: Move = Move { path: none } }
+// Topics that have come the same way, and so share a trail, whose `topic` is set to each in turn.
+// `move` is the last that they made.
+data Party { trail: Trail, topics: List<Topic>, move: Move }
 
-// `corrected` has each topic that has corrections, with the releases that they lead to.
-data Sweep { copies: Copies, corrected: Map<Text, Set<Text>> }
-
-// Moves a party to the next release, where its topics may go different ways.
-fn Sweep.advance(
-  edit self,
+// Goes on to the next release, where the topics may part ways. Only those in `corrected` have
+// corrections to look for.
+fn Party.advance(
+  take self,
   catalog: Catalog,
-  take party: Party,
+  edit copies: Copies,
+  corrected: Set<Text>,
   release: Release,
   is_target: Bool,
 ) -> List<Party> {
-  var trail = take party.trail
-  page = trail.page_move(catalog, edit @copies, release)
+  proved require @trail.is_sound(catalog) and @trail.heads_for(release.name)
+  proved require copies.is_sound(catalog)
+  claim copies.is_sound(catalog)
+  claim every party in result {
+    party.is_bound_for(catalog, release.name, (old @trail).start)
+  }
+
+  var trail = take @trail
+  page = trail.page_move(catalog, edit copies, release)
   var ways = Map<(Move, Bool), List<Topic>>()
-  for topic in party.topics {
+  for topic in @topics {
     trail.topic = topic
-    move = @next_move(catalog, trail, release, topic, page, is_target)
+    move = if corrected.has(topic) {
+      trail.corrected_topic_move(catalog, edit copies, release, topic, page, is_target)
+    } else {
+      trail.topic_move(catalog, release, topic, page.move, is_target)
+    }
+
     ways.get_or_insert((move, trail.is_overruled_after(release, move)), []).push(topic)
   }
 
   // Most parties stay together, so the last takes the trail and doesn't copy it.
   var parts = ways.entry_list()
-  last = parts.pop() else return []
+  last = parts.pop() else panic("a party has a topic")
   var parties = parts.map(part => Party.after(catalog, copy trail, release, part.key.0, part.value))
   parties.push(Party.after(catalog, trail, release, last.key.0, last.value))
   parties
@@ -126,27 +142,4 @@ fn Party.after(
   trail.topic = topics[0]
   trail.arrive(catalog, release, move)
   Party { trail, topics: copy topics, move }
-}
-
-// This is `Trail.next_move`, without the searches for corrections that the topic doesn't have.
-fn Sweep.next_move(
-  edit self,
-  catalog: Catalog,
-  trail: Trail,
-  release: Release,
-  topic: Topic,
-  page: PageMove,
-  is_target: Bool,
-) -> Move {
-  corrected_to = @corrected.get(topic)
-    else return trail.topic_move(catalog, release, topic, page.move, is_target)
-
-  if corrected_to.has(release.name)
-      and trail.corrected_move(catalog, edit @copies, release, topic) is some(move) {
-    return Move { ..move, basis: :topic_correction }
-  }
-
-  move = trail.topic_move(catalog, release, topic, page.move, is_target)
-  trail.topic_lead(catalog, edit @copies, release, topic, move.path, trail.unsure(page, move))
-    else move
 }

@@ -162,13 +162,13 @@ fn Trail.counterpart(self, move: Move) -> Counterpart {
 }
 
 // A correction can skip releases, so one at any earlier stop may still apply. Few stops have any,
-// and the flags save looking at the rest.
+// and still fewer for one topic, so the last three fields save looking at the rest.
 data Stop {
   place: Place,
   sure_from: Size,
-  is_corrected: Bool,
+  corrected: Frozen<Set<Text>>,  // the topics, or `whole_page`
+  led_to: Frozen<Set<Text>>,     // the same, from a release that's still ahead
   may_take_over: Bool,
-  is_led_to: Bool,  // from a release that's still ahead
 }
 
 // If the trail had this path in the release before, it has met all that this stop could take over.
@@ -182,9 +182,9 @@ fn stop_at(
   Stop {
     place,
     sure_from,
-    is_corrected: catalog.is_corrected(place),
+    corrected: Frozen.of(catalog.corrected_at(place)),
+    led_to: Frozen.of(catalog.led_to(place, from_later: is_forward)),
     may_take_over: is_new_path and catalog.is_corrected_anywhere(place.path),
-    is_led_to: catalog.is_led_to(place, from_later: is_forward),
   }
 }
 
@@ -230,14 +230,9 @@ fn Trail.next_move(
       or may_lead_past(catalog, wanted, @pages(), step)
   }
 
-  if @topic is some(topic) and @corrected_move(catalog, edit copies, release, topic) is some(move) {
-    return Move { ..move, basis: :topic_correction }
-  }
-
   page = @page_move(catalog, edit copies, release)
   topic = @topic else return page.move
-  move = @topic_move(catalog, release, topic, page.move, is_target)
-  @topic_lead(catalog, edit copies, release, topic, move.path, @unsure(page, move)) else move
+  @corrected_topic_move(catalog, edit copies, release, topic, page, is_target)
 }
 
 // Where the page itself goes, whatever the topic. `is_said` if a correction of it says so.
@@ -253,10 +248,29 @@ fn Trail.page_move(self, catalog: Catalog, edit copies: Copies, release: Release
   PageMove { move, is_said: said is not none }
 }
 
-// How many stops a doubt or a gap separates from a topic's move. It's no gap if a maintainer has
-// said that the page isn't in this release.
-fn Trail.unsure(self, page: PageMove, move: Move) -> Size {
-  if move.path is none and not page.is_said { @stops.size } else { move.sure_from }
+// For a topic that has no corrections, this is just `topic_move`.
+fn Trail.corrected_topic_move(
+  self,
+  catalog: Catalog,
+  edit copies: Copies,
+  release: Release,
+  topic: Topic,
+  page: PageMove,
+  is_target: Bool,
+) -> Move {
+  proved require @is_sound(catalog) and @heads_for(release.name)
+  proved require copies.is_sound(catalog)
+  claim copies.is_sound(catalog)
+
+  if @corrected_move(catalog, edit copies, release, topic) is some(move) {
+    return Move { ..move, basis: :topic_correction }
+  }
+
+  move = @topic_move(catalog, release, topic, page.move, is_target)
+
+  // It's no gap if a maintainer has said that the page isn't in this release.
+  unsure = if move.path is none and not page.is_said { @stops.size } else { move.sure_from }
+  @topic_lead(catalog, edit copies, release, topic, move.path, unsure) else move
 }
 
 // The earliest stop's correction wins, since the later stops may have been reached by a wrong link.
@@ -296,7 +310,8 @@ fn Trail.corrected_move(
       not is_corrected_at(catalog, @pages(), earlier, topic, release.name)
     }
 
-    if stop.is_corrected and catalog.correction(stop.place, topic, release.name) is some(said) {
+    if stop.corrected.has(topic)
+        and catalog.correction(stop.place, topic, release.name) is some(said) {
       return Move { path: said.path, sure_from: stop.sure_from, basis: :correction }
     }
 

@@ -19,6 +19,10 @@ spec fn Trail.is_sound(self, catalog: Catalog) -> Bool {
 
 spec fn Trail.heads_for(self, name: Str) -> Bool { precedes(@start.release, name) == @is_forward }
 
+spec fn Party.is_bound_for(self, catalog: Catalog, name: Str, start: Place) -> Bool {
+  @trail.is_sound(catalog) and @trail.start == start and @trail.heads_for(name)
+}
+
 spec fn Trail.knows_last_step(self) -> Bool {
   step = @way.last()
     else return @last_seen == @start and @missing_from is none and @sure_from == 0 and @bridged == 0
@@ -42,13 +46,13 @@ spec fn Stop.has_right_flags(self, catalog: Catalog, is_forward: Bool) -> Bool {
   finds_sources = every from: Text, path: Text {
     if catalog.corrections.row((from, path, whole_page, @place.release))?.path == @place.path
         and precedes(@place.release, from) == is_forward {
-      @is_led_to
+      @led_to.has(whole_page)
     }
   }
 
   finds_sources and every topic: Text, to: Text {
     if catalog.corrections.row((@place.release, @place.path, topic, to)) is not none {
-      @is_corrected
+      @corrected.has(topic)
     }
   }
 }
