@@ -46,14 +46,15 @@ fn Trail.topic_lead(
   self,
   catalog: Catalog,
   edit copies: Copies,
+  edit index: TopicIndex,
   release: Release,
   topic: Topic,
   path: Text?,
   unsure: Size,
 ) -> Move? {
   proved require @is_sound(catalog) and @heads_for(release.name)
-  proved require copies.is_sound(catalog)
-  claim copies.is_sound(catalog)
+  proved require copies.is_sound(catalog) and index.is_for(release)
+  claim copies.is_sound(catalog) and index.is_for(release)
   claim if unsure == 0 { result is none }
   claim if result is some(move) {
     step = Step { release, move }
@@ -73,7 +74,7 @@ fn Trail.topic_lead(
     else @move_by_copy(catalog, edit copies, release, guess, stops, search))
 
   // This takes a search of the release, so it waits until a correction has something to say.
-  if release.manifest.definers(topic).is_empty() { return Move { ..move, basis: :topic_lead } }
+  if index.definers(topic).is_empty() { return Move { ..move, basis: :topic_lead } }
 
   narrow = Search { ..search, only_definers: true }
   found = try (@move_back(catalog, edit copies, release, unsure, narrow)

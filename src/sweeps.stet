@@ -71,12 +71,13 @@ pub fn follow_topics(
     invariant copies.is_sound(catalog)
     invariant every party in parties { party.is_bound_for(catalog, target.name, start) }
 
-    var next = List<Party>()
+    is_target = at == passed.size
+    var next = List<Party>(), index = TopicIndex(release.manifest, topics)
     for party in take parties {
-      invariant copies.is_sound(catalog)
+      invariant copies.is_sound(catalog) and index.is_for(release)
       invariant every part in next { part.is_bound_for(catalog, target.name, start) }
 
-      next.append(party.advance(catalog, edit copies, corrected, release, at == passed.size))
+      next.append(party.advance(catalog, edit copies, edit index, corrected, release, is_target))
     }
 
     parties = next
@@ -99,13 +100,14 @@ fn Party.advance(
   take self,
   catalog: Catalog,
   edit copies: Copies,
+  edit index: TopicIndex,
   corrected: Set<Text>,
   release: Release,
   is_target: Bool,
 ) -> List<Party> {
   proved require @trail.is_sound(catalog) and @trail.heads_for(release.name)
-  proved require copies.is_sound(catalog)
-  claim copies.is_sound(catalog)
+  proved require copies.is_sound(catalog) and index.is_for(release)
+  claim copies.is_sound(catalog) and index.is_for(release)
   claim every party in result {
     party.is_bound_for(catalog, release.name, (old @trail).start)
   }
@@ -116,9 +118,9 @@ fn Party.advance(
   for topic in @topics {
     trail.topic = topic
     move = if corrected.has(topic) {
-      trail.corrected_topic_move(catalog, edit copies, release, topic, page, is_target)
+      trail.corrected_topic_move(catalog, edit copies, edit index, release, topic, page, is_target)
     } else {
-      trail.topic_move(catalog, release, topic, page.move, is_target)
+      trail.topic_move(catalog, edit index, release, topic, page.move, is_target)
     }
 
     ways.get_or_insert((move, trail.is_overruled_after(release, move)), []).push(topic)

@@ -14,6 +14,7 @@ part copies, doubts, finder, runs, sweeps, trail_rules, proofs/following
 import ./catalog { Catalog, is_earlier, Place, Release }
 import ./corrections { Correction, whole_page }
 import ./manifest { Topic }
+import ./topic_index { TopicIndex }
 import ./version { comes_before, is_between, key_of, precedes, sort_key }
 
 // What decided a move. A `topic_lead` is a topic's correction that has overruled a doubt or a gap.
@@ -232,7 +233,8 @@ fn Trail.next_move(
 
   page = @page_move(catalog, edit copies, release)
   topic = @topic else return page.move
-  @corrected_topic_move(catalog, edit copies, release, topic, page, is_target)
+  var index = TopicIndex(release.manifest)
+  @corrected_topic_move(catalog, edit copies, edit index, release, topic, page, is_target)
 }
 
 // Where the page itself goes, whatever the topic. `is_said` if a correction of it says so.
@@ -253,24 +255,25 @@ fn Trail.corrected_topic_move(
   self,
   catalog: Catalog,
   edit copies: Copies,
+  edit index: TopicIndex,
   release: Release,
   topic: Topic,
   page: PageMove,
   is_target: Bool,
 ) -> Move {
   proved require @is_sound(catalog) and @heads_for(release.name)
-  proved require copies.is_sound(catalog)
-  claim copies.is_sound(catalog)
+  proved require copies.is_sound(catalog) and index.is_for(release)
+  claim copies.is_sound(catalog) and index.is_for(release)
 
   if @corrected_move(catalog, edit copies, release, topic) is some(move) {
     return Move { ..move, basis: :topic_correction }
   }
 
-  move = @topic_move(catalog, release, topic, page.move, is_target)
+  move = @topic_move(catalog, edit index, release, topic, page.move, is_target)
 
   // It's no gap if a maintainer has said that the page isn't in this release.
   unsure = if move.path is none and not page.is_said { @stops.size } else { move.sure_from }
-  @topic_lead(catalog, edit copies, release, topic, move.path, unsure) else move
+  @topic_lead(catalog, edit copies, edit index, release, topic, move.path, unsure) else move
 }
 
 // The earliest stop's correction wins, since the later stops may have been reached by a wrong link.
@@ -349,11 +352,14 @@ fn Trail.inferred_move(self, catalog: Catalog, release: Release) -> Move {
 fn Trail.topic_move(
   self,
   catalog: Catalog,
+  edit index: TopicIndex,
   release: Release,
   topic: Topic,
   page: Move,
   is_target: Bool,
 ) -> Move {
+  proved require index.is_for(release)
+  claim index.is_for(release)
   claim Step { release, move: result }.defines(topic)
     or (result == page
       and (@is_topic_overruled or not (is_target and release.manifest.has_topic(topic))))
@@ -362,11 +368,13 @@ fn Trail.topic_move(
 
   if @is_topic_overruled or not (is_target or @holds_topic(catalog)) { return page }
   if page.path is some(path) and release.manifest.defines(path, topic) {
-    is_settled = page.is_doubtful() and release.manifest.definers(topic).size == 1
+    is_settled = page.is_doubtful() and index.definers(topic).size == 1
     return if is_settled { Move { ..page, sure_from: 0 } } else { page }
   }
 
-  definers = release.manifest.definers(topic)
+  definers = index.definers(topic)
+  if definers.is_empty() { return page }
+
   heirs = definers.filter(path => not @has_namesake(catalog, release, path, topic))
   takes_any = heirs.is_empty() and (is_target or @started_alone(catalog, topic))
   choices = if takes_any { definers } else { heirs }
