@@ -13,6 +13,9 @@ import ./state { database }
 import ./trail
 import ./visits
 
+// A history is up to a thousand searches, and has to be answered however tangled they are.
+const history_limits = http.Options { time_limit: 5m, memory: 1 << 30 }
+
 pub fn add_routes(edit router: http.Router<Text>) {
   router.read("GET /go/:name/*", go_to_counterpart)
   router.read("GET /docs/latest/*", go_to_latest)
@@ -20,7 +23,7 @@ pub fn add_routes(edit router: http.Router<Text>) {
   // A version switcher may be on any site, or in a sandboxed page, which has no origin.
   router.any_origin(group => {
     group.read("GET /counterpart/:name/*", show_counterpart)
-    group.read("GET /history/:name/*", show_history)
+    group.with(history_limits, patient => patient.read("GET /history/:name/*", show_history))
   })
 }
 

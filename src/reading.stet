@@ -22,7 +22,8 @@ pub fn add_routes(edit router: http.Router<Text>) {
   })
 
   // This is the longest that the library waits for a reader. It stops sooner if others need room.
-  router.with(http.Options { write_timeout: 24h }, patient => {
+  // A stream can't run past its `cpu`, and the page for a missing path takes a search.
+  router.with(http.Options { write_timeout: 24h, cpu: 30s }, patient => {
     // A sandboxed page has no origin, so even its own fonts and script modules need CORS.
     patient.any_origin(group => group.stream("GET /docs/:name/*", send_file_or_page))
   })

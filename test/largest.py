@@ -111,6 +111,12 @@ def main():
         answer = json.loads(call("GET", "/counterpart/1.0.1/old/old7.html"))
         assert answer["path"] == "new/new8.html" and answer["corrected"], answer
 
+        history = json.loads(call("GET", "/history/1.0/old/old49998.html"))
+        assert [it["answer"]["path"] for it in history["topics"]] == ["new/new49998.html"] * 12
+        headers["Accept"] = "text/html"
+        assert b'href="/docs/2.0/new/new2.html"' in call("GET", "/docs/2.0/old/old2.html", None, 404)
+        assert call("GET", "/docs/2.0/manual.txt") == manual
+
         server.terminate()
         assert server.wait(30) == 0, "the server didn't stop cleanly"
     finally:

@@ -33,9 +33,9 @@ for kind, settling in [("bare", []), ("forward", FORWARD), ("backward", BACKWARD
 TANGLES["seldom-hub"], TANGLES["seldom-drawn"] = TANGLES["hub"], TANGLES["bare-drawn"]
 
 
-def call(method, path, body=None, status=200, token=None):
+def call(method, path, body=None, status=200, token=None, accept="*/*"):
     connection = http.client.HTTPConnection("127.0.0.1", int(os.environ["PORT"]), timeout=60)
-    headers = {"Authorization": f"Bearer {token}"} if token else {}
+    headers = {"Accept": accept} | ({"Authorization": f"Bearer {token}"} if token else {})
     connection.request(method, path, json.dumps(body) if isinstance(body, dict) else body, headers)
     response = connection.getresponse()
     data = response.read()
@@ -94,6 +94,8 @@ def check_merges(token):
     for page in pages:
         call("PUT", f"/corrections/300/{page}?to=302", {"path": "all"}, 204, token)
         call("GET", f"/docs/300/{page}")
+    assert b'href="/docs/300/merged' in call("GET", "/docs/300/all", None, 404, accept="text/html")
+    assert len(json.loads(call("GET", "/history/302/all"))["releases"]) == 2
     draft(301, pages + ["all"])
     while len(json.loads(call("GET", "/popular?top=10000", token=token))["addresses"]) < MERGED:
         time.sleep(0.5)
@@ -122,6 +124,11 @@ def main():
             drawn = [RANDOM.sample(NAMES, 2) for _ in range(3)]
             for start, end in [(LAST - 1, LAST), (1, LAST), (LAST, 2), (2, LAST - 1)] + drawn:
                 assert counterpart(page, start, end)[0] == page
+
+            start, end = drawn[0]
+            history = json.loads(call("GET", f"/history/{start}/{page}"))
+            answer = json.loads(call("GET", f"/counterpart/{start}/{page}?to={end}"))
+            assert history["releases"][end - 1] == answer
 
         # Other readers are served during a search.
         with ThreadPoolExecutor(1) as pool:
