@@ -398,13 +398,15 @@ pub fn Catalog.led_to(self, place: Place, from_later: Bool) -> Set<Text> {
   }
 
   prefix = (place.path, place.release, Int(from_later))
-  keys = @corrections.all_by(it => it.target).under(prefix).keys()
-  prove every from: Text, path: Text {
-    if @corrections.row((from, path, whole_page, place.release))?.path == place.path
-        and precedes(place.release, from) == from_later {
-      keys.has((from, path, whole_page, place.release))
-    }
+  if @corrections.all_by(it => it.target).under(prefix).limit(1).keys().is_empty() { return Set() }
+
+  // Whole pages come first, and thousands may have been merged into this one, so they aren't read.
+  of_page = (place.path, place.release, Int(from_later), Text(whole_page))
+  keys = @corrections.all_by(it => it.target).under(prefix).after(of_page).keys()
+  var topics = Set.of(keys.map(key => key.2))
+  if not @corrections.all_with_key(it => it.target, of_page).limit(1).keys().is_empty() {
+    topics.add(whole_page)
   }
 
-  Set.of(keys.map(key => key.2))
+  topics
 }
