@@ -1,3 +1,4 @@
+import tasks
 import server/scenarios { TestClient, anonymous, wait }
 import ./browsing { browser, varies_by_accept }
 import ./samples { page, prose }
@@ -197,5 +198,21 @@ test "only the topics that a history lists make a split" {
     ])
     expect location(browser(), "/go/1/p")
       == if stray == 999 { "/history/1/p?to=2" } else { "/docs/2/q" }
+  })
+}
+
+test "a history that's read while a maintainer corrects it is from before or after, never both" {
+  with_server(() => {
+    publish_split()
+    (olga, address) = (owner(), "/history/1.1/linalg.html")
+    before = anonymous().get(address).body
+    replies = simulate(only: [], () => tasks.map_index(4, i => {
+      if i != 1 { return anonymous().get(address) }
+      olga.put("/corrections/1.0/linalg.html?to=2.0", `{"path":"plot.html"}`)
+    }))
+
+    after = anonymous().get(address).body
+    expect after != before
+    for i in [0, 2, 3] { expect replies[i].body == before or replies[i].body == after }
   })
 }

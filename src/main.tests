@@ -238,6 +238,8 @@ fn Model.check_readers(self) {
       for to in 1..=3 {
         @check_counterpart(Route { from, path, to }, has_start: text is not none)
       }
+
+      @check_history("{from}/{path.name}", has_start: text is not none)
     }
   }
 }
@@ -257,6 +259,15 @@ fn Model.check_counterpart(self, route: Route, has_start: Bool) {
   expect @has_files(route, found)
   if @corrections.get(route) is some(said) { expect found == said }
   if route.from == route.to { expect found == route.path }
+}
+
+fn Model.check_history(self, address: Str, has_start: Bool) {
+  reply = anonymous().get("/history/{address}")
+  if not has_start { return expect_status(reply, 404) }
+
+  published = @folders.keys().filter(name => @is_published(name)).sorted()
+  answers = published.map(to => anonymous().get("/counterpart/{address}?to={to}").body)
+  expect reply.json_at("releases") == "[{answers.join(",")}]"
 }
 
 fn compare_with_model(actions: [Action]) {

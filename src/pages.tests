@@ -1,5 +1,6 @@
 import server/scenarios { anonymous, wait }
 import ./browsing { browser, lines_of, read_page, varies_by_accept }
+import ./manifest { FilePath }
 import ./samples { page, prose }
 import ./scenes { correct, escaped, owner, publish, publish_split, with_server }
 
@@ -193,5 +194,47 @@ test "a browser gets a published file just as any other client does" {
     expect reply.body == prose("linalg") and reply.header_text == plain.header_text
     expect not reply.header_text.lines()
       .any(line => line.starts_with("vary") and line.contains("accept"))
+  })
+}
+
+test "a draft's corrections show on no page" {
+  with_server(() => {
+    publish_split()
+    addresses = [
+      "/", "/history/1.0/linalg.html", "/history/1.0/fit.html", "/history/3.0rc1/plot.html?to=1.0",
+      "/docs/latest/fit.html", "/docs/3.0rc1/linalg.html", "/docs/1.0/plot.html",
+      "/docs/2.0/secret.html",
+    ]
+    before = addresses.map(address => browser().get(address).body)
+    correct("1.0/fit.html?to=3.0", "secret.html")
+    correct("1.0/linalg.html?to=3.0&topic=det", "plot.html")
+    correct("3.0/plot.html?to=1.0", "fit.html")
+    expect addresses.map(address => browser().get(address).body) == before
+  })
+}
+
+const odd_pieces = [
+  "<", ">", "\"", "'", "&", "&lt;", "#", "?", "%", "%2f", " ", "/", ";", "=", "é", "<!--",
+  "</title>", "javascript:",
+]
+
+type Pieces = List<u8> where it.size <= 8
+
+fn odd_text(pieces: Pieces) -> Text {
+  "a{pieces.map(number => odd_pieces[Int(number) % odd_pieces.size]).join("")}z"
+}
+
+// `read_page` refuses any element or attribute that the pages don't use, and follows each link.
+test "any path and topic are shown as text, with links that work" (name: Pieces, label: Pieces) {
+  set_time_limit(120s)
+  (path, topic) = (FilePath.of(odd_text(name)) else return, Topic(odd_text(label)))
+  with_server(() => {
+    publish(owner(), "1", [page(path, prose("odd"), [topic])])
+    publish(owner(), "2", [page("index.html", "home")])
+    asked = "{escaped(path)}?topic={topic.percent_encode()}"
+    subject = "the topic {topic} of {path}".words().list().join(" ")
+    expect read_page("/history/1/{asked}&to={each(1, 2)}", 200)[0] == "History of {subject}"
+    expect read_page("/go/1/{asked}", 410)[1] == "You're looking for {subject}, from release 1."
+    expect read_page("/docs/2/{asked}", 404).size == 5 and read_page("/go/2/{asked}", 404).size == 3
   })
 }

@@ -981,3 +981,14 @@ test "one pass finds what separate requests do, as pages split and merge" (histo
 test "one pass finds what separate requests do, where corrections have copies" (manual: Manual) {
   expect_sweeps_agree(manual.catalog())
 }
+
+test "topics that a maintainer leads to one page part ways if it only defines some" {
+  var catalog = catalog_of([
+    ("1", [page("p", a, ["t0", "t1"])]),
+    ("2", [page("q", b, ["t0"])]),
+    ("3", [page("q", b), page("r", prose("c"), ["t0", "t1"])]),
+  ])
+  for topic in ["t0", "t1"] { correct(edit catalog, "1/p#{topic}", "2", "q") }
+  found = follow_topics(catalog, parse_address("1/p").0, ["t0", "t1"], catalog.release("3"))
+  expect found["t0"].move.path == "r" and found["t1"].move.path == "q"
+}
