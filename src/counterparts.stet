@@ -133,6 +133,8 @@ fn show_history(
   address: http.Rest,
   wanted: Wanted,
 ) -> Response {
+  claim visits.count never called
+
   (path, wants_page) = (manifest.path_of(address.text), is_browser(request))
   response = database.read(request, state => {
     named = state.catalog.release_or_latest(name)

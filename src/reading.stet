@@ -77,6 +77,7 @@ fn send_file_or_page(
 // For a path that this published release lacks. It fails if no other has it either.
 fn page_in_place_of(request: Request, name: Str, path: Str) -> Response {
   claim if succeeds { result.status == 404 }
+  claim visits.count never called
 
   content = database.read(request, state => {
     start = state.catalog.nearest_place_of(path, name) else fail catalog.no_file()
