@@ -112,6 +112,8 @@ pub fn Contents.bytes(self, hash: Str, first: Int, upto: Int) -> List<u8> {
   while at < upto {
     // What's been read so far is the range's start, up to `at`.
     invariant first <= at <= upto
+
+    // It has the same bytes as the upload had there.
     invariant every upload: Upload {
       if @holds(hash, upload.bytes) { bytes == upload.bytes[first..at] }
     }
