@@ -26,27 +26,13 @@ pub fn Answer.definer(self) -> Text? {
 
 pub fn answer_for(known: Catalog, start: Place, topic: Topic?, target: Release) -> Answer {
   claim result.reports(trail.follow(known, start, topic, target), target)
+  claim result.describes(start, topic, target)
 
   Answer.of(trail.follow(known, start, topic, target), start, topic, target)
 }
 
 pub fn Answer.of(found: trail.Counterpart, start: Place, topic: Topic?, target: Release) -> Answer {
-  claim result.reports(found, target)
-  claim result.status
-    == if result.path is not none {
-      Status.found
-    } else if version.precedes(start.release, target.name) {
-      :removed
-    } else {
-      :not_yet_added
-    }
-
-  claim result.url == result.path.map(path => "{url_of(target.name, path)}")
-  claim result.defines_topic == topic.map(
-    wanted => result.path is some(path)
-      and target.manifest.files.get(path) is some(file)
-      and file.topics.has(wanted)
-  )
+  claim result.reports(found, target) and result.describes(start, topic, target)
 
   path = found.move.path
   gone: Status = if catalog.is_earlier(start.release, target.name) {
@@ -75,6 +61,23 @@ spec fn Answer.reports(self, found: trail.Counterpart, target: Release) -> Bool 
     and @corrected == found.is_corrected
     and @missing_from == found.missing_from
     and @last_seen == if @path is none { some(found.last_seen) } else { none }
+}
+
+// Whether the other fields agree with its path.
+spec fn Answer.describes(self, start: Place, topic: Topic?, target: Release) -> Bool {
+  gone: Status = if version.precedes(start.release, target.name) {
+    :removed
+  } else {
+    :not_yet_added
+  }
+
+  @status == (if @path is not none { Status.found } else { gone })
+    and @url == @path.map(path => "{url_of(target.name, path)}")
+    and @defines_topic == topic.map(
+      wanted => @path is some(path)
+        and target.manifest.files.get(path) is some(file)
+        and file.topics.has(wanted)
+    )
 }
 
 pub fn url_of(release: Str, path: Str) -> Href { Href.append_path("/docs/{release}", path) }
