@@ -1,7 +1,10 @@
 # Notes
 
 ## Open questions about the spec
-None.
+- A release may be named `1.2` or `1`, just like a series. Which does that name mean? Rule 1 outranks
+  rule 20, so it means the release, in `/docs` and in `to`, and that series has no address. Its links
+  stop following patches, even if they did before. Naming the release 1.2.0 or v1.2 avoids that.
+  Should such names be refused for new releases?
 
 ## Rules that must always hold
 1. An address that names a release always gives me the exact bytes that were uploaded for it,
@@ -31,6 +34,8 @@ None.
 17. No cache may give a browser's reply to another kind of request, or the other way around.
 18. Scripts on any site may read published files, the history, `/counterpart`, the list of releases
     and their manifests, but none of the members' routes.
+19. A series never leads me to a draft, and its answer is always about its newest release.
+20. Once a newer patch is published, the series leads me there, and no cache keeps me on the old one.
 
 ## Other rules that a user would notice
 - A server holds one library.
@@ -40,6 +45,12 @@ None.
 - `/docs/latest/PATH` starts from the last release that has the path and was the latest in its turn,
   by version. If there's none, it starts from the last earlier prerelease that has it. If that
   leads nowhere, and is a patch with the same files that no correction names, it tries the one before.
+- A series is one or two numbers with no `v`. Its releases are the published ones that begin with
+  those numbers, where a missing one is 0. Its newest is the one that would be the latest among them.
+- A series is understood only in `/docs/SERIES/PATH`, and as the `to` of `/counterpart`, `/go` and
+  `/history`. A published release with exactly that name comes first, even for a path that it lacks.
+- `/docs/SERIES/PATH` starts where `/docs/latest/PATH` would if only that series were published. But
+  whether a page leads nowhere is judged by its real answer, with every correction, for rule 13.
 - An address that ends in a slash stands for that folder's index.html.
 - A request for one range of a file gets that range, but HTML, JavaScript, SVG and XML come whole.
 - A path or a topic has at most 1,024 bytes. A path has no backslash, no control character and no
@@ -96,8 +107,8 @@ None.
 - A browser is a request whose Accept header names `text/html`, in any case, unless it refuses that
   with `q=0`. `/counterpart` gives it JSON too, and so does any error but a 404 or a 410.
 - A page has split if its counterpart is at another path and isn't corrected, and one of the topics
-  that its history lists leads to a different file that defines it. A browser that asks `/go` or
-  `/docs/latest` for it, with no topic, is sent to that history.
+  that its history lists leads to a different file that defines it. A browser that asks `/go`,
+  `/docs/latest` or a series for it, with no topic, is sent to that history.
 - A browser's 404 for a path that a published release lacks starts from the nearest earlier release
   that has the path, or else the nearest later one. Prereleases count. It never redirects.
 - A page's link to a history keeps the topic that was asked for, but not `to`. A history's link for a
