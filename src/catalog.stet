@@ -7,7 +7,7 @@ import ./fingerprint { Fingerprint }
 import ./linking { Evidence, Link, Links }
 import ./manifest { File, Manifest }
 import ./page_index { Page, PageIndex }
-import ./version { comes_before, is_between, precedes, sort_key }
+import ./version { comes_before, every_version, is_between, is_final, precedes, Series, sort_key }
 
 // One file of one release.
 pub data Place is Json { release: Text, path: Text }
@@ -32,13 +32,13 @@ pub Catalog is store.Tables
 // Oldest first.
 pub fn Catalog.in_order(self) -> List<Release> { @releases.all_by(it => it.order).values() }
 
-// The newest release, leaving out prereleases unless there's nothing else.
-pub fn Catalog.latest(self) -> Release? {
-  releases = @in_order()
-  releases.last_where(release => release.is_final()) else releases.last()
-}
+pub fn Catalog.latest(self) -> Release? { @newest_of(every_version) }
 
-fn Release.is_final(self) -> Bool { not version.parse_or_fail(@name).is_prerelease }
+// This leaves out prereleases, unless the series has nothing else.
+pub fn Catalog.newest_of(self, series: Series) -> Release? {
+  names = @names_between(series.low, series.high)
+  @published(try (names.last_where(name => is_final(name)) else names.last()))
+}
 
 pub fn Catalog.release(self, name: Str) -> Release {
   @releases.get(name) else fail no_release(name)
@@ -48,14 +48,23 @@ pub fn Catalog.release_or_latest(self, name: Str) -> Release {
   if name == "latest" { @latest() else fail no_release(name) } else { @release(name) }
 }
 
+// The release that a reader's `to` stands for. One that's named like a series comes before it.
+pub fn Catalog.target(self, to: Str) -> Release {
+  if not @releases.has(to) and version.parse_series(to) is some(series) {
+    return @newest_of(series) else fail no_release(to)
+  }
+
+  @release_or_latest(to)
+}
+
 pub fn Release.file(self, path: Str) -> File { @manifest.files.get(path) else fail no_file() }
 
 // This path in the last release that has it, of those up to `up_to`. One that was never the latest,
 // as a prerelease isn't once there's a final release, only counts if no other has the path.
 pub fn Catalog.last_place_of(self, path: Str, up_to: Str) -> Place? {
   releases = @releases.all_by(it => it.order).through(sort_key(up_to)).values()
-  first_final = releases.find_where(it => it.is_final()) else releases.size
-  release = releases.last_where(it => it.manifest.has(path) and it.is_final())
+  first_final = releases.find_where(it => is_final(it.name)) else releases.size
+  release = releases.last_where(it => it.manifest.has(path) and is_final(it.name))
     else releases[..first_final].last_where(it => it.manifest.has(path))
     else releases.last_where(it => it.manifest.has(path))
     else return none

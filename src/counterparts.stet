@@ -11,6 +11,7 @@ import ./manifest { Topic }
 import ./pages
 import ./state { database }
 import ./trail
+import ./version
 import ./visits
 
 // A history is up to a thousand searches, and has to be answered however tangled they are.
@@ -27,7 +28,7 @@ pub fn add_routes(edit router: http.Router<Text>) {
   })
 }
 
-// `to` is a release's name, and is the latest if it's left out.
+// `to` is a release's name or a series, and is the latest if it's left out.
 data Wanted is http.Query { to: Text? = none, topic: Topic? = none }
 data WantedTopic is http.Query { topic: Topic? = none }
 
@@ -52,12 +53,7 @@ fn show_counterpart(
   answer = database.read(request, state => {
     // This fails if there's no such file.
     _ = state.catalog.release(start.release).file(start.path)
-    answer_for(
-      state.catalog,
-      start,
-      wanted.topic,
-      state.catalog.release_or_latest(wanted.to else "latest"),
-    )
+    answer_for(state.catalog, start, wanted.topic, state.catalog.target(wanted.to else "latest"))
   })
 
   visits.count(start)
@@ -145,7 +141,7 @@ fn show_history(
       Place { release: name, path }
     }
 
-    target = state.catalog.release_or_latest(wanted.to else "latest")
+    target = state.catalog.target(wanted.to else "latest")
     found = History.of(state.catalog, start, wanted.topic, target)
     if not wants_page { return http.json_of(200, found) }
 
@@ -158,9 +154,13 @@ fn show_history(
 
 spec fn is_named(known: Catalog, release: Release, name: Text) -> Bool {
   if name == "latest" {
-    known.latest() returns some(latest) and identical(latest, release)
+    known.latest() is some(latest) and identical(latest, release)
+  } else if known.releases.row(name) is some(named) {
+    identical(named, release)
   } else {
-    identical(known.releases.row(name), some(release))
+    version.parse_series(name) is some(series)
+      and known.newest_of(series) is some(newest)
+      and identical(newest, release)
   }
 }
 

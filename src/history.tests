@@ -77,7 +77,7 @@ test "a history fails as /counterpart does, and knows of no draft" {
   with_server(() => {
     publish_split()
     for address in [
-      "1.0/linalg.html?to=3.0", "3.0/secret.html", "9/fit.html", "2.0/secret.html",
+      "1.0/linalg.html?to=3.0.0", "3.0.0/secret.html", "9/fit.html", "2.0/secret.html",
       "1.0/nope.html?to=9",
     ] {
       reply = anonymous().get("/history/{address}")

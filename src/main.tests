@@ -56,7 +56,7 @@ test "scripts on any site may read the public routes, and none of the members'" 
       ("/counterpart/9/fit.html", 404),
       ("/releases", 200),
       ("/releases/1.0", 200),
-      ("/releases/3.0", 404),
+      ("/releases/3.0.0", 404),
     ] {
       reply = anonymous().with_header("origin", origin).get(address)
       expect reply.status() == status and reply.header("access-control-allow-origin") == "*"
@@ -66,7 +66,7 @@ test "scripts on any site may read the public routes, and none of the members'" 
       script = client.with_header("origin", origin)
       asking = script.with_header("access-control-request-method", "GET")
       for address in [
-        "/popular", "/drafts", "/drafts/3.0", "/corrections", "/releases/2.0/doubtful",
+        "/popular", "/drafts", "/drafts/3.0.0", "/corrections", "/releases/2.0/doubtful",
       ] {
         expect not script.get(address).contains("access-control-")
         expect not asking.call("OPTIONS", address, "").contains("access-control-")

@@ -40,9 +40,9 @@ test "a 404 says what wasn't found, and links to the home page" {
         == ["There's no page at {address}.", "See all the releases </>"]
     }
 
-    for address in ["/docs/3.0/", "/go/1.0/fit.html?to=3.0", "/history/1.0/fit.html?to=3.0"] {
+    for address in ["/docs/3.0.0/", "/go/1.0/fit.html?to=3.0.0", "/history/1.0/fit.html?to=3.0.0"] {
       expect read_page(address, 404)[1]
-        == "You asked for {address.cut('?').0}, but there's no release 3.0."
+        == "You asked for {address.cut('?').0}, but there's no release 3.0.0."
     }
   })
 }
@@ -53,8 +53,8 @@ test "a draft and its files look like ones that don't exist" {
     for route in ["docs", "go", "history"] {
       for (address, name, other) in [
         ("2.0/secret.html", "secret", "nope"),
-        ("3.0/secret.html", "3.0", "7.7"),
-        ("2.0/secret.html?to=3.0", "3.0", "7.7"),
+        ("3.0.0/secret.html", "3.0.0", "7.7.7"),
+        ("2.0/secret.html?to=3.0.0", "3.0.0", "7.7.7"),
       ] {
         hidden = browser().get("/{route}/{address}")
         unknown = browser().get("/{route}/{address.replace(name, other)}")
@@ -206,9 +206,9 @@ test "a draft's corrections show on no page" {
       "/docs/2.0/secret.html",
     ]
     before = addresses.map(address => browser().get(address).body)
-    correct("1.0/fit.html?to=3.0", "secret.html")
-    correct("1.0/linalg.html?to=3.0&topic=det", "plot.html")
-    correct("3.0/plot.html?to=1.0", "fit.html")
+    correct("1.0/fit.html?to=3.0.0", "secret.html")
+    correct("1.0/linalg.html?to=3.0.0&topic=det", "plot.html")
+    correct("3.0.0/plot.html?to=1.0", "fit.html")
     expect addresses.map(address => browser().get(address).body) == before
   })
 }

@@ -47,7 +47,7 @@ pub fn correct(address: Str, path: Text?) {
   expect owner().put("/corrections/{address}", body).status() == 204
 }
 
-// In 2.0, linalg.html splits and loses det, fit.html is removed and plot.html is added. 3.0 is a
+// In 2.0, linalg.html splits and loses det, fit.html is removed and plot.html is added. 3.0.0 is a
 // draft.
 pub fn publish_split() {
   (olga, home) = (owner(), page("index.html", prose("home")))
@@ -64,5 +64,5 @@ pub fn publish_split() {
   ]
   for name in ["1.0", "1.1"] { publish(olga, name, earlier) }
   for name in ["2.0", "3.0rc1"] { publish(olga, name, later) }
-  _ = upload(olga, "3.0", later + [page("secret.html", prose("secret"))])
+  _ = upload(olga, "3.0.0", later + [page("secret.html", prose("secret"))])
 }

@@ -47,6 +47,27 @@ pub fn sort_key(name: Str) -> Text {
   parse(name)?.sort_key else panic("a release's name was checked as it was uploaded")
 }
 
+pub fn is_final(name: Str) -> Bool {
+  not (parse(name)?.is_prerelease else panic("a release's name was checked as it was uploaded"))
+}
+
+// The versions that begin with the same numbers, whose sort keys are all between these two.
+pub data Series { low: Text, high: Text }
+
+pub const every_version = Series { low: "", high: "~" }
+
+// Reads a name such as 1 or 1.2.
+pub fn parse_series(name: Str) -> Series? {
+  (first, second) = name.cut('.')
+  major = try sortable(first)
+  numbers = if second is some(minor) { "{major}.{try sortable(minor)}" } else { major }
+
+  // A key leaves out its last zeros, so those of 1.0 begin where 1's do.
+  Series { low: if second?.to_u64() == 0 { major } else { numbers }, high: "{numbers}~" }
+}
+
+pub fn Series.has(self, name: Str) -> Bool { @low < sort_key(name) < @high }
+
 // Whether the release with one sort key is passed before another's, on the way in that direction.
 pub fn comes_before(key: Str, other: Str, is_forward: Bool) -> Bool {
   if is_forward { key < other } else { other < key }

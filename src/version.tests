@@ -16,3 +16,27 @@ expect key(each("1.2.0", "v1.2", "1.02")) == key("1.2")
 expect parse(each("", "latest", "v", "1.", "1..2", "1.x", "-1", "1rc1x", "1 ", "1rcé")) is none
 expect parse(each("1rc1", "1.dev0"))?.is_prerelease == true
 expect parse(each("1", "1.post1"))?.is_prerelease == false
+
+expect parse_series(each("", "latest", "v1", "v1.2", "1.", ".1", "1.2.0", "1rc1", "+1", "1.-2"))
+  is none
+
+expect parse_series("1.2")?.has(each("1.2", "1.2.0", "v1.2.1", "1.2.2rc1", "1.2.dev0")) == true
+expect parse_series("1.2")?.has(each("1", "1.1.9", "1.20.0", "1.3.dev0", "2.2", "0.1.2")) == false
+
+test "any text can be tried as a series" (name: Text) { _ = parse_series(name) }
+
+test "a series has the versions that begin with its numbers, where a missing one is 0" {
+  numbers = ["0", "1", "10", "18446744073709551615"]
+  (major, minor) = (each(numbers), each(numbers))
+  for first in numbers {
+    for rest in ["", ".0", ".0.0", ".0.1", ".1", ".1.0", ".1.10", ".10", ".18446744073709551615"] {
+      second = rest.split('.').get(1) else "0"
+      for stage in ["", ".dev0", "rc1", ".post1"] {
+        name = "{first}{rest}{stage}"
+        expect every_version.has(name)
+        expect parse_series(major)?.has(name) == (first == major)
+        expect parse_series("{major}.{minor}")?.has(name) == (first == major and second == minor)
+      }
+    }
+  }
+}
