@@ -51,6 +51,8 @@
   `/history`. A published release with exactly that name comes first, even for a path that it lacks.
 - `/docs/SERIES/PATH` starts where `/docs/latest/PATH` would if only that series were published. But
   whether a page leads nowhere is judged by its real answer, with every correction, for rule 13.
+- Under `/docs`, `/go`, `/counterpart` and `/history`, every reply but a file's is `no-cache`, even
+  a 404, since the next release can change it.
 - An address that ends in a slash stands for that folder's index.html.
 - A request for one range of a file gets that range, but HTML, JavaScript, SVG and XML come whole.
 - A path or a topic has at most 1,024 bytes. A path has no backslash, no control character and no

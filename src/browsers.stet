@@ -20,11 +20,13 @@ fn names_html(accept: Str) -> Bool {
   })
 }
 
-// A correction or a new release can change any page.
 pub fn page_reply(status: u16, take content: Html) -> Response {
-  page.html(status, content)
-    .header("content-security-policy", page_policy)
-    .header("cache-control", "no-cache")
+  uncached(page.html(status, content).header("content-security-policy", page_policy))
+}
+
+// For every reply that a correction or a new release can change.
+pub fn uncached(take response: Response) -> Response {
+  response.header("cache-control", "no-cache")
 }
 
 // For every reply that a browser might get another way, so that no cache mixes them up.
@@ -32,12 +34,13 @@ pub fn varying(take response: Response) -> Response { response.header("vary", "a
 
 // Makes the reply for every request that fails.
 pub fn error_reply(request: Request, failure: error.Error) -> Response {
-  has_pages = request.path.split('/').get(1) is "docs" | "go" | "history"
-  if not has_pages { return http.coded_errors(request, failure) }
+  route = request.path.split('/').get(1)
+  if route == "counterpart" { return uncached(http.coded_errors(request, failure)) }
+  if route is not "docs" | "go" | "history" { return http.coded_errors(request, failure) }
 
   if failure.status == 404 and is_browser(request) {
     varying(page_reply(404, pages.not_found(request.path, failure)))
   } else {
-    varying(http.coded_errors(request, failure))
+    varying(uncached(http.coded_errors(request, failure)))
   }
 }

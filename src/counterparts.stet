@@ -3,7 +3,7 @@ import json
 import server/http { Anyone, Request, Response }
 import server/verbs { Verbs }
 import ./answers { Answer, answer_for, url_of }
-import ./browsers { is_browser, page_reply, varying }
+import ./browsers { is_browser, page_reply, uncached, varying }
 import ./catalog { Catalog, Place, Release }
 import ./history { has_split, History }
 import ./history_page
@@ -23,7 +23,7 @@ pub fn add_routes(edit router: http.Router<Text>) {
 
   // A version switcher may be on any site, or in a sandboxed page, which has no origin.
   router.any_origin(group => {
-    group.read("GET /counterpart/:name/*", show_counterpart)
+    group.read("GET /counterpart/:name/*", send_counterpart)
     group.with(history_limits, patient => patient.read("GET /history/:name/*", show_history))
   })
 }
@@ -31,6 +31,22 @@ pub fn add_routes(edit router: http.Router<Text>) {
 // `to` is a release's name or a series, and is the latest if it's left out.
 data Wanted is http.Query { to: Text? = none, topic: Topic? = none }
 data WantedTopic is http.Query { topic: Topic? = none }
+
+fn send_counterpart(
+  by: Anyone,
+  request: Request,
+  name: Str,
+  address: http.Rest,
+  wanted: Wanted,
+) -> Response {
+  claim before http.json(_, body) {
+    any show_counterpart(_, _, from, at, asked) returned answer {
+      body == json.encode(answer) and from == name and at.text == address.text and asked == wanted
+    }
+  }
+
+  uncached(http.json(200, json.encode(show_counterpart(by, request, name, address, wanted))))
+}
 
 fn show_counterpart(
   _: Anyone,
@@ -143,7 +159,7 @@ fn show_history(
 
     target = state.catalog.target(wanted.to else "latest")
     found = History.of(state.catalog, start, wanted.topic, target)
-    if not wants_page { return http.json_of(200, found) }
+    if not wants_page { return uncached(http.json_of(200, found)) }
 
     latest = state.catalog.release_or_latest("latest")
     page_reply(200, history_page.render(found, wanted.topic, latest.name))
@@ -183,7 +199,7 @@ fn reply_for(request: Request, start: Place, topic: Topic?, answer: Answer) -> R
   // A browser doesn't send what follows the #, but keeps it, and so scrolls the history to a topic.
   if topic is none and database.read(request, state => has_split(state.catalog, start, answer)) {
     url = Href.append_path("/history/{start.release}?to={answer.release}", start.path)
-    return varying(http.redirect(url, 302).header("cache-control", "no-cache"))
+    return varying(uncached(http.redirect(url, 302)))
   }
 
   redirect(answer)
@@ -210,5 +226,5 @@ fn redirect(answer: Answer) -> Response {
     none => http.json(status_for(answer), json.encode(answer))
   }
 
-  varying(response.header("cache-control", "no-cache"))
+  varying(uncached(response))
 }

@@ -84,3 +84,15 @@ test "a release that's named like a series comes before it in `to`" {
     expect location("/go/1.1/?to=1") == "/docs/1.2.1/index.html"
   })
 }
+
+test "no cache may keep an answer about a series, or that it has none" {
+  with_server(() => {
+    _ = publish_lines()
+    for client in [anonymous(), browser()] {
+      for route in ["counterpart", "go", "history"] {
+        expect client.get("/{route}/1.1.0/?to=1.2").header("cache-control") == "no-cache"
+        expect client.get("/{route}/1.1.0/?to=1.3").header("cache-control") == "private, no-cache"
+      }
+    }
+  })
+}
