@@ -59,10 +59,10 @@ pub fn Catalog.target(self, to: Str) -> Release {
 
 pub fn Release.file(self, path: Str) -> File { @manifest.files.get(path) else fail no_file() }
 
-// This path in the last release that has it, of those up to `up_to`. One that was never the latest,
-// as a prerelease isn't once there's a final release, only counts if no other has the path.
-pub fn Catalog.last_place_of(self, path: Str, up_to: Str) -> Place? {
-  releases = @releases.all_by(it => it.order).through(sort_key(up_to)).values()
+// This path in the series' last release that has it, of those up to `up_to`. One that was never its
+// newest, as a prerelease isn't once there's a final release, only counts if no other has the path.
+pub fn Catalog.last_place_of(self, path: Str, series: Series, up_to: Str) -> Place? {
+  releases = @releases.all_by(it => it.order).after(series.low).through(sort_key(up_to)).values()
   first_final = releases.find_where(it => is_final(it.name)) else releases.size
   release = releases.last_where(it => it.manifest.has(path) and is_final(it.name))
     else releases[..first_final].last_where(it => it.manifest.has(path))
@@ -253,12 +253,16 @@ pub fn Catalog.is_unchanged(self, place: Place) -> Bool {
     == @published(place.release).manifest.files.get(place.path)?.sha256
 }
 
-// The release before this one, if they have the same files and no correction names this one.
-pub fn Catalog.repeated_by(self, name: Str) -> Text? {
+// The series' release before this one, if they have the same files and no correction within the
+// series names this one.
+pub fn Catalog.repeated_by(self, name: Str, series: Series) -> Text? {
   earlier = try @neighbors(name).earlier
-  is_repeat = @corrections.count_by(it => it.release, name) == 0
-    and @published(earlier).manifest == @published(name).manifest
-  if is_repeat { earlier } else { none }
+  if not series.has(earlier) { return none }
+  for row in @corrections.all_with_key(it => it.release, name) {
+    if series.has(row.key().0) and series.has(row.key().3) { return none }
+  }
+
+  if @published(earlier).manifest == @published(name).manifest { earlier } else { none }
 }
 
 // The correction that a maintainer made at this very place.

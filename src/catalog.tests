@@ -33,7 +33,7 @@ test "an address under /docs/latest starts from the page that it showed last" (d
     latest = catalog.release_or_latest("latest")
     if latest.manifest.has("p") { shown = latest.name }
     if shown is some(release) {
-      expect catalog.last_place_of("p", up_to: latest.name)?.release == release
+      expect catalog.last_place_of("p", every_version, up_to: latest.name)?.release == release
     }
   }
 }
@@ -41,5 +41,5 @@ test "an address under /docs/latest starts from the page that it showed last" (d
 test "a path that only a prerelease had is followed from there" {
   other = [page("other", "")]
   catalog = catalog_of([("1", other), ("2rc1", [page("p", "")]), ("2", other)])
-  expect catalog.last_place_of("p", up_to: "2")?.release == "2rc1"
+  expect catalog.last_place_of("p", every_version, up_to: "2")?.release == "2rc1"
 }

@@ -11,7 +11,7 @@ import ./manifest { Topic }
 import ./pages
 import ./state { database }
 import ./trail
-import ./version
+import ./version { every_version }
 import ./visits
 
 // A history is up to a thousand searches, and has to be answered however tangled they are.
@@ -135,7 +135,7 @@ fn go_to_latest(_: Anyone, request: Request, address: http.Rest, wanted: WantedT
 // the last of those that had its path.
 fn start_of_latest(known: Catalog, path: Str, latest: Release) -> Place {
   var finder = trail.Finder(known)
-  finder.start_of_latest(path, latest) else fail catalog.no_file()
+  finder.start_in(every_version, path, latest) else fail catalog.no_file()
 }
 
 fn show_history(

@@ -12,18 +12,18 @@ pub fn Finder.follow(edit self, start: Place, target: Release) -> Counterpart {
   follow_with(@catalog, edit @copies, start, none, target)
 }
 
-// The page that /docs/latest/PATH stands for, which is the last that it showed. A correction says
-// less about a copy than about its own page. So if that page has no counterpart, and is in a mere
-// repeat of the release before, the page there may do.
-pub fn Finder.start_of_latest(edit self, path: Str, latest: Release) -> Place? {
+// The page that /docs/latest/PATH or /docs/SERIES/PATH stands for, which is the last that it
+// showed. A correction says less about a copy than about its own page. So if that page has no
+// counterpart, and is in a mere repeat of the release before, the page there may do.
+pub fn Finder.start_in(edit self, series: Series, path: Str, newest: Release) -> Place? {
   claim if succeeds and result is some(start) { start.path == path }
 
-  shown = try @catalog.last_place_of(path, up_to: latest.name)
+  shown = try @catalog.last_place_of(path, series, up_to: newest.name)
   if not @catalog.is_corrected_anywhere(path) { return shown }
 
   var start = shown
-  while @follow(start, latest).move.path is none {
-    start.release = @catalog.repeated_by(start.release) else return shown
+  while @follow(start, newest).move.path is none {
+    start.release = @catalog.repeated_by(start.release, series) else return shown
   }
 
   start

@@ -2,6 +2,7 @@
 import json { Json }
 import ./catalog { is_earlier, Place, Release }
 import ./trail { Finder }
+import ./version { every_version }
 
 // The address leads to `leads_to` today, and would have no counterpart in `missing_from`.
 pub data Stranding is Json { leads_to: Place, missing_from: Text }
@@ -32,7 +33,7 @@ pub fn Forecast.check_latest(edit self, path: Str) -> Stranding? {
 }
 
 fn latest_counterpart(edit finder: Finder, path: Str, latest: Release) -> Text? {
-  start = try finder.start_of_latest(path, latest)
+  start = try finder.start_in(every_version, path, latest)
   finder.follow(start, latest).move.path
 }
 

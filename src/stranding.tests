@@ -93,7 +93,7 @@ fn expect_patches_strand_nothing(
           found = check(before, after, patch, address)
           expect found is none or (only_sure and was_doubtful(before, address, found))
 
-          shown = before.last_place_of(file.path, up_to: latest) else continue
+          shown = before.last_place_of(file.path, every_version, up_to: latest) else continue
           lost = check_latest(before, after, file.path)
           expect lost is none or (only_sure and was_doubtful(before, shown, lost))
         }
@@ -230,4 +230,62 @@ test "the report warns if corrections that disagree let a patch strand a doubtfu
 
   after = with_corrections(after, [("2rc2", "p", "1.1", "q")])
   expect check(before, after, "1.1", address) is none
+}
+
+// The release that /docs/SERIES/p starts from.
+fn start_in(catalog: Catalog, name: Str) -> Text? {
+  series = version.parse_series(name) else panic("it's a series")
+  var finder = Finder(catalog)
+  finder.start_in(series, "p", try catalog.newest_of(series))?.release
+}
+
+// The page p of `first` leads to 1.2.2, by a correction from `source`. Its copy in 1.2.1 doesn't.
+fn with_lost_copy(first: Text, source: Text, more: [Made] = []) -> Catalog {
+  releases: List<(Text, List<Page>)> = [
+    (first, [p]),
+    ("1.2.1", [p]),
+    ("1.2.2rc1", [page("p", prose("b"))]),
+    ("1.2.2", [kept]),
+    ("2.0.0", [kept]),
+  ]
+  made: List<Made> = [
+    (source, "kept", first, "p"),
+    ("1.2.2rc1", "p", first, none),
+    ("1.2.2rc1", "p", "1.2.2", none),
+  ]
+  with_corrections(with_corrections(catalog_of(releases), made), more)
+}
+
+test "an address under a series goes back past a patch, but never out of the series" {
+  expect start_in(with_lost_copy("1.2.0", "1.2.2"), "1.2") == "1.2.0"
+  expect start_in(with_lost_copy("1.1.0", "1.2.2"), "1") == "1.1.0"
+  expect start_in(with_lost_copy("1.1.0", "1.2.2"), "1.2") == "1.2.1"
+}
+
+test "only a correction within the series stops an address from going back past a patch" {
+  expect start_in(with_lost_copy("1.2.0", "1.2.2", [("1.2.1", "p", "2.0.0", none)]), "1") == "1.2.0"
+  expect start_in(with_lost_copy("1.2.0", "1.2.2", [("1.2.1", "p", "1.2.2", none)]), "1") == "1.2.1"
+}
+
+test "a patch doesn't strand an address that a correction from outside its series leads on" {
+  expect start_in(with_lost_copy("1.2.0", "2.0.0"), "1.2") == "1.2.0"
+}
+
+// Which of these releases are published, and whether each has the page.
+test "a series ends and starts where /docs/latest would if it were alone" (drawn: [Bool?; 9]) {
+  names = ["0.9", "1rc1", "v1", "1.2rc1", "1.2.0", "1.2.1", "1.2.2rc1", "1.20", "2rc1"]
+  (name, first, upto) = each(("1", 1, 8), ("1.0", 1, 3), ("1.2", 3, 7), ("2", 8, 9), ("1.3", 0, 0))
+  var releases = List<(Text, List<Page>)>(), members = List<(Text, List<Page>)>()
+  for i, choice in drawn {
+    has_page = choice else continue
+    releases.push((names[i], [if has_page { p } else { kept }]))
+    if first <= i < upto { members.push(releases[releases.size - 1]) }
+  }
+
+  (catalog, alone) = (catalog_of(releases), catalog_of(members))
+  series = version.parse_series(name) else panic("it's a series")
+  expect catalog.newest_of(series)?.name == alone.latest()?.name
+  latest = alone.latest() else return
+  var finder = Finder(alone)
+  expect start_in(catalog, name) == finder.start_in(every_version, "p", latest)?.release
 }
