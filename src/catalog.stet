@@ -79,7 +79,7 @@ pub fn Catalog.nearest_place_of(self, path: Str, name: Str) -> Place? {
 }
 
 // The name is for a browser's page.
-fn no_release(name: Str) -> error.Error {
+pub fn no_release(name: Str) -> error.Error {
   error.with_subject(error.new(404, "there's no such release", code: "no_release"), name)
 }
 

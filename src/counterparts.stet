@@ -11,7 +11,7 @@ import ./manifest { Topic }
 import ./pages
 import ./state { database }
 import ./trail
-import ./version { every_version }
+import ./version { every_version, Series }
 import ./visits
 
 // A history is up to a thousand searches, and has to be answered however tangled they are.
@@ -19,7 +19,7 @@ const history_limits = http.Options { time_limit: 5m, memory: 1 << 30 }
 
 pub fn add_routes(edit router: http.Router<Text>) {
   router.read("GET /go/:name/*", go_to_counterpart)
-  router.read("GET /docs/latest/*", go_to_latest)
+  router.read("GET /docs/latest/*", go_to_latest)  // A series shares its route with the files.
 
   // A version switcher may be on any site, or in a sandboxed page, which has no origin.
   router.any_origin(group => {
@@ -30,7 +30,7 @@ pub fn add_routes(edit router: http.Router<Text>) {
 
 // `to` is a release's name or a series, and is the latest if it's left out.
 data Wanted is http.Query { to: Text? = none, topic: Topic? = none }
-data WantedTopic is http.Query { topic: Topic? = none }
+pub data WantedTopic is http.Query { topic: Topic? = none }
 
 fn send_counterpart(
   by: Anyone,
@@ -105,14 +105,33 @@ fn go_to_counterpart(
 }
 
 fn go_to_latest(_: Anyone, request: Request, address: http.Rest, wanted: WantedTopic) -> Response {
+  claim before go_to_newest(_, _, series, at, topic) {
+    series == every_version and at.text == address.text and topic == wanted.topic
+  }
+
+  claim if succeeds {
+    any go_to_newest(_, _, _, _, _) returned response { identical(response, result) }
+  }
+
+  go_to_newest(request, "latest", every_version, address, wanted.topic)
+}
+
+// `name` is what the reader called the series.
+pub fn go_to_newest(
+  request: Request,
+  name: Str,
+  series: Series,
+  address: http.Rest,
+  topic: Topic?,
+) -> Response {
   claim before reply_for(_, page, asked, sent) {
-    any answer_for(known, start, topic, target) returned answer {
+    any answer_for(known, start, searched, target) returned answer {
       answer == sent
         and page == start
-        and asked == topic
         and start.path == manifest.path_of(address.text)
-        and topic == wanted.topic
-        and is_named(known, target, "latest")
+        and asked == topic
+        and searched == topic
+        and is_newest(known, target, series)
     }
   }
 
@@ -121,21 +140,21 @@ fn go_to_latest(_: Anyone, request: Request, address: http.Rest, wanted: WantedT
   }
 
   (start, answer) = database.read(request, state => {
-    latest = state.catalog.release_or_latest("latest")
-    place = start_of_latest(state.catalog, manifest.path_of(address.text), latest)
-    (place, answer_for(state.catalog, place, wanted.topic, latest))
+    newest = state.catalog.newest_of(series) else fail catalog.no_release(name)
+    place = start_in(state.catalog, series, manifest.path_of(address.text), newest)
+    (place, answer_for(state.catalog, place, topic, newest))
   })
 
   // An address that's still current is counted when the redirect is followed.
   if start.release != answer.release { visits.count(start) }
-  reply_for(request, start, wanted.topic, answer)
+  reply_for(request, start, topic, answer)
 }
 
-// An address under /docs/latest may be from when any release was the latest, so this starts from
-// the last of those that had its path.
-fn start_of_latest(known: Catalog, path: Str, latest: Release) -> Place {
+// An address under /docs/latest or a series may be from when any of its releases was the newest, so
+// this starts from the last of those that had its path.
+fn start_in(known: Catalog, series: Series, path: Str, newest: Release) -> Place {
   var finder = trail.Finder(known)
-  finder.start_in(every_version, path, latest) else fail catalog.no_file()
+  finder.start_in(series, path, newest) else fail catalog.no_file()
 }
 
 fn show_history(
@@ -151,7 +170,7 @@ fn show_history(
   response = database.read(request, state => {
     named = state.catalog.release_or_latest(name)
     start = if name == "latest" {
-      start_of_latest(state.catalog, path, named)
+      start_in(state.catalog, every_version, path, named)
     } else {
       _ = named.file(path)  // This fails if there's no such file.
       Place { release: name, path }
@@ -170,14 +189,16 @@ fn show_history(
 
 spec fn is_named(known: Catalog, release: Release, name: Text) -> Bool {
   if name == "latest" {
-    known.latest() is some(latest) and identical(latest, release)
+    is_newest(known, release, every_version)
   } else if known.releases.row(name) is some(named) {
     identical(named, release)
   } else {
-    version.parse_series(name) is some(series)
-      and known.newest_of(series) is some(newest)
-      and identical(newest, release)
+    version.parse_series(name) is some(series) and is_newest(known, release, series)
   }
+}
+
+spec fn is_newest(known: Catalog, release: Release, series: Series) -> Bool {
+  known.newest_of(series) is some(newest) and identical(newest, release)
 }
 
 fn reply_for(request: Request, start: Place, topic: Topic?, answer: Answer) -> Response {

@@ -8,10 +8,12 @@ import ./answers { answer_for }
 import ./browsers { is_browser, page_reply, varying }
 import ./catalog { Place }
 import ./contents { chunk_bytes, Stored, Upload }
+import ./counterparts { go_to_newest, WantedTopic }
 import ./file_responses
 import ./manifest { Entry, Manifest }
 import ./pages
 import ./state { database, State }
+import ./version
 import ./visits
 
 pub fn add_routes(edit router: http.Router<Text>) {
@@ -22,7 +24,7 @@ pub fn add_routes(edit router: http.Router<Text>) {
   })
 
   // This is the longest that the library waits for a reader. It stops sooner if others need room.
-  // A stream can't run past its `cpu`, and the page for a missing path takes a search.
+  // A stream can't run past its `cpu`, and a series or a missing path takes a search.
   router.with(http.Options { write_timeout: 24h, cpu: 30s }, patient => {
     // A sandboxed page has no origin, so even its own fonts and script modules need CORS.
     patient.any_origin(group => group.stream("GET /docs/:name/*", send_file_or_page))
@@ -62,13 +64,27 @@ fn send_file_or_page(
   request: Request,
   name: Str,
   address: http.Rest,
+  wanted: http.Later<WantedTopic>,  // A file is sent whatever its query says.
 ) {
-  // Whoever asks, the file comes first, and a page is only sent in place of a failure.
-  claim if succeeds { send_file returned _ or page_in_place_of returned _ }
+  // Whoever asks, the file comes first, and anything else is only sent in place of a failure.
+  claim if succeeds {
+    send_file returned _ or page_in_place_of returned _ or go_to_newest returned _
+  }
+
   claim before send_file(_, _, _, release, at) { release == name and at.text == address.text }
   claim before page_in_place_of(_, _, _) { send_file called and not (send_file returned _) }
+  claim before go_to_newest(_, _, series, at, _) {
+    send_file called
+      and not (send_file returned _)
+      and version.parse_series(name) == series
+      and at.text == address.text
+  }
 
   send_file(by, edit out, request, name, address) catch e {
+    if e.client_code() == "no_release" and version.parse_series(name) is some(series) {
+      return out.send(go_to_newest(request, name, series, address, wanted.read().topic))
+    }
+
     if e.client_code() != "no_file" or not is_browser(request) { fail e }
     out.send(page_in_place_of(request, name, manifest.path_of(address.text)))
   }
