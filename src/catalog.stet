@@ -36,6 +36,18 @@ pub fn Catalog.latest(self) -> Release? { @newest_of(every_version) }
 
 // This leaves out prereleases, unless the series has nothing else.
 pub fn Catalog.newest_of(self, series: Series) -> Release? {
+  // It's never a draft, or a release of another series.
+  claim if result is some(newest) {
+    identical(@releases.row(newest.name), result) and series.covers(newest.name)
+  }
+
+  // No reader is left on an older release, or on a prerelease if there's a final one.
+  claim every name: Text {
+    if @releases.row(name) is not none and series.covers(name) {
+      result is some(newest) and version.is_at_least_as_good(newest.name, name)
+    }
+  }
+
   names = @names_between(series.low, series.high)
   @published(try (names.last_where(name => is_final(name)) else names.last()))
 }

@@ -48,6 +48,8 @@ pub fn sort_key(name: Str) -> Text {
 }
 
 pub fn is_final(name: Str) -> Bool {
+  claim result == names_final(name)
+
   not (parse(name)?.is_prerelease else panic("a release's name was checked as it was uploaded"))
 }
 
@@ -76,6 +78,22 @@ pub fn comes_before(key: Str, other: Str, is_forward: Bool) -> Bool {
 pub spec fn key_of(name: Str) -> [u8] {
   opaque
   if name.size > max_name_bytes { "" } else { parse(name)?.sort_key else "" }
+}
+
+pub spec fn names_final(name: Str) -> Bool {
+  opaque
+  name.size <= max_name_bytes and parse(name)?.is_prerelease == false
+}
+
+pub spec fn Series.covers(self, name: Str) -> Bool { @low < key_of(name) < @high }
+
+// A final release beats any prerelease, and otherwise the newer one wins.
+pub spec fn is_at_least_as_good(name: Str, other: Str) -> Bool {
+  if names_final(name) == names_final(other) {
+    not precedes(name, other)
+  } else {
+    names_final(name)
+  }
 }
 
 pub spec fn precedes(name: Str, other: Str) -> Bool { key_of(name) < key_of(other) }
