@@ -61,13 +61,15 @@ def check_split():
     whole = {"big.html": page("big", topics)}
     parts = {f"part{i}.html": page(f"part{i}", topics[i * 100:][:100]) for i in range(4)}
     for name in range(1, 101):
-        publish(name, steady | (whole if name <= 50 else parts))
+        publish(f"1.{name}", steady | (whole if name <= 50 else parts))
 
-    history = json.loads(timed("/history/1/big.html", 1))
+    history = json.loads(timed("/history/1.1/big.html", 1))
     assert len(history["releases"]) == 100 and len(history["topics"]) == 500
     assert sum(it["answer"]["defines_topic"] for it in history["topics"]) == 400
-    assert timed("/history/1/big.html", 1, headers=BROWSER).count(b'<li id="big.f') == 500
-    assert timed("/go/1/big.html", 1, 302, BROWSER) == "/history/1/big.html?to=100"
+    assert timed("/history/1.1/big.html", 1, headers=BROWSER).count(b'<li id="big.f') == 500
+    assert timed("/go/1.1/big.html", 1, 302, BROWSER) == "/history/1.1/big.html?to=1.100"
+    assert timed("/docs/1/big.html", 1, 302, BROWSER) == "/history/1.50/big.html?to=1.100"
+    assert timed("/docs/1/big.html?topic=big.f399", 1, 302) == "/docs/1.100/part3.html"
 
 
 def check_tangles():

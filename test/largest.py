@@ -111,6 +111,10 @@ def main():
         answer = json.loads(call("GET", "/counterpart/1.0.1/old/old7.html"))
         assert answer["path"] == "new/new8.html" and answer["corrected"], answer
 
+        call("GET", "/docs/1/old/old49998.html", None, 302)
+        answer = json.loads(call("GET", "/counterpart/2.0/new/new2.html?to=1"))
+        assert answer["url"] == "/docs/1.0.1/old/old2.html", answer
+
         history = json.loads(call("GET", "/history/1.0/old/old49998.html"))
         assert [it["answer"]["path"] for it in history["topics"]] == ["new/new49998.html"] * 12
         headers["Accept"] = "text/html"
