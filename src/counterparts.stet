@@ -39,9 +39,13 @@ fn send_counterpart(
   address: http.Rest,
   wanted: Wanted,
 ) -> Response {
-  claim before http.json(_, body) {
+  claim if succeeds {
     any show_counterpart(_, _, from, at, asked) returned answer {
-      body == json.encode(answer) and from == name and at.text == address.text and asked == wanted
+      result.status == 200
+        and result.bytes() == json.encode(answer)
+        and from == name
+        and at.text == address.text
+        and asked == wanted
     }
   }
 
