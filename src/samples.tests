@@ -20,9 +20,12 @@ pub fn manifest_json(pages: [Page]) -> Text {
 }
 
 // Text that shares no word with any other subject's.
-pub fn prose(subject: Str, words: Size = 60) -> Text {
-  List.filled_by(words, i => "{subject}{i} ").join("")
+pub fn prose(subject: Str, count: Size = 60) -> Text {
+  List.filled_by(count, i => "{subject}{i} ").join("")
 }
+
+// The same, with no space at its end: "xw0 xw1".
+pub fn words(subject: Str, count: Size) -> Text { prose("{subject}w", count).trim_end() }
 
 pub fn index_of(pages: [Page]) -> PageIndex {
   PageIndex.of(pages.map(page => page_index.Page {

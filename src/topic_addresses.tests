@@ -1,0 +1,81 @@
+// Tests of where an address under /docs/latest or a series starts, if it names a topic.
+import server/scenarios { anonymous }
+import ./samples { Page, page, words }
+import ./scenes { correct, owner, publish, with_server }
+
+with scenarios
+
+fn location(address: Str) -> Text { anonymous().get(address).header("location") }
+
+test "a topic is followed from the last page at its path that defined it" {
+  with_server(() => {
+    (sin, cos) = (words("sin", 60), page("cos.html", words("cos", 60), ["usage", "cos"]))
+    publish(owner(), "1.2.0", [page("sin.html", sin, ["usage", "sin"]), cos])
+    for name in ["1.2.1", "1.2.2"] {
+      publish(owner(), name, [
+        page("sin.html", sin, ["sin"]),
+        cos,
+        page("sin-usage.html", words("use", 40), ["usage"]),
+      ])
+      for series in ["latest", "1.2"] {
+        address = "/docs/{series}/sin.html"
+        expect location("{address}?topic=usage") == "/docs/{name}/sin-usage.html"
+        for query in ["", "?topic=sin"] {
+          expect location("{address}{query}") == "/docs/{name}/sin.html"
+        }
+
+        expect location("{address}?topic=cos") == "/docs/{name}/cos.html"
+      }
+
+      history = anonymous().get("/history/latest/sin.html?topic=usage")
+      expect history.text_at("from.release") == "1.2.0"
+    }
+  })
+}
+
+const norm_address = "/docs/latest/linalg.html?topic=norm"
+
+// In 2.0.0, linalg.html loses `norm`. This returns the page that's new there.
+fn publish_linalg(new_topic: Str) -> Page {
+  (linalg, norms) = (words("linalg", 60), page("norms.html", words("norms", 60), [new_topic]))
+  publish(owner(), "1.0.0", [page("linalg.html", linalg, ["norm", "solve"])])
+  publish(owner(), "2.0.0", [page("linalg.html", linalg, ["solve"]), norms])
+  norms
+}
+
+test "a renamed topic's correction holds under /docs/latest, until it's withdrawn" {
+  with_server(() => {
+    _ = publish_linalg("vector_norm")
+    expect location(norm_address) == "/docs/2.0.0/linalg.html"
+    correct("1.0.0/linalg.html?to=2.0.0&topic=norm", "norms.html")
+    expect location(norm_address) == "/docs/2.0.0/norms.html"
+    expect owner().delete("/corrections/1.0.0/linalg.html?to=2.0.0&topic=norm").status() == 204
+    expect location(norm_address) == "/docs/2.0.0/linalg.html"
+  })
+}
+
+test "a correction of the page that was shown last decides, though that page lacks the topic" {
+  with_server(() => {
+    pages = [publish_linalg("norm"), page("notes.html", words("notes", 60))]
+    publish(owner(), "3.0.0", pages)
+    expect location(norm_address) == "/docs/3.0.0/norms.html"
+    correct("2.0.0/linalg.html?to=3.0.0&topic=norm", "notes.html")
+    expect location(norm_address) == "/docs/3.0.0/notes.html"
+    publish(owner(), "3.0.1", pages)
+    expect location(norm_address) == "/docs/3.0.1/notes.html"
+  })
+}
+
+test "a correction of that whole page decides too, unless a topic's file overrules it" {
+  with_server(() => {
+    norms = publish_linalg("vector_norm")
+    correct("1.0.0/linalg.html?to=2.0.0&topic=norm", "norms.html")
+    pages = [norms, page("solve.html", words("solve", 60))]
+    publish(owner(), "3.0.0", pages)
+    correct("2.0.0/linalg.html?to=3.0.0", "solve.html")
+    expect location(norm_address) == "/docs/3.0.0/solve.html"
+
+    publish(owner(), "4.0.0", pages + [page("stats.html", words("stats", 60), ["norm"])])
+    expect location(norm_address) == "/docs/4.0.0/norms.html"
+  })
+}
