@@ -79,3 +79,41 @@ test "a correction of that whole page decides too, unless a topic's file overrul
     expect location(norm_address) == "/docs/4.0.0/norms.html"
   })
 }
+
+// Which pages define the topic in a release. Each page keeps its path and its text.
+data Definers { p: Bool, q: Bool, r: Bool }
+
+fn Definers.pages(self) -> List<Page> {
+  [("p", @p), ("q", @q), ("r", @r)].map(((path, defines)) => {
+    page(path, words(path, 60), if defines { ["t"] } else { [] })
+  })
+}
+
+test "a bookmark of a topic leads where that release's own address does, and obeys corrections" (
+  editions: [Definers; 4],
+  ends_in_prerelease: Bool,
+) {
+  set_time_limit(120s)
+  with_server(() => {
+    (olga, names) = (owner(), ["1.0.0", "1.0.1", "1.1.0", "1.1.1"])
+    for i, name in names { publish(olga, name, editions[i].pages()) }
+    if ends_in_prerelease { publish(olga, "1.1.2rc1", editions[0].pages()) }
+
+    for (series, last) in [("latest", 3), ("1", 3), ("1.0", 1)] {
+      marked = editions[..last + 1].find_last_where(it => it.p) else last
+      (address, own) = ("/docs/{series}/p?topic=t", "{names[marked]}/p?topic=t&to={names[last]}")
+      expect location(address) == location("/go/{own}")
+      if series == "latest" {
+        expect anonymous().get("/history/latest/p?topic=t").text_at("from.release") == names[marked]
+      }
+
+      if marked == last { continue }
+      for path in ["p", "q", "r"] {
+        correct(own, path)
+        expect location(address) == "/docs/{names[last]}/{path}"
+      }
+
+      expect olga.delete("/corrections/{own}").status() == 204
+    }
+  })
+}
