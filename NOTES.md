@@ -1,10 +1,10 @@
 # Notes
 
 ## Open questions about the spec
-- A release may be named `1.2` or `1`, just like a series. Which does that name mean? Rule 1 outranks
-  rule 20, so it means the release, in `/docs` and in `to`, and that series has no address. Its links
-  stop following patches, even if they did before. Naming the release 1.2.0 or v1.2 avoids that.
-  Should such names be refused for new releases?
+- Under `/docs/latest` or a series, a topic may have two corrections: its own, from the last page that
+  defined it, and one of the whole page that the address showed later. If the newest release doesn't
+  define the topic, the page's decides, since it always has. Correcting the topic from that later
+  page overrules it. Should the topic's first correction win, as it does under `/go`?
 
 ## Rules that must always hold
 1. An address that names a release always gives me the exact bytes that were uploaded for it,
@@ -36,6 +36,7 @@
     and their manifests, but none of the members' routes.
 19. A series never leads me to a draft, and its answer is always about its newest release.
 20. Once a newer patch is published, the series leads me there, and no cache keeps me on the old one.
+21. My correction of a topic beats an inferred link under `/docs/latest` and a series too.
 
 ## Other rules that a user would notice
 - A server holds one library.
@@ -45,10 +46,14 @@
 - `/docs/latest/PATH` starts from the last release that has the path and was the latest in its turn,
   by version. If there's none, it starts from the last earlier prerelease that has it. If that
   leads nowhere, and is a patch with the same files that no correction names, it tries the one before.
+- With a topic, that address, a series and `/history/latest` choose in the same way among the pages at
+  the path that define it, if any do. But they start as they would with no topic if a correction
+  decides that page's answer for the topic. One that a topic's file overrules decides nothing.
 - A series is one or two numbers with no `v`. Its releases are the published ones that begin with
   those numbers, where a missing one is 0. Its newest is the one that would be the latest among them.
 - A series is understood only in `/docs/SERIES/PATH`, and as the `to` of `/counterpart`, `/go` and
   `/history`. A published release with exactly that name comes first, even for a path that it lacks.
+  Such names are allowed, and that series then has no address, since rule 1 outranks rule 20.
 - `/docs/SERIES/PATH` starts where `/docs/latest/PATH` would if only that series were published. But
   whether a page leads nowhere is judged by its real answer, with every correction, for rule 13.
 - Under `/docs`, `/go`, `/counterpart` and `/history`, every reply but a file's is `no-cache`, even

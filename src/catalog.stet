@@ -5,7 +5,7 @@ import server/store
 import ./corrections { Correction, Corrections, whole_page }
 import ./fingerprint { Fingerprint }
 import ./linking { Evidence, Link, Links }
-import ./manifest { File, Manifest }
+import ./manifest { File, Manifest, Topic }
 import ./page_index { Page, PageIndex }
 import ./version { comes_before, every_version, is_between, is_final, precedes, Series, sort_key }
 
@@ -73,14 +73,25 @@ pub fn Release.file(self, path: Str) -> File { @manifest.files.get(path) else fa
 
 // This path in the series' last release that has it, of those up to `up_to`. One that was never its
 // newest, as a prerelease isn't once there's a final release, only counts if no other has the path.
-pub fn Catalog.last_place_of(self, path: Str, series: Series, up_to: Str) -> Place? {
+// With a topic, only the pages that define it count.
+pub fn Catalog.last_place_of(
+  self,
+  path: Str,
+  series: Series,
+  up_to: Str,
+  topic: Topic? = none,
+) -> Place? {
   releases = @releases.all_by(it => it.order).after(series.low).through(sort_key(up_to)).values()
   first_final = releases.find_where(it => is_final(it.name)) else releases.size
-  release = releases.last_where(it => it.manifest.has(path) and is_final(it.name))
-    else releases[..first_final].last_where(it => it.manifest.has(path))
-    else releases.last_where(it => it.manifest.has(path))
+  release = releases.last_where(it => it.shows(path, topic) and is_final(it.name))
+    else releases[..first_final].last_where(it => it.shows(path, topic))
+    else releases.last_where(it => it.shows(path, topic))
     else return none
   Place { release: release.name, path }
+}
+
+fn Release.shows(self, path: Str, topic: Topic?) -> Bool {
+  if topic is some(wanted) { @manifest.defines(path, wanted) } else { @manifest.has(path) }
 }
 
 // This path in the nearest earlier release that has it, or else in the nearest later one.

@@ -145,7 +145,7 @@ pub fn go_to_newest(
 
   (start, answer) = database.read(request, state => {
     newest = state.catalog.newest_of(series) else fail catalog.no_release(name)
-    place = start_in(state.catalog, series, manifest.path_of(address.text), newest)
+    place = start_in(state.catalog, series, manifest.path_of(address.text), topic, newest)
     (place, answer_for(state.catalog, place, topic, newest))
   })
 
@@ -155,10 +155,10 @@ pub fn go_to_newest(
 }
 
 // An address under /docs/latest or a series may be from when any of its releases was the newest, so
-// this starts from the last of those that had its path.
-fn start_in(known: Catalog, series: Series, path: Str, newest: Release) -> Place {
+// this starts from the last of those that had its path, and its topic.
+fn start_in(known: Catalog, series: Series, path: Str, topic: Topic?, newest: Release) -> Place {
   var finder = trail.Finder(known)
-  finder.start_in(series, path, newest) else fail catalog.no_file()
+  finder.start_in(series, path, newest, topic) else fail catalog.no_file()
 }
 
 fn show_history(
@@ -174,7 +174,7 @@ fn show_history(
   response = database.read(request, state => {
     named = state.catalog.release_or_latest(name)
     start = if name == "latest" {
-      start_in(state.catalog, every_version, path, named)
+      start_in(state.catalog, every_version, path, wanted.topic, named)
     } else {
       _ = named.file(path)  // This fails if there's no such file.
       Place { release: name, path }

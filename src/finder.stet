@@ -13,12 +13,38 @@ pub fn Finder.follow(edit self, start: Place, target: Release) -> Counterpart {
 }
 
 // The page that /docs/latest/PATH or /docs/SERIES/PATH stands for, which is the last that it
-// showed. A correction says less about a copy than about its own page. So if that page has no
-// counterpart, and is in a mere repeat of the release before, the page there may do.
-pub fn Finder.start_in(edit self, series: Series, path: Str, newest: Release) -> Place? {
+// showed. With a topic, it's the last that defined it, since a later one knows nothing of where the
+// topic went. But a correction that decides the later one's answer still counts.
+pub fn Finder.start_in(
+  edit self,
+  series: Series,
+  path: Str,
+  newest: Release,
+  topic: Topic? = none,
+) -> Place? {
   claim if succeeds and result is some(start) { start.path == path }
 
-  shown = try @catalog.last_place_of(path, series, up_to: newest.name)
+  shown = try @last_shown(series, path, newest, none)
+  wanted = topic else return shown
+  if @catalog.published(shown.release).manifest.defines(path, wanted) { return shown }
+
+  definer = @last_shown(series, path, newest, topic) else return shown
+  found = follow_with(@catalog, edit @copies, shown, topic, newest)
+  if found.is_corrected and not found.move.drops_corrections { shown } else { definer }
+}
+
+// A correction says less about a copy than about its own page. So if the last page has no
+// counterpart, and is in a mere repeat of the release before, the page there may do.
+fn Finder.last_shown(
+  edit self,
+  series: Series,
+  path: Str,
+  newest: Release,
+  topic: Topic?,
+) -> Place? {
+  claim if succeeds and result is some(start) { start.path == path }
+
+  shown = try @catalog.last_place_of(path, series, up_to: newest.name, topic: topic)
   if not @catalog.is_corrected_anywhere(path) { return shown }
 
   var start = shown

@@ -23,7 +23,15 @@ pub type Basis = inference | topic | correction | topic_correction | topic_lead
 // Where the trail leads in one release. It has no path if the page is gone from there.
 // `sure_from` is the first of the trail's stops that has no doubt between it and this move.
 // The first `bridged` stops have a doubt in between too, which only a copy has settled.
-pub data Move { path: Text?, sure_from: Size = 0, bridged: Size = 0, basis: Basis = :inference }
+// It `drops_corrections` if it goes to a topic's file, from a page that those led to and that lacks
+// the topic.
+pub data Move {
+  path: Text?,
+  sure_from: Size = 0,
+  bridged: Size = 0,
+  basis: Basis = :inference,
+  drops_corrections: Bool = false,
+}
 
 // One doubtful link makes the rest of the trail doubtful.
 pub fn Move.is_doubtful(self) -> Bool { @sure_from > 0 }
@@ -383,6 +391,7 @@ fn Trail.topic_move(
     path: if choices.has(@start.path) { @start.path } else { first },
     sure_from: if definers.size > 1 { @stops.size } else { 0 },
     basis: :topic,
+    drops_corrections: @is_corrected and not @holds_topic(catalog),
   }
 }
 
