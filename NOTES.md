@@ -37,6 +37,7 @@
 19. A series never leads me to a draft, and its answer is always about its newest release.
 20. Once a newer patch is published, the series leads me there, and no cache keeps me on the old one.
 21. My correction of a topic beats an inferred link under `/docs/latest` and a series too.
+22. If a draft would strand a popular address under a series, its report lists that path.
 
 ## Other rules that a user would notice
 - A server holds one library.
@@ -127,5 +128,7 @@
   files, a page that comes back, and the way back from pages that corrections merged.
 - A draft strands an address that reaches the previous release but wouldn't reach the draft, or that
   reaches the latest release and no longer would. Topics aren't considered.
-- If a draft strands a visited path only under `/docs/latest`, the report lists it with the release
-  `latest`, and with the visits to the most popular page at that path.
+- If a draft strands a visited path only under `/docs/latest` or a series, the report lists it once,
+  with the visits to the most popular page at that path. Its release is the first that's stranded of
+  `latest`, the draft's two-number series, its one-number series, and any other series, which a
+  correction's copies can reach. A draft that's named like a series strands each path that it lacks.

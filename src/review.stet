@@ -99,8 +99,9 @@ fn list_stranded(_: Maintainer, request: Request, name: Str, ranks: Ranks) -> St
   })
 }
 
-// A visit under /docs/latest is counted as one to the page that it starts from. So that address is
-// checked too, once for each path that isn't listed under a release.
+// A visit under /docs/latest or a series is counted as one to the page that it starts from. So
+// those addresses are checked too, and the first is listed for each path that isn't listed under a
+// release.
 fn find_stranded(before: Catalog, after: Catalog, name: Str, popular: [Visited]) -> List<Stranded> {
   var forecast = Forecast { before: Finder(before), after: Finder(after) }
   checked = popular.map(it => {
@@ -108,12 +109,17 @@ fn find_stranded(before: Catalog, after: Catalog, name: Str, popular: [Visited])
   })
 
   var seen = Set.of(checked.filter(((_, found)) => found is not none).map(((it, _)) => it.path))
+  aliases = forecast.aliases(name)
   var stranded = List<Stranded>()
   for (visited, own) in checked {
     if own is some(found) {
       stranded.push(Stranded.of(visited, found))
-    } else if seen.add(visited.path) and forecast.check_latest(visited.path) is some(found) {
-      stranded.push(Stranded.of(Visited { ..visited, release: "latest" }, found))
+    } else if seen.add(visited.path) {
+      for alias in aliases {
+        found = forecast.check_alias(alias, visited.path) else continue
+        stranded.push(Stranded.of(Visited { ..visited, release: alias.name }, found))
+        break
+      }
     }
   }
 

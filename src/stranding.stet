@@ -2,7 +2,7 @@
 import json { Json }
 import ./catalog { is_earlier, Place, Release }
 import ./trail { Finder }
-import ./version { every_version }
+import ./version { every_version, Series }
 
 // The address leads to `leads_to` today, and would have no counterpart in `missing_from`.
 pub data Stranding is Json { leads_to: Place, missing_from: Text }
@@ -24,17 +24,43 @@ pub fn Forecast.check(edit self, name: Str, address: Place) -> Stranding? {
   @compare(try @before.catalog.latest(), try @after.catalog.latest(), address)
 }
 
-// The same for the address /docs/latest/PATH, which a new release can give another starting page.
-pub fn Forecast.check_latest(edit self, path: Str) -> Stranding? {
-  (today, tomorrow) = (try @before.catalog.latest(), try @after.catalog.latest())
-  if latest_counterpart(edit @after, path, tomorrow) is not none { return none }
-  leads_to = Place { release: today.name, path: try latest_counterpart(edit @before, path, today) }
+// A name under /docs that leads to the release `today`, and would lead to `tomorrow`.
+pub data Alias { name: Text, series: Series, today: Release, tomorrow: Release }
+
+// `latest`, and then the series, beginning with those of the new release `name`. The others count
+// too, since a correction can have copies in any series.
+pub fn Forecast.aliases(self, name: Str) -> List<Alias> {
+  var names: Set<Text> = Set.of(["latest"])
+  names.extend(version.series_names(name))
+  names.add(name)
+  for release in @before.catalog.in_order() { names.extend(version.series_names(release.name)) }
+  names.filter_map(it => @alias(it))
+}
+
+// A release takes the address of the series that it's named like.
+fn Forecast.alias(self, name: Str) -> Alias? {
+  if @before.catalog.releases.has(name) { return none }
+  series = if name == "latest" { every_version } else { try version.parse_series(name) }
+  tomorrow = @after.catalog.releases.get(name) else try @after.catalog.newest_of(series)
+  Alias { name, series, today: try @before.catalog.newest_of(series), tomorrow }
+}
+
+// Like `check`, for the address /docs/ALIAS/PATH, which a new release can give another starting
+// page.
+pub fn Forecast.check_alias(edit self, alias: Alias, path: Str) -> Stranding? {
+  Alias { name, series, today, tomorrow } = alias
+  if tomorrow.manifest.has(path) { return none }
+  if tomorrow.name != name and newest_path(edit @after, series, path, tomorrow) is not none {
+    return none
+  }
+
+  leads_to = Place { release: today.name, path: try newest_path(edit @before, series, path, today) }
   Stranding { leads_to, missing_from: tomorrow.name }
 }
 
-fn latest_counterpart(edit finder: Finder, path: Str, latest: Release) -> Text? {
-  start = try finder.start_in(every_version, path, latest)
-  finder.follow(start, latest).move.path
+fn newest_path(edit finder: Finder, series: Series, path: Str, newest: Release) -> Text? {
+  start = try finder.start_in(series, path, newest)
+  finder.follow(start, newest).move.path
 }
 
 fn Forecast.compare(edit self, today: Release, tomorrow: Release, address: Place) -> Stranding? {

@@ -13,7 +13,7 @@ fn check(before: Catalog, after: Catalog, name: Str, address: Place) -> Strandin
 
 fn check_latest(before: Catalog, after: Catalog, path: Str) -> Stranding? {
   var forecast = Forecast { before: Finder(before), after: Finder(after) }
-  forecast.check_latest(path)
+  forecast.check_alias(try forecast.alias("latest"), path)
 }
 
 // What publishing the last of these releases would do to the page p of `from`.
@@ -211,7 +211,7 @@ test "an address under /docs/latest doesn't go back past a patch that a maintain
   made: List<Made> = [("2", "kept", "1", "p"), ("1.1", "p", "2", none)]
   catalog = with_corrections(catalog_of(releases), made)
   var finder = Finder(catalog)
-  expect latest_counterpart(edit finder, "p", catalog.release("2")) is none
+  expect newest_path(edit finder, every_version, "p", catalog.release("2")) is none
 }
 
 // This is the exception to rule 13 in NOTES.md.

@@ -68,6 +68,13 @@ pub fn parse_series(name: Str) -> Series? {
   Series { low: if second?.to_u64() == 0 { major } else { numbers }, high: "{numbers}~" }
 }
 
+// The names of a release's two series, such as 1.2 and then 1.
+pub fn series_names(name: Str) -> List<Text> {
+  key = sort_key(name)
+  numbers = key.cut('-').0.split('.').map(it => it.to_u64() else panic("a key begins with numbers"))
+  ["{numbers[0]}.{numbers.get(1) else 0}", "{numbers[0]}"]
+}
+
 pub fn Series.has(self, name: Str) -> Bool { @low < sort_key(name) < @high }
 
 // Whether the release with one sort key is passed before another's, on the way in that direction.

@@ -40,3 +40,6 @@ test "a series has the versions that begin with its numbers, where a missing one
     }
   }
 }
+
+expect series_names(each("1.2", "v1.2.0", "01.02.3.4", "1.2rc1", "1.2.1-beta.2")) == ["1.2", "1"]
+expect series_names(each("2", "2.0.1", "2.dev0")) == ["2.0", "2"]
