@@ -1,5 +1,5 @@
 import ./manifest { Topic }
-import ./samples { index_of, Page, page, pages_of, prose, Sketch }
+import ./samples { catalog_of, index_of, Page, page, pages_of, prose, Sketch }
 
 // The stored links as "from>to", with a ? after a doubtful one.
 fn links(before: [Page], after: [Page]) -> Text {
@@ -121,4 +121,62 @@ test "a page that hasn't changed takes no reader from a path that's still there"
   for path, link in infer_links(index_of(before), index_of(after)).by_path {
     expect link.path == path or not unchanged.has(link.path)
   }
+}
+
+// Where a page of the first release leads in the second.
+fn lead(path: Str, before: List<Page>, after: List<Page>) -> Text? {
+  catalog = catalog_of([("1", before), ("2", after)])
+  catalog.inferred_link("1", path, catalog.release("2"))?.path
+}
+
+table Length | words: Size {
+  empty      | 0
+  short      | 200
+  long       | 6_000
+}
+
+table Crowd | pages: Size {
+  nobody    | 0
+  few       | 3
+  dozens    | 22
+}
+
+type OwnWords = Int where 50 <= it <= 400
+type Pieces = Int where 1 <= it <= 5
+
+// The page p has text of its own, in pieces, among a section that a crowd of other pages has too.
+data Class { subject: u16, own: OwnWords, pieces: Pieces, section: Length, crowd: Crowd }
+
+fn Class.own_pieces(self) -> List<Text> {
+  List.filled_by(@pieces, i => prose("own{@subject}x{i}x", @own.ceil_div(@pieces)))
+}
+
+fn Class.text_with(self, pieces: [Text]) -> Text {
+  size = if @crowd is :nobody { 0 } else { @section.words / @pieces }
+  List.filled_by(@pieces, i => pieces[i] + prose("section{i}x", size)).join("")
+}
+
+fn Class.others(self, prefix: Str, ending: Str) -> List<Page> {
+  siblings = List.filled_by(@crowd.pages, i => {
+    text = @text_with(List.filled_by(@pieces, at => prose("sibling{i}x{at}x", 20)))
+    page("{prefix}{i}", text + ending)
+  })
+
+  siblings + List.filled_by(30, i => page("plain{i}", prose("plain{i}x")))
+}
+
+test "a page is found wherever its own text stands, and nowhere once that's gone" (
+  class: Class,
+  host: Length,
+  is_host_new: Bool,
+  keeps_section: Bool,
+  renames_others: Bool,
+) {
+  set_time_limit(120s)
+  (p, guide) = (page("p", class.text_with(class.own_pieces())), prose("guide", host.words))
+  before = class.others("c", "") + [p] + if is_host_new { [] } else { [page("host", guide)] }
+  others = if renames_others { class.others("d", "\n") } else { class.others("c", "") }
+  kept = if keeps_section { p.text } else { class.own_pieces().join("") }
+  expect lead("p", before, others + [page("host", "{guide}{kept}\n")]) == "host"
+  expect lead("p", before, class.others("c", "") + [page("host", guide)]) is none
 }
