@@ -38,6 +38,8 @@
 20. Once a newer patch is published, the series leads me there, and no cache keeps me on the old one.
 21. My correction of a topic beats an inferred link under `/docs/latest` and a series too.
 22. If a draft would strand a popular address under a series, its report lists that path.
+23. A page has a counterpart if its own text, which no other page had, is 50 words or more and stands
+    unchanged in one file of the neighboring release, however long either file is.
 
 ## Other rules that a user would notice
 - A server holds one library.
@@ -77,8 +79,11 @@
   is sure of a path that it keeps.
 - Shared text links two pages if it's a quarter of the page, or half of its counterpart.
 - Text is compared without scripts, navigation or what most pages share, and only in a file's first
-  4 MiB. Navigation is what's in `<nav>`, `<header>`, `<footer>` or `<aside>`. A long sidebar in a
-  `<div>` can crowd out a short page's own text, so that its rename is missed unless it has topics.
+  4 MiB. Navigation is what's in `<nav>`, `<header>`, `<footer>` or `<aside>`.
+- A file that has half of a page's own text, and 20 words of it, is a doubtful counterpart. That
+  overrules a link to a file with less than half, unless that has half of the page's topics, or is at
+  its path and has something of it left. Of several such files, the one with most of it wins, and
+  then the shortest.
 - A page that goes missing and later comes back at the same path is a doubtful counterpart, unless a
   maintainer said that it was gone.
 - A topic that the release doesn't define falls back to the page's counterpart. If several files

@@ -196,20 +196,21 @@ pub fn Neighbors.names(self) -> List<Text> { [@earlier, @later].filter_map(name 
 // The links that a new release needs, which are only right while it has these neighbors.
 pub data NewLinks { neighbors: Neighbors, rows: Map<(Text, Text), Frozen<Links>> }
 
-// This is the slow part of publishing, so it's done before the change. `fingerprint_of` is given a
+// This is the slow part of publishing, so it's done before the change. The functions are given a
 // file's hash.
 pub fn Catalog.link_to_neighbors(
   self,
   name: Str,
   manifest: Manifest,
   fingerprint_of: fn(Str) -> Fingerprint,
+  passages_of: fn(Str) -> List<u32>,
 ) -> NewLinks {
   (neighbors, ours) = (@neighbors(name), index_pages(manifest, fingerprint_of))
   var rows = Map<(Text, Text), Frozen<Links>>()
   for neighbor in neighbors.names() {
     theirs = index_pages(@release(neighbor).manifest, fingerprint_of)
-    rows[(neighbor, name)] = Frozen.of(linking.infer_links(theirs, ours))
-    rows[(name, neighbor)] = Frozen.of(linking.infer_links(ours, theirs))
+    rows[(neighbor, name)] = Frozen.of(linking.infer_links(theirs, ours, passages_of))
+    rows[(name, neighbor)] = Frozen.of(linking.infer_links(ours, theirs, passages_of))
   }
 
   NewLinks { neighbors, rows }

@@ -18,7 +18,7 @@ test "a path that has no stored link stays where it is, if it's still there" {
 test "links that were made for other neighbors are refused" {
   var catalog = catalog_of([("1", [page("p", "p")])])
   release = Release { ..catalog.release("1"), name: "3" }
-  stale = catalog.link_to_neighbors("3", release.manifest, _ => Fingerprint {})
+  stale = catalog.link_to_neighbors("3", release.manifest, _ => Fingerprint {}, _ => [])
   catalog = catalog_of([("1", [page("p", "p")]), ("2", [page("p", "p")])])
   expect catalog.add(release, stale) fails error.Error { status: 409, .. }
 }

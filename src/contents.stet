@@ -3,7 +3,7 @@
 import codec
 import sha256
 import server/store
-import ./fingerprint { Fingerprint }
+import ./fingerprint { Fingerprint, max_compared_bytes, passages_of }
 import ./manifest { Manifest, Sha256 }
 
 pub const max_file_bytes = 64 << 20
@@ -94,6 +94,10 @@ pub fn Contents.add(edit self, upload: Upload) -> Bool {
 
 pub fn Contents.fingerprint(self, hash: Str) -> Fingerprint {
   @by_hash.get(hash)?.fingerprint else panic("only stored contents are compared")
+}
+
+pub fn Contents.passages(self, hash: Str) -> List<u32> {
+  passages_of(@bytes(hash, 0, min(@size(hash), max_compared_bytes)))
 }
 
 pub fn Contents.size(self, hash: Str) -> Size {

@@ -8,14 +8,22 @@ import splitmix
 const max_passages = 128
 
 // Text past this point is still stored and served, but isn't compared.
-const max_compared_bytes = 4 << 20
+pub const max_compared_bytes = 4 << 20
 
 // The passages' hashes, in ascending order. A file that isn't text has none.
 pub data Fingerprint { passages: List<u32> = [] }
 
 pub fn Fingerprint.of(bytes: [u8]) -> Fingerprint {
+  var hashes = passages_of(bytes)
+  hashes.sort()
+  hashes.dedup()
+  Fingerprint { passages: copy hashes.first_items(max_passages) }
+}
+
+// The hashes of all of a file's passages, in the order of its text.
+pub fn passages_of(bytes: [u8]) -> List<u32> {
   start = bytes.first_items(max_compared_bytes)
-  if start.has(0) { return Fingerprint {} }
+  if start.has(0) { return [] }
 
   text = start.utf8_lossy()
   is_markup = text.trim_prefix("\u{feff}").trim_start().starts_with("<")
@@ -31,14 +39,17 @@ pub fn Fingerprint.of(bytes: [u8]) -> Fingerprint {
     hashes.push(u32.wrap(hash))
   }
 
-  hashes.sort()
-  hashes.dedup()
-  Fingerprint { passages: copy hashes.first_items(max_passages) }
+  hashes
 }
 
 // The file has no passage up to this hash but those in the sample. Above it, nothing is known.
 pub fn Fingerprint.ceiling(self) -> u32 {
   if @passages.size < max_passages { u32.max_value() } else { @passages[max_passages - 1] }
+}
+
+// Roughly how many different passages the whole file has.
+pub fn Fingerprint.estimated_passages(self) -> Int {
+  (@passages.size << 32) / (Int(@ceiling()) + 1)
 }
 
 // A page's text without its theme, which changes between releases and is the same on every page.

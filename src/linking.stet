@@ -1,6 +1,7 @@
 // Infers, for each page of one release, its counterpart in a neighboring release. Links have a
 // direction, since a page that splits has one main successor but is the source of every part.
 import json { Json }
+import ./own_text { find_own_texts, OwnText }
 import ./page_index { file_name, PageIndex }
 
 // Why a candidate may be a page's counterpart. The percentages are of the page's topics and text.
@@ -11,6 +12,7 @@ pub data Evidence is Json {
   is_excerpt: Bool = false,  // most of the candidate's text comes from the page
   topics_percent: Int = 0,
   text_percent: Int = 0,
+  own_text_percent: Int? = none,  // of what no other page had, if the link rests on that
 }
 
 pub data Link { path: Text, is_doubtful: Bool, evidence: Evidence }
@@ -22,6 +24,10 @@ pub data Links { by_path: Map<Text, Link> }
 const min_passages = 3      // Fewer may be shared by chance.
 const related_percent = 25  // Less shared text than this is no reason for a link.
 const strong_percent = 50
+
+// Less of a page's own text is no reason for a link. Some of any paragraph's passages are in other
+// pages too, so this is well below the 50 words that README.md promises.
+const min_own_words = 20
 
 fn Evidence.strength(self) -> Int {
   if @same_bytes { 100 } else { max(@topics_percent, @text_percent) }
@@ -36,21 +42,26 @@ fn Evidence.score(self) -> Int {
   @topics_percent + @text_percent + bonus
 }
 
-pub fn infer_links(from: PageIndex, to: PageIndex) -> Links {
+// `passages_of` is given a file's hash.
+pub fn infer_links(from: PageIndex, to: PageIndex, passages_of: fn(Str) -> List<u32>) -> Links {
+  own_texts = find_own_texts(from, to, passages_of)
   var by_path = Map<Text, Link>()
   for id, page in from.pages {
     is_unchanged = to.id_at(page.path) is some(same) and to.pages[same].sha256 == page.sha256
     if is_unchanged { continue }
 
     is_opaque = page.topics.is_empty() and from.own_passages[id].size < min_passages
-    link = choose(candidates(from, id, to), is_opaque) else continue
+    found = candidates(from, id, to, own_texts[id])
+    guess = choose(found, is_opaque)
+    link = by_own_text(found, own_texts[id], guess) else guess else continue
     if link.is_doubtful or link.path != page.path { by_path[page.path] = link }
   }
 
   Links { by_path }
 }
 
-data Candidate { path: Text, evidence: Evidence }
+// `own_percent` is how much it has of the page's own text.
+data Candidate { path: Text, evidence: Evidence, own_percent: Int, size: Int }
 
 // A page keeps its path, unless nothing of it is left there and much of it is somewhere else.
 // An opaque page, such as a picture, has no topics or text that could confirm its path.
@@ -80,12 +91,37 @@ fn best_elsewhere(found: [Candidate]) -> Link? {
   Link { path: best.path, is_doubtful: not is_sure, evidence: best.evidence }
 }
 
+// The file that has most of the page's own text overrules a guess that has little of it, unless
+// that has the page's topics, or keeps its path. Of two such files, a page comes before a
+// collection.
+fn by_own_text(found: [Candidate], own: OwnText, guess: Link?) -> Link? {
+  best = try found.min_by(it => (-it.own_percent, it.size, it.path[..]))
+  if best.own_percent < strong_percent or own.words * best.own_percent < min_own_words * 100 {
+    return none
+  }
+
+  if found.first_where(it => it.path == guess?.path) is some(guessed) {
+    Candidate { evidence, own_percent, .. } = guessed
+    stands = if evidence.same_path {
+      evidence.shares_content() or own_percent >= related_percent
+    } else {
+      max(evidence.topics_percent, own_percent) >= strong_percent
+    }
+
+    if stands { return none }
+  }
+
+  evidence = Evidence { ..best.evidence, own_text_percent: best.own_percent }
+  Link { path: best.path, is_doubtful: true, evidence }
+}
+
 data Shared { topics: Int = 0, passages: Int = 0 }
 
-fn candidates(from: PageIndex, id: Int, to: PageIndex) -> List<Candidate> {
+fn candidates(from: PageIndex, id: Int, to: PageIndex, own: OwnText) -> List<Candidate> {
   page = from.pages[id]
   var shared = shared_with(from, id, to)
   for other in to.with_bytes(page.sha256) { _ = shared.get_or_insert(other, Shared {}) }
+  for holder in own.holders { _ = shared.get_or_insert(holder.id, Shared {}) }
   at_same_path = to.id_at(page.path)
   if at_same_path is some(other) { _ = shared.get_or_insert(other, Shared {}) }
 
@@ -114,6 +150,8 @@ fn candidates(from: PageIndex, id: Int, to: PageIndex) -> List<Candidate> {
         topics_percent: percent(both.topics, own_topics),
         text_percent: percent(passages, ours),
       },
+      own_percent: own.percent_in(to, other_id),
+      size: other.fingerprint.estimated_passages(),
     }
   })
 }

@@ -1,9 +1,14 @@
 import ./manifest { Topic }
-import ./samples { catalog_of, index_of, Page, page, pages_of, prose, Sketch }
+import ./samples { catalog_of, index_of, Page, page, pages_of, passages_in, prose, Sketch }
+
+fn infer(before: [Page], after: [Page]) -> Links {
+  pages = before + after
+  infer_links(index_of(before), index_of(after), hash => passages_in(pages, hash))
+}
 
 // The stored links as "from>to", with a ? after a doubtful one.
 fn links(before: [Page], after: [Page]) -> Text {
-  infer_links(index_of(before), index_of(after)).by_path
+  infer(before, after).by_path
     .map((path, link) => "{path}>{link.path}{if link.is_doubtful { "?" } else { "" }}")
     .join(" ")
 }
@@ -104,12 +109,12 @@ test "any link joins two real pages, with percentages in range" (
   ys: List<Sketch>,
 ) {
   (from, to) = (index_of(pages_of(xs)), index_of(pages_of(ys)))
-  for path, link in infer_links(from, to).by_path {
+  for path, link in infer(pages_of(xs), pages_of(ys)).by_path {
     expect from.id_at(path) is not none and to.id_at(link.path) is not none
     expect 0 <= link.evidence.topics_percent <= 100 and 0 <= link.evidence.text_percent <= 100
   }
 
-  expect infer_links(from, from).by_path.is_empty()
+  expect infer(pages_of(xs), pages_of(xs)).by_path.is_empty()
 }
 
 test "a page that hasn't changed takes no reader from a path that's still there" (
@@ -118,7 +123,7 @@ test "a page that hasn't changed takes no reader from a path that's still there"
 ) {
   (before, after) = (pages_of(xs), pages_of(xs + edits))
   unchanged = after.filter(it => before.has(it)).map(it => it.path)
-  for path, link in infer_links(index_of(before), index_of(after)).by_path {
+  for path, link in infer(before, after).by_path {
     expect link.path == path or not unchanged.has(link.path)
   }
 }

@@ -6,7 +6,7 @@ pub data Page { path: Text, sha256: Text, topics: List<Topic>, fingerprint: Fing
 
 // The index leaves out what's common, such as a sidebar's text, since that tells no pages apart.
 // That also bounds the candidates for each page, so linking takes about linear time.
-const max_sharers = 20
+pub const max_sharers = 20
 
 fn is_common(sharers: Int, page_count: Int) -> Bool {
   sharers > max_sharers or (sharers >= 3 and sharers * 2 > page_count)
@@ -39,7 +39,6 @@ pub fn PageIndex.of(take pages: List<Page>) -> PageIndex {
 
   with_topics = pages.count(page => not page.topics.is_empty())
   by_topic.retain((_, sharers) => not is_common(sharers.size, with_topics))
-  by_bytes.retain((_, sharers) => sharers.size <= max_sharers)
 
   postings = uncommon_postings(pages)
   var own_passages = List.filled(pages.size, List<u32>())
@@ -73,8 +72,17 @@ fn id_in(posting: u64) -> Int { Int(posting & 0xffff_ffff) }
 pub fn file_name(path: Str) -> Str { path.cut_last('/').1 else path }
 
 pub fn PageIndex.id_at(self, path: Str) -> Int? { @ids.get(path) }
-pub fn PageIndex.with_bytes(self, sha256: Str) -> List<Int> { @by_bytes.get(sha256) else [] }
+pub fn PageIndex.copies_of(self, sha256: Str) -> Int { @by_bytes.get(sha256)?.size else 0 }
 pub fn PageIndex.with_topic(self, topic: Str) -> List<Int> { @by_topic.get(topic) else [] }
+
+pub fn PageIndex.with_bytes(self, sha256: Str) -> List<Int> {
+  if @by_bytes.get(sha256) is some(ids) and ids.size <= max_sharers { ids } else { [] }
+}
+
+// The pages that have text. Of several with the same bytes, only the first is listed.
+pub fn PageIndex.texts(self) -> List<Int> {
+  @by_bytes.map((_, ids) => ids[0]).filter(id => not @pages[id].fingerprint.passages.is_empty())
+}
 
 // The page with this file name in any folder, if there's just one.
 pub fn PageIndex.only_named(self, name: Str) -> Int? {

@@ -54,7 +54,12 @@ fn approved_draft(state: State, name: Str, approval: Approval) -> Draft {
 }
 
 fn link_draft(state: State, name: Str, draft: Draft) -> NewLinks {
-  state.catalog.link_to_neighbors(name, draft.manifest, hash => state.contents.fingerprint(hash))
+  state.catalog.link_to_neighbors(
+    name,
+    draft.manifest,
+    hash => state.contents.fingerprint(hash),
+    hash => state.contents.passages(hash),
+  )
 }
 
 fn complete_draft(state: State, name: Str) -> Draft {

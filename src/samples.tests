@@ -3,7 +3,7 @@ import codec
 import json
 import sha256
 import ./catalog { Catalog, Release }
-import ./fingerprint { Fingerprint }
+import ./fingerprint { Fingerprint, passages_of }
 import ./manifest { Entry, Manifest, Topic }
 import ./page_index { PageIndex }
 
@@ -36,17 +36,23 @@ pub fn index_of(pages: [Page]) -> PageIndex {
   }))
 }
 
+pub fn passages_in(pages: [Page], hash: Str) -> List<u32> {
+  passages_of(pages.first_where(it => it.entry().sha256 == hash)?.text else panic("known"))
+}
+
 // Publishes these releases, in the order given.
 pub fn catalog_of(releases: [(Text, List<Page>)]) -> Catalog {
-  var catalog = Catalog {}, fingerprints = Map<Text, Fingerprint>()
+  var catalog = Catalog {}, texts = Map<Text, Text>()
   for (name, pages) in releases {
-    for page in pages {
-      fingerprints[page.entry().sha256] = Fingerprint.of(page.text)
-    }
+    for page in pages { texts[page.entry().sha256] = page.text }
 
     manifest = Frozen.of(Manifest.of(pages.map(page => page.entry())))
-    links =
-      catalog.link_to_neighbors(name, manifest, hash => fingerprints.get(hash) else panic("known"))
+    links = catalog.link_to_neighbors(
+      name,
+      manifest,
+      hash => Fingerprint.of(texts[hash]),
+      hash => passages_of(texts[hash]),
+    )
     catalog.add(Release { name, manifest, published_at: Moment.epoch() }, links)
   }
 

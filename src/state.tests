@@ -21,7 +21,7 @@ fn add_release(edit state: State, name: Str, manifest: Frozen<Manifest>) {
 // Publishes a draft, with links to its neighbors, and without the route's checks.
 fn publish(edit state: State, name: Str) {
   manifest = state.drafts.get(name)?.manifest else panic("there's such a draft")
-  links = state.catalog.link_to_neighbors(name, manifest, _ => Fingerprint {})
+  links = state.catalog.link_to_neighbors(name, manifest, _ => Fingerprint {}, _ => [])
   state.drafts.remove(name)
   state.catalog.add(Release { name, manifest, published_at: Moment.epoch() }, links)
 }
