@@ -1,7 +1,7 @@
 // Tests of where readers are led when pages are merged, renamed or moved.
-import server/scenarios { anonymous }
+import server/scenarios { anonymous, wait }
 import ./samples { Page, page, words }
-import ./scenes { owner, publish, with_server }
+import ./scenes { approve, owner, publish, upload, with_server }
 
 with scenarios
 
@@ -50,5 +50,35 @@ test "pages that share a long section are followed when they're renamed, but not
     for i in 0..30 {
       expect location("/docs/latest/c{i}.html") == "/docs/2.0.0/d{i}.html"
     }
+  })
+}
+
+const sin = page("sin.html", "{words("t", 70)} {words("sin", 30)}", ["sin"])
+const cos = page("cos.html", "{words("t", 70)} {words("cos", 30)}", ["cos"])
+
+test "a removed page is gone and reported, though one from the same template has moved" {
+  with_server(() => {
+    olga = owner()
+    publish(olga, "1.0.0", [sin, cos])
+    _ = anonymous().get("/docs/1.0.0/sin.html")
+    wait(6s)
+    revision = upload(olga, "2.0.0", [page("trig/cos.html", cos.text + each("", "\n"), ["cos"])])
+    report = olga.get("/drafts/2.0.0/stranded")
+    expect report.int_at("stranded.size") == 1
+    expect report.json_at("stranded.0").starts_with(`{"release":"1.0.0","path":"sin.html",`)
+
+    expect approve(olga, "2.0.0", revision).status() == 204
+    expect anonymous().get("/docs/latest/sin.html").status() == 410
+    answer = anonymous().get("/counterpart/1.0.0/cos.html")
+    expect answer.text_at("path") == "trig/cos.html" and answer.json_at("doubtful") == "false"
+  })
+}
+
+test "a page that's merged into one that moves leads there" {
+  with_server(() => {
+    publish(owner(), "1.0.0", [sin, cos])
+    merged = page("trig/cos.html", "{cos.text} {words("sin", 30)}", ["cos", "sin"])
+    publish(owner(), "2.0.0", [merged])
+    expect location("/docs/latest/{each(sin.path, cos.path)}") == "/docs/2.0.0/trig/cos.html"
   })
 }
