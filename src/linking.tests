@@ -1,5 +1,5 @@
 import ./manifest { Topic }
-import ./samples { catalog_of, index_of, Page, page, pages_of, passages_in, prose, Sketch }
+import ./samples { catalog_of, Few, index_of, Page, page, pages_of, passages_in, prose, Sketch }
 
 fn infer(before: [Page], after: [Page]) -> Links {
   pages = before + after
@@ -184,4 +184,97 @@ test "a page is found wherever its own text stands, and nowhere once that's gone
   kept = if keeps_section { p.text } else { class.own_pieces().join("") }
   expect lead("p", before, others + [page("host", "{guide}{kept}\n")]) == "host"
   expect lead("p", before, class.others("c", "") + [page("host", guide)]) is none
+}
+
+// What happens to a page between two releases.
+type Fate = stays | moves | removed | edited | edited_and_renamed
+
+// The choices are few, so that pages often share a name, a topic, a template or all of their text.
+data Plan { name: Few, template: Few, own: Few?, topic: Few?, fate: Fate }
+
+fn Plan.page_in(self, folder: Str) -> Page {
+  text = prose("template{@template % 3}x", 70) + (@own.map(it => prose("own{it}x", 30)) else "")
+  page("{folder}/p{@name}", text, if @topic is some(it) { ["t{it}"] } else { [] })
+}
+
+test "moving pages to new folders, unchanged, gives no removed page a counterpart" (
+  plans: [Plan; 7],
+  added: Plan?,
+) {
+  var before = List<Page>(), staying = List<Page>(), moving = List<Page>(), gone = List<Text>()
+  for i, plan in plans {
+    (it, fate) = (plan.page_in("d{i}"), plan.fate)
+    before.push(it)
+    later = match fate {
+      :stays | :moves => it
+      :edited => Page { ..it, text: "{it.text} edit" }
+      :edited_and_renamed => Page { ..it, path: "renamed{i}", text: "{it.text} edit" }
+      :removed => {
+        gone.push(it.path)
+        continue
+      }
+    }
+
+    staying.push(later)
+    moving.push(if fate is :moves { Page { ..it, path: "new/{it.path}" } } else { later })
+  }
+
+  new = [added].filter_map(it => it?.page_in("added"))
+  (still, moved) = (infer(before, staying + new), infer(before, moving + new))
+  for path in gone {
+    expect still.by_path.has(path) or not moved.by_path.has(path)
+  }
+}
+
+type Change = unchanged | newline | added_words | cut_short
+type Destination = folder | new_name | behind_a_stub | next_ones_path
+
+fn Change.applied_to(self, text: Str) -> Text {
+  match self {
+    :unchanged => text
+    :newline => "{text}\n"
+    :added_words => "in the new version {text} see also the index"
+    :cut_short => text.cut(' ').1 else panic("it has several words")
+  }
+}
+
+type Siblings = Int where 1 <= it <= 6
+type FewWords = Int where 25 <= it <= 80
+
+// The page p and its siblings are written from one template. They move, and p goes.
+test "pages that move with small changes take only the readers of a page that's merged into one" (
+  subject: u16,
+  template: Length,
+  own: FewWords,
+  siblings: Siblings,
+  change: Change,
+  destination: Destination,
+  has_topics: Bool,
+) {
+  set_time_limit(120s)
+  pages = List.filled_by(siblings + 1, i => {
+    text = prose("template{subject}x", template.words) + prose("own{i}x", own)
+    page("s{i}", text, if has_topics { ["usage", "topic{i}"] } else { [] })
+  })
+
+  var others = List.filled_by(12, i => page("plain{i}", prose("plain{i}x"), ["plain{i}"]))
+  (before, p) = (pages + others, pages[0])
+  var moved = List<Page>()
+  for i in 1..=siblings {
+    path = match destination {
+      :folder => "new/s{i}"
+      :new_name | :behind_a_stub => "r{i}"
+      :next_ones_path => "s{i + 1}"
+    }
+
+    moved.push(Page { ..pages[i], path, text: change.applied_to(pages[i].text) })
+    if destination is :behind_a_stub { others.push(page("s{i}", "This page has moved.")) }
+  }
+
+  links = infer(before, moved + others).by_path
+  expect not links.has(p.path)
+  for i, it in moved { expect links.get("s{i + 1}")?.path == it.path }
+
+  moved[0].text += " {prose("own0x", own)}"
+  expect lead(p.path, before, moved + others) == moved[0].path
 }
