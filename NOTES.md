@@ -40,6 +40,7 @@
 22. If a draft would strand a popular address under a series, its report lists that path.
 23. A page has a counterpart if its own text, which no other page had, is 50 words or more and stands
     unchanged in one file of the neighboring release, however long either file is.
+24. Moving other pages to new folders, unchanged, never gives a removed page a counterpart.
 
 ## Other rules that a user would notice
 - A server holds one library.
@@ -77,13 +78,18 @@
   which didn't have that before. A link is sure if it has the same bytes or half of the topics or
   text, and for a move, no close rival. A file with no topics or text of its own, such as a picture,
   is sure of a path that it keeps.
+- The text and topics that a file already had, at its path or as a page that has moved there, are no
+  reason for another page's link. A moved file was the page that's most like it, of those that have
+  its bytes, or half of whose topics, text or own text it has. If it has gained half of what set
+  another page apart from that one, it's a merge, and all that it has of that page counts.
 - Shared text links two pages if it's a quarter of the page, or half of its counterpart.
 - Text is compared without scripts, navigation or what most pages share, and only in a file's first
   4 MiB. Navigation is what's in `<nav>`, `<header>`, `<footer>` or `<aside>`.
 - A file that has half of a page's own text, and 20 words of it, is a doubtful counterpart. That
   overrules a link to a file with less than half, unless that has half of the page's topics, or is at
-  its path and has something of it left. Of several such files, the one with most of it wins, and
-  then the shortest.
+  its path and has something of it left. What's left doesn't count if the other file is as like the
+  page, in text and in topics. Of several such files, the one with most of it wins, and then the
+  shortest.
 - A page that goes missing and later comes back at the same path is a doubtful counterpart, unless a
   maintainer said that it was gone.
 - A topic that the release doesn't define falls back to the page's counterpart. If several files

@@ -47,6 +47,20 @@ pub fn Fingerprint.ceiling(self) -> u32 {
   if @passages.size < max_passages { u32.max_value() } else { @passages[max_passages - 1] }
 }
 
+// The share of two files' passages that both have, in thousandths, as far as both samples go.
+pub fn Fingerprint.likeness(self, other: Fingerprint) -> Int {
+  ceiling = min(@ceiling(), other.ceiling())
+  ours = @passages[..@passages.partition_point(it => it <= ceiling)]
+  theirs = other.passages[..other.passages.partition_point(it => it <= ceiling)]
+  var both = 0, at = 0
+  for passage in ours {
+    while at < theirs.size and theirs[at] < passage { at += 1 }
+    if theirs.get(at) == passage { both += 1 }
+  }
+
+  if both == 0 { 0 } else { both * 1_000 / (ours.size + theirs.size - both) }
+}
+
 // Roughly how many different passages the whole file has.
 pub fn Fingerprint.estimated_passages(self) -> Int {
   (@passages.size << 32) / (Int(@ceiling()) + 1)

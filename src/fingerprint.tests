@@ -29,3 +29,9 @@ test "text is compared in a file's first 4 MiB, and no further" {
   padding = " ".repeat((4 << 20) - words.size)
   expect Fingerprint.of(padding + words + " four") == Fingerprint.of(words)
 }
+
+test "two files are alike by the share of their passages that both have" {
+  (a, half) = (Fingerprint.of(prose("a", 102)), Fingerprint.of(prose("a", 52)))
+  expect a.likeness(a) == 1_000 and a.likeness(half) == 500 and half.likeness(a) == 500
+  expect a.likeness(each(Fingerprint.of(prose("b", 500)), Fingerprint {})) == 0
+}

@@ -1,5 +1,7 @@
 // Infers, for each page of one release, its counterpart in a neighboring release. Links have a
 // direction, since a page that splits has one main successor but is the source of every part.
+part origins
+
 import json { Json }
 import ./own_text { find_own_texts, OwnText }
 import ./page_index { file_name, PageIndex }
@@ -44,24 +46,45 @@ fn Evidence.score(self) -> Int {
 
 // `passages_of` is given a file's hash.
 pub fn infer_links(from: PageIndex, to: PageIndex, passages_of: fn(Str) -> List<u32>) -> Links {
-  own_texts = find_own_texts(from, to, passages_of)
+  var comparison = Comparison {
+    from,
+    to,
+    own_texts: find_own_texts(from, to, passages_of),
+    at_same_path: to.pages.map(page => from.id_at(page.path)),
+    origins: List.filled(to.pages.size, List<Int>()),
+  }
+
+  comparison.origins = comparison.find_origins()
   var by_path = Map<Text, Link>()
   for id, page in from.pages {
-    is_unchanged = to.id_at(page.path) is some(same) and to.pages[same].sha256 == page.sha256
-    if is_unchanged { continue }
+    if comparison.is_unchanged(id) { continue }
 
     is_opaque = page.topics.is_empty() and from.own_passages[id].size < min_passages
-    found = candidates(from, id, to, own_texts[id])
+    found = comparison.candidates(id)
     guess = choose(found, is_opaque)
-    link = by_own_text(found, own_texts[id], guess) else guess else continue
+    link = comparison.by_own_text(id, found, guess) else guess else continue
     if link.is_doubtful or link.path != page.path { by_path[page.path] = link }
   }
 
   Links { by_path }
 }
 
-// `own_percent` is how much it has of the page's own text.
-data Candidate { path: Text, evidence: Evidence, own_percent: Int, size: Int }
+// The last two fields have the ids of pages of `from`, for each file of `to`.
+type Comparison {
+  from: read PageIndex,
+  to: read PageIndex,
+  own_texts: List<OwnText>,
+  at_same_path: List<Int?>,
+  origins: List<List<Int>>,
+}
+
+fn Comparison.is_unchanged(self, id: Int) -> Bool {
+  page = @from.pages[id]
+  @to.id_at(page.path) is some(same) and @to.pages[same].sha256 == page.sha256
+}
+
+// `topics` and `own_percent` are how much it has of the page's topics and own text.
+data Candidate { id: Int, path: Text, evidence: Evidence, topics: Int, own_percent: Int }
 
 // A page keeps its path, unless nothing of it is left there and much of it is somewhere else.
 // An opaque page, such as a picture, has no topics or text that could confirm its path.
@@ -94,8 +117,12 @@ fn best_elsewhere(found: [Candidate]) -> Link? {
 // The file that has most of the page's own text overrules a guess that has little of it, unless
 // that has the page's topics, or keeps its path. Of two such files, a page comes before a
 // collection.
-fn by_own_text(found: [Candidate], own: OwnText, guess: Link?) -> Link? {
-  best = try found.min_by(it => (-it.own_percent, it.size, it.path[..]))
+fn Comparison.by_own_text(self, id: Int, found: [Candidate], guess: Link?) -> Link? {
+  own = @own_texts[id]
+  best = try found.min_by(it => {
+    (-it.own_percent, @to.pages[it.id].fingerprint.estimated_passages(), it.path[..])
+  })
+
   if best.own_percent < strong_percent or own.words * best.own_percent < min_own_words * 100 {
     return none
   }
@@ -103,7 +130,10 @@ fn by_own_text(found: [Candidate], own: OwnText, guess: Link?) -> Link? {
   if found.first_where(it => it.path == guess?.path) is some(guessed) {
     Candidate { evidence, own_percent, .. } = guessed
     stands = if evidence.same_path {
-      evidence.shares_content() or own_percent >= related_percent
+      // The page may have made way for another from its template.
+      has_moved =
+        best.topics >= guessed.topics and @likeness(id, best).text >= @likeness(id, guessed).text
+      own_percent >= related_percent or (evidence.shares_content() and not has_moved)
     } else {
       max(evidence.topics_percent, own_percent) >= strong_percent
     }
@@ -115,65 +145,99 @@ fn by_own_text(found: [Candidate], own: OwnText, guess: Link?) -> Link? {
   Link { path: best.path, is_doubtful: true, evidence }
 }
 
-data Shared { topics: Int = 0, passages: Int = 0 }
+// What a file has of a page. The `brought` ones are those of them that its origins had too.
+data Shared {
+  topics: Int = 0,
+  passages: Int = 0,
+  brought_topics: Int = 0,
+  brought_passages: Int = 0,
+}
 
-fn candidates(from: PageIndex, id: Int, to: PageIndex, own: OwnText) -> List<Candidate> {
-  page = from.pages[id]
-  var shared = shared_with(from, id, to)
-  for other in to.with_bytes(page.sha256) { _ = shared.get_or_insert(other, Shared {}) }
+fn Comparison.candidates(self, id: Int) -> List<Candidate> {
+  (page, own) = (@from.pages[id], @own_texts[id])
+  var shared = @shared_with(id)
+  for other in @to.with_bytes(page.sha256) { _ = shared.get_or_insert(other, Shared {}) }
   for holder in own.holders { _ = shared.get_or_insert(holder.id, Shared {}) }
-  at_same_path = to.id_at(page.path)
+  at_same_path = @to.id_at(page.path)
   if at_same_path is some(other) { _ = shared.get_or_insert(other, Shared {}) }
 
   name = file_name(page.path)
-  namesake = if from.only_named(name) is none { none } else { to.only_named(name) }
+  namesake = if @from.only_named(name) is none { none } else { @to.only_named(name) }
   if namesake is some(other) { _ = shared.get_or_insert(other, Shared {}) }
 
-  own_topics = page.topics.count(topic => not from.with_topic(topic).is_empty())
+  own_topics = page.topics.count(topic => not @from.with_topic(topic).is_empty())
   shared.map((other_id, both) => {
-    other = to.pages[other_id]
+    other = @to.pages[other_id]
     same_path = other.path == page.path
-    ours = known_passages(from.own_passages[id], other.fingerprint.ceiling())
-    theirs = known_passages(to.own_passages[other_id], page.fingerprint.ceiling())
-    passages = if both.passages >= min_passages { both.passages } else { 0 }
+    ours = known_passages(@from.own_passages[id], other.fingerprint.ceiling())
+    theirs = known_passages(@to.own_passages[other_id], page.fingerprint.ceiling())
+    own_percent = own.percent_in(@to, other_id)
+
+    // The page is merged into the file if that has most of what set it apart from the file's
+    // origins.
+    gained = both.passages - both.brought_passages
+    is_merged = is_most(gained, of: ours - both.brought_passages)
+      or is_most(own.words * own_percent / 100, of: own.words)
+    topics = if is_merged { both.topics } else { both.topics - both.brought_topics }
+    passages = if is_merged { both.passages } else { gained }
+    related = if passages >= min_passages { passages } else { 0 }
 
     // A file that always had these bytes only stands in for this one if its path is gone.
-    was_twin =
-      sibling(from, id, to, other_id) is some(earlier) and from.pages[earlier].sha256 == page.sha256
+    was_twin = (@sibling(id, other_id) is some(earlier)
+        and @from.pages[earlier].sha256 == page.sha256)
+      or @rivals(id, other_id).any(rival => @from.pages[rival].sha256 == page.sha256)
     Candidate {
+      id: other_id,
       path: other.path,
       evidence: Evidence {
         same_path,
         same_name: not same_path and namesake == other_id,
         same_bytes: other.sha256 == page.sha256 and (at_same_path is none or not was_twin),
-        is_excerpt: percent(passages, theirs) >= strong_percent,
-        topics_percent: percent(both.topics, own_topics),
-        text_percent: percent(passages, ours),
+        is_excerpt: percent(related, theirs) >= strong_percent,
+        topics_percent: percent(topics, own_topics),
+        text_percent: percent(related, ours),
       },
-      own_percent: own.percent_in(to, other_id),
-      size: other.fingerprint.estimated_passages(),
+      topics,
+      own_percent,
     }
   })
 }
 
-// Counts what each page of `to` has from this page. What another page already had in `from` doesn't
-// count, or a removed page would be linked to any sibling that was written from the same template.
-fn shared_with(from: PageIndex, id: Int, to: PageIndex) -> Map<Int, Shared> {
+fn is_most(passages: Int, of: Int) -> Bool {
+  passages >= min_passages and percent(passages, of) >= strong_percent
+}
+
+// Counts what each page of `to` has from this page. What another page already had at that path
+// doesn't count, or a removed page would be linked to any sibling that was written from the same
+// template.
+fn Comparison.shared_with(self, id: Int) -> Map<Int, Shared> {
   var shared = Map<Int, Shared>()
-  for topic in from.pages[id].topics {
-    holders = from.with_topic(topic)
+  for topic in @from.pages[id].topics {
+    holders = @from.with_topic(topic)
     if holders.is_empty() { continue }  // It's common.
-    for other in to.with_topic(topic) {
-      had_it = sibling(from, id, to, other) is some(earlier) and holders.has(earlier)
-      if not had_it { shared.get_or_insert(other, Shared {}).topics += 1 }
+    for other in @to.with_topic(topic) {
+      if @sibling(id, other) is some(earlier) and holders.has(earlier) { continue }
+
+      edit both = shared.get_or_insert(other, Shared {})
+      both.topics += 1
+      if @rivals(id, other).any(rival => holders.has(rival)) { both.brought_topics += 1 }
     }
   }
 
-  for passage in from.own_passages[id] {
-    for other in to.with_passage(passage) {
-      had_it =
-        sibling(from, id, to, other) is some(earlier) and from.own_passages[earlier].has(passage)
-      if not had_it { shared.get_or_insert(other, Shared {}).passages += 1 }
+  for passage in @from.own_passages[id] {
+    holders = @from.with_passage(passage)
+    for other in @to.with_passage(passage) {
+      if @sibling(id, other) is some(earlier) and holders.has(earlier) { continue }
+
+      edit both = shared.get_or_insert(other, Shared {})
+      both.passages += 1
+
+      // A page that's shortened shows passages that were above its sample's ceiling.
+      if @rivals(id, other).any(rival => {
+        holders.has(rival) or passage > @from.pages[rival].fingerprint.ceiling()
+      }) {
+        both.brought_passages += 1
+      }
     }
   }
 
@@ -182,9 +246,15 @@ fn shared_with(from: PageIndex, id: Int, to: PageIndex) -> Map<Int, Shared> {
 
 // The page of `from` that has the same path as the page `other` of `to`, unless that's the page
 // `id`.
-fn sibling(from: PageIndex, id: Int, to: PageIndex, other: Int) -> Int? {
-  earlier = try from.id_at(to.pages[other].path)
+fn Comparison.sibling(self, id: Int, other: Int) -> Int? {
+  earlier = try @at_same_path[other]
   if earlier == id { none } else { earlier }
+}
+
+// The pages that have moved to the file `other`, unless the page `id` is one of them.
+fn Comparison.rivals(self, id: Int, other: Int) -> [Int] {
+  origins = @origins[other][..]
+  if origins.has(id) or origins.first() == @at_same_path[other] { origins[..0] } else { origins }
 }
 
 // How many of these passages the other page's sample would have kept, if it had them.

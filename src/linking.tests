@@ -278,3 +278,20 @@ test "pages that move with small changes take only the readers of a page that's 
   moved[0].text += " {prose("own0x", own)}"
   expect lead(p.path, before, moved + others) == moved[0].path
 }
+
+test "a page is followed when it makes way for a new one from its template" {
+  template = prose("t", 200)
+  (whole, others) = (template + a + each("", "\n"), ["x", "y", "z"].map(it => page(it, prose(it))))
+  steady = others + [page("ch1", template + c)]
+  before = steady + [page("ch2", template + a)]
+  expect links(before, steady + [page("ch2", template + b), page("ch3", whole)]) == "ch2>ch3?"
+
+  // It stays if only a part of it goes, or if the other file is just a copy.
+  expect links(before, steady + [page("ch2", template), page("overview", a + b)]) == ""
+  expect links(before, steady + [page("ch2", template + a + b), page("old/ch2", whole)]) == ""
+}
+
+test "a file that changes keeps its path, though its old twin has moved" {
+  before = [page("p", "\u{0}old"), page("twin", "\u{0}old")]
+  expect links(before, [page("p", "\u{0}new"), page("moved", "\u{0}old")]) == "twin>moved"
+}

@@ -2,7 +2,7 @@
 // release. A fingerprint can miss all of that text if either file is long, so this reads the files.
 // It holds one at a time, since a large release's text wouldn't fit in memory.
 import bitset { BitSet }
-import ./page_index { max_sharers, PageIndex }
+import ./page_index { max_sharers, Page, PageIndex }
 
 const max_sought = 64  // of one page's words
 
@@ -25,8 +25,11 @@ pub fn find_own_texts(
 ) -> List<OwnText> {
   var texts = List.filled(from.pages.size, OwnText {})
   sought = from.texts().filter(id => {
-    hash = from.pages[id].sha256
-    from.copies_of(hash) == 1 and to.with_bytes(hash).is_empty()
+    Page { path, sha256, .. } = from.pages[id]
+    from.copies_of(sha256) == 1 and match to.id_at(path) {
+      some(same) => to.pages[same].sha256 != sha256
+      none => to.with_bytes(sha256).is_empty()
+    }
   })
 
   // A file that another page already was has none of a page's own text.

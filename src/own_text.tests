@@ -1,6 +1,6 @@
-import ./samples { index_of, Page, page, passages_in, prose }
+import ./samples { index_of, page, passages_in, prose }
 
-fn own_text_of_first(before: [Page], after: [Page]) -> OwnText {
+fn own_text_of_first(before: [samples.Page], after: [samples.Page]) -> OwnText {
   texts = before + after
   find_own_texts(index_of(before), index_of(after), hash => passages_in(texts, hash))[0]
 }

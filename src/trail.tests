@@ -86,7 +86,13 @@ test "of several files that define a topic, the page's own counterpart is chosen
     ("2", [page("other", b, ["t"]), page("q", a, ["t"])]),
   ])
   expect find(catalog, "1/p#t", "2") == "q"
-  expect find(catalog, "2/other#t", "1") == "p?"
+  expect find(catalog, "2/other#t", "1") == "x"  // Release 1's p has the topic as q's former self.
+
+  tied = catalog_of([
+    ("1", [page("p", a, ["t"]), page("x", "x", ["t"])]),
+    ("2", [page("other", b, ["t"])]),
+  ])
+  expect find(tied, "2/other#t", "1") == "p?"
 }
 
 test "a page that loses a topic isn't traded for one that has had its name all along" {
