@@ -85,8 +85,8 @@
 - Shared text links two pages if it's a quarter of the page, or half of its counterpart.
 - Text is compared without scripts, navigation or what most pages share, and only in a file's first
   4 MiB. Navigation is what's in `<nav>`, `<header>`, `<footer>` or `<aside>`.
-- A file that has half of a page's own text, and 20 words of it, is a doubtful counterpart. That
-  overrules a link to a file with less than half, unless that has half of the page's topics, or is at
+- A file that has half of a page's own text, and 20 words of it, is a doubtful counterpart. Fewer
+  will do if the two files are nine tenths alike. That overrules a link to a file with less than half, unless that has half of the page's topics, or is at
   its path and has something of it left. What's left doesn't count if the other file is as like the
   page, in text and in topics. Of several such files, the one with most of it wins, and then the
   shortest.

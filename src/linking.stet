@@ -3,7 +3,7 @@
 part origins
 
 import json { Json }
-import ./own_text { find_own_texts, OwnText }
+import ./own_text { find_own_texts, min_own_words, OwnText }
 import ./page_index { file_name, PageIndex }
 
 // Why a candidate may be a page's counterpart. The percentages are of the page's topics and text.
@@ -26,10 +26,7 @@ pub data Links { by_path: Map<Text, Link> }
 const min_passages = 3      // Fewer may be shared by chance.
 const related_percent = 25  // Less shared text than this is no reason for a link.
 const strong_percent = 50
-
-// Less of a page's own text is no reason for a link. Some of any paragraph's passages are in other
-// pages too, so this is well below the 50 words that README.md promises.
-const min_own_words = 20
+const same_page_percent = 90
 
 fn Evidence.strength(self) -> Int {
   if @same_bytes { 100 } else { max(@topics_percent, @text_percent) }
@@ -123,9 +120,10 @@ fn Comparison.by_own_text(self, id: Int, found: [Candidate], guess: Link?) -> Li
     (-it.own_percent, @to.pages[it.id].fingerprint.estimated_passages(), it.path[..])
   })
 
-  if best.own_percent < strong_percent or own.words * best.own_percent < min_own_words * 100 {
-    return none
-  }
+  // A few words are enough if the rest of the file is the page's too.
+  is_enough = own.words * best.own_percent >= min_own_words * 100
+    or (@origins[best.id].has(id) and @likeness(id, best).text >= 10 * same_page_percent)
+  if best.own_percent < strong_percent or not is_enough { return none }
 
   if found.first_where(it => it.path == guess?.path) is some(guessed) {
     Candidate { evidence, own_percent, .. } = guessed

@@ -295,3 +295,11 @@ test "a file that changes keeps its path, though its old twin has moved" {
   before = [page("p", "\u{0}old"), page("twin", "\u{0}old")]
   expect links(before, [page("p", "\u{0}new"), page("moved", "\u{0}old")]) == "twin>moved"
 }
+
+test "a few words of its own find a page that's renamed, but not one that's only quoted" {
+  base = prose("base", 5_000)
+  classes = List.filled_by(25, i => page("c{i}", prose("own{i}x", 5) + base))
+  renamed = page("d0", "{classes[0].text}\n")
+  expect links(classes, classes[1..] + [renamed]) == "c0>d0?"
+  expect links(classes, classes[1..] + [page("news", a + prose("own0x", 5) + "base0 base1")]) == ""
+}

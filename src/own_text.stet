@@ -6,6 +6,10 @@ import ./page_index { max_sharers, Page, PageIndex }
 
 const max_sought = 64  // of one page's words
 
+// Less of a page's own text may be a mere quotation. Some of any paragraph's passages are in other
+// pages too, so this is well below the 50 words that README.md promises.
+pub const min_own_words = 20
+
 // A file of the other release, as the first page with its bytes, and how much of the text it has.
 pub data Holder { id: Int, percent: Int }
 
@@ -104,7 +108,8 @@ fn SharedPassages.of(index: PageIndex, passages_of: fn(Str) -> List<u32>) -> Sha
 }
 
 // A word is a page's own if none of the three passages that it's in is shared, so the seam between
-// two shared sections has none. This returns the passage around each.
+// two shared sections has none. This returns the passage around each. A page that's written in
+// stock phrases has few such words, and then any passage that's not shared stands for one.
 fn SharedPassages.own_words(self, passages: [u32]) -> List<u32> {
   is_shared = passages.map(passage => @bits.has(passage & @mask))
   var own = List<u32>()
@@ -112,5 +117,5 @@ fn SharedPassages.own_words(self, passages: [u32]) -> List<u32> {
     if not is_shared[max(at - 1, 0)..min(at + 2, passages.size)].has(true) { own.push(passage) }
   }
 
-  own
+  if own.size >= min_own_words { own } else { passages.filter(it => not @bits.has(it & @mask)) }
 }

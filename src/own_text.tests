@@ -20,8 +20,14 @@ test "a page's own text is found in each file that has some, with the most first
 test "text that another page has isn't a page's own, and nor is the seam between two such parts" {
   after = [page("new", a + b + c + "more")]
   expect own_text_of_first([page("p", a), page("twin", a)], after) == OwnText {}
-  expect own_text_of_first([page("p", a + b), page("q", a), page("r", b)], after) == OwnText {}
   expect own_text_of_first([page("p", a + b + c), page("q", a + c)], after).words == 60
+  expect own_text_of_first([page("p", a + b + c), page("q", a), page("r", b)], after).words == 59
+}
+
+test "a page with no words of its own is known by its seams" {
+  before = [page("p", a + b), page("q", a), page("r", b)]
+  expect own_text_of_first(before, [page("new", a + b + c)])
+    == OwnText { words: 2, holders: [Holder { id: 0, percent: 100 }] }
 }
 
 test "a file that has the text comes before any number that have a little of it" {
