@@ -73,6 +73,8 @@
 - A volunteer can't replace or discard a draft if a correction needs a file that would go. If a
   maintainer does, those corrections go too.
 - A draft can be corrected at once, but previewed and published only when it has all of its files.
+- A build that links pages in a new way links the published releases again at its first start, before
+  it listens. That's the only change to links that no maintainer makes.
 - If two neighboring drafts are published at once, one may get 409 `new_neighbor`, and is sent again.
 - A page keeps its path unless nothing of it is left there and at least half is in another file,
   which didn't have that before. A link is sure if it has the same bytes or half of the topics or

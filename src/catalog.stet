@@ -245,6 +245,13 @@ pub fn Catalog.add(edit self, release: Release, new: NewLinks) {
   @releases.insert(release.name, release)
 }
 
+// `new` has to be for a release that's published.
+pub fn Catalog.renew_links(edit self, new: NewLinks) {
+  for pair, links in new.rows {
+    if @links_between(pair.0, pair.1).is_outdated() { @links.put(pair, links) }
+  }
+}
+
 // Whether the links around this release are as `add` should leave them.
 pub fn Catalog.is_linked(self, name: Str) -> Bool {
   names = @neighbors(name).names() + [Text(name)]

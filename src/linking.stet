@@ -21,7 +21,12 @@ pub data Link { path: Text, is_doubtful: Bool, evidence: Evidence }
 
 // The links by the path that they start from. Most pages surely stay where they are, so those are
 // left out, and `Catalog.inferred_link` fills them in.
-pub data Links { by_path: Map<Text, Link> }
+pub data Links { by_path: Map<Text, Link>, method: Int = 1 }
+
+// Raise this when a change to linking should reach the releases that are already published.
+const current_method = 2
+
+pub fn Links.is_outdated(self) -> Bool { @method < current_method }
 
 const min_passages = 3      // Fewer may be shared by chance.
 const related_percent = 25  // Less shared text than this is no reason for a link.
@@ -63,7 +68,7 @@ pub fn infer_links(from: PageIndex, to: PageIndex, passages_of: fn(Str) -> List<
     if link.is_doubtful or link.path != page.path { by_path[page.path] = link }
   }
 
-  Links { by_path }
+  Links { by_path, method: current_method }
 }
 
 // The last two fields have the ids of pages of `from`, for each file of `to`.

@@ -16,6 +16,7 @@ import ./correcting
 import ./counterparts
 import ./publishing
 import ./reading
+import ./relinking
 import ./review
 import ./roles
 import ./state { database }
@@ -57,6 +58,7 @@ pub fn main() {
   with saved_state.Store = saved_state_disk.open(database, store_options),
       visits.Tally = visits.Unsaved() {
     members.add_admin_from_env("OWNER_NAME", "OWNER_PASSWORD", database, role: roles.owner)
+    relinking.renew_links()
     cores.each(config.core_count(port), _ => {
       http.serve(
         host,

@@ -4,6 +4,7 @@ import json { Json }
 import server/http { Request, Response }
 import server/verbs { Verbs }
 import ./catalog { Catalog, NewLinks, Release }
+import ./manifest { Manifest }
 import ./roles { Maintainer }
 import ./state { database, Draft, State }
 
@@ -19,7 +20,7 @@ pub fn preview(state: State, name: Str) -> Catalog {
   draft = complete_draft(state, name)
   var catalog = copy state.catalog
   release = Release { name, manifest: draft.manifest, published_at: Moment.epoch() }
-  catalog.add(release, link_draft(state, name, draft))
+  catalog.add(release, link_release(state, name, draft.manifest))
   catalog
 }
 
@@ -30,7 +31,7 @@ fn publish_draft(by: Maintainer, request: Request, name: Str, approval: Approval
   // A repeat under an idempotency key has to reach the write, though its draft is gone by then.
   links = database.read(request, state => {
     if not state.drafts.has(name) { return none }
-    some(link_draft(state, name, approved_draft(state, name, approval)))
+    some(link_release(state, name, approved_draft(state, name, approval).manifest))
   })
 
   database.write(request, by, (state, tx) => {
@@ -53,10 +54,10 @@ fn approved_draft(state: State, name: Str, approval: Approval) -> Draft {
   draft
 }
 
-fn link_draft(state: State, name: Str, draft: Draft) -> NewLinks {
+pub fn link_release(state: State, name: Str, manifest: Manifest) -> NewLinks {
   state.catalog.link_to_neighbors(
     name,
-    draft.manifest,
+    manifest,
     hash => state.contents.fingerprint(hash),
     hash => state.contents.passages(hash),
   )

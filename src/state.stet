@@ -82,7 +82,7 @@ pub State is saved_state.Stored {
     kept_was_draft = tx.keeps_rule("a release is published as it was drafted", was_draft)
     proved require kept_was_draft
 
-    // Links can't be made again, so a bad one would fail its readers for good.
+    // Only a new build makes links again, so a bad one would fail its readers until then.
     is_linked = releases.all_changes(
       before.catalog.releases,
       (name, _, _) => catalog.is_linked(name),
@@ -94,7 +94,10 @@ pub State is saved_state.Stored {
     tx.guard_rule("just neighbors are linked, and only to real files", is_linked)
 
     by_maintainer = releases.all_changes(before.catalog.releases, (_, _, _) => is_maintainer)
-      and links.all_changes(before.catalog.links, (_, _, _) => is_maintainer)
+      and links.all_changes(before.catalog.links, (_, was, new) => {
+        is_maintainer or (was?.is_outdated() == true and new?.is_outdated() == false)
+      })
+
     tx.guard_rule("only a maintainer publishes", by_maintainer)
 
     maintainer_corrects =

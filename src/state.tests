@@ -146,3 +146,23 @@ test "a correction names real files" {
   expect breaks("names real files", state => correct(edit state, "9", none))
   expect breaks("names real files", state => state.drafts.remove("3"))
 }
+
+test "links that an earlier build stored may be renewed for nobody, and no others may change" {
+  var published = sample_state()
+  publish(edit published, "2")
+  pair: (Text, Text) = ("1", "2")
+  aged = Frozen.of(Links { by_path: Map() })
+  current = published.catalog.links_between("1", "2")
+  moved = Link { path: "a", is_doubtful: true, evidence: Evidence {} }
+  for (was, is_allowed_to) in [(aged, true), (current, false)] {
+    for new in [aged, current] {
+      var before = copy published
+      before.catalog.links.put(pair, was)
+      var after = copy before, tx = saved_state.fake_tx("", Moment.epoch(), 0)
+      by_path = Map.of_pairs([(Text("a"), moved)])
+      after.catalog.links.put(pair, Frozen.of(Links { by_path, method: new.method }))
+      saved_state.run_rules(before, after, edit tx)
+      expect (tx.broken_rule is none) == (is_allowed_to and new == current)
+    }
+  }
+}
