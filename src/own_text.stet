@@ -1,6 +1,6 @@
 // Finds where each page's own text, which no other page of its release has, stands in a neighboring
-// release. A fingerprint can miss all of that text if either file is long, so this reads the files.
-// It holds one at a time, since a large release's text wouldn't fit in memory.
+// release. A fingerprint can miss all of that text if either file is long, so this goes through
+// the whole files.
 import bitset { BitSet }
 import ./page_index { max_sharers, Page, PageIndex }
 

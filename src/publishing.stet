@@ -7,6 +7,7 @@ import ./catalog { Catalog, NewLinks, Release }
 import ./manifest { Manifest }
 import ./roles { Maintainer }
 import ./state { database, Draft, State }
+import ./texts { batches_for, Texts }
 
 // For a route that links a whole release, which takes seconds if it's large.
 pub const linking_limits = http.Options { cpu: 60s, time_limit: 5m, memory: 2 << 30 }
@@ -15,12 +16,26 @@ pub fn add_routes(edit router: http.Router<Text>) {
   router.with(linking_limits, group => group.write("POST /drafts/:name/publish", publish_draft))
 }
 
+// What linking this draft will compare.
+pub fn read_texts(request: Request, name: Str) -> Texts {
+  var texts = Texts()
+  batches = database.read(request, state => {
+    if state.drafts.has(name) { batches_for(state, name) } else { [] }
+  })
+
+  for batch in batches {
+    texts.add(database.read(request, state => Texts.of(state.contents, batch)))
+  }
+
+  texts
+}
+
 // The catalog as it would be if this draft were published. Nothing is saved.
-pub fn preview(state: State, name: Str) -> Catalog {
+pub fn preview(state: State, name: Str, texts: Texts) -> Catalog {
   draft = complete_draft(state, name)
   var catalog = copy state.catalog
   release = Release { name, manifest: draft.manifest, published_at: Moment.epoch() }
-  catalog.add(release, link_release(state, name, draft.manifest))
+  catalog.add(release, link_release(state, name, draft.manifest, texts))
   catalog
 }
 
@@ -28,10 +43,12 @@ pub fn preview(state: State, name: Str) -> Catalog {
 data Approval is Json { revision: Text }
 
 fn publish_draft(by: Maintainer, request: Request, name: Str, approval: Approval) -> Response {
+  texts = read_texts(request, name)
+
   // A repeat under an idempotency key has to reach the write, though its draft is gone by then.
   links = database.read(request, state => {
     if not state.drafts.has(name) { return none }
-    some(link_release(state, name, approved_draft(state, name, approval).manifest))
+    some(link_release(state, name, approved_draft(state, name, approval).manifest, texts))
   })
 
   database.write(request, by, (state, tx) => {
@@ -54,12 +71,12 @@ fn approved_draft(state: State, name: Str, approval: Approval) -> Draft {
   draft
 }
 
-pub fn link_release(state: State, name: Str, manifest: Manifest) -> NewLinks {
+pub fn link_release(state: State, name: Str, manifest: Manifest, texts: Texts) -> NewLinks {
   state.catalog.link_to_neighbors(
     name,
     manifest,
     hash => state.contents.fingerprint(hash),
-    hash => state.contents.passages(hash),
+    hash => texts.passages(state.contents, hash),
   )
 }
 

@@ -4,6 +4,7 @@ import server/rules
 import server/store
 import ./publishing { link_release }
 import ./state { database }
+import ./texts { batches_for, Texts }
 
 // This runs before the server listens. Each release is a change of its own, so a start that's cut
 // short loses little.
@@ -13,8 +14,13 @@ pub fn renew_links() {
     if not database.state().catalog.links_between(from, to).is_outdated() { continue }
 
     Log.line("linking release {to} to its neighbors again")
+    var texts = Texts()
+    for batch in store.read_state(database.state(), state => batches_for(state, to)) {
+      texts.add(store.read_state(database.state(), state => Texts.of(state.contents, batch)))
+    }
+
     new = store.read_state(database.state(), state => {
-      link_release(state, to, state.catalog.release(to).manifest)
+      link_release(state, to, state.catalog.release(to).manifest, texts)
     })
 
     database.change(rules.no_caller(), (state, _) => state.catalog.renew_links(new))

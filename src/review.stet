@@ -24,7 +24,8 @@ data Doubt { from: Place, to: Place, evidence: Evidence }
 data Doubts is Json { doubtful: List<Doubt> }
 
 fn doubts_about_draft(_: Maintainer, request: Request, name: Str) -> Doubts {
-  database.read(request, state => doubts_about(publishing.preview(state, name), name))
+  texts = publishing.read_texts(request, name)
+  database.read(request, state => doubts_about(publishing.preview(state, name, texts), name))
 }
 
 fn doubts_about_release(_: Maintainer, request: Request, name: Str) -> Doubts {
@@ -88,8 +89,9 @@ data StrandedReport is Json {
 }
 
 fn list_stranded(_: Maintainer, request: Request, name: Str, ranks: Ranks) -> StrandedReport {
+  texts = publishing.read_texts(request, name)
   database.read(request, state => {
-    (after, popular) = (publishing.preview(state, name), most_visited(state, ranks))
+    (after, popular) = (publishing.preview(state, name, texts), most_visited(state, ranks))
     StrandedReport {
       revision: error.found(state.drafts.get(name)).revision,
       stranded: find_stranded(state.catalog, after, name, popular),

@@ -34,7 +34,7 @@ pub proof fn new_state_is_intact() { claim State {}.contents.is_intact() }
 pub const database = saved_state.Database<State>.new()
 
 // A name belongs to a published release or to a draft, and never to both.
-fn State.manifest_of(self, name: Str) -> Frozen<Manifest>? {
+pub fn State.manifest_of(self, name: Str) -> Frozen<Manifest>? {
   @catalog.releases.get(name)?.manifest else @drafts.get(name)?.manifest
 }
 
