@@ -159,6 +159,7 @@ data Shared {
 fn Comparison.candidates(self, id: Int) -> List<Candidate> {
   (page, own) = (@from.pages[id], @own_texts[id])
   var shared = @shared_with(id)
+  shared.retain((_, both) => both.topics > 0 or both.passages >= min_passages)
   for other in @to.with_bytes(page.sha256) { _ = shared.get_or_insert(other, Shared {}) }
   for holder in own.holders { _ = shared.get_or_insert(holder.id, Shared {}) }
   at_same_path = @to.id_at(page.path)
@@ -228,16 +229,15 @@ fn Comparison.shared_with(self, id: Int) -> Map<Int, Shared> {
   }
 
   for passage in @from.own_passages[id] {
-    holders = @from.with_passage(passage)
     for other in @to.with_passage(passage) {
-      if @sibling(id, other) is some(earlier) and holders.has(earlier) { continue }
+      if @sibling(id, other) is some(earlier) and @from.has_passage(earlier, passage) { continue }
 
       edit both = shared.get_or_insert(other, Shared {})
       both.passages += 1
 
       // A page that's shortened shows passages that were above its sample's ceiling.
       if @rivals(id, other).any(rival => {
-        holders.has(rival) or passage > @from.pages[rival].fingerprint.ceiling()
+        @from.has_passage(rival, passage) or passage > @from.pages[rival].fingerprint.ceiling()
       }) {
         both.brought_passages += 1
       }

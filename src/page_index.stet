@@ -90,6 +90,11 @@ pub fn PageIndex.only_named(self, name: Str) -> Int? {
   id
 }
 
+pub fn PageIndex.has_passage(self, id: Int, passage: u32) -> Bool {
+  own = @own_passages[id]
+  own.get(own.partition_point(it => it < passage)) == passage
+}
+
 pub fn PageIndex.with_passage(self, passage: u32) -> List<Int> {
   var at = @first_postings.get(passage) else return []
   var ids = List<Int>()
