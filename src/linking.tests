@@ -303,3 +303,9 @@ test "a few words of its own find a page that's renamed, but not one that's only
   expect links(classes, classes[1..] + [renamed]) == "c0>d0?"
   expect links(classes, classes[1..] + [page("news", a + prose("own0x", 5) + "base0 base1")]) == ""
 }
+
+test "a removed page isn't sure of its path when a sibling moves onto it" {
+  template = prose("t", 200)
+  expect links([page("p", template + a), page("q", template + b)], [page("p", template + b)])
+    == "p>p? q>p"
+}

@@ -17,6 +17,7 @@ from concurrent.futures import ThreadPoolExecutor
 MAX_FILES = 50_000
 MAX_FILE_BYTES = 64 << 20
 MAX_MANIFEST_BYTES = 16 << 20
+MAX_COMPARED_BYTES = 4 << 20
 PAGES = int(os.environ.get("PAGES", 1_000))
 OWNER = {"name": "olga", "password": "a long password"}
 headers = {}
@@ -75,6 +76,19 @@ def release(folder, manual):
     return files
 
 
+def check_longest_merge():
+    """A page of 50 words goes to the very end of what's compared of another, and comes out again."""
+    tips = " ".join(f"tip{i}" for i in range(50)).encode()
+    guide = " ".join(f"g{i}" for i in range(600_000)).encode()[: MAX_COMPARED_BYTES - len(tips) - 1]
+    apart = {"tips.txt": (tips, []), "guide.txt": (guide, [])}
+    merged = {"guide.txt": (guide + b" " + tips + b" and more", [])}
+    for name, files in [("0.1", apart), ("0.3", apart), ("0.2", merged)]:
+        call("POST", f"/drafts/{name}/publish", {"revision": upload(name, files)}, 204)
+    for name in ["0.1", "0.3"]:
+        answer = json.loads(call("GET", f"/counterpart/{name}/tips.txt?to=0.2"))
+        assert answer["path"] == "guide.txt", answer
+
+
 def main():
     server = start()
     try:
@@ -120,6 +134,9 @@ def main():
         headers["Accept"] = "text/html"
         assert b'href="/docs/2.0/new/new2.html"' in call("GET", "/docs/2.0/old/old2.html", None, 404)
         assert call("GET", "/docs/2.0/manual.txt") == manual
+
+        del headers["Accept"]
+        check_longest_merge()
 
         server.terminate()
         assert server.wait(30) == 0, "the server didn't stop cleanly"
