@@ -53,7 +53,7 @@ pub fn infer_links(from: PageIndex, to: PageIndex, passages_of: fn(Str) -> List<
     to,
     own_texts: find_own_texts(from, to, passages_of),
     at_same_path: to.pages.map(page => from.id_at(page.path)),
-    origins: List.filled(to.pages.size, List<Int>()),
+    origins: List.filled(to.pages.size, Set<Int>()),
   }
 
   comparison.origins = comparison.find_origins()
@@ -77,7 +77,7 @@ type Comparison {
   to: read PageIndex,
   own_texts: List<OwnText>,
   at_same_path: List<Int?>,
-  origins: List<List<Int>>,
+  origins: List<Set<Int>>,
 }
 
 fn Comparison.is_unchanged(self, id: Int) -> Bool {
@@ -117,8 +117,8 @@ fn best_elsewhere(found: [Candidate]) -> Link? {
 }
 
 // The file that has most of the page's own text overrules a guess that has little of it, unless
-// that has the page's topics, or keeps its path. Of two such files, a page comes before a
-// collection.
+// that has the page's topics, or is what's left at its path. Of two such files, the shorter is more
+// likely to be the page, and the longer to be a collection.
 fn Comparison.by_own_text(self, id: Int, found: [Candidate], guess: Link?) -> Link? {
   own = @own_texts[id]
   best = try found.min_by(it => {
@@ -187,16 +187,15 @@ fn Comparison.candidates(self, id: Int) -> List<Candidate> {
     related = if passages >= min_passages { passages } else { 0 }
 
     // A file that always had these bytes only stands in for this one if its path is gone.
-    was_twin = (@sibling(id, other_id) is some(earlier)
-        and @from.pages[earlier].sha256 == page.sha256)
-      or @rivals(id, other_id).any(rival => @from.pages[rival].sha256 == page.sha256)
+    same_bytes =
+      other.sha256 == page.sha256 and (at_same_path is none or not @was_twin(id, other_id))
     Candidate {
       id: other_id,
       path: other.path,
       evidence: Evidence {
         same_path,
         same_name: not same_path and namesake == other_id,
-        same_bytes: other.sha256 == page.sha256 and (at_same_path is none or not was_twin),
+        same_bytes,
         is_excerpt: percent(related, theirs) >= strong_percent,
         topics_percent: percent(topics, own_topics),
         text_percent: percent(related, ours),
@@ -224,7 +223,9 @@ fn Comparison.shared_with(self, id: Int) -> Map<Int, Shared> {
 
       edit both = shared.get_or_insert(other, Shared {})
       both.topics += 1
-      if @rivals(id, other).any(rival => holders.has(rival)) { both.brought_topics += 1 }
+      if @has_rivals(id, other) and holders.any(it => @origins[other].has(it)) {
+        both.brought_topics += 1
+      }
     }
   }
 
@@ -236,7 +237,7 @@ fn Comparison.shared_with(self, id: Int) -> Map<Int, Shared> {
       both.passages += 1
 
       // A page that's shortened shows passages that were above its sample's ceiling.
-      if @rivals(id, other).any(rival => {
+      if @has_rivals(id, other) and @origins[other].any(rival => {
         @from.has_passage(rival, passage) or passage > @from.pages[rival].fingerprint.ceiling()
       }) {
         both.brought_passages += 1
@@ -254,10 +255,17 @@ fn Comparison.sibling(self, id: Int, other: Int) -> Int? {
   if earlier == id { none } else { earlier }
 }
 
-// The pages that have moved to the file `other`, unless the page `id` is one of them.
-fn Comparison.rivals(self, id: Int, other: Int) -> [Int] {
-  origins = @origins[other][..]
-  if origins.has(id) or origins.first() == @at_same_path[other] { origins[..0] } else { origins }
+// Whether the origins of the file `other` have moved there, and the page `id` isn't one of them.
+fn Comparison.has_rivals(self, id: Int, other: Int) -> Bool {
+  origins = @origins[other]
+  not origins.has(id) and not (@at_same_path[other] is some(earlier) and origins.has(earlier))
+}
+
+// Whether the file `other` was another page that had the same bytes as the page `id`.
+fn Comparison.was_twin(self, id: Int, other: Int) -> Bool {
+  hash = @from.pages[id].sha256
+  (@sibling(id, other) is some(earlier) and @from.pages[earlier].sha256 == hash)
+    or (@has_rivals(id, other) and @origins[other].any(it => @from.pages[it].sha256 == hash))
 }
 
 // How many of these passages the other page's sample would have kept, if it had them.

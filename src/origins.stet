@@ -3,8 +3,8 @@
 part of linking
 
 // By the files' ids. A file has several origins if nothing tells them apart, and none if it's new.
-fn Comparison.find_origins(self) -> List<List<Int>> {
-  var origins = List.filled(@to.pages.size, List<Int>()), best = Map<Int, Rank>()
+fn Comparison.find_origins(self) -> List<Set<Int>> {
+  var origins = List.filled(@to.pages.size, Set<Int>()), best = Map<Int, Rank>()
   for id, page in @from.pages {
     if @is_unchanged(id) and @to.copies_of(page.sha256) == 1 { continue }
 
@@ -20,7 +20,7 @@ fn Comparison.find_origins(self) -> List<List<Int>> {
       leader = best.get(candidate.id) else rank
       if rank > leader { origins[candidate.id].clear() }
       if rank >= leader {
-        origins[candidate.id].push(id)
+        origins[candidate.id].add(id)
         best[candidate.id] = rank
       }
     }
