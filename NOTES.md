@@ -5,6 +5,9 @@
   defined it, and one of the whole page that the address showed later. If the newest release doesn't
   define the topic, the page's decides, since it always has. Correcting the topic from that later
   page overrules it. Should the topic's first correction win, as it does under `/go`?
+- If a page moves onto the very path of one that's removed, I take that for a reused path and not for
+  a new folder. So the removed page leads there, doubtfully, and is in the report of doubts. Should
+  rule 24 make it gone?
 
 ## Rules that must always hold
 1. An address that names a release always gives me the exact bytes that were uploaded for it,
@@ -39,7 +42,8 @@
 21. My correction of a topic beats an inferred link under `/docs/latest` and a series too.
 22. If a draft would strand a popular address under a series, its report lists that path.
 23. A page has a counterpart if its own text, which no other page had, is 50 words or more and stands
-    unchanged in one file of the neighboring release, however long either file is.
+    unchanged in one file of the neighboring release, however long either file is. README.md has the
+    limits of this rule and the next.
 24. Moving other pages to new folders, unchanged, never gives a removed page a counterpart.
 
 ## Other rules that a user would notice
@@ -77,9 +81,9 @@
   it listens. That's the only change to links that no maintainer makes.
 - If two neighboring drafts are published at once, one may get 409 `new_neighbor`, and is sent again.
 - A page keeps its path unless nothing of it is left there and at least half is in another file,
-  which didn't have that before. A link is sure if it has the same bytes or half of the topics or
-  text, and for a move, no close rival. A file with no topics or text of its own, such as a picture,
-  is sure of a path that it keeps.
+  which didn't have that before, or unless its own text says otherwise (below).
+- A link is sure if it has the same bytes or half of the topics or text, and for a move, no close
+  rival. A file with no topics or text of its own, such as a picture, is sure of a path that it keeps.
 - The text and topics that a file already had, at its path or as a page that has moved there, are no
   reason for another page's link. A moved file was the page that's most like it, of those that have
   its bytes, or half of whose topics, text or own text it has. If it has gained half of what set
@@ -88,10 +92,11 @@
 - Text is compared without scripts, navigation or what most pages share, and only in a file's first
   4 MiB. Navigation is what's in `<nav>`, `<header>`, `<footer>` or `<aside>`.
 - A file that has half of a page's own text, and 20 words of it, is a doubtful counterpart. Fewer
-  will do if the two files are nine tenths alike. That overrules a link to a file with less than half, unless that has half of the page's topics, or is at
-  its path and has something of it left. What's left doesn't count if the other file is as like the
-  page, in text and in topics. Of several such files, the one with most of it wins, and then the
-  shortest.
+  will do if the two files are nine tenths alike. Of several such files, the one with most of it
+  wins, and then the shortest.
+- That file overrules a link to one with less than half of the own text, unless that has half of the
+  page's topics. At the page's path, a quarter of the own text is enough to keep it. So is anything
+  else that's left there, unless the other file is as like the page, in text and in topics.
 - A page that goes missing and later comes back at the same path is a doubtful counterpart, unless a
   maintainer said that it was gone.
 - A topic that the release doesn't define falls back to the page's counterpart. If several files
