@@ -1,50 +1,35 @@
 # Notes
 
-## Open questions about the spec
-- Under `/docs/latest` or a series, a topic may have two corrections: its own, from the last page that
-  defined it, and one of the whole page that the address showed later. If the newest release doesn't
-  define the topic, the page's decides, since it always has. Correcting the topic from that later
-  page overrules it. Should the topic's first correction win, as it does under `/go`?
-- If a page moves onto the very path of one that's removed, I take that for a reused path and not for
-  a new folder. So the removed page leads there, doubtfully, and is in the report of doubts. Should
-  rule 24 make it gone?
-
 ## Rules that must always hold
 1. An address that names a release always gives me the exact bytes that were uploaded for it,
-   however slowly I read them, and in a browser too.
-2. I never see half a release: every file of a published release is there.
-3. If I ask for a topic, I'm led to a file that defines it, unless a maintainer has said otherwise.
-4. A maintainer's correction always beats an inferred link, whatever is uploaded later.
-5. I'm never sent to a file that the release doesn't have.
-6. A file that hasn't changed is stored once.
-7. Only volunteers upload, and only maintainers publish and correct. An upload is a draft until a
+   however slowly I read them, and in a browser too. Nothing that's published is withdrawn.
+2. I never see half a release, and I'm never sent to a file that the release doesn't have.
+3. A file that hasn't changed is stored once.
+4. Only volunteers upload, and only maintainers publish and correct. An upload is a draft until a
    maintainer publishes it, and is published as it was drafted.
-8. Nothing that's published is withdrawn.
-9. A topic's file outranks a correction of the whole page. To overrule it, a maintainer corrects
-   that topic, which holds until the page that they chose defines it.
-10. A correction from A to B always decides requests from A to B. From B to A it overrules doubtful
-    and missing links, and leaves sure ones alone. The way back can have its own correction. A
-    topic's correction does the same for that topic, but never leads back away from its files.
-11. Publishing a release in which a corrected page stays, without doubt, at its path never hands
-    that page's address back to an inferred link.
-12. No answer depends on the order in which releases were published.
-13. A patch release with the same files as the release before it strands no address, unless
-    corrections disagree about it (below).
-14. The history and the pages for browsers never disagree with `/counterpart`, link only to files
-    that are published, and give away nothing of a draft.
-15. No path, topic or address can act as markup or script on those pages.
-16. No corrections make the history fail.
-17. No cache may give a browser's reply to another kind of request, or the other way around.
-18. Scripts on any site may read published files, the history, `/counterpart`, the list of releases
+5. If I ask for a topic, I'm led to a file that defines it, even past a correction of the whole page.
+   Only a correction of that topic overrules its file, until the page that was chosen defines it.
+6. A maintainer's correction of a page or a topic beats an inferred link, whatever is uploaded later,
+   and under `/docs/latest` and a series too. One from A to B always decides requests from A to B.
+   From B to A, which can have its own correction, it overrules doubtful and missing links and leaves
+   sure ones alone, and a topic's never leads back away from the files that define it.
+7. A patch costs me nothing. A release in which a corrected page stays at its path, without doubt,
+   never hands that address back to an inferred link. One with the same files as the release before
+   it strands no address, unless corrections disagree about it (below).
+8. No answer depends on the order in which releases were published.
+9. The history and the pages for browsers never disagree with `/counterpart`, link only to files that
+   are published, and give away nothing of a draft. No corrections make the history fail.
+10. No path, topic or address can act as markup or script on those pages.
+11. No cache may give a browser's reply to another kind of request, or the other way around.
+12. Scripts on any site may read published files, the history, `/counterpart`, the list of releases
     and their manifests, but none of the members' routes.
-19. A series never leads me to a draft, and its answer is always about its newest release.
-20. Once a newer patch is published, the series leads me there, and no cache keeps me on the old one.
-21. My correction of a topic beats an inferred link under `/docs/latest` and a series too.
-22. If a draft would strand a popular address under a series, its report lists that path.
-23. A page has a counterpart if its own text, which no other page had, is 50 words or more and stands
+13. A series always answers about its newest published release, and never about a draft. No cache
+    keeps me on the old one once a newer patch is published.
+14. If a draft would strand a popular address under a series, its report lists that path.
+15. A page has a counterpart if its own text, which no other page had, is 50 words or more and stands
     unchanged in one file of the neighboring release, however long either file is. README.md has the
     limits of this rule and the next.
-24. Moving other pages to new folders, unchanged, never gives a removed page a counterpart.
+16. Moving other pages to new folders, unchanged, never gives a removed page a counterpart.
 
 ## Other rules that a user would notice
 - A server holds one library.
@@ -57,13 +42,16 @@
 - With a topic, that address, a series and `/history/latest` choose in the same way among the pages at
   the path that define it, if any do. But they start as they would with no topic if a correction
   decides that page's answer for the topic. One that a topic's file overrules decides nothing.
+  So if the newest release doesn't define the topic, a correction of the whole page that was shown
+  last beats an earlier one of the topic, which still decides under `/go`. Correcting the topic from
+  that last page overrules it.
 - A series is one or two numbers with no `v`. Its releases are the published ones that begin with
   those numbers, where a missing one is 0. Its newest is the one that would be the latest among them.
 - A series is understood only in `/docs/SERIES/PATH`, and as the `to` of `/counterpart`, `/go` and
   `/history`. A published release with exactly that name comes first, even for a path that it lacks.
-  Such names are allowed, and that series then has no address, since rule 1 outranks rule 20.
+  Such names are allowed, and that series then has no address, since rule 1 outranks rule 13.
 - `/docs/SERIES/PATH` starts where `/docs/latest/PATH` would if only that series were published. But
-  whether a page leads nowhere is judged by its real answer, with every correction, for rule 13.
+  whether a page leads nowhere is judged by its real answer, with every correction, for rule 7.
 - Under `/docs`, `/go`, `/counterpart` and `/history`, every reply but a file's is `no-cache`, even
   a 404, since the next release can change it.
 - An address that ends in a slash stands for that folder's index.html.
@@ -88,6 +76,9 @@
   reason for another page's link. A moved file was the page that's most like it, of those that have
   its bytes, or half of whose topics, text or own text it has. If it has gained half of what set
   another page apart from that one, it's a merge, and all that it has of that page counts.
+- A page that moves onto a removed page's very path has reused that path, so rule 16 doesn't apply.
+  The removed page leads there, and is in the report of doubts, until that's corrected.
+  `/docs/latest/PATH` leads to the page that's there now, whatever the correction says.
 - Shared text links two pages if it's a quarter of the page, or half of its counterpart.
 - Text is compared without scripts, navigation or what most pages share, and only in a file's first
   4 MiB. Navigation is what's in `<nav>`, `<header>`, `<footer>` or `<aside>`.
@@ -125,7 +116,7 @@
 - A correction doesn't join copies that have passed each other. Say that 1.0's fit is corrected to
   2.0's regress, and that 1.1 and 1.2 have copies of both. The correction joins 1.1's fit to 1.2's
   regress, but not 1.2's fit to 1.1's regress, since that runs against its direction.
-- If corrections disagree about a patch, rule 13 gives way: a copy still leaves sure links alone, and
+- If corrections disagree about a patch, rule 7 gives way: a copy still leaves sure links alone, and
   other corrections still come before it. Say that 1.0's q is p in 2.0rc1, both surely and by a
   correction of p. 2.0rc2's p is a doubtful match, and q is corrected to no counterpart there.
   2.0rc2's p then leads doubtfully to q in 1.0, but nowhere in a patch 1.0.1. The stranded report

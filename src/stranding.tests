@@ -214,7 +214,7 @@ test "an address under /docs/latest doesn't go back past a patch that a maintain
   expect newest_path(edit finder, every_version, "p", catalog.release("2")) is none
 }
 
-// This is the exception to rule 13 in NOTES.md.
+// This is the exception to rule 7 in NOTES.md.
 test "the report warns if corrections that disagree let a patch strand a doubtful address" {
   q = page("q", p.text)
   releases: List<(Text, List<Page>)> = [
