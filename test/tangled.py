@@ -3,19 +3,16 @@
 
 Each tangle is a page of its own, in each of 250 releases.
 """
-import hashlib
-import http.client
 import json
-import os
 import random
-import subprocess
 import time
 from concurrent.futures import ThreadPoolExecutor
+
+from harness import BROWSER, Server, in_parallel, page
 
 LAST = 250
 MERGED = 2_000
 NAMES = range(1, LAST + 1)
-OWNER = {"name": "olga", "password": "a long password"}
 RANDOM = random.Random(0)
 
 # The releases that each page is corrected from and to.
@@ -33,112 +30,81 @@ for kind, settling in [("bare", []), ("forward", FORWARD), ("backward", BACKWARD
 TANGLES["seldom-hub"], TANGLES["seldom-drawn"] = TANGLES["hub"], TANGLES["bare-drawn"]
 
 
-def call(method, path, body=None, status=200, token=None, accept="*/*"):
-    connection = http.client.HTTPConnection("127.0.0.1", int(os.environ["PORT"]), timeout=60)
-    headers = {"Accept": accept} | ({"Authorization": f"Bearer {token}"} if token else {})
-    connection.request(method, path, json.dumps(body) if isinstance(body, dict) else body, headers)
-    response = connection.getresponse()
-    data = response.read()
-    connection.close()
-    assert response.status == status, (method, path, response.status, data[:300])
-    return data
-
-
-def text(page, release):
+def files_of(release, paths):
     """A page is rewritten in every release, or in every 50th."""
-    edition = release // 50 if page.startswith("seldom") else release
-    return " ".join(f"{page.replace('-', '')}{edition}w{word}" for word in range(40)).encode()
+    def edition(path):
+        return release // 50 if path.startswith("seldom") else release
+
+    return {path: page(f"{path.replace('-', '')}{edition(path)}") for path in paths}
 
 
-def tangle(token):
+def tangle(server):
     for name in NAMES:
-        files = [{"path": p, "sha256": hashlib.sha256(text(p, name)).hexdigest()} for p in TANGLES]
-        draft = json.loads(call("PUT", f"/drafts/{name}", {"files": files}, 201, token))
-        for page in draft["missing"]:
-            call("PUT", f"/drafts/{name}/files/{page}", text(page, name), 201, token)
-        call("POST", f"/drafts/{name}/publish", {"revision": draft["revision"]}, 204, token)
+        server.publish(name, files_of(name, TANGLES))
 
-    def correct(page):
-        for start, end in TANGLES[page]:
-            call("PUT", f"/corrections/{start}/{page}?to={end}", {"path": page}, 204, token)
+    def correct(path):
+        for start, end in TANGLES[path]:
+            server.correct(f"{start}/{path}?to={end}", path)
 
-    with ThreadPoolExecutor(8) as pool:
-        list(pool.map(correct, TANGLES))
+    in_parallel(correct, TANGLES)
 
 
-def counterpart(page, start, end):
-    """The time is the best of three tries, since the machine may be busy."""
-    times, limit = [], 0.5 if page in ["crossing", "hub"] else 2
-    while len(times) < 3 and not any(seconds < limit for seconds in times):
-        began = time.monotonic()
-        answer = json.loads(call("GET", f"/counterpart/{start}/{page}?to={end}"))
-        times.append(time.monotonic() - began)
-    print(f"{min(times):.3f} s: {page} from {start} to {end}")
-    assert min(times) < limit, (page, start, end, times)
+def counterpart(server, path, start, end):
+    limit = 0.5 if path in ["crossing", "hub"] else 2
+    answer = json.loads(server.timed(f"/counterpart/{start}/{path}?to={end}", limit))
     return answer["path"], answer["doubtful"], answer["corrected"]
 
 
-def check_merges(token):
+def check_merges(server):
     """Thousands of pages are corrected to one. A report on a release in between, where they're all
     in doubt, has to look at each, and mustn't look at all the others each time."""
-    def draft(name, pages):
-        files = [{"path": p, "sha256": hashlib.sha256(text(p, name)).hexdigest()} for p in pages]
-        reply = json.loads(call("PUT", f"/drafts/{name}", {"files": files}, 201, token))
-        for page in reply["missing"]:
-            call("PUT", f"/drafts/{name}/files/{page}", text(page, name), 201, token)
-        return {"revision": reply["revision"]}
-
-    pages = [f"merged{i}x" for i in range(MERGED)]
-    call("POST", "/drafts/300/publish", draft(300, pages), 204, token)
-    call("POST", "/drafts/302/publish", draft(302, ["all"]), 204, token)
-    for page in pages:
-        call("PUT", f"/corrections/300/{page}?to=302", {"path": "all"}, 204, token)
-        call("GET", f"/docs/300/{page}")
-    assert b'href="/docs/300/merged' in call("GET", "/docs/300/all", None, 404, accept="text/html")
-    assert len(json.loads(call("GET", "/history/302/all"))["releases"]) == 2
-    draft(301, pages + ["all"])
-    while len(json.loads(call("GET", "/popular?top=10000", token=token))["addresses"]) < MERGED:
-        time.sleep(0.5)
+    paths = [f"merged{i}x" for i in range(MERGED)]
+    server.publish(300, files_of(300, paths))
+    server.publish(302, files_of(302, ["all"]))
+    for path in paths:
+        server.correct(f"300/{path}?to=302", "all")
+        server.call("GET", f"/docs/300/{path}")
+    assert b'href="/docs/300/merged' in server.call("GET", "/docs/300/all", None, 404, BROWSER)
+    assert len(server.json("GET", "/history/302/all")["releases"]) == 2
+    server.upload(301, files_of(301, paths + ["all"]))
+    server.wait_for_visits(MERGED)
 
     # The draft's pages are no copies, so /docs/latest would lose each of them.
     for report, listed in [("doubtful", 2 * MERGED + 2), ("stranded", MERGED)]:
         began = time.monotonic()
-        reply = json.loads(call("GET", f"/drafts/301/{report}?top=10000", token=token))
+        reply = server.as_owner("GET", f"/drafts/301/{report}?top=10000")
         seconds = time.monotonic() - began
-        print(f"{seconds:.3f} s: the {report} report")
         assert len(reply[report]) == listed and seconds < 5, (report, len(reply[report]), seconds)
 
 
+def check_tangles(server):
+    tangle(server)
+    assert counterpart(server, "crossing", LAST - 1, LAST) == ("crossing", True, False)
+    assert counterpart(server, "crossing", 1, 3) == ("crossing", False, True)
+    for path in TANGLES:
+        drawn = [RANDOM.sample(NAMES, 2) for _ in range(3)]
+        for start, end in [(LAST - 1, LAST), (1, LAST), (LAST, 2), (2, LAST - 1)] + drawn:
+            assert counterpart(server, path, start, end)[0] == path
+
+        start, end = drawn[0]
+        history = server.json("GET", f"/history/{start}/{path}")
+        answer = server.json("GET", f"/counterpart/{start}/{path}?to={end}")
+        assert history["releases"][end - 1] == answer
+
+    # Other readers are served during a search.
+    text, _ = files_of(7, TANGLES)["crossing"]
+    with ThreadPoolExecutor(1) as pool:
+        search = pool.submit(counterpart, server, "crossing", LAST, 2)
+        while not search.done():
+            assert server.call("GET", "/docs/7/crossing") == text
+            time.sleep(0.05)
+        assert search.result() == ("crossing", False, True)
+
+
 def main():
-    env = dict(os.environ, OWNER_NAME=OWNER["name"], OWNER_PASSWORD=OWNER["password"])
-    with open("server.log", "a") as log:
-        server = subprocess.Popen([env["PROGRAM"]], env=env, stdout=subprocess.PIPE, stderr=log)
-    try:
-        assert server.stdout.readline(), "the server didn't start"
-        token = json.loads(call("POST", "/login", OWNER))["token"]
-        check_merges(token)
-        tangle(token)
-        assert counterpart("crossing", LAST - 1, LAST) == ("crossing", True, False)
-        assert counterpart("crossing", 1, 3) == ("crossing", False, True)
-        for page in TANGLES:
-            drawn = [RANDOM.sample(NAMES, 2) for _ in range(3)]
-            for start, end in [(LAST - 1, LAST), (1, LAST), (LAST, 2), (2, LAST - 1)] + drawn:
-                assert counterpart(page, start, end)[0] == page
-
-            start, end = drawn[0]
-            history = json.loads(call("GET", f"/history/{start}/{page}"))
-            answer = json.loads(call("GET", f"/counterpart/{start}/{page}?to={end}"))
-            assert history["releases"][end - 1] == answer
-
-        # Other readers are served during a search.
-        with ThreadPoolExecutor(1) as pool:
-            search = pool.submit(counterpart, "crossing", LAST, 2)
-            while not search.done():
-                assert call("GET", "/docs/7/crossing") == text("crossing", 7)
-                time.sleep(0.05)
-            assert search.result() == ("crossing", False, True)
-    finally:
-        server.kill()
+    with Server() as server:
+        check_merges(server)
+        check_tangles(server)
 
 
 main()
