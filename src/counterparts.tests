@@ -1,6 +1,6 @@
 import server/scenarios { anonymous, kill, start, wait }
 import ./samples { page, prose }
-import ./scenes { approve, correct, owner, publish, upload, with_server }
+import ./scenes { approve, correct, counterpart, location, owner, publish, upload, with_server }
 
 with scenarios
 
@@ -35,7 +35,7 @@ test "an old address leads to its counterpart, also after a restart" {
     expect unknown.text_at("url") == "/docs/3.0/linalg/solve.html"
     expect unknown.json_at("defines_topic") == "false"
 
-    url = anonymous().get("/go/1.0/guide/").header("location")
+    url = location("/go/1.0/guide/")
     expect url == "/docs/3.0/user%20guide/index.html"
       and anonymous().get(url).body == prose("guide")
   })
@@ -60,9 +60,8 @@ test "an address under /docs/latest outlives its path" {
     expect anonymous().get("/docs/latest/").text_at("error") == "no_release"
     publish_history()
     publish(owner(), "4.0rc1", [page("old.html", prose("reused"))])
-    expect anonymous().get("/docs/latest/new.html").header("location") == "/docs/3.0/new.html"
-    expect anonymous().get("/docs/latest/linalg.html?topic=norm").header("location")
-      == "/docs/3.0/linalg/norm.html"
+    expect location("/docs/latest/new.html") == "/docs/3.0/new.html"
+    expect location("/docs/latest/linalg.html?topic=norm") == "/docs/3.0/linalg/norm.html"
     expect anonymous().get("/docs/latest/old.html").status() == 410
     expect anonymous().get("/docs/latest/never.html").status() == 404
   })
@@ -73,10 +72,9 @@ test "an address under /docs/latest doesn't mean what a prerelease left at its p
     (olga, moved) = (owner(), page("q", prose("p")))
     publish(olga, "1", [page("p", prose("p"))])
     publish(olga, "2rc1", [moved, page("p", "This page has moved to another place.")])
-    expect anonymous().get("/docs/latest/p").header("location") == "/docs/1/p"
+    expect location("/docs/latest/p") == "/docs/1/p"
     publish(olga, "2", [moved])
-    reply = anonymous().get("/docs/latest/p")
-    expect reply.status() == 302 and reply.header("location") == "/docs/2/q"
+    expect location("/docs/latest/p") == "/docs/2/q"
   })
 }
 
@@ -105,18 +103,6 @@ const regress = page(
   "<p>Regression models estimate coefficients from observed samples with error bars.</p>",
 )
 
-// A counterpart's path or status, and its flags.
-fn lead(address: Str) -> Text {
-  answer = anonymous().get("/counterpart/{address}")
-  status = answer.text_at("status")
-  var words: List<Text> = [if status == "found" { answer.text_at("path") } else { status }]
-  for flag in ["corrected", "doubtful"] {
-    if answer.json_at(flag) == "true" { words.push(flag) }
-  }
-
-  words.join(", ")
-}
-
 fn correct_fit_then_patch() {
   olga = owner()
   publish(olga, "1.0", [home, fit])
@@ -130,13 +116,12 @@ test "a patch release keeps a correction, in both directions and after a restart
     correct_fit_then_patch()
     for _ in 0..2 {
       for address in ["/docs/latest/fit.html", "/go/1.0.1/fit.html"] {
-        reply = anonymous().get(address)
-        expect reply.status() == 302 and reply.header("location") == "/docs/2.0/regress.html"
+        expect location(address) == "/docs/2.0/regress.html"
       }
 
-      expect lead("1.0.1/fit.html") == "regress.html, corrected"
-      expect lead("2.0/regress.html?to=1.0.1") == "fit.html, corrected"
-      expect lead("1.0/fit.html?to=1.0.1") == "fit.html"
+      expect counterpart("1.0.1/fit.html") == "regress.html corrected"
+      expect counterpart("2.0/regress.html?to=1.0.1") == "fit.html corrected"
+      expect counterpart("1.0/fit.html?to=1.0.1") == "fit.html"
       kill()
       start([])
     }
@@ -149,26 +134,26 @@ test "copies follow the nearest correction, until it's withdrawn or their page i
     olga = owner()
     publish(olga, "1.0.2", [home, patched])
     publish(olga, "3.0", [home, regress])
-    expect anonymous().get("/docs/latest/fit.html").header("location") == "/docs/3.0/regress.html"
+    expect location("/docs/latest/fit.html") == "/docs/3.0/regress.html"
     expect olga.get("/corrections").int_at("corrections.size") == 1
 
     expect olga.put("/corrections/1.0.1/fit.html?to=2.0", `{"path":"index.html"}`).status() == 204
-    expect lead("1.0/fit.html?to=2.0") == "regress.html, corrected"
-    expect lead("1.0.1/fit.html?to=2.0") == "index.html, corrected"
-    expect lead("1.0.2/fit.html?to=2.0") == "index.html, corrected"
+    expect counterpart("1.0/fit.html?to=2.0") == "regress.html corrected"
+    expect counterpart("1.0.1/fit.html?to=2.0") == "index.html corrected"
+    expect counterpart("1.0.2/fit.html?to=2.0") == "index.html corrected"
     expect olga.delete("/corrections/1.0.2/fit.html?to=2.0").status() == 404
     expect olga.delete("/corrections/1.0.1/fit.html?to=2.0").status() == 204
     for name in ["1.0", "1.0.1", "1.0.2"] {
-      expect lead("{name}/fit.html?to=2.0") == "regress.html, corrected"
+      expect counterpart("{name}/fit.html?to=2.0") == "regress.html corrected"
     }
 
     pulse = page("fit.html", "<p>Athletes measure their heart rate during a long run uphill.</p>")
     publish(olga, "1.5", [home, pulse])
-    expect lead("1.5/fit.html?to=2.0") == "removed"
-    expect lead("1.0.2/fit.html?to=2.0") == "regress.html, corrected"
+    expect counterpart("1.5/fit.html?to=2.0") == "removed"
+    expect counterpart("1.0.2/fit.html?to=2.0") == "regress.html corrected"
 
     expect olga.delete("/corrections/1.0/fit.html?to=2.0").status() == 204
-    expect lead("1.0.1/fit.html?to=2.0") == "removed, doubtful"  // It passes through 1.5.
+    expect counterpart("1.0.1/fit.html?to=2.0") == "removed doubtful"  // It passes through 1.5.
     expect anonymous().get("/counterpart/1.0.1/fit.html?to=2.0").text_at("missing_from") == "2.0"
   })
 }
@@ -186,13 +171,13 @@ test "a copy takes over the corrections of a split page and of its topics" {
 
     expect olga.put("/corrections/1.0/linalg.html?to=2.0", `{"path":"solve.html"}`).status() == 204
     expect olga.get("/releases/2.0/doubtful").body == `{"doubtful":[]}`
-    expect lead("1.0.1/linalg.html") == "solve.html, corrected"
-    expect lead("1.0.1/linalg.html?topic=norm") == "norm.html"
+    expect counterpart("1.0.1/linalg.html") == "solve.html corrected"
+    expect counterpart("1.0.1/linalg.html?topic=norm") == "norm.html"
 
     expect olga.put("/corrections/1.0/linalg.html?to=2.0&topic=norm", `{"path":null}`).status()
       == 204
-    expect lead("1.0.1/linalg.html?topic=norm") == "removed, corrected"
-    expect lead("1.0.1/linalg.html?topic=solve") == "solve.html, corrected"
+    expect counterpart("1.0.1/linalg.html?topic=norm") == "removed undefined corrected"
+    expect counterpart("1.0.1/linalg.html?topic=solve") == "solve.html corrected"
   })
 }
 
@@ -213,8 +198,8 @@ test "a patch doesn't cut off the page that a correction leads to" {
     expect report.int_at("checked") == 1 and report.json_at("stranded") == "[]"
     expect approve(olga, "1.0.1", revision).status() == 204
     for _ in 0..2 {
-      expect anonymous().get("/docs/latest/fit.html").header("location") == "/docs/2.0/regress.html"
-      expect lead("2.0/regress.html?to=1.0.1") == "fit.html, corrected"
+      expect location("/docs/latest/fit.html") == "/docs/2.0/regress.html"
+      expect counterpart("2.0/regress.html?to=1.0.1") == "fit.html corrected"
       expect olga.get("/corrections").int_at("corrections.size") == 1
       kill()
       start([])
@@ -232,14 +217,14 @@ test "a correction joins the copies of both its pages, unless they have one of t
     publish(owner(), "1.0.1", [home, fit])
     publish(owner(), "2.0rc1", [home, regress])
     for name in ["1.0", "1.0.1"] {
-      expect lead("{name}/fit.html?to=2.0rc1") == "regress.html, corrected"
-      expect lead("2.0rc1/regress.html?to={name}") == "fit.html, corrected"
+      expect counterpart("{name}/fit.html?to=2.0rc1") == "regress.html corrected"
+      expect counterpart("2.0rc1/regress.html?to={name}") == "fit.html corrected"
     }
 
     correct("1.0/fit.html?to=2.0rc1", none)
-    expect lead("1.0/fit.html?to=2.0rc1") == "removed, corrected"
-    expect lead("2.0rc1/regress.html?to=1.0") == "not_yet_added"
-    expect lead("1.0/fit.html?to=2.0") == "regress.html, corrected"
+    expect counterpart("1.0/fit.html?to=2.0rc1") == "removed corrected"
+    expect counterpart("2.0rc1/regress.html?to=1.0") == "not_yet_added"
+    expect counterpart("1.0/fit.html?to=2.0") == "regress.html corrected"
   })
 }
 
@@ -248,8 +233,8 @@ test "a copy of the page that a correction leads to leaves sure links alone" {
     for name in ["1.0", "1.0.1"] { publish(owner(), name, [home, fit, regress]) }
     publish(owner(), "2.0", [home, regress])
     correct("1.0/fit.html?to=2.0", "regress.html")
-    expect lead("1.0/fit.html?to=1.0.1") == "fit.html"
-    expect lead("1.0.1/regress.html?to=1.0") == "regress.html"
+    expect counterpart("1.0/fit.html?to=1.0.1") == "fit.html"
+    expect counterpart("1.0.1/regress.html?to=1.0") == "regress.html"
   })
 }
 
@@ -258,9 +243,9 @@ test "a page that's rewritten is no copy of the one that a correction leads to" 
     publish_fit_and_regress()
     correct("2.0/regress.html?to=1.0", "fit.html")
     publish(owner(), "1.5", [home, page("fit.html", prose("pulse"))])
-    expect lead("1.5/fit.html?to=2.0") == "removed"
-    expect lead("2.0/regress.html?to=1.5") == "not_yet_added"
-    expect lead("1.0/fit.html?to=2.0") == "regress.html, corrected"
+    expect counterpart("1.5/fit.html?to=2.0") == "removed"
+    expect counterpart("2.0/regress.html?to=1.5") == "not_yet_added"
+    expect counterpart("1.0/fit.html?to=2.0") == "regress.html corrected"
   })
 }
 
@@ -288,8 +273,8 @@ test "a topic's correction counts on the way back, and for copies" {
     publish(owner(), "2.0", [home, page("c.html", prose("c"), ["usage"])])
     correct("1.0/b.html?to=2.0&topic=usage", "c.html")
     for name in ["1.0", "1.0.1"] {
-      expect lead("2.0/c.html?to={name}&topic=usage") == "b.html, corrected"
-      expect lead("2.0/c.html?to={name}") == "a.html, doubtful"
+      expect counterpart("2.0/c.html?to={name}&topic=usage") == "b.html corrected"
+      expect counterpart("2.0/c.html?to={name}") == "a.html doubtful"
     }
   })
 }
@@ -299,6 +284,6 @@ test "a topic's correction leaves a sure answer alone on the way back" {
     for name in ["1.0", "1.0.1"] { publish(owner(), name, usages) }
     publish(owner(), "2.0", usages[..2])
     correct("1.0/b.html?to=2.0&topic=usage", "a.html")
-    expect lead("2.0/a.html?to=1.0&topic=usage") == "a.html"
+    expect counterpart("2.0/a.html?to=1.0&topic=usage") == "a.html"
   })
 }

@@ -2,7 +2,7 @@ import tasks
 import server/scenarios { TestClient, anonymous, wait }
 import ./browsing { browser, varies_by_accept }
 import ./samples { page, prose }
-import ./scenes { correct, escaped, owner, publish, publish_split, with_server }
+import ./scenes { correct, escaped, location, owner, publish, publish_split, summary, with_server }
 
 with scenarios
 
@@ -22,14 +22,6 @@ fn checked_history(address: Str, topic: Str = "") -> History {
   }
 
   history
-}
-
-fn summary(answer: Answer) -> Text {
-  var words: List<Text> = [answer.path else answer.status.name]
-  if answer.defines_topic == false { words.push("undefined") }
-  if answer.doubtful { words.push("doubtful") }
-  if answer.corrected { words.push("corrected") }
-  words.join(" ")
 }
 
 fn History.paths(self) -> Text { @releases.map(it => "{it.release} {summary(it)}").join(", ") }
@@ -133,23 +125,16 @@ test "a history lists the first 1,000 topics in byte order, and counts the rest"
   })
 }
 
-fn location(client: TestClient, address: Str) -> Text {
-  reply = client.get(address)
-  expect reply.status() == 302 and varies_by_accept(reply)
-  expect reply.header("cache-control") == "no-cache"
-  reply.header("location")
-}
-
 test "a browser that asks for a page that has split is sent to its history" {
   with_server(() => {
     publish_split()
-    expect location(browser(), "/docs/latest/linalg.html") == "/history/1.1/linalg.html?to=2.0"
-    expect location(browser(), "/go/1.0/linalg.html?to=3.0rc1")
+    expect location("/docs/latest/linalg.html", browser()) == "/history/1.1/linalg.html?to=2.0"
+    expect location("/go/1.0/linalg.html?to=3.0rc1", browser())
       == "/history/1.0/linalg.html?to=3.0rc1"
-    expect location(browser(), "/docs/latest/linalg.html?topic=norm") == "/docs/2.0/norm.html"
-    expect location(anonymous().with_header("accept", "*/*"), "/docs/latest/linalg.html")
+    expect location("/docs/latest/linalg.html?topic=norm", browser()) == "/docs/2.0/norm.html"
+    expect location("/docs/latest/linalg.html", anonymous().with_header("accept", "*/*"))
       == "/docs/2.0/solve.html"
-    expect location(browser(), "/go/1.0/linalg.html?to=1.1") == "/docs/1.1/linalg.html"
+    expect location("/go/1.0/linalg.html?to=1.1", browser()) == "/docs/1.1/linalg.html"
 
     wait(6s)
     expect owner().get("/popular").json_at("addresses")
@@ -163,16 +148,16 @@ test "a page that a maintainer has corrected hasn't split" {
     publish_split()
     correct("1.0/linalg.html?to=2.0", "norm.html")
     correct("1.0/linalg.html?to=2.0&topic=inv", none)
-    expect location(browser(), "/docs/latest/linalg.html") == "/docs/2.0/norm.html"
+    expect location("/docs/latest/linalg.html", browser()) == "/docs/2.0/norm.html"
 
     for query in ["", "&topic=inv"] {
       expect owner().delete("/corrections/1.0/linalg.html?to=2.0{query}").status() == 204
-      expect location(browser(), "/docs/latest/linalg.html") == "/history/1.1/linalg.html?to=2.0"
+      expect location("/docs/latest/linalg.html", browser()) == "/history/1.1/linalg.html?to=2.0"
     }
 
     // Nor has one whose only stray topic is led to a file that doesn't define it.
     correct("1.0/linalg.html?to=2.0&topic=norm", "plot.html")
-    expect location(browser(), "/docs/latest/linalg.html") == "/docs/2.0/solve.html"
+    expect location("/docs/latest/linalg.html", browser()) == "/docs/2.0/solve.html"
   })
 }
 
@@ -182,9 +167,9 @@ test "a page hasn't split if it keeps its path, or if its topics stay together o
     publish(owner(), "1", [page(path, text, ["x", "y", "z"])])
     publish(owner(), "2", [page("q", text, ["x", "y"])])
     publish(owner(), "3", [page("q", text, ["x"]), page("r", prose("r"), ["y"])])
-    expect location(browser(), "/go/1/{escaped(path)}?to=2") == "/docs/2/q"
-    expect location(browser(), "/go/2/q") == "/docs/3/q"
-    expect location(browser(), "/go/1/{escaped(path)}") == "/history/1/{escaped(path)}?to=3"
+    expect location("/go/1/{escaped(path)}?to=2", browser()) == "/docs/2/q"
+    expect location("/go/2/q", browser()) == "/docs/3/q"
+    expect location("/go/1/{escaped(path)}", browser()) == "/history/1/{escaped(path)}?to=3"
   })
 }
 
@@ -196,7 +181,7 @@ test "only the topics that a history lists make a split" {
       page("q", prose("p"), topics.filter(it => it != topics[stray])),
       page("r", prose("r"), [topics[stray]]),
     ])
-    expect location(browser(), "/go/1/p")
+    expect location("/go/1/p", browser())
       == if stray == 999 { "/history/1/p?to=2" } else { "/docs/2/q" }
   })
 }

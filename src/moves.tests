@@ -1,30 +1,24 @@
 // Tests of where readers are led when pages are merged, renamed or moved.
 import server/scenarios { anonymous, wait }
-import ./samples { Page, page, words }
-import ./scenes { approve, owner, publish, upload, with_server }
+import ./samples { Page, page, prose }
+import ./scenes { approve, location, owner, publish, upload, with_server }
 
 with scenarios
 
-fn location(address: Str) -> Text {
-  reply = anonymous().get(address)
-  expect reply.status() == 302
-  reply.header("location")
-}
-
 test "a page that's merged, word for word, into a long one leads there" {
   with_server(() => {
-    (tips, guide) = (words("p6", 300), words("g6", 10_000))
+    (tips, guide) = (prose("p6w", 300), prose("g6w", 10_000))
     publish(owner(), "1.0.0", [page("tips.html", tips), page("guide.html", guide)])
-    publish(owner(), "2.0.0", [page("guide.html", "{guide} {tips}")])
+    publish(owner(), "2.0.0", [page("guide.html", guide + tips)])
     expect location("/docs/latest/tips.html") == "/docs/2.0.0/guide.html"
   })
 }
 
 test "thirty pages that become one all lead to it, and so do those that it splits into" {
   with_server(() => {
-    parts = List.filled_by(30, i => page("p{i}.html", words("p{i}", 300)))
+    parts = List.filled_by(30, i => page("p{i}.html", prose("p{i}w", 300)))
     for name in ["1.0.0", "3.0.0"] { publish(owner(), name, parts) }
-    publish(owner(), "2.0.0", [page("all.html", parts.map(it => it.text).join(" "))])
+    publish(owner(), "2.0.0", [page("all.html", parts.map(it => it.text).join(""))])
     for name in ["1.0.0", "3.0.0"] {
       for it in parts {
         expect location("/go/{name}/{it.path}?to=2.0.0") == "/docs/2.0.0/all.html"
@@ -35,9 +29,9 @@ test "thirty pages that become one all lead to it, and so do those that it split
 
 test "pages that share a long section are followed when they're renamed, but not when dropped" {
   with_server(() => {
-    base = words("base", 5_000)
-    classes = List.filled_by(30, i => page("c{i}.html", "<p>{words("c{i}", 60)} {base}"))
-    others = List.filled_by(200, i => page("p{i}.html", "<p>{words("p{i}", 60)}"))
+    base = prose("basew", 5_000)
+    classes = List.filled_by(30, i => page("c{i}.html", "<p>{prose("c{i}w")}{base}"))
+    others = List.filled_by(200, i => page("p{i}.html", "<p>{prose("p{i}w")}"))
     publish(owner(), "1.0.0", classes + others)
     if each(false, true) {
       publish(owner(), "2.0.0", classes[1..] + others)
@@ -53,8 +47,8 @@ test "pages that share a long section are followed when they're renamed, but not
   })
 }
 
-const sin = page("sin.html", "{words("t", 70)} {words("sin", 30)}", ["sin"])
-const cos = page("cos.html", "{words("t", 70)} {words("cos", 30)}", ["cos"])
+const sin = page("sin.html", prose("tw", 70) + prose("sinw", 30), ["sin"])
+const cos = page("cos.html", prose("tw", 70) + prose("cosw", 30), ["cos"])
 
 test "a removed page is gone and reported, though one from the same template has moved" {
   with_server(() => {
@@ -77,7 +71,7 @@ test "a removed page is gone and reported, though one from the same template has
 test "a page that's merged into one that moves leads there" {
   with_server(() => {
     publish(owner(), "1.0.0", [sin, cos])
-    merged = page("trig/cos.html", "{cos.text} {words("sin", 30)}", ["cos", "sin"])
+    merged = page("trig/cos.html", cos.text + prose("sinw", 30), ["cos", "sin"])
     publish(owner(), "2.0.0", [merged])
     expect location("/docs/latest/{each(sin.path, cos.path)}") == "/docs/2.0.0/trig/cos.html"
   })

@@ -2,7 +2,7 @@ import server/scenarios { Reply, anonymous, power_loss, start }
 import ./contents { Upload }
 import ./manifest { FilePath }
 import ./samples { page }
-import ./scenes { approve, escaped, owner, publish, upload, with_server }
+import ./scenes { approve, escaped, location, owner, publish, upload, with_server }
 
 with scenarios
 
@@ -89,8 +89,7 @@ test "every path that a manifest accepts can be read, and redirected to" {
     publish(owner(), "1", pages)
     for page in pages {
       expect anonymous().get("/docs/1/{escaped(page.path)}").body == page.path
-      location = anonymous().get("/go/1/{escaped(page.path)}").header("location")
-      expect anonymous().get(location).body == page.path
+      expect anonymous().get(location("/go/1/{escaped(page.path)}")).body == page.path
     }
   })
 }

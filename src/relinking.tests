@@ -8,7 +8,7 @@ import server/verbs { Verbs }
 import ./linking { Evidence, Link, Links }
 import ./main
 import ./roles { Maintainer }
-import ./samples { page, words }
+import ./samples { page, prose }
 import ./scenes { correct, owner, publish }
 
 with scenarios
@@ -56,11 +56,11 @@ fn serve_aging() {
 // Each release after the first moves cos.html or moves it back, and drops or adds two other pages.
 fn with_old_data(is_corrected: Bool, scene: fn()) {
   scenarios.run(either_build, settings: ["OWNER_NAME=olga", "OWNER_PASSWORD=olga password"], () => {
-    (olga, template) = (owner(), words("t", 70))
-    (cos, tips, guide) = ("{template} {words("cos", 30)}", words("p6", 300), words("g6", 10_000))
+    (olga, template) = (owner(), prose("tw", 70))
+    (cos, tips, guide) = (template + prose("cosw", 30), prose("p6w", 300), prose("g6w", 10_000))
     for name in ["1.0.0", "3.0.0"] {
       publish(olga, name, [
-        page("sin.html", "{template} {words("sin", 30)}", ["sin"]),
+        page("sin.html", template + prose("sinw", 30), ["sin"]),
         page("cos.html", cos, ["cos"]),
         page("tips.html", tips),
         page("guide.html", guide),
@@ -68,10 +68,7 @@ fn with_old_data(is_corrected: Bool, scene: fn()) {
     }
 
     for name in ["2.0.0", "4.0.0"] {
-      publish(olga, name, [
-        page("trig/cos.html", cos, ["cos"]),
-        page("guide.html", "{guide} {tips}"),
-      ])
+      publish(olga, name, [page("trig/cos.html", cos, ["cos"]), page("guide.html", guide + tips)])
     }
 
     if is_corrected { correct("1.0.0/sin.html?to=2.0.0", "trig/cos.html") }

@@ -1,6 +1,6 @@
 import server/scenarios { anonymous, wait }
 import ./samples { manifest_json, page, prose }
-import ./scenes { approve, member, owner, publish, upload, with_server }
+import ./scenes { approve, location, member, owner, publish, upload, with_server }
 
 with scenarios
 
@@ -60,7 +60,7 @@ test "a maintainer sees what a draft would strand, most popular first, and rescu
     _ = olga.put("/corrections/1/intro?to=2", `{"path":"start"}`)
     expect olga.get("/drafts/2/stranded").int_at("stranded.size") == 1
     expect approve(olga, "2", report.text_at("revision")).status() == 204
-    expect anonymous().get("/docs/latest/intro").header("location") == "/docs/2/start"
+    expect location("/docs/latest/intro") == "/docs/2/start"
     expect anonymous().get("/docs/latest/faq").status() == 410
   })
 }
@@ -111,8 +111,8 @@ test "a draft's corrections have no copies for readers until it's published" {
     expect anonymous().get("/go/2/q?to=1.1").status() == 404
 
     expect approve(olga, "1", revision).status() == 204
-    expect anonymous().get("/go/1.1/p").header("location") == "/docs/2/q"
-    expect anonymous().get("/go/2/q?to=1.1").header("location") == "/docs/1.1/p"
+    expect location("/go/1.1/p") == "/docs/2/q"
+    expect location("/go/2/q?to=1.1") == "/docs/1.1/p"
   })
 }
 
@@ -122,9 +122,7 @@ test "a draft that would strand an address under /docs/latest, and no other, is 
     for name in ["0.9", "1"] { publish(olga, name, [fit]) }
     publish(olga, "2", [page("regress", prose("regress"))])
     _ = olga.put("/corrections/2/regress?to=1", `{"path":"fit"}`)
-    for _ in 0..2 {
-      expect anonymous().get("/docs/latest/fit").header("location") == "/docs/2/regress"
-    }
+    for _ in 0..2 { expect location("/docs/latest/fit") == "/docs/2/regress" }
 
     _ = anonymous().get("/docs/0.9/fit")
     wait(6s)
@@ -136,7 +134,7 @@ test "a draft that would strand an address under /docs/latest, and no other, is 
     _ = olga.put("/corrections/1.0.1/fit?to=2", `{"path":"regress"}`)
     expect olga.get("/drafts/1.0.1/stranded").int_at("stranded.size") == 0
     expect approve(olga, "1.0.1", revision).status() == 204
-    expect anonymous().get("/docs/latest/fit").header("location") == "/docs/2/regress"
+    expect location("/docs/latest/fit") == "/docs/2/regress"
   })
 }
 

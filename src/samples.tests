@@ -2,7 +2,8 @@
 import codec
 import json
 import sha256
-import ./catalog { Catalog, Release }
+import ./catalog { Catalog, Place, Release }
+import ./corrections { Correction, whole_page }
 import ./fingerprint { Fingerprint, passages_of }
 import ./manifest { Entry, Manifest, Topic }
 import ./page_index { PageIndex }
@@ -19,13 +20,10 @@ pub fn manifest_json(pages: [Page]) -> Text {
   json.object().put("files", pages.map(page => page.entry())).finish()
 }
 
-// Text that shares no word with any other subject's.
+// Text that shares no word with any other subject's. It ends in a space, so `+` joins two.
 pub fn prose(subject: Str, count: Size = 60) -> Text {
   List.filled_by(count, i => "{subject}{i} ").join("")
 }
-
-// The same, with no space at its end: "xw0 xw1".
-pub fn words(subject: Str, count: Size) -> Text { prose("{subject}w", count).trim_end() }
 
 pub fn index_of(pages: [Page]) -> PageIndex {
   PageIndex.of(pages.map(page => page_index.Page {
@@ -57,6 +55,23 @@ pub fn catalog_of(releases: [(Text, List<Page>)]) -> Catalog {
   }
 
   catalog
+}
+
+// Reads an address such as "1/p" or "1/p#topic".
+pub fn parse_address(address: Str) -> (Place, Topic?) {
+  (location, topic) = address.cut('#')
+  (release, path) = location.cut('/')
+  (
+    Place { release, path: path else panic("an address has a path") },
+    topic.map(name => Topic(name)),
+  )
+}
+
+// Corrects an address to a path in the release `target`, or to no counterpart.
+pub fn correct(edit catalog: Catalog, address: Str, target: Str, path: Text?) {
+  (from, topic) = parse_address(address)
+  correction = Correction { path, made_by: "mia", made_at: Moment.epoch() }
+  catalog.corrections.put((from.release, from.path, topic else whole_page, target), correction)
 }
 
 // A page for a generated test. The choices are few, so that pages often have things in common.

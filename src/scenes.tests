@@ -1,6 +1,8 @@
 // Steps for the tests that run the real server on a simulated network, disk and clock.
 import json
 import server/scenarios { Reply, TestClient, anonymous, as_user }
+import ./answers { Answer }
+import ./browsing { varies_by_accept }
 import ./main
 import ./samples { manifest_json, Page, page, prose }
 
@@ -45,6 +47,28 @@ pub fn publish(client: TestClient, name: Str, pages: [Page]) {
 pub fn correct(address: Str, path: Text?) {
   body = "\{\"path\":{path.map(it => json.quote(it)) else "null"}}"
   expect owner().put("/corrections/{address}", body).status() == 204
+}
+
+// Where an address redirects, which no cache may keep or give to another kind of client.
+pub fn location(address: Str, client: TestClient = anonymous()) -> Text {
+  reply = client.get(address)
+  expect reply.status() == 302 and varies_by_accept(reply)
+  expect reply.header("cache-control") == "no-cache"
+  reply.header("location")
+}
+
+// An answer's path or status, and its flags.
+pub fn summary(answer: Answer) -> Text {
+  var parts: List<Text> = [answer.path else answer.status.name]
+  if answer.defines_topic == false { parts.push("undefined") }
+  if answer.doubtful { parts.push("doubtful") }
+  if answer.corrected { parts.push("corrected") }
+  parts.join(" ")
+}
+
+// The summary of what /counterpart answers.
+pub fn counterpart(address: Str) -> Text {
+  summary(json.decode<Answer>(anonymous().get("/counterpart/{address}").body))
 }
 
 // In 2.0, linalg.html splits and loses det, fit.html is removed and plot.html is added. 3.0.0 is a

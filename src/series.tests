@@ -3,7 +3,7 @@ import tasks
 import server/scenarios { TestClient, anonymous, kill, start, wait }
 import ./browsing { browser, read_page, varies_by_accept }
 import ./samples { Page, page, prose }
-import ./scenes { approve, correct, owner, publish, upload, with_server }
+import ./scenes { approve, correct, location, owner, publish, upload, with_server }
 
 with scenarios
 
@@ -31,13 +31,6 @@ fn publish_lines() -> Text {
   for name in ["1.2.1", "1.20.0", "2.0.0rc1"] { publish(olga, name, later) }
   publish(olga, "1.2.2rc1", later + [page("plot.html", prose("plot"))])
   upload(olga, "1.2.3", later)
-}
-
-fn location(address: Str, client: TestClient = anonymous()) -> Text {
-  reply = client.get(address)
-  expect reply.status() == 302 and varies_by_accept(reply)
-  expect reply.header("cache-control") == "no-cache"
-  reply.header("location")
 }
 
 fn error_at(address: Str) -> Text {

@@ -1,16 +1,16 @@
 // Tests of what the stranded report says about addresses under a series.
 import server/scenarios { anonymous, wait }
-import ./samples { page, words }
-import ./scenes { approve, correct, owner, publish, upload, with_server }
+import ./samples { page, prose }
+import ./scenes { approve, correct, location, owner, publish, upload, with_server }
 
 with scenarios
 
-const fit = page("fit.html", words("fit", 60))
-const tips = page("tips.html", words("tips", 60))
+const fit = page("fit.html", prose("fitw"))
+const tips = page("tips.html", prose("tipsw"))
 
 fn visit_tips() {
   for _ in 0..5 {
-    url = anonymous().get("/docs/1.2/tips.html").header("location")
+    url = location("/docs/1.2/tips.html")
     expect anonymous().get(url).body == tips.text
   }
 
@@ -57,7 +57,7 @@ fn Tips.pages(self) -> List<samples.Page> {
   match self {
     :kept => [fit, tips]
     :renamed => [fit, page("moved.html", tips.text)]
-    :rewritten => [fit, page("tips.html", words("other", 60))]
+    :rewritten => [fit, page("tips.html", prose("otherw"))]
     :dropped => [fit]
   }
 }

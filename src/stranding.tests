@@ -1,7 +1,6 @@
 import random
-import ./samples { catalog_of, Page, page, prose }
+import ./samples { catalog_of, correct, Page, page, prose }
 import ./catalog { Catalog }
-import ./corrections
 
 const kept = page("kept", prose("kept"))
 const p = page("p", prose("p"))
@@ -61,18 +60,8 @@ test "a first final release can strand an address under /docs/latest that a prer
   expect check_latest(before, after, "kept") is none
 }
 
-// A correction's release and path, and the release and path that it leads to.
-type Made = (Text, Text, Text, Text?)
-
-fn with_corrections(catalog: Catalog, made: [Made]) -> Catalog {
-  var corrected = copy catalog
-  for (from, path, to, to_path) in made {
-    correction = corrections.Correction { path: to_path, made_by: "mia", made_at: Moment.epoch() }
-    corrected.corrections.put((from, path, corrections.whole_page, to), correction)
-  }
-
-  corrected
-}
+// A corrected address, and the release and path that it leads to.
+type Made = (Text, Text, Text?)
 
 // Publishes each release's files again as a patch, under each of these sets of corrections.
 fn expect_patches_strand_nothing(
@@ -85,7 +74,9 @@ fn expect_patches_strand_nothing(
     patch = "{name}.1".replace("rc1.1", "rc2")
     patched = catalog_of(releases + [(patch, pages)])
     for made in choices {
-      (before, after) = (with_corrections(plain, made), with_corrections(patched, made))
+      var before = copy plain, after = copy patched
+      for (address, to, path) in made { correct(edit before, address, to, path) }
+      after.corrections = copy before.corrections
       latest = before.release_or_latest("latest").name
       for (release, files) in releases {
         for file in files {
@@ -126,7 +117,7 @@ test "whatever a correction says, a patch with the same files strands no address
   for (from, sources) in releases {
     for (to, targets) in releases.filter(((name, _)) => name != from) {
       for to_path in targets.map(it => some(it.path)) + [none] {
-        for source in sources { choices.push([(from, source.path, to, to_path)]) }
+        for source in sources { choices.push([("{from}/{source.path}", to, to_path)]) }
       }
     }
   }
@@ -140,19 +131,19 @@ test "a patch strands nothing where a second correction rules out a doubtful lin
   // A prerelease's page is corrected to the latest's, whose own main successor is another.
   expect_patches_strand_nothing(
     [("1", [p]), ("2rc1", [rewritten, other])],
-    [[("2rc1", "p", "1", "p"), ("1", "p", "2rc1", "q")]],
+    [[("2rc1/p", "1", "p"), ("1/p", "2rc1", "q")]],
   )
 
   // The page's path has another page for one release.
   expect_patches_strand_nothing(
     [("1", [p]), ("2", [rewritten]), ("3rc1", [p]), ("3", [page("q", prose("p"))])],
-    [[("3rc1", "p", "1", "p"), ("3rc1", "p", "2", none)]],
+    [[("3rc1/p", "1", "p"), ("3rc1/p", "2", none)]],
   )
 
   // The way to release 3 is doubtful, and its patch takes over what 4 says of release 1.
   expect_patches_strand_nothing(
     [("1", [p]), ("2", [rewritten]), ("3", [other]), ("4", [other])],
-    [[("4", "q", "2", "p"), ("4", "q", "1", none)]],
+    [[("4/q", "2", "p"), ("4/q", "1", none)]],
   )
 }
 
@@ -162,7 +153,7 @@ test "a patch strands nothing where its path has another page for a while" {
     ("2rc1", [page("p", prose("b"))]),
     ("2", [page("x", prose("c"))]),
   ]
-  made: List<Made> = [("2", "x", "1", "p"), ("2rc1", "p", "1", none), ("2rc1", "p", "2", none)]
+  made: List<Made> = [("2/x", "1", "p"), ("2rc1/p", "1", none), ("2rc1/p", "2", none)]
   expect_patches_strand_nothing(releases, [made])
 }
 
@@ -191,7 +182,9 @@ test "if corrections say what really happened, a patch strands no address that w
     for to, targets in layouts {
       for (number, source) in sources.pages() {
         to_path = targets.pages().first_where(it => it.0 == number)?.1.path
-        if from != to { truths.push((names[from], source.path, names[to], to_path)) }
+        if from != to {
+          truths.push(("{names[from]}/{source.path}", names[to], to_path))
+        }
       }
     }
   }
@@ -207,9 +200,9 @@ test "if corrections say what really happened, a patch strands no address that w
 }
 
 test "an address under /docs/latest doesn't go back past a patch that a maintainer has corrected" {
-  releases: List<(Text, List<Page>)> = [("1", [p]), ("1.1", [p]), ("2", [kept])]
-  made: List<Made> = [("2", "kept", "1", "p"), ("1.1", "p", "2", none)]
-  catalog = with_corrections(catalog_of(releases), made)
+  var catalog = catalog_of([("1", [p]), ("1.1", [p]), ("2", [kept])])
+  correct(edit catalog, "2/kept", "1", "p")
+  correct(edit catalog, "1.1/p", "2", none)
   var finder = Finder(catalog)
   expect newest_path(edit finder, every_version, "p", catalog.release("2")) is none
 }
@@ -222,13 +215,14 @@ test "the report warns if corrections that disagree let a patch strand a doubtfu
     ("2rc1", [p]),
     ("2rc2", [page("p", prose("b"))]),
   ]
-  made: List<Made> = [("2rc1", "p", "1", "q"), ("1", "q", "2rc2", none)]
-  before = with_corrections(catalog_of(releases), made)
-  var after = with_corrections(catalog_of(releases + [("1.1", [q])]), made)
+  var before = catalog_of(releases), after = catalog_of(releases + [("1.1", [q])])
+  correct(edit before, "2rc1/p", "1", "q")
+  correct(edit before, "1/q", "2rc2", none)
+  after.corrections = copy before.corrections
   address = Place { release: "2rc2", path: "p" }
   expect was_doubtful(before, address, check(before, after, "1.1", address))
 
-  after = with_corrections(after, [("2rc2", "p", "1.1", "q")])
+  correct(edit after, "2rc2/p", "1.1", "q")
   expect check(before, after, "1.1", address) is none
 }
 
@@ -240,20 +234,18 @@ fn start_in(catalog: Catalog, name: Str) -> Text? {
 }
 
 // The page p of `first` leads to 1.2.2, by a correction from `source`. Its copy in 1.2.1 doesn't.
-fn with_lost_copy(first: Text, source: Text, more: [Made] = []) -> Catalog {
-  releases: List<(Text, List<Page>)> = [
+fn with_lost_copy(first: Text, source: Text) -> Catalog {
+  var catalog = catalog_of([
     (first, [p]),
     ("1.2.1", [p]),
     ("1.2.2rc1", [page("p", prose("b"))]),
     ("1.2.2", [kept]),
     ("2.0.0", [kept]),
-  ]
-  made: List<Made> = [
-    (source, "kept", first, "p"),
-    ("1.2.2rc1", "p", first, none),
-    ("1.2.2rc1", "p", "1.2.2", none),
-  ]
-  with_corrections(with_corrections(catalog_of(releases), made), more)
+  ])
+  correct(edit catalog, "{source}/kept", first, "p")
+  correct(edit catalog, "1.2.2rc1/p", first, none)
+  correct(edit catalog, "1.2.2rc1/p", "1.2.2", none)
+  catalog
 }
 
 test "an address under a series goes back past a patch, but never out of the series" {
@@ -263,8 +255,10 @@ test "an address under a series goes back past a patch, but never out of the ser
 }
 
 test "only a correction within the series stops an address from going back past a patch" {
-  expect start_in(with_lost_copy("1.2.0", "1.2.2", [("1.2.1", "p", "2.0.0", none)]), "1") == "1.2.0"
-  expect start_in(with_lost_copy("1.2.0", "1.2.2", [("1.2.1", "p", "1.2.2", none)]), "1") == "1.2.1"
+  var catalog = with_lost_copy("1.2.0", "1.2.2")
+  (to, start) = each(("2.0.0", "1.2.0"), ("1.2.2", "1.2.1"))
+  correct(edit catalog, "1.2.1/p", to, none)
+  expect start_in(catalog, "1") == start
 }
 
 test "a patch doesn't strand an address that a correction from outside its series leads on" {

@@ -1,21 +1,19 @@
 // Tests of where an address under /docs/latest or a series starts, if it names a topic.
 import server/scenarios { anonymous }
-import ./samples { Page, page, words }
-import ./scenes { correct, owner, publish, with_server }
+import ./samples { Page, page, prose }
+import ./scenes { correct, location, owner, publish, with_server }
 
 with scenarios
 
-fn location(address: Str) -> Text { anonymous().get(address).header("location") }
-
 test "a topic is followed from the last page at its path that defined it" {
   with_server(() => {
-    (sin, cos) = (words("sin", 60), page("cos.html", words("cos", 60), ["usage", "cos"]))
+    (sin, cos) = (prose("sinw"), page("cos.html", prose("cosw"), ["usage", "cos"]))
     publish(owner(), "1.2.0", [page("sin.html", sin, ["usage", "sin"]), cos])
     for name in ["1.2.1", "1.2.2"] {
       publish(owner(), name, [
         page("sin.html", sin, ["sin"]),
         cos,
-        page("sin-usage.html", words("use", 40), ["usage"]),
+        page("sin-usage.html", prose("usew", 40), ["usage"]),
       ])
       for series in ["latest", "1.2"] {
         address = "/docs/{series}/sin.html"
@@ -37,7 +35,7 @@ const norm_address = "/docs/latest/linalg.html?topic=norm"
 
 // In 2.0.0, linalg.html loses `norm`. This returns the page that's new there.
 fn publish_linalg(new_topic: Str) -> Page {
-  (linalg, norms) = (words("linalg", 60), page("norms.html", words("norms", 60), [new_topic]))
+  (linalg, norms) = (prose("linalgw"), page("norms.html", prose("normsw"), [new_topic]))
   publish(owner(), "1.0.0", [page("linalg.html", linalg, ["norm", "solve"])])
   publish(owner(), "2.0.0", [page("linalg.html", linalg, ["solve"]), norms])
   norms
@@ -56,7 +54,7 @@ test "a renamed topic's correction holds under /docs/latest, until it's withdraw
 
 test "a correction of the page that was shown last decides, though that page lacks the topic" {
   with_server(() => {
-    pages = [publish_linalg("norm"), page("notes.html", words("notes", 60))]
+    pages = [publish_linalg("norm"), page("notes.html", prose("notesw"))]
     publish(owner(), "3.0.0", pages)
     expect location(norm_address) == "/docs/3.0.0/norms.html"
     correct("2.0.0/linalg.html?to=3.0.0&topic=norm", "notes.html")
@@ -70,12 +68,12 @@ test "a correction of that whole page decides too, unless a topic's file overrul
   with_server(() => {
     norms = publish_linalg("vector_norm")
     correct("1.0.0/linalg.html?to=2.0.0&topic=norm", "norms.html")
-    pages = [norms, page("solve.html", words("solve", 60))]
+    pages = [norms, page("solve.html", prose("solvew"))]
     publish(owner(), "3.0.0", pages)
     correct("2.0.0/linalg.html?to=3.0.0", "solve.html")
     expect location(norm_address) == "/docs/3.0.0/solve.html"
 
-    publish(owner(), "4.0.0", pages + [page("stats.html", words("stats", 60), ["norm"])])
+    publish(owner(), "4.0.0", pages + [page("stats.html", prose("statsw"), ["norm"])])
     expect location(norm_address) == "/docs/4.0.0/norms.html"
   })
 }
@@ -85,7 +83,7 @@ data Definers { p: Bool, q: Bool, r: Bool }
 
 fn Definers.pages(self) -> List<Page> {
   [("p", @p), ("q", @q), ("r", @r)].map(((path, defines)) => {
-    page(path, words(path, 60), if defines { ["t"] } else { [] })
+    page(path, prose("{path}w"), if defines { ["t"] } else { [] })
   })
 }
 

@@ -1,23 +1,7 @@
-import ./samples { catalog_of, Page, page, pages_of, prose, Sketch }
+import ./samples { catalog_of, correct, Page, page, pages_of, parse_address, prose, Sketch }
 
 const a = prose("a")
 const b = prose("b")
-
-// Reads an address such as "1/p" or "1/p#topic".
-fn parse_address(address: Str) -> (Place, Topic?) {
-  (location, topic) = address.cut('#')
-  (release, path) = location.cut('/')
-  (
-    Place { release, path: path else panic("an address has a path") },
-    topic.map(name => Topic(name)),
-  )
-}
-
-fn correct(edit catalog: Catalog, address: Str, target: Str, path: Text?) {
-  (from, topic) = parse_address(address)
-  correction = corrections.Correction { path, made_by: "mia", made_at: Moment.epoch() }
-  catalog.corrections.put((from.release, from.path, topic else whole_page, target), correction)
-}
 
 // Where an address leads, with a ? if that's doubtful.
 fn find(catalog: Catalog, address: Str, target: Str) -> Text {
