@@ -1,7 +1,7 @@
 import tasks
-import server/scenarios { anonymous }
-import ./samples { manifest_json, page }
-import ./scenes { member, owner, publish, upload, with_server }
+import server/scenarios { anonymous, kill, Reply, start, wait }
+import ./samples { manifest_json, page, prose }
+import ./scenes { correct, location, member, owner, publish, upload, with_server }
 
 with scenarios
 
@@ -80,5 +80,50 @@ test "if a draft is discarded as it's corrected, just one of the two succeeds" {
 
     listed = olga.get("/corrections").int_at("corrections.size")
     expect (corrected, discarded, listed) is (204, 409, 1) | (404, 204, 0)
+  })
+}
+
+// Each correction on a page of the list, without who made it and when.
+fn listed(reply: Reply) -> List<Text> {
+  List.filled_by(reply.int_at("corrections.size"), i => {
+    fields = ["release", "path", "topic", "to", "to_path"]
+    fields.map(field => reply.json_at("corrections.{i}.{field}")).join(" ")
+  })
+}
+
+fn expect_three_corrections() {
+  first = owner().get("/corrections?limit=2")
+  expect listed(first)
+    == [`"10.0.0" "b.html" null "2.0.0" "a.html"`, `"2.0.0" "a.html" null "10.0.0" null`]
+  second = owner().get("/corrections?limit=2&cursor={first.text_at("next")}")
+  expect listed(second) == [`"2.0.0" "a.html" "x" "10.0.0" "b.html"`]
+  expect second.json_at("next") == "null"
+
+  expect anonymous().get("/go/2.0.0/a.html").status() == 410
+  expect location("/go/2.0.0/a.html?topic=x") == "/docs/10.0.0/b.html"
+  expect location("/go/10.0.0/b.html?to=2.0.0") == "/docs/2.0.0/a.html"
+}
+
+test "corrections are listed by their names' bytes, and a restart keeps them and links nothing" {
+  with_server(() => {
+    pages = [page("a.html", prose("a"), ["x"]), page("b.html", prose("b"))]
+    for name in ["2.0.0", "10.0.0"] { publish(owner(), name, pages) }
+    correct("2.0.0/a.html?to=10.0.0&topic=x", "b.html")
+    correct("2.0.0/a.html?to=10.0.0", none)
+    correct("10.0.0/b.html?to=2.0.0", "a.html")
+    if each(false, true) {
+      _ = anonymous().get("/docs/2.0.0/b.html")
+      _ = upload(owner(), "11.0.0", pages)
+      wait(6s)
+      kill()
+      since = scenarios.checkpoint()
+      start([])
+      expect not since.was_logged("linking release")
+      expect owner().get("/popular").json_at("addresses")
+        == `[{"release":"2.0.0","path":"b.html","visits":1}]`
+      expect owner().get("/drafts").json_at("drafts") == `["11.0.0"]`
+    }
+
+    expect_three_corrections()
   })
 }

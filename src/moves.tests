@@ -1,16 +1,36 @@
 // Tests of where readers are led when pages are merged, renamed or moved.
 import server/scenarios { anonymous, wait }
 import ./samples { Page, page, prose }
-import ./scenes { approve, location, owner, publish, upload, with_server }
+import ./scenes { approve, correct, counterpart, location, owner, publish, upload, with_server }
 
 with scenarios
 
+fn publish_merged_tips() {
+  (tips, guide) = (prose("p6w", 300), prose("g6w", 10_000))
+  publish(owner(), "1.0.0", [page("tips.html", tips), page("guide.html", guide)])
+  publish(owner(), "2.0.0", [page("guide.html", guide + tips)])
+}
+
 test "a page that's merged, word for word, into a long one leads there" {
   with_server(() => {
-    (tips, guide) = (prose("p6w", 300), prose("g6w", 10_000))
-    publish(owner(), "1.0.0", [page("tips.html", tips), page("guide.html", guide)])
-    publish(owner(), "2.0.0", [page("guide.html", guide + tips)])
+    publish_merged_tips()
     expect location("/docs/latest/tips.html") == "/docs/2.0.0/guide.html"
+  })
+}
+
+test "a link by own text is reported until it's corrected, and the way back stays as it was" {
+  with_server(() => {
+    publish_merged_tips()
+    report = owner().get("/releases/2.0.0/doubtful")
+    expect report.int_at("doubtful.size") == 1
+    expect report.json_at("doubtful.0.from") == `{"release":"1.0.0","path":"tips.html"}`
+    expect report.json_at("doubtful.0.to") == `{"release":"2.0.0","path":"guide.html"}`
+    expect report.int_at("doubtful.0.evidence.own_text_percent") == 100
+
+    correct("1.0.0/tips.html?to=2.0.0", "guide.html")
+    expect owner().get("/releases/2.0.0/doubtful").json_at("doubtful") == "[]"
+    expect counterpart("1.0.0/tips.html") == "guide.html corrected"
+    expect counterpart("2.0.0/guide.html?to=1.0.0") == "guide.html"
   })
 }
 
@@ -74,5 +94,19 @@ test "a page that's merged into one that moves leads there" {
     merged = page("trig/cos.html", cos.text + prose("sinw", 30), ["cos", "sin"])
     publish(owner(), "2.0.0", [merged])
     expect location("/docs/latest/{each(sin.path, cos.path)}") == "/docs/2.0.0/trig/cos.html"
+  })
+}
+
+test "a removed page leads, doubtfully, to one that moves onto its path, until that's corrected" {
+  with_server(() => {
+    (first, second) = (prose("tw", 200) + prose("aw"), prose("tw", 200) + prose("bw"))
+    publish(owner(), "1.0.0", [page("ch1.html", first), page("ch2.html", second)])
+    publish(owner(), "2.0.0", [page("ch1.html", second)])
+    expect counterpart("1.0.0/ch1.html") == "ch1.html doubtful"
+    expect counterpart("1.0.0/ch2.html") == "ch1.html"
+
+    correct("1.0.0/ch1.html?to=2.0.0", none)
+    expect anonymous().get("/go/1.0.0/ch1.html").status() == 410
+    expect location("/docs/latest/ch1.html") == "/docs/2.0.0/ch1.html"
   })
 }

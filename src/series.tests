@@ -197,6 +197,33 @@ test "a series isn't understood as a start, or by members' routes" {
   })
 }
 
+test "each route understands `latest` and a series in just the places where it should" {
+  with_server(() => {
+    for name in ["1.2.0", "1.2.1", "2.0.0rc1"] { publish(owner(), name, [home]) }
+    for (to, release) in [
+      ("latest", "1.2.1"),
+      ("1", "1.2.1"),
+      ("1.2", "1.2.1"),
+      ("2", "2.0.0rc1"),
+      ("1.2.0", "1.2.0"),
+    ] {
+      expect location("/go/1.2.0/?to={to}") == "/docs/{release}/index.html"
+    }
+
+    for address in [
+      "/go/1.2.0/?to=1.2.2", "/go/1.2.0/?to=v1.2.0", "/counterpart/latest/", "/go/latest/",
+      "/releases/latest", "/history/1.2/",
+    ] {
+      expect error_at(address) == "no_release"
+    }
+
+    history = anonymous().get("/history/latest/?to=2")
+    expect history.json_at("from") == `{"release":"1.2.1","path":"index.html"}`
+    expect history.text_at("to") == "2.0.0rc1"
+    expect owner().put("/corrections/1.2.0/?to=latest", `{"path":"index.html"}`).status() == 404
+  })
+}
+
 test "a release that's named like a series comes before it in `to`" {
   with_server(() => {
     for name in ["1.1", "1.2", "1.2.1"] { publish(owner(), name, [home, fit]) }

@@ -50,6 +50,22 @@ test "a draft whose name would take a series' address is reported for what it la
   })
 }
 
+test "an address that's stranded under both `latest` and a series is listed under `latest`" {
+  with_server(() => {
+    publish(owner(), "1.2.0", [fit])
+    publish(owner(), "1.3.0", [page("regress.html", prose("regressw"))])
+    correct("1.3.0/regress.html?to=1.2.0", "fit.html")
+    for _ in 0..3 {
+      expect location("/docs/1/fit.html") == "/docs/1.3.0/regress.html"
+    }
+
+    wait(6s)
+    expect stranded_by("1.2.1", [page("fit.html", prose("neww"))])
+      == `[{"release":"latest","path":"fit.html","visits":3,`
+        + `"leads_to":{"release":"1.3.0","path":"regress.html"},"missing_from":"1.3.0"}]`
+  })
+}
+
 // What a release has of tips.html.
 type Tips = kept | renamed | rewritten | dropped
 

@@ -78,6 +78,22 @@ test "a correction of that whole page decides too, unless a topic's file overrul
   })
 }
 
+test "that correction beats the topic's earlier one, until the topic is corrected from there too" {
+  with_server(() => {
+    norms = publish_linalg("vector_norm")
+    publish(owner(), "3.0.0", [norms, page("solve.html", prose("solvew"))])
+    correct("1.0.0/linalg.html?to=2.0.0&topic=norm", "norms.html")
+    expect location(norm_address) == "/docs/3.0.0/norms.html"
+
+    correct("2.0.0/linalg.html?to=3.0.0", "solve.html")
+    expect location(norm_address) == "/docs/3.0.0/solve.html"
+    expect location("/go/1.0.0/linalg.html?topic=norm") == "/docs/3.0.0/norms.html"
+
+    correct("2.0.0/linalg.html?to=3.0.0&topic=norm", "norms.html")
+    expect location(norm_address) == "/docs/3.0.0/norms.html"
+  })
+}
+
 // Which pages define the topic in a release. Each page keeps its path and its text.
 data Definers { p: Bool, q: Bool, r: Bool }
 
