@@ -71,7 +71,8 @@
 - A page keeps its path unless nothing of it is left there and at least half is in another file,
   which didn't have that before, or unless its own text says otherwise (below).
 - A link is sure if it has the same bytes or half of the topics or text, and for a move, no close
-  rival. A file with no topics or text of its own, such as a picture, is sure of a path that it keeps.
+  rival. A file with no topics and no uncommon text, such as a picture, is sure of a path that it
+  keeps.
 - The text and topics that a file already had, at its path or as a page that has moved there, are no
   reason for another page's link. A moved file was the page that's most like it, of those that have
   its bytes, or half of whose topics, text or own text it has. If it has gained half of what set

@@ -47,8 +47,9 @@ pub fn Fingerprint.ceiling(self) -> u32 {
   if @passages.size < max_passages { u32.max_value() } else { @passages[max_passages - 1] }
 }
 
-// The share of two files' passages that both have, in thousandths, as far as both samples go.
-pub fn Fingerprint.likeness(self, other: Fingerprint) -> Int {
+// The share of two files' passages that both have, as far as both samples go. A percentage would be
+// too coarse to tell apart pages from one long template.
+pub fn Fingerprint.thousandths_alike(self, other: Fingerprint) -> Int {
   ceiling = min(@ceiling(), other.ceiling())
   ours = @passages[..@passages.partition_point(it => it <= ceiling)]
   theirs = other.passages[..other.passages.partition_point(it => it <= ceiling)]

@@ -32,6 +32,7 @@ test "text is compared in a file's first 4 MiB, and no further" {
 
 test "two files are alike by the share of their passages that both have" {
   (a, half) = (Fingerprint.of(prose("a", 102)), Fingerprint.of(prose("a", 52)))
-  expect a.likeness(a) == 1_000 and a.likeness(half) == 500 and half.likeness(a) == 500
-  expect a.likeness(each(Fingerprint.of(prose("b", 500)), Fingerprint {})) == 0
+  expect a.thousandths_alike(a) == 1_000
+  expect a.thousandths_alike(half) == 500 and half.thousandths_alike(a) == 500
+  expect a.thousandths_alike(each(Fingerprint.of(prose("b", 500)), Fingerprint {})) == 0
 }

@@ -1,5 +1,7 @@
 // Infers, for each page of one release, its counterpart in a neighboring release. Links have a
 // direction, since a page that splits has one main successor but is the source of every part.
+// A passage or a topic is *uncommon* if few pages of its release have it, and text is a
+// page's *own* if no other has it.
 part origins
 
 import json { Json }
@@ -31,7 +33,7 @@ pub fn Links.is_outdated(self) -> Bool { @method < current_method }
 const min_passages = 3      // Fewer may be shared by chance.
 const related_percent = 25  // Less shared text than this is no reason for a link.
 const strong_percent = 50
-const same_page_percent = 90
+const same_page_thousandths = 900
 
 fn Evidence.strength(self) -> Int {
   if @same_bytes { 100 } else { max(@topics_percent, @text_percent) }
@@ -61,7 +63,7 @@ pub fn infer_links(from: PageIndex, to: PageIndex, passages_of: fn(Str) -> List<
   for id, page in from.pages {
     if comparison.is_unchanged(id) { continue }
 
-    is_opaque = page.topics.is_empty() and from.own_passages[id].size < min_passages
+    is_opaque = page.topics.is_empty() and from.uncommon_passages[id].size < min_passages
     found = comparison.candidates(id)
     guess = choose(found, is_opaque)
     link = comparison.by_own_text(id, found, guess) else guess else continue
@@ -127,15 +129,15 @@ fn Comparison.by_own_text(self, id: Int, found: [Candidate], guess: Link?) -> Li
 
   // A few words are enough if the rest of the file is the page's too.
   is_enough = own.words * best.own_percent >= min_own_words * 100
-    or (@origins[best.id].has(id) and @likeness(id, best).text >= 10 * same_page_percent)
+    or (@origins[best.id].has(id) and @likeness(id, best).text_thousandths >= same_page_thousandths)
   if best.own_percent < strong_percent or not is_enough { return none }
 
   if found.first_where(it => it.path == guess?.path) is some(guessed) {
     Candidate { evidence, own_percent, .. } = guessed
     stands = if evidence.same_path {
       // The page may have made way for another from its template.
-      has_moved =
-        best.topics >= guessed.topics and @likeness(id, best).text >= @likeness(id, guessed).text
+      has_moved = best.topics >= guessed.topics
+        and @likeness(id, best).text_thousandths >= @likeness(id, guessed).text_thousandths
       own_percent >= related_percent or (evidence.shares_content() and not has_moved)
     } else {
       max(evidence.topics_percent, own_percent) >= strong_percent
@@ -169,12 +171,12 @@ fn Comparison.candidates(self, id: Int) -> List<Candidate> {
   namesake = if @from.only_named(name) is none { none } else { @to.only_named(name) }
   if namesake is some(other) { _ = shared.get_or_insert(other, Shared {}) }
 
-  own_topics = page.topics.count(topic => not @from.with_topic(topic).is_empty())
+  uncommon_topics = page.topics.count(topic => not @from.with_topic(topic).is_empty())
   shared.map((other_id, both) => {
     other = @to.pages[other_id]
     same_path = other.path == page.path
-    ours = known_passages(@from.own_passages[id], other.fingerprint.ceiling())
-    theirs = known_passages(@to.own_passages[other_id], page.fingerprint.ceiling())
+    ours = known_passages(@from.uncommon_passages[id], other.fingerprint.ceiling())
+    theirs = known_passages(@to.uncommon_passages[other_id], page.fingerprint.ceiling())
     own_percent = own.percent_in(@to, other_id)
 
     // The page is merged into the file if that has most of what set it apart from the file's
@@ -197,7 +199,7 @@ fn Comparison.candidates(self, id: Int) -> List<Candidate> {
         same_name: not same_path and namesake == other_id,
         same_bytes,
         is_excerpt: percent(related, theirs) >= strong_percent,
-        topics_percent: percent(topics, own_topics),
+        topics_percent: percent(topics, uncommon_topics),
         text_percent: percent(related, ours),
       },
       topics,
@@ -229,7 +231,7 @@ fn Comparison.shared_with(self, id: Int) -> Map<Int, Shared> {
     }
   }
 
-  for passage in @from.own_passages[id] {
+  for passage in @from.uncommon_passages[id] {
     for other in @to.with_passage(passage) {
       if @sibling(id, other) is some(earlier) and @from.has_passage(earlier, passage) { continue }
 

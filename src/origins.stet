@@ -42,14 +42,19 @@ fn Comparison.may_have_become(self, id: Int, candidate: Candidate) -> Bool {
 
 // Greater is more alike, and the first field counts most. The samples of two pages from one long
 // template may be the same, and then only their own text tells them apart.
-data Likeness is Ordered { same_bytes: Bool, keeps_own_text: Bool, text: Int, own_words: Int }
+data Likeness is Ordered {
+  same_bytes: Bool,
+  keeps_own_text: Bool,
+  text_thousandths: Int,
+  own_words: Int,
+}
 
 fn Comparison.likeness(self, id: Int, candidate: Candidate) -> Likeness {
   (page, other, own) = (@from.pages[id], @to.pages[candidate.id], @own_texts[id])
   Likeness {
     same_bytes: page.sha256 == other.sha256,
     keeps_own_text: own.words < min_own_words or candidate.own_percent >= related_percent,
-    text: page.fingerprint.likeness(other.fingerprint),
+    text_thousandths: page.fingerprint.thousandths_alike(other.fingerprint),
     own_words: own.words * (2 * candidate.own_percent - 100) / 100,  // found, less those missing
   }
 }

@@ -15,7 +15,7 @@ fn is_common(sharers: Int, page_count: Int) -> Bool {
 // A page's position in `pages` is its id in the other fields.
 pub type PageIndex {
   pub readonly pages: List<Page>,
-  pub readonly own_passages: List<List<u32>>,  // each page's passages that aren't common, in order
+  pub readonly uncommon_passages: List<List<u32>>,  // each page's, in ascending order
   ids: Map<Text, Int>,
   by_bytes: Map<Text, List<Int>>,
   by_topic: Map<Text, List<Int>>,
@@ -41,14 +41,14 @@ pub fn PageIndex.of(take pages: List<Page>) -> PageIndex {
   by_topic.retain((_, sharers) => not is_common(sharers.size, with_topics))
 
   postings = uncommon_postings(pages)
-  var own_passages = List.filled(pages.size, List<u32>())
+  var uncommon_passages = List.filled(pages.size, List<u32>())
   var first_postings = Map<u32, Int>()
   for at, posting in postings {
-    own_passages[id_in(posting)].push(passage_in(posting))
+    uncommon_passages[id_in(posting)].push(passage_in(posting))
     _ = first_postings.get_or_insert(passage_in(posting), at)
   }
 
-  PageIndex { pages, own_passages, ids, by_bytes, by_topic, by_name, postings, first_postings }
+  PageIndex { pages, uncommon_passages, ids, by_bytes, by_topic, by_name, postings, first_postings }
 }
 
 fn uncommon_postings(pages: [Page]) -> List<u64> {
@@ -91,8 +91,8 @@ pub fn PageIndex.only_named(self, name: Str) -> Int? {
 }
 
 pub fn PageIndex.has_passage(self, id: Int, passage: u32) -> Bool {
-  own = @own_passages[id]
-  own.get(own.partition_point(it => it < passage)) == passage
+  passages = @uncommon_passages[id]
+  passages.get(passages.partition_point(it => it < passage)) == passage
 }
 
 pub fn PageIndex.with_passage(self, passage: u32) -> List<Int> {
