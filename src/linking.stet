@@ -50,15 +50,8 @@ fn Evidence.score(self) -> Int {
 
 // `passages_of` is given a file's hash.
 pub fn infer_links(from: PageIndex, to: PageIndex, passages_of: fn(Str) -> List<u32>) -> Links {
-  var comparison = Comparison {
-    from,
-    to,
-    own_texts: find_own_texts(from, to, passages_of),
-    at_same_path: to.pages.map(page => from.id_at(page.path)),
-    origins: List.filled(to.pages.size, Set<Int>()),
-  }
-
-  comparison.origins = comparison.find_origins()
+  own_texts = find_own_texts(from, to, passages_of)
+  comparison = Comparison { from, to, own_texts, origins: origins_in_place(from, to) }.with_moves()
   var by_path = Map<Text, Link>()
   for id, page in from.pages {
     if comparison.is_unchanged(id) { continue }
@@ -73,13 +66,11 @@ pub fn infer_links(from: PageIndex, to: PageIndex, passages_of: fn(Str) -> List<
   Links { by_path, method: current_method }
 }
 
-// The last two fields have the ids of pages of `from`, for each file of `to`.
 type Comparison {
   from: read PageIndex,
   to: read PageIndex,
-  own_texts: List<OwnText>,
-  at_same_path: List<Int?>,
-  origins: List<Set<Int>>,
+  own_texts: List<OwnText>,     // for each page of `from`
+  origins: List<List<Origin>>,  // for each file of `to`, with the one in place first
 }
 
 fn Comparison.is_unchanged(self, id: Int) -> Bool {
@@ -129,7 +120,7 @@ fn Comparison.by_own_text(self, id: Int, found: [Candidate], guess: Link?) -> Li
 
   // A few words are enough if the rest of the file is the page's too.
   is_enough = own.words * best.own_percent >= min_own_words * 100
-    or (@origins[best.id].has(id) and @likeness(id, best).text_thousandths >= same_page_thousandths)
+    or (@has_become(id, best.id) and @likeness(id, best).text_thousandths >= same_page_thousandths)
   if best.own_percent < strong_percent or not is_enough { return none }
 
   if found.first_where(it => it.path == guess?.path) is some(guessed) {
@@ -150,18 +141,28 @@ fn Comparison.by_own_text(self, id: Int, found: [Candidate], guess: Link?) -> Li
   Link { path: best.path, is_doubtful: true, evidence }
 }
 
-// What a file has of a page. The `brought` ones are those of them that its origins had too.
-data Shared {
-  topics: Int = 0,
-  passages: Int = 0,
-  brought_topics: Int = 0,
-  brought_passages: Int = 0,
+// How many of a page's topics, or of its passages, a file has. What it has kept is left out.
+data Tally { gained: Int = 0, brought: Int = 0 }
+
+fn Tally.add(edit self, provenance: Provenance) {
+  require provenance is not :kept
+
+  if provenance is :gained { @gained += 1 } else { @brought += 1 }
 }
+
+fn Tally.total(self) -> Int { @gained + @brought }
+
+// What another page brought only counts if this one was merged into the file as well.
+fn Tally.counted(self, is_merged: Bool) -> Int {
+  if is_merged { @total() } else { @gained }
+}
+
+data Shared { topics: Tally = Tally {}, passages: Tally = Tally {} }
 
 fn Comparison.candidates(self, id: Int) -> List<Candidate> {
   (page, own) = (@from.pages[id], @own_texts[id])
   var shared = @shared_with(id)
-  shared.retain((_, both) => both.topics > 0 or both.passages >= min_passages)
+  shared.retain((_, both) => both.topics.total() > 0 or both.passages.total() >= min_passages)
   for other in @to.with_bytes(page.sha256) { _ = shared.get_or_insert(other, Shared {}) }
   for holder in own.holders { _ = shared.get_or_insert(holder.id, Shared {}) }
   at_same_path = @to.id_at(page.path)
@@ -181,11 +182,9 @@ fn Comparison.candidates(self, id: Int) -> List<Candidate> {
 
     // The page is merged into the file if that has most of what set it apart from the file's
     // origins.
-    gained = both.passages - both.brought_passages
-    is_merged = is_most(gained, of: ours - both.brought_passages)
+    is_merged = is_most(both.passages.gained, of: ours - both.passages.brought)
       or is_most(own.words * own_percent / 100, of: own.words)
-    topics = if is_merged { both.topics } else { both.topics - both.brought_topics }
-    passages = if is_merged { both.passages } else { gained }
+    (topics, passages) = (both.topics.counted(is_merged), both.passages.counted(is_merged))
     related = if passages >= min_passages { passages } else { 0 }
 
     // A file that always had these bytes only stands in for this one if its path is gone.
@@ -212,62 +211,36 @@ fn is_most(passages: Int, of: Int) -> Bool {
   passages >= min_passages and percent(passages, of) >= strong_percent
 }
 
-// Counts what each page of `to` has from this page. What another page already had at that path
-// doesn't count, or a removed page would be linked to any sibling that was written from the same
-// template.
+// Counts what each file of `to` has of this page, and how it came by that. If what it had from its
+// origins counted as gained, a removed page would lead to any other from the same template.
 fn Comparison.shared_with(self, id: Int) -> Map<Int, Shared> {
   var shared = Map<Int, Shared>()
   for topic in @from.pages[id].topics {
     holders = @from.with_topic(topic)
     if holders.is_empty() { continue }  // It's common.
     for other in @to.with_topic(topic) {
-      if @sibling(id, other) is some(earlier) and holders.has(earlier) { continue }
-
-      edit both = shared.get_or_insert(other, Shared {})
-      both.topics += 1
-      if @has_rivals(id, other) and holders.any(it => @origins[other].has(it)) {
-        both.brought_topics += 1
-      }
+      provenance = @provenance(id, other, origin => holders.any(it => origin.pages.has(it)))
+      if provenance is :kept { continue }
+      shared.get_or_insert(other, Shared {}).topics.add(provenance)
     }
   }
 
   for passage in @from.uncommon_passages[id] {
     for other in @to.with_passage(passage) {
-      if @sibling(id, other) is some(earlier) and @from.has_passage(earlier, passage) { continue }
-
-      edit both = shared.get_or_insert(other, Shared {})
-      both.passages += 1
-
-      // A page that's shortened shows passages that were above its sample's ceiling.
-      if @has_rivals(id, other) and @origins[other].any(rival => {
-        @from.has_passage(rival, passage) or passage > @from.pages[rival].fingerprint.ceiling()
-      }) {
-        both.brought_passages += 1
-      }
+      provenance = @provenance(id, other, origin => origin.may_have_had(@from, passage))
+      if provenance is :kept { continue }
+      shared.get_or_insert(other, Shared {}).passages.add(provenance)
     }
   }
 
   shared
 }
 
-// The page of `from` that has the same path as the page `other` of `to`, unless that's the page
-// `id`.
-fn Comparison.sibling(self, id: Int, other: Int) -> Int? {
-  earlier = try @at_same_path[other]
-  if earlier == id { none } else { earlier }
-}
-
-// Whether the origins of the file `other` have moved there, and the page `id` isn't one of them.
-fn Comparison.has_rivals(self, id: Int, other: Int) -> Bool {
-  origins = @origins[other]
-  not origins.has(id) and not (@at_same_path[other] is some(earlier) and origins.has(earlier))
-}
-
 // Whether the file `other` was another page that had the same bytes as the page `id`.
 fn Comparison.was_twin(self, id: Int, other: Int) -> Bool {
   hash = @from.pages[id].sha256
-  (@sibling(id, other) is some(earlier) and @from.pages[earlier].sha256 == hash)
-    or (@has_rivals(id, other) and @origins[other].any(it => @from.pages[it].sha256 == hash))
+  @provenance(id, other, origin => origin.pages.any(it => @from.pages[it].sha256 == hash))
+    is not :gained
 }
 
 // How many of these passages the other page's sample would have kept, if it had them.

@@ -1,10 +1,62 @@
-// Finds which page each file was in the neighboring release, wherever it has moved. What that page
-// already had is no reason to link another page to the file.
+// Finds which pages each file was in the neighboring release, whether they've stayed or moved. What
+// those already had is no reason to link another page to the file.
 part of linking
 
-// By the files' ids. A file has several origins if nothing tells them apart, and none if it's new.
-fn Comparison.find_origins(self) -> List<Set<Int>> {
-  var origins = List.filled(@to.pages.size, Set<Int>()), best = Map<Int, Rank>()
+// The page of `from` that had a file's path, or else the one that has moved there. Several may have
+// moved, if nothing tells them apart. So a file has two origins at most, and none if it's new.
+data Origin { pages: Set<Int>, has_moved: Bool }
+
+// A page that's shortened as it moves shows passages that were above its sample's ceiling.
+fn Origin.may_have_had(self, from: PageIndex, passage: u32) -> Bool {
+  @pages.any(id => {
+    from.has_passage(id, passage) or (@has_moved and passage > from.pages[id].fingerprint.ceiling())
+  })
+}
+
+// How a file came by something that a page has. It has `kept` it from another page at its path,
+// another page has `brought` it by moving there, or else it has `gained` it.
+type Provenance = kept | brought | gained
+
+// `had` says whether an origin had the thing that the page `id` and the file `other` share.
+fn Comparison.provenance(self, id: Int, other: Int, had: fn(Origin) -> Bool) -> Provenance {
+  for origin in @origins[other] {
+    if not origin.pages.has(id) and had(origin) {
+      return if origin.has_moved { :brought } else { :kept }
+    }
+  }
+
+  :gained
+}
+
+// A page that has moved to the file has a better claim than the one that had its path.
+fn Comparison.has_become(self, id: Int, other: Int) -> Bool {
+  @origins[other].last() is some(origin) and origin.pages.has(id)
+}
+
+fn origins_in_place(from: PageIndex, to: PageIndex) -> List<List<Origin>> {
+  to.pages.map(file => {
+    id = from.id_at(file.path) else return List<Origin>()
+    [Origin { pages: Set.of([id]), has_moved: false }]
+  })
+}
+
+// Adds the origins that have moved. They're chosen among candidates, whose evidence rests on
+// origins in turn. That's no circle, since none is added until all are chosen: each move is judged
+// by the origins in place alone, so the order of the pages makes no difference.
+fn Comparison.with_moves(take self) -> Comparison {
+  likeliest = @likeliest_pages()
+  for file, pages in take likeliest {
+    if not pages.is_empty() and not pages.any(id => @has_become(id, file)) {
+      @origins[file].push(Origin { pages, has_moved: true })
+    }
+  }
+
+  self
+}
+
+// For each file, the pages that it's most like, of those that may have become it.
+fn Comparison.likeliest_pages(self) -> List<Set<Int>> {
+  var likeliest = List.filled(@to.pages.size, Set<Int>()), best = Map<Int, Rank>()
   for id, page in @from.pages {
     if @is_unchanged(id) and @to.copies_of(page.sha256) == 1 { continue }
 
@@ -18,15 +70,15 @@ fn Comparison.find_origins(self) -> List<Set<Int>> {
       if is_elsewhere and in_place is some(stayed) and rank.likeness <= stayed { continue }
 
       leader = best.get(candidate.id) else rank
-      if rank > leader { origins[candidate.id].clear() }
+      if rank > leader { likeliest[candidate.id].clear() }
       if rank >= leader {
-        origins[candidate.id].add(id)
+        likeliest[candidate.id].add(id)
         best[candidate.id] = rank
       }
     }
   }
 
-  origins
+  likeliest
 }
 
 // A page whose bytes are still there is taken to be that file, whether it has stayed or moved. So a
@@ -36,8 +88,8 @@ fn Comparison.may_have_become(self, id: Int, candidate: Candidate) -> Bool {
   if candidate.evidence.same_path or @to.pages[candidate.id].sha256 == hash { return true }
 
   @to.copies_of(hash) == 0
-    and not (@at_same_path[candidate.id] is some(earlier) and @is_unchanged(earlier))
     and max(candidate.evidence.strength(), candidate.own_percent) >= strong_percent
+    and not (@from.id_at(candidate.path) is some(earlier) and @is_unchanged(earlier))
 }
 
 // Greater is more alike, and the first field counts most. The samples of two pages from one long
