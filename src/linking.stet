@@ -2,7 +2,7 @@
 // direction, since a page that splits has one main successor but is the source of every part.
 // A passage or a topic is *uncommon* if few pages of its release have it, and text is a
 // page's *own* if no other has it.
-part origins
+part candidates, origins
 
 import json { Json }
 import ./own_text { find_own_texts, min_own_words, OwnText }
@@ -78,9 +78,6 @@ fn Comparison.is_unchanged(self, id: Int) -> Bool {
   @to.id_at(page.path) is some(same) and @to.pages[same].sha256 == page.sha256
 }
 
-// `topics` and `own_percent` are how much it has of the page's topics and own text.
-data Candidate { id: Int, path: Text, evidence: Evidence, topics: Int, own_percent: Int }
-
 // A page keeps its path, unless nothing of it is left there and much of it is somewhere else.
 // An opaque page, such as a picture, has no topics or text that could confirm its path.
 fn choose(found: [Candidate], is_opaque: Bool) -> Link? {
@@ -139,116 +136,4 @@ fn Comparison.by_own_text(self, id: Int, found: [Candidate], guess: Link?) -> Li
 
   evidence = Evidence { ..best.evidence, own_text_percent: best.own_percent }
   Link { path: best.path, is_doubtful: true, evidence }
-}
-
-// How many of a page's topics, or of its passages, a file has. What it has kept is left out.
-data Tally { gained: Int = 0, brought: Int = 0 }
-
-fn Tally.add(edit self, provenance: Provenance) {
-  require provenance is not :kept
-
-  if provenance is :gained { @gained += 1 } else { @brought += 1 }
-}
-
-fn Tally.total(self) -> Int { @gained + @brought }
-
-// What another page brought only counts if this one was merged into the file as well.
-fn Tally.counted(self, is_merged: Bool) -> Int {
-  if is_merged { @total() } else { @gained }
-}
-
-data Shared { topics: Tally = Tally {}, passages: Tally = Tally {} }
-
-fn Comparison.candidates(self, id: Int) -> List<Candidate> {
-  (page, own) = (@from.pages[id], @own_texts[id])
-  var shared = @shared_with(id)
-  shared.retain((_, both) => both.topics.total() > 0 or both.passages.total() >= min_passages)
-  for other in @to.with_bytes(page.sha256) { _ = shared.get_or_insert(other, Shared {}) }
-  for holder in own.holders { _ = shared.get_or_insert(holder.id, Shared {}) }
-  at_same_path = @to.id_at(page.path)
-  if at_same_path is some(other) { _ = shared.get_or_insert(other, Shared {}) }
-
-  name = file_name(page.path)
-  namesake = if @from.only_named(name) is none { none } else { @to.only_named(name) }
-  if namesake is some(other) { _ = shared.get_or_insert(other, Shared {}) }
-
-  uncommon_topics = page.topics.count(topic => not @from.with_topic(topic).is_empty())
-  shared.map((other_id, both) => {
-    other = @to.pages[other_id]
-    same_path = other.path == page.path
-    ours = known_passages(@from.uncommon_passages[id], other.fingerprint.ceiling())
-    theirs = known_passages(@to.uncommon_passages[other_id], page.fingerprint.ceiling())
-    own_percent = own.percent_in(@to, other_id)
-
-    // The page is merged into the file if that has most of what set it apart from the file's
-    // origins.
-    is_merged = is_most(both.passages.gained, of: ours - both.passages.brought)
-      or is_most(own.words * own_percent / 100, of: own.words)
-    (topics, passages) = (both.topics.counted(is_merged), both.passages.counted(is_merged))
-    related = if passages >= min_passages { passages } else { 0 }
-
-    // A file that always had these bytes only stands in for this one if its path is gone.
-    same_bytes =
-      other.sha256 == page.sha256 and (at_same_path is none or not @was_twin(id, other_id))
-    Candidate {
-      id: other_id,
-      path: other.path,
-      evidence: Evidence {
-        same_path,
-        same_name: not same_path and namesake == other_id,
-        same_bytes,
-        is_excerpt: percent(related, theirs) >= strong_percent,
-        topics_percent: percent(topics, uncommon_topics),
-        text_percent: percent(related, ours),
-      },
-      topics,
-      own_percent,
-    }
-  })
-}
-
-fn is_most(passages: Int, of: Int) -> Bool {
-  passages >= min_passages and percent(passages, of) >= strong_percent
-}
-
-// Counts what each file of `to` has of this page, and how it came by that. If what it had from its
-// origins counted as gained, a removed page would lead to any other from the same template.
-fn Comparison.shared_with(self, id: Int) -> Map<Int, Shared> {
-  var shared = Map<Int, Shared>()
-  for topic in @from.pages[id].topics {
-    holders = @from.with_topic(topic)
-    if holders.is_empty() { continue }  // It's common.
-    for other in @to.with_topic(topic) {
-      provenance = @provenance(id, other, origin => holders.any(it => origin.pages.has(it)))
-      if provenance is :kept { continue }
-      shared.get_or_insert(other, Shared {}).topics.add(provenance)
-    }
-  }
-
-  for passage in @from.uncommon_passages[id] {
-    for other in @to.with_passage(passage) {
-      provenance = @provenance(id, other, origin => origin.may_have_had(@from, passage))
-      if provenance is :kept { continue }
-      shared.get_or_insert(other, Shared {}).passages.add(provenance)
-    }
-  }
-
-  shared
-}
-
-// Whether the file `other` was another page that had the same bytes as the page `id`.
-fn Comparison.was_twin(self, id: Int, other: Int) -> Bool {
-  hash = @from.pages[id].sha256
-  @provenance(id, other, origin => origin.pages.any(it => @from.pages[it].sha256 == hash))
-    is not :gained
-}
-
-// How many of these passages the other page's sample would have kept, if it had them.
-fn known_passages(passages: [u32], ceiling: u32) -> Int {
-  passages.partition_point(passage => passage <= ceiling)
-}
-
-// This rounds up, so that one topic out of thousands still counts.
-fn percent(part: Int, whole: Int) -> Int {
-  if part == 0 { 0 } else { (part * 100).ceil_div(whole) }
 }

@@ -7,10 +7,14 @@ part of linking
 data Origin { pages: Set<Int>, has_moved: Bool }
 
 // A page that's shortened as it moves shows passages that were above its sample's ceiling.
-fn Origin.may_have_had(self, from: PageIndex, passage: u32) -> Bool {
+fn Origin.had_passage(self, from: PageIndex, passage: u32) -> Bool {
   @pages.any(id => {
     from.has_passage(id, passage) or (@has_moved and passage > from.pages[id].fingerprint.ceiling())
   })
+}
+
+fn Origin.had_bytes(self, from: PageIndex, hash: Str) -> Bool {
+  @pages.any(id => from.pages[id].sha256 == hash)
 }
 
 // How a file came by something that a page has. It has `kept` it from another page at its path,
