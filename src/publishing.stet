@@ -18,16 +18,11 @@ pub fn add_routes(edit router: http.Router<Text>) {
 
 // What linking this draft will compare.
 pub fn read_texts(request: Request, name: Str) -> Texts {
-  var texts = Texts()
   batches = database.read(request, state => {
     if state.drafts.has(name) { batches_for(state, name) } else { [] }
   })
 
-  for batch in batches {
-    texts.add(database.read(request, state => Texts.of(state.contents, batch)))
-  }
-
-  texts
+  Texts.gather(batches, batch => database.read(request, state => Texts.of(state.contents, batch)))
 }
 
 // The catalog as it would be if this draft were published. Nothing is saved.

@@ -14,10 +14,10 @@ pub fn renew_links() {
     if not database.state().catalog.links_between(from, to).is_outdated() { continue }
 
     Log.line("linking release {to} to its neighbors again")
-    var texts = Texts()
-    for batch in store.read_state(database.state(), state => batches_for(state, to)) {
-      texts.add(store.read_state(database.state(), state => Texts.of(state.contents, batch)))
-    }
+    batches = store.read_state(database.state(), state => batches_for(state, to))
+    texts = Texts.gather(batches, batch => {
+      store.read_state(database.state(), state => Texts.of(state.contents, batch))
+    })
 
     new = store.read_state(database.state(), state => {
       link_release(state, to, state.catalog.release(to).manifest, texts)

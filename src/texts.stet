@@ -10,12 +10,10 @@ const batch_files = 2_000
 const batch_bytes = 32 << 20
 
 // Each file's passages, by its hash.
-pub type Texts { by_hash: Map<Text, Frozen<List<u32>>> = Map() }
-
-pub fn Texts.new() -> Texts { Texts {} }
+pub type Texts { by_hash: Map<Text, Frozen<List<u32>>> }
 
 // The hashes of the text files that linking this draft or release compares, in batches for
-// `Texts.of`.
+// `Texts.gather`.
 pub fn batches_for(state: State, name: Str) -> List<List<Text>> {
   own = state.manifest_of(name) else return []
   neighbors = state.catalog.neighbors(name).names().map(it => state.catalog.published(it).manifest)
@@ -43,12 +41,18 @@ pub fn batches_for(state: State, name: Str) -> List<List<Text>> {
   batches
 }
 
-pub fn Texts.of(contents: Contents, batch: [Text]) -> Texts {
-  Texts { by_hash: Map.of(batch, hash => (hash, Frozen.of(contents.passages(hash)))) }
+// `read_batch` calls `Texts.of` in a read of its own, as a request or the server's start makes one.
+pub fn Texts.gather<E>(batches: [List<Text>], read_batch: fn([Text]) -> Texts fails E) -> Texts {
+  var by_hash = Map<Text, Frozen<List<u32>>>()
+  for batch in batches {
+    for hash, passages in read_batch(batch).by_hash { by_hash[hash] = passages }
+  }
+
+  Texts { by_hash }
 }
 
-pub fn Texts.add(edit self, more: Texts) {
-  for hash, passages in more.by_hash { @by_hash[hash] = passages }
+pub fn Texts.of(contents: Contents, batch: [Text]) -> Texts {
+  Texts { by_hash: Map.of(batch, hash => (hash, Frozen.of(contents.passages(hash)))) }
 }
 
 // A file may not have been read, if its draft or a neighbor has changed since.

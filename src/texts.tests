@@ -23,8 +23,7 @@ test "each text file of a draft and its neighbor is read once, and any other whe
   batches = batches_for(state, "2")
   expect batches.map(batch => batch.size) == [batch_files, 1]
 
-  var texts = Texts()
-  for batch in batches { texts.add(Texts.of(state.contents, batch)) }
+  texts = Texts.gather(batches, batch => Texts.of(state.contents, batch))
   _ = stored(edit state, [late])
   for it in [pages[0], pages[batch_files], late] {
     expect texts.passages(state.contents, it.entry().sha256) == fingerprint.passages_of(it.text)
