@@ -56,19 +56,6 @@ pub fn Catalog.release(self, name: Str) -> Release {
   @releases.get(name) else fail no_release(name)
 }
 
-pub fn Catalog.release_or_latest(self, name: Str) -> Release {
-  if name == "latest" { @latest() else fail no_release(name) } else { @release(name) }
-}
-
-// The release that a reader's `to` stands for. One that's named like a series comes before it.
-pub fn Catalog.target(self, to: Str) -> Release {
-  if not @releases.has(to) and version.parse_series(to) is some(series) {
-    return @newest_of(series) else fail no_release(to)
-  }
-
-  @release_or_latest(to)
-}
-
 pub fn Release.file(self, path: Str) -> File { @manifest.files.get(path) else fail no_file() }
 
 // This path in the series' last release that has it, of those up to `up_to`. One that was never its

@@ -30,7 +30,7 @@ test "an address under /docs/latest starts from the page that it showed last" (d
     has_page = drawn[i] else continue
     releases.push((name, [page(if has_page { "p" } else { "other" }, "")]))
     catalog = catalog_of(releases)
-    latest = catalog.release_or_latest("latest")
+    latest = catalog.latest() else panic("a release was just published")
     if latest.manifest.has("p") { shown = latest.name }
     if shown is some(release) {
       expect catalog.last_place_of("p", every_version, up_to: latest.name)?.release == release

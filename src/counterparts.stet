@@ -2,6 +2,7 @@
 import json
 import server/http { Anyone, Request, Response }
 import server/verbs { Verbs }
+import ./aliases { latest }
 import ./answers { Answer, answer_for, url_of }
 import ./browsers { is_browser, page_reply, uncached, varying }
 import ./catalog { Catalog, Place, Release }
@@ -73,7 +74,8 @@ fn show_counterpart(
   answer = database.read(request, state => {
     // This fails if there's no such file.
     _ = state.catalog.release(start.release).file(start.path)
-    answer_for(state.catalog, start, wanted.topic, state.catalog.target(wanted.to else "latest"))
+    target = aliases.target(state.catalog, wanted.to else latest)
+    answer_for(state.catalog, start, wanted.topic, target)
   })
 
   visits.count(start)
@@ -117,7 +119,7 @@ fn go_to_latest(_: Anyone, request: Request, address: http.Rest, wanted: WantedT
     any go_to_newest(_, _, _, _, _) returned response { identical(response, result) }
   }
 
-  go_to_newest(request, "latest", every_version, address, wanted.topic)
+  go_to_newest(request, latest, every_version, address, wanted.topic)
 }
 
 // `name` is what the reader called the series.
@@ -172,20 +174,23 @@ fn show_history(
 
   (path, wants_page) = (manifest.path_of(address.text), is_browser(request))
   response = database.read(request, state => {
-    named = state.catalog.release_or_latest(name)
-    start = if name == "latest" {
-      start_in(state.catalog, every_version, path, wanted.topic, named)
-    } else {
-      _ = named.file(path)  // This fails if there's no such file.
-      Place { release: name, path }
+    start = match aliases.meaning_of(name, is_published: state.catalog.releases.has(name)) {
+      :latest => {
+        newest = aliases.target(state.catalog, latest)
+        start_in(state.catalog, every_version, path, wanted.topic, newest)
+      }
+      :release | :series(_) => {
+        _ = state.catalog.release(name).file(path)  // This fails if there's no such file.
+        Place { release: name, path }
+      }
     }
 
-    target = state.catalog.target(wanted.to else "latest")
+    target = aliases.target(state.catalog, wanted.to else latest)
     found = History.of(state.catalog, start, wanted.topic, target)
     if not wants_page { return uncached(http.json_of(200, found)) }
 
-    latest = state.catalog.release_or_latest("latest")
-    page_reply(200, history_page.render(found, wanted.topic, latest.name))
+    latest_name = aliases.target(state.catalog, latest).name
+    page_reply(200, history_page.render(found, wanted.topic, latest_name))
   })
 
   varying(response)

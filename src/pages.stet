@@ -1,6 +1,7 @@
 // The pages that readers see in a browser. They're built as Html, which escapes every value.
 import error
 import markup
+import ./aliases
 import ./answers { Answer, url_of }
 import ./catalog { Catalog, Place }
 import ./manifest { Topic }
@@ -121,7 +122,7 @@ pub fn missing(start: Place, topic: Topic?, answer: Answer) -> Html {
 pub fn not_found(address: Str, failure: error.Error) -> Html {
   what: Html = if failure.client_code() != "no_release" {
     "There's no page at <code>{address}</code>."
-  } else if failure.subject == "latest" {
+  } else if failure.subject == aliases.latest {
     "You asked for <code>{address}</code>, but nothing is published yet."
   } else {
     "You asked for <code>{address}</code>, but there's no release <code>{failure.subject}</code>."

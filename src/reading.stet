@@ -4,6 +4,7 @@ import json { Json }
 import sha256
 import server/http { Anyone, Request, Response }
 import server/verbs { Verbs }
+import ./aliases
 import ./answers { answer_for }
 import ./browsers { is_browser, page_reply, varying }
 import ./catalog { Place }
@@ -81,7 +82,9 @@ fn send_file_or_page(
   }
 
   send_file(by, edit out, request, name, address) catch e {
-    if e.client_code() == "no_release" and version.parse_series(name) is some(series) {
+    // /docs/latest has a route of its own.
+    is_published = e.client_code() != "no_release"
+    if aliases.meaning_of(name, is_published) is :series(series) {
       return out.send(go_to_newest(request, name, series, address, wanted.read().topic))
     }
 

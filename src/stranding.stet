@@ -1,8 +1,9 @@
 // Decides whether publishing a release would strand an address that leads somewhere today.
 import json { Json }
+import ./aliases { latest, release_for, series_for }
 import ./catalog { is_earlier, Place, Release }
 import ./trail { Finder }
-import ./version { every_version, Series }
+import ./version { Series }
 
 // The address leads to `leads_to` today, and would have no counterpart in `missing_from`.
 pub data Stranding is Json { leads_to: Place, missing_from: Text }
@@ -30,19 +31,21 @@ pub data Alias { name: Text, series: Series, today: Release, tomorrow: Release }
 // `latest`, and then the series, beginning with those of the new release `name`. The others count
 // too, since a correction can have copies in any series.
 pub fn Forecast.aliases(self, name: Str) -> List<Alias> {
-  var names: Set<Text> = Set.of(["latest"])
+  var names: Set<Text> = Set.of([latest])
   names.extend(version.series_names(name))
   names.add(name)
   for release in @before.catalog.in_order() { names.extend(version.series_names(release.name)) }
   names.filter_map(it => @alias(it))
 }
 
-// A release takes the address of the series that it's named like.
+// `tomorrow` is the new release itself, if that takes the address of a series that it's named like.
 fn Forecast.alias(self, name: Str) -> Alias? {
-  if @before.catalog.releases.has(name) { return none }
-  series = if name == "latest" { every_version } else { try version.parse_series(name) }
-  tomorrow = @after.catalog.releases.get(name) else try @after.catalog.newest_of(series)
-  Alias { name, series, today: try @before.catalog.newest_of(series), tomorrow }
+  Alias {
+    name,
+    series: try series_for(@before.catalog, name),
+    today: try release_for(@before.catalog, name),
+    tomorrow: try release_for(@after.catalog, name),
+  }
 }
 
 // Like `check`, for the address /docs/ALIAS/PATH, which a new release can give another starting

@@ -1,6 +1,7 @@
 import random
 import ./samples { catalog_of, correct, Page, page, prose }
 import ./catalog { Catalog }
+import ./version { every_version }
 
 const kept = page("kept", prose("kept"))
 const p = page("p", prose("p"))
@@ -77,14 +78,14 @@ fn expect_patches_strand_nothing(
       var before = copy plain, after = copy patched
       for (address, to, path) in made { correct(edit before, address, to, path) }
       after.corrections = copy before.corrections
-      latest = before.release_or_latest("latest").name
+      newest = aliases.target(before, latest).name
       for (release, files) in releases {
         for file in files {
           address = Place { release, path: file.path }
           found = check(before, after, patch, address)
           expect found is none or (only_sure and was_doubtful(before, address, found))
 
-          shown = before.last_place_of(file.path, every_version, up_to: latest) else continue
+          shown = before.last_place_of(file.path, every_version, up_to: newest) else continue
           lost = check_latest(before, after, file.path)
           expect lost is none or (only_sure and was_doubtful(before, shown, lost))
         }
@@ -279,7 +280,7 @@ test "a series ends and starts where /docs/latest would if it were alone" (drawn
   (catalog, alone) = (catalog_of(releases), catalog_of(members))
   series = version.parse_series(name) else panic("it's a series")
   expect catalog.newest_of(series)?.name == alone.latest()?.name
-  latest = alone.latest() else return
+  newest = alone.latest() else return
   var finder = Finder(alone)
-  expect start_in(catalog, name) == finder.start_in(every_version, "p", latest)?.release
+  expect start_in(catalog, name) == finder.start_in(every_version, "p", newest)?.release
 }
