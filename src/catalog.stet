@@ -5,7 +5,7 @@ import server/store
 import ./corrections { Correction, Corrections, whole_page }
 import ./fingerprint { Fingerprint }
 import ./linking { Evidence, Link, Links }
-import ./manifest { File, Manifest, Topic }
+import ./manifest { File, Manifest }
 import ./page_index { Page, PageIndex }
 import ./version { comes_before, every_version, is_between, is_final, precedes, Series, sort_key }
 
@@ -57,29 +57,6 @@ pub fn Catalog.release(self, name: Str) -> Release {
 }
 
 pub fn Release.file(self, path: Str) -> File { @manifest.files.get(path) else fail no_file() }
-
-// This path in the series' last release that has it, of those up to `up_to`. One that was never its
-// newest, as a prerelease isn't once there's a final release, only counts if no other has the path.
-// With a topic, only the pages that define it count.
-pub fn Catalog.last_place_of(
-  self,
-  path: Str,
-  series: Series,
-  up_to: Str,
-  topic: Topic? = none,
-) -> Place? {
-  releases = @releases.all_by(it => it.order).after(series.low).through(sort_key(up_to)).values()
-  first_final = releases.find_where(it => is_final(it.name)) else releases.size
-  release = releases.last_where(it => it.shows(path, topic) and is_final(it.name))
-    else releases[..first_final].last_where(it => it.shows(path, topic))
-    else releases.last_where(it => it.shows(path, topic))
-    else return none
-  Place { release: release.name, path }
-}
-
-fn Release.shows(self, path: Str, topic: Topic?) -> Bool {
-  if topic is some(wanted) { @manifest.defines(path, wanted) } else { @manifest.has(path) }
-}
 
 // This path in the nearest earlier release that has it, or else in the nearest later one.
 pub fn Catalog.nearest_place_of(self, path: Str, name: Str) -> Place? {
@@ -271,16 +248,13 @@ pub fn Catalog.is_unchanged(self, place: Place) -> Bool {
     == @published(place.release).manifest.files.get(place.path)?.sha256
 }
 
-// The series' release before this one, if they have the same files and no correction within the
-// series names this one.
-pub fn Catalog.repeated_by(self, name: Str, series: Series) -> Text? {
-  earlier = try @neighbors(name).earlier
-  if not series.has(earlier) { return none }
+// Whether a correction joins this release to another of the series, in either direction.
+pub fn Catalog.is_corrected_within(self, name: Str, series: Series) -> Bool {
   for row in @corrections.all_with_key(it => it.release, name) {
-    if series.has(row.key().0) and series.has(row.key().3) { return none }
+    if series.has(row.key().0) and series.has(row.key().3) { return true }
   }
 
-  if @published(earlier).manifest == @published(name).manifest { earlier } else { none }
+  false
 }
 
 // The correction that a maintainer made at this very place.

@@ -22,24 +22,3 @@ test "links that were made for other neighbors are refused" {
   catalog = catalog_of([("1", [page("p", "p")]), ("2", [page("p", "p")])])
   expect catalog.add(release, stale) fails error.Error { status: 409, .. }
 }
-
-// Which of these releases are published, and whether each has the page.
-test "an address under /docs/latest starts from the page that it showed last" (drawn: [Bool?; 6]) {
-  var releases = List<(Text, List<samples.Page>)>(), shown: Text? = none
-  for i, name in ["1rc1", "1", "1.1", "2.dev0", "2rc1", "2"] {
-    has_page = drawn[i] else continue
-    releases.push((name, [page(if has_page { "p" } else { "other" }, "")]))
-    catalog = catalog_of(releases)
-    latest = catalog.latest() else panic("a release was just published")
-    if latest.manifest.has("p") { shown = latest.name }
-    if shown is some(release) {
-      expect catalog.last_place_of("p", every_version, up_to: latest.name)?.release == release
-    }
-  }
-}
-
-test "a path that only a prerelease had is followed from there" {
-  other = [page("other", "")]
-  catalog = catalog_of([("1", other), ("2rc1", [page("p", "")]), ("2", other)])
-  expect catalog.last_place_of("p", every_version, up_to: "2")?.release == "2rc1"
-}

@@ -2,7 +2,7 @@
 import json
 import server/http { Anyone, Request, Response }
 import server/verbs { Verbs }
-import ./aliases { latest }
+import ./aliases { latest, starting_page }
 import ./answers { Answer, answer_for, url_of }
 import ./browsers { is_browser, page_reply, uncached, varying }
 import ./catalog { Catalog, Place, Release }
@@ -11,7 +11,6 @@ import ./history_page
 import ./manifest { Topic }
 import ./pages
 import ./state { database }
-import ./trail
 import ./version { every_version, Series }
 import ./visits
 
@@ -147,20 +146,14 @@ pub fn go_to_newest(
 
   (start, answer) = database.read(request, state => {
     newest = state.catalog.newest_of(series) else fail catalog.no_release(name)
-    place = start_in(state.catalog, series, manifest.path_of(address.text), topic, newest)
+    place = starting_page(state.catalog, series, manifest.path_of(address.text), newest, topic)
+      else fail catalog.no_file()
     (place, answer_for(state.catalog, place, topic, newest))
   })
 
   // An address that's still current is counted when the redirect is followed.
   if start.release != answer.release { visits.count(start) }
   reply_for(request, start, topic, answer)
-}
-
-// An address under /docs/latest or a series may be from when any of its releases was the newest, so
-// this starts from the last of those that had its path, and its topic.
-fn start_in(known: Catalog, series: Series, path: Str, topic: Topic?, newest: Release) -> Place {
-  var finder = trail.Finder(known)
-  finder.start_in(series, path, newest, topic) else fail catalog.no_file()
 }
 
 fn show_history(
@@ -177,7 +170,8 @@ fn show_history(
     start = match aliases.meaning_of(name, is_published: state.catalog.releases.has(name)) {
       :latest => {
         newest = aliases.target(state.catalog, latest)
-        start_in(state.catalog, every_version, path, wanted.topic, newest)
+        starting_page(state.catalog, every_version, path, newest, wanted.topic)
+          else fail catalog.no_file()
       }
       :release | :series(_) => {
         _ = state.catalog.release(name).file(path)  // This fails if there's no such file.

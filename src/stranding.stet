@@ -1,6 +1,6 @@
 // Decides whether publishing a release would strand an address that leads somewhere today.
 import json { Json }
-import ./aliases { latest, release_for, series_for }
+import ./aliases { latest, newest_path, release_for, series_for }
 import ./catalog { is_earlier, Place, Release }
 import ./trail { Finder }
 import ./version { Series }
@@ -59,11 +59,6 @@ pub fn Forecast.check_alias(edit self, alias: Alias, path: Str) -> Stranding? {
 
   leads_to = Place { release: today.name, path: try newest_path(edit @before, series, path, today) }
   Stranding { leads_to, missing_from: tomorrow.name }
-}
-
-fn newest_path(edit finder: Finder, series: Series, path: Str, newest: Release) -> Text? {
-  start = try finder.start_in(series, path, newest)
-  finder.follow(start, newest).move.path
 }
 
 fn Forecast.compare(edit self, today: Release, tomorrow: Release, address: Place) -> Stranding? {

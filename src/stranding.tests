@@ -85,7 +85,8 @@ fn expect_patches_strand_nothing(
           found = check(before, after, patch, address)
           expect found is none or (only_sure and was_doubtful(before, address, found))
 
-          shown = before.last_place_of(file.path, every_version, up_to: newest) else continue
+          shown =
+            aliases.last_place_of(before, file.path, every_version, up_to: newest) else continue
           lost = check_latest(before, after, file.path)
           expect lost is none or (only_sure and was_doubtful(before, shown, lost))
         }
@@ -200,14 +201,6 @@ test "if corrections say what really happened, a patch strands no address that w
   expect_patches_strand_nothing(releases, choices, only_sure: true)
 }
 
-test "an address under /docs/latest doesn't go back past a patch that a maintainer has corrected" {
-  var catalog = catalog_of([("1", [p]), ("1.1", [p]), ("2", [kept])])
-  correct(edit catalog, "2/kept", "1", "p")
-  correct(edit catalog, "1.1/p", "2", none)
-  var finder = Finder(catalog)
-  expect newest_path(edit finder, every_version, "p", catalog.release("2")) is none
-}
-
 // This is the exception to rule 7 in NOTES.md.
 test "the report warns if corrections that disagree let a patch strand a doubtful address" {
   q = page("q", p.text)
@@ -225,62 +218,4 @@ test "the report warns if corrections that disagree let a patch strand a doubtfu
 
   correct(edit after, "2rc2/p", "1.1", "q")
   expect check(before, after, "1.1", address) is none
-}
-
-// The release that /docs/SERIES/p starts from.
-fn start_in(catalog: Catalog, name: Str) -> Text? {
-  series = version.parse_series(name) else panic("it's a series")
-  var finder = Finder(catalog)
-  finder.start_in(series, "p", try catalog.newest_of(series))?.release
-}
-
-// The page p of `first` leads to 1.2.2, by a correction from `source`. Its copy in 1.2.1 doesn't.
-fn with_lost_copy(first: Text, source: Text) -> Catalog {
-  var catalog = catalog_of([
-    (first, [p]),
-    ("1.2.1", [p]),
-    ("1.2.2rc1", [page("p", prose("b"))]),
-    ("1.2.2", [kept]),
-    ("2.0.0", [kept]),
-  ])
-  correct(edit catalog, "{source}/kept", first, "p")
-  correct(edit catalog, "1.2.2rc1/p", first, none)
-  correct(edit catalog, "1.2.2rc1/p", "1.2.2", none)
-  catalog
-}
-
-test "an address under a series goes back past a patch, but never out of the series" {
-  expect start_in(with_lost_copy("1.2.0", "1.2.2"), "1.2") == "1.2.0"
-  expect start_in(with_lost_copy("1.1.0", "1.2.2"), "1") == "1.1.0"
-  expect start_in(with_lost_copy("1.1.0", "1.2.2"), "1.2") == "1.2.1"
-}
-
-test "only a correction within the series stops an address from going back past a patch" {
-  var catalog = with_lost_copy("1.2.0", "1.2.2")
-  (to, start) = each(("2.0.0", "1.2.0"), ("1.2.2", "1.2.1"))
-  correct(edit catalog, "1.2.1/p", to, none)
-  expect start_in(catalog, "1") == start
-}
-
-test "a patch doesn't strand an address that a correction from outside its series leads on" {
-  expect start_in(with_lost_copy("1.2.0", "2.0.0"), "1.2") == "1.2.0"
-}
-
-// Which of these releases are published, and whether each has the page.
-test "a series ends and starts where /docs/latest would if it were alone" (drawn: [Bool?; 9]) {
-  names = ["0.9", "1rc1", "v1", "1.2rc1", "1.2.0", "1.2.1", "1.2.2rc1", "1.20", "2rc1"]
-  (name, first, upto) = each(("1", 1, 8), ("1.0", 1, 3), ("1.2", 3, 7), ("2", 8, 9), ("1.3", 0, 0))
-  var releases = List<(Text, List<Page>)>(), members = List<(Text, List<Page>)>()
-  for i, choice in drawn {
-    has_page = choice else continue
-    releases.push((names[i], [if has_page { p } else { kept }]))
-    if first <= i < upto { members.push(releases[releases.size - 1]) }
-  }
-
-  (catalog, alone) = (catalog_of(releases), catalog_of(members))
-  series = version.parse_series(name) else panic("it's a series")
-  expect catalog.newest_of(series)?.name == alone.latest()?.name
-  newest = alone.latest() else return
-  var finder = Finder(alone)
-  expect start_in(catalog, name) == finder.start_in(every_version, "p", newest)?.release
 }

@@ -15,7 +15,7 @@ import ./catalog { Catalog, is_earlier, Place, Release }
 import ./corrections { Correction, whole_page }
 import ./manifest { Topic }
 import ./topic_index { TopicIndex }
-import ./version { comes_before, is_between, key_of, precedes, sort_key, Series }
+import ./version { comes_before, is_between, key_of, precedes, sort_key }
 
 // What decided a move. A `topic_lead` is a topic's correction that has overruled a doubt or a gap.
 pub type Basis = inference | topic | correction | topic_correction | topic_lead
