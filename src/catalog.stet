@@ -4,7 +4,9 @@ part correction_queries
 import error
 import json { Json }
 import server/store
-import ./corrections { Correction, Corrections, whole_page }
+import ./corrections {
+  Correction, Corrections, source_path, source_release, target_release, topic_of, whole_page,
+}
 import ./fingerprint { Fingerprint }
 import ./linking { Evidence, Link, Links }
 import ./manifest { File, Manifest }

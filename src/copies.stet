@@ -263,7 +263,7 @@ fn Copies.joined(
 
   decreases (Int(not search.only_plain), 8)
 
-  if (stop.corrected.has(search.topic) or stop.may_take_over)
+  if (stop.outgoing.has(search.topic) or stop.may_take_over)
       and @led_past(catalog, stop.place, release.name, search) is some(page)
       and (stop.may_take_over
         or catalog.correction(stop.place, search.topic, page.release) is not none) {
@@ -295,12 +295,12 @@ fn Copies.candidates(
     if search.is_for_page() and is_source(catalog, release.name, path, place) { result.has(path) }
   }
 
-  @paths_led_to(catalog, place, search.topic, is_earlier(place.release, release.name)).value
+  @source_paths(catalog, place, search.topic, is_earlier(place.release, release.name)).value
     .filter(path => search.allows(release, path))
     .sorted_by(path => (path != search.guess, path[..]))
 }
 
-fn Copies.paths_led_to(
+fn Copies.source_paths(
   edit self,
   catalog: Catalog,
   place: Place,
@@ -313,7 +313,7 @@ fn Copies.paths_led_to(
 
   key = (place, Text(topic), from_later)
   if @known_sources.get(key) is some(known) { return known }
-  paths = Frozen.of(catalog.paths_led_to(place, topic, from_later))
+  paths = Frozen.of(catalog.source_paths(place, topic, from_later))
   @known_sources[key] = paths
   paths
 }

@@ -5,7 +5,9 @@ part of catalog
 // Whether a correction joins this release to another of the series, in either direction.
 pub fn Catalog.is_corrected_within(self, name: Str, series: Series) -> Bool {
   for row in @corrections.all_with_key(it => it.release, name) {
-    if series.has(row.key().0) and series.has(row.key().3) { return true }
+    if series.has(source_release(row.key())) and series.has(target_release(row.key())) {
+      return true
+    }
   }
 
   false
@@ -27,8 +29,9 @@ pub fn Catalog.spans(self, path: Str, is_forward: Bool) -> Map<Text, Text> {
 
   made = @corrections.all_by(it => it.source).under(path).keys()
   received = @corrections.all_by(it => it.target).under(path).keys()
-  ends = made.map(key => (key.0, key.3)) + received.map(key => (key.3, key.0))
-  prove every at, key in made { ends[at] == (key.0, key.3) }
+  ends = made.map(key => (source_release(key), target_release(key)))
+    + received.map(key => (target_release(key), source_release(key)))
+  prove every at, key in made { ends[at] == (source_release(key), target_release(key)) }
   var spans = Map<Text, Text>()
   for at, pair in ends {
     invariant every done in ends[..at] { spans_to(spans, done.0, done.1, is_forward) }
@@ -74,19 +77,22 @@ fn Catalog.corrected_in(self, path: Str, topic: Str, to: Str) -> List<Text> {
   }
 
   keys = @corrections.all_by(it => it.source).under((path, topic, to)).keys()
-  prove every key in keys { key.1 == path and key.2 == topic and key.3 == to }
+  prove every key in keys {
+    source_path(key) == path and topic_of(key) == topic and target_release(key) == to
+  }
+
   prove every from: Text {
     if @corrections.row((from, path, topic, to)) is not none { keys.has((from, path, topic, to)) }
   }
 
-  keys.map(key => key.0)
+  keys.map(key => source_release(key))
 }
 
 // The paths that maintainers have led to this place, from later releases or else from earlier ones.
-pub fn Catalog.paths_led_to(self, place: Place, topic: Text, from_later: Bool) -> List<Text> {
+pub fn Catalog.source_paths(self, place: Place, topic: Text, from_later: Bool) -> List<Text> {
   claim @has_all_led_to(place, topic, from_later, result)
 
-  Set.of(@keys_led_to(place, topic, from_later).map(key => key.1)).keys()
+  Set.of(@corrections_to(place, topic, from_later).map(key => source_path(key))).keys()
 }
 
 pub spec fn Catalog.has_all_led_to(
@@ -104,7 +110,12 @@ pub spec fn Catalog.has_all_led_to(
   }
 }
 
-fn Catalog.keys_led_to(self, place: Place, topic: Text, from_later: Bool) -> List<corrections.Key> {
+fn Catalog.corrections_to(
+  self,
+  place: Place,
+  topic: Text,
+  from_later: Bool,
+) -> List<corrections.Key> {
   claim every from: Text, path: Text {
     if @corrections.row((from, path, topic, place.release))?.path == place.path
         and precedes(place.release, from) == from_later {
@@ -112,8 +123,8 @@ fn Catalog.keys_led_to(self, place: Place, topic: Text, from_later: Bool) -> Lis
     }
   }
 
-  key = (place.path, place.release, Int(from_later), topic)
-  @corrections.all_with_key(it => it.target, key).keys()
+  target = (place.path, place.release, Int(from_later), topic)
+  @corrections.all_with_key(it => it.target, target).keys()
 }
 
 // Whether a correction starts from this path in any release, or leads to it.
@@ -128,27 +139,31 @@ pub fn Catalog.is_corrected_anywhere(self, path: Str) -> Bool {
 
 // The releases for which this page has a correction of its own, of this topic.
 pub fn Catalog.corrected_toward(self, place: Place, topic: Str) -> List<Text> {
-  @corrections.all().under((place.release, place.path, topic)).keys().map(key => key.3)
+  @corrections.all()
+    .under((place.release, place.path, topic))
+    .keys()
+    .map(key => target_release(key))
 }
 
 // The topics that have a correction on any page.
 pub fn Catalog.corrected_topics(self) -> Set<Text> {
   var topics = Set<Text>()
-  for row in @corrections.all() { topics.add(row.key().2) }
+  for row in @corrections.all() { topics.add(topic_of(row.key())) }
   topics
 }
 
 // The topics for which this page has a correction of its own, which may include `whole_page`.
-pub fn Catalog.corrected_at(self, place: Place) -> Set<Text> {
+pub fn Catalog.outgoing_topics(self, place: Place) -> Set<Text> {
   claim every topic: Text, to: Text {
     if @corrections.row((place.release, place.path, topic, to)) is not none { result.has(topic) }
   }
 
-  Set.of(@corrections.all().under((place.release, place.path)).keys().map(key => key.2))
+  Set.of(@corrections.all().under((place.release, place.path)).keys().map(key => topic_of(key)))
 }
 
-// The same for those that have been led to this place, from a later release or else an earlier one.
-pub fn Catalog.led_to(self, place: Place, from_later: Bool) -> Set<Text> {
+// The topics, or `whole_page`, of the corrections that lead to this place from a later release, or
+// else from an earlier one.
+pub fn Catalog.incoming_topics(self, place: Place, from_later: Bool) -> Set<Text> {
   claim every from: Text, path: Text {
     if @corrections.row((from, path, whole_page, place.release))?.path == place.path
         and precedes(place.release, from) == from_later {
@@ -162,7 +177,7 @@ pub fn Catalog.led_to(self, place: Place, from_later: Bool) -> Set<Text> {
   // Whole pages come first, and thousands may have been merged into this one, so they aren't read.
   of_page = (place.path, place.release, Int(from_later), Text(whole_page))
   keys = @corrections.all_by(it => it.target).under(prefix).after(of_page).keys()
-  var topics = Set.of(keys.map(key => key.2))
+  var topics = Set.of(keys.map(key => topic_of(key)))
   if not @corrections.all_with_key(it => it.target, of_page).limit(1).keys().is_empty() {
     topics.add(whole_page)
   }

@@ -7,6 +7,12 @@ import ./version { sort_key }
 // topic is `whole_page` if it's about the page itself. The two releases needn't be neighbors.
 pub type Key = (Text, Text, Text, Text)
 
+// A key is stored as a tuple, so that rows can be found by its first parts. These name them.
+pub fn source_release(key: Key) -> Text { key.0 }
+pub fn source_path(key: Key) -> Text { key.1 }
+pub fn topic_of(key: Key) -> Text { key.2 }
+pub fn target_release(key: Key) -> Text { key.3 }
+
 pub const whole_page = ""
 
 // It has no path if the page has no counterpart in that release.

@@ -109,7 +109,7 @@ fn Trail.move_back(
       not is_led_to_from(catalog, @start, @pages()[earlier], release)
     }
 
-    if not stop.led_to.has(search.topic) { continue }
+    if not stop.incoming.has(search.topic) { continue }
     sources = copies.sources(catalog, stop.place, release, search)
     if @move_to_first(sources, stop) is some(move) { return move }
   }

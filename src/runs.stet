@@ -226,7 +226,7 @@ fn Copies.keeps_path(
     }
     :sure_link => if guess is some(it) and it.is_sure { [it.place.path] } else { [] }
     :way_back => {
-      if not stop.led_to.has(whole_page) { return none }
+      if not stop.incoming.has(whole_page) { return none }
       @sources(catalog, stop.place, release, search)
     }
     :ruled_out => {

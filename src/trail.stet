@@ -175,8 +175,8 @@ fn Trail.counterpart(self, move: Move) -> Counterpart {
 data Stop {
   place: Place,
   sure_from: Size,
-  corrected: Frozen<Set<Text>>,  // the topics, or `whole_page`
-  led_to: Frozen<Set<Text>>,     // the same, from a release that's still ahead
+  outgoing: Frozen<Set<Text>>,  // the topics, or `whole_page`, of its own corrections
+  incoming: Frozen<Set<Text>>,  // the same for those that lead here from a release that's ahead
   may_take_over: Bool,
 }
 
@@ -191,8 +191,8 @@ fn stop_at(
   Stop {
     place,
     sure_from,
-    corrected: Frozen.of(catalog.corrected_at(place)),
-    led_to: Frozen.of(catalog.led_to(place, from_later: is_forward)),
+    outgoing: Frozen.of(catalog.outgoing_topics(place)),
+    incoming: Frozen.of(catalog.incoming_topics(place, from_later: is_forward)),
     may_take_over: is_new_path and catalog.is_corrected_anywhere(place.path),
   }
 }
@@ -321,7 +321,7 @@ fn Trail.corrected_move(
       not is_corrected_at(catalog, @pages(), earlier, topic, release.name)
     }
 
-    if stop.corrected.has(topic)
+    if stop.outgoing.has(topic)
         and catalog.correction(stop.place, topic, release.name) is some(said) {
       return Move { path: said.path, sure_from: stop.sure_from, basis: :correction }
     }

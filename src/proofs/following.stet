@@ -46,13 +46,13 @@ spec fn Stop.has_right_flags(self, catalog: Catalog, is_forward: Bool) -> Bool {
   finds_sources = every from: Text, path: Text {
     if catalog.corrections.row((from, path, whole_page, @place.release))?.path == @place.path
         and precedes(@place.release, from) == is_forward {
-      @led_to.has(whole_page)
+      @incoming.has(whole_page)
     }
   }
 
   finds_sources and every topic: Text, to: Text {
     if catalog.corrections.row((@place.release, @place.path, topic, to)) is not none {
-      @corrected.has(topic)
+      @outgoing.has(topic)
     }
   }
 }
