@@ -217,11 +217,6 @@ fn Trail.next_move(
   proved require copies.is_sound(catalog)
   claim copies.is_sound(catalog)
 
-  claim if catalog.corrections.row((@start.release, @start.path, @topic else "", release.name))
-      is some(said) {
-    result.path == said.path and not result.is_doubtful()
-  }
-
   spec linked = sure_move(catalog, @start, @way, release)
   claim is_right_step(catalog, @pages(), linked, @topic, Step { release, move: result })
   claim if has_correction(catalog, @start, @topic else "", release.name) {
@@ -305,15 +300,6 @@ fn Trail.corrected_move(
     result is some(move)
       and may_lead(catalog, @start, topic, release.name, move.path)
       and not move.is_doubtful()
-  }
-
-  claim if catalog.corrections.row((@start.release, @start.path, topic, release.name))
-      is some(said) {
-    result is some(move) and move.path == said.path and not move.is_doubtful()
-  }
-
-  if catalog.correction(@start, topic, release.name) is some(said) {
-    return Move { path: said.path, basis: :correction }
   }
 
   for at, stop in @stops {
