@@ -12,6 +12,24 @@ type Copies {
   known_sources: Map<(Place, Text, Bool), Frozen<List<Text>>> = Map(),
 }
 
+// The methods of Copies that call each other in a cycle. Each calls only those listed before it,
+// but for `keepers`, which starts again from the last with `only_plain` set. That happens at most
+// once, so the search ends. Each `decreases` says this: it's 1 until `only_plain` is set and then
+// 0, and then the method's place in this list.
+type Layer =
+  | keepers
+  | find_runs
+  | runs
+  | taken_over
+  | correction
+  | targets
+  | sources
+  | led_past
+  | is_led_elsewhere
+  | sources_of_copy
+  | joined
+  | keeps_path
+
 // Which corrections to look for across a doubt.
 data Search {
   topic: Text = whole_page,
@@ -44,7 +62,7 @@ fn Copies.correction(
     none => not has_correction(catalog, place, topic, to)
   }
 
-  decreases (Int(not only_plain), 4)
+  decreases (Int(not only_plain), Int(Layer.correction))
 
   // allow(deep-input): once `only_plain` is set, nothing looks for copies that aren't plain.
   catalog.correction(place, topic, to) else @taken_over(catalog, place, topic, to, only_plain)
@@ -68,7 +86,7 @@ fn Copies.taken_over(
   }
 
   claim if takes_over(catalog, place, topic, to) { result is not none }
-  decreases (Int(not only_plain), 3)
+  decreases (Int(not only_plain), Int(Layer.taken_over))
 
   (here, there) = (sort_key(place.release), sort_key(to))
   if here == there { return none }
@@ -102,7 +120,7 @@ fn Copies.targets(
 ) -> Frozen<Map<Text, Target>> {
   proved require @is_sound(catalog)
   claim @is_sound(catalog) and are_right_targets(catalog, place, search.topic, result.value)
-  decreases (Int(not search.only_plain), 5)
+  decreases (Int(not search.only_plain), Int(Layer.targets))
 
   key = (search.only_plain, place, search.topic, is_forward)
   if @known_targets.get(key) is some(known) { return known }
@@ -142,7 +160,7 @@ fn Copies.led_past(edit self, catalog: Catalog, place: Place, name: Str, search:
     may_join(catalog, search.topic, place, Place { ..page, release: name })
   }
 
-  decreases (Int(not search.only_plain), 6)
+  decreases (Int(not search.only_plain), Int(Layer.led_past))
 
   (here, there) = (sort_key(place.release), sort_key(name))
   is_forward = here < there
@@ -179,7 +197,7 @@ fn Copies.sources(
   }
 
   claim if search.is_for_page() and has_source(catalog, place, release) { not result.is_empty() }
-  decreases (Int(not search.only_plain), 5)
+  decreases (Int(not search.only_plain), Int(Layer.sources))
 
   var found = List<Text>()
   paths = @candidates(catalog, place, release, search)
@@ -221,7 +239,7 @@ fn Copies.sources_of_copy(
     may_join(catalog, search.topic, Place { release: release.name, path }, place)
   }
 
-  decreases (Int(not search.only_plain), 7)
+  decreases (Int(not search.only_plain), Int(Layer.sources_of_copy))
 
   (here, is_forward) = (sort_key(place.release), is_earlier(place.release, release.name))
   runs = @runs(catalog, place.path, is_forward, search.only_plain)
@@ -261,7 +279,7 @@ fn Copies.joined(
   claim @is_sound(catalog)
   claim every path in result { search.may_join_to(catalog, stop.place, release, path) }
 
-  decreases (Int(not search.only_plain), 8)
+  decreases (Int(not search.only_plain), Int(Layer.joined))
 
   if (stop.outgoing.has(search.topic) or stop.may_take_over)
       and @led_past(catalog, stop.place, release.name, search) is some(page)
@@ -333,7 +351,7 @@ fn Copies.is_led_elsewhere(
     any stop in stops { may_lead_elsewhere(catalog, search.topic, place, stop.place) }
   }
 
-  decreases (Int(not search.only_plain), 6)
+  decreases (Int(not search.only_plain), Int(Layer.is_led_elsewhere))
 
   first = stops.first() else return false
   targets = @targets(catalog, place, is_earlier(place.release, first.place.release), search)

@@ -3,7 +3,8 @@
 part of trail
 
 // A sure link outranks a correction from the other side, or a page that another was merged into
-// would lead back to that one and not to itself.
+// would lead back to that one and not to itself. Then comes the way back, and then `move_by_copy`.
+// `Ground` and `keeps_path` in runs.stet repeat this order, so change them with it.
 fn Trail.uncorrected_move(self, catalog: Catalog, edit copies: Copies, release: Release) -> Move {
   proved require @is_sound(catalog) and @heads_for(release.name)
   proved require copies.is_sound(catalog)
@@ -133,6 +134,8 @@ fn Guess.of(catalog: Catalog, place: Place, is_sure: Bool, is_forward: Bool) -> 
 // A correction may rule out the guess, or else join one of the `unsure` stops to this release by a
 // copy. So that a patch strands nobody, one that a patched page only takes over comes after the
 // copies on the way to an older release, and doesn't count on the way to a newer.
+// This order is that of `:ruled_out` and `:copy_beyond` in runs.stet's `Ground` and `keeps_path`,
+// so change them with it.
 fn Trail.move_by_copy(
   self,
   catalog: Catalog,

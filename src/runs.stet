@@ -35,7 +35,7 @@ fn Copies.runs(
   proved require @is_sound(catalog)
   claim @is_sound(catalog)
   claim are_right_runs(catalog, path, is_forward, result.value)
-  decreases (Int(not only_plain), 2)
+  decreases (Int(not only_plain), Int(Layer.runs))
 
   key = (only_plain, Text(path), is_forward)
   if @known_runs.get(key) is some(known) { return known }
@@ -54,7 +54,7 @@ fn Copies.find_runs(
   proved require @is_sound(catalog)
   claim @is_sound(catalog)
   claim are_right_runs(catalog, path, is_forward, result)
-  decreases (Int(not only_plain), 1)
+  decreases (Int(not only_plain), Int(Layer.find_runs))
 
   spans = catalog.spans(path, is_forward)
   var runs = longest_runs(catalog, spans, is_forward)
@@ -151,8 +151,16 @@ fn end_runs(
   }
 }
 
-// What decides a request's move, in order.
-type Ground = correction | sure_link | way_back | ruled_out | copy_beyond
+// What decides a request's move, in order. A request tries these in `page_move`, `uncorrected_move`
+// and `move_by_copy`, for one trail. `keepers` tries them for all of a path's runs in one pass,
+// which is why the order is written twice. If the two differ, a page can have a copy where its own
+// request doesn't lead, so change them together, and the tests' slow model too.
+type Ground =
+  | correction   // `corrected_move`
+  | sure_link    // `inferred_move`
+  | way_back     // `move_back`
+  | ruled_out    // the start of `move_by_copy`
+  | copy_beyond  // its loop
 
 // The releases of those runs whose page keeps its path in `release`, without doubt. Each has passed
 // the stops from its own on, and goes where a request would that knew of plain copies alone.
@@ -165,7 +173,7 @@ fn Copies.keepers(
 ) -> Set<Text> {
   proved require @is_sound(catalog)
   claim @is_sound(catalog)
-  decreases (1, 0)
+  decreases (1, Int(Layer.keepers))  // It only runs if `only_plain` is false.
 
   last = stops.last() else panic("a run has passed its start")
   is_forward = is_earlier(last.place.release, release.name)
@@ -200,7 +208,8 @@ fn Copies.keepers(
   kept
 }
 
-// This is none if the stop has no say on this ground.
+// This is none if the stop has no say on this ground. Each arm has to agree with the function
+// that's named beside its case.
 fn Copies.keeps_path(
   edit self,
   catalog: Catalog,
@@ -211,7 +220,7 @@ fn Copies.keeps_path(
 ) -> Bool? {
   proved require @is_sound(catalog)
   claim @is_sound(catalog)
-  decreases (0, 9)
+  decreases (0, Int(Layer.keeps_path))  // It sets `only_plain` in every call.
 
   search = Search { only_plain: true }
   paths: List<Text> = match ground {

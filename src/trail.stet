@@ -8,7 +8,8 @@
 // 6. an inferred link
 // A topic's corrections of the kinds 4 and 5 then overrule an answer that's doubtful or missing.
 // A page's corrections include those that it takes over, as a copy of a corrected page.
-// trail_rules.stet has the terms that the claims use.
+// runs.stet repeats the order of 3 to 6, as `Ground` explains. trail_rules.stet has the terms that
+// the claims use.
 part copies, doubts, finder, runs, sweeps, trail_rules, proofs/following
 
 import ./catalog { Catalog, is_earlier, Place, Release }
@@ -243,6 +244,7 @@ fn Trail.next_move(
 // Where the page itself goes, whatever the topic. `is_said` if a correction of it says so.
 data PageMove { move: Move, is_said: Bool }
 
+// A correction comes first here, as it does in runs.stet's `Ground`.
 fn Trail.page_move(self, catalog: Catalog, edit copies: Copies, release: Release) -> PageMove {
   proved require @is_sound(catalog) and @heads_for(release.name)
   proved require copies.is_sound(catalog)
