@@ -1,6 +1,6 @@
 import server/scenarios { anonymous, wait }
 import ./samples { manifest_json, page, prose }
-import ./scenes { approve, location, member, owner, publish, upload, with_server }
+import ./scenes { approve, correct, location, member, owner, publish, upload, with_server }
 
 with scenarios
 
@@ -34,6 +34,18 @@ test "doubtful links are listed before and after publishing, until they're corre
     _ = olga.put("/corrections/1/p?to=2", `{"path":"copy2"}`)
     expect olga.get("/releases/1/doubtful").int_at("doubtful.size") == 0
     expect olga.get("/releases/nonsense/doubtful").status() == 404
+  })
+}
+
+test "the report of doubts leaves out a link that a correction settles for a copy" {
+  with_server(() => {
+    (olga, home, fit) = (owner(), page("index.html", prose("home")), page("fit.html", prose("fit")))
+    publish(olga, "1.0", [home, fit])
+    publish(olga, "2.0", [home, page("fit.html", prose("regress"))])
+    _ = upload(olga, "1.0.1", [home, fit])
+    expect olga.get("/drafts/1.0.1/doubtful").int_at("doubtful.size") == 2
+    correct("2.0/fit.html?to=1.0", "fit.html")
+    expect olga.get("/drafts/1.0.1/doubtful").int_at("doubtful.size") == 0
   })
 }
 
