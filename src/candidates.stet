@@ -62,7 +62,7 @@ fn Comparison.shared_with(self, id: Int) -> Map<Int, Shared> {
     holders = @from.with_topic(topic)
     if holders.is_empty() { continue }  // It's common.
     for other in @to.with_topic(topic) {
-      provenance = @provenance(id, other, origin => holders.any(it => origin.pages.has(it)))
+      provenance = @provenance(id, other, origin => holders.any(it => origin.has(it)))
       if provenance is :kept { continue }
       shared.get_or_insert(other, Shared {}).topics.add(provenance)
     }

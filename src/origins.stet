@@ -4,7 +4,14 @@ part of linking
 
 // The page of `from` that had a file's path, or else the one that has moved there. Several may have
 // moved, if nothing tells them apart. So a file has two origins at most, and none if it's new.
-data Origin { pages: Set<Int>, has_moved: Bool }
+data Origin { pages: List<Int>, has_moved: Bool }
+
+// This is asked for each passage that two pages share. There's nearly always one page, but
+// thousands of merged ones can tie, so they're kept in ascending order.
+fn Origin.has(self, id: Int) -> Bool {
+  if @pages is [only] { return only == id }
+  @pages.get(@pages.partition_point(it => it < id)) == id
+}
 
 // A page that's shortened as it moves shows passages that were above its sample's ceiling.
 fn Origin.had_passage(self, from: PageIndex, passage: u32) -> Bool {
@@ -24,7 +31,7 @@ type Provenance = kept | brought | gained
 // `had` says whether an origin had the thing that the page `id` and the file `other` share.
 fn Comparison.provenance(self, id: Int, other: Int, had: fn(Origin) -> Bool) -> Provenance {
   for origin in @origins[other] {
-    if not origin.pages.has(id) and had(origin) {
+    if not origin.has(id) and had(origin) {
       return if origin.has_moved { :brought } else { :kept }
     }
   }
@@ -34,13 +41,13 @@ fn Comparison.provenance(self, id: Int, other: Int, had: fn(Origin) -> Bool) -> 
 
 // A page that has moved to the file has a better claim than the one that had its path.
 fn Comparison.has_become(self, id: Int, other: Int) -> Bool {
-  @origins[other].last() is some(origin) and origin.pages.has(id)
+  @origins[other].last() is some(origin) and origin.has(id)
 }
 
 fn origins_in_place(from: PageIndex, to: PageIndex) -> List<List<Origin>> {
   to.pages.map(file => {
     id = from.id_at(file.path) else return List<Origin>()
-    [Origin { pages: Set.of([id]), has_moved: false }]
+    [Origin { pages: [id], has_moved: false }]
   })
 }
 
@@ -58,9 +65,9 @@ fn Comparison.with_moves(take self) -> Comparison {
   self
 }
 
-// For each file, the pages that it's most like, of those that may have become it.
-fn Comparison.likeliest_pages(self) -> List<Set<Int>> {
-  var likeliest = List.filled(@to.pages.size, Set<Int>()), best = Map<Int, Rank>()
+// For each file, the pages that it's most like, of those that may have become it, in order.
+fn Comparison.likeliest_pages(self) -> List<List<Int>> {
+  var likeliest = List.filled(@to.pages.size, List<Int>()), best = Map<Int, Rank>()
   for id, page in @from.pages {
     if @is_unchanged(id) and @to.copies_of(page.sha256) == 1 { continue }
 
@@ -76,7 +83,7 @@ fn Comparison.likeliest_pages(self) -> List<Set<Int>> {
       leader = best.get(candidate.id) else rank
       if rank > leader { likeliest[candidate.id].clear() }
       if rank >= leader {
-        likeliest[candidate.id].add(id)
+        likeliest[candidate.id].push(id)
         best[candidate.id] = rank
       }
     }

@@ -96,12 +96,8 @@ pub fn PageIndex.has_passage(self, id: Int, passage: u32) -> Bool {
 }
 
 pub fn PageIndex.with_passage(self, passage: u32) -> List<Int> {
-  var at = @first_postings.get(passage) else return []
-  var ids = List<Int>()
-  while @postings.get(at) is some(posting) and passage_in(posting) == passage {
-    ids.push(id_in(posting))
-    at += 1
-  }
-
-  ids
+  first = @first_postings.get(passage) else return []
+  rest = @postings[first..]
+  count = rest.find_where(posting => passage_in(posting) != passage) else rest.size
+  rest[..count].map(posting => id_in(posting))
 }
